@@ -1,0 +1,38 @@
+fn read_points(text: Str, unit: Unit = :mm) -> List<Point> {
+  block = parse(text, unit)
+  List.filled_by(block.size(), index => block.point(index))
+}
+
+test "the ways that scanners write a point" {
+  line = each(
+    "1.5 -2 300",
+    "1.5\t-2\t300\r\n",
+    "  1.5   -2.000  +3e2  \n",
+    "1.5,-2,300,255,0,0",
+    "1.5 ; -2 ; 300 ; wall",
+    "\u{feff}//X,Y,Z\n\n# a comment\n1.5, -2, 300\n\n",
+  )
+
+  expect read_points(line) == [vec3(1.5, -2.0, 300.0)]
+}
+
+test "meters become millimeters" {
+  expect read_points("1.5 -2 0.25", :m) == [vec3(1500.0, -2000.0, 250.0)]
+}
+
+test "a beam that didn't return is still a point" {
+  points = read_points("nan NaN -nan\n1 2 3\n")
+  expect points.size == 2 and points[0].x.is_nan()
+}
+
+test "a line that isn't a point stops the reading" {
+  line = each("1 2", "1", "x y z", "1 2 3x", "1,,2,3", "1,5 2,5 3,5", "1 2 3,5", "1 2 3\r4 5 6")
+  expect read_points("1 2 3\n\n{line}\n4 5 6\n") fails BadLine { number: 3 }
+  expect parse(line, :mm, lines_before: 40) fails BadLine { number: 41 }
+}
+
+test "every point that's written is read back" (thousandths: List<(i32, i32, i32)>) {
+  points = thousandths.map(((x, y, z)) => vec3(F64(x), F64(y), F64(z)).map(n => n / 1000.0))
+  text = points.map(p => "{p.x.to_fixed(3)} {p.y} {p.z.to_fixed(6)}\n").join("")
+  expect read_points(text) == points
+}
