@@ -1,0 +1,109 @@
+// Divides the unrolled wall into patches: rings from the bottom up, and sectors around each ring.
+import ./cone { Dimension }
+
+// Each core tallies every patch for itself, so this keeps a check within about half a gigabyte.
+const max_patches = 1_000_000
+
+// With fewer sectors, a ring's ovalness can't be told from a dent.
+pub type Sectors = Int where 12 <= it <= 3600, "must be from 12 to 3,600"
+
+// A part of the wall, such as a door. It runs counterclockwise from `from` to `to` degrees, and may
+// cross 0.
+pub data Area { low: F64, high: F64, from: F64, to: F64 }
+
+Area is Shown {
+  fn text(self) -> Text { "{@low}..{@high},{@from}..{@to}" }
+}
+
+pub Area is FromText {
+  misfit = "must be rising heights and then degrees, as in 500..2800,340..20"
+
+  fn read(text: Str) -> Area? {
+    (heights, degrees) = text.cut(',')
+    (low, high) = try read_range(heights)
+    (from, to) = try read_range(try degrees)
+    if not (low < high and 0.0 <= from <= 360.0 and 0.0 <= to <= 360.0) { return none }
+    Area { low, high, from, to }
+  }
+}
+
+fn read_range(text: Str) -> (F64, F64)? {
+  (start, end) = text.cut_text("..")
+  (try start.to_float(), try (try end).to_float())
+}
+
+fn Area.has(self, height: F64, degrees: F64) -> Bool {
+  is_around = if @from <= @to {
+    @from <= degrees <= @to
+  } else {
+    degrees >= @from or degrees <= @to
+  }
+
+  is_around and @low <= height <= @high
+}
+
+// Patches are numbered ring by ring, from the bottom.
+pub type Grid {
+  pub readonly rings: Int where 2 <= it <= max_patches,
+  pub readonly sectors: Sectors,
+  // A patch that isn't required is skipped, and its points are excluded.
+  pub readonly is_required: List<Bool>,
+  low: F64,
+  high: F64,
+  rings_per_millimeter: F64,
+} where is_required.size == rings * sectors
+
+pub table GridProblem | message: LogLine {
+  no_wall             | "--end-margin leaves none of the wall to check"
+  too_fine            | "--ring-height and --sectors make more than 1,000,000 patches"
+  all_skipped         | "--skip leaves none of the wall to check"
+}
+
+// The rings are of equal height, and none is taller than `ring_height`. There are at least two,
+// since it takes two to show a tilt. A patch is skipped if its middle is in one of the areas.
+pub fn Grid.new(
+  length: Dimension,
+  ring_height: Dimension,
+  sectors: Sectors,
+  end_margin: F64 = 0.0,
+  skipped: [Area] = [],
+) -> Grid fails GridProblem {
+  span = length - 2.0 * end_margin
+  if not (span >= 1.0) { fail :no_wall }
+  rings = max((span / ring_height).ceil(), 2.0).to_int(2, max_patches / sectors) else fail :too_fine
+
+  is_required = List.filled_by(rings * sectors, patch => {
+    height = end_margin + (F64(patch / sectors) + 0.5) * span / F64(rings)
+    degrees = (F64(patch % sectors) + 0.5) * 360.0 / F64(sectors)
+    not skipped.any(area => area.has(height, degrees))
+  })
+
+  if not is_required.has(true) { fail :all_skipped }
+  Grid {
+    rings,
+    sectors,
+    is_required,
+    low: end_margin,
+    high: length - end_margin,
+    rings_per_millimeter: F64(rings) / span,
+  }
+}
+
+pub fn Grid.size(self) -> Size { @is_required.size }
+
+// The height that's this many rings above the bottom of the first.
+pub fn Grid.height_at(self, rings: F64) -> F64 { @low + rings / @rings_per_millimeter }
+
+pub fn Grid.degrees_at(self, sectors: F64) -> F64 { sectors * 360.0 / F64(@sectors) }
+
+// Returns none beyond the first or the last ring. The direction is in turns.
+pub inline fn Grid.patch_at(self, height: F32, direction: F32) -> Size? {
+  claim if result is some(patch) { patch < @size() }
+
+  if not (@low <= F64(height) <= @high) { return none }
+
+  // The very top belongs to the last ring, and a whole turn to the last sector.
+  ring = ((F64(height) - @low) * @rings_per_millimeter).to_int_clamped(0, @rings - 1)
+  sector = (direction * F32(@sectors)).to_int_clamped(0, @sectors - 1)
+  ring * @sectors + sector
+}

@@ -1,0 +1,63 @@
+import vectors { vec3 }
+import ./cone { CenterLine, Cone }
+import ./grid { Area }
+import ./points { Point }
+
+// A tube of radius 1,000 that's 2,000 long. It has 2 rings of 12 patches, and the first is skipped.
+fn survey_of_tube(scan: [Block]) -> Survey {
+  tube = Cone { bottom_diameter: 2000.0, top_diameter: 2000.0, length: 2000.0 }
+  door = Area { low: 0.0, high: 1000.0, from: 0.0, to: 30.0 }
+  survey_scan(
+    scan,
+    Gauge.new(tube, CenterLine { bottom: vec3(0.0, 0.0, 0.0) }),
+    Grid.new(2000.0, 1000.0, 12, skipped: [door]),
+    Bands { tolerance: 5.0, stray: 50.0 },
+  )
+}
+
+test "a point at the very edge of a band is inside it" {
+  ys = [1005.0, 995.0, 1005.01, 950.0, 1050.0, 1050.01, F64.nan()]
+  survey = survey_of_tube([Block.of(ys.map(y => vec3(0.0, y, 1500.0)))])
+  expect (survey.acceptable(), survey.out_of_tolerance(), survey.strays) == (2, 3, 2)
+}
+
+test "an empty scan has empty patches" {
+  survey = survey_of_tube([])
+  expect survey.patches.size == 24 and survey.excluded() == 0
+  expect survey.patches.all(tally => tally.points() == 0 and tally.mean() is none)
+}
+
+// Each spot is clear of the edges of its patch and its band. Rings -1 and 2 are beyond the ends.
+data Spot {
+  ring: Int where -1 <= it <= 2,
+  sector: Int where 0 <= it < 12,
+  offset: Int where -60 <= it <= 60,
+}
+
+fn Spot.deviation(self) -> F64 { F64(@offset) + 0.5 }
+
+fn Spot.point(self) -> Point {
+  (angle, radius) = (F64(30 * @sector + 11).to_radians(), 1000.0 + @deviation())
+  vec3(radius * angle.cos(), radius * angle.sin(), F64(1000 * @ring + 300))
+}
+
+test "each point is counted where it belongs, however the scan is split" (runs: List<List<Spot>>) {
+  survey = survey_of_tube(runs.map(run => Block.of(run.map(spot => spot.point()))))
+
+  spots = runs.flat_map(run => run)
+  near = spots.filter(spot => spot.deviation().abs() < 50.0)
+  expect survey.strays == spots.size - near.size
+  expect survey.beyond_ends == near.count(spot => spot.ring is -1 | 2)
+  expect survey.skipped == near.count(spot => spot.ring == 0 and spot.sector == 0)
+  expect survey.patches[0].points() == 0
+
+  for patch in 1..24 {
+    tally = survey.patches[patch]
+    own = near.filter(spot => spot.ring * 12 + spot.sector == patch).map(spot => spot.deviation())
+    expect tally.acceptable == own.count(deviation => deviation.abs() < 5.0)
+    expect tally.out_of_tolerance == own.count(deviation => deviation.abs() > 5.0)
+    expect tally.sum.is_near(own.sum(), 0.01)
+    if own.min() is some(lowest) { expect F64(tally.lowest).is_near(lowest, 0.001) }
+    if own.max() is some(highest) { expect F64(tally.highest).is_near(highest, 0.001) }
+  }
+}
