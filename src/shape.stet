@@ -1,0 +1,136 @@
+// Splits a ring's deviations into the smooth parts of its shape, and what's left.
+//
+// Around a ring, a wrong size is the same everywhere, a shifted center rises and falls once, and
+// ovalness does so twice. A dent is none of those, so it remains when they're subtracted.
+import arrays
+import math { tau }
+import ./grid { Grid }
+import ./survey { Survey }
+
+// All of these are in millimeters of radius.
+pub data Shape {
+  size: F64,
+  shift_0: F64,   // toward 0 degrees
+  shift_90: F64,  // toward 90 degrees
+  oval_0: F64,    // outward at 0 and 180 degrees
+  oval_45: F64,   // outward at 45 and 225 degrees
+}
+
+// The oval's longest diameter minus its shortest.
+pub fn Shape.ovalness(self) -> F64 { 4.0 * @oval_0.hypot(@oval_45) }
+
+// The direction of the longest diameter, from 0 to 180.
+pub fn Shape.long_axis_degrees(self) -> F64 {
+  (@oval_45.atan2(@oval_0).to_degrees() / 2.0).floor_mod(180.0)
+}
+
+// How much each part of a shape adds to the deviation in one sector.
+pub data Parts { size: F64, shift: F64, oval: F64 }
+
+pub fn Parts.total(self) -> F64 { @size + @shift + @oval }
+
+pub fn Shape.parts_in(self, sector: Int, sectors: Int) -> Parts {
+  wave = waves_in(sector, sectors)
+  Parts {
+    size: @size,
+    shift: @shift_0 * wave[1] + @shift_90 * wave[2],
+    oval: @oval_0 * wave[3] + @oval_45 * wave[4],
+  }
+}
+
+// Returns a shape for each ring, or none where less than two thirds of its patches have points.
+pub fn ring_shapes(survey: Survey, grid: Grid) -> List<Shape?> {
+  claim result.size == grid.rings
+
+  waves = List.filled_by(grid.sectors, sector => waves_in(sector, grid.sectors))
+  List.filled_by(grid.rings, ring => {
+    tallies = survey.patches[ring * grid.sectors..(ring + 1) * grid.sectors]
+    fit_ring(tallies.map(tally => tally.mean()), waves)
+  })
+}
+
+// One number for each field of a Shape, in the same order.
+type Terms = [F64; 5]
+
+// The mean of each wave over a sector, which is a little less than its value in the middle.
+fn waves_in(sector: Int, sectors: Int) -> Terms {
+  width = tau / F64(sectors)
+  middle = (F64(sector) + 0.5) * width
+  (once, twice) = ((width / 2.0).sin() / (width / 2.0), width.sin() / width)
+  [
+    1.0,
+    once * middle.cos(),
+    once * middle.sin(),
+    twice * (2.0 * middle).cos(),
+    twice * (2.0 * middle).sin(),
+  ]
+}
+
+data Sample { wave: Terms, deviation: F64, weight: F64 = 1.0 }
+
+const reweightings = 10
+
+// A patch that misses the shape by less than this is never treated as a likely dent.
+const smooth_enough = 0.25
+
+// Every patch starts with the same weight, however many points it has, so the side near the scanner
+// doesn't outvote the rest. Those that miss the shape then lose weight, or a dent would be spread
+// into it and look like ovalness.
+fn fit_ring(means: [F64?], waves: [Terms]) -> Shape? {
+  var samples = List<Sample>()
+  for sector, mean in means {
+    if mean is some(deviation) { samples.push(Sample { wave: waves[sector], deviation }) }
+  }
+
+  // On a shorter arc, the waves look too much alike.
+  if 3 * samples.size < 2 * means.size { return none }
+
+  var terms = least_squares(samples)
+  for _ in 0..reweightings {
+    misses = samples.map(sample => (sample.deviation - dot(terms, sample.wave)).abs())
+
+    // These are Cauchy's weights, at their usual scale of 2.4 standard deviations.
+    scale = max(3.5 * misses.sorted_by(miss => miss)[misses.size / 2], smooth_enough)
+    for i, miss in misses { samples[i].weight = 1.0 / (1.0 + (miss / scale).powi(2)) }
+    terms = least_squares(samples)
+  }
+
+  Shape {
+    size: terms[0],
+    shift_0: terms[1],
+    shift_90: terms[2],
+    oval_0: terms[3],
+    oval_45: terms[4],
+  }
+}
+
+fn dot(a: Terms, b: Terms) -> F64 {
+  var sum = 0.0
+  for k in 0..5 { sum += a[k] * b[k] }
+  sum
+}
+
+// Solves the normal equations by Gauss-Jordan elimination. With five sectors or more and positive
+// weights they're positive definite, so no pivot is zero.
+fn least_squares(samples: [Sample]) -> Terms {
+  var rows = [[0.0; 6]; 5]
+  for sample in samples {
+    for row in 0..5 {
+      weighted = sample.weight * sample.wave[row]
+      for column in 0..5 { rows[row][column] += weighted * sample.wave[column] }
+      rows[row][5] += weighted * sample.deviation
+    }
+  }
+
+  for pivot in 0..5 {
+    scaled = arrays.map(rows[pivot], entry => entry / rows[pivot][pivot])
+    for edit row in rows {
+      factor = row[pivot]
+      for column in 0..6 { row[column] -= factor * scaled[column] }
+    }
+
+    rows[pivot] = scaled
+  }
+
+  arrays.map(rows, row => row[5])
+}

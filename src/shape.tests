@@ -1,0 +1,55 @@
+// Fits a ring whose deviation at each angle in degrees is given, or is none where it wasn't
+// scanned.
+fn fit(sectors: Size, deviation_at: fn(F64) -> F64?) -> Shape? {
+  var means = List<F64?>()
+  for sector in 0..sectors {
+    angles = List.filled_by(40, i => (F64(sector) + (F64(i) + 0.5) / 40.0) * 360.0 / F64(sectors))
+    seen = angles.filter_map(degrees => deviation_at(degrees))
+    means.push(if seen.is_empty() { none } else { seen.sum() / F64(seen.size) })
+  }
+
+  fit_ring(means, List.filled_by(sectors, sector => waves_in(sector, sectors)))
+}
+
+fn cos(degrees: F64) -> F64 { degrees.to_radians().cos() }
+
+type Millimeters = Int where -20 <= it <= 20
+type Stretch = Int where 1 <= it <= 20
+type Bearing = Int where 1 <= it < 180
+
+test "size, shift and ovalness are told apart, even with a third of the ring unseen" (
+  size: Millimeters,
+  shift: Millimeters,
+  oval: Stretch,
+  long_axis: Bearing,
+) {
+  (sectors, seen_up_to) = (each(12, 72), each(240.0, 360.0))
+  shape = fit(sectors, degrees => {
+    if degrees > seen_up_to { return none }
+    F64(size) + F64(shift) * cos(degrees - 60.0) + F64(oval) * cos(2.0 * (degrees - F64(long_axis)))
+  }) else panic("enough of the ring was seen")
+
+  expect shape.size.is_near(F64(size), 0.01)
+  expect shape.shift_0.is_near(F64(shift) / 2.0, 0.01)
+  expect shape.shift_90.is_near(F64(shift) * cos(30.0), 0.01)
+  expect shape.ovalness().is_near(4.0 * F64(oval), 0.01)
+  expect shape.long_axis_degrees().is_near(F64(long_axis), 0.01)
+}
+
+test "a dent doesn't leak into the shape" (start: u16, depth: Millimeters) {
+  shape = fit(72, degrees => {
+    is_dented = (degrees - F64(start)).floor_mod(360.0) < 40.0
+    2.0 * cos(2.0 * degrees) - if is_dented { F64(depth) } else { 0.0 }
+  }) else panic("the whole ring was seen")
+
+  for sector in 0..72 {
+    parts = shape.parts_in(sector, 72)
+    expect parts.size.abs() < 0.05 and parts.shift.abs() < 0.05
+    expect parts.oval.is_near(2.0 * cos(10.0 * F64(sector) + 5.0), 0.05)
+  }
+}
+
+test "a ring has no shape if more than a third of it is unseen" {
+  seen_up_to = each(0.0, 235.0)
+  expect fit(72, degrees => if degrees < seen_up_to { 1.0 } else { none }) is none
+}
