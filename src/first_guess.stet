@@ -1,0 +1,91 @@
+// Finds roughly where the center line is, from a sample of a scan that may be largely clutter.
+//
+// Three points at about the same height make a circle, and the centers of two circles make a line.
+// Of many such lines, the one whose cone lies closest to the sample wins. This is known as RANSAC.
+import random
+import vectors { vec3 }
+import ./cone { CenterLine, Cone }
+import ./gauge { Gauge }
+import ./points { Block, Point, point_count }
+
+const sample_size = 4096
+const lines_to_try = 128
+
+// How far the wall may be from the cone on a guessed line.
+pub fn rough_reach(cone: Cone) -> F64 { 0.025 * max(cone.bottom_diameter, cone.top_diameter) }
+
+// `base` is the z of the bottom end. Returns none if no circles of about the cone's size are found.
+pub fn guess_center_line(scan: [Block], cone: Cone, base: F64) -> CenterLine? {
+  var rng = random.new(0)  // The same scan always gets the same answer.
+  var sample = spread_sample(scan, edit rng).filter(point => base <= point.z <= base + cone.length)
+
+  // A scanner's own order would put three neighbors together, and they make a poor circle.
+  rng.shuffle(edit sample)
+  sample.sort_by(point => point.z)
+  centers = sample.chunks(3).filter_map(three => center_of(three, cone, base))
+
+  var lines = List<CenterLine>()
+  for _ in 0..lines_to_try {
+    lines.push(line_through(try rng.choice(centers), try rng.choice(centers), base))
+  }
+
+  block = Block.of(sample)
+  lines.min_by(line => misfit(block, cone, line))
+}
+
+// Takes one point at random from each of many equal stretches of the scan.
+fn spread_sample(scan: [Block], edit rng: random.Rng) -> List<Point> {
+  total = point_count(scan)
+  count = min(total, sample_size)
+  var sample = List<Point>(), block = 0, passed = 0
+  for stretch in 0..count {
+    index = rng.between(total * stretch / count, total * (stretch + 1) / count - 1)
+    while index >= passed + scan[block].size() {
+      passed += scan[block].size()
+      block += 1
+    }
+
+    sample.push(scan[block].point(index - passed))
+  }
+
+  sample
+}
+
+// The center of the level circle through three points, if its radius is within a tenth of the
+// cone's.
+fn center_of(three: [Point], cone: Cone, base: F64) -> Point? {
+  [first, second, third] = three else return none
+  (b, c) = (second - first, third - first)
+  (b_squared, c_squared) = (b.x * b.x + b.y * b.y, c.x * c.x + c.y * c.y)
+  divisor = 2.0 * (b.x * c.y - b.y * c.x)
+  x = (c.y * b_squared - b.y * c_squared) / divisor
+  y = (b.x * c_squared - c.x * b_squared) / divisor
+
+  // Points in a straight line give an infinite radius or NaN, which isn't near anything.
+  expected = cone.radius_at(second.z - base)
+  if not x.hypot(y).is_near(expected, expected / 10.0) { return none }
+  vec3(first.x + x, first.y + y, second.z)
+}
+
+// If the two would lean by 45 degrees or more, as when they're the same, the line is upright
+// instead.
+fn line_through(a: Point, b: Point, base: F64) -> CenterLine {
+  step = b - a
+  if step.x.hypot(step.y) >= step.z.abs() { return CenterLine { bottom: vec3(a.x, a.y, base) } }
+
+  (lean_x, lean_y) = (step.x / step.z, step.y / step.z)
+  bottom = vec3(a.x - lean_x * (a.z - base), a.y - lean_y * (a.z - base), base)
+  CenterLine { bottom, lean_x, lean_y }
+}
+
+// Adds up the points' distances from the cone. All clutter counts the same, however far away it is.
+fn misfit(sample: Block, cone: Cone, line: CenterLine) -> F64 {
+  readings = Gauge.new(cone, line).measure(sample)
+  reach = rough_reach(cone)
+  var sum = 0.0
+  for index in 0..readings.size() {
+    sum += F64(readings.at(index).deviation.abs()).min_ignoring_nan(reach)
+  }
+
+  sum
+}

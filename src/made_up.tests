@@ -1,0 +1,62 @@
+// Makes scans of sections whose faults are known, without any of the geometry that's being tested.
+import random
+import vectors { vec3 }
+import ./cone { Cone }
+import ./points { Block, Point }
+
+pub const can = Cone { bottom_diameter: 4000.0, top_diameter: 3900.0, length: 3000.0 }
+
+// How a section stands, and how it's scanned.
+pub data Setup {
+  cone: Cone = can,
+  bottom: Point = vec3(700.0, -1200.0, 0.0),
+  tilt_degrees: F64 = 0.0,
+  toward_degrees: F64 = 0.0,
+  // There's one point at a random place in each cell of a lattice of this size.
+  rows: Int = 48,
+  columns: Int = 144,
+  noise: F64 = 0.0,  // the most that a point is off by
+  seed: Int = 1,
+}
+
+pub fn cos(degrees: F64) -> F64 { degrees.to_radians().cos() }
+pub fn sin(degrees: F64) -> F64 { degrees.to_radians().sin() }
+
+// Moves a point from the section's own coordinates to the scan's, by Rodrigues' rotation formula.
+pub fn Setup.place(self, point: Point) -> Point {
+  hinge = vec3(-sin(@toward_degrees), cos(@toward_degrees), 0.0)
+  along_hinge = hinge.scale(hinge.dot(point) * (1.0 - cos(@tilt_degrees)))
+  @bottom
+    + point.scale(cos(@tilt_degrees))
+    + hinge.cross(point).scale(sin(@tilt_degrees))
+    + along_hinge
+}
+
+// `wall` gives the deviation at a height and an angle in degrees, or none where the wall is hidden.
+pub fn Setup.points(self, wall: fn(F64, F64) -> F64?) -> List<Point> {
+  var rng = random.new(@seed), points = List<Point>()
+  for row in 0..@rows {
+    for column in 0..@columns {
+      share = (F64(row) + rng.float()) / F64(@rows)
+      degrees = (F64(column) + rng.float()) * 360.0 / F64(@columns)
+      deviation = wall(share * @cone.length, degrees) else continue
+      diameter = (1.0 - share) * @cone.bottom_diameter + share * @cone.top_diameter
+      radius = diameter / 2.0 + deviation + @noise * (2.0 * rng.float() - 1.0)
+      points.push(@place(vec3(radius * cos(degrees), radius * sin(degrees), share * @cone.length)))
+    }
+  }
+
+  points
+}
+
+// Points all over the room, and on its floor.
+pub fn Setup.clutter(self, count: Size) -> List<Point> {
+  var rng = random.new(@seed + 1)
+  List.filled_by(count, index => {
+    (x, y) = (4.0 * rng.float() - 2.0, 4.0 * rng.float() - 2.0)
+    z = if index % 2 == 0 { 0.0 } else { rng.float() * @cone.length }
+    @bottom + vec3(x * @cone.bottom_diameter, y * @cone.bottom_diameter, z)
+  })
+}
+
+pub fn blocks(points: [Point]) -> List<Block> { points.chunks(1000).map(run => Block.of(run)) }
