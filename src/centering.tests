@@ -1,0 +1,75 @@
+import vectors { vec3 }
+import ./made_up { Setup, blocks, can, cos }
+import ./points { Point }
+
+fn center_points(setup: Setup, points: [Point]) -> Centered {
+  grid = Grid.new(setup.cone.length, setup.cone.length / 6.0, 24)
+  center(blocks(points), setup.cone, setup.bottom.z, grid, Bands { tolerance: 8.0, stray: 50.0 })
+    else panic("there's a cone")
+}
+
+// How far the line is from the true one, at the worse of its ends.
+fn miss(line: CenterLine, setup: Setup) -> F64 {
+  top = setup.place(vec3(0.0, 0.0, setup.cone.length))
+  found_top = line.bottom + vec3(line.lean_x, line.lean_y, 1.0).scale(top.z - line.bottom.z)
+  max((line.bottom - setup.bottom).length(), (found_top - top).length())
+}
+
+type Tilt = Int where 0 <= it <= 10
+
+table Kind | cone: Cone {
+  short    | Cone { bottom_diameter: 6000.0, top_diameter: 6000.0, length: 1000.0 }
+  tall     | Cone { bottom_diameter: 4300.0, top_diameter: 3600.0, length: 30_000.0 }
+  flared   | Cone { bottom_diameter: 3000.0, top_diameter: 4000.0, length: 5000.0 }
+}
+
+test "a perfect cone's center line is found, wherever it stands" (
+  kind: Kind,
+  tilt: Tilt,
+  toward: u16,
+  east: i32,
+  seed: u16,
+) {
+  set_time_limit(120s)
+  setup = Setup {
+    cone: kind.cone,
+    bottom: vec3(F64(east), 5_800_000_000.0, -1500.0),
+    tilt_degrees: F64(tilt),
+    toward_degrees: F64(toward),
+    rows: 18,
+    columns: 72,
+    seed,
+  }
+
+  centered = center_points(setup, setup.points((_, _) => 0.0))
+  expect centered.is_settled and miss(centered.line, setup) < 0.1
+  expect centered.survey.out_of_tolerance() == 0 and centered.survey.strays == 0
+}
+
+test "size, ovalness, a dent, clutter and a crowded side don't pull the line" {
+  setup = Setup { tilt_degrees: 2.0, toward_degrees: 200.0, noise: 0.5, seed: each(1..4) }
+  crowded = Setup { ..setup, columns: 600 }
+  points = setup.points(rough_wall)
+    + crowded.points((height, degrees) => if degrees < 60.0 {
+      rough_wall(height, degrees)
+    } else {
+      none
+    })
+    + setup.clutter(1000)
+
+  centered = center_points(setup, points)
+  expect centered.is_settled and miss(centered.line, setup) < 0.2
+}
+
+fn rough_wall(height: F64, degrees: F64) -> F64? {
+  is_dented = 2000.0 < height and 100.0 < degrees < 130.0
+  4.0 + 5.0 * cos(2.0 * degrees - 70.0) - if is_dented { 20.0 } else { 0.0 }
+}
+
+test "half a cone doesn't settle a line, but its points are still counted" {
+  points = Setup {}.points((_, degrees) => if degrees < 180.0 { 0.0 } else { none })
+  centered = center_points(Setup {}, points)
+  survey = centered.survey
+  expect not centered.is_settled
+  expect survey.acceptable() + survey.out_of_tolerance() + survey.excluded() == points.size
+}
