@@ -26,3 +26,10 @@ pub fn CenterLine.axes(self) -> Axes {
 }
 
 fn unit(vector: Vec3<F64>) -> Vec3<F64> { vector.scale(1.0 / vector.length()) }
+
+// The lean from the scan's z axis, in millimeters for each meter.
+pub fn CenterLine.tilt(self) -> F64 { 1000.0 * @lean_x.hypot(@lean_y) }
+
+pub fn CenterLine.tilt_direction_degrees(self) -> F64 {
+  @lean_y.atan2(@lean_x).to_degrees().floor_mod(360.0)
+}

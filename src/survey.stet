@@ -33,6 +33,11 @@ pub fn Tally.mean(self) -> F64? {
   if @points() == 0 { none } else { @sum / F64(@points()) }
 }
 
+// The deviation that's furthest from the cone, on either side.
+pub fn Tally.worst(self) -> F64 {
+  F64(if @highest >= -@lowest { @highest } else { @lowest })
+}
+
 inline fn Tally.note(edit self, deviation: F32) {
   @sum += F64(deviation)
   @lowest = if deviation < @lowest { deviation } else { @lowest }

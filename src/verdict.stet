@@ -1,0 +1,130 @@
+// Holds each patch, each ring and the center line to the drawing's tolerances.
+//
+// Each comparison asks whether a value is within its limit, so that a NaN would never pass.
+import ./centering { Centered }
+import ./cone { CenterLine }
+import ./grid { Grid }
+import ./shape { Parts, Shape }
+import ./survey { Tally }
+
+pub type MinPoints = Int where it >= 1, "must be at least 1"
+
+pub data Limits {
+  max_dent: F64,
+  max_ovalness: F64,
+  max_tilt: F64? = none,
+  min_points: MinPoints,
+  spikes: Size = 0,  // how many of a patch's points may be out of tolerance
+}
+
+// `unknown` is for a ring that has no shape.
+pub type Cause = local | oval | size | bend | unknown
+pub type Side = inward | outward
+
+pub data Fault {
+  cause: Cause,
+  side: Side,
+  deviation: F64,  // of the point that's furthest to that side
+  depth: F64?,     // of the patch's mean from its ring's shape, if that's over the limit
+}
+
+pub type Finding = skipped | thin | sound | faulty(Fault)
+
+// What the smooth shape of a patch's ring comes to in that patch.
+fn smooth_parts(centered: Centered, grid: Grid, patch: Size) -> Parts? {
+  shape = try centered.shapes[patch / grid.sectors]
+  shape.parts_in(patch % grid.sectors, grid.sectors)
+}
+
+pub fn finding_at(centered: Centered, grid: Grid, limits: Limits, patch: Size) -> Finding {
+  if not grid.is_required[patch] { return :skipped }
+  judge_patch(centered.survey.patches[patch], smooth_parts(centered, grid, patch), limits)
+}
+
+fn judge_patch(tally: Tally, smooth: Parts?, limits: Limits) -> Finding {
+  if tally.points() < limits.min_points { return :thin }
+
+  if smooth is some(parts) and tally.mean() is some(mean) {
+    depth = mean - parts.total()
+    if not (depth.abs() <= limits.max_dent) {
+      side = side_of(depth)
+      deviation = F64(if side is :outward { tally.highest } else { tally.lowest })
+      return :faulty(Fault { cause: :local, side, deviation, depth: depth.abs() })
+    }
+  }
+
+  if tally.out_of_tolerance <= limits.spikes { return :sound }
+  deviation = tally.worst()
+  cause = if smooth is some(parts) { main_cause(deviation, parts) } else { :unknown }
+  :faulty(Fault { cause, side: side_of(deviation), deviation, depth: none })
+}
+
+fn side_of(deviation: F64) -> Side {
+  if deviation > 0.0 { :outward } else { :inward }
+}
+
+// Returns the part that pushes furthest in the deviation's direction.
+fn main_cause(deviation: F64, parts: Parts) -> Cause {
+  var cause = Cause.local, largest = (deviation - parts.total()) * deviation.sign()
+  for (other, amount) in [
+    (Cause.oval, parts.oval),
+    (Cause.size, parts.size),
+    (Cause.bend, parts.shift),
+  ] {
+    push = amount * deviation.sign()
+    if push > largest { (cause, largest) = (other, push) }
+  }
+
+  cause
+}
+
+pub fn Limits.is_too_oval(self, shape: Shape) -> Bool { not (shape.ovalness() <= @max_ovalness) }
+
+pub fn Limits.is_too_tilted(self, line: CenterLine) -> Bool {
+  @max_tilt is some(limit) and not (line.tilt() <= limit)
+}
+
+// Whether a required patch is in a ring with no shape, so that nobody can say if it's dented.
+pub fn is_unmeasured(centered: Centered, grid: Grid, patch: Size) -> Bool {
+  grid.is_required[patch] and centered.shapes[patch / grid.sectors] is none
+}
+
+pub table Verdict | exit_code: u8 {
+  passed          | 0
+  failed          | 1
+  incomplete      | 3
+}
+
+pub data Judgment { findings: List<Finding>, verdict: Verdict }
+
+// A gap in the scan comes before a fault, since it can move the center line, and scanning again
+// costs less than rerolling.
+pub fn judge(centered: Centered, grid: Grid, limits: Limits) -> Judgment {
+  require centered.survey.patches.size == grid.size(), centered.shapes.size == grid.rings
+
+  // A section never passes while a required patch has too few points.
+  claim if result.verdict is :passed {
+    every patch, tally in centered.survey.patches {
+      if grid.is_required[patch] {
+        tally.acceptable + tally.out_of_tolerance >= limits.min_points
+      }
+    }
+  }
+
+  findings = List.filled_by(grid.size(), patch => finding_at(centered, grid, limits, patch))
+  has_gap = findings.any(finding => finding is :thin)
+    or any patch in 0..grid.size() { is_unmeasured(centered, grid, patch) }
+  has_fault = findings.any(finding => finding is :faulty(_))
+    or centered.shapes.any(found => found is some(shape) and limits.is_too_oval(shape))
+    or limits.is_too_tilted(centered.line)
+
+  verdict: Verdict = if has_gap or not centered.is_settled {
+    :incomplete
+  } else if has_fault {
+    :failed
+  } else {
+    :passed
+  }
+
+  Judgment { findings, verdict }
+}
