@@ -1,24 +1,94 @@
 import cli
 import io
-import ./points
-import ./scan_file
+import ./cone { Cone, Dimension }
+import ./grid { Area, Grid, Sectors }
+import ./inspection { Plan, inspect }
+import ./points { Unit, point_count }
+import ./scan_file { read_scan }
+import ./summary { summary }
+import ./survey { Bands }
+import ./verdict { Limits, MinPoints }
 
-// Compares a laser scan of a tower section with the cone on its drawing.
+type Positive = F64 where 0.0 < it <= F64.max_value(), "must be more than 0"
+type NotNegative = F64 where 0.0 <= it <= F64.max_value(), "can't be negative"
+
+// Compares a laser scan of a tower section with the cone on its drawing. Lengths are in
+// millimeters. Exits with 0 if the section passes, 1 if it fails, and 3 if the scan is incomplete.
 data Options {
-  scan: cli.FileOrDash,     // a line of x, y and z for each point, or - for standard input
-  unit: points.Unit = :mm,  // the unit of the scan's coordinates
+  scan: cli.FileOrDash,  // a line of x, y and z for each point, or - for standard input
+  bottom: Dimension,  // the scanned surface's diameter at the bottom end
+  top: Dimension,  // its diameter at the top end
+  length: Dimension,  // the distance between the ends
+  tolerance: Positive,  // how far a point may be from the cone
+  max_ovalness: Positive,  // how much a ring's longest and shortest diameters may differ
+  max_dent: Positive,  // how far a patch may be from its ring's smooth shape
+  max_tilt: Positive?,  // how far the center line may lean from the z axis, in mm per meter
+  unit: Unit = :mm,  // the unit of the scan's coordinates
+  base: F64 = 0.0,  // the scan's z at the middle of the bottom end, in mm
+  ring_height: Dimension = 250.0,  // the most that a patch may measure along the section
+  sectors: Sectors = 72,  // how many patches go around it
+  min_points: MinPoints = 10,  // how many points each patch needs
+  spikes: Size = 0,  // how many of a patch's points may be out of tolerance
+  stray: Positive = 100.0,  // exclude points further than this from the cone
+  end_margin: NotNegative = 0.0,  // exclude this much of each end, as for a flange
+  skip: List<Area>,  // exclude the patches at these heights and degrees, as for a door
+}
+  where stray >= 2.0 * tolerance and stray >= 2.0 * max_dent,
+    "--stray must be at least twice --tolerance and --max-dent, or it would hide faults"
+
+Options is cli.Cli {
+  scan as "SCAN",
+  bottom as "--bottom MM",
+  top as "--top MM",
+  length as "--length MM",
+  tolerance as "--tolerance MM",
+  max_ovalness as "--max-ovalness MM",
+  max_dent as "--max-dent MM",
+  unit as "--unit",
+  base as "--base MM",
+  ring_height as "--ring-height MM",
+  stray as "--stray MM",
+  end_margin as "--end-margin MM",
+  skip as "--skip LOW..HIGH,FROM..TO"
 }
 
-Options is cli.Cli { scan as "SCAN", unit as "--unit" }
+fn Options.plan(self) -> Plan {
+  Plan {
+    cone: Cone { bottom_diameter: @bottom, top_diameter: @top, length: @length },
+    base: @base,
+    grid: Grid.new(@length, @ring_height, @sectors, @end_margin, @skip),
+    bands: Bands { tolerance: @tolerance, stray: @stray },
+    limits: Limits {
+      max_dent: @max_dent,
+      max_ovalness: @max_ovalness,
+      max_tilt: @max_tilt,
+      min_points: @min_points,
+      spikes: @spikes,
+    },
+  }
+}
 
 const bad_input: u8 = 2
+const output_lost: u8 = 4
 
 fn main() -> u8 {
   options = cli.read<Options>("roundness") catch e { return cli.report(e) }
-  scan = scan_file.read_scan(options.scan.path(), options.unit) catch e {
+  plan = options.plan() catch problem {
+    return cli.report(cli.invalid("roundness", problem.message))
+  }
+
+  scan = read_scan(options.scan.path(), options.unit) catch e {
     return io.report(bad_input, "roundness: {e}")
   }
 
-  Console.print("{points.point_count(scan)} points")
-  0
+  inspection = inspect(scan, plan) else return io.report(
+    bad_input,
+    "roundness: found no such cone in a scan of {point_count(scan)} points; check the diameters, --unit and --base",
+  )
+
+  io.write_stdout(summary(inspection)) catch e {
+    return io.report(output_lost, "roundness: the report was lost: {e}")
+  }
+
+  inspection.judgment.verdict.exit_code
 }

@@ -18,11 +18,9 @@ expect_text() {
   grep -qF -- "$2" "$1" || { echo "expected '$2' in $1, but got: $(cat "$1")"; exit 1; }
 }
 
-printf '1 2 3\n4 5 6\n' > scan
-expect_exit 0 "$PROGRAM" scan
-expect_text out '2 points'
+drawing='--bottom 4000 --top 3900 --length 3000 --tolerance 8 --max-ovalness 20 --max-dent 3'
 
-expect_exit 2 "$PROGRAM" missing
+expect_exit 2 "$PROGRAM" missing $drawing
 expect_text err 'no such file or folder'
 
 expect_exit 0 "$PROGRAM" --help
