@@ -8,6 +8,8 @@ import ./scan_file { read_scan }
 import ./summary { summary }
 import ./survey { Bands }
 import ./verdict { Limits, MinPoints }
+import ./wall_map { wall_map }
+import ./work_list { work_list }
 
 type Positive = F64 where 0.0 < it <= F64.max_value(), "must be more than 0"
 type NotNegative = F64 where 0.0 <= it <= F64.max_value(), "can't be negative"
@@ -86,7 +88,8 @@ fn main() -> u8 {
     "roundness: found no such cone in a scan of {point_count(scan)} points; check the diameters, --unit and --base",
   )
 
-  io.write_stdout(summary(inspection)) catch e {
+  report = "{wall_map(inspection)}\n{work_list(inspection)}{summary(inspection)}"
+  io.write_stdout(report) catch e {
     return io.report(output_lost, "roundness: the report was lost: {e}")
   }
 

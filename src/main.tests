@@ -45,6 +45,73 @@ test "a good section's summary" with scenarios {
   })
 }
 
+// The top two rings are 36 mm oval. There's a dent across 0 degrees, a bulge, and a door.
+fn battered(height: F64, degrees: F64) -> F64? {
+  if height > 2000.0 { return 9.0 * cos(2.0 * (degrees - 45.0)) }
+  if 500.0 < height < 1000.0 and (degrees > 345.0 or degrees < 30.0) { return -12.0 }
+  if 1000.0 < height < 1500.0 and 90.0 < degrees < 105.0 { return 5.0 }
+  if height < 1000.0 and 180.0 < degrees < 210.0 { none } else { 0.0 }
+}
+
+test "the whole report of a battered section" with scenarios {
+  with_scan(text_of(usual.points(battered)), () => {
+    result = run_command("scan {coarse} --skip 0..1000,180..210")
+    expect result.exit_code == 1 and result.stderr == ""
+    expect result.stdout == """
+           mm 0 deg 90    180   270    ovalness
+         2500|+#OO#+-=II=-+#OO#+-=II=-|  36.0 !
+         2000|+#OO#+-=II=-+#OO#+-=II=-|  36.0 !
+         1500|........................|   0.0
+         1000|......B.................|   0.0
+          500|DD..........  .........D|   0.0
+            0|............  ..........|   0.0
+      . on the cone    + # outward by over 1/4, 1/2 of the tolerance    - = inward
+      D dent   B bulge   O I too far out, in   ? too few points   blank: skipped
+
+      Reroll
+        too oval         2000..3000 mm  all around    diameters differ by 36.02 mm
+        dent             500..1000 mm   345..30 deg   worst -12.00 mm, 27 points out, 11.99 mm deep
+        bulge            1000..1500 mm  90..105 deg   worst +5.01 mm, 0 points out, 5.00 mm high
+        oval, wide side  2000..3000 mm  30..60 deg    worst +8.99 mm, 33 points out
+        oval, flat side  2000..3000 mm  120..150 deg  worst -8.97 mm, 32 points out
+        oval, wide side  2000..3000 mm  210..240 deg  worst +9.00 mm, 35 points out
+        oval, flat side  2000..3000 mm  300..330 deg  worst -9.03 mm, 34 points out
+
+      Points       1,260: 1,099 acceptable, 161 out of tolerance, 0 excluded
+      Excluded     0 off the wall, 0 beyond the ends, 0 in skipped patches
+      Center line  from x 700.0, y -1200.0 mm, settled after 2 rounds
+      Tilt         3.49 mm/m toward 70 deg
+      Ovalness     36.02 mm (0.92%) at 2000..2500 mm, widest at 45 deg, OVER the limit of 20 mm
+      Deviation    -12.00 to +9.00 mm, with a rounding error of at most 0.007 mm
+      Verdict      FAIL
+
+      """
+  })
+}
+
+test "an incomplete scan's report says where to scan again" with scenarios {
+  points = usual.points((height, degrees) => if height > 2500.0 and degrees > 180.0 {
+    none
+  } else {
+    battered(height, degrees)
+  })
+
+  with_scan(text_of(points), () => {
+    result = run_command("scan {coarse}")
+    expect result.exit_code == 3 and result.stdout.contains("Verdict      INCOMPLETE")
+    expect result.stdout.contains("2500|+#OO#+-=II=-????????????|\n")
+    expect result.stdout.contains("Reroll, if a complete scan agrees")
+    expect result.stdout.contains("""
+      Scan again
+        no shape        2500..3000 mm  all around    over a third is unseen or skipped
+        too few points  0..1000 mm     180..210 deg  4 patches with fewer than 4
+        too few points  2500..3000 mm  180..360 deg  12 patches with fewer than 4
+
+
+      """)
+  })
+}
+
 test "the report is the same from standard input, and in meters" with scenarios {
   with_scan(text_of(slightly_oval()), () => {
     expect run_command("- --unit m {coarse}", input: text_of(slightly_oval(), 1000.0))
