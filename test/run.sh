@@ -18,7 +18,42 @@ expect_text() {
   grep -qF -- "$2" "$1" || { echo "expected '$2' in $1, but got: $(cat "$1")"; exit 1; }
 }
 
-drawing='--bottom 4000 --top 3900 --length 3000 --tolerance 8 --max-ovalness 20 --max-dent 3'
+make_scan="$(dirname "$0")/make_scan.py"
+drawing='--bottom 4300 --top 3900 --length 24000 --tolerance 8 --max-ovalness 25 --max-dent 4'
+
+# The figures that are expected here are those that make_scan.py builds the section from.
+python3 "$make_scan" 2000000 > faulty.xyz
+expect_exit 1 "$PROGRAM" faulty.xyz $drawing
+expect_text out 'Points       2,000,000: '
+expect_text out 'Excluded     40,000 off the wall, '
+expect_text out 'Center line  from x 5000.0, y -3000.0 mm, settled'
+expect_text out 'Tilt         3.00 mm/m toward 60 deg'
+expect_text out 'too oval         22000..24000 mm'
+expect_text out '(0.90%) at 23750..24000 mm, widest at 30 deg'
+expect_text out 'dent             6500..7750 mm    185..220 deg'
+test "$(grep -c '^  dent\|^  bulge' out)" = 1
+
+# A pipe delivers the scan in other pieces than a file does.
+cat faulty.xyz | "$PROGRAM" - $drawing > piped || test $? = 1
+diff out piped
+
+# A bad line keeps its number, many batches into the file.
+sed '1500001s/ /,/' faulty.xyz > damaged.xyz
+expect_exit 2 "$PROGRAM" damaged.xyz $drawing
+expect_text err 'line 1500001:'
+
+python3 "$make_scan" 400000 good > good.xyz
+expect_exit 0 "$PROGRAM" good.xyz $drawing
+expect_text out 'Verdict      PASS'
+
+awk '!($1 > 7000 && $3 > 9000 && $3 < 9600)' good.xyz > shadowed.xyz
+expect_exit 3 "$PROGRAM" shadowed.xyz $drawing
+expect_text out 'too few points  9000..9'
+
+if [ -w /dev/full ]; then
+  "$PROGRAM" good.xyz $drawing > /dev/full 2> err && exit 1
+  expect_text err 'the report was lost'
+fi
 
 expect_exit 2 "$PROGRAM" missing $drawing
 expect_text err 'no such file or folder'
