@@ -4,6 +4,7 @@
 // semicolons separate them. Empty lines and those that begin with # or // hold no point. A scanner
 // writes "nan" where its beam didn't return, and that's still a point, which will be excluded.
 import vectors { Vec3, vec3 }
+import ./decimals { decimal_at }
 
 pub type Point = Vec3<F64>
 
@@ -41,19 +42,61 @@ BadLine is Shown {
 
 // Reads whole lines of a scan, which come after `lines_before` others.
 pub fn parse(text: [u8], unit: Unit, lines_before: Size = 0) -> Block fails BadLine {
-  var xs = List<F64>(), ys = List<F64>(), zs = List<F64>(), number: Int = lines_before
-  lines = if lines_before == 0 { text.strip_prefix(byte_order_mark) else text } else { text }
-  for untrimmed in lines.split('\n') {
+  var xs = List<F64>(), ys = List<F64>(), zs = List<F64>()
+  most_points = text.count(byte => byte == '\n') + 1
+  xs.reserve(most_points)
+  ys.reserve(most_points)
+  zs.reserve(most_points)
+
+  var number: Int = lines_before
+  var at: Size = if lines_before == 0 and text.starts_with(byte_order_mark) {
+    byte_order_mark.size
+  } else {
+    0
+  }
+
+  while at < text.size {
     number += 1
-    line = untrimmed.trim()
-    if line.is_empty() or line.starts_with("#") or line.starts_with("//") { continue }
-    point = parse_point(line) else fail BadLine { number }
+    (found, end) = if usual_line(text, at) is some((point, end)) {
+      (some(point), end)
+    } else {
+      any_line(text, at, number)
+    }
+
+    at = end + 1
+    point = found else continue
     xs.push(point.x * unit.millimeters)
     ys.push(point.y * unit.millimeters)
     zs.push(point.z * unit.millimeters)
   }
 
   Block { xs, ys, zs }
+}
+
+// The fast path, for plain decimals with one character between them. Returns the point and the end
+// of its line, or none to leave the line to `any_line`.
+inline fn usual_line(text: [u8], at: Size) -> (Point, Size)? {
+  (x, after_x) = try decimal_at(text, at)
+  separator = try text.get(after_x)
+  if not separators.has(separator) { return none }
+  (y, after_y) = try decimal_at(text, after_x + 1)
+  if text.get(after_y) != separator { return none }
+  (z, after_z) = try decimal_at(text, after_y + 1)
+
+  point = vec3(x, y, z)
+  (next, second) = (try text.get(after_z), try text.get(after_z + 1))
+  if next == '\n' { return (point, after_z) }
+  if next == '\r' and second == '\n' { return (point, after_z + 1) }
+  if next != separator or separators.has(second) { return none }
+  (point, after_z + text[after_z..].find_or_end('\n'))
+}
+
+// Returns the line's point, if it has one, and the end of the line.
+fn any_line(text: [u8], at: Size, number: Int) -> (Point?, Size) fails BadLine {
+  end = at + text[at..].find_or_end('\n')
+  line = text[at..end].trim()
+  if line.is_empty() or line.starts_with("#") or line.starts_with("//") { return (none, end) }
+  (parse_point(line) else fail BadLine { number }, end)
 }
 
 const byte_order_mark = "\u{feff}"

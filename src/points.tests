@@ -36,3 +36,33 @@ test "every point that's written is read back" (thousandths: List<(i32, i32, i32
   text = points.map(p => "{p.x.to_fixed(3)} {p.y} {p.z.to_fixed(6)}\n").join("")
   expect read_points(text) == points
 }
+
+table Number | text: Str {
+  whole      | "12"
+  negative   | "-0.25"
+  long       | "123456789.5"
+  fine       | "0.1234567890123456"
+  exponent   | "1e3"
+  lost       | "nan"
+  word       | "4x"
+}
+
+const gaps: [Str] = [" ", ",", ";", "\t", ", ", " ,", "\r", "\r\n", "\n", "."]
+
+test "the fast path reads a line just as the general one does" (x: Number, y: Number, z: Number) {
+  for first in gaps {
+    for second in gaps {
+      for third in gaps {
+        text = "{x.text}{first}{y.text}{second}{z.text}{third}77\n# and more"
+        if usual_line(text, 0) is some((point, end)) {
+          expect any_line(text, 0, 1) == (some(point), end)
+        }
+      }
+    }
+  }
+}
+
+test "the usual lines take the fast path" {
+  line = each("1.5 -2 300", "1.5,-2,300,9,9", "1.5\t-2\t300\r")
+  expect usual_line("{line}\n# and more", 0) == (vec3(1.5, -2.0, 300.0), line.size)
+}
