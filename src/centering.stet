@@ -7,7 +7,7 @@ import ./cone { CenterLine, Cone }
 import ./first_guess { guess_center_line, rough_reach }
 import ./gauge { Gauge }
 import ./grid { Grid }
-import ./points { Block, point_count }
+import ./points { Block }
 import ./shape { Shape, ring_shapes }
 import ./survey { Bands, Survey, survey_scan }
 
@@ -28,8 +28,9 @@ const settled_share = 0.005
 
 // Returns none if the scan has nothing like the cone in it.
 pub fn center(scan: [Block], cone: Cone, base: F64, grid: Grid, bands: Bands) -> Centered? {
-  claim if result is some(Centered { survey, .. }) {
-    survey.acceptable() + survey.out_of_tolerance() + survey.excluded() == point_count(scan)
+  claim if result is some(centered) {
+    centered.survey.is_of(scan, Gauge.new(cone, centered.line), grid, bands)
+      and centered.shapes.size == grid.rings
   }
 
   var line = try guess_center_line(scan, cone, base)

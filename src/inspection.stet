@@ -1,9 +1,10 @@
 // A whole check, from a scan's points to the verdict.
 import ./centering { Centered, center }
-import ./cone { Cone }
+import ./cone { CenterLine, Cone }
+import ./gauge { Gauge }
 import ./grid { Grid }
 import ./points { Block, point_count }
-import ./survey { Bands }
+import ./survey { Bands, Counter }
 import ./verdict { Judgment, Limits, judge }
 
 // What the inspector asks for. `base` is the scan's z at the middle of the bottom end.
@@ -13,7 +14,29 @@ pub data Inspection { plan: Plan, scanned: Int, centered: Centered, judgment: Ju
 
 // Returns none if the scan has nothing like the cone in it.
 pub fn inspect(scan: [Block], plan: Plan) -> Inspection? {
+  // Every point is counted exactly once.
+  claim if result is some(Inspection { centered: Centered { survey, .. }, .. }) {
+    survey.acceptable() + survey.out_of_tolerance() + survey.excluded() == point_count(scan)
+  }
+
+  // Going by the scan itself, no required patch of a section that passes has too few points, or too
+  // many that are out of tolerance.
+  claim if result is some(inspection) and inspection.judgment.verdict is :passed {
+    every patch, is_required in plan.grid.is_required {
+      if is_required {
+        points_in(scan, plan, inspection.centered.line, Counter { patch, only_out: false })
+            >= plan.limits.min_points
+          and points_in(scan, plan, inspection.centered.line, Counter { patch, only_out: true })
+            <= plan.limits.spikes
+      }
+    }
+  }
+
   centered = try center(scan, plan.cone, plan.base, plan.grid, plan.bands)
   judgment = judge(centered, plan.grid, plan.limits)
   Inspection { plan, scanned: point_count(scan), centered, judgment }
+}
+
+spec fn points_in(scan: [Block], plan: Plan, line: CenterLine, counter: Counter) -> Int {
+  counter.of_scan(scan, Gauge.new(plan.cone, line), plan.grid, plan.bands)
 }

@@ -1,6 +1,6 @@
 // Measures a whole scan against one center line, and counts each point in its patch or as excluded.
 import parallel
-import ./gauge { Gauge, Reading }
+import ./gauge { Gauge, Reading, Readings }
 import ./grid { Grid }
 import ./points { Block, point_count }
 
@@ -68,40 +68,101 @@ spec fn Survey.counted(self) -> Int {
     + @skipped
 }
 
+// One of the numbers that a verdict rests on: all of a patch's points, or those out of tolerance.
+pub data Counter { patch: Int, only_out: Bool }
+
+spec fn Counter.takes(self, reading: Reading, grid: Grid, bands: Bands) -> Bool {
+  distance = F64(reading.deviation.abs())
+  grid.patch_at(reading.height, reading.direction) is some(patch)
+    and patch == @patch
+    and grid.is_required[patch]
+    and distance <= bands.stray
+    and not (@only_out and distance <= bands.tolerance)
+}
+
+// What a counter should come to for the readings before `end`.
+spec fn Counter.of_readings(self, readings: Readings, end: Int, grid: Grid, bands: Bands) -> Int {
+  range_list(0, end).count(i => 0 <= i < readings.size() and @takes(readings.at(i), grid, bands))
+}
+
+pub spec fn Counter.of_scan(self, scan: [Block], gauge: Gauge, grid: Grid, bands: Bands) -> Int {
+  scan.sum(block => @of_readings(gauge.measure(block), block.size(), grid, bands))
+}
+
+spec fn Survey.value(self, counter: Counter) -> Int {
+  tally = @patches.get(counter.patch) else return 0
+  tally.out_of_tolerance + if counter.only_out { 0 } else { tally.acceptable }
+}
+
+// Whether each point is counted exactly once, and each patch has just the points that lie in it.
+pub spec fn Survey.is_of(self, scan: [Block], gauge: Gauge, grid: Grid, bands: Bands) -> Bool {
+  @patches.size == grid.size()
+    and @counted() == scan.sum(block => block.size())
+    and every counter: Counter { @value(counter) == counter.of_scan(scan, gauge, grid, bands) }
+}
+
 // This is fixed, so that the sums of floats are the same on any number of cores.
 const part_count = 8
 
+fn part_start(scan: [Block], part: Int) -> Int { scan.size * part / part_count }
+
 pub fn survey_scan(scan: [Block], gauge: Gauge, grid: Grid, bands: Bands) -> Survey {
-  // No point is lost or counted twice.
-  claim result.acceptable() + result.out_of_tolerance() + result.excluded() == point_count(scan)
-  claim result.patches.size == grid.size()
+  claim result.is_of(scan, gauge, grid, bands)
 
   parts = parallel.filled_by(part_count, part => {
-    blocks = scan[scan.size * part / part_count..scan.size * (part + 1) / part_count]
-    survey_blocks(blocks, gauge, grid, bands)
+    survey_blocks(scan[part_start(scan, part)..part_start(scan, part + 1)], gauge, grid, bands)
   })
 
   var whole = Survey { patches: List.filled(grid.size(), Tally {}) }
-  for part in parts { whole.merge(part) }
+  for part, survey in parts {
+    invariant whole.is_of(scan[..part_start(scan, part)], gauge, grid, bands)
+
+    whole.merge(survey)
+  }
+
   whole
 }
 
 fn survey_blocks(blocks: [Block], gauge: Gauge, grid: Grid, bands: Bands) -> Survey {
-  claim result.counted() == blocks.sum(block => block.size())
-  claim result.patches.size == grid.size()
+  claim result.is_of(blocks, gauge, grid, bands)
 
   var survey = Survey { patches: List.filled(grid.size(), Tally {}) }
-  for block in blocks {
-    readings = gauge.measure(block)
-    for index in 0..readings.size() { survey.count(readings.at(index), grid, bands) }
+  for done, block in blocks {
+    invariant survey.is_of(blocks[..done], gauge, grid, bands)
+
+    survey.count_all(gauge.measure(block), grid, bands)
   }
 
   survey
 }
 
+fn Survey.count_all(edit self, readings: Readings, grid: Grid, bands: Bands) {
+  require @patches.size == grid.size()
+  claim @patches.size == grid.size()
+  claim @counted() == (old self).counted() + readings.size()
+  claim every counter: Counter {
+    @value(counter)
+      == (old self).value(counter) + counter.of_readings(readings, readings.size(), grid, bands)
+  }
+
+  for index in 0..readings.size() {
+    invariant @patches.size == grid.size()
+    invariant @counted() == (old self).counted() + index
+    invariant every counter: Counter {
+      @value(counter)
+        == (old self).value(counter) + counter.of_readings(readings, index, grid, bands)
+    }
+
+    @count(readings.at(index), grid, bands)
+  }
+}
+
 inline fn Survey.count(edit self, reading: Reading, grid: Grid, bands: Bands) {
   require @patches.size == grid.size()
   claim @counted() == (old self).counted() + 1
+  claim every counter: Counter {
+    @value(counter) == (old self).value(counter) + Int(counter.takes(reading, grid, bands))
+  }
 
   match fate_of(reading, grid, bands) {
     :acceptable(patch) => {
@@ -121,6 +182,10 @@ inline fn Survey.count(edit self, reading: Reading, grid: Grid, bands: Bands) {
 fn Survey.merge(edit self, other: Survey) {
   require other.patches.size == @patches.size
   claim @counted() == (old self).counted() + other.counted()
+  claim @patches.size == other.patches.size
+  claim every counter: Counter {
+    @value(counter) == (old self).value(counter) + other.value(counter)
+  }
 
   for patch, tally in other.patches { @patches[patch] = @patches[patch].plus(tally) }
   @strays += other.strays

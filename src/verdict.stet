@@ -102,14 +102,9 @@ pub data Judgment { findings: List<Finding>, verdict: Verdict }
 pub fn judge(centered: Centered, grid: Grid, limits: Limits) -> Judgment {
   require centered.survey.patches.size == grid.size(), centered.shapes.size == grid.rings
 
-  // A section never passes while a required patch has too few points.
-  claim if result.verdict is :passed {
-    every patch, tally in centered.survey.patches {
-      if grid.is_required[patch] {
-        tally.acceptable + tally.out_of_tolerance >= limits.min_points
-      }
-    }
-  }
+  claim (result.verdict is :incomplete) == not is_fully_scanned(centered, grid, limits)
+  claim (result.verdict is :passed)
+    == (is_fully_scanned(centered, grid, limits) and is_within_limits(centered, grid, limits))
 
   findings = List.filled_by(grid.size(), patch => finding_at(centered, grid, limits, patch))
   has_gap = findings.any(finding => finding is :thin)
@@ -127,4 +122,34 @@ pub fn judge(centered: Centered, grid: Grid, limits: Limits) -> Judgment {
   }
 
   Judgment { findings, verdict }
+}
+
+spec fn is_fully_scanned(centered: Centered, grid: Grid, limits: Limits) -> Bool {
+  centered.is_settled and every patch in 0..grid.size() {
+    if grid.is_required[patch] {
+      centered.survey.patches.get(patch) is some(tally)
+        and tally.acceptable + tally.out_of_tolerance >= limits.min_points
+        and centered.shapes.get(patch / grid.sectors) is some(some(_))
+    }
+  }
+}
+
+spec fn is_within_limits(centered: Centered, grid: Grid, limits: Limits) -> Bool {
+  is_upright = if limits.max_tilt is some(limit) { centered.line.tilt() <= limit } else { true }
+  is_round = every found in centered.shapes {
+    if found is some(shape) { shape.ovalness() <= limits.max_ovalness }
+  }
+
+  is_smooth = every patch in 0..grid.size() {
+    if grid.is_required[patch]
+        and centered.survey.patches.get(patch) is some(tally)
+        and centered.shapes.get(patch / grid.sectors) is some(some(shape))
+        and tally.mean() is some(mean) {
+      tally.out_of_tolerance <= limits.spikes
+        and (mean - shape.parts_in(patch % grid.sectors, grid.sectors).total()).abs()
+          <= limits.max_dent
+    }
+  }
+
+  is_upright and is_round and is_smooth
 }
