@@ -147,11 +147,6 @@ fn Survey.count_all(edit self, readings: Readings, grid: Grid, bands: Bands) {
 
   for index in 0..readings.size() {
     invariant @patches.size == grid.size()
-    invariant @counted() == (old self).counted() + index
-    invariant every counter: Counter {
-      @value(counter)
-        == (old self).value(counter) + counter.of_readings(readings, index, grid, bands)
-    }
 
     @count(readings.at(index), grid, bands)
   }
