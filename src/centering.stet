@@ -20,11 +20,17 @@ pub data Centered {
   is_settled: Bool,
 }
 
-// Three or four rounds are usual.
+// Two to four rounds are usual.
 const max_rounds = 20
 
-// The line has settled once it would move by less than this share of the tolerance.
-const settled_share = 0.005
+// Whether to stop at a line that would move by `move`, after a move of `last_move`. Points at the
+// edge of a patch can change sides in each round, as a regular pattern or a floor's do. The line
+// then hops back and forth and gets no better, so a looser limit applies once its moves stop
+// shrinking.
+fn has_settled(move: F64, last_move: F64, tolerance: F64) -> Bool {
+  is_hopping = move >= 0.8 * last_move
+  move <= tolerance / if is_hopping { 10.0 } else { 200.0 }
+}
 
 // Returns none if the scan has nothing like the cone in it.
 pub fn center(scan: [Block], cone: Cone, base: F64, grid: Grid, bands: Bands) -> Centered? {
@@ -40,7 +46,7 @@ pub fn center(scan: [Block], cone: Cone, base: F64, grid: Grid, bands: Bands) ->
   rough_shapes = ring_shapes(survey_scan(scan, Gauge.new(cone, line), grid, wide), grid)
   if drift_of(rough_shapes, grid) is some(drift) { line = follow(line, drift) }
 
-  var rounds = 1
+  var rounds = 1, last_move = F64.infinity()
   loop {
     rounds += 1
     survey = survey_scan(scan, Gauge.new(cone, line), grid, bands)
@@ -48,12 +54,14 @@ pub fn center(scan: [Block], cone: Cone, base: F64, grid: Grid, bands: Bands) ->
     drift = drift_of(shapes, grid)
       else return Centered { line, survey, shapes, rounds, is_settled: false }
 
-    is_settled = drift.largest(cone.length) <= settled_share * bands.tolerance
+    move = drift.largest(cone.length)
+    is_settled = has_settled(move, last_move, bands.tolerance)
     if is_settled or rounds == max_rounds {
       return Centered { line, survey, shapes, rounds, is_settled }
     }
 
     line = follow(line, drift)
+    last_move = move
   }
 }
 

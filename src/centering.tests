@@ -73,3 +73,27 @@ test "half a cone doesn't settle a line, but its points are still counted" {
   expect not centered.is_settled
   expect survey.acceptable() + survey.out_of_tolerance() + survey.excluded() == points.size
 }
+
+test "a line settles though a regular pattern of points lies on the patches' edges" {
+  oval = each(5.0, 10.0, 20.0)
+  setup = Setup { tilt_degrees: each(0.0, 0.3) }
+  var points = List<Point>()
+  for row in 0..=12 {
+    for column in 0..144 {
+      (height, degrees) = (250.0 * F64(row), 2.5 * F64(column))
+      radius = can.radius_at(height) + oval * cos(2.0 * degrees - 57.0)
+      points.push(setup.place(vec3(radius * cos(degrees), radius * cos(degrees - 90.0), height)))
+    }
+  }
+
+  centered = center_points(setup, points)
+  expect centered.is_settled and miss(centered.line, setup) < 0.8
+}
+
+test has_settled {
+  0.04, 50.0, 8.0     => true
+  0.5, 50.0, 8.0      => false
+  0.5, 0.5, 8.0       => true
+  0.9, 0.9, 8.0       => false
+  F64.nan(), 0.5, 8.0 => false
+}

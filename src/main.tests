@@ -69,19 +69,19 @@ test "the whole report of a battered section" with scenarios {
       D dent   B bulge   O I too far out, in   ? too few points   blank: skipped
 
       Reroll
-        too oval         2000..3000 mm  all around    diameters differ by 36.02 mm
+        too oval         2000..3000 mm  all around    diameters differ by 36.00 mm
         dent             500..1000 mm   345..30 deg   worst -12.00 mm, 27 points out, 11.99 mm deep
-        bulge            1000..1500 mm  90..105 deg   worst +5.01 mm, 0 points out, 5.00 mm high
-        oval, wide side  2000..3000 mm  30..60 deg    worst +8.99 mm, 33 points out
-        oval, flat side  2000..3000 mm  120..150 deg  worst -8.97 mm, 32 points out
-        oval, wide side  2000..3000 mm  210..240 deg  worst +9.00 mm, 35 points out
-        oval, flat side  2000..3000 mm  300..330 deg  worst -9.03 mm, 34 points out
+        bulge            1000..1500 mm  90..105 deg   worst +5.00 mm, 0 points out, 5.00 mm high
+        oval, wide side  2000..3000 mm  30..60 deg    worst +9.00 mm, 33 points out
+        oval, flat side  2000..3000 mm  120..150 deg  worst -9.00 mm, 32 points out
+        oval, wide side  2000..3000 mm  210..240 deg  worst +8.99 mm, 35 points out
+        oval, flat side  2000..3000 mm  300..330 deg  worst -9.00 mm, 32 points out
 
-      Points       1,260: 1,099 acceptable, 161 out of tolerance, 0 excluded
+      Points       1,260: 1,101 acceptable, 159 out of tolerance, 0 excluded
       Excluded     0 off the wall, 0 beyond the ends, 0 in skipped patches
       Center line  from x 700.0, y -1200.0 mm, settled after 2 rounds
       Tilt         3.49 mm/m toward 70 deg
-      Ovalness     36.02 mm (0.92%) at 2000..2500 mm, widest at 45 deg, OVER the limit of 20 mm
+      Ovalness     36.00 mm (0.92%) at 2500..3000 mm, widest at 45 deg, OVER the limit of 20 mm
       Deviation    -12.00 to +9.00 mm, with a rounding error of at most 0.007 mm
       Verdict      FAIL
 

@@ -5,7 +5,7 @@
 import arrays
 import math { tau }
 import ./grid { Grid }
-import ./survey { Survey }
+import ./survey { Mean, Survey }
 
 // All of these are in millimeters of radius.
 pub data Shape {
@@ -24,13 +24,13 @@ pub fn Shape.long_axis_degrees(self) -> F64 {
   (@oval_45.atan2(@oval_0).to_degrees() / 2.0).floor_mod(180.0)
 }
 
-// How much each part of a shape adds to the deviation in one sector.
+// How much each part of a shape adds to the deviation in one patch.
 pub data Parts { size: F64, shift: F64, oval: F64 }
 
 pub fn Parts.total(self) -> F64 { @size + @shift + @oval }
 
-pub fn Shape.parts_in(self, sector: Int, sectors: Int) -> Parts {
-  wave = waves_in(sector, sectors)
+pub fn Shape.parts_around(self, direction: F64, sectors: Int) -> Parts {
+  wave = waves_around(direction, sectors)
   Parts {
     size: @size,
     shift: @shift_0 * wave[1] + @shift_90 * wave[2],
@@ -42,20 +42,21 @@ pub fn Shape.parts_in(self, sector: Int, sectors: Int) -> Parts {
 pub fn ring_shapes(survey: Survey, grid: Grid) -> List<Shape?> {
   claim result.size == grid.rings
 
-  waves = List.filled_by(grid.sectors, sector => waves_in(sector, grid.sectors))
   List.filled_by(grid.rings, ring => {
     tallies = survey.patches[ring * grid.sectors..(ring + 1) * grid.sectors]
-    fit_ring(tallies.map(tally => tally.mean()), waves)
+    fit_ring(tallies.map(tally => tally.mean()))
   })
 }
 
 // One number for each field of a Shape, in the same order.
 type Terms = [F64; 5]
 
-// The mean of each wave over a sector, which is a little less than its value in the middle.
-fn waves_in(sector: Int, sectors: Int) -> Terms {
+// The mean of each wave over a sector's width, which is a little less than its value in the middle.
+// That middle is the mean direction of a patch's points, in turns, and not the patch's own.
+// Otherwise a patch that's half hidden on the flank of an oval would look dented.
+fn waves_around(direction: F64, sectors: Int) -> Terms {
   width = tau / F64(sectors)
-  middle = (F64(sector) + 0.5) * width
+  middle = direction * tau
   (once, twice) = ((width / 2.0).sin() / (width / 2.0), width.sin() / width)
   [
     1.0,
@@ -76,11 +77,10 @@ const smooth_enough = 0.25
 // Every patch starts with the same weight, however many points it has, so the side near the scanner
 // doesn't outvote the rest. Those that miss the shape then lose weight, or a dent would be spread
 // into it and look like ovalness.
-fn fit_ring(means: [F64?], waves: [Terms]) -> Shape? {
-  var samples = List<Sample>()
-  for sector, mean in means {
-    if mean is some(deviation) { samples.push(Sample { wave: waves[sector], deviation }) }
-  }
+fn fit_ring(means: [Mean?]) -> Shape? {
+  var samples = means.filter_map(found => found.map(mean => {
+    Sample { wave: waves_around(mean.direction, means.size), deviation: mean.deviation }
+  }))
 
   // On a shorter arc, the waves look too much alike.
   if 3 * samples.size < 2 * means.size { return none }

@@ -1,14 +1,21 @@
 // Fits a ring whose deviation at each angle in degrees is given, or is none where it wasn't
 // scanned.
 fn fit(sectors: Size, deviation_at: fn(F64) -> F64?) -> Shape? {
-  var means = List<F64?>()
+  var means = List<Mean?>()
   for sector in 0..sectors {
     angles = List.filled_by(40, i => (F64(sector) + (F64(i) + 0.5) / 40.0) * 360.0 / F64(sectors))
     seen = angles.filter_map(degrees => deviation_at(degrees))
-    means.push(if seen.is_empty() { none } else { seen.sum() / F64(seen.size) })
+    direction = (F64(sector) + 0.5) / F64(sectors)
+    means.push(
+      if seen.is_empty() {
+        none
+      } else {
+        Mean { deviation: seen.sum() / F64(seen.size), direction }
+      }
+    )
   }
 
-  fit_ring(means, List.filled_by(sectors, sector => waves_in(sector, sectors)))
+  fit_ring(means)
 }
 
 fn cos(degrees: F64) -> F64 { degrees.to_radians().cos() }
@@ -43,7 +50,7 @@ test "a dent doesn't leak into the shape" (start: u16, depth: Millimeters) {
   }) else panic("the whole ring was seen")
 
   for sector in 0..72 {
-    parts = shape.parts_in(sector, 72)
+    parts = shape.parts_around((F64(sector) + 0.5) / 72.0, 72)
     expect parts.size.abs() < 0.05 and parts.shift.abs() < 0.05
     expect parts.oval.is_near(2.0 * cos(10.0 * F64(sector) + 5.0), 0.05)
   }

@@ -18,19 +18,24 @@ inline fn fate_of(reading: Reading, grid: Grid, bands: Bands) -> Fate {
   if distance <= bands.tolerance { :acceptable(patch) } else { :out_of_tolerance(patch) }
 }
 
-// The points of one patch, and the sum and the extremes of their deviations.
+// The points of one patch, the sums of their readings, and the extremes of their deviations.
 pub data Tally {
   acceptable: Size = 0,
   out_of_tolerance: Size = 0,
-  sum: F64 = 0.0,
+  deviation_sum: F64 = 0.0,
+  direction_sum: F64 = 0.0,
   lowest: F32 = F32.infinity(),
   highest: F32 = -F32.infinity(),
 }
 
 pub fn Tally.points(self) -> Int { @acceptable + @out_of_tolerance }
 
-pub fn Tally.mean(self) -> F64? {
-  if @points() == 0 { none } else { @sum / F64(@points()) }
+// The direction is in turns. It's off the patch's middle if the points are unevenly spread.
+pub data Mean { deviation: F64, direction: F64 }
+
+pub fn Tally.mean(self) -> Mean? {
+  if @points() == 0 { return none }
+  Mean { deviation: @deviation_sum / F64(@points()), direction: @direction_sum / F64(@points()) }
 }
 
 // The deviation that's furthest from the cone, on either side.
@@ -38,8 +43,10 @@ pub fn Tally.worst(self) -> F64 {
   F64(if @highest >= -@lowest { @highest } else { @lowest })
 }
 
-inline fn Tally.note(edit self, deviation: F32) {
-  @sum += F64(deviation)
+inline fn Tally.note(edit self, reading: Reading) {
+  deviation = reading.deviation
+  @deviation_sum += F64(deviation)
+  @direction_sum += F64(reading.direction)
   @lowest = if deviation < @lowest { deviation } else { @lowest }
   @highest = if deviation > @highest { deviation } else { @highest }
 }
@@ -48,7 +55,8 @@ fn Tally.plus(self, other: Tally) -> Tally {
   Tally {
     acceptable: @acceptable + other.acceptable,
     out_of_tolerance: @out_of_tolerance + other.out_of_tolerance,
-    sum: @sum + other.sum,
+    deviation_sum: @deviation_sum + other.deviation_sum,
+    direction_sum: @direction_sum + other.direction_sum,
     lowest: min(@lowest, other.lowest),
     highest: max(@highest, other.highest),
   }
@@ -162,11 +170,11 @@ inline fn Survey.count(edit self, reading: Reading, grid: Grid, bands: Bands) {
   match fate_of(reading, grid, bands) {
     :acceptable(patch) => {
       @patches[patch].acceptable += 1
-      @patches[patch].note(reading.deviation)
+      @patches[patch].note(reading)
     }
     :out_of_tolerance(patch) => {
       @patches[patch].out_of_tolerance += 1
-      @patches[patch].note(reading.deviation)
+      @patches[patch].note(reading)
     }
     :stray => @strays += 1
     :beyond_ends => @beyond_ends += 1

@@ -56,7 +56,11 @@ test "each point is counted where it belongs, however the scan is split" (runs: 
     own = near.filter(spot => spot.ring * 12 + spot.sector == patch).map(spot => spot.deviation())
     expect tally.acceptable == own.count(deviation => deviation.abs() < 5.0)
     expect tally.out_of_tolerance == own.count(deviation => deviation.abs() > 5.0)
-    expect tally.sum.is_near(own.sum(), 0.001 * F64(own.size))
+    expect tally.deviation_sum.is_near(own.sum(), 0.001 * F64(own.size))
+    if tally.mean() is some(mean) {
+      expect (360.0 * mean.direction).is_near(F64(30 * (patch % 12) + 11), 0.001)
+    }
+
     if own.min() is some(lowest) { expect F64(tally.lowest).is_near(lowest, 0.001) }
     if own.max() is some(highest) { expect F64(tally.highest).is_near(highest, 0.001) }
   }

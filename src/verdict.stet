@@ -33,7 +33,8 @@ pub type Finding = skipped | thin | sound | faulty(Fault)
 // What the smooth shape of a patch's ring comes to in that patch.
 fn smooth_parts(centered: Centered, grid: Grid, patch: Size) -> Parts? {
   shape = try centered.shapes[patch / grid.sectors]
-  shape.parts_in(patch % grid.sectors, grid.sectors)
+  mean = try centered.survey.patches[patch].mean()
+  shape.parts_around(mean.direction, grid.sectors)
 }
 
 pub fn finding_at(centered: Centered, grid: Grid, limits: Limits, patch: Size) -> Finding {
@@ -45,7 +46,7 @@ fn judge_patch(tally: Tally, smooth: Parts?, limits: Limits) -> Finding {
   if tally.points() < limits.min_points { return :thin }
 
   if smooth is some(parts) and tally.mean() is some(mean) {
-    depth = mean - parts.total()
+    depth = mean.deviation - parts.total()
     if not (depth.abs() <= limits.max_dent) {
       side = side_of(depth)
       deviation = F64(if side is :outward { tally.highest } else { tally.lowest })
@@ -146,7 +147,7 @@ spec fn is_within_limits(centered: Centered, grid: Grid, limits: Limits) -> Bool
         and centered.shapes.get(patch / grid.sectors) is some(some(shape))
         and tally.mean() is some(mean) {
       tally.out_of_tolerance <= limits.spikes
-        and (mean - shape.parts_in(patch % grid.sectors, grid.sectors).total()).abs()
+        and (mean.deviation - shape.parts_around(mean.direction, grid.sectors).total()).abs()
           <= limits.max_dent
     }
   }

@@ -108,7 +108,14 @@ test "tilt is no fault of the wall, and only fails a section that has a limit fo
 }
 
 test "one point out of tolerance fails a patch, unless spikes are allowed" {
-  tally = Tally { acceptable: 99, out_of_tolerance: 1, sum: 9.0, lowest: 0.0, highest: 9.0 }
+  tally = Tally {
+    acceptable: 99,
+    out_of_tolerance: 1,
+    deviation_sum: 9.0,
+    lowest: 0.0,
+    highest: 9.0,
+  }
+
   flat = Parts { size: 0.0, shift: 0.0, oval: 0.0 }
   expect judge_patch(tally, flat, strict)
     == :faulty(Fault { cause: :local, side: :outward, deviation: 9.0, depth: none })
@@ -118,4 +125,13 @@ test "one point out of tolerance fails a patch, unless spikes are allowed" {
 test "a gap comes before a fault" {
   judgment = judge_wall((height, degrees) => if is_in(7, height, degrees) { none } else { 9.0 })
   expect judgment.verdict == :incomplete and not faults(judgment).is_empty()
+}
+
+test "a patch that's half hidden on the flank of an oval isn't taken for a dent" {
+  limits = Limits { max_dent: 0.3, max_ovalness: 30.0, min_points: 3 }
+  judgment = judge_wall(
+    (_, degrees) => if 40.0 < degrees < 47.5 { none } else { 7.0 * cos(2.0 * degrees) },
+    limits,
+  )
+  expect judgment.verdict == :passed
 }

@@ -18,7 +18,7 @@ pub fn wall_map(inspection: Inspection) -> Text {
     text.add("{fixed(grid.height_at(F64(ring)), 0).pad_start(margin - 1)}|")
     for patch in ring * grid.sectors..(ring + 1) * grid.sectors {
       mean = inspection.centered.survey.patches[patch].mean()
-      share = mean.map(deviation => deviation / inspection.plan.bands.tolerance)
+      share = mean.map(found => found.deviation / inspection.plan.bands.tolerance)
       text.add(symbol(inspection.judgment.findings[patch], share))
     }
 
