@@ -5,8 +5,8 @@
   that the section should stand in, and the middle of its bottom end is at z = `--base`. So a scan
   has to be aligned to the bottom flange first, or its tilt is only that of the scanner. Tilt fails a
   section only if `--max-tilt` is given.
-- **Should the length be checked?** Here it isn't. The drawing's length says where the wall should
-  be, so a short section has empty patches, but wall beyond the drawing's ends is only excluded.
+- **Should the length be held to a tolerance?** Here it isn't. A section that's short or long by more
+  than about a ring's height is reported as incomplete, and a smaller error isn't noticed.
 - **Which patches are required?** Here all are, unless the inspector skips an area such as a door.
 
 ## Rules that must always hold

@@ -1,7 +1,7 @@
 // Divides the unrolled wall into patches: rings from the bottom up, and sectors around each ring.
 import ./cone { Dimension }
 
-// Each core tallies every patch for itself, so this keeps a check within about half a gigabyte.
+// Each core tallies every patch for itself, so this keeps the tallies within about 400 MB.
 const max_patches = 1_000_000
 
 // With fewer sectors, a ring's ovalness can't be told from a dent.
@@ -95,6 +95,9 @@ pub fn Grid.size(self) -> Size { @is_required.size }
 pub fn Grid.height_at(self, rings: F64) -> F64 { @low + rings / @rings_per_millimeter }
 
 pub fn Grid.degrees_at(self, sectors: F64) -> F64 { sectors * 360.0 / F64(@sectors) }
+
+// The two end margins are equal, so `low + high` is the section's length.
+pub fn Grid.is_past_an_end(self, height: F32) -> Bool { height < 0.0 or F64(height) > @low + @high }
 
 // Returns none beyond the first or the last ring. The direction is in turns.
 pub inline fn Grid.patch_at(self, height: F32, direction: F32) -> Size? {

@@ -15,8 +15,8 @@ pub data Inspection { plan: Plan, scanned: Int, centered: Centered, judgment: Ju
 // Returns none if the scan has nothing like the cone in it.
 pub fn inspect(scan: [Block], plan: Plan) -> Inspection? {
   // Every point is counted exactly once.
-  claim if result is some(Inspection { centered: Centered { survey, .. }, .. }) {
-    survey.acceptable() + survey.out_of_tolerance() + survey.excluded() == point_count(scan)
+  claim if result is some(Inspection { centered: Centered { survey, .. }, scanned, .. }) {
+    survey.counted() == scan.sum(block => block.size()) and scanned == survey.counted()
   }
 
   // Going by the scan itself, no required patch of a section that passes has too few points, or too

@@ -131,8 +131,19 @@ test "each option has its say in the verdict" with scenarios {
     expect run_command("scan {coarse} --bottom 4040 --top 3940").exit_code == 1
     expect run_command("scan {coarse} --bottom 4040 --top 3940 --stray 16").exit_code == 3
     expect run_command("scan {coarse} --base -500").exit_code == 3
-    expect run_command("scan {coarse} --base -500 --skip 0..500,0..360").exit_code == 1
-    expect run_command("scan {coarse} --base -500 --end-margin 500 --tolerance 10").exit_code == 0
+    longer = "scan {coarse} --base -500 --length 3500 --bottom 4017"
+    expect run_command(longer).exit_code == 3
+    expect run_command("{longer} --skip 0..500,0..360").exit_code == 0
+    expect run_command("{longer} --end-margin 500").exit_code == 0
+  })
+}
+
+test "a section that's more than a ring longer than its drawing doesn't pass" with scenarios {
+  with_scan(text_of(slightly_oval()), () => {
+    result =
+      run_command("scan {coarse} {each("--top 3920", "--base 600 --bottom 3980")} --length 2400")
+    expect result.exit_code == 3 and result.stdout.contains("too long  past the ends")
+    expect run_command("scan {coarse} --length 2970").exit_code == 0
   })
 }
 

@@ -8,12 +8,22 @@ import ./points { Block, point_count }
 // other than the wall, such as the floor or a support.
 pub data Bands { tolerance: F64, stray: F64 }
 
-type Fate = acceptable(Size) | out_of_tolerance(Size) | stray | beyond_ends | skipped
+type Fate =
+  | acceptable(Size)
+  | out_of_tolerance(Size)
+  | stray
+  | overhang     // past an end, and just where the cone would go on
+  | beyond_ends  // any other point that's past an end, or in its margin
+  | skipped
 
 inline fn fate_of(reading: Reading, grid: Grid, bands: Bands) -> Fate {
   distance = F64(reading.deviation.abs())
   if not (distance <= bands.stray) { return :stray }  // This includes NaN.
-  patch = grid.patch_at(reading.height, reading.direction) else return :beyond_ends
+  patch = grid.patch_at(reading.height, reading.direction) else {
+    is_overhang = distance <= bands.tolerance and grid.is_past_an_end(reading.height)
+    return if is_overhang { :overhang } else { :beyond_ends }
+  }
+
   if not grid.is_required[patch] { return :skipped }
   if distance <= bands.tolerance { :acceptable(patch) } else { :out_of_tolerance(patch) }
 }
@@ -62,18 +72,30 @@ fn Tally.plus(self, other: Tally) -> Tally {
   }
 }
 
-pub data Survey { patches: List<Tally>, strays: Size = 0, beyond_ends: Size = 0, skipped: Size = 0 }
+pub data Survey {
+  patches: List<Tally>,
+  strays: Size = 0,
+  overhang: Size = 0,
+  beyond_ends: Size = 0,
+  skipped: Size = 0,
+}
 
 pub fn Survey.acceptable(self) -> Int { @patches.sum(tally => tally.acceptable) }
 pub fn Survey.out_of_tolerance(self) -> Int { @patches.sum(tally => tally.out_of_tolerance) }
-pub fn Survey.excluded(self) -> Int { @strays + @beyond_ends + @skipped }
+pub fn Survey.excluded(self) -> Int { @strays + @overhang + @beyond_ends + @skipped }
 
-spec fn Survey.counted(self) -> Int {
+pub spec fn Survey.counted(self) -> Int {
   @patches.sum(tally => tally.acceptable)
     + @patches.sum(tally => tally.out_of_tolerance)
     + @strays
+    + @overhang
     + @beyond_ends
     + @skipped
+}
+
+// The three figures in the report cover all that's counted.
+pub proof fn figures_add_up(survey: Survey) {
+  claim survey.acceptable() + survey.out_of_tolerance() + survey.excluded() == survey.counted()
 }
 
 // One of the numbers that a verdict rests on: all of a patch's points, or those out of tolerance.
@@ -177,6 +199,7 @@ inline fn Survey.count(edit self, reading: Reading, grid: Grid, bands: Bands) {
       @patches[patch].note(reading)
     }
     :stray => @strays += 1
+    :overhang => @overhang += 1
     :beyond_ends => @beyond_ends += 1
     :skipped => @skipped += 1
   }
@@ -192,6 +215,7 @@ fn Survey.merge(edit self, other: Survey) {
 
   for patch, tally in other.patches { @patches[patch] = @patches[patch].plus(tally) }
   @strays += other.strays
+  @overhang += other.overhang
   @beyond_ends += other.beyond_ends
   @skipped += other.skipped
 }

@@ -47,7 +47,9 @@ test "each point is counted where it belongs, however the scan is split" (runs: 
   spots = runs.flat_map(run => run)
   near = spots.filter(spot => spot.deviation().abs() < 50.0)
   expect survey.strays == spots.size - near.size
-  expect survey.beyond_ends == near.count(spot => spot.ring is -1 | 2)
+  past = near.filter(spot => spot.ring is -1 | 2)
+  expect survey.overhang == past.count(spot => spot.deviation().abs() < 5.0)
+  expect survey.beyond_ends == past.size - survey.overhang
   expect survey.skipped == near.count(spot => spot.ring == 0 and spot.sector == 0)
   expect survey.patches[0].points() == 0
 

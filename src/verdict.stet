@@ -5,7 +5,7 @@ import ./centering { Centered }
 import ./cone { CenterLine }
 import ./grid { Grid }
 import ./shape { Parts, Shape }
-import ./survey { Tally }
+import ./survey { Survey, Tally }
 
 pub type MinPoints = Int where it >= 1, "must be at least 1"
 
@@ -90,6 +90,13 @@ pub fn is_unmeasured(centered: Centered, grid: Grid, patch: Size) -> Bool {
   grid.is_required[patch] and centered.shapes[patch / grid.sectors] is none
 }
 
+// Whether the wall goes on past the drawing's ends, with more points than an average ring has. That
+// wall isn't checked, so either the drawing or the base is wrong. A floor has far fewer points
+// there.
+pub fn has_overhang(survey: Survey, grid: Grid) -> Bool {
+  survey.overhang * grid.rings > survey.acceptable() + survey.out_of_tolerance() + survey.skipped
+}
+
 pub table Verdict | exit_code: u8 {
   passed          | 0
   failed          | 1
@@ -110,6 +117,7 @@ pub fn judge(centered: Centered, grid: Grid, limits: Limits) -> Judgment {
   findings = List.filled_by(grid.size(), patch => finding_at(centered, grid, limits, patch))
   has_gap = findings.any(finding => finding is :thin)
     or any patch in 0..grid.size() { is_unmeasured(centered, grid, patch) }
+    or has_overhang(centered.survey, grid)
   has_fault = findings.any(finding => finding is :faulty(_))
     or centered.shapes.any(found => found is some(shape) and limits.is_too_oval(shape))
     or limits.is_too_tilted(centered.line)
@@ -126,13 +134,19 @@ pub fn judge(centered: Centered, grid: Grid, limits: Limits) -> Judgment {
 }
 
 spec fn is_fully_scanned(centered: Centered, grid: Grid, limits: Limits) -> Bool {
-  centered.is_settled and every patch in 0..grid.size() {
-    if grid.is_required[patch] {
-      centered.survey.patches.get(patch) is some(tally)
-        and tally.acceptable + tally.out_of_tolerance >= limits.min_points
-        and centered.shapes.get(patch / grid.sectors) is some(some(_))
+  survey = centered.survey
+  on_wall = survey.patches.sum(tally => tally.acceptable)
+    + survey.patches.sum(tally => tally.out_of_tolerance)
+    + survey.skipped
+  centered.is_settled
+    and survey.overhang * grid.rings <= on_wall
+    and every patch in 0..grid.size() {
+      if grid.is_required[patch] {
+        centered.survey.patches.get(patch) is some(tally)
+          and tally.acceptable + tally.out_of_tolerance >= limits.min_points
+          and centered.shapes.get(patch / grid.sectors) is some(some(_))
+      }
     }
-  }
 }
 
 spec fn is_within_limits(centered: Centered, grid: Grid, limits: Limits) -> Bool {

@@ -3,7 +3,7 @@ import unicode
 import ./grid { Grid }
 import ./inspection { Inspection }
 import ./places { Place, find_places }
-import ./verdict { Cause, Side, is_unmeasured }
+import ./verdict { Cause, Side, has_overhang, is_unmeasured }
 import ./wording { fixed, heights, signed }
 
 type Row = List<Text>
@@ -17,6 +17,10 @@ pub fn work_list(inspection: Inspection) -> Text {
     } else {
       reroll.push(fault_row(inspection, place))
     }
+  }
+
+  if has_overhang(inspection.centered.survey, inspection.plan.grid) {
+    rescan.push(row("too long", "past the ends", "all around", "check --length and --base"))
   }
 
   is_complete = inspection.judgment.verdict is not :incomplete
