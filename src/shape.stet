@@ -2,7 +2,6 @@
 //
 // Around a ring, a wrong size is the same everywhere, a shifted center rises and falls once, and
 // ovalness does so twice. A dent is none of those, so it remains when they're subtracted.
-import arrays
 import math { tau }
 import ./grid { Grid }
 import ./survey { Mean, Survey }
@@ -123,7 +122,8 @@ fn least_squares(samples: [Sample]) -> Terms {
   }
 
   for pivot in 0..5 {
-    scaled = arrays.map(rows[pivot], entry => entry / rows[pivot][pivot])
+    var scaled = rows[pivot]
+    for edit entry in scaled { entry /= rows[pivot][pivot] }
     for edit row in rows {
       factor = row[pivot]
       for column in 0..6 { row[column] -= factor * scaled[column] }
@@ -132,5 +132,5 @@ fn least_squares(samples: [Sample]) -> Terms {
     rows[pivot] = scaled
   }
 
-  arrays.map(rows, row => row[5])
+  [rows[0][5], rows[1][5], rows[2][5], rows[3][5], rows[4][5]]
 }
