@@ -49,6 +49,15 @@ pub fn Setup.points(self, wall: fn(F64, F64) -> F64?) -> List<Point> {
   points
 }
 
+// Falls from its middle to its rim as a raised cosine. With a negative depth, it's a bulge.
+pub data Dent { depth: F64, height: F64, degrees: F64, length: F64, span_degrees: F64 }
+
+pub fn Dent.deviation(self, height: F64, degrees: F64) -> F64 {
+  aside = (degrees - @degrees + 180.0).floor_mod(360.0) - 180.0
+  to_rim = 2.0 * ((height - @height) / @length).hypot(aside / @span_degrees)
+  if to_rim < 1.0 { -@depth * (1.0 + cos(180.0 * to_rim)) / 2.0 } else { 0.0 }
+}
+
 // Points all over the room, and on its floor.
 pub fn Setup.clutter(self, count: Size) -> List<Point> {
   var rng = random.new(@seed + 1)

@@ -1,6 +1,7 @@
 // These tests run the real main on a simulated machine.
+import vectors { vec3 }
 import server/scenarios { CommandResult, run_command }
-import ./made_up { Setup, cos }
+import ./made_up { Dent, Setup, cos }
 import ./points { Point }
 
 const drawing =
@@ -144,6 +145,34 @@ test "a section that's more than a ring longer than its drawing doesn't pass" wi
       run_command("scan {coarse} {each("--top 3920", "--base 600 --bottom 3980")} --length 2400")
     expect result.exit_code == 3 and result.stdout.contains("too long  past the ends")
     expect run_command("scan {coarse} --length 2970").exit_code == 0
+  })
+}
+
+// This has 2 rings of 24 patches, with 110 points in each.
+const short = "--bottom 1500 --top 1490 --length 500 --sectors 24 --tolerance 20 --max-ovalness 20"
+
+const dense = Setup {
+  cone: Cone { bottom_diameter: 1500.0, top_diameter: 1490.0, length: 500.0 },
+  rows: 22,
+  columns: 240,
+  noise: 0.5,
+}
+
+test "a 10 mm dent or bulge where four patches meet is held to --max-dent" with scenarios {
+  (depth, degrees) = each((10.0, 90.0), (-10.0, 0.0))
+  dent = Dent { depth, height: 250.0, degrees, length: 500.0, span_degrees: 38.3 }
+  with_scan(text_of(dense.points((height, around) => dent.deviation(height, around))), () => {
+    expect run_command("scan {short} --max-dent 4").exit_code == 1
+    expect run_command("scan {short} --max-dent 7.9").exit_code == 1
+    expect run_command("scan {short} --max-dent 11").exit_code == 0
+    expect run_command("scan {short} --max-dent 4 --min-points 150").exit_code == 3
+  })
+}
+
+test "a noisy, oval section with a spike that's allowed has no dent" with scenarios {
+  wall = Setup { ..dense, noise: 1.7 }.points((_, degrees) => 4.0 * cos(2.0 * (degrees - 30.0)))
+  with_scan(text_of(wall + [dense.place(vec3(0.0, 840.0, 260.0))]), () => {
+    expect run_command("scan {short} --max-dent 4 --spikes 1").exit_code == 0
   })
 }
 
