@@ -1,0 +1,149 @@
+// Draws sections with known faults, and compares what's listed for rerolling with the truth.
+import random { Rng }
+import vectors { vec3 }
+import ./grid { Area }
+import ./made_up { Dent, Setup, blocks, cos, sin }
+import ./points { Point }
+import ./work_list { work_list }
+
+const ring_height = 250.0
+
+// A section that leans and is oval, but has no dent. Its size and ovalness change with height.
+data Section {
+  setup: Setup,
+  rings: Int,
+  sectors: Int,
+  oval_at_ends: (F64, F64),
+  long_axis: F64,
+  size_at_top: F64,
+  door_sectors: Int = 0,  // how many are skipped from 0 degrees on, at every height
+  spikes: Size = 0,       // how many lone points lie far off the wall
+}
+
+fn within(edit rng: Rng, low: F64, high: F64) -> F64 { low + (high - low) * rng.float() }
+
+fn one_of<T: Copy>(edit rng: Rng, items: [T]) -> T { items[rng.below(items.size)] }
+
+// Each patch gets 100 points.
+fn draw_section(edit rng: Rng) -> Section {
+  (rings, sectors) = (rng.between(2, 4), one_of(edit rng, [16, 17, 24, 36, 72]))
+  (rows, columns) = one_of(edit rng, [(10, 10), (10, 10), (5, 20), (20, 5)])
+  Section {
+    setup: Setup {
+      cone: Cone {
+        bottom_diameter: 2000.0,
+        top_diameter: 1990.0,
+        length: ring_height * F64(rings),
+      },
+      tilt_degrees: within(edit rng, 0.0, 2.0),
+      toward_degrees: within(edit rng, 0.0, 360.0),
+      rows: rows * rings,
+      columns: columns * sectors,
+      seed: rng.below(1_000_000),
+    },
+    rings,
+    sectors,
+    oval_at_ends: (within(edit rng, 0.0, 5.0), within(edit rng, 0.0, 5.0)),
+    long_axis: within(edit rng, 0.0, 180.0),
+    size_at_top: within(edit rng, -4.0, 4.0),
+  }
+}
+
+// It's at least two patches across, and spans at most 45 degrees. The narrowest ones are drawn
+// often, and so are those on the edges of patches and at the section's ends.
+fn Section.draw_dent(self, edit rng: Rng, depth: F64) -> Dent {
+  sector = 360.0 / F64(@sectors)
+  (up, around) = (rng.float() * F64(@rings), within(edit rng, F64(@door_sectors), F64(@sectors)))
+  (rings, span) = (within(edit rng, 2.0, 8.0), within(edit rng, 2.0 * sector, 45.0))
+  Dent {
+    depth: one_of(edit rng, [depth, -depth]),
+    height: ring_height * one_of(edit rng, [up, up.round()]),
+    degrees: sector * one_of(edit rng, [around, around.round(), 0.0, -1.0]),
+    length: ring_height * one_of(edit rng, [2.0, rings]),
+    span_degrees: one_of(edit rng, [2.0 * sector, span, 45.0]),
+  }
+}
+
+// `noise` is a standard deviation.
+fn Section.scan(self, edit rng: Rng, dents: [Dent], noise: F64) -> List<Point> {
+  var points = @setup.points((height, degrees) => {
+    share = height / @setup.cone.length
+    oval = (1.0 - share) * @oval_at_ends.0 + share * @oval_at_ends.1
+    share * @size_at_top
+      + oval * cos(2.0 * (degrees - @long_axis))
+      + dents.sum(dent => dent.deviation(height, degrees))
+      + noise * rng.normal()
+  })
+
+  for _ in 0..@spikes {
+    (height, degrees) = (rng.float() * @setup.cone.length, rng.float() * 360.0)
+    radius = @setup.cone.radius_at(height) + within(edit rng, -95.0, 95.0)
+    points.push(@setup.place(vec3(radius * cos(degrees), radius * sin(degrees), height)))
+  }
+
+  points
+}
+
+fn Section.check(self, points: [Point], max_dent: F64) -> Inspection {
+  (cone, door_degrees) = (@setup.cone, 360.0 * F64(@door_sectors) / F64(@sectors))
+  door = Area { low: 0.0, high: cone.length, from: 0.0, to: door_degrees }
+  plan = Plan {
+    cone,
+    base: 0.0,
+    grid: Grid.new(cone.length, ring_height, @sectors, skipped: [door]),
+    bands: Bands { tolerance: 50.0, stray: 100.0 },
+    limits: Limits { max_dent, max_ovalness: 25.0, min_points: 10, spikes: @spikes },
+  }
+
+  inspect(blocks(points), plan) else panic("there's a cone")
+}
+
+// Expects a failure with one place under Reroll. Returns its depth, which is negative for a bulge.
+fn only_depth(inspection: Inspection) -> F64 {
+  expect inspection.judgment.verdict == :failed
+  report = work_list(inspection)
+  depth = match report.words().list() {
+    ["Reroll", "dent", .., figure, "mm", "deep"] => figure.to_float()
+    ["Reroll", "bulge", .., figure, "mm", "high"] => figure.to_float().map(height => -height)
+    else => none
+  }
+
+  expect report.trim().lines() is [_, _]
+  depth else panic("a dent or a bulge is listed")
+}
+
+test "a dent or bulge is one place and reads 80% to 110% of its depth, wherever it lies" {
+  set_time_limit(120s)
+  var rng = random.new(each(0..200))
+  var section = draw_section(edit rng)
+  if rng.chance(0.3) { section.door_sectors = rng.between(1, section.sectors / 3) }
+  depth = one_of(edit rng, [0.5, 2.0, 10.0, 30.0])
+  dent = section.draw_dent(edit rng, depth)
+  max_dent = depth * one_of(edit rng, [0.4, 0.799])
+
+  inspection = section.check(section.scan(edit rng, [dent], noise: 0.0), max_dent)
+  expect 0.8 <= only_depth(inspection) / dent.depth <= 1.1
+}
+
+test "noise of 1 mm and spikes move a dent's depth by no more than that noise" {
+  set_time_limit(120s)
+  var rng = random.new(each(0..100))
+  section = Section { ..draw_section(edit rng), spikes: rng.below(20) }
+  depth = one_of(edit rng, [3.0, 5.0, 10.0])
+  dent = section.draw_dent(edit rng, depth)
+
+  inspection = section.check(section.scan(edit rng, [dent], noise: 1.0), 0.8 * depth - 1.0)
+  expect 0.8 * depth - 1.0 <= only_depth(inspection) * dent.depth.sign() <= 1.1 * depth + 1.0
+}
+
+test "tilt, ovalness, noise and a lone point are no dents, even to a tight limit" {
+  set_time_limit(120s)
+  var rng = random.new(each(0..100))
+
+  // Each limit is a little over what the noise and the spike can do to a patch's mean.
+  (noise, spikes, max_dent) =
+    one_of(edit rng, [(0.0, 0, 0.2), (1.0, 0, 0.6), (0.0, 1, 1.2), (1.0, 1, 1.5)])
+  section = Section { ..draw_section(edit rng), spikes }
+  inspection = section.check(section.scan(edit rng, [], noise), max_dent)
+  expect work_list(inspection) == "" and inspection.judgment.verdict == :passed
+}
