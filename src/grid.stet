@@ -94,6 +94,10 @@ pub fn Grid.size(self) -> Size { @is_required.size }
 // The height that's this many rings above the bottom of the first.
 pub fn Grid.height_at(self, rings: F64) -> F64 { @low + rings / @rings_per_millimeter }
 
+pub inline fn Grid.rings_below(self, height: F32) -> F64 {
+  (F64(height) - @low) * @rings_per_millimeter
+}
+
 pub fn Grid.degrees_at(self, sectors: F64) -> F64 { sectors * 360.0 / F64(@sectors) }
 
 // The two end margins are equal, so `low + high` is the section's length.
@@ -106,7 +110,7 @@ pub inline fn Grid.patch_at(self, height: F32, direction: F32) -> Size? {
   if not (@low <= F64(height) <= @high) { return none }
 
   // The very top belongs to the last ring, and a whole turn to the last sector.
-  ring = ((F64(height) - @low) * @rings_per_millimeter).to_int_clamped(0, @rings - 1)
+  ring = @rings_below(height).to_int_clamped(0, @rings - 1)
   sector = (direction * F32(@sectors)).to_int_clamped(0, @sectors - 1)
   ring * @sectors + sector
 }

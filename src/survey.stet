@@ -28,6 +28,10 @@ inline fn fate_of(reading: Reading, grid: Grid, bands: Bands) -> Fate {
   if distance <= bands.tolerance { :acceptable(patch) } else { :out_of_tolerance(patch) }
 }
 
+pub inline fn is_in_a_patch(reading: Reading, grid: Grid, bands: Bands) -> Bool {
+  fate_of(reading, grid, bands) is :acceptable(_) | :out_of_tolerance(_)
+}
+
 // The points of one patch, the sums of their readings, and the extremes of their deviations.
 pub data Tally {
   acceptable: Size = 0,
