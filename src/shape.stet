@@ -8,11 +8,11 @@ import ./survey { Mean, Survey }
 
 // All of these are in millimeters of radius.
 pub data Shape {
-  size: F64,
-  shift_0: F64,   // toward 0 degrees
-  shift_90: F64,  // toward 90 degrees
-  oval_0: F64,    // outward at 0 and 180 degrees
-  oval_45: F64,   // outward at 45 and 225 degrees
+  size: F64 = 0.0,
+  shift_0: F64 = 0.0,   // toward 0 degrees
+  shift_90: F64 = 0.0,  // toward 90 degrees
+  oval_0: F64 = 0.0,    // outward at 0 and 180 degrees
+  oval_45: F64 = 0.0,   // outward at 45 and 225 degrees
 }
 
 // The oval's longest diameter minus its shortest.
@@ -21,6 +21,22 @@ pub fn Shape.ovalness(self) -> F64 { 4.0 * @oval_0.hypot(@oval_45) }
 // The direction of the longest diameter, from 0 to 180.
 pub fn Shape.long_axis_degrees(self) -> F64 {
   (@oval_45.atan2(@oval_0).to_degrees() / 2.0).floor_mod(180.0)
+}
+
+// The deviation in one direction, which is in turns.
+pub fn Shape.at(self, direction: F64) -> F64 {
+  (x, y) = ((direction * tau).cos(), (direction * tau).sin())
+  @size + @shift_0 * x + @shift_90 * y + @oval_0 * (x * x - y * y) + @oval_45 * 2.0 * x * y
+}
+
+pub fn Shape.plus(self, other: Shape, times: F64 = 1.0) -> Shape {
+  Shape {
+    size: @size + times * other.size,
+    shift_0: @shift_0 + times * other.shift_0,
+    shift_90: @shift_90 + times * other.shift_90,
+    oval_0: @oval_0 + times * other.oval_0,
+    oval_45: @oval_45 + times * other.oval_45,
+  }
 }
 
 // How much each part of a shape adds to the deviation in one patch.
@@ -71,12 +87,12 @@ data Sample { wave: Terms, deviation: F64, weight: F64 = 1.0 }
 const reweightings = 10
 
 // A patch that misses the shape by less than this is never treated as a likely dent.
-const smooth_enough = 0.25
+pub const smooth_enough = 0.25
 
 // Every patch starts with the same weight, however many points it has, so the side near the scanner
 // doesn't outvote the rest. Those that miss the shape then lose weight, or a dent would be spread
 // into it and look like ovalness.
-fn fit_ring(means: [Mean?]) -> Shape? {
+pub fn fit_ring(means: [Mean?]) -> Shape? {
   var samples = means.filter_map(found => found.map(mean => {
     Sample { wave: waves_around(mean.direction, means.size), deviation: mean.deviation }
   }))
