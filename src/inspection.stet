@@ -4,6 +4,7 @@ import ./cone { CenterLine, Cone }
 import ./gauge { Gauge }
 import ./grid { Grid }
 import ./points { Block, point_count }
+import ./spots { look_closely }
 import ./survey { Bands, Counter }
 import ./verdict { Judgment, Limits, judge }
 
@@ -32,8 +33,11 @@ pub fn inspect(scan: [Block], plan: Plan) -> Inspection? {
     }
   }
 
-  centered = try center(scan, plan.cone, plan.base, plan.grid, plan.bands)
-  judgment = judge(centered, plan.grid, plan.limits)
+  by_patches = try center(scan, plan.cone, plan.base, plan.grid, plan.bands)
+  look =
+    look_closely(scan, plan.cone, by_patches, plan.grid, plan.bands, plan.limits.max_dent / 2.0)
+  centered = Centered { ..by_patches, shapes: look.shapes }
+  judgment = judge(centered, look.spots, plan.grid, plan.limits)
   Inspection { plan, scanned: point_count(scan), centered, judgment }
 }
 

@@ -25,7 +25,7 @@ pub data Fault {
   cause: Cause,
   side: Side,
   deviation: F64,  // of the point that's furthest to that side
-  depth: F64?,     // of the patch's mean from its ring's shape, if that's over the limit
+  depth: F64?,     // from its ring's shape, if that's over the limit
 }
 
 pub type Finding = skipped | thin | sound | faulty(Fault)
@@ -37,21 +37,39 @@ fn smooth_parts(centered: Centered, grid: Grid, patch: Size) -> Parts? {
   shape.parts_around(mean.direction, grid.sectors)
 }
 
-pub fn finding_at(centered: Centered, grid: Grid, limits: Limits, patch: Size) -> Finding {
+pub fn finding_at(
+  centered: Centered,
+  spots: [F64?],
+  grid: Grid,
+  limits: Limits,
+  patch: Size,
+) -> Finding {
   if not grid.is_required[patch] { return :skipped }
-  judge_patch(centered.survey.patches[patch], smooth_parts(centered, grid, patch), limits)
+  judge_patch(
+    centered.survey.patches[patch],
+    smooth_parts(centered, grid, patch),
+    limits,
+    spots[patch],
+  )
 }
 
-fn judge_patch(tally: Tally, smooth: Parts?, limits: Limits) -> Finding {
+// A patch is as deep as its mean or its deepest spot, whichever is further from the smooth shape.
+fn depth_of(tally: Tally, smooth: Parts?, spot: F64?) -> F64? {
+  of_mean = (try tally.mean()).deviation - (try smooth).total()
+  if spot is some(depth) and (depth.abs() > of_mean.abs() or depth.is_nan()) {
+    depth
+  } else {
+    of_mean
+  }
+}
+
+fn judge_patch(tally: Tally, smooth: Parts?, limits: Limits, spot: F64? = none) -> Finding {
   if tally.points() < limits.min_points { return :thin }
 
-  if smooth is some(parts) and tally.mean() is some(mean) {
-    depth = mean.deviation - parts.total()
-    if not (depth.abs() <= limits.max_dent) {
-      side = side_of(depth)
-      deviation = F64(if side is :outward { tally.highest } else { tally.lowest })
-      return :faulty(Fault { cause: :local, side, deviation, depth: depth.abs() })
-    }
+  if depth_of(tally, smooth, spot) is some(depth) and not (depth.abs() <= limits.max_dent) {
+    side = side_of(depth)
+    deviation = F64(if side is :outward { tally.highest } else { tally.lowest })
+    return :faulty(Fault { cause: :local, side, deviation, depth: depth.abs() })
   }
 
   if tally.out_of_tolerance <= limits.spikes { return :sound }
@@ -107,14 +125,16 @@ pub data Judgment { findings: List<Finding>, verdict: Verdict }
 
 // A gap in the scan comes before a fault, since it can move the center line, and scanning again
 // costs less than rerolling.
-pub fn judge(centered: Centered, grid: Grid, limits: Limits) -> Judgment {
+pub fn judge(centered: Centered, spots: [F64?], grid: Grid, limits: Limits) -> Judgment {
   require centered.survey.patches.size == grid.size(), centered.shapes.size == grid.rings
+  require spots.size == grid.size()
 
   claim (result.verdict is :incomplete) == not is_fully_scanned(centered, grid, limits)
   claim (result.verdict is :passed)
-    == (is_fully_scanned(centered, grid, limits) and is_within_limits(centered, grid, limits))
+    == (is_fully_scanned(centered, grid, limits)
+      and is_within_limits(centered, spots, grid, limits))
 
-  findings = List.filled_by(grid.size(), patch => finding_at(centered, grid, limits, patch))
+  findings = List.filled_by(grid.size(), patch => finding_at(centered, spots, grid, limits, patch))
   has_gap = findings.any(finding => finding is :thin)
     or any patch in 0..grid.size() { is_unmeasured(centered, grid, patch) }
     or has_overhang(centered.survey, grid)
@@ -149,7 +169,7 @@ spec fn is_fully_scanned(centered: Centered, grid: Grid, limits: Limits) -> Bool
     }
 }
 
-spec fn is_within_limits(centered: Centered, grid: Grid, limits: Limits) -> Bool {
+spec fn is_within_limits(centered: Centered, spots: [F64?], grid: Grid, limits: Limits) -> Bool {
   is_upright = if limits.max_tilt is some(limit) { centered.line.tilt() <= limit } else { true }
   is_round = every found in centered.shapes {
     if found is some(shape) { shape.ovalness() <= limits.max_ovalness }
@@ -163,6 +183,11 @@ spec fn is_within_limits(centered: Centered, grid: Grid, limits: Limits) -> Bool
       tally.out_of_tolerance <= limits.spikes
         and (mean.deviation - shape.parts_around(mean.direction, grid.sectors).total()).abs()
           <= limits.max_dent
+        and if spots.get(patch) is some(some(depth)) {
+          depth.abs() <= limits.max_dent
+        } else {
+          true
+        }
     }
   }
 

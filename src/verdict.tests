@@ -1,5 +1,5 @@
-import ./centering { center }
 import ./grid { Area }
+import ./inspection { Plan, inspect }
 import ./made_up { Setup, blocks, can, cos }
 import ./survey { Bands }
 
@@ -15,10 +15,8 @@ fn judge_wall(
   skipped: [Area] = [],
 ) -> Judgment {
   grid = Grid.new(can.length, 500.0, 36, skipped: skipped)
-  scan = blocks(setup.points(wall))
-  centered =
-    center(scan, can, 0.0, grid, Bands { tolerance: 8.0, stray: 50.0 }) else panic("there's a cone")
-  judge(centered, grid, limits)
+  plan = Plan { cone: can, base: 0.0, grid, bands: Bands { tolerance: 8.0, stray: 50.0 }, limits }
+  inspect(blocks(setup.points(wall)), plan)?.judgment else panic("there's a cone")
 }
 
 fn is_in(patch: Int, height: F64, degrees: F64) -> Bool {

@@ -1,0 +1,146 @@
+// Finds the deepest spot in each patch, whose mean can be under a quarter of a dent's depth.
+//
+// A spot is half a patch across, and its depth is the median of its cells'. That's about 90% of the
+// depth of a smooth dent that's two patches across. Unlike a fitted curve, a median doesn't
+// overshoot at a sharp edge, and lone points don't move it.
+import parallel
+import ./cells { cells_across, survey_strips }
+import ./centering { Centered }
+import ./cone { Cone }
+import ./gauge { Gauge }
+import ./grid { Grid }
+import ./medians { median, noise_of }
+import ./points { Block }
+import ./relief { Relief }
+import ./shape { Shape }
+import ./survey { Bands }
+
+// With fewer points than this, too many of a patch's cells are empty.
+const enough_points = 50
+
+// These are in cells.
+const spot_radius = 2
+const surroundings_radius = 5
+const fewest_in_a_spot = 4
+
+pub data CloseLook {
+  shapes: List<Shape?>,  // the rings' shapes, put right where a wide dent had bent them
+  spots: List<F64?>,     // the depth of each patch's deepest spot, which is positive outward
+}
+
+// A spot is only reported if it's deeper than `least_depth`, and stands out from the noise.
+pub fn look_closely(
+  scan: [Block],
+  cone: Cone,
+  centered: Centered,
+  grid: Grid,
+  bands: Bands,
+  least_depth: F64,
+) -> CloseLook {
+  require centered.shapes.size == grid.rings
+  claim result.spots.size == grid.size() and result.shapes.size == grid.rings
+
+  // A close look has no say in whether the scan is complete.
+  claim every ring, shape in result.shapes { (shape is none) == (centered.shapes[ring] is none) }
+
+  // Only the rings that may have such a spot are mapped, and those that its surroundings reach
+  // into.
+  is_wanted = List.filled_by(grid.rings, ring => {
+    any patch in max(ring - 1, 0) * grid.sectors..min(ring + 2, grid.rings) * grid.sectors {
+      may_have_spot(centered, grid, patch, least_depth)
+    }
+  })
+
+  strips = survey_strips(scan, Gauge.new(cone, centered.line), grid, bands, is_wanted)
+  wall = Wall {
+    rings: parallel.filled_by(grid.rings, ring => {
+      if not is_wanted[ring] { return none }
+      some(
+        Relief.new(
+          strips[ring * cells_across..(ring + 1) * cells_across],
+          try centered.shapes[ring],
+        )
+      )
+    }),
+  }
+
+  CloseLook {
+    shapes: List.filled_by(
+      grid.rings,
+      ring => centered.shapes[ring].map(shape => wall.rings[ring]?.shape else shape),
+    ),
+    spots: parallel.filled_by(grid.size(), patch => {
+      (ring, sector) = (patch / grid.sectors, patch % grid.sectors)
+      if not is_wanted[ring] or centered.survey.patches[patch].points() < enough_points {
+        return none
+      }
+
+      wall.deepest_spot(ring, sector, least_depth)
+    }),
+  }
+}
+
+// A dent that's two patches across moves the mean of the patch that its middle is in by nearly a
+// quarter of its depth, or more.
+fn may_have_spot(centered: Centered, grid: Grid, patch: Size, least_depth: F64) -> Bool {
+  tally = centered.survey.patches[patch]
+  if tally.points() < enough_points { return false }
+  shape = centered.shapes[patch / grid.sectors] else return false
+  mean = tally.mean() else panic("the patch has points")
+  depth = mean.deviation - shape.parts_around(mean.direction, grid.sectors).total()
+
+  // Spikes to the other side could have hidden this much.
+  hidden = F64(tally.out_of_tolerance + 1) * F64(tally.highest - tally.lowest) / F64(tally.points())
+  depth.abs() + hidden > least_depth / 4.0
+}
+
+data Wall { rings: List<Relief?> }
+
+// Its middle is a cell. Strips count from the bottom of the wall.
+data Spot { strip: Int, column: Int, depth: F64 }
+
+fn Wall.deepest_spot(self, ring: Int, sector: Int, least_depth: F64) -> F64? {
+  var spots = List<Spot>()
+  for strip in ring * cells_across..(ring + 1) * cells_across {
+    for column in sector * cells_across..(sector + 1) * cells_across {
+      if @depth_at(strip, column) is some(own) and own.abs() <= least_depth { continue }
+      depths = @depths_around(strip, column, spot_radius)
+      if depths.size >= fewest_in_a_spot {
+        spots.push(Spot { strip, column, depth: median(depths) })
+      }
+    }
+  }
+
+  extremes = [try spots.min_by(spot => spot.depth), try spots.max_by(spot => spot.depth)]
+  real = extremes.filter(spot => spot.depth.abs() > least_depth and @stands_out(spot))
+  real.max_by(spot => spot.depth.abs())?.depth
+}
+
+// Among a wall's many spots, noise alone makes some twice as deep as itself. But it doesn't move
+// the median of their surroundings by six standard errors, as a dent does.
+fn Wall.stands_out(self, spot: Spot) -> Bool {
+  depths = @depths_around(spot.strip, spot.column, surroundings_radius)
+  standard_error = 1.33 * noise_of(depths) / F64(depths.size).sqrt()
+  median(depths) * spot.depth.sign() > 6.0 * standard_error
+}
+
+// The depths of the cells in a circle that have one, strip by strip.
+fn Wall.depths_around(self, strip: Int, column: Int, radius: Int) -> List<F64> {
+  var depths = List<F64>()
+  depths.reserve(4 * radius * radius)
+  for up in -radius..=radius {
+    reach = (radius * radius - up * up).isqrt()
+    for aside in -reach..=reach {
+      if @depth_at(strip + up, column + aside) is some(depth) { depths.push(depth) }
+    }
+  }
+
+  depths
+}
+
+// Columns go on around the ring in both directions.
+fn Wall.depth_at(self, strip: Int, column: Int) -> F64? {
+  relief = try (try @rings.get(strip.floor_div(cells_across)))
+  depths = relief.strips[strip.floor_mod(cells_across)]
+  F64(try depths[column.floor_mod(depths.size)])
+}
