@@ -34,8 +34,7 @@ pub fn inspect(scan: [Block], plan: Plan) -> Inspection? {
   }
 
   by_patches = try center(scan, plan.cone, plan.base, plan.grid, plan.bands)
-  look =
-    look_closely(scan, plan.cone, by_patches, plan.grid, plan.bands, plan.limits.max_dent / 2.0)
+  look = look_closely(scan, plan.cone, by_patches, plan.grid, plan.bands, plan.limits.flank_depth())
   centered = Centered { ..by_patches, shapes: look.shapes }
   judgment = judge(centered, look.spots, plan.grid, plan.limits)
   Inspection { plan, scanned: point_count(scan), centered, judgment }

@@ -150,3 +150,16 @@ test "tilt, ovalness, noise and a lone point are no dents, even to a tight limit
   inspection = section.check(section.scan(edit rng, [], noise), max_dent)
   expect work_list(inspection) == "" and inspection.judgment.verdict == :passed
 }
+
+test "a long dent that's barely over the limit is still one place" {
+  set_time_limit(120s)
+  var rng = random.new(each(0..30))
+  section = draw_section(edit rng)
+  dent = Dent { ..section.draw_dent(edit rng, 5.0), length: 10_000.0 }
+  points = section.scan(edit rng, [dent], noise: 1.0)
+
+  depth = only_depth(section.check(points, 3.0))
+  for margin in [0.1, 0.3] {
+    expect only_depth(section.check(points, depth.abs() - margin)) == depth
+  }
+}

@@ -1,32 +1,37 @@
 // Gathers neighboring patches with the same finding into places that someone can walk up to.
 import ./grid { Grid }
-import ./verdict { Finding }
+import ./verdict { Finding, Side }
 
-// Patches that touch at an edge or a corner, even across 0 degrees.
+// Patches that touch at an edge or a corner, even across 0 degrees. Those of a dent or a bulge may
+// also be joined by its flanks, or one that's barely over the limit would be listed in pieces.
 pub type Place { pub readonly patches: List<Size> } where patches.size > 0
 
 // A run of rings, and a run of sectors that may pass the last sector and go on from the first.
 pub data Extent { first_ring: Int, rings: Int, first_sector: Int, sectors: Int }
 
 // Each patch that's thin or faulty is in exactly one place. They come in order from the bottom.
-pub fn find_places(findings: [Finding], grid: Grid) -> List<Place> {
-  require findings.size == grid.size()
+pub fn find_places(findings: [Finding], flanks: [Side?], grid: Grid) -> List<Place> {
+  require findings.size == grid.size(), flanks.size == grid.size()
 
   var places = List<Place>(), is_placed = List.filled(findings.size, false)
+  var is_crossed = List.filled(findings.size, false)
   for start, finding in findings {
     if finding is :sound | :skipped or is_placed[start] { continue }
 
-    // The list is also the queue of patches whose neighbors haven't been looked at.
-    var patches: List<Size> = [start], next = 0
+    // The queue has the patches whose neighbors haven't been looked at.
+    var patches: List<Size> = [start], queue: List<Size> = [start]
     is_placed[start] = true
-    while next < patches.size {
-      for neighbor in neighbors(patches[next], grid) {
-        if is_placed[neighbor] or not is_alike(findings[neighbor], finding) { continue }
-        is_placed[neighbor] = true
-        patches.push(neighbor)
+    while queue.pop() is some(patch) {
+      for neighbor in neighbors(patch, grid) {
+        if not is_placed[neighbor] and is_alike(findings[neighbor], finding) {
+          is_placed[neighbor] = true
+          patches.push(neighbor)
+          queue.push(neighbor)
+        } else if not is_crossed[neighbor] and is_flank_of(flanks[neighbor], finding) {
+          is_crossed[neighbor] = true
+          queue.push(neighbor)
+        }
       }
-
-      next += 1
     }
 
     places.push(Place { patches })
@@ -43,6 +48,10 @@ fn is_alike(a: Finding, b: Finding) -> Bool {
   }
 }
 
+fn is_flank_of(flank: Side?, finding: Finding) -> Bool {
+  finding is :faulty(fault) and fault.cause is :local and flank == fault.side
+}
+
 // The result includes the patch itself.
 fn neighbors(patch: Size, grid: Grid) -> List<Size> {
   (ring, sector) = (patch / grid.sectors, patch % grid.sectors)
@@ -57,17 +66,20 @@ fn neighbors(patch: Size, grid: Grid) -> List<Size> {
 }
 
 pub fn Place.extent(self, grid: Grid) -> Extent {
-  rings = Set.of(@patches.map(patch => patch / grid.sectors))
-  sectors = Set.of(@patches.map(patch => patch % grid.sectors))
+  first_ring = @patches[0] / grid.sectors
+  last_patch = @patches.max() else panic("a place has patches")
+  sectors = Set.of(@patches.map(patch => patch % grid.sectors)).keys().sorted()
 
-  // The patches touch, so their sectors make one run. It has no start if it goes all the way
-  // around.
-  start =
-    sectors.keys().first_where(sector => not sectors.has((sector - 1).floor_mod(grid.sectors)))
+  // The run begins after the widest gap between the sectors.
+  gaps = List.filled_by(sectors.size, i => {
+    (sectors[i] - sectors[(i - 1).floor_mod(sectors.size)] - 1).floor_mod(grid.sectors)
+  })
+
+  start = gaps.find_max_by(gap => gap) else panic("a place has patches")
   Extent {
-    first_ring: @patches[0] / grid.sectors,
-    rings: rings.size,
-    first_sector: start else 0,
-    sectors: sectors.size,
+    first_ring,
+    rings: last_patch / grid.sectors + 1 - first_ring,
+    first_sector: sectors[start],
+    sectors: grid.sectors - gaps[start],
   }
 }

@@ -17,6 +17,9 @@ pub data Limits {
   spikes: Size = 0,  // how many of a patch's points may be out of tolerance
 }
 
+// A patch that's deeper than this is part of any dent or bulge that it touches, even if it's sound.
+pub fn Limits.flank_depth(self) -> F64 { @max_dent / 2.0 }
+
 // `unknown` is for a ring that has no shape.
 pub type Cause = local | oval | size | bend | unknown
 pub type Side = inward | outward
@@ -121,7 +124,11 @@ pub table Verdict | exit_code: u8 {
   incomplete      | 3
 }
 
-pub data Judgment { findings: List<Finding>, verdict: Verdict }
+pub data Judgment {
+  findings: List<Finding>,
+  flanks: List<Side?>,  // each patch's side, if it's deeper than the flank depth
+  verdict: Verdict,
+}
 
 // A gap in the scan comes before a fault, since it can move the center line, and scanning again
 // costs less than rerolling.
@@ -150,7 +157,13 @@ pub fn judge(centered: Centered, spots: [F64?], grid: Grid, limits: Limits) -> J
     :passed
   }
 
-  Judgment { findings, verdict }
+  flanks = List.filled_by(grid.size(), patch => {
+    smooth = smooth_parts(centered, grid, patch)
+    depth = try depth_of(centered.survey.patches[patch], smooth, spots[patch])
+    if depth.abs() > limits.flank_depth() { some(side_of(depth)) } else { none }
+  })
+
+  Judgment { findings, flanks, verdict }
 }
 
 spec fn is_fully_scanned(centered: Centered, grid: Grid, limits: Limits) -> Bool {

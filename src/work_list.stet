@@ -11,7 +11,7 @@ type Row = List<Text>
 pub fn work_list(inspection: Inspection) -> Text {
   findings = inspection.judgment.findings
   var reroll = oval_rows(inspection), rescan = unmeasured_rows(inspection)
-  for place in find_places(findings, inspection.plan.grid) {
+  for place in find_places(findings, inspection.judgment.flanks, inspection.plan.grid) {
     if findings[place.patches[0]] is :thin {
       rescan.push(thin_row(inspection, place))
     } else {
