@@ -1,6 +1,6 @@
 // Gathers neighboring patches with the same finding into places that someone can walk up to.
 import ./grid { Grid }
-import ./verdict { Finding, Side }
+import ./verdict { Fault, Finding, Side }
 
 // Patches that touch at an edge or a corner, even across 0 degrees. Those of a dent or a bulge may
 // also be joined by its flanks, or one that's barely over the limit would be listed in pieces.
@@ -17,6 +17,7 @@ pub fn find_places(findings: [Finding], flanks: [Side?], grid: Grid) -> List<Pla
   var is_crossed = List.filled(findings.size, false)
   for start, finding in findings {
     if finding is :sound | :skipped or is_placed[start] { continue }
+    side = dented_side(finding)
 
     // The queue has the patches whose neighbors haven't been looked at.
     var patches: List<Size> = [start], queue: List<Size> = [start]
@@ -27,9 +28,13 @@ pub fn find_places(findings: [Finding], flanks: [Side?], grid: Grid) -> List<Pla
           is_placed[neighbor] = true
           patches.push(neighbor)
           queue.push(neighbor)
-        } else if not is_crossed[neighbor] and is_flank_of(flanks[neighbor], finding) {
+        } else if not is_crossed[neighbor] and side is not none and flanks[neighbor] == side {
           is_crossed[neighbor] = true
           queue.push(neighbor)
+        } else if side is not none
+            and findings[neighbor] is :skipped
+            and findings[patch] is not :skipped {
+          queue.push(neighbor)  // A dent can go on behind a skipped seam that's one patch wide.
         }
       }
     }
@@ -48,8 +53,9 @@ fn is_alike(a: Finding, b: Finding) -> Bool {
   }
 }
 
-fn is_flank_of(flank: Side?, finding: Finding) -> Bool {
-  finding is :faulty(fault) and fault.cause is :local and flank == fault.side
+// Returns none for anything but a dent or a bulge.
+fn dented_side(finding: Finding) -> Side? {
+  if finding is :faulty(Fault { cause: :local, side, .. }) { side } else { none }
 }
 
 // The result includes the patch itself.

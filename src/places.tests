@@ -46,6 +46,10 @@ test "flanks join the parts of a dent or a bulge, and add nothing else to it" {
   expect extents([each("..D+D.......", "..D-.-D.....", "..O+O......."), "............"]).size == 2
 }
 
+test "a dent goes on behind one skipped patch, but not behind a door" {
+  expect extents(["..D D..D  D.", "............"]) == [(0, 1, 2, 3), (0, 1, 7, 1), (0, 1, 10, 1)]
+}
+
 test "every thin or faulty patch is in exactly one place, and within its extent" (
   marks: [Mark; 48],
 ) {
