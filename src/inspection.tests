@@ -114,7 +114,7 @@ fn only_depth(inspection: Inspection) -> F64 {
 
 test "a dent or bulge is one place and reads 80% to 110% of its depth, wherever it lies" {
   set_time_limit(120s)
-  var rng = random.new(each(0..200))
+  var rng = random.new(each(0..400))
   var section = draw_section(edit rng)
   if rng.chance(0.3) { section.door_sectors = rng.between(1, section.sectors / 3) }
   depth = one_of(edit rng, [0.5, 2.0, 10.0, 30.0])
@@ -127,7 +127,7 @@ test "a dent or bulge is one place and reads 80% to 110% of its depth, wherever 
 
 test "noise of 1 mm and spikes move a dent's depth by no more than that noise" {
   set_time_limit(120s)
-  var rng = random.new(each(0..100))
+  var rng = random.new(each(0..100) + each(0, 2500))
   var section = Section { ..draw_section(edit rng), spikes: rng.below(20) }
   depth = one_of(edit rng, [3.0, 5.0, 10.0])
   dent = section.draw_dent(edit rng, depth)
@@ -153,7 +153,7 @@ test "tilt, ovalness, noise and a lone point are no dents, even to a tight limit
 
 test "a long dent that's barely over the limit is still one place" {
   set_time_limit(120s)
-  var rng = random.new(each(0..30))
+  var rng = random.new(each(0..30) + each(0, 70))
   section = draw_section(edit rng)
   dent = Dent { ..section.draw_dent(edit rng, 5.0), length: 10_000.0 }
   points = section.scan(edit rng, [dent], noise: 1.0)

@@ -21,6 +21,7 @@ const enough_points = 50
 // These are in cells.
 const spot_radius = 2
 const surroundings_radius = 5
+const noise_radius = 12
 const fewest_in_a_spot = 4
 
 pub data CloseLook {
@@ -100,10 +101,18 @@ data Wall { rings: List<Relief?> }
 data Spot { strip: Int, column: Int, depth: F64 }
 
 fn Wall.deepest_spot(self, ring: Int, sector: Int, least_depth: F64) -> F64? {
+  (first_strip, first_column) = (ring * cells_across, sector * cells_across)
+  has_deep_cell = any strip in first_strip..first_strip + cells_across {
+    any column in first_column..first_column + cells_across {
+      @depth_at(strip, column) is some(depth) and depth.abs() > least_depth
+    }
+  }
+
+  if not has_deep_cell { return none }
+
   var spots = List<Spot>()
-  for strip in ring * cells_across..(ring + 1) * cells_across {
-    for column in sector * cells_across..(sector + 1) * cells_across {
-      if @depth_at(strip, column) is some(own) and own.abs() <= least_depth { continue }
+  for strip in first_strip..first_strip + cells_across {
+    for column in first_column..first_column + cells_across {
       depths = @depths_around(strip, column, spot_radius)
       if depths.size >= fewest_in_a_spot {
         spots.push(Spot { strip, column, depth: median(depths) })
@@ -120,8 +129,9 @@ fn Wall.deepest_spot(self, ring: Int, sector: Int, least_depth: F64) -> F64? {
 // the median of their surroundings by six standard errors, as a dent does.
 fn Wall.stands_out(self, spot: Spot) -> Bool {
   depths = @depths_around(spot.strip, spot.column, surroundings_radius)
-  standard_error = 1.33 * noise_of(depths) / F64(depths.size).sqrt()
-  median(depths) * spot.depth.sign() > 6.0 * standard_error
+  noise = noise_of(@depths_around(spot.strip, spot.column, noise_radius))
+  standard_error = 1.3 * noise / F64(depths.size).sqrt()
+  spot.depth.abs() > 1.5 * noise and median(depths) * spot.depth.sign() > 6.0 * standard_error
 }
 
 // The depths of the cells in a circle that have one, strip by strip.
