@@ -163,3 +163,62 @@ test "a long dent that's barely over the limit is still one place" {
     expect only_depth(section.check(points, depth.abs() - margin)) == depth
   }
 }
+
+const plain = Section {
+  setup: Setup {
+    cone: Cone { bottom_diameter: 2000.0, top_diameter: 2000.0, length: 500.0 },
+    rows: 20,
+    columns: 240,
+  },
+  rings: 2,
+  sectors: 24,
+  oval_at_ends: (0.0, 0.0),
+  long_axis: 0.0,
+  size_at_top: 0.0,
+}
+
+// It lies where four patches meet.
+const small = Dent { depth: 3.0, height: 250.0, degrees: 90.0, length: 500.0, span_degrees: 30.0 }
+
+test "spikes that cancel a dent in its patches' means don't hide it" {
+  var points = plain.setup.points((height, degrees) => small.deviation(height, degrees))
+  for x in [-9.0, 9.0] {
+    for z in [240.0, 260.0] { points.push(plain.setup.place(vec3(x, 1070.0, z))) }
+  }
+
+  expect 2.4 <= only_depth(Section { ..plain, spikes: 1 }.check(points, 2.39)) <= 3.3
+}
+
+test "several wide dents in a ring are each found" {
+  count = each(2..=4)
+  dents =
+    List.filled_by(count, i => Dent { ..small, degrees: F64(360 * i / count), span_degrees: 45.0 })
+  points =
+    plain.setup.points((height, degrees) => dents.sum(dent => dent.deviation(height, degrees)))
+  report = work_list(plain.check(points, 2.39))
+  expect report.count("  dent") == count and report.trim().lines().size == count + 1
+}
+
+test "a sharp edge doesn't make a dent read deeper" {
+  points = plain.setup.points((height, degrees) => {
+    if 70.0 < height < 420.0 and 83.0 < degrees < 112.0 { -5.0 } else { 0.0 }
+  })
+
+  expect only_depth(plain.check(points, 1.0)).is_near(5.0, 0.1)
+}
+
+test "a narrow dent, or one in a sparse scan, reads at least as deep as its patch's mean" {
+  (rows, size) = each((10, 0.5), (10, 1.0), (4, 1.0), (4, 2.0))
+  dent = Dent {
+    depth: 30.0,
+    height: 125.0,
+    degrees: 7.5,
+    length: 250.0 * size,
+    span_degrees: 15.0 * size,
+  }
+
+  setup = Setup { ..plain.setup, rows: 2 * rows, columns: 24 * rows }
+  inspection = plain.check(setup.points((height, degrees) => dent.deviation(height, degrees)), 1.0)
+  mean = inspection.centered.survey.patches[0].mean() else panic("it was scanned")
+  expect only_depth(inspection) >= -mean.deviation - 0.05
+}

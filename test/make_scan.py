@@ -1,12 +1,13 @@
-"""Prints a made-up scan of a tower section: python3 make_scan.py POINTS [good]
+"""Prints a made-up scan of a tower section: python3 make_scan.py POINTS [good|dented]
 
 The section is 24,000 mm long and tapers from 4,300 to 3,900 mm. It leans by 3 mm/m toward 60
-degrees, the scanner's noise is 0.5 mm, and one point in fifty is clutter. Unless it's good, it's
-also 36 mm oval at the top, and has a dent 9 mm deep at 7,125 mm and 202.5 degrees.
+degrees, the scanner's noise is 0.5 mm, and one point in fifty is clutter. A good one has no faults.
+A dented one has a smooth dent, 10 mm deep and 500 mm across, at 1,000 mm and 90 degrees. Otherwise
+it's 36 mm oval at the top, and has a dent 9 mm deep at 7,125 mm and 202.5 degrees.
 """
 import random
 import sys
-from math import atan, cos, exp, radians, sin, tau
+from math import atan, cos, exp, hypot, pi, radians, sin, tau
 
 LENGTH, BOTTOM, TOP = 24000, 4300, 3900
 TILT, TOWARD = atan(0.003), radians(60)
@@ -18,11 +19,18 @@ def faults(height, angle):
     return oval - 9 * exp(-away * away)
 
 
-def wall_point(is_good):
+def small_dent(height, angle):
+    to_rim = hypot(height - 1000, (angle - radians(90)) * BOTTOM / 2) / 250
+    return -5 * (1 + cos(pi * to_rim)) if to_rim < 1 else 0
+
+
+WALLS = {"": faults, "good": lambda height, angle: 0, "dented": small_dent}
+
+
+def wall_point(wall):
     height, angle = random.uniform(0, LENGTH), random.uniform(0, tau)
     radius = (BOTTOM + (TOP - BOTTOM) * height / LENGTH) / 2 + random.gauss(0, 0.5)
-    if not is_good:
-        radius += faults(height, angle)
+    radius += wall(height, angle)
 
     ahead, aside = radius * cos(angle - TOWARD), radius * sin(angle - TOWARD)
     ahead, z = ahead * cos(TILT) + height * sin(TILT), height * cos(TILT) - ahead * sin(TILT)
@@ -35,7 +43,7 @@ def hall_point():
 
 
 random.seed(1)
-count, is_good = int(sys.argv[1]), sys.argv[2:] == ["good"]
+count, wall = int(sys.argv[1]), WALLS["".join(sys.argv[2:])]
 sys.stdout.writelines(
-    "%.2f %.2f %.2f\n" % (hall_point() if i % 50 == 0 else wall_point(is_good)) for i in range(count)
+    "%.2f %.2f %.2f\n" % (hall_point() if i % 50 == 0 else wall_point(wall)) for i in range(count)
 )

@@ -42,6 +42,12 @@ sed '1500001s/ /,/' faulty.xyz > damaged.xyz
 expect_exit 2 "$PROGRAM" damaged.xyz $drawing
 expect_text err 'line 1500001:'
 
+# This dent lies where four patches meet, and has to read 8 to 11 mm deep.
+python3 "$make_scan" 1000000 dented > dented.xyz
+expect_exit 1 "$PROGRAM" dented.xyz $drawing --tolerance 20
+test "$(grep -c '^  dent\|^  bulge' out)" = 1
+grep -Eq '^  dent  750..1250 mm  85..95 deg .*, (8|9|10)\.[0-9]+ mm deep' out
+
 python3 "$make_scan" 400000 good > good.xyz
 expect_exit 0 "$PROGRAM" good.xyz $drawing
 expect_text out 'Verdict      PASS'
