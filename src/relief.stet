@@ -27,9 +27,17 @@ pub fn Relief.new(strips: [Strip], shape: Shape) -> Relief {
     on_average = on_average.plus(change.shape, 1.0 / F64(changes.size))
   }
 
-  was_bent = changes.any(change => change.has_wide_dents)
-    and any step in 0..36 { on_average.at(F64(step) / 36.0).abs() > smooth_enough / 2.0 }
+  // Noise can pass for a shallow dent in a strip, so half of them have to agree.
+  agreeing =
+    changes.count(change => change.has_wide_dents and is_beyond_noise(on_average, change.noise))
+  was_bent = 2 * agreeing >= strips.size
   Relief { shape: if was_bent { shape.plus(on_average) } else { shape }, strips: depths }
+}
+
+fn is_beyond_noise(shape: Shape, noise: F64) -> Bool {
+  any step in 0..36 {
+    shape.at(F64(step) / 36.0).abs() > max(noise, smooth_enough / 2.0)
+  }
 }
 
 fn minus(cells: [Mean?], shape: Shape) -> List<Mean?> {
@@ -39,7 +47,7 @@ fn minus(cells: [Mean?], shape: Shape) -> List<Mean?> {
 }
 
 // What a strip's shape has more than its ring's.
-data Change { shape: Shape, has_wide_dents: Bool }
+data Change { shape: Shape, has_wide_dents: Bool, noise: F64 }
 
 // This many show a wide dent's form well, and more would only take longer.
 const most_samples = 96
@@ -63,10 +71,11 @@ fn change_in(cells: [Mean?]) -> Change? {
     Mean { deviation: median(run), direction: seen[middle].direction }
   })
 
-  variance = noise_of(seen.map(mean => mean.deviation)).powi(2) / F64(stride)
-  undented = without_wide_dents(samples, variance)
+  noise = noise_of(seen.map(mean => mean.deviation))
+  undented = without_wide_dents(samples, variance: noise * noise / F64(stride))
   Change {
     has_wide_dents: undented is not none,
+    noise,
     shape: try fit_ring((undented else samples).map(sample => some(sample))),
   }
 }

@@ -1,3 +1,4 @@
+import random
 import ./cells { survey_strips }
 import ./cone { CenterLine }
 import ./gauge { Gauge }
@@ -23,6 +24,16 @@ test "a ring whose size, bend and ovalness change with height is flat, and keeps
 
   depths = relief.strips.flat_map(strip => strip.filter_map(depth => depth))
   expect depths.size > 1300 and depths.all(depth => depth.abs() < 1.5)
+  expect relief.shape == shape
+}
+
+test "noise and a spike beside a door leave a ring's shape as it was" {
+  var rng = random.new(each(0..40))
+  (shape, relief) = lower_ring((height, degrees) => {
+    is_spike = 600.0 <= height < 750.0 and 96.0 <= degrees < 97.5
+    if degrees < 90.0 { none } else if is_spike { 49.0 } else { rng.normal() }
+  })
+
   expect relief.shape == shape
 }
 

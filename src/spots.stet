@@ -44,8 +44,7 @@ pub fn look_closely(
   // A close look has no say in whether the scan is complete.
   claim every ring, shape in result.shapes { (shape is none) == (centered.shapes[ring] is none) }
 
-  // Only the rings that may have such a spot are mapped, and those that its surroundings reach
-  // into.
+  // Only the rings that may have such a spot are mapped, along with their neighbors.
   is_wanted = List.filled_by(grid.rings, ring => {
     any patch in max(ring - 1, 0) * grid.sectors..min(ring + 2, grid.rings) * grid.sectors {
       may_have_spot(centered, grid, patch, least_depth)
@@ -56,12 +55,8 @@ pub fn look_closely(
   wall = Wall {
     rings: parallel.filled_by(grid.rings, ring => {
       if not is_wanted[ring] { return none }
-      some(
-        Relief.new(
-          strips[ring * cells_across..(ring + 1) * cells_across],
-          try centered.shapes[ring],
-        )
-      )
+      shape = try centered.shapes[ring]
+      some(Relief.new(strips[ring * cells_across..(ring + 1) * cells_across], shape))
     }),
   }
 
@@ -130,7 +125,7 @@ fn Wall.deepest_spot(self, ring: Int, sector: Int, least_depth: F64) -> F64? {
 fn Wall.stands_out(self, spot: Spot) -> Bool {
   depths = @depths_around(spot.strip, spot.column, surroundings_radius)
   noise = noise_of(@depths_around(spot.strip, spot.column, noise_radius))
-  standard_error = 1.3 * noise / F64(depths.size).sqrt()
+  standard_error = 1.3 * noise / F64(depths.size).sqrt()  // A median's is larger than a mean's.
   spot.depth.abs() > 1.5 * noise and median(depths) * spot.depth.sign() > 6.0 * standard_error
 }
 

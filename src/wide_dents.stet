@@ -26,7 +26,7 @@ pub fn without_wide_dents(samples: [Mean], variance: F64) -> List<Mean>? {
 
   var dents: List<F64>? = none
   for count in 1..=most_dents {
-    // Noise alone would seldom gain this much.
+    // Noise gains this much now and then, but only with a dent about as shallow as itself.
     bump = fit.best_bump(samples, least_gain: 12.0 * variance) else break
     values = samples.map(sample => bump.at(sample.direction))
     fit.add(Curve { values, from_dents: values })
