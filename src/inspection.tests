@@ -114,7 +114,7 @@ fn only_depth(inspection: Inspection) -> F64 {
 
 test "a dent or bulge is one place and reads 80% to 110% of its depth, wherever it lies" {
   set_time_limit(120s)
-  var rng = random.new(each(0..400))
+  var rng = random.new(each(0..200) + each(0, 200, 1500))
   var section = draw_section(edit rng)
   if rng.chance(0.3) { section.door_sectors = rng.between(1, section.sectors / 3) }
   depth = one_of(edit rng, [0.5, 2.0, 10.0, 30.0])

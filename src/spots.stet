@@ -82,6 +82,15 @@ fn may_have_spot(centered: Centered, grid: Grid, patch: Size, least_depth: F64) 
   tally = centered.survey.patches[patch]
   if tally.points() < enough_points { return false }
   shape = centered.shapes[patch / grid.sectors] else return false
+
+  // Beside a door, though, the shape can bend far enough to hide that.
+  is_beside_a_gap = [-1, 1].any(step => {
+    sector = (patch + step).floor_mod(grid.sectors)
+    centered.survey.patches[patch - patch % grid.sectors + sector].points() == 0
+  })
+
+  if is_beside_a_gap { return true }
+
   mean = tally.mean() else panic("the patch has points")
   depth = mean.deviation - shape.parts_around(mean.direction, grid.sectors).total()
 
