@@ -1,13 +1,9 @@
 # Notes
 
 ## Open questions about the spec
-- **What is tilt measured against?** The spec doesn't say. Here the scan's z axis is the direction
-  that the section should stand in, and the middle of its bottom end is at z = `--base`. So a scan
-  has to be aligned to the bottom flange first, or its tilt is only that of the scanner. Tilt fails a
-  section only if `--max-tilt` is given.
-- **Should the length be held to a tolerance?** Here it isn't. A section that's short or long by more
-  than about a ring's height is reported as incomplete, and a smaller error isn't noticed.
-- **Which patches are required?** Here all are, unless the inspector skips an area such as a door.
+- **Which rule wins when a dent is hardly deeper than the noise?** Rules 5 and 8 then pull apart. Here
+  a spot has to stand out from the noise to count. With 1 mm of noise, a few dents in a hundred that
+  are 2 mm deep and two patches across are judged by their patches' means alone, and can pass.
 
 ## Rules that must always hold
 1. A section never passes while a required patch has too few scanned points.
@@ -16,11 +12,16 @@
    the point's distance from the middle of the bottom end.
 4. A section never passes with a dent, an oval ring or a patch that's beyond its tolerance, and a
    fully scanned section that's within them all does pass.
-5. Tilt, ovalness and dents aren't mistaken for each other.
+5. Tilt, ovalness and dents aren't mistaken for each other, and noise isn't reported as a dent.
 6. Every faulty patch is in exactly one of the places listed for rerolling.
 7. A line of the scan that can't be read stops the check. It's never skipped or guessed at.
+8. A well-scanned dent or bulge that's two patches across, and over `--max-dent` by more than a
+   quarter, never passes, wherever it lies.
 
 ## Other rules
+- Length has no tolerance of its own. A section that's short or long by more than about a ring's
+  height is incomplete, and a smaller error isn't noticed.
+- Every patch is required unless it's skipped.
 - A scan is incomplete if a required patch has too few points, a ring with a required patch has points
   in less than two thirds of its patches, the center line doesn't settle, or more than a ring's worth
   of points carry on along the cone past its ends.
@@ -32,7 +33,12 @@
   limit is within it.
 - A patch that's out of tolerance is named for the largest of its causes: local, ovalness, size or
   bend. A local one is a dent or a bulge, even if it's a single point.
-- A patch is skipped whole if its middle is in a `--skip` area.
+- A spot is half a patch across. Its depth is from the smooth shape at its own height, so a taper or an
+  ovalness that changes within a ring is no dent.
+- A lone point doesn't move a spot, but it counts in its patch's mean, even if `--spikes` allows it.
+- Dented patches are listed as one place if they touch, or are joined by patches that are over half of
+  `--max-dent` deep, or have one skipped patch between them. So are bulging ones.
+ if its middle is in a `--skip` area.
 - Rings are of equal height, there are at least two, and the map labels each with its lower edge.
 - A point with a coordinate of `nan` or `inf` is counted as excluded.
 - The separators within a line have to be the same, so that decimal commas are refused.

@@ -2,7 +2,8 @@
 
 Compares a laser scan of a rolled steel tower section with the cone on its drawing, and tells tilt,
 ovalness and local dents apart. It checks 10 million points in about 0.3 s on four cores, and takes
-25 bytes of memory for each.
+25 bytes of memory for each. Rings that may be dented get a closer look, which adds about a third
+to that time, or doubles it if the whole wall is uneven, and takes 1.3 KB for each of their patches.
 
 ## Try it
 
@@ -19,18 +20,18 @@ That prints the wall unrolled, with a character for each patch. Most of the ring
       21000|++########+++....---========---....+++########+++....---========---....+|  21.6
       18000|.++++++++++........----------........++++++++++........----------.......|  11.7
        7750|........................................................................|   0.3
-       7500|......................................-DDD-.............................|   0.3
-       7250|.....................................-DDDDD-............................|   0.2
+       7500|......................................DDDDD.............................|   0.3
+       7250|.....................................DDDDDDD............................|   0.2
        7000|.....................................DDDDDDD............................|   0.2
-       6750|.....................................-DDDDD-............................|   0.2
-       6500|......................................-DDD-.............................|   0.1
+       6750|.....................................DDDDDDD............................|   0.2
+       6500|......................................DDDDD.............................|   0.1
           0|........................................................................|   0.0
     . on the cone    + # outward by over 1/4, 1/2 of the tolerance    - = inward
     D dent   B bulge   O I too far out, in   ? too few points   blank: skipped
 
     Reroll
       too oval         22000..24000 mm  all around    diameters differ by 35.24 mm
-      dent             6500..7750 mm    185..220 deg  worst -10.44 mm, 1,207 points out, 8.91 mm deep
+      dent             6500..7750 mm    185..220 deg  worst -10.44 mm, 1,207 points out, 9.31 mm deep
       oval, wide side  22000..24000 mm  10..50 deg    worst +10.28 mm, 1,678 points out
       oval, flat side  22000..24000 mm  280..320 deg  worst -10.17 mm, 1,710 points out
       oval, flat side  22250..24000 mm  100..140 deg  worst -10.14 mm, 1,598 points out
@@ -67,11 +68,23 @@ flange or the floor, and `--skip 500..2800,340..20` for a door or a support. `--
 | Deviation | A point's distance from the cone, positive outward | `--tolerance` |
 | Tilt | The lean from the z axis of the line through the rings' centers | `--max-tilt`, if given |
 | Ovalness | The longest minus the shortest diameter of the oval that fits a ring | `--max-ovalness` |
-| Dent or bulge | How far a patch's mean is from that oval | `--max-dent` |
+| Dent or bulge | How far a patch's deepest spot, or its mean if that's further, is from that oval | `--max-dent` |
 
-A patch is 250 mm by 5 degrees and needs 10 points (`--ring-height`, `--sectors`, `--min-points`). A
-dent that's smaller than a patch reads shallower than it is, so choose patches smaller than the dents
-that matter.
+A patch is 250 mm by 5 degrees and needs 10 points (`--ring-height`, `--sectors`, `--min-points`).
+
+A smooth dent or bulge reads 80% to 110% of its depth, give or take the scanner's noise, if it's at
+least two patches across each way, spans at most 45 degrees, and each patch has 100 evenly spread
+points or more. So choose patches at most half as wide as the dents that matter, and scan densely.
+These are the limits:
+- A narrower dent reads shallower. One that's a patch across usually reads about two thirds of its
+  depth, but can read under a tenth, and a smaller one is likely to be missed.
+- A patch with under 50 points is judged by its mean alone. A dent that's two patches across can then
+  read as little as a fifth of its depth.
+- So can one that's no deeper than three times the noise, or five times if a door hides part of it.
+- Noise can add about its own size to a real dent or wave in the wall. Where size or ovalness change
+  by several millimeters within one ring, that acts like 0.1 mm of noise.
+- Beside a wide skipped area the oval is less certain, and waves in the wall can read twice as deep as
+  they are, or more.
 
 ## What's proved and what's tested
 
@@ -80,15 +93,16 @@ gives each:
 - A section never passes while a required patch has too few points, or more points out of tolerance
   than `--spikes` allows.
 - Every point is counted exactly once, as acceptable, out of tolerance or excluded.
-- Given the fitted center line and ovals, a section passes exactly when its scan is complete and every
-  figure is within its limit.
+- Given the fitted center line, the ovals and the spots' depths, a section passes exactly when its scan
+  is complete and every figure is within its limit.
 
 Only tested:
 - The SIMD deviations agree with a plain version in double precision, to within a millionth of the
   bottom radius plus the point's distance from the middle of the bottom end. The report states the
   bound, which is 0.029 mm above. A point that close to a limit may be counted on either side of it.
-- The fitting finds the tilt, ovalness and dents that were built into made-up scans. No real scan has
-  been tried.
+- The fitting finds the tilt, ovalness and dents that were built into made-up scans. That includes how
+  deep a dent reads, and that noise and lone points aren't taken for dents. No real scan has been
+  tried.
 - Reading the scan, where the patches' edges are and which are skipped, the list of places, the
   report's text and the exit codes.
 
