@@ -56,6 +56,19 @@ awk '!($1 > 7000 && $3 > 9000 && $3 < 9600)' good.xyz > shadowed.xyz
 expect_exit 3 "$PROGRAM" shadowed.xyz $drawing
 expect_text out 'too few points  9000..9'
 
+# These checksums are of the reports from before any tuning, which mustn't change an answer.
+expect_sweep() {
+  python3 "$(dirname "$0")/make_sweep.py" 300000 "$1" > sweep.xyz
+  expect_exit 1 "$PROGRAM" sweep.xyz $drawing --unit m --skip 500..2800,340..20 \
+    --ring-height 500 --spikes 5
+  test "$(grep -c '^  dent' out)" = 3
+  cksum < out | grep -q "^$2 " || { echo "the report has changed: $(cat out)"; exit 1; }
+}
+
+expect_sweep up 2081934829
+expect_sweep around 1679066337
+expect_sweep shuffled 3325440422
+
 if [ -w /dev/full ]; then
   "$PROGRAM" good.xyz $drawing > /dev/full 2> err && exit 1
   expect_text err 'the report was lost'

@@ -1,0 +1,30 @@
+#!/bin/bash
+# Times the built program on 100 million points: PROGRAM=tmp/roundness slow/full_size.sh
+# It needs 4 GB in the temporary folder. The checksums are of the reports from before any tuning.
+set -eu
+
+folder=$(mktemp -d)
+trap 'rm -r "$folder"' EXIT
+drawing='--bottom 4300 --top 3900 --length 24000 --tolerance 8 --max-ovalness 25 --max-dent 4'
+
+make_scan() {
+  order=$1
+  python3 "$(dirname "$0")/../test/make_sweep.py" 5000000 "$order" > "$folder/part"
+  for _ in $(seq 20); do cat "$folder/part"; done > "$folder/scan"
+}
+
+expect_report() {
+  expected=$1
+  shift
+  TIMEFORMAT="%R s: sweeping $order $*"
+  time found=$("$PROGRAM" "$folder/scan" $drawing --unit m --skip 500..2800,340..20 "$@" | cksum)
+  [ "${found% *}" = "$expected" ] || { echo "the report has changed"; exit 1; }
+}
+
+make_scan up
+expect_report 2382106338
+expect_report 734225289 --ring-height 50 --sectors 360
+
+make_scan around
+expect_report 3859706566
+expect_report 232683048 --ring-height 50 --sectors 360
