@@ -48,13 +48,7 @@ pub fn parse(text: [u8], unit: Unit, lines_before: Size = 0) -> Block fails BadL
   ys.reserve(most_points)
   zs.reserve(most_points)
 
-  var number: Int = lines_before
-  var at: Size = if lines_before == 0 and text.starts_with(byte_order_mark) {
-    byte_order_mark.size
-  } else {
-    0
-  }
-
+  var number: Int = lines_before, at: Size = 0
   while at < text.size {
     number += 1
     (found, end) = if usual_line(text, at) is some((point, end)) {
@@ -99,7 +93,6 @@ fn any_line(text: [u8], at: Size, number: Int) -> (Point?, Size) fails BadLine {
   (parse_point(line) else fail BadLine { number }, end)
 }
 
-const byte_order_mark = "\u{feff}"
 const blanks = ascii_set(" \t")
 const separators = ascii_set(" \t,;")
 

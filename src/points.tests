@@ -10,7 +10,7 @@ test "the ways that scanners write a point" {
     "  1.5   -2.000  +3e2  \n",
     "1.5,-2,300,255,0,0",
     "1.5 ; -2 ; 300 ; wall",
-    "\u{feff}//X,Y,Z\n\n# a comment\n1.5, -2, 300\n\n",
+    "//X,Y,Z\n\n# a comment\n1.5, -2, 300\n\n",
   )
 
   expect read_points(line) == [vec3(1.5, -2.0, 300.0)]

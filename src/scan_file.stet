@@ -3,29 +3,105 @@ import cores
 import io
 import streams
 import system
-import ./points { Block, Unit }
+import ./points { BadLine, Block, Unit }
+import ./scan_text { Part }
 
-type Source { reader: io.Reader, lines: streams.LineReader }
-type Batch { text: List<u8>, lines_before: Size }
+const byte_order_mark = "\u{feff}"
 
-// Returns about a megabyte of whole lines, or none at the end of the input.
-fn Source.next(edit self) -> Batch? {
-  lines_before = @lines.number
-  if not @lines.next(() => @reader.next()) { return none }
-  Batch { text: @lines.take_line_with_ending(), lines_before }
-}
+// Each core takes a stretch of a file, and reads it in pieces that stay in its cache.
+data Cuts { stretch: Size where it > 0 = 2 << 20, piece: Size where it > 0 = 1 << 18 }
 
 // Reads standard input if there's no path.
 pub fn read_scan(path: Path?, unit: Unit) -> List<Block> {
-  lines = streams.LineReader.new_batching(system.no_limit)
-  (scan, _) = cores.fold_stream(
-    Source { reader: io.reader_or_stdin(path), lines },
-    Source.next,
+  opened = if path is some(name) { some(io.open(name)) } else { io.open_stdin() }
+  file = take opened else return read_in_order(io.stdin(), unit)
+  stat = file.stat()
+  if stat.kind is :file and stat.size > 0 {
+    read_file(file, stat.size, unit, Cuts {})
+  } else {
+    read_in_order(file.into_reader(), unit)
+  }
+}
+
+fn read_file(file: io.File, size: Size, unit: Unit, cuts: Cuts) -> List<Block> {
+  starts = List.filled_by(size.ceil_div(cuts.stretch), index => index * cuts.stretch)
+  whole = cores.fold(
+    starts,
     :in_order,
-    List<Block>(),
-    batch => points.parse(batch.text, unit, batch.lines_before),
-    (edit scan, take block) => scan.push(block),
+    Part {},
+    start => read_stretch(file, size, start, unit, cuts),
+    (edit whole, take part) => whole.append(part),
   )
 
-  scan
+  whole.blocks
+}
+
+// Reads the lines that begin in the stretch.
+fn read_stretch(file: io.File, size: Size, start: Size, unit: Unit, cuts: Cuts) -> Part {
+  next_start = min(start + cuts.stretch, size)
+  var at = if start == 0 { 0 } else { line_start(file, start, next_start) }
+  if at == next_start { return Part {} }
+
+  end = line_start(file, next_start, size)
+  var part = Part {}, buffer = List.filled(min(cuts.piece, end - at), u8(0))
+  while at < end {
+    count = min(buffer.size, end - at)
+    fill(file, at, edit buffer[..count])
+    last = if at + count == end { some(count - 1) } else { buffer.find_last('\n') }
+    if last is some(index) {
+      lines = buffer[..index + 1]
+      part.read(if at == 0 { without_mark(lines) } else { lines }, unit)
+      at += lines.size
+    } else {
+      buffer.grow_by(min(count, end - at - count), 0)
+    }
+  }
+
+  part
+}
+
+// Where the first line begins from `from` on, or `end` if none does before that.
+fn line_start(file: io.File, from: Size, end: Size) -> Size {
+  var buffer = [u8(0); 1024]
+  for at in from - 1..end by 1024 {
+    count = min(buffer.size, end - at)
+    fill(file, at, edit buffer[..count])
+    if buffer[..count].find('\n') is some(index) { return at + index + 1 }
+  }
+
+  end
+}
+
+// Like a Reader, this fails if the file has become shorter.
+fn fill(file: io.File, at: Size, edit buffer: [u8]) {
+  if file.read_at(at, edit buffer) < buffer.size { fail file.error(:busy) }
+}
+
+fn without_mark(text: [u8]) -> [u8] { text.strip_prefix(byte_order_mark) else text }
+
+type Source { reader: io.Reader, lines: streams.LineReader }
+type Batch { text: List<u8>, is_first: Bool }
+
+// Returns about a megabyte of whole lines, or none at the end of the input.
+fn Source.next(edit self) -> Batch? {
+  is_first = @lines.number == 0
+  if not @lines.next(() => @reader.next()) { return none }
+  Batch { text: @lines.take_line_with_ending(), is_first }
+}
+
+fn read_in_order(take reader: io.Reader, unit: Unit) -> List<Block> {
+  (whole, _) = cores.fold_stream(
+    Source { reader, lines: streams.LineReader.new_batching(system.no_limit) },
+    Source.next,
+    :in_order,
+    Part {},
+    batch => {
+      var part = Part {}
+      part.read(if batch.is_first { without_mark(batch.text) } else { batch.text }, unit)
+      part
+    },
+    (edit whole, take part) => whole.append(part),
+  )
+
+  whole.blocks
 }

@@ -1,0 +1,33 @@
+import system { FakeDisk }
+import vectors { vec3 }
+import ./points { Point }
+
+with Fs, Disk, FileInfo, FileControl = FakeDisk.new()
+
+fn points_in_file(text: Str, cuts: Cuts, lost_bytes: Size = 0) -> List<Point> {
+  io.save("scan", text)
+  read_file(io.open("scan"), text.size + lost_bytes, :mm, cuts)
+    .flat_map(block => List.filled_by(block.size(), index => block.point(index)))
+}
+
+test "each line is read once, wherever the file is cut" {
+  cuts = Cuts { stretch: each(1, 2, 5, 9, 10, 1500, 9000), piece: each(1, 7, 9000) }
+  text = "\u{feff}1 2 3\n\n4 5 6 {"x".repeat(2100)}\r\n# 0 0 0\n7 8 9{each("", "\n")}"
+  expect points_in_file(text, cuts)
+    == [vec3(1.0, 2.0, 3.0), vec3(4.0, 5.0, 6.0), vec3(7.0, 8.0, 9.0)]
+}
+
+test "the first bad line is reported by its number, wherever the file is cut" {
+  cuts = Cuts { stretch: each(1..30), piece: each(1, 7, 100) }
+  bad = each("4 5", "\u{feff}4 5 6")
+  expect points_in_file("1 2 3\n\n{bad}\n7 8 9\nx\n", cuts) fails BadLine { number: 3 }
+}
+
+test "a file that has become shorter isn't taken for a whole scan" {
+  expect points_in_file("1 2 3\n", Cuts {}, lost_bytes: 6) fails io.Error { reason: :busy, .. }
+}
+
+test "a byte order mark is passed over in a stream too" {
+  io.save("scan", "\u{feff}//X,Y,Z\n1 2 3\n")
+  expect read_in_order(io.reader("scan"), :mm).sum(block => block.size()) == 1
+}
