@@ -1,11 +1,12 @@
 // Turns points into heights, directions and deviations from the ideal cone, with SIMD.
 //
-// Points are stored in double precision, since a site's coordinates can be millions of meters. Once
+// Points come in double precision, since a site's coordinates can be millions of meters. Once
 // the bottom of the center line is subtracted, single precision is enough, at twice the lanes.
 import math { tau }
 import vectors { Vec3 }
 import ./cone { CenterLine, Cone }
 import ./points { Block, Point }
+import ./rows { lanes, load_row, rows_for, store_row }
 
 // A deviation or a height is right to within this share of the cone's bottom radius plus the
 // point's distance from the middle of the bottom end.
@@ -17,14 +18,16 @@ pub data Reading {
   deviation: F32,  // at right angles to the cone's wall, and positive outside it
 }
 
-// The readings of a run of points, in one list for each field.
-pub type Readings {
+// The readings of a run of points, in one list for each field. The lists have whole rows, and what
+// they hold after `count` means nothing.
+pub data Readings {
+  count: Size = 0,
   heights: List<F32> = [],
   directions: List<F32> = [],
   deviations: List<F32> = [],
-} where directions.size == heights.size, deviations.size == heights.size
+}
 
-pub fn Readings.size(self) -> Size { @heights.size }
+pub fn Readings.size(self) -> Size { @count }
 
 pub fn Readings.at(self, index: Size) -> Reading {
   require index < @size()
@@ -68,39 +71,57 @@ pub fn error_on_wall(cone: Cone) -> F64 {
 pub fn Gauge.measure(self, block: Block) -> Readings {
   claim result.size() == block.size()
 
-  var heights = List.filled(block.size(), F32(0))
-  var directions = List.filled(block.size(), F32(0))
-  var deviations = List.filled(block.size(), F32(0))
-  measure_all(self, block.xs, block.ys, block.zs, edit heights, edit directions, edit deviations)
-  Readings { heights, directions, deviations }
+  var readings = Readings {}
+  @measure_run(block, 0, block.size(), edit readings)
+  readings
 }
 
-simd fn measure_all(
-  gauge: Gauge,
-  xs: [F64],
-  ys: [F64],
-  zs: [F64],
-  edit heights: [F32],
-  edit directions: [F32],
-  edit deviations: [F32],
+// Measures `count` points from the start of a row on, and reuses the memory of `readings`.
+pub fn Gauge.measure_run(
+  self,
+  block: Block,
+  first_row: Size,
+  count: Size,
+  edit readings: Readings,
 ) {
-  require ys.size == xs.size, zs.size == xs.size
-  require heights.size == xs.size, directions.size == xs.size, deviations.size == xs.size
+  require first_row * lanes + count <= block.size()
+  claim readings.count == count
 
-  for i in 0..xs.size {
-    offset = Vec3 {
-      x: F32(xs[i] - gauge.bottom.x),
-      y: F32(ys[i] - gauge.bottom.y),
-      z: F32(zs[i] - gauge.bottom.z),
+  end = lanes * rows_for(count)
+  readings.count = count
+  readings.heights.grow_to(end, 0.0)
+  readings.directions.grow_to(end, 0.0)
+  readings.deviations.grow_to(end, 0.0)
+
+  edit xs = readings.heights[..end]
+  edit ys = readings.directions[..end]
+  edit zs = readings.deviations[..end]
+  block.xs.subtract(@bottom.x, first_row, edit xs)
+  block.ys.subtract(@bottom.y, first_row, edit ys)
+  block.zs.subtract(@bottom.z, first_row, edit zs)
+  measure_in_place(self, edit xs, edit ys, edit zs)
+}
+
+// Replaces each point's offsets from the bottom by its height, direction and deviation.
+simd fn measure_in_place(gauge: Gauge, edit xs: [F32], edit ys: [F32], edit zs: [F32]) {
+  require ys.size == xs.size, zs.size == xs.size
+
+  for row in 0..xs.size / lanes {
+    (x, y, z) = (load_row(xs, row), load_row(ys, row), load_row(zs, row))
+    var heights = [F32(0); lanes], directions = [F32(0); lanes], deviations = [F32(0); lanes]
+    for k in 0..lanes {
+      offset = Vec3 { x: x[k], y: y[k], z: z[k] }
+      along_0 = offset.dot(gauge.toward_0)
+      along_90 = offset.dot(gauge.toward_90)
+      radius = (along_0 * along_0 + along_90 * along_90).sqrt()
+      heights[k] = offset.dot(gauge.up)
+      directions[k] = turns(along_0, along_90)
+      deviations[k] = (radius - gauge.bottom_radius) * gauge.wall_cos - heights[k] * gauge.wall_sin
     }
 
-    along_0 = offset.dot(gauge.toward_0)
-    along_90 = offset.dot(gauge.toward_90)
-    height = offset.dot(gauge.up)
-    radius = (along_0 * along_0 + along_90 * along_90).sqrt()
-    heights[i] = height
-    directions[i] = turns(along_0, along_90)
-    deviations[i] = (radius - gauge.bottom_radius) * gauge.wall_cos - height * gauge.wall_sin
+    store_row(edit xs, row, heights)
+    store_row(edit ys, row, directions)
+    store_row(edit zs, row, deviations)
   }
 }
 

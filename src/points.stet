@@ -4,7 +4,9 @@
 // semicolons separate them. Empty lines and those that begin with # or // hold no point. A scanner
 // writes "nan" where its beam didn't return, and that's still a point, which will be excluded.
 import vectors { Vec3, vec3 }
+import ./columns { Column }
 import ./decimals { decimal_at }
+import ./rows { lanes }
 
 pub type Point = Vec3<F64>
 
@@ -13,23 +15,24 @@ pub table Unit | millimeters: F64 {
   m            | 1000.0
 }
 
-// Some of a scan's points, in millimeters. Each coordinate has its own list, for SIMD to load from.
-pub type Block {
-  pub readonly xs: List<F64> = [],
-  pub readonly ys: List<F64> = [],
-  pub readonly zs: List<F64> = [],
-} where ys.size == xs.size, zs.size == xs.size
+// Some of a scan's points, in millimeters. Each coordinate has a column, for SIMD to load from.
+pub data Block { count: Size, xs: Column, ys: Column, zs: Column }
 
 pub fn Block.of(points: [Point]) -> Block {
-  Block { xs: points.map(p => p.x), ys: points.map(p => p.y), zs: points.map(p => p.z) }
+  Block.of_floats(points.map(p => p.x), points.map(p => p.y), points.map(p => p.z))
 }
 
-pub fn Block.size(self) -> Size { @xs.size }
+fn Block.of_floats(take xs: List<F64>, take ys: List<F64>, take zs: List<F64>) -> Block {
+  count = xs.size
+  Block { count, xs: Column.of_floats(xs), ys: Column.of_floats(ys), zs: Column.of_floats(zs) }
+}
+
+pub fn Block.size(self) -> Size { @count }
 
 pub fn Block.point(self, index: Size) -> Point {
   require index < @size()
 
-  vec3(@xs[index], @ys[index], @zs[index])
+  vec3(@xs.at(index), @ys.at(index), @zs.at(index))
 }
 
 pub fn point_count(scan: [Block]) -> Int { scan.sum(block => block.size()) }
@@ -43,7 +46,7 @@ BadLine is Shown {
 // Reads whole lines of a scan, which come after `lines_before` others.
 pub fn parse(text: [u8], unit: Unit, lines_before: Size = 0) -> Block fails BadLine {
   var xs = List<F64>(), ys = List<F64>(), zs = List<F64>()
-  most_points = text.count(byte => byte == '\n') + 1
+  most_points = (text.count(byte => byte == '\n') + 1).round_up(lanes)
   xs.reserve(most_points)
   ys.reserve(most_points)
   zs.reserve(most_points)
@@ -64,7 +67,7 @@ pub fn parse(text: [u8], unit: Unit, lines_before: Size = 0) -> Block fails BadL
     zs.push(point.z * unit.millimeters)
   }
 
-  Block { xs, ys, zs }
+  Block.of_floats(xs, ys, zs)
 }
 
 // The fast path, for plain decimals with one character between them. Returns the point and the end
