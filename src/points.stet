@@ -97,7 +97,7 @@ fn any_line(text: [u8], at: Size, number: Int) -> (Point?, Size) fails BadLine {
 }
 
 const blanks = ascii_set(" \t")
-const separators = ascii_set(" \t,;")
+pub const separators = ascii_set(" \t,;")
 
 fn parse_point(line: [u8]) -> Point? {
   (x, after_x, from_y) = try parse_column(line)

@@ -3,13 +3,14 @@ import cores
 import io
 import streams
 import system
+import ./even_lines { EvenReader }
 import ./points { BadLine, Block, Unit }
-import ./scan_text { Part }
+import ./scan_text { Part, slack }
 
 const byte_order_mark = "\u{feff}"
 
 // Each core takes a stretch of a file, and reads it in pieces that stay in its cache.
-data Cuts { stretch: Size where it > 0 = 2 << 20, piece: Size where it > 0 = 1 << 18 }
+data Cuts { stretch: Size where it > 0 = 4 << 20, piece: Size where it > 0 = 255 << 10 }
 
 // Reads standard input if there's no path.
 pub fn read_scan(path: Path?, unit: Unit) -> List<Block> {
@@ -43,15 +44,16 @@ fn read_stretch(file: io.File, size: Size, start: Size, unit: Unit, cuts: Cuts) 
   if at == next_start { return Part {} }
 
   end = line_start(file, next_start, size)
-  var part = Part {}, buffer = List.filled(min(cuts.piece, end - at), u8(0))
+  var part = Part {}, reader = EvenReader.new()
+  var buffer = List.filled(min(cuts.piece, end - at) + slack, u8(0))
   while at < end {
-    count = min(buffer.size, end - at)
+    count = min(buffer.size - slack, end - at)
     fill(file, at, edit buffer[..count])
-    last = if at + count == end { some(count - 1) } else { buffer.find_last('\n') }
+    last = if at + count == end { some(count - 1) } else { buffer[..count].find_last('\n') }
     if last is some(index) {
-      lines = buffer[..index + 1]
-      part.read(if at == 0 { without_mark(lines) } else { lines }, unit)
-      at += lines.size
+      mark = if at == 0 { mark_size(buffer[..count]) } else { 0 }
+      part.read(buffer[mark..], index + 1 - mark, unit, edit reader)
+      at += index + 1
     } else {
       buffer.grow_by(min(count, end - at - count), 0)
     }
@@ -77,7 +79,9 @@ fn fill(file: io.File, at: Size, edit buffer: [u8]) {
   if file.read_at(at, edit buffer) < buffer.size { fail file.error(:busy) }
 }
 
-fn without_mark(text: [u8]) -> [u8] { text.strip_prefix(byte_order_mark) else text }
+fn mark_size(text: [u8]) -> Size {
+  if text.starts_with(byte_order_mark) { byte_order_mark.size } else { 0 }
+}
 
 type Source { reader: io.Reader, lines: streams.LineReader }
 type Batch { text: List<u8>, is_first: Bool }
@@ -95,9 +99,11 @@ fn read_in_order(take reader: io.Reader, unit: Unit) -> List<Block> {
     Source.next,
     :in_order,
     Part {},
-    batch => {
-      var part = Part {}
-      part.read(if batch.is_first { without_mark(batch.text) } else { batch.text }, unit)
+    (take batch) => {
+      var part = Part {}, even = EvenReader.new(), buffer = take batch.text
+      (start, end) = (if batch.is_first { mark_size(buffer) } else { 0 }, buffer.size)
+      buffer.grow_by(slack, 0)
+      part.read(buffer[start..], end - start, unit, edit even)
       part
     },
     (edit whole, take part) => whole.append(part),

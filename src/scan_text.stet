@@ -1,12 +1,42 @@
 // Turns a scan's text into blocks of points, a part at a time.
+import ./decimal_rows { window_size, window_text }
+import ./even_lines { EvenReader }
 import ./points { BadLine, Block, Unit, parse }
 
 // Parts are read side by side, so a line's number counts from the start of its own part.
 pub data Part { blocks: List<Block> = [], lines: Size = 0, bad_line: Int? = none }
 
-// Reads whole lines, and stops for good at a bad one.
-pub fn Part.read(edit self, text: [u8], unit: Unit) {
-  if @bad_line is not none { return }
+// How many bytes of any kind have to follow the text in its buffer.
+pub const slack = window_size
+
+// Reads the whole lines in `buffer[..end]`, and stops for good at a bad one.
+pub fn Part.read(edit self, buffer: [u8], end: Size, unit: Unit, edit reader: EvenReader) {
+  require end + slack <= buffer.size
+
+  var at = 0
+  while at < end and @bad_line is none {
+    rest = buffer[at..end]
+    last = rest.first_items(window_text).find_last('\n') else {
+      line = rest.first_items(rest.find_or_end('\n') + 1)
+      @read_uneven(line, unit)
+      at += line.size
+      continue
+    }
+
+    size = last + 1
+    match reader.read(buffer[at..at + window_size], size, unit) {
+      some(block) => {
+        @lines += block.size()
+        @blocks.push(block)
+      }
+      none => @read_uneven(rest[..size], unit)
+    }
+
+    at += size
+  }
+}
+
+fn Part.read_uneven(edit self, text: [u8], unit: Unit) {
   block = parse(text, unit, @lines) catch bad {
     @bad_line = bad.number
     return

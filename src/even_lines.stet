@@ -1,0 +1,107 @@
+// The fastest way to read a scan, for lines that are all laid out like the first, as a scanner's
+// usually are. It finds where the lines start, and then reads a column at a time.
+import masks
+import ./columns { Column, Scale }
+import ./decimal_rows { Ending, Form, Places, read_decimals, window_size, window_text }
+import ./decimals { decimal_at }
+import ./points { Block, Unit, separators }
+import ./rows { lanes, rows_for }
+
+// No line with three decimals is shorter than this one.
+const shortest_line = "0.0 0.0 0.0\n"
+const most_lines = window_text / shortest_line.size
+
+// Scratch space, which is kept from one block to the next.
+pub type EvenReader { starts: List<u16> = [], next_starts: List<u16> = [], numbers: List<i32> = [] }
+
+pub fn EvenReader.new() -> EvenReader { EvenReader {} }
+
+// Reads the whole lines that make up `window[..size]`. Returns none to leave them to
+// `points.parse`.
+pub fn EvenReader.read(edit self, window: [u8], size: Size, unit: Unit) -> Block? {
+  require window.size == window_size, 0 < size <= window_text, window[size - 1] == '\n'
+
+  (x, y, z) = try layout_of(window[..size])
+  @starts.grow_to(most_lines + 128, 0)
+  count = try find_starts(window, size, edit @starts)
+
+  // The last line is read again to fill its row.
+  end = lanes * rows_for(count)
+  @starts[count..end].fill(@starts[count - 1])
+  @next_starts.grow_to(@starts.size, 0)
+  @numbers.grow_to(end, 0)
+
+  xs = try @read_column(window, end, x, unit)
+  ys = try @read_column(window, end, y, unit)
+  zs = try @read_column(window, end, z, unit)
+  Block { count, xs, ys, zs }
+}
+
+fn EvenReader.read_column(edit self, window: [u8], end: Size, field: Field, unit: Unit) -> Column? {
+  (form, near) = (field.form, field.near)
+  edit numbers = @numbers[..end]
+  if not read_decimals(window, @starts[..end], form, near, edit numbers, edit @next_starts[..end]) {
+    return none
+  }
+
+  swap(edit @starts, edit @next_starts)
+  base = Int(near) * 10.pow(form.places)
+  Column.of_decimals(numbers, base, Scale.new(form.places, unit.millimeters))
+}
+
+// How a column is written, and a whole number that its values are near.
+data Field { form: Form, near: i32 }
+
+fn layout_of(text: [u8]) -> (Field, Field, Field)? {
+  (x, after_x) = try decimal_at(text, 0)
+  (y, after_y) = try decimal_at(text, after_x + 1)
+  (z, after_z) = try decimal_at(text, after_y + 1)
+  separator = text[after_x]
+  if not separators.has(separator) { return none }
+
+  ending: Ending = match text[after_z] {
+    '\n' => :lf
+    '\r' => :cr_lf
+    else => :further_columns(separator)
+  }
+
+  (
+    try last_field(text[..after_x], x, :separator(separator)),
+    try last_field(text[..after_y], y, :separator(separator)),
+    try last_field(text[..after_z], z, ending),
+  )
+}
+
+fn last_field(text: [u8], value: F64, ending: Ending) -> Field? {
+  places = try Places.of(text.size - 1 - try text.find_last('.'))
+  whole = try value.to_int(-99_999_999, 99_999_999)
+  Field { form: Form.new(places, ending), near: if whole.abs() < 10_000 { 0 } else { i32(whole) } }
+}
+
+// Returns the number of lines, or none if they're too many to have three decimals each.
+simd fn find_starts(window: [u8], size: Size, edit starts: [u16]) -> Size? {
+  require window.size == window_size, size <= window_text, starts.size == most_lines + 128
+
+  starts[0] = 0
+  var count: Size = 0
+  for at in 0..size by 64 {
+    if count > most_lines { return none }
+    var ends = masks.bitmask_x64(k => window[at + k] == '\n')
+    found = ends.count_ones()
+
+    // It's quicker to store starts that aren't there, which are overwritten, than to test for each.
+    for line in 1..3 {
+      starts[count + line] = u16.wrap(at + 1 + masks.first_set_bit(ends))
+      ends = masks.clear_first_set_bit(ends)
+    }
+
+    for line in 3..found + 1 {
+      starts[count + line] = u16.wrap(at + 1 + masks.first_set_bit(ends))
+      ends = masks.clear_first_set_bit(ends)
+    }
+
+    count += found
+  }
+
+  count - window[size..size.round_up(64)].count(byte => byte == '\n')
+}
