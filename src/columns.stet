@@ -2,7 +2,7 @@
 //
 // Decimals are kept as whole numbers, in as few bits as their spread takes. Each gives back exactly
 // the float that its text would have been read as.
-import ./rows { lanes, load_row, rows_for, store_row }
+import ./rows { group_size, lanes, load_row, rows_for, rows_in_group, store_row }
 
 pub type Places = Int where 0 <= it <= 8
 
@@ -78,6 +78,16 @@ pub fn Column.at(self, index: Size) -> F64 {
   match self {
     :floats(values) => values[index]
     :packed(packed) => packed.row(index / lanes)[index % lanes]
+  }
+}
+
+pub inline fn Column.prefetch(self, group: Size) {
+  match self {
+    :floats(values) => for k in 0..group_size by 8 { values.prefetch(group * group_size + k) }
+    :packed(packed) => {
+      first = group * rows_in_group * packed.width / 32
+      for k in 0..3 { packed.words.prefetch(first + k) }
+    }
   }
 }
 

@@ -6,7 +6,7 @@ import math { tau }
 import vectors { Vec3 }
 import ./cone { CenterLine, Cone }
 import ./points { Block, Point }
-import ./rows { lanes, load_row, rows_for, store_row }
+import ./rows { group_size, lanes, load_row, store_row }
 
 // A deviation or a height is right to within this share of the cone's bottom radius plus the
 // point's distance from the middle of the bottom end.
@@ -18,8 +18,8 @@ pub data Reading {
   deviation: F32,  // at right angles to the cone's wall, and positive outside it
 }
 
-// The readings of a run of points, in one list for each field. The lists have whole rows, and what
-// they hold after `count` means nothing.
+// The readings of a run of points, in one list for each field. After `count` of them, the last
+// group is filled up with deviations of NaN, which no patch takes.
 pub data Readings {
   count: Size = 0,
   heights: List<F32> = [],
@@ -87,11 +87,11 @@ pub fn Gauge.measure_run(
   require first_row * lanes + count <= block.size()
   claim readings.count == count
 
-  end = lanes * rows_for(count)
+  (end, padded) = (count.round_up(lanes), count.round_up(group_size))
   readings.count = count
-  readings.heights.grow_to(end, 0.0)
-  readings.directions.grow_to(end, 0.0)
-  readings.deviations.grow_to(end, 0.0)
+  readings.heights.grow_to(padded, 0.0)
+  readings.directions.grow_to(padded, 0.0)
+  readings.deviations.grow_to(padded, 0.0)
 
   edit xs = readings.heights[..end]
   edit ys = readings.directions[..end]
@@ -100,6 +100,7 @@ pub fn Gauge.measure_run(
   block.ys.subtract(@bottom.y, first_row, edit ys)
   block.zs.subtract(@bottom.z, first_row, edit zs)
   measure_in_place(self, edit xs, edit ys, edit zs)
+  readings.deviations[count..padded].fill(F32.nan())
 }
 
 // Replaces each point's offsets from the bottom by its height, direction and deviation.

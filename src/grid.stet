@@ -1,5 +1,6 @@
 // Divides the unrolled wall into patches: rings from the bottom up, and sectors around each ring.
 import ./cone { Dimension }
+import ./rows { at_most }
 
 // Each core tallies every patch for itself, so this keeps the tallies within about 400 MB.
 const max_patches = 1_000_000
@@ -49,8 +50,11 @@ pub type Grid {
   // A patch that isn't required is skipped, and its points are excluded.
   pub readonly is_required: List<Bool>,
   low: F64,
-  high: F64,
   rings_per_millimeter: F64,
+  // These are rounded inward, to compare heights with.
+  first_height: F32,
+  last_height: F32,
+  length: F32,
 } where is_required.size == rings * sectors
 
 pub table GridProblem | message: LogLine {
@@ -79,13 +83,16 @@ pub fn Grid.new(
   })
 
   if not is_required.has(true) { fail :all_skipped }
+  high = length - end_margin
   Grid {
     rings,
     sectors,
     is_required,
     low: end_margin,
-    high: length - end_margin,
     rings_per_millimeter: F64(rings) / span,
+    first_height: -at_most(-end_margin),
+    last_height: at_most(high),
+    length: at_most(end_margin + high),
   }
 }
 
@@ -100,17 +107,26 @@ pub inline fn Grid.rings_below(self, height: F32) -> F64 {
 
 pub fn Grid.degrees_at(self, sectors: F64) -> F64 { sectors * 360.0 / F64(@sectors) }
 
-// The two end margins are equal, so `low + high` is the section's length.
-pub fn Grid.is_past_an_end(self, height: F32) -> Bool { height < 0.0 or F64(height) > @low + @high }
+pub inline fn Grid.is_past_an_end(self, height: F32) -> Bool { (height < 0.0) | (height > @length) }
 
-// Returns none beyond the first or the last ring. The direction is in turns.
+pub inline fn Grid.has_height(self, height: F32) -> Bool {
+  (@first_height <= height) & (height <= @last_height)
+}
+
+// The very top belongs to the last ring. Only a clamp to constants can be vectorized.
+pub inline fn Grid.ring_at(self, height: F32) -> u32 {
+  min(u32(@rings_below(height).to_int_clamped(0, max_patches)), u32(@rings - 1))
+}
+
+// The direction is in turns, and a whole turn belongs to the last sector.
+pub inline fn Grid.sector_at(self, direction: F32) -> u32 {
+  min(u32((direction * F32(@sectors)).to_int_clamped(0, max_patches)), u32(@sectors - 1))
+}
+
+// Returns none beyond the first or the last ring.
 pub inline fn Grid.patch_at(self, height: F32, direction: F32) -> Size? {
   claim if result is some(patch) { patch < @size() }
 
-  if not (@low <= F64(height) <= @high) { return none }
-
-  // The very top belongs to the last ring, and a whole turn to the last sector.
-  ring = @rings_below(height).to_int_clamped(0, @rings - 1)
-  sector = (direction * F32(@sectors)).to_int_clamped(0, @sectors - 1)
-  ring * @sectors + sector
+  if not @has_height(height) { return none }
+  Int(@ring_at(height)) * @sectors + @sector_at(direction)
 }

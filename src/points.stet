@@ -35,6 +35,13 @@ pub fn Block.point(self, index: Size) -> Point {
   vec3(@xs.at(index), @ys.at(index), @zs.at(index))
 }
 
+// Starts to load a group of points into the cache.
+pub inline fn Block.prefetch(self, group: Size) {
+  @xs.prefetch(group)
+  @ys.prefetch(group)
+  @zs.prefetch(group)
+}
+
 pub fn point_count(scan: [Block]) -> Int { scan.sum(block => block.size()) }
 
 pub data BadLine { number: Int }

@@ -2,6 +2,10 @@
 
 pub const lanes = 16
 
+// Some steps take a group of four rows at a time.
+pub const rows_in_group = 4
+pub const group_size = rows_in_group * lanes
+
 pub fn rows_for(count: Size) -> Size { count.ceil_div(lanes) }
 
 pub inline fn load_row<T: Plain>(items: [T], row: Size) -> [T; lanes] {
@@ -14,4 +18,16 @@ pub inline fn load_row<T: Plain>(items: [T], row: Size) -> [T; lanes] {
 pub inline fn store_row<T: Plain>(edit items: [T], row: Size, values: [T; lanes]) {
   edit run = items.chunk(row, lanes)
   for k in 0..lanes { run[k] = values[k] }
+}
+
+// An F32 compares with this just as it does with the limit, by <= or >.
+pub fn at_most(limit: F64) -> F32 {
+  nearest = F32(limit)
+  if F64(nearest) > limit { nearest.nextafter(-F32.infinity()) } else { nearest }
+}
+
+test "no F32 lies between a limit and its stand-in" (limit: F64) {
+  if limit.is_finite() {
+    expect F64(at_most(limit)) <= limit < F64(at_most(limit).nextafter(F32.infinity()))
+  }
 }

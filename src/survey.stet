@@ -1,35 +1,20 @@
 // Measures a whole scan against one center line, and counts each point in its patch or as excluded.
+import masks
 import parallel
 import ./gauge { Gauge, Reading, Readings }
 import ./grid { Grid }
-import ./points { Block, point_count }
+import ./points { Block }
+import ./rows { at_most, group_size, lanes, load_row, rows_for, store_row }
+import ./runs { each_run, no_patch }
 
 // A point is acceptable within `tolerance` of the cone. Beyond `stray`, it's taken for something
 // other than the wall, such as the floor or a support.
 pub data Bands { tolerance: F64, stray: F64 }
 
-type Fate =
-  | acceptable(Size)
-  | out_of_tolerance(Size)
-  | stray
-  | overhang     // past an end, and just where the cone would go on
-  | beyond_ends  // any other point that's past an end, or in its margin
-  | skipped
-
-inline fn fate_of(reading: Reading, grid: Grid, bands: Bands) -> Fate {
-  distance = F64(reading.deviation.abs())
-  if not (distance <= bands.stray) { return :stray }  // This includes NaN.
-  patch = grid.patch_at(reading.height, reading.direction) else {
-    is_overhang = distance <= bands.tolerance and grid.is_past_an_end(reading.height)
-    return if is_overhang { :overhang } else { :beyond_ends }
-  }
-
-  if not grid.is_required[patch] { return :skipped }
-  if distance <= bands.tolerance { :acceptable(patch) } else { :out_of_tolerance(patch) }
-}
-
 pub inline fn is_in_a_patch(reading: Reading, grid: Grid, bands: Bands) -> Bool {
-  fate_of(reading, grid, bands) is :acceptable(_) | :out_of_tolerance(_)
+  F64(reading.deviation.abs()) <= bands.stray
+    and grid.patch_at(reading.height, reading.direction) is some(patch)
+    and grid.is_required[patch]
 }
 
 // The points of one patch, the sums of their readings, and the extremes of their deviations.
@@ -57,22 +42,14 @@ pub fn Tally.worst(self) -> F64 {
   F64(if @highest >= -@lowest { @highest } else { @lowest })
 }
 
-inline fn Tally.note(edit self, reading: Reading) {
-  deviation = reading.deviation
-  @deviation_sum += F64(deviation)
-  @direction_sum += F64(reading.direction)
-  @lowest = if deviation < @lowest { deviation } else { @lowest }
-  @highest = if deviation > @highest { deviation } else { @highest }
-}
-
-fn Tally.plus(self, other: Tally) -> Tally {
+inline fn Tally.plus(self, other: Tally) -> Tally {
   Tally {
     acceptable: @acceptable + other.acceptable,
     out_of_tolerance: @out_of_tolerance + other.out_of_tolerance,
     deviation_sum: @deviation_sum + other.deviation_sum,
     direction_sum: @direction_sum + other.direction_sum,
-    lowest: min(@lowest, other.lowest),
-    highest: max(@highest, other.highest),
+    lowest: if other.lowest < @lowest { other.lowest } else { @lowest },
+    highest: if other.highest > @highest { other.highest } else { @highest },
   }
 }
 
@@ -141,85 +118,92 @@ const part_count = 8
 fn part_start(scan: [Block], part: Int) -> Int { scan.size * part / part_count }
 
 pub fn survey_scan(scan: [Block], gauge: Gauge, grid: Grid, bands: Bands) -> Survey {
-  claim result.is_of(scan, gauge, grid, bands)
+  tested claim result.is_of(scan, gauge, grid, bands)
 
   parts = parallel.filled_by(part_count, part => {
     survey_blocks(scan[part_start(scan, part)..part_start(scan, part + 1)], gauge, grid, bands)
   })
 
-  var whole = Survey { patches: List.filled(grid.size(), Tally {}) }
-  for part, survey in parts {
-    invariant whole.is_of(scan[..part_start(scan, part)], gauge, grid, bands)
+  var whole = Survey {
+    patches: parallel.filled_by(grid.size(), patch => {
+      var tally = Tally {}
+      for part in parts { tally = tally.plus(part.patches[patch]) }
+      tally
+    }),
+    strays: parts.sum(part => part.strays),
+    overhang: parts.sum(part => part.overhang),
+    beyond_ends: parts.sum(part => part.beyond_ends),
+  }
 
-    whole.merge(survey)
+  for patch, is_required in grid.is_required {
+    if not is_required {
+      whole.skipped += replace(edit whole.patches[patch], Tally {}).points()
+    }
   }
 
   whole
 }
 
+// Tallies the skipped patches like the rest, to save asking about each point.
 fn survey_blocks(blocks: [Block], gauge: Gauge, grid: Grid, bands: Bands) -> Survey {
-  claim result.is_of(blocks, gauge, grid, bands)
-
   var survey = Survey { patches: List.filled(grid.size(), Tally {}) }
-  for done, block in blocks {
-    invariant survey.is_of(blocks[..done], gauge, grid, bands)
-
-    survey.count_all(gauge.measure(block), grid, bands)
+  var readings = Readings {}, patches = List<u32>()
+  for index, block in blocks {
+    gauge.measure_run(block, 0, block.size(), edit readings)
+    patches.grow_to(readings.heights.size, no_patch)
+    survey.place(readings, grid, bands, edit patches)
+    add_runs(edit survey.patches, readings, patches, bands, blocks.get(index + 1) else block)
   }
 
   survey
 }
 
-fn Survey.count_all(edit self, readings: Readings, grid: Grid, bands: Bands) {
-  require @patches.size == grid.size()
-  claim @patches.size == grid.size()
-  claim @counted() == (old self).counted() + readings.size()
-  claim every counter: Counter {
-    @value(counter)
-      == (old self).value(counter) + counter.of_readings(readings, readings.size(), grid, bands)
+// Finds each reading's patch, and counts those that have none.
+simd fn Survey.place(edit self, readings: Readings, grid: Grid, bands: Bands, edit patches: [u32]) {
+  (tolerance, stray) = (at_most(bands.tolerance), at_most(bands.stray))
+  var near = 0, outside = 0, overhang = 0
+  for row in 0..readings.count.round_up(group_size) / lanes {
+    (heights, directions) = (load_row(readings.heights, row), load_row(readings.directions, row))
+    deviations = load_row(readings.deviations, row)
+    var found = [no_patch; lanes]
+    for k in 0..lanes {
+      patch = grid.ring_at(heights[k]) * u32(grid.sectors) + grid.sector_at(directions[k])
+      is_placed = (deviations[k].abs() <= stray) & grid.has_height(heights[k])
+      found[k] = if is_placed { patch } else { no_patch }
+    }
+
+    store_row(edit patches, row, found)
+    is_near = masks.bitmask_x16(k => deviations[k].abs() <= stray)  // NaN isn't.
+    is_outside = is_near & masks.bitmask_x16(k => found[k] == no_patch)
+    near += is_near.count_ones()
+    if is_outside != 0 {
+      outside += is_outside.count_ones()
+      is_overhang = masks.bitmask_x16(k => {
+        (deviations[k].abs() <= tolerance) & grid.is_past_an_end(heights[k])
+      })
+
+      overhang += (is_outside & is_overhang).count_ones()
+    }
   }
 
-  for index in 0..readings.size() {
-    invariant @patches.size == grid.size()
-
-    @count(readings.at(index), grid, bands)
-  }
+  @strays += readings.count - near
+  @overhang += overhang
+  @beyond_ends += outside - overhang
 }
 
-inline fn Survey.count(edit self, reading: Reading, grid: Grid, bands: Bands) {
-  require @patches.size == grid.size()
-  claim @counted() == (old self).counted() + 1
-  claim every counter: Counter {
-    @value(counter) == (old self).value(counter) + Int(counter.takes(reading, grid, bands))
-  }
-
-  match fate_of(reading, grid, bands) {
-    :acceptable(patch) => {
-      @patches[patch].acceptable += 1
-      @patches[patch].note(reading)
-    }
-    :out_of_tolerance(patch) => {
-      @patches[patch].out_of_tolerance += 1
-      @patches[patch].note(reading)
-    }
-    :stray => @strays += 1
-    :overhang => @overhang += 1
-    :beyond_ends => @beyond_ends += 1
-    :skipped => @skipped += 1
-  }
-}
-
-fn Survey.merge(edit self, other: Survey) {
-  require other.patches.size == @patches.size
-  claim @counted() == (old self).counted() + other.counted()
-  claim @patches.size == other.patches.size
-  claim every counter: Counter {
-    @value(counter) == (old self).value(counter) + other.value(counter)
-  }
-
-  for patch, tally in other.patches { @patches[patch] = @patches[patch].plus(tally) }
-  @strays += other.strays
-  @overhang += other.overhang
-  @beyond_ends += other.beyond_ends
-  @skipped += other.skipped
+// This is the longest step, so the next block is loaded into the cache meanwhile.
+simd fn add_runs(
+  edit tallies: [Tally],
+  readings: Readings,
+  patches: [u32],
+  bands: Bands,
+  next: Block,
+) {
+  each_run(
+    readings,
+    patches,
+    at_most(bands.tolerance),
+    group => next.prefetch(group),
+    (patch, run) => { tallies[patch] = tallies[patch].plus(run) },
+  )
 }

@@ -1,6 +1,8 @@
+import random
 import vectors { vec3 }
 import ./cone { CenterLine, Cone }
 import ./grid { Area }
+import ./made_up { Setup, can, cos }
 import ./points { Point }
 
 // A tube of radius 1,000 that's 2,000 long. It has 2 rings of 12 patches, and the first is skipped.
@@ -65,5 +67,67 @@ test "each point is counted where it belongs, however the scan is split" (runs: 
 
     if own.min() is some(lowest) { expect F64(tally.lowest).is_near(lowest, 0.001) }
     if own.max() is some(highest) { expect F64(tally.highest).is_near(highest, 0.001) }
+  }
+}
+
+// The plain version counts one point at a time, and compares in double precision.
+fn plain_survey(scan: [Block], gauge: Gauge, grid: Grid, margin: F64, bands: Bands) -> Survey {
+  var survey = Survey { patches: List.filled(grid.size(), Tally {}) }
+  for block in scan {
+    readings = gauge.measure(block)
+    for index in 0..readings.size() { survey.count(readings.at(index), grid, margin, bands) }
+  }
+
+  survey
+}
+
+fn Survey.count(edit self, reading: Reading, grid: Grid, margin: F64, bands: Bands) {
+  (height, distance) = (F64(reading.height), F64(reading.deviation.abs()))
+  ring = grid.rings_below(reading.height).to_int_clamped(0, grid.rings - 1)
+  sector = (reading.direction * F32(grid.sectors)).to_int_clamped(0, grid.sectors - 1)
+  if not (distance <= bands.stray) {
+    @strays += 1
+  } else if not (0.0 <= height <= can.length) and distance <= bands.tolerance {
+    @overhang += 1
+  } else if not (margin <= height <= can.length - margin) {
+    @beyond_ends += 1
+  } else if not grid.is_required[ring * grid.sectors + sector] {
+    @skipped += 1
+  } else {
+    edit tally = @patches[ring * grid.sectors + sector]
+    if distance <= bands.tolerance { tally.acceptable += 1 } else { tally.out_of_tolerance += 1 }
+    tally.deviation_sum += F64(reading.deviation)
+    tally.direction_sum += F64(reading.direction)
+    tally.lowest = min(tally.lowest, reading.deviation)
+    tally.highest = max(tally.highest, reading.deviation)
+  }
+}
+
+test "a survey agrees with the plain version, in a scanner's order or any other" (seed: u16) {
+  var rng = random.new(seed)
+  setup = Setup { rows: 6, columns: rng.between(1, 200), noise: 3.0, seed }
+  var points = setup.points((_, degrees) => 6.0 * cos(2.0 * degrees))
+  for point in setup.clutter(50) + [vec3(F64.nan(), 0.0, 0.0)] {
+    points.insert(rng.below(points.size), point)
+  }
+
+  if rng.chance(0.3) { rng.shuffle(edit points) }
+
+  scan = points.chunks(rng.between(20, 700)).map(run => Block.of(run))
+  gauge = Gauge.new(can, CenterLine { bottom: setup.bottom + vec3(0.0, 0.0, 200.0 * rng.normal()) })
+  (margin, door) = (100.0 * rng.float(), Area { low: 0.0, high: 1000.0, from: 300.0, to: 30.0 })
+  grid = Grid.new(can.length, 1000.0, 12, margin, [door])
+  bands = Bands { tolerance: 5.1, stray: 10.2 }
+  (fast, plain) =
+    (survey_scan(scan, gauge, grid, bands), plain_survey(scan, gauge, grid, margin, bands))
+
+  expect (fast.strays, fast.overhang, fast.beyond_ends, fast.skipped)
+    == (plain.strays, plain.overhang, plain.beyond_ends, plain.skipped)
+  for patch, tally in fast.patches {
+    // The sums are added up in another order.
+    Tally { deviation_sum, direction_sum, .. } = plain.patches[patch]
+    expect tally.deviation_sum.is_near(deviation_sum, 1e-12)
+    expect tally.direction_sum.is_near(direction_sum, 1e-12)
+    expect Tally { ..tally, deviation_sum, direction_sum } == plain.patches[patch]
   }
 }
