@@ -2,6 +2,8 @@
 //
 // Decimals are kept as whole numbers, in as few bits as their spread takes. Each gives back exactly
 // the float that its text would have been read as.
+import hint
+import masks
 import ./rows { group_size, lanes, load_row, rows_for, rows_in_group, store_row }
 
 pub type Places = Int where 0 <= it <= 8
@@ -23,7 +25,13 @@ inline fn Scale.millimeters(self, digits: F64) -> F64 {
 
 // Each lane of the words is a stream of bits, with `width` of them for each row's excess over
 // `least`.
-type Packed { words: List<[u32; lanes]>, width: Int where 1 <= it <= 31, least: F64, scale: Scale }
+type Packed {
+  words: List<[u32; lanes]>,
+  width: Int where 1 <= it <= 31,
+  mask: u32,
+  least: F64,
+  scale: Scale,
+}
 
 // Either kind is filled up to a whole number of rows.
 pub type Column = floats(List<F64>) | packed(Packed)
@@ -55,22 +63,25 @@ pub simd fn Column.of_decimals(numbers: [i32], base: Int, scale: Scale) -> Colum
   }
 
   words.push(word)
-  :packed(Packed { words, width, least: F64(base + least), scale })
+  :packed(Packed { words, width, mask: u32((1 << width) - 1), least: F64(base + least), scale })
+}
+
+inline fn Packed.excess(self, row: Size) -> [i32; lanes] {
+  bit = row * @width
+  (first, last) = (@words[bit >> 5], @words[(bit + @width) >> 5])
+  (down, up) = (bit & 31, -bit & 31)
+  var excess = [i32(0); lanes]
+  for k in 0..lanes {
+    excess[k] = i32.wrap(((first[k] >> down) | (last[k] <<% up)) & @mask)
+  }
+
+  excess
 }
 
 inline fn Packed.row(self, row: Size) -> [F64; lanes] {
-  bit = row * @width
-  (first, last, used) = (@words[bit / 32], @words[(bit + @width - 1) / 32], bit % 32)
-  mask = u32.max_value() >> (32 - @width)
-  var excess = [u32(0); lanes], values = [0.0; lanes]
-  for k in 0..lanes {
-    excess[k] = ((first[k] >> used) | (last[k] <<% (-used & 31))) & mask
-  }
-
-  for k in 0..lanes {
-    values[k] = @scale.millimeters(@least + F64(i32.wrap(excess[k])))
-  }
-
+  excess = @excess(row)
+  var values = [0.0; lanes]
+  for k in 0..lanes { values[k] = @scale.millimeters(@least + F64(excess[k])) }
   values
 }
 
@@ -93,17 +104,67 @@ pub inline fn Column.prefetch(self, group: Size) {
 
 // Fills `offsets` with how far the coordinates are from `origin`, from one row on.
 pub simd fn Column.subtract(self, origin: F64, first_row: Size, edit offsets: [F32]) {
+  require first_row < 1 << 32, offsets.size < 1 << 32
+
   match self {
-    :floats(values) => subtract_rows(origin, edit offsets, row => load_row(values, first_row + row))
-    :packed(packed) => subtract_rows(origin, edit offsets, row => packed.row(first_row + row))
+    :floats(values) => for row in 0..offsets.size / lanes {
+      store_row(edit offsets, row, minus(load_row(values, first_row + row), origin))
+    }
+    :packed(packed) => {
+      bracket = Bracket.new(packed, origin)
+      for row in 0..offsets.size / lanes {
+        (low, high) = bracket.around(packed.excess(first_row + row))
+        store_row(edit offsets, row, low)
+        if masks.bitmask_x16(k => low[k] != high[k]) != 0 {
+          hint.cold_path()
+          store_row(edit offsets, row, minus(packed.row(first_row + row), origin))
+        }
+      }
+    }
   }
 }
 
-inline fn subtract_rows(origin: F64, edit offsets: [F32], row_at: fn(Size) -> [F64; lanes]) {
-  for row in 0..offsets.size / lanes {
-    values = row_at(row)
-    var differences = [F32(0); lanes]
-    for k in 0..lanes { differences[k] = F32(values[k] - origin) }
-    store_row(edit offsets, row, differences)
+inline fn minus(values: [F64; lanes], origin: F64) -> [F32; lanes] {
+  var differences = [F32(0); lanes]
+  for k in 0..lanes { differences[k] = F32(values[k] - origin) }
+  differences
+}
+
+// Finds offsets without double precision, at half the cost. An offset is
+// `steps * (step + fine_step)` plus a remainder, which is taken once too low and once too high by
+// more than any error. Where both round to the same float, as they nearly always do, so does the
+// true offset between them.
+data Bracket { least_steps: F32, step: F32, fine_step: F32, low_rest: F32, high_rest: F32 }
+
+// Up to here, an F32 holds every whole number.
+const most_steps = F64(1 << 24)
+
+inline fn Bracket.new(packed: Packed, origin: F64) -> Bracket {
+  step = packed.scale.millimeters(1.0)
+  nearest = (origin / step).round_half_even()
+  (least_steps, rest) = (packed.least - nearest, nearest * step - origin)
+  (fine_step, steps) = (step - F64(F32(step)), least_steps.abs() + F64(1 << packed.width))
+
+  // The small terms are rounded twice as F32s, and the large ones a few times as F64s.
+  small = (rest.abs() + steps * fine_step.abs()) * 1.5 * F64(F32.epsilon())
+  large = (origin.abs() + steps * step) * 8.0 * F64.epsilon()
+  error = if steps <= most_steps { small + large } else { F64.infinity() }
+  Bracket {
+    least_steps: F32(least_steps),
+    step: F32(step),
+    fine_step: F32(fine_step),
+    low_rest: F32(rest - error),
+    high_rest: F32(rest + error),
   }
+}
+
+inline fn Bracket.around(self, excess: [i32; lanes]) -> ([F32; lanes], [F32; lanes]) {
+  var low = [F32(0); lanes], high = [F32(0); lanes]
+  for k in 0..lanes {
+    steps = @least_steps + F32(excess[k])
+    low[k] = steps.mul_add(@step, steps.mul_add(@fine_step, @low_rest))
+    high[k] = steps.mul_add(@step, steps.mul_add(@fine_step, @high_rest))
+  }
+
+  (low, high)
 }

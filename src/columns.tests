@@ -25,3 +25,32 @@ test "offsets can start at any row of either kind of column" {
   column.subtract(5e9 - 0.5, first_row, edit offsets)
   expect offsets == numbers[first_row * lanes..][..2 * lanes].map(number => F32(number) + 0.5)
 }
+
+test "an offset is exactly the rounded difference, even on the verge of a tie" (
+  places: Places,
+  seed: u32,
+) {
+  var rng = random.new(seed)
+  for _ in 0..20 {
+    (reach, unit) = (1 << rng.below(27), if rng.chance(0.5) { 1.0 } else { 1000.0 })
+    base = rng.between(-1, 1) * rng.below(1 << rng.below(45))
+    numbers = List.filled_by(lanes, _ => i32(rng.between(-reach, reach)))
+    column = Column.of_decimals(numbers, base, Scale.new(places, unit))
+
+    // The first offset is halfway between two floats, give or take a tiny share of their gap.
+    offset = F32(column.at(0) - column.at(1) + rng.normal())
+    gap = F64(offset.nextafter(F32.infinity()) - offset)
+    origin = column.at(0) - F64(offset) - gap * (0.5 + rng.normal() / F64(1 << rng.below(40)))
+
+    var offsets = [F32(0); lanes]
+    column.subtract(origin, 0, edit offsets)
+    for index, found in offsets { expect found == F32(column.at(index) - origin) }
+  }
+}
+
+test "a wild origin gives no finite offsets" {
+  var offsets = [F32(0); lanes]
+  Column.of_decimals([7; lanes], 0, Scale.new(4, 1000.0))
+    .subtract(each(F64.nan(), F64.infinity(), -1e300), 0, edit offsets)
+  expect offsets.all(offset => not offset.is_finite())
+}
