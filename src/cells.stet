@@ -1,84 +1,229 @@
 // Averages a scan's points in cells that are much smaller than patches.
 //
-// A ring is cut into strips that go all the way around, and each strip into cells.
+// A ring is cut into strips that go all the way around, and each strip into cells. Each cell gets
+// its points in the scan's order, so its sums are the same however the work is shared out.
 import parallel
 import ./gauge { Gauge, Readings }
 import ./grid { Grid }
 import ./points { Block }
-import ./survey { Bands, Mean, is_in_a_patch }
+import ./rows { at_most, group_size, lanes, load_row, rows_for, rows_in_group, store_row }
+import ./survey { Bands, Mean, Survey }
+import ./zones { Reach, Tile, Tiling }
 
 // A patch is this many cells across each way, so 100 points leave few of them empty.
 pub const cells_across = 8
 
 // A point's offset is how far across its cell it lies, from 0 to 1.
-data Hit { strip: u32, column: u32, offset: F32, deviation: F32 }
 data Cell { points: u32 = 0, offset_sum: F32 = 0.0, deviation_sum: F32 = 0.0 }
 
-pub type Strip { cells: List<Cell> }
+// The cells that have points, from 0 degrees on, with each one's column and mean. Directions are in
+// turns.
+pub data Strip { width: Size, columns: List<u16>, deviations: List<F64>, directions: List<F64> }
 
-// One for each cell from 0 degrees on, which is none if the cell has no points.
-pub fn Strip.means(self) -> List<Mean?> {
-  List.filled_by(@cells.size, column => {
-    cell = @cells[column]
-    if cell.points == 0 { return none }
-    some(Mean {
-      deviation: F64(cell.deviation_sum) / F64(cell.points),
-      direction: (F64(column) + F64(cell.offset_sum) / F64(cell.points)) / F64(@cells.size),
-    })
-  })
+// Joins one strip's parts from a row of tiles.
+fn Strip.new(tiles: [List<Cell>], strips: Size, index: Size) -> Strip {
+  width = tiles.sum(cells => cells.size / strips)
+  var columns = List.filled(width, u16(0)), seen = List.filled(width, Cell {})
+  var count = 0, column = u16(0)
+  for cells in tiles {
+    for cell in cells.chunk(index, cells.size / strips) {
+      (columns[count], seen[count]) = (column, cell)
+      count += Int(cell.points > 0)
+      column += 1
+    }
+  }
+
+  columns.truncate(count)
+  (deviations, directions) = means_of(seen[..count], columns, width)
+  Strip { width, columns, deviations, directions }
 }
 
-const blocks_in_a_batch = 16
+simd fn means_of(cells: [Cell], columns: [u16], width: Size) -> (List<F64>, List<F64>) {
+  require columns.size == cells.size
 
-// Returns every ring's strips from the bottom up, with the points that a survey counts in its
-// patches. The strips of a ring that isn't wanted have no cells.
-pub fn survey_strips(
+  var deviations = List.filled(cells.size, 0.0), directions = List.filled(cells.size, 0.0)
+  for i, cell in cells {
+    deviations[i] = F64(cell.deviation_sum) / F64(cell.points)
+    directions[i] = (F64(columns[i]) + F64(cell.offset_sum) / F64(cell.points)) / F64(width)
+  }
+
+  (deviations, directions)
+}
+
+// One for each cell, which is none if the cell has no points.
+pub fn Strip.means(self) -> List<Mean?> {
+  var means = List<Mean?>.filled(@width, none)
+  for i, column in @columns {
+    means[column] = Mean { deviation: @deviations[i], direction: @directions[i] }
+  }
+
+  means
+}
+
+// Returns what `look` makes of each wanted ring's strips, which it gets from the bottom up. They
+// have the points that the survey counted in the ring's patches.
+pub fn map_rings<R: Owned + Copy>(
   scan: [Block],
+  survey: Survey,
   gauge: Gauge,
   grid: Grid,
   bands: Bands,
   is_wanted: [Bool],
-) -> List<Strip> {
-  require is_wanted.size == grid.rings
+  look: pure fn(Size, [Strip]) -> R?,
+) -> List<R?> {
+  require is_wanted.size == grid.rings, survey.reaches.size == scan.size
 
-  var strips = List.filled_by(grid.rings * cells_across, strip => {
-    columns = if is_wanted[strip / cells_across] { grid.sectors * cells_across } else { 0 }
-    Strip { cells: List.filled(columns, Cell {}) }
+  tiling = Tiling.new(is_wanted, survey.reaches, grid)
+  found = parallel.map(tiling.up, rings => {
+    tiles = parallel.map(tiling.around, sectors => {
+      fill_cells(scan, survey.reaches, gauge, grid, bands, Tile { rings, sectors })
+    })
+
+    parallel.filled_by(rings.size(), index => {
+      if not is_wanted[rings.first + index] { return none }
+      strips = List.filled_by(cells_across, strip => {
+        Strip.new(tiles, rings.size() * cells_across, index * cells_across + strip)
+      })
+
+      look(rings.first + index, strips)
+    })
   })
 
-  if not is_wanted.has(true) { return strips }
+  var whole = List<R?>()
+  for index, part in take found {
+    whole.grow_to(tiling.up[index].first, none)
+    whole.append(part)
+  }
 
-  // The cells are too many for each core to have its own, so one core adds up what they all find.
-  for batch in scan.chunks(blocks_in_a_batch) {
-    found = parallel.map(batch, block => find_hits(gauge.measure(block), grid, bands, is_wanted))
-    for hits in found {
-      for hit in hits {
-        edit cell = strips[hit.strip].cells[hit.column]
-        cell.points += 1
-        cell.offset_sum += hit.offset
-        cell.deviation_sum += hit.deviation
+  whole.grow_to(grid.rings, none)
+  whole
+}
+
+// Returns the tile's cells strip by strip.
+fn fill_cells(
+  scan: [Block],
+  reaches: [List<Reach>],
+  gauge: Gauge,
+  grid: Grid,
+  bands: Bands,
+  tile: Tile,
+) -> List<Cell> {
+  count = tile.rings.size() * tile.sectors.size() * cells_across * cells_across
+
+  // Each lane has a spare cell for the points that don't belong, which saves a branch.
+  var cells = List.filled(count + lanes, Cell {})
+  var readings = Readings {}, indexes = List<u32>()
+  var next = next_visit(reaches, tile, 0, 0)
+  while next is some(visit) {
+    next = next_visit(reaches, tile, visit.block, visit.end_group)
+    block = scan[visit.block]
+    size = min(visit.end_group * group_size, block.size()) - visit.first_group * group_size
+    gauge.measure_run(block, visit.first_group * rows_in_group, size, edit readings)
+
+    indexes.grow_to(readings.heights.size, 0)
+    find_cells(edit readings, grid, bands, tile, edit indexes)
+    ahead = next else visit
+    add_points(edit cells, indexes, readings, scan[ahead.block], ahead)
+  }
+
+  cells.truncate(count)
+  for strip in 0..tile.rings.size() * cells_across {
+    ring = grid.is_required.chunk(tile.rings.first + strip / cells_across, grid.sectors)
+    for sector, is_required in ring[tile.sectors.first..tile.sectors.end] {
+      if not is_required {
+        cells.chunk(strip * tile.sectors.size() + sector, cells_across).fill(Cell {})
       }
     }
   }
 
-  strips
+  cells
 }
 
-fn find_hits(readings: Readings, grid: Grid, bands: Bands, is_wanted: [Bool]) -> List<Hit> {
-  (strips, columns) = (grid.rings * cells_across, grid.sectors * cells_across)
-  var hits = List<Hit>()
-  hits.reserve(readings.size())
-  for index in 0..readings.size() {
-    reading = readings.at(index)
-    strip = (grid.rings_below(reading.height) * F64(cells_across)).to_int_clamped(0, strips - 1)
-    if not (is_wanted[strip / cells_across] and is_in_a_patch(reading, grid, bands)) { continue }
+// Neighboring groups of one block, which all reach a tile.
+data Visit { block: Size, first_group: Size, end_group: Size }
 
-    // As with patches, the very top belongs to the last strip, and a whole turn to the last column.
-    around = reading.direction * F32(columns)
-    column = around.to_int_clamped(0, columns - 1)
-    offset = around - F32(column)
-    hits.push(Hit { strip: u32(strip), column: u32(column), offset, deviation: reading.deviation })
+fn next_visit(reaches: [List<Reach>], tile: Tile, from_block: Size, from_group: Size) -> Visit? {
+  for block in from_block..reaches.size {
+    if reaches.get(block + 4) is some(later) {
+      for k in 0..32 by 8 { later.prefetch(k) }
+    }
+
+    groups = reaches[block]
+    var first_group = if block == from_block { from_group } else { 0 }
+    while first_group < groups.size and not tile.is_reached(groups[first_group]) {
+      first_group += 1
+    }
+
+    var end_group = first_group
+    while end_group < groups.size and tile.is_reached(groups[end_group]) { end_group += 1 }
+    if first_group < end_group { return Visit { block, first_group, end_group } }
   }
 
-  hits
+  none
+}
+
+// Finds each reading's cell, and replaces its direction by its offset in that cell.
+simd fn find_cells(
+  edit readings: Readings,
+  grid: Grid,
+  bands: Bands,
+  tile: Tile,
+  edit indexes: [u32],
+) {
+  (strips, columns) = (u32(grid.rings * cells_across), u32(grid.sectors * cells_across))
+  (low, high) = (u32(tile.rings.first * cells_across), u32(tile.rings.end * cells_across))
+  (left, right) = (u32(tile.sectors.first * cells_across), u32(tile.sectors.end * cells_across))
+  (stray, width) = (at_most(bands.stray), right - left)
+  spare = (high - low) * width
+  for row in 0..rows_for(readings.count) {
+    (heights, deviations) = (load_row(readings.heights, row), load_row(readings.deviations, row))
+    var offsets = load_row(readings.directions, row), found = [u32(0); lanes]
+    for k in 0..lanes {
+      // As with patches, the very top belongs to the last strip, and a whole turn to the last
+      // column.
+      (up, around) = (grid.rings_below(heights[k]) * F64(cells_across), offsets[k] * F32(columns))
+      strip = min(u32(up.to_int_clamped(0, 1 << 24)), strips - 1)
+      column = min(u32(around.to_int_clamped(0, 1 << 24)), columns - 1)
+      is_on_wall = (deviations[k].abs() <= stray) & grid.has_height(heights[k])
+      belongs = is_on_wall & (low <= strip) & (strip < high) & (left <= column) & (column < right)
+      found[k] = if belongs {
+        ((strip -% low) *% width) +% (column -% left)
+      } else {
+        spare +% u32(k)
+      }
+
+      offsets[k] = around - F32(i32.wrap(column))
+    }
+
+    store_row(edit indexes, row, found)
+    store_row(edit readings.directions, row, offsets)
+  }
+}
+
+// The next visit's points are loaded into the cache meanwhile.
+simd fn add_points(
+  edit cells: [Cell],
+  indexes: [u32],
+  readings: Readings,
+  next: Block,
+  visit: Visit,
+) {
+  rows = rows_for(readings.count)
+  for row in 0..rows {
+    if row % 2 == 0 and visit.first_group + row / 2 < visit.end_group {
+      next.prefetch(visit.first_group + row / 2)
+    }
+
+    (found, offsets, deviations) = (
+      indexes.chunk(row, lanes),
+      readings.directions.chunk(row, lanes),
+      readings.deviations.chunk(row, lanes),
+    )
+    for k in 0..lanes {
+      edit cell = cells[found[k]]
+      cell.points += 1
+      cell.offset_sum += offsets[k]
+      cell.deviation_sum += deviations[k]
+    }
+  }
 }

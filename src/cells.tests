@@ -1,7 +1,35 @@
+import random
 import vectors { vec3 }
 import ./cone { CenterLine, Cone }
 import ./grid { Area }
-import ./made_up { cos, sin }
+import ./made_up { Setup, can, cos, sin }
+import ./survey { survey_scan }
+
+// The strip, the column and the mean of each cell that has points.
+type Filled = List<(Int, Int, Mean)>
+
+fn filled_cells(
+  scan: [Block],
+  gauge: Gauge,
+  grid: Grid,
+  bands: Bands,
+  is_wanted: [Bool],
+) -> Filled {
+  survey = survey_scan(scan, gauge, grid, bands)
+  rings = map_rings(scan, survey, gauge, grid, bands, is_wanted, (ring, strips) => {
+    var filled = Filled()
+    for index, strip in strips {
+      for i, column in strip.columns {
+        mean = Mean { deviation: strip.deviations[i], direction: strip.directions[i] }
+        filled.push((ring * cells_across + index, column, mean))
+      }
+    }
+
+    some(filled)
+  })
+
+  rings.flat_map(ring => ring else [])
+}
 
 test "a cell has the mean of its points, without strays, skipped patches or unwanted rings" {
   // The cells are 100 mm by 1 degree. These are a height, degrees and a deviation.
@@ -21,7 +49,7 @@ test "a cell has the mean of its points, without strays, skipped patches or unwa
   })
 
   tube = Cone { bottom_diameter: 2000.0, top_diameter: 2000.0, length: 2400.0 }
-  strips = survey_strips(
+  cells = filled_cells(
     scan,
     Gauge.new(tube, CenterLine { bottom: vec3(0.0, 0.0, 0.0) }),
     Grid.new(2400.0, 800.0, 45, skipped: [Area { low: 0.0, high: 800.0, from: 0.0, to: 8.0 }]),
@@ -29,13 +57,60 @@ test "a cell has the mean of its points, without strays, skipped patches or unwa
     [true, false, true],
   )
 
-  var filled = List<(Int, Int, F64, F64)>()
-  for index, strip in strips {
-    for column, found in strip.means() {
-      mean = found else continue
-      filled.push((index, column, (360.0 * mean.direction).round_to(2), mean.deviation.round_to(2)))
+  filled = cells.map(((strip, column, mean)) => {
+    (strip, column, (360.0 * mean.direction).round_to(2), mean.deviation.round_to(2))
+  })
+
+  expect filled == [(1, 90, 90.5, 4.5), (23, 359, 359.9, -2.0)]
+}
+
+// The plain version adds one point at a time, on one core.
+fn plain_cells(scan: [Block], gauge: Gauge, grid: Grid, bands: Bands, is_wanted: [Bool]) -> Filled {
+  (strips, columns) = (grid.rings * 8, grid.sectors * 8)
+  var cells = Map<(Int, Int), Cell>()
+  for block in scan {
+    readings = gauge.measure(block)
+    for index in 0..readings.size() {
+      reading = readings.at(index)
+      patch = grid.patch_at(reading.height, reading.direction) else continue
+      if not (F64(reading.deviation.abs()) <= bands.stray and grid.is_required[patch]) { continue }
+      strip = (grid.rings_below(reading.height) * 8.0).to_int_clamped(0, strips - 1)
+      if not is_wanted[strip / 8] { continue }
+
+      around = reading.direction * F32(columns)
+      column = around.to_int_clamped(0, columns - 1)
+      edit cell = cells.get_or_insert((strip, column), Cell {})
+      cell.points += 1
+      cell.offset_sum += around - F32(column)
+      cell.deviation_sum += reading.deviation
     }
   }
 
-  expect filled == [(1, 90, 90.5, 4.5), (23, 359, 359.9, -2.0)]
+  cells.keys().sorted().map(((strip, column)) => {
+    cell = cells.get((strip, column)) else panic("it's a key")
+    direction = (F64(column) + F64(cell.offset_sum) / F64(cell.points)) / F64(columns)
+    (strip, column, Mean { deviation: F64(cell.deviation_sum) / F64(cell.points), direction })
+  })
+}
+
+test "the cells are just the plain version's, whichever way the scanner sweeps" {
+  seed = each(0..6)
+  var rng = random.new(seed)
+  setup = Setup { rows: 130, columns: 130, noise: 3.0, seed }
+  var points = setup.points((_, degrees) => 6.0 * cos(2.0 * degrees))
+  match each("around", "up", "shuffled") {
+    "up" => points.sort_by(point => (point.y - setup.bottom.y).atan2(point.x - setup.bottom.x))
+    "shuffled" => rng.shuffle(edit points)
+    else => {}
+  }
+
+  for point in setup.clutter(200) { points.insert(rng.below(points.size), point) }
+  scan = points.chunks(rng.between(20, 2000)).map(run => Block.of(run)) + [Block.of([])]
+  gauge = Gauge.new(can, CenterLine { bottom: setup.bottom })
+  door = Area { low: 0.0, high: 2000.0, from: 300.0, to: 30.0 }
+  grid = Grid.new(can.length, 400.0, rng.between(12, 40), 100.0 * rng.float(), [door])
+  bands = Bands { tolerance: 4.0, stray: 8.1 }
+  is_wanted = List.filled_by(grid.rings, _ => rng.chance(0.7))
+  expect filled_cells(scan, gauge, grid, bands, is_wanted)
+    == plain_cells(scan, gauge, grid, bands, is_wanted)
 }

@@ -1,5 +1,5 @@
 import random
-import ./cells { survey_strips }
+import ./cells { map_rings }
 import ./cone { CenterLine }
 import ./gauge { Gauge }
 import ./grid { Grid }
@@ -12,9 +12,13 @@ fn lower_ring(wall: fn(F64, F64) -> F64?) -> (Shape, Relief) {
   setup = Setup { rows: 20, columns: 240 }
   (scan, gauge) = (blocks(setup.points(wall)), Gauge.new(can, CenterLine { bottom: setup.bottom }))
   (grid, bands) = (Grid.new(can.length, 1500.0, 24), Bands { tolerance: 8.0, stray: 50.0 })
-  shape =
-    ring_shapes(survey_scan(scan, gauge, grid, bands), grid)[0] else panic("the ring was seen")
-  (shape, Relief.new(survey_strips(scan, gauge, grid, bands, [true, false])[..cells_across], shape))
+  survey = survey_scan(scan, gauge, grid, bands)
+  shape = ring_shapes(survey, grid)[0] else panic("the ring was seen")
+  rings = map_rings(scan, survey, gauge, grid, bands, [true, false], (_, strips) => {
+    some(Relief.new(strips, shape))
+  })
+
+  (shape, rings[0] else panic("the ring was wanted"))
 }
 
 test "a ring whose size, bend and ovalness change with height is flat, and keeps its shape" {

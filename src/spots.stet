@@ -4,7 +4,7 @@
 // depth of a smooth dent that's two patches across. Unlike a fitted curve, a median doesn't
 // overshoot at a sharp edge, and lone points don't move it.
 import parallel
-import ./cells { cells_across, survey_strips }
+import ./cells { cells_across, map_rings }
 import ./centering { Centered }
 import ./cone { Cone }
 import ./gauge { Gauge }
@@ -51,12 +51,10 @@ pub fn look_closely(
     }
   })
 
-  strips = survey_strips(scan, Gauge.new(cone, centered.line), grid, bands, is_wanted)
+  gauge = Gauge.new(cone, centered.line)
   wall = Wall {
-    rings: parallel.filled_by(grid.rings, ring => {
-      if not is_wanted[ring] { return none }
-      shape = try centered.shapes[ring]
-      some(Relief.new(strips[ring * cells_across..(ring + 1) * cells_across], shape))
+    rings: map_rings(scan, centered.survey, gauge, grid, bands, is_wanted, (ring, strips) => {
+      some(Relief.new(strips, try centered.shapes[ring]))
     }),
   }
 

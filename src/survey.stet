@@ -4,18 +4,13 @@ import parallel
 import ./gauge { Gauge, Reading, Readings }
 import ./grid { Grid }
 import ./points { Block }
-import ./rows { at_most, group_size, lanes, load_row, rows_for, store_row }
+import ./rows { at_most, group_size, lanes, load_row, rows_in_group, store_row }
 import ./runs { each_run, no_patch }
+import ./zones { Reach, zone_of }
 
 // A point is acceptable within `tolerance` of the cone. Beyond `stray`, it's taken for something
 // other than the wall, such as the floor or a support.
 pub data Bands { tolerance: F64, stray: F64 }
-
-pub inline fn is_in_a_patch(reading: Reading, grid: Grid, bands: Bands) -> Bool {
-  F64(reading.deviation.abs()) <= bands.stray
-    and grid.patch_at(reading.height, reading.direction) is some(patch)
-    and grid.is_required[patch]
-}
 
 // The points of one patch, the sums of their readings, and the extremes of their deviations.
 pub data Tally {
@@ -59,6 +54,7 @@ pub data Survey {
   overhang: Size = 0,
   beyond_ends: Size = 0,
   skipped: Size = 0,
+  reaches: List<List<Reach>> = [],  // of each group in each block
 }
 
 pub fn Survey.acceptable(self) -> Int { @patches.sum(tally => tally.acceptable) }
@@ -141,6 +137,7 @@ pub fn survey_scan(scan: [Block], gauge: Gauge, grid: Grid, bands: Bands) -> Sur
     }
   }
 
+  for part in take parts { whole.reaches.append(take part.reaches) }
   whole
 }
 
@@ -162,14 +159,23 @@ fn survey_blocks(blocks: [Block], gauge: Gauge, grid: Grid, bands: Bands) -> Sur
 simd fn Survey.place(edit self, readings: Readings, grid: Grid, bands: Bands, edit patches: [u32]) {
   (tolerance, stray) = (at_most(bands.tolerance), at_most(bands.stray))
   var near = 0, outside = 0, overhang = 0
-  for row in 0..readings.count.round_up(group_size) / lanes {
+  var reaches = List.filled(readings.count.ceil_div(group_size), Reach {})
+  var up = [u32(0); lanes], around = [u32(0); lanes]
+  for row in 0..reaches.size * rows_in_group {
     (heights, directions) = (load_row(readings.heights, row), load_row(readings.directions, row))
     deviations = load_row(readings.deviations, row)
     var found = [no_patch; lanes]
     for k in 0..lanes {
-      patch = grid.ring_at(heights[k]) * u32(grid.sectors) + grid.sector_at(directions[k])
+      (ring, sector) = (grid.ring_at(heights[k]), grid.sector_at(directions[k]))
       is_placed = (deviations[k].abs() <= stray) & grid.has_height(heights[k])
-      found[k] = if is_placed { patch } else { no_patch }
+      found[k] = if is_placed { ring * u32(grid.sectors) + sector } else { no_patch }
+      up[k] |= if is_placed { zone_of(ring, grid.rings) } else { 0 }
+      around[k] |= if is_placed { zone_of(sector, grid.sectors) } else { 0 }
+    }
+
+    if row % rows_in_group == rows_in_group - 1 {
+      reaches[row / rows_in_group] = Reach { up: union(up), around: union(around) }
+      (up, around) = ([0; lanes], [0; lanes])
     }
 
     store_row(edit patches, row, found)
@@ -186,9 +192,16 @@ simd fn Survey.place(edit self, readings: Readings, grid: Grid, bands: Bands, ed
     }
   }
 
+  @reaches.push(reaches)
   @strays += readings.count - near
   @overhang += overhang
   @beyond_ends += outside - overhang
+}
+
+inline fn union(row: [u32; lanes]) -> u32 {
+  var zones = u32(0)
+  for k in 0..lanes { zones |= row[k] }
+  zones
 }
 
 // This is the longest step, so the next block is loaded into the cache meanwhile.
