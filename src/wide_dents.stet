@@ -5,12 +5,10 @@
 // fitted together with the shape, by least squares, adding the one that explains the most each
 // time.
 import math { tau }
+import ./bumps { Search }
 import ./survey { Mean }
 
 const most_dents = 4
-
-// In degrees. A bump of 50 is almost exactly a raised cosine of 45.
-const bump_widths: [F64; 7] = [50.0, 44.0, 38.0, 32.0, 24.0, 18.0, 12.0]
 
 // Returns none unless a few dents explain what a shape can't. The samples are in order of
 // direction, and `variance` is that of their noise.
@@ -24,10 +22,17 @@ pub fn without_wide_dents(samples: [Mean], variance: F64) -> List<Mean>? {
   var lobed = copy fit
   for times in 3..=4 { lobed.add_wave(samples, times) }
 
-  var dents: List<F64>? = none
+  var dents: List<F64>? = none, search = Search.new(samples.map(sample => sample.direction))
   for count in 1..=most_dents {
     // Noise gains this much now and then, but only with a dent about as shallow as itself.
-    bump = fit.best_bump(samples, least_gain: 12.0 * variance) else break
+    least_gain = 12.0 * variance
+    best = if count == 1 {
+      search.best(fit.newest<6>(), least_gain)
+    } else {
+      search.best(fit.newest<2>(), least_gain)
+    }
+
+    bump = best else break
     values = samples.map(sample => bump.at(sample.direction))
     fit.add(Curve { values, from_dents: values })
 
@@ -43,15 +48,6 @@ pub fn without_wide_dents(samples: [Mean], variance: F64) -> List<Mean>? {
     ..samples[i],
     deviation: samples[i].deviation - found[i],
   })
-}
-
-// A dent's cross section, 1 mm deep. Both fields are in turns.
-data Bump { middle: F64, reach: F64 }
-
-fn Bump.at(self, direction: F64) -> F64 {
-  away = (direction - @middle).abs()
-  to_rim = min(away, 1.0 - away) / @reach
-  if to_rim < 1.0 { (1.0 - to_rim * to_rim).powi(3) } else { 0.0 }
 }
 
 // A value for each sample, and the part of it that comes from bumps.
@@ -89,40 +85,14 @@ fn Fit.add_wave(edit self, samples: [Mean], times: Int) {
   @add(Curve.smooth(angles.map(angle => angle.sin())))
 }
 
-fn Fit.best_bump(self, samples: [Mean], least_gain: F64) -> Bump? {
-  var best: Bump? = none, best_gain = least_gain
-  for width in bump_widths {
-    // They're tried a sixteenth of their width apart.
-    places = (16.0 * 360.0 / width).round().to_int() else panic("a width is positive")
-    for place in 0..places {
-      bump = Bump { middle: F64(place) / F64(places), reach: width / 720.0 }
-      if @gain(samples, bump) is some(gain) and gain > best_gain {
-        (best, best_gain) = (bump, gain)
-      }
-    }
+// For each sample, this has the last n - 1 units and then the rest.
+fn Fit.newest<n>(self) -> List<[F64; n]> {
+  var samples = @rest.values.map(value => [value; n])
+  for k, unit in @units.last_items(n - 1) {
+    for i, edit sample in samples { sample[k] = unit.values[i] }
   }
 
-  best
-}
-
-// How much less the misfit would be with a bump added. Returns none if too little of the bump is
-// among the samples to tell its depth.
-fn Fit.gain(self, samples: [Mean], bump: Bump) -> F64? {
-  start = (bump.middle - 0.99 * bump.reach).floor_mod(1.0)
-  first = samples.partition_point(sample => sample.direction < start)
-  var peak = 0.0, square = 0.0, along_rest = 0.0, along_units = [0.0; 5 + most_dents]
-  for step in first..first + samples.size {
-    i = if step < samples.size { step } else { step - samples.size }
-    value = bump.at(samples[i].direction)
-    if value == 0.0 { break }
-    peak = max(peak, value)
-    square += value * value
-    along_rest += value * @rest.values[i]
-    for k, unit in @units { along_units[k] += value * unit.values[i] }
-  }
-
-  new_part = square - dot(along_units, along_units)
-  if peak < 0.5 or new_part < 0.02 * square { none } else { along_rest * along_rest / new_part }
+  samples
 }
 
 fn dot(a: [F64], b: [F64]) -> F64 {
