@@ -3,7 +3,9 @@
 // Around a ring, a wrong size is the same everywhere, a shifted center rises and falls once, and
 // ovalness does so twice. A dent is none of those, so it remains when they're subtracted.
 import math { tau }
+import parallel
 import ./grid { Grid }
+import ./medians { select }
 import ./survey { Mean, Survey }
 
 // All of these are in millimeters of radius.
@@ -45,7 +47,7 @@ pub data Parts { size: F64, shift: F64, oval: F64 }
 pub fn Parts.total(self) -> F64 { @size + @shift + @oval }
 
 pub fn Shape.parts_around(self, direction: F64, sectors: Int) -> Parts {
-  wave = waves_around(direction, sectors)
+  wave = waves_around(direction, Damping.new(sectors))
   Parts {
     size: @size,
     shift: @shift_0 * wave[1] + @shift_90 * wave[2],
@@ -57,7 +59,7 @@ pub fn Shape.parts_around(self, direction: F64, sectors: Int) -> Parts {
 pub fn ring_shapes(survey: Survey, grid: Grid) -> List<Shape?> {
   claim result.size == grid.rings
 
-  List.filled_by(grid.rings, ring => {
+  parallel.filled_by(grid.rings, ring => {
     tallies = survey.patches[ring * grid.sectors..(ring + 1) * grid.sectors]
     fit_ring(tallies.map(tally => tally.mean()))
   })
@@ -66,13 +68,19 @@ pub fn ring_shapes(survey: Survey, grid: Grid) -> List<Shape?> {
 // One number for each field of a Shape, in the same order.
 type Terms = [F64; 5]
 
-// The mean of each wave over a sector's width, which is a little less than its value in the middle.
-// That middle is the mean direction of a patch's points, in turns, and not the patch's own.
-// Otherwise a patch that's half hidden on the flank of an oval would look dented.
-fn waves_around(direction: F64, sectors: Int) -> Terms {
+// A wave's mean over a sector's width is this share of its value in the middle.
+data Damping { once: F64, twice: F64 }
+
+fn Damping.new(sectors: Int) -> Damping {
   width = tau / F64(sectors)
-  middle = direction * tau
-  (once, twice) = ((width / 2.0).sin() / (width / 2.0), width.sin() / width)
+  Damping { once: (width / 2.0).sin() / (width / 2.0), twice: width.sin() / width }
+}
+
+// The mean of each wave over a sector's width. Its middle is the mean direction of a patch's
+// points, in turns, and not the patch's own. Otherwise a patch that's half hidden on the flank of
+// an oval would look dented.
+fn waves_around(direction: F64, damping: Damping) -> Terms {
+  (middle, Damping { once, twice }) = (direction * tau, damping)
   [
     1.0,
     once * middle.cos(),
@@ -82,7 +90,8 @@ fn waves_around(direction: F64, sectors: Int) -> Terms {
   ]
 }
 
-data Sample { wave: Terms, deviation: F64, weight: F64 = 1.0 }
+// A patch's five waves and then its deviation, padded to fill a vector.
+type Sample = [F64; 8]
 
 const reweightings = 10
 
@@ -92,22 +101,26 @@ pub const smooth_enough = 0.25
 // Every patch starts with the same weight, however many points it has, so the side near the scanner
 // doesn't outvote the rest. Those that miss the shape then lose weight, or a dent would be spread
 // into it and look like ovalness.
-pub fn fit_ring(means: [Mean?]) -> Shape? {
-  var samples = means.filter_map(found => found.map(mean => {
-    Sample { wave: waves_around(mean.direction, means.size), deviation: mean.deviation }
+pub simd fn fit_ring(means: [Mean?]) -> Shape? {
+  damping = Damping.new(means.size)
+  samples: List<Sample> = means.filter_map(found => found.map(mean => {
+    wave = waves_around(mean.direction, damping)
+    [wave[0], wave[1], wave[2], wave[3], wave[4], mean.deviation, 0.0, 0.0]
   }))
 
   // On a shorter arc, the waves look too much alike.
   if 3 * samples.size < 2 * means.size { return none }
 
-  var terms = least_squares(samples)
+  var weights = List.filled(samples.size, 1.0), misses = List.filled(samples.size, 0.0)
+  var terms = least_squares(samples, weights)
   for _ in 0..reweightings {
-    misses = samples.map(sample => (sample.deviation - dot(terms, sample.wave)).abs())
+    for i, sample in samples { misses[i] = (sample[5] - dot(terms, sample)).abs() }
 
     // These are Cauchy's weights, at their usual scale of 2.4 standard deviations.
-    scale = max(3.5 * misses.sorted_by(miss => miss)[misses.size / 2], smooth_enough)
-    for i, miss in misses { samples[i].weight = 1.0 / (1.0 + (miss / scale).powi(2)) }
-    terms = least_squares(samples)
+    weights.copy_from(misses)
+    scale = max(3.5 * select(edit weights, misses.size / 2), smooth_enough)
+    for i, miss in misses { weights[i] = 1.0 / (1.0 + (miss / scale).powi(2)) }
+    terms = least_squares(samples, weights)
   }
 
   Shape {
@@ -119,7 +132,7 @@ pub fn fit_ring(means: [Mean?]) -> Shape? {
   }
 }
 
-fn dot(a: Terms, b: Terms) -> F64 {
+fn dot(a: Terms, b: Sample) -> F64 {
   var sum = 0.0
   for k in 0..5 { sum += a[k] * b[k] }
   sum
@@ -127,13 +140,14 @@ fn dot(a: Terms, b: Terms) -> F64 {
 
 // Solves the normal equations by Gauss-Jordan elimination. With five sectors or more and positive
 // weights they're positive definite, so no pivot is zero.
-fn least_squares(samples: [Sample]) -> Terms {
-  var rows = [[0.0; 6]; 5]
-  for sample in samples {
+simd fn least_squares(samples: [Sample], weights: [F64]) -> Terms {
+  require weights.size == samples.size
+
+  var rows = [[0.0; 8]; 5]
+  for i, sample in samples {
     for row in 0..5 {
-      weighted = sample.weight * sample.wave[row]
-      for column in 0..5 { rows[row][column] += weighted * sample.wave[column] }
-      rows[row][5] += weighted * sample.deviation
+      weighted = weights[i] * sample[row]
+      for column in 0..8 { rows[row][column] += weighted * sample[column] }
     }
   }
 
@@ -142,7 +156,7 @@ fn least_squares(samples: [Sample]) -> Terms {
     for edit entry in scaled { entry /= rows[pivot][pivot] }
     for edit row in rows {
       factor = row[pivot]
-      for column in 0..6 { row[column] -= factor * scaled[column] }
+      for column in 0..8 { row[column] -= factor * scaled[column] }
     }
 
     rows[pivot] = scaled

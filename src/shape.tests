@@ -1,3 +1,5 @@
+import random
+
 // Fits a ring whose deviation at each angle in degrees is given, or is none where it wasn't
 // scanned.
 fn fit(sectors: Size, deviation_at: fn(F64) -> F64?) -> Shape? {
@@ -59,4 +61,57 @@ test "a dent doesn't leak into the shape" (start: u16, depth: Millimeters) {
 test "a ring has no shape if more than a third of it is unseen" {
   seen_up_to = each(0.0, 235.0)
   expect fit(72, degrees => if degrees < seen_up_to { 1.0 } else { none }) is none
+}
+
+// The plain version sorts for its median, and has no vectors.
+fn plain_fit(samples: [Sample]) -> Terms {
+  var terms = plain_least_squares(samples, samples.map(_ => 1.0))
+  for _ in 0..10 {
+    misses = samples.map(sample => (sample[5] - dot(terms, sample)).abs())
+    scale = max(3.5 * misses.sorted_by(miss => miss)[misses.size / 2], 0.25)
+    terms = plain_least_squares(samples, misses.map(miss => 1.0 / (1.0 + (miss / scale).powi(2))))
+  }
+
+  terms
+}
+
+fn plain_least_squares(samples: [Sample], weights: [F64]) -> Terms {
+  var rows = [[0.0; 6]; 5]
+  for i, sample in samples {
+    for row in 0..5 {
+      weighted = weights[i] * sample[row]
+      for column in 0..5 { rows[row][column] += weighted * sample[column] }
+      rows[row][5] += weighted * sample[5]
+    }
+  }
+
+  for pivot in 0..5 {
+    var scaled = rows[pivot]
+    for edit entry in scaled { entry /= rows[pivot][pivot] }
+    for edit row in rows {
+      factor = row[pivot]
+      for column in 0..6 { row[column] -= factor * scaled[column] }
+    }
+
+    rows[pivot] = scaled
+  }
+
+  [rows[0][5], rows[1][5], rows[2][5], rows[3][5], rows[4][5]]
+}
+
+test "a fit is exactly the plain version's" {
+  var rng = random.new(each(0..30))
+  sectors = rng.between(12, 100)
+  means = List.filled_by(sectors, sector => {
+    Mean { deviation: rng.normal().powi(3), direction: (F64(sector) + rng.float()) / F64(sectors) }
+  })
+
+  shape = fit_ring(means.map(mean => some(mean))) else panic("the whole ring was seen")
+  samples: List<Sample> = means.map(mean => {
+    wave = waves_around(mean.direction, Damping.new(sectors))
+    [wave[0], wave[1], wave[2], wave[3], wave[4], mean.deviation, 0.0, 0.0]
+  })
+
+  expect [shape.size, shape.shift_0, shape.shift_90, shape.oval_0, shape.oval_45]
+    == plain_fit(samples)
 }

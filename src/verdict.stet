@@ -1,6 +1,7 @@
 // Holds each patch, each ring and the center line to the drawing's tolerances.
 //
 // Each comparison asks whether a value is within its limit, so that a NaN would never pass.
+import parallel
 import ./centering { Centered }
 import ./cone { CenterLine }
 import ./grid { Grid }
@@ -141,7 +142,8 @@ pub fn judge(centered: Centered, spots: [F64?], grid: Grid, limits: Limits) -> J
     == (is_fully_scanned(centered, grid, limits)
       and is_within_limits(centered, spots, grid, limits))
 
-  findings = List.filled_by(grid.size(), patch => finding_at(centered, spots, grid, limits, patch))
+  findings =
+    parallel.filled_by(grid.size(), patch => finding_at(centered, spots, grid, limits, patch))
   has_gap = findings.any(finding => finding is :thin)
     or any patch in 0..grid.size() { is_unmeasured(centered, grid, patch) }
     or has_overhang(centered.survey, grid)
@@ -157,7 +159,7 @@ pub fn judge(centered: Centered, spots: [F64?], grid: Grid, limits: Limits) -> J
     :passed
   }
 
-  flanks = List.filled_by(grid.size(), patch => {
+  flanks = parallel.filled_by(grid.size(), patch => {
     smooth = smooth_parts(centered, grid, patch)
     depth = try depth_of(centered.survey.patches[patch], smooth, spots[patch])
     if depth.abs() > limits.flank_depth() { some(side_of(depth)) } else { none }
