@@ -7,7 +7,7 @@ import ./gauge { Gauge, Readings }
 import ./grid { Grid }
 import ./points { Block }
 import ./rows { at_most, group_size, lanes, load_row, rows_for, rows_in_group, store_row }
-import ./survey { Bands, Mean, Survey }
+import ./survey { Bands, Survey }
 import ./zones { Reach, Tile, Tiling }
 
 // A patch is this many cells across each way, so 100 points leave few of them empty.
@@ -41,23 +41,14 @@ fn Strip.new(tiles: [List<Cell>], strips: Size, index: Size) -> Strip {
 simd fn means_of(cells: [Cell], columns: [u16], width: Size) -> (List<F64>, List<F64>) {
   require columns.size == cells.size
 
-  var deviations = List.filled(cells.size, 0.0), directions = List.filled(cells.size, 0.0)
-  for i, cell in cells {
-    deviations[i] = F64(cell.deviation_sum) / F64(cell.points)
-    directions[i] = (F64(columns[i]) + F64(cell.offset_sum) / F64(cell.points)) / F64(width)
+  var deviations = cells.map(cell => F64(cell.deviation_sum))
+  var directions = cells.map(cell => F64(cell.offset_sum))
+  for i, points in cells.map(cell => F64(cell.points)) {
+    deviations[i] /= points
+    directions[i] = (F64(columns[i]) + directions[i] / points) / F64(width)
   }
 
   (deviations, directions)
-}
-
-// One for each cell, which is none if the cell has no points.
-pub fn Strip.means(self) -> List<Mean?> {
-  var means = List<Mean?>.filled(@width, none)
-  for i, column in @columns {
-    means[column] = Mean { deviation: @deviations[i], direction: @directions[i] }
-  }
-
-  means
 }
 
 // Returns what `look` makes of each wanted ring's strips, which it gets from the bottom up. They

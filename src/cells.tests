@@ -3,7 +3,7 @@ import vectors { vec3 }
 import ./cone { CenterLine, Cone }
 import ./grid { Area }
 import ./made_up { Setup, can, cos, sin }
-import ./survey { survey_scan }
+import ./survey { Mean, survey_scan }
 
 // The strip, the column and the mean of each cell that has points.
 type Filled = List<(Int, Int, Mean)>

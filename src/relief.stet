@@ -2,24 +2,31 @@
 //
 // Size, bend and ovalness can change from a ring's bottom to its top. That cancels in a patch's
 // mean, but not in a cell's, so each strip gets a shape of its own.
+import math { tau }
 import ./cells { Strip, cells_across }
-import ./medians { median, noise_of }
+import ./medians { median_in_place, noise_of }
 import ./shape { Shape, fit_ring, smooth_enough }
 import ./survey { Mean }
 import ./wide_dents { without_wide_dents }
 
-// A depth is positive outward, and none in a cell with no points.
-pub type Relief { pub readonly shape: Shape, pub readonly strips: List<List<F32?>> }
+// A depth is positive outward, and NaN in a cell with no points.
+pub type Relief { pub readonly shape: Shape, pub readonly strips: List<List<F32>> }
 
 // Maps one ring. Its shape stays as it's given, unless that was bent by a wide dent.
 pub fn Relief.new(strips: [Strip], shape: Shape) -> Relief {
-  var depths = List<List<F32?>>(), changes = List<Change>()
+  var depths = List<List<F32>>(), changes = List<Change>()
   for strip in strips {
-    from_ring = minus(strip.means(), shape)
-    change = change_in(from_ring)
-    from_strip = if change is some(found) { minus(from_ring, found.shape) } else { from_ring }
-    depths.push(from_strip.map(cell => cell.map(mean => F32(mean.deviation))))
-    if change is some(found) { changes.push(found) }
+    (xs, ys) = cosines_and_sines(strip.directions)
+    var rest = copy strip.deviations
+    take_out(shape, xs, ys, edit rest)
+    if change_in(strip, rest) is some(change) {
+      take_out(change.shape, xs, ys, edit rest)
+      changes.push(change)
+    }
+
+    var row = List.filled(strip.width, F32.nan())
+    for i, column in strip.columns { row[column] = F32(rest[i]) }
+    depths.push(row)
   }
 
   var on_average = Shape {}
@@ -40,10 +47,14 @@ fn is_beyond_noise(shape: Shape, noise: F64) -> Bool {
   }
 }
 
-fn minus(cells: [Mean?], shape: Shape) -> List<Mean?> {
-  cells.map(cell => cell.map(mean => {
-    Mean { ..mean, deviation: mean.deviation - shape.at(mean.direction) }
-  }))
+simd fn cosines_and_sines(directions: [F64]) -> (List<F64>, List<F64>) {
+  (directions.map(turns => (turns * tau).cos()), directions.map(turns => (turns * tau).sin()))
+}
+
+simd fn take_out(shape: Shape, xs: [F64], ys: [F64], edit deviations: [F64]) {
+  require xs.size == deviations.size, ys.size == deviations.size
+
+  for i, edit deviation in deviations { deviation -= shape.toward(xs[i], ys[i]) }
 }
 
 // What a strip's shape has more than its ring's.
@@ -53,25 +64,27 @@ data Change { shape: Shape, has_wide_dents: Bool, noise: F64 }
 const most_samples = 96
 
 // Returns none if too little of the strip was seen.
-fn change_in(cells: [Mean?]) -> Change? {
-  patches_seen =
-    cells.chunks(cells_across).map(run => Int(run.count(cell => cell is not none) >= 2))
-  if 2 * patches_seen.sum() <= patches_seen.size { return none }
+fn change_in(strip: Strip, deviations: [F64]) -> Change? {
+  var cells_seen = List.filled(strip.width / cells_across, u8(0))
+  for column in strip.columns { cells_seen[column / cells_across] += 1 }
+  if 2 * cells_seen.count(cells => cells >= 2) <= cells_seen.size { return none }
 
   // Each sample is the median of three cells or more, so that a lone point has no say.
-  seen = cells.filter_map(cell => cell)
-  stride = seen.size.ceil_div(most_samples)
+  stride = deviations.size.ceil_div(most_samples)
   reach = max(stride / 2, 1)
-  samples = List.filled_by(seen.size.ceil_div(stride), index => {
-    middle = index * stride
-    run = List.filled_by(
-      2 * reach + 1,
-      i => seen[(middle - reach + i).floor_mod(seen.size)].deviation,
-    )
-    Mean { deviation: median(run), direction: seen[middle].direction }
+  var run = List.filled(2 * reach + 1, 0.0)
+  samples = List.filled_by(deviations.size.ceil_div(stride), index => {
+    start = index * stride - reach
+    if deviations.slice(start, start + run.size) is some(cells) {
+      run.copy_from(cells)
+    } else {
+      for i, edit cell in run { cell = deviations[(start + i).floor_mod(deviations.size)] }
+    }
+
+    Mean { deviation: median_in_place(edit run), direction: strip.directions[index * stride] }
   })
 
-  noise = noise_of(seen.map(mean => mean.deviation))
+  noise = noise_of(deviations)
   undented = without_wide_dents(samples, variance: noise * noise / F64(stride))
   Change {
     has_wide_dents: undented is not none,

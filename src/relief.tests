@@ -4,6 +4,7 @@ import ./cone { CenterLine }
 import ./gauge { Gauge }
 import ./grid { Grid }
 import ./made_up { Dent, Setup, blocks, can, cos }
+import ./medians { median }
 import ./shape { ring_shapes }
 import ./survey { Bands, survey_scan }
 
@@ -26,7 +27,7 @@ test "a ring whose size, bend and ovalness change with height is flat, and keeps
     height / 300.0 * (1.0 + cos(degrees - 20.0) + cos(2.0 * degrees - 70.0))
   })
 
-  depths = relief.strips.flat_map(strip => strip.filter_map(depth => depth))
+  depths = relief.strips.flat_map(strip => strip.filter(depth => not depth.is_nan()))
   expect depths.size > 1300 and depths.all(depth => depth.abs() < 1.5)
   expect relief.shape == shape
 }
@@ -48,4 +49,76 @@ test "a shape that bent into a dent beside a door is put right" {
   })
 
   expect shape.ovalness() > 4.0 and relief.shape.ovalness() < 0.5
+}
+
+// The plain version works on every cell of a strip, with none for those that have no points.
+fn minus(cells: [Mean?], shape: Shape) -> List<Mean?> {
+  cells.map(cell => cell.map(mean => {
+    Mean { ..mean, deviation: mean.deviation - shape.at(mean.direction) }
+  }))
+}
+
+fn plain_change_in(cells: [Mean?]) -> Change? {
+  patches_seen =
+    cells.chunks(cells_across).map(run => Int(run.count(cell => cell is not none) >= 2))
+  if 2 * patches_seen.sum() <= patches_seen.size { return none }
+
+  seen = cells.filter_map(cell => cell)
+  stride = seen.size.ceil_div(most_samples)
+  reach = max(stride / 2, 1)
+  samples = List.filled_by(seen.size.ceil_div(stride), index => {
+    middle = index * stride
+    run = List.filled_by(
+      2 * reach + 1,
+      i => seen[(middle - reach + i).floor_mod(seen.size)].deviation,
+    )
+    Mean { deviation: median(run), direction: seen[middle].direction }
+  })
+
+  noise = noise_of(seen.map(mean => mean.deviation))
+  undented = without_wide_dents(samples, variance: noise * noise / F64(stride))
+  Change {
+    has_wide_dents: undented is not none,
+    noise,
+    shape: try fit_ring((undented else samples).map(sample => some(sample))),
+  }
+}
+
+test "a strip's depths are exactly the plain version's" {
+  var rng = random.new(each(0..40))
+  (width, share_seen) = (cells_across * rng.between(12, 90), rng.float())
+  dent = Dent {
+    depth: 9.0 * rng.float(),
+    height: 0.0,
+    degrees: 10.0,
+    length: 1.0,
+    span_degrees: 40.0,
+  }
+
+  cells = List.filled_by(width, column => {
+    direction = (F64(column) + rng.float()) / F64(width)
+    deviation = dent.deviation(0.0, 360.0 * direction) + 0.3 * rng.normal()
+    if rng.chance(share_seen) { some(Mean { deviation, direction }) } else { none }
+  })
+
+  shape = Shape { size: 1.0, shift_0: rng.normal(), oval_0: -0.5, oval_45: rng.normal() }
+  from_ring = minus(cells, shape)
+  expected = minus(from_ring, plain_change_in(from_ring)?.shape else Shape {})
+
+  strip = Strip {
+    width,
+    columns: List
+      .filled_by(width, column => u16(column))
+      .filter(column => cells[column] is not none),
+    deviations: cells.filter_map(cell => cell?.deviation),
+    directions: cells.filter_map(cell => cell?.direction),
+  }
+
+  for column, depth in Relief.new([strip], shape).strips[0] {
+    expect if expected[column] is some(mean) {
+      depth == F32(mean.deviation)
+    } else {
+      depth.is_nan()
+    }
+  }
 }

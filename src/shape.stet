@@ -27,7 +27,11 @@ pub fn Shape.long_axis_degrees(self) -> F64 {
 
 // The deviation in one direction, which is in turns.
 pub fn Shape.at(self, direction: F64) -> F64 {
-  (x, y) = ((direction * tau).cos(), (direction * tau).sin())
+  @toward((direction * tau).cos(), (direction * tau).sin())
+}
+
+// The same, given the direction's cosine and sine.
+pub inline fn Shape.toward(self, x: F64, y: F64) -> F64 {
   @size + @shift_0 * x + @shift_90 * y + @oval_0 * (x * x - y * y) + @oval_45 * 2.0 * x * y
 }
 

@@ -154,5 +154,6 @@ fn Wall.depths_around(self, strip: Int, column: Int, radius: Int) -> List<F64> {
 fn Wall.depth_at(self, strip: Int, column: Int) -> F64? {
   relief = try (try @rings.get(strip.floor_div(cells_across)))
   depths = relief.strips[strip.floor_mod(cells_across)]
-  F64(try depths[column.floor_mod(depths.size)])
+  depth = depths[column.floor_mod(depths.size)]
+  if depth.is_nan() { none } else { F64(depth) }
 }
