@@ -9,7 +9,7 @@ import ./centering { Centered }
 import ./cone { Cone }
 import ./gauge { Gauge }
 import ./grid { Grid }
-import ./medians { median, noise_of }
+import ./medians { median, median_in_place, noise_of }
 import ./points { Block }
 import ./relief { Relief }
 import ./shape { Shape }
@@ -104,27 +104,78 @@ data Spot { strip: Int, column: Int, depth: F64 }
 
 fn Wall.deepest_spot(self, ring: Int, sector: Int, least_depth: F64) -> F64? {
   (first_strip, first_column) = (ring * cells_across, sector * cells_across)
-  has_deep_cell = any strip in first_strip..first_strip + cells_across {
-    any column in first_column..first_column + cells_across {
-      @depth_at(strip, column) is some(depth) and depth.abs() > least_depth
-    }
-  }
+  has_deep_cell = @rings[ring] is some(relief) and relief.strips.any(depths => {
+    depths.chunk(sector, cells_across).count(depth => F64(depth.abs()) > least_depth) > 0
+  })
 
   if not has_deep_cell { return none }
 
-  var spots = List<Spot>()
-  for strip in first_strip..first_strip + cells_across {
-    for column in first_column..first_column + cells_across {
-      depths = @depths_around(strip, column, spot_radius)
-      if depths.size >= fewest_in_a_spot {
-        spots.push(Spot { strip, column, depth: median(depths) })
-      }
+  // A spot can only be deep if half of its cells are, which is far quicker to find than its median.
+  window = @window(first_strip - spot_radius, first_column - spot_radius)
+  seen = count_in_spots(window, depth => not depth.is_nan())
+  deep = count_in_spots(window, depth => F64(depth.abs()) > least_depth)
+  if not any i in 0..seen.size { seen[i] >= fewest_in_a_spot and 2 * deep[i] >= seen[i] } {
+    return none
+  }
+
+  var spots = List<Spot>(), depths = List.filled(spot_cells.size, 0.0)
+  spots.reserve(seen.size)
+  for i, count in seen {
+    if count < fewest_in_a_spot { continue }
+    (up, aside) = (i / cells_across, i % cells_across)
+    var kept = 0
+    for cell in spot_cells {
+      depth = window[up * window_width + aside + cell]
+      depths[kept] = F64(depth)
+      kept += Int(not depth.is_nan())
     }
+
+    depth = median_in_place(edit depths[..kept])
+    spots.push(Spot { strip: first_strip + up, column: first_column + aside, depth })
   }
 
   extremes = [try spots.min_by(spot => spot.depth), try spots.max_by(spot => spot.depth)]
   real = extremes.filter(spot => spot.depth.abs() > least_depth and @stands_out(spot))
   real.max_by(spot => spot.depth.abs())?.depth
+}
+
+// A window has a patch's cells and those that its spots reach beyond it, strip by strip.
+const window_width = cells_across + 2 * spot_radius
+type Window = [F32; window_width * window_width]
+
+// Where the first spot's cells are in a window.
+const spot_cells: List<Int> = List
+  .filled_by(window_width * window_width, cell => cell)
+  .filter(cell => {
+    (up, aside) = (cell / window_width - spot_radius, cell % window_width - spot_radius)
+    up * up + aside * aside <= spot_radius * spot_radius
+  })
+
+fn Wall.window(self, first_strip: Int, first_column: Int) -> Window {
+  var window = [F32(0); window_width * window_width]
+  for up in 0..window_width {
+    @copy_depths(first_strip + up, first_column, edit window.chunk(up, window_width))
+  }
+
+  window
+}
+
+inline fn count_in_spots(
+  window: Window,
+  is_counted: fn(F32) -> Bool,
+) -> [u8; cells_across * cells_across] {
+  var marks = [u8(0); window_width * window_width], counts = [u8(0); cells_across * cells_across]
+  for i, depth in window { marks[i] = u8(Int(is_counted(depth))) }
+
+  // A strip's eight counts are added up together, in the bytes of one number.
+  for up in 0..cells_across {
+    counts.store_le64(
+      up * cells_across,
+      spot_cells.sum(cell => marks.load_le64(up * window_width + cell)),
+    )
+  }
+
+  counts
 }
 
 // Among a wall's many spots, noise alone makes some twice as deep as itself. But it doesn't move
@@ -138,22 +189,28 @@ fn Wall.stands_out(self, spot: Spot) -> Bool {
 
 // The depths of the cells in a circle that have one, strip by strip.
 fn Wall.depths_around(self, strip: Int, column: Int, radius: Int) -> List<F64> {
-  var depths = List<F64>()
-  depths.reserve(4 * radius * radius)
+  across = 2 * radius + 1
+  var depths = List.filled(across * across, 0.0), line = List.filled(across, F32(0)), kept = 0
   for up in -radius..=radius {
     reach = (radius * radius - up * up).isqrt()
-    for aside in -reach..=reach {
-      if @depth_at(strip + up, column + aside) is some(depth) { depths.push(depth) }
+    @copy_depths(strip + up, column - reach, edit line[..2 * reach + 1])
+    for depth in line[..2 * reach + 1] {
+      depths[kept] = F64(depth)
+      kept += Int(not depth.is_nan())
     }
   }
 
+  depths.truncate(kept)
   depths
 }
 
-// Columns go on around the ring in both directions.
-fn Wall.depth_at(self, strip: Int, column: Int) -> F64? {
-  relief = try (try @rings.get(strip.floor_div(cells_across)))
+// Columns go on around the ring in both directions. A cell that wasn't mapped gets NaN.
+fn Wall.copy_depths(self, strip: Int, first_column: Int, edit line: [F32]) {
+  some(some(relief)) = @rings.get(strip.floor_div(cells_across)) else return line.fill(F32.nan())
   depths = relief.strips[strip.floor_mod(cells_across)]
-  depth = depths[column.floor_mod(depths.size)]
-  if depth.is_nan() { none } else { F64(depth) }
+  if depths.slice(first_column, first_column + line.size) is some(run) {
+    line.copy_from(run)
+  } else {
+    for i, edit depth in line { depth = depths[(first_column + i).floor_mod(depths.size)] }
+  }
 }

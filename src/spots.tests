@@ -1,0 +1,79 @@
+import random
+import ./cells { Strip }
+
+// The plain version looks up each cell by itself, and takes every spot's median.
+fn Wall.plain_deepest_spot(self, ring: Int, sector: Int, least_depth: F64) -> F64? {
+  (first_strip, first_column) = (ring * cells_across, sector * cells_across)
+  has_deep_cell = any strip in first_strip..first_strip + cells_across {
+    any column in first_column..first_column + cells_across {
+      @depth_at(strip, column) is some(depth) and depth.abs() > least_depth
+    }
+  }
+
+  if not has_deep_cell { return none }
+
+  var spots = List<Spot>()
+  for strip in first_strip..first_strip + cells_across {
+    for column in first_column..first_column + cells_across {
+      depths = @plain_depths_around(strip, column, spot_radius)
+      if depths.size >= fewest_in_a_spot {
+        spots.push(Spot { strip, column, depth: median(depths) })
+      }
+    }
+  }
+
+  extremes = [try spots.min_by(spot => spot.depth), try spots.max_by(spot => spot.depth)]
+  real = extremes.filter(spot => spot.depth.abs() > least_depth and @plain_stands_out(spot))
+  real.max_by(spot => spot.depth.abs())?.depth
+}
+
+fn Wall.plain_stands_out(self, spot: Spot) -> Bool {
+  depths = @plain_depths_around(spot.strip, spot.column, surroundings_radius)
+  noise = noise_of(@plain_depths_around(spot.strip, spot.column, noise_radius))
+  standard_error = 1.3 * noise / F64(depths.size).sqrt()  // A median's is larger than a mean's.
+  spot.depth.abs() > 1.5 * noise and median(depths) * spot.depth.sign() > 6.0 * standard_error
+}
+
+fn Wall.plain_depths_around(self, strip: Int, column: Int, radius: Int) -> List<F64> {
+  var depths = List<F64>()
+  for up in -radius..=radius {
+    reach = (radius * radius - up * up).isqrt()
+    for aside in -reach..=reach {
+      if @depth_at(strip + up, column + aside) is some(depth) { depths.push(depth) }
+    }
+  }
+
+  depths
+}
+
+fn Wall.depth_at(self, strip: Int, column: Int) -> F64? {
+  relief = try (try @rings.get(strip.floor_div(cells_across)))
+  depths = relief.strips[strip.floor_mod(cells_across)]
+  depth = depths[column.floor_mod(depths.size)]
+  if depth.is_nan() { none } else { F64(depth) }
+}
+
+test "the deepest spots are exactly the plain version's, at the wall's edges too" {
+  var rng = random.new(each(0..30))
+  (share_seen, noise, waves) = (rng.float().sqrt(), rng.float(), F64(rng.between(5, 9)))
+  wall = Wall {
+    rings: List.filled_by(4, ring => {
+      if ring == 2 { return none }
+      strips = List.filled_by(cells_across, _ => {
+        columns = List.filled_by(96, column => u16(column)).filter(_ => rng.chance(share_seen))
+        directions = columns.map(column => F64(column) / 96.0)
+        deviations =
+          directions.map(turns => 3.0 * (6.0 * waves * turns).cos() + noise * rng.normal())
+        Strip { width: 96, columns, deviations, directions }
+      })
+
+      some(Relief.new(strips, Shape {}))
+    }),
+  }
+
+  least_depth = 3.5 * rng.float().sqrt()
+  for patch in 0..48 {
+    expect wall.deepest_spot(patch / 12, patch % 12, least_depth)
+      == wall.plain_deepest_spot(patch / 12, patch % 12, least_depth)
+  }
+}
