@@ -8,7 +8,7 @@ import ./grid { Grid }
 import ./points { Block }
 import ./rows { at_most, group_size, lanes, load_row, rows_for, rows_in_group, store_row }
 import ./survey { Bands, Survey }
-import ./zones { Reach, Tile, Tiling }
+import ./zones { Reach, Tile, Tiling, Visit }
 
 // A patch is this many cells across each way, so 100 points leave few of them empty.
 pub const cells_across = 8
@@ -65,25 +65,29 @@ pub fn map_rings<R: Owned + Copy>(
   require is_wanted.size == grid.rings, survey.reaches.size == scan.size
 
   tiling = Tiling.new(is_wanted, survey.reaches, grid)
-  found = parallel.map(tiling.up, rings => {
-    tiles = parallel.map(tiling.around, sectors => {
-      fill_cells(scan, survey.reaches, gauge, grid, bands, Tile { rings, sectors })
-    })
-
-    parallel.filled_by(rings.size(), index => {
-      if not is_wanted[rings.first + index] { return none }
-      strips = List.filled_by(cells_across, strip => {
-        Strip.new(tiles, rings.size() * cells_across, index * cells_across + strip)
+  of_blocks = parallel.map(survey.reaches, groups => Reach.of_all(groups))
+  var whole = List<R?>()
+  for batch in tiling.up.chunks(tiling.spans_at_once()) {
+    found = parallel.map(batch, rings => {
+      tiles = parallel.map(tiling.around, sectors => {
+        tile = Tile { rings, sectors }
+        fill_cells(scan, tile.visits(survey.reaches, of_blocks), gauge, grid, bands, tile)
       })
 
-      look(rings.first + index, strips)
-    })
-  })
+      parallel.filled_by(rings.size(), index => {
+        if not is_wanted[rings.first + index] { return none }
+        strips = List.filled_by(cells_across, strip => {
+          Strip.new(tiles, rings.size() * cells_across, index * cells_across + strip)
+        })
 
-  var whole = List<R?>()
-  for index, part in take found {
-    whole.grow_to(tiling.up[index].first, none)
-    whole.append(part)
+        look(rings.first + index, strips)
+      })
+    })
+
+    for index, part in take found {
+      whole.grow_to(batch[index].first, none)
+      whole.append(part)
+    }
   }
 
   whole.grow_to(grid.rings, none)
@@ -93,7 +97,7 @@ pub fn map_rings<R: Owned + Copy>(
 // Returns the tile's cells strip by strip.
 fn fill_cells(
   scan: [Block],
-  reaches: [List<Reach>],
+  visits: [Visit],
   gauge: Gauge,
   grid: Grid,
   bands: Bands,
@@ -103,17 +107,18 @@ fn fill_cells(
 
   // Each lane has a spare cell for the points that don't belong, which saves a branch.
   var cells = List.filled(count + lanes, Cell {})
+  cells.fill(Cell {})  // Fresh memory takes two page faults if it's read before it's written.
+
   var readings = Readings {}, indexes = List<u32>()
-  var next = next_visit(reaches, tile, 0, 0)
-  while next is some(visit) {
-    next = next_visit(reaches, tile, visit.block, visit.end_group)
+  for index, visit in visits {
+    if visits.get(index + 2) is some(later) { scan.prefetch(later.block) }
     block = scan[visit.block]
     size = min(visit.end_group * group_size, block.size()) - visit.first_group * group_size
     gauge.measure_run(block, visit.first_group * rows_in_group, size, edit readings)
 
     indexes.grow_to(readings.heights.size, 0)
     find_cells(edit readings, grid, bands, tile, edit indexes)
-    ahead = next else visit
+    ahead = visits.get(index + 1) else visit
     add_points(edit cells, indexes, readings, scan[ahead.block], ahead)
   }
 
@@ -128,29 +133,6 @@ fn fill_cells(
   }
 
   cells
-}
-
-// Neighboring groups of one block, which all reach a tile.
-data Visit { block: Size, first_group: Size, end_group: Size }
-
-fn next_visit(reaches: [List<Reach>], tile: Tile, from_block: Size, from_group: Size) -> Visit? {
-  for block in from_block..reaches.size {
-    if reaches.get(block + 4) is some(later) {
-      for k in 0..32 by 8 { later.prefetch(k) }
-    }
-
-    groups = reaches[block]
-    var first_group = if block == from_block { from_group } else { 0 }
-    while first_group < groups.size and not tile.is_reached(groups[first_group]) {
-      first_group += 1
-    }
-
-    var end_group = first_group
-    while end_group < groups.size and tile.is_reached(groups[end_group]) { end_group += 1 }
-    if first_group < end_group { return Visit { block, first_group, end_group } }
-  }
-
-  none
 }
 
 // Finds each reading's cell, and replaces its direction by its offset in that cell.

@@ -16,6 +16,15 @@ pub inline fn zone_of(index: u32, count: Size) -> Zones {
 
 pub data Reach { up: Zones = 0, around: Zones = 0 }
 
+pub fn Reach.of_all(groups: [Reach]) -> Reach {
+  var whole = Reach {}
+  for group in groups {
+    whole = Reach { up: whole.up | group.up, around: whole.around | group.around }
+  }
+
+  whole
+}
+
 // Some zones, which lie in the rings or the sectors from `first` up to `end`.
 pub data Span { zones: Zones, first: Size, end: Size }
 
@@ -23,27 +32,61 @@ pub fn Span.size(self) -> Size { @end - @first }
 
 pub data Tile { rings: Span, sectors: Span }
 
-pub inline fn Tile.is_reached(self, reach: Reach) -> Bool {
+inline fn Tile.is_reached(self, reach: Reach) -> Bool {
   ((reach.up & @rings.zones) != 0) & ((reach.around & @sectors.zones) != 0)
+}
+
+// Neighboring groups of one block, which all reach a tile.
+pub data Visit { block: Size, first_group: Size, end_group: Size }
+
+// `reaches` has those of the scan's groups block by block, and `of_blocks` those of whole blocks.
+pub fn Tile.visits(self, reaches: [List<Reach>], of_blocks: [Reach]) -> List<Visit> {
+  var blocks = List<Size>(), visits = List<Visit>()
+  for block, reach in of_blocks {
+    if @is_reached(reach) { blocks.push(block) }
+  }
+
+  for index, block in blocks {
+    if blocks.get(index + 4) is some(later) {
+      for group in 0..reaches[later].size by 8 { reaches[later].prefetch(group) }
+    }
+
+    var group = 0
+    while reaches[block][group..].find_where(reach => @is_reached(reach)) is some(passed) {
+      rest = reaches[block][group + passed..]
+      count = rest.find_where(reach => not @is_reached(reach)) else rest.size
+      visits.push(Visit { block, first_group: group + passed, end_group: group + passed + count })
+      group += passed + count
+    }
+  }
+
+  visits
 }
 
 // There's a tile for each span of rings and each span of sectors.
 pub data Tiling { up: List<Span>, around: List<Span> }
 
-// Small tiles stay in a cache, but a group is measured again for each tile that it reaches. So the
-// wall is cut along the scanner's sweeps, or just in four if the points are in no order.
-const cuts = [(32, 1), (1, 32), (16, 1), (1, 16), (8, 1), (1, 8), (4, 1)]
+// If one span of rings has enough tiles for all cores, taking one at a time saves memory.
+pub fn Tiling.spans_at_once(self) -> Size {
+  if @around.size >= 8 { 1 } else { 32 }
+}
 
-// `reaches` has those of the scan's groups, block by block.
+// The cells of this many patches take a megabyte, which stays in a core's cache.
+const patches_in_a_tile = 1400
+
+// Tiles should be small, but a group is measured again for each tile that it reaches. So the wall
+// is mostly cut along the scanner's sweeps, or just in four if the points are in no order.
 pub fn Tiling.new(is_wanted: [Bool], reaches: [List<Reach>], grid: Grid) -> Tiling {
   (up, around) = (wanted_zones(is_wanted), wanted_zones(List.filled(grid.sectors, true)))
+  across = min(grid.size().ceil_div(32 * patches_in_a_tile), 4)
+  cuts = [(32, across), (across, 32), (32, 1), (1, 32), (8, 1), (1, 8), (4, 1)]
   tilings =
     cuts.map(((high, wide)) => Tiling { up: joined(up, high), around: joined(around, wide) })
 
   sample = reaches.chunks(reaches.size / 200 + 1).map(blocks => blocks[0]).flatten()
-  visits = tilings.map(tiling => tiling.visits(sample))
-  fewest = visits.min() else panic("there are cuts")
-  tilings[visits.find_where(count => count <= fewest + fewest / 5) else panic("the fewest will do")]
+  costs = tilings.map(tiling => tiling.cost(sample))
+  fewest = costs.min() else panic("there are cuts")
+  tilings[costs.find_where(cost => cost <= fewest + fewest / 3) else panic("the fewest will do")]
 }
 
 // Returns a span for each zone that has something wanted.
@@ -67,7 +110,8 @@ fn joined(spans: [Span], most: Size) -> List<Span> {
   })
 }
 
-fn Tiling.visits(self, groups: [Reach]) -> Int {
+// How many groups would be measured.
+fn Tiling.cost(self, groups: [Reach]) -> Int {
   @up.sum(rings => @around.sum(sectors => {
     groups.count(reach => Tile { rings, sectors }.is_reached(reach))
   }))
