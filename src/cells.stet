@@ -117,9 +117,9 @@ fn fill_cells(
     gauge.measure_run(block, visit.first_group * rows_in_group, size, edit readings)
 
     indexes.grow_to(readings.heights.size, 0)
-    find_cells(edit readings, grid, bands, tile, edit indexes)
     ahead = visits.get(index + 1) else visit
-    add_points(edit cells, indexes, readings, scan[ahead.block], ahead)
+    find_cells(edit readings, grid, bands, tile, edit indexes, scan[ahead.block], ahead)
+    add_points(edit cells, indexes, readings)
   }
 
   cells.truncate(count)
@@ -135,13 +135,16 @@ fn fill_cells(
   cells
 }
 
-// Finds each reading's cell, and replaces its direction by its offset in that cell.
+// Finds each reading's cell, and replaces its direction by its offset in that cell. The next
+// visit's points are loaded into the cache meanwhile.
 simd fn find_cells(
   edit readings: Readings,
   grid: Grid,
   bands: Bands,
   tile: Tile,
   edit indexes: [u32],
+  next: Block,
+  visit: Visit,
 ) {
   (strips, columns) = (u32(grid.rings * cells_across), u32(grid.sectors * cells_across))
   (low, high) = (u32(tile.rings.first * cells_across), u32(tile.rings.end * cells_across))
@@ -149,6 +152,10 @@ simd fn find_cells(
   (stray, width) = (at_most(bands.stray), right - left)
   spare = (high - low) * width
   for row in 0..rows_for(readings.count) {
+    if row % 2 == 0 and visit.first_group + row / 2 <= visit.end_group {
+      next.prefetch(visit.first_group + row / 2)
+    }
+
     (heights, deviations) = (load_row(readings.heights, row), load_row(readings.deviations, row))
     var offsets = load_row(readings.directions, row), found = [u32(0); lanes]
     for k in 0..lanes {
@@ -173,20 +180,9 @@ simd fn find_cells(
   }
 }
 
-// The next visit's points are loaded into the cache meanwhile.
-simd fn add_points(
-  edit cells: [Cell],
-  indexes: [u32],
-  readings: Readings,
-  next: Block,
-  visit: Visit,
-) {
+simd fn add_points(edit cells: [Cell], indexes: [u32], readings: Readings) {
   rows = rows_for(readings.count)
   for row in 0..rows {
-    if row % 2 == 0 and visit.first_group + row / 2 < visit.end_group {
-      next.prefetch(visit.first_group + row / 2)
-    }
-
     (found, offsets, deviations) = (
       indexes.chunk(row, lanes),
       readings.directions.chunk(row, lanes),

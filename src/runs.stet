@@ -79,23 +79,18 @@ inline fn add_row(
   begun
 }
 
-inline fn Runs.finish(self, ended: u64, finish: fn(u32, Tally)) {
+inline fn Runs.finish(self, ended: u64, edit tallies: [Tally]) {
   var left = ended
   while left != 0 {
     k = masks.first_set_bit(left)
-    if @patches[k] != no_patch { finish(@patches[k], @tally(k)) }
+    patch = @patches[k]
+    if patch != no_patch { tallies[patch] = tallies[patch].plus(@tally(k)) }
     left = masks.clear_first_set_bit(left)
   }
 }
 
-// Calls `finish` with each run's patch and tally, and `meanwhile` once for each group.
-pub inline fn each_run(
-  readings: Readings,
-  patches: [u32],
-  tolerance: F32,
-  meanwhile: fn(Size),
-  finish: fn(u32, Tally),
-) {
+// Adds each reading to the tally of its patch.
+pub simd fn add_runs(edit tallies: [Tally], readings: Readings, patches: [u32], tolerance: F32) {
   require readings.count < 1 << 32  // So no count wraps. A block has a few thousand points.
 
   groups = readings.count.ceil_div(group_size)
@@ -105,7 +100,6 @@ pub inline fn each_run(
   all_directions = readings.directions[..lanes * stretch]
   var open = Runs<lanes> {}, before = Runs<group_size> {}
   for group in 0..groups {
-    meanwhile(group)
     found = gather(all_patches, stretch, group)
     deviations = gather(all_deviations, stretch, group)
     directions = gather(all_directions, stretch, group)
@@ -117,11 +111,11 @@ pub inline fn each_run(
       ended |= u64(begun) << (lanes * step)
     }
 
-    before.finish(ended, finish)
+    before.finish(ended, edit tallies)
   }
 
   before.store(0, open)
-  before.finish((1 << lanes) - 1, finish)
+  before.finish((1 << lanes) - 1, edit tallies)
 }
 
 // The next four items of each stretch, as four rows.

@@ -5,8 +5,8 @@ import ./gauge { Gauge, Reading, Readings }
 import ./grid { Grid }
 import ./points { Block }
 import ./rows { at_most, group_size, lanes, load_row, rows_in_group, store_row }
-import ./runs { each_run, no_patch }
-import ./zones { Reach, zone_of }
+import ./runs { add_runs, no_patch }
+import ./zones { Reach, Zoning }
 
 // A point is acceptable within `tolerance` of the cone. Beyond `stray`, it's taken for something
 // other than the wall, such as the floor or a support.
@@ -37,7 +37,7 @@ pub fn Tally.worst(self) -> F64 {
   F64(if @highest >= -@lowest { @highest } else { @lowest })
 }
 
-inline fn Tally.plus(self, other: Tally) -> Tally {
+pub inline fn Tally.plus(self, other: Tally) -> Tally {
   Tally {
     acceptable: @acceptable + other.acceptable,
     out_of_tolerance: @out_of_tolerance + other.out_of_tolerance,
@@ -113,11 +113,23 @@ const part_count = 8
 
 fn part_start(scan: [Block], part: Int) -> Int { scan.size * part / part_count }
 
-pub fn survey_scan(scan: [Block], gauge: Gauge, grid: Grid, bands: Bands) -> Survey {
+pub fn survey_scan(
+  scan: [Block],
+  gauge: Gauge,
+  grid: Grid,
+  bands: Bands,
+  notes_reaches: Bool = true,
+) -> Survey {
   tested claim result.is_of(scan, gauge, grid, bands)
 
   parts = parallel.filled_by(part_count, part => {
-    survey_blocks(scan[part_start(scan, part)..part_start(scan, part + 1)], gauge, grid, bands)
+    survey_blocks(
+      scan[part_start(scan, part)..part_start(scan, part + 1)],
+      gauge,
+      grid,
+      bands,
+      notes_reaches,
+    )
   })
 
   var whole = Survey {
@@ -142,40 +154,65 @@ pub fn survey_scan(scan: [Block], gauge: Gauge, grid: Grid, bands: Bands) -> Sur
 }
 
 // Tallies the skipped patches like the rest, to save asking about each point.
-fn survey_blocks(blocks: [Block], gauge: Gauge, grid: Grid, bands: Bands) -> Survey {
+fn survey_blocks(
+  blocks: [Block],
+  gauge: Gauge,
+  grid: Grid,
+  bands: Bands,
+  notes_reaches: Bool,
+) -> Survey {
   var survey = Survey { patches: List.filled(grid.size(), Tally {}) }
   var readings = Readings {}, patches = List<u32>()
   for index, block in blocks {
     gauge.measure_run(block, 0, block.size(), edit readings)
     patches.grow_to(readings.heights.size, no_patch)
-    survey.place(readings, grid, bands, edit patches)
-    add_runs(edit survey.patches, readings, patches, bands, blocks.get(index + 1) else block)
+    groups = if notes_reaches { block.size().ceil_div(group_size) } else { 0 }
+    var reaches = List.filled(groups, Reach {})
+    next = blocks.get(index + 1) else block
+    survey.place(readings, grid, bands, edit patches, edit reaches, next)
+    if notes_reaches { survey.reaches.push(reaches) }
+    add_runs(edit survey.patches, readings, patches, at_most(bands.tolerance))
   }
 
   survey
 }
 
-// Finds each reading's patch, and counts those that have none.
-simd fn Survey.place(edit self, readings: Readings, grid: Grid, bands: Bands, edit patches: [u32]) {
+// Finds each reading's patch, and counts those that have none. It fills in `reaches` unless that's
+// empty, and loads the next block into the cache meanwhile.
+simd fn Survey.place(
+  edit self,
+  readings: Readings,
+  grid: Grid,
+  bands: Bands,
+  edit patches: [u32],
+  edit reaches: [Reach],
+  next: Block,
+) {
   (tolerance, stray) = (at_most(bands.tolerance), at_most(bands.stray))
+  (by_ring, by_sector) = (Zoning.new(grid.rings), Zoning.new(grid.sectors))
   var near = 0, outside = 0, overhang = 0
-  var reaches = List.filled(readings.count.ceil_div(group_size), Reach {})
   var up = [u32(0); lanes], around = [u32(0); lanes]
-  for row in 0..reaches.size * rows_in_group {
+  for row in 0..readings.count.round_up(group_size) / lanes {
     (heights, directions) = (load_row(readings.heights, row), load_row(readings.directions, row))
     deviations = load_row(readings.deviations, row)
-    var found = [no_patch; lanes]
+    var found = [no_patch; lanes], rings = [u32(0); lanes], sectors = [u32(0); lanes]
     for k in 0..lanes {
-      (ring, sector) = (grid.ring_at(heights[k]), grid.sector_at(directions[k]))
+      (rings[k], sectors[k]) = (grid.ring_at(heights[k]), grid.sector_at(directions[k]))
       is_placed = (deviations[k].abs() <= stray) & grid.has_height(heights[k])
-      found[k] = if is_placed { ring * u32(grid.sectors) + sector } else { no_patch }
-      up[k] |= if is_placed { zone_of(ring, grid.rings) } else { 0 }
-      around[k] |= if is_placed { zone_of(sector, grid.sectors) } else { 0 }
+      found[k] = if is_placed { rings[k] * u32(grid.sectors) + sectors[k] } else { no_patch }
     }
 
-    if row % rows_in_group == rows_in_group - 1 {
-      reaches[row / rows_in_group] = Reach { up: union(up), around: union(around) }
-      (up, around) = ([0; lanes], [0; lanes])
+    if row % rows_in_group == 0 { next.prefetch(row / rows_in_group) }
+    if not reaches.is_empty() {
+      for k in 0..lanes {
+        up[k] |= if found[k] != no_patch { by_ring.zone(rings[k]) } else { 0 }
+        around[k] |= if found[k] != no_patch { by_sector.zone(sectors[k]) } else { 0 }
+      }
+
+      if row % rows_in_group == rows_in_group - 1 {
+        reaches[row / rows_in_group] = Reach { up: union(up), around: union(around) }
+        (up, around) = ([0; lanes], [0; lanes])
+      }
     }
 
     store_row(edit patches, row, found)
@@ -192,7 +229,6 @@ simd fn Survey.place(edit self, readings: Readings, grid: Grid, bands: Bands, ed
     }
   }
 
-  @reaches.push(reaches)
   @strays += readings.count - near
   @overhang += overhang
   @beyond_ends += outside - overhang
@@ -202,21 +238,4 @@ inline fn union(row: [u32; lanes]) -> u32 {
   var zones = u32(0)
   for k in 0..lanes { zones |= row[k] }
   zones
-}
-
-// This is the longest step, so the next block is loaded into the cache meanwhile.
-simd fn add_runs(
-  edit tallies: [Tally],
-  readings: Readings,
-  patches: [u32],
-  bands: Bands,
-  next: Block,
-) {
-  each_run(
-    readings,
-    patches,
-    at_most(bands.tolerance),
-    group => next.prefetch(group),
-    (patch, run) => { tallies[patch] = tallies[patch].plus(run) },
-  )
 }

@@ -7,11 +7,14 @@ import ./grid { Grid }
 // A set of zones, with a bit for each.
 pub type Zones = u32
 
-// The zone of one of `count` rings or sectors. This multiplies, since SIMD can't divide, and only
-// an index beyond the count could wrap.
-pub inline fn zone_of(index: u32, count: Size) -> Zones {
-  scaled = index *% u32((1 << 31).ceil_div(count))
-  u32(1) << Int(min(scaled >> 26, 31))
+// Divides some rings or sectors into zones by multiplying, since SIMD can't divide integers.
+pub type Zoning { scale: u32 }
+
+pub fn Zoning.new(count: Size) -> Zoning { Zoning { scale: u32((1 << 31).ceil_div(count)) } }
+
+// Only an index that's beyond the count could wrap.
+pub inline fn Zoning.zone(self, index: u32) -> Zones {
+  u32(1) << Int(min((index *% @scale) >> 26, 31))
 }
 
 pub data Reach { up: Zones = 0, around: Zones = 0 }
@@ -92,8 +95,9 @@ pub fn Tiling.new(is_wanted: [Bool], reaches: [List<Reach>], grid: Grid) -> Tili
 // Returns a span for each zone that has something wanted.
 fn wanted_zones(is_wanted: [Bool]) -> List<Span> {
   wanted = List.filled_by(is_wanted.size, index => u32(index)).filter(index => is_wanted[index])
-  wanted.chunks_by(index => zone_of(index, is_wanted.size)).map(run => {
-    Span { zones: zone_of(run[0], is_wanted.size), first: run[0], end: run[run.size - 1] + 1 }
+  zoning = Zoning.new(is_wanted.size)
+  wanted.chunks_by(index => zoning.zone(index)).map(run => {
+    Span { zones: zoning.zone(run[0]), first: run[0], end: run[run.size - 1] + 1 }
   })
 }
 

@@ -1,6 +1,6 @@
 fn is_covered_once(spans: [Span], index: Size, count: Size) -> Bool {
   spans.filter(span => span.first <= index < span.end) is [only]
-    and (only.zones & zone_of(u32(index), count)) != 0
+    and (only.zones & Zoning.new(count).zone(u32(index))) != 0
 }
 
 const all_zones = u32.max_value()
@@ -26,7 +26,7 @@ test "each wanted patch is in just one tile, which has its zones" (picks: List<u
 }
 
 test "the zones span the tallest grid" {
-  expect zone_of(0, 83_333) == 1 and zone_of(83_332, 83_333) == 1 << 31
+  expect Zoning.new(83_333).zone(0) == 1 and Zoning.new(83_333).zone(83_332) == 1 << 31
 }
 
 test "the wall is cut along the sweeps" (order: Order) {
