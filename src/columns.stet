@@ -23,10 +23,13 @@ inline fn Scale.millimeters(self, digits: F64) -> F64 {
   digits.mul_add(@high, digits * @low) * @unit
 }
 
-// Each lane of the words is a stream of bits, with `width` of them for each row's excess over
-// `least`.
+pub type Word = [u32; lanes]
+
+// From `start` on, each lane of the words is a stream of bits, with `width` of them for each row's
+// excess over `least`.
 type Packed {
-  words: List<[u32; lanes]>,
+  words: Frozen<List<Word>>,
+  start: Size = 0,
   width: Int where 1 <= it <= 31,
   mask: u32,
   least: F64,
@@ -49,7 +52,7 @@ pub simd fn Column.of_decimals(numbers: [i32], base: Int, scale: Scale) -> Colum
   for number in numbers { (least, most) = (min(least, number), max(most, number)) }
   width = max((Int(most) - Int(least)).bit_width(), 1)
 
-  var words = List<[u32; lanes]>(), word = [u32(0); lanes]
+  var words = List<Word>(), word = [u32(0); lanes]
   words.reserve_exact(numbers.size / lanes * width / 32 + 1)
   for row in 0..numbers.size / lanes {
     (loaded, used) = (load_row(numbers, row), row * width % 32)
@@ -63,12 +66,35 @@ pub simd fn Column.of_decimals(numbers: [i32], base: Int, scale: Scale) -> Colum
   }
 
   words.push(word)
-  :packed(Packed { words, width, mask: u32((1 << width) - 1), least: F64(base + least), scale })
+  :packed(Packed {
+    words: Frozen.of(words),
+    width,
+    mask: u32((1 << width) - 1),
+    least: F64(base + least),
+    scale,
+  })
+}
+
+// The words of a column that doesn't share them yet.
+pub fn Column.words(self) -> [Word] {
+  match self {
+    :floats(_) => []
+    :packed(packed) => packed.words.value
+  }
+}
+
+// Drops the column's own words for the copy of them at `start`, and moves that past them.
+pub fn Column.share(edit self, pool: Frozen<List<Word>>, edit start: Size) {
+  if edit self is :packed(packed) {
+    packed.start = start
+    start += packed.words.value.size
+    packed.words = pool
+  }
 }
 
 inline fn Packed.excess(self, row: Size) -> [i32; lanes] {
   bit = row * @width
-  (first, last) = (@words[bit >> 5], @words[(bit + @width) >> 5])
+  (first, last) = (@words.value[@start + (bit >> 5)], @words.value[@start + ((bit + @width) >> 5)])
   (down, up) = (bit & 31, -bit & 31)
   var excess = [i32(0); lanes]
   for k in 0..lanes {
@@ -96,8 +122,8 @@ pub inline fn Column.prefetch(self, group: Size) {
   match self {
     :floats(values) => for k in 0..group_size by 8 { values.prefetch(group * group_size + k) }
     :packed(packed) => {
-      first = group * rows_in_group * packed.width / 32
-      for k in 0..3 { packed.words.prefetch(first + k) }
+      first = packed.start + group * rows_in_group * packed.width / 32
+      for k in 0..3 { packed.words.value.prefetch(first + k) }
     }
   }
 }

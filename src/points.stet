@@ -4,7 +4,7 @@
 // semicolons separate them. Empty lines and those that begin with # or // hold no point. A scanner
 // writes "nan" where its beam didn't return, and that's still a point, which will be excluded.
 import vectors { Vec3, vec3 }
-import ./columns { Column }
+import ./columns { Column, Word }
 import ./decimals { decimal_at }
 import ./rows { lanes }
 
@@ -40,6 +40,44 @@ pub inline fn Block.prefetch(self, group: Size) {
   @xs.prefetch(group)
   @ys.prefetch(group)
   @zs.prefetch(group)
+}
+
+// This many words take just under 256 KB, a size of list that wastes next to no memory.
+const pool_size = 4090
+
+// Moves new blocks' packed columns into pools. Lists of their own would take more memory.
+pub fn pool_columns(edit blocks: [Block]) {
+  var first = 0, words = 0
+  for index in 0..blocks.size {
+    if words + blocks[index].word_count() > pool_size {
+      make_pool(edit blocks[first..index], words)
+      (first, words) = (index, 0)
+    }
+
+    words += blocks[index].word_count()
+  }
+
+  make_pool(edit blocks[first..], words)
+}
+
+fn Block.word_count(self) -> Int { @xs.words().size + @ys.words().size + @zs.words().size }
+
+fn make_pool(edit blocks: [Block], size: Size) {
+  var words = List<Word>()
+  words.reserve_exact(size)
+  for block in blocks {
+    words.extend(block.xs.words())
+    words.extend(block.ys.words())
+    words.extend(block.zs.words())
+  }
+
+  pool = Frozen.of(words)
+  var start: Size = 0
+  for edit block in blocks {
+    block.xs.share(pool, edit start)
+    block.ys.share(pool, edit start)
+    block.zs.share(pool, edit start)
+  }
 }
 
 pub fn point_count(scan: [Block]) -> Int { scan.sum(block => block.size()) }

@@ -4,13 +4,21 @@ import io
 import streams
 import system
 import ./even_lines { EvenReader }
-import ./points { BadLine, Block, Unit }
+import ./points { BadLine, Block, Unit, pool_columns }
 import ./scan_text { Part, slack }
 
 const byte_order_mark = "\u{feff}"
 
+// For a smaller file, huge pages would only cost memory.
+const worth_huge_pages = 100_000_000
+
 // Each core takes a stretch of a file, and reads it in pieces that stay in its cache.
-data Cuts { stretch: Size where it > 0 = 4 << 20, piece: Size where it > 0 = 255 << 10 }
+data Cuts { stretch: Size where it > 0, piece: Size where it > 0 }
+
+// A piece is a little under two of the windows that are parsed at once, so no scrap is left over.
+fn Cuts.new(file_size: Size) -> Cuts {
+  Cuts { stretch: (file_size / 128).clamp(1 << 20, 16 << 20), piece: 127 << 10 }
+}
 
 // Reads standard input if there's no path.
 pub fn read_scan(path: Path?, unit: Unit) -> List<Block> {
@@ -18,7 +26,8 @@ pub fn read_scan(path: Path?, unit: Unit) -> List<Block> {
   file = take opened else return read_in_order(io.stdin(), unit)
   stat = file.stat()
   if stat.kind is :file and stat.size > 0 {
-    read_file(file, stat.size, unit, Cuts {})
+    if stat.size > worth_huge_pages { cores.use_huge_pages() }
+    read_file(file, stat.size, unit, Cuts.new(stat.size))
   } else {
     read_in_order(file.into_reader(), unit)
   }
@@ -59,6 +68,7 @@ fn read_stretch(file: io.File, size: Size, start: Size, unit: Unit, cuts: Cuts) 
     }
   }
 
+  pool_columns(edit part.blocks)
   part
 }
 
@@ -104,6 +114,7 @@ fn read_in_order(take reader: io.Reader, unit: Unit) -> List<Block> {
       (start, end) = (if batch.is_first { mark_size(buffer) } else { 0 }, buffer.size)
       buffer.grow_by(slack, 0)
       part.read(buffer[start..], end - start, unit, edit even)
+      pool_columns(edit part.blocks)
       part
     },
     (edit whole, take part) => whole.append(part),

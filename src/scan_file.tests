@@ -24,7 +24,7 @@ test "the first bad line is reported by its number, wherever the file is cut" {
 }
 
 test "a file that has become shorter isn't taken for a whole scan" {
-  expect points_in_file("1 2 3\n", Cuts {}, lost_bytes: 6) fails io.Error { reason: :busy, .. }
+  expect points_in_file("1 2 3\n", Cuts.new(12), lost_bytes: 6) fails io.Error { reason: :busy, .. }
 }
 
 test "a byte order mark is passed over in a stream too" {

@@ -1,12 +1,13 @@
 // Compares the reading of whole texts with `parse`, which is the plain version.
 import random { Rng }
-import ./points { Point }
+import ./points { Point, pool_columns }
 
 // What follows the text looks like more of it, as it does in a buffer that's being reused.
 fn part_of(text: [u8], unit: Unit = :mm) -> Part {
   var part = Part {}, reader = EvenReader.new(), buffer = concat([text, "1\n2.0 3.0 4.0\n"])
   buffer.grow_by(slack, 0)
   part.read(buffer, text.size, unit, edit reader)
+  pool_columns(edit part.blocks)
   part
 }
 
