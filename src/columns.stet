@@ -2,7 +2,6 @@
 //
 // Decimals are kept as whole numbers, in as few bits as their spread takes. Each gives back exactly
 // the float that its text would have been read as.
-import hint
 import masks
 import ./rows { group_size, lanes, load_row, rows_for, rows_in_group, store_row }
 
@@ -142,7 +141,6 @@ pub simd fn Column.subtract(self, origin: F64, first_row: Size, edit offsets: [F
         (low, high) = bracket.around(packed.excess(first_row + row))
         store_row(edit offsets, row, low)
         if masks.bitmask_x16(k => low[k] != high[k]) != 0 {
-          hint.cold_path()
           store_row(edit offsets, row, minus(packed.row(first_row + row), origin))
         }
       }

@@ -9,6 +9,9 @@ import ./scan_text { Part, slack }
 
 const byte_order_mark = "\u{feff}"
 
+// Up to here a file is read like a pipe, since one that the system makes up may misstate its size.
+const small_file = 1 << 16
+
 // For a smaller file, huge pages would only cost memory.
 const worth_huge_pages = 100_000_000
 
@@ -25,7 +28,7 @@ pub fn read_scan(path: Path?, unit: Unit) -> List<Block> {
   opened = if path is some(name) { some(io.open(name)) } else { io.open_stdin() }
   file = take opened else return read_in_order(io.stdin(), unit)
   stat = file.stat()
-  if stat.kind is :file and stat.size > 0 {
+  if stat.kind is :file and stat.size > small_file {
     if stat.size > worth_huge_pages { cores.use_huge_pages() }
     read_file(file, stat.size, unit, Cuts.new(stat.size))
   } else {

@@ -36,6 +36,10 @@ test "$(grep -c '^  dent\|^  bulge' out)" = 1
 # A pipe delivers the scan in other pieces than a file does.
 cat faulty.xyz | "$PROGRAM" - $drawing > piped || test $? = 1
 diff out piped
+cat faulty.xyz | "$PROGRAM" /dev/stdin $drawing > piped || test $? = 1
+diff out piped
+"$PROGRAM" - $drawing < faulty.xyz > redirected || test $? = 1
+diff out redirected
 
 # A bad line keeps its number, many batches into the file.
 sed '1500001s/ /,/' faulty.xyz > damaged.xyz
