@@ -2,7 +2,7 @@
 //
 // A lane holds four characters of its line, with the first in the lowest byte.
 import masks
-import ./rows { lanes, load_row, store_row }
+import ./rows { lanes, store_row }
 
 // A window's text is followed by enough bytes for a load at any u16 to need no test.
 pub const window_text = 65_535
