@@ -38,7 +38,7 @@
 - A lone point doesn't move a spot, but it counts in its patch's mean, even if `--spikes` allows it.
 - Dented patches are listed as one place if they touch, or are joined by patches that are over half of
   `--max-dent` deep, or have one skipped patch between them. So are bulging ones.
- if its middle is in a `--skip` area.
+- A patch is skipped if its middle is in a `--skip` area.
 - Rings are of equal height, there are at least two, and the map labels each with its lower edge.
 - A point with a coordinate of `nan` or `inf` is counted as excluded.
 - The separators within a line have to be the same, so that decimal commas are refused.

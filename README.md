@@ -1,9 +1,8 @@
 # roundness
 
 Compares a laser scan of a rolled steel tower section with the cone on its drawing, and tells tilt,
-ovalness and local dents apart. It checks 10 million points in about 0.3 s on four cores, and takes
-25 bytes of memory for each. Rings that may be dented get a closer look, which adds about a third
-to that time, or doubles it if the whole wall is uneven, and takes 1.3 KB for each of their patches.
+ovalness and local dents apart. On four cores it checks a scan of 100 million points in
+about a second or less, with under 1 GB of memory.
 
 ## Try it
 
@@ -86,17 +85,34 @@ These are the limits:
 - Beside a wide skipped area the oval is less certain, and waves in the wall can read twice as deep as
   they are, or more.
 
+## Speed and memory
+
+These are for 100 million points in a scanner's order, a tenth of them clutter, on four cores with
+AVX-512. The 3.9 GB file is in the system's cache. `slow/full_size.sh` makes it and times the check.
+
+| Patches | Time | Memory |
+|-|-|-|
+| 250 mm by 5 degrees | 0.55 to 0.85 s | 760 MB |
+| 50 mm by 1 degree | 0.75 to 1.2 s | 860 MB |
+
+- A scan is read fastest, and takes about 7 bytes a point, if its lines are laid out alike: one
+  character between columns, and a fixed one to four decimals for each coordinate. Any other line,
+  such as one with `nan`, makes the 64 KB around it take 29 bytes a point, and two or three times as
+  long.
+- Points in no order take about twice as long too, and a pipe three times as long as a file.
+- Rings that may be dented get a closer look, which takes up to 1 KB for each of their patches.
+
 ## What's proved and what's tested
 
-Proved, for any points that were read, going by the height, direction and deviation that the SIMD code
-gives each:
-- A section never passes while a required patch has too few points, or more points out of tolerance
-  than `--spikes` allows.
-- Every point is counted exactly once, as acceptable, out of tolerance or excluded.
-- Given the fitted center line, the ovals and the spots' depths, a section passes exactly when its scan
-  is complete and every figure is within its limit.
+Proved, given the counts of points, the fitted center line, the ovals and the spots' depths:
+- A section never passes while a required patch has too few points counted in it, or more that are out
+  of tolerance than `--spikes` allows.
+- A section passes exactly when its scan is complete and every figure is within its limit.
 
 Only tested:
+- The counting itself: that every point is counted exactly once, as acceptable, out of tolerance or
+  excluded, and in the patch that it lies in.
+- The fast reading, counting, fitting and search for dents agree with plain versions in the tests.
 - The SIMD deviations agree with a plain version in double precision, to within a millionth of the
   bottom radius plus the point's distance from the middle of the bottom end. The report states the
   bound, which is 0.029 mm above. A point that close to a limit may be counted on either side of it.
