@@ -109,7 +109,7 @@ fn fill_cells(
   var cells = List.filled(count + lanes, Cell {})
   cells.fill(Cell {})  // Fresh memory takes two page faults if it's read before it's written.
 
-  var readings = Readings {}, indexes = List<u32>()
+  var readings = Readings.new(), indexes = List<u32>()
   for index, visit in visits {
     if visits.get(index + 2) is some(later) { scan.prefetch(later.block) }
     block = scan[visit.block]
@@ -176,7 +176,7 @@ simd fn find_cells(
     }
 
     store_row(edit indexes, row, found)
-    store_row(edit readings.directions, row, offsets)
+    readings.replace_directions(row, offsets)
   }
 }
 

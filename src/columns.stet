@@ -29,16 +29,26 @@ pub type Word = [u32; lanes]
 type Packed {
   words: Frozen<List<Word>>,
   start: Size = 0,
+  rows: Size,
   width: Int where 1 <= it <= 31,
   mask: u32,
   least: F64,
   scale: Scale,
-}
+} where start + rows * width / 32 < words.value.size
 
 // Either kind is filled up to a whole number of rows.
 pub type Column = floats(List<F64>) | packed(Packed)
 
+pub fn Column.rows(self) -> Size {
+  match self {
+    :floats(values) => values.size / lanes
+    :packed(packed) => packed.rows
+  }
+}
+
 pub fn Column.of_floats(take millimeters: List<F64>) -> Column {
+  claim result.rows() == rows_for(millimeters.size)
+
   millimeters.grow_to(lanes * rows_for(millimeters.size), 0.0)
   :floats(millimeters)
 }
@@ -46,6 +56,7 @@ pub fn Column.of_floats(take millimeters: List<F64>) -> Column {
 // Each decimal's digits make the number `base + numbers[i]`. They differ by less than 2^31.
 pub simd fn Column.of_decimals(numbers: [i32], base: Int, scale: Scale) -> Column {
   require numbers.size > 0, numbers.size % lanes == 0, base.abs() < 1 << 52
+  claim result.rows() == numbers.size / lanes
 
   var least = numbers[0], most = numbers[0]
   for number in numbers { (least, most) = (min(least, number), max(most, number)) }
@@ -67,6 +78,7 @@ pub simd fn Column.of_decimals(numbers: [i32], base: Int, scale: Scale) -> Colum
   words.push(word)
   :packed(Packed {
     words: Frozen.of(words),
+    rows: numbers.size / lanes,
     width,
     mask: u32((1 << width) - 1),
     least: F64(base + least),
@@ -84,10 +96,12 @@ pub fn Column.words(self) -> [Word] {
 
 // Drops the column's own words for the copy of them at `start`, and moves that past them.
 pub fn Column.share(edit self, pool: Frozen<List<Word>>, edit start: Size) {
+  claim @rows() == (old self).rows()
+
   if edit self is :packed(packed) {
-    packed.start = start
-    start += packed.words.value.size
-    packed.words = pool
+    size = packed.words.value.size
+    packed = Packed { ..packed, words: pool, start }
+    start += size
   }
 }
 

@@ -34,10 +34,12 @@ pub fn EvenReader.read(edit self, window: [u8], size: Size, unit: Unit) -> Block
   xs = try @read_column(window, end, x, unit)
   ys = try @read_column(window, end, y, unit)
   zs = try @read_column(window, end, z, unit)
-  Block { count, xs, ys, zs }
+  Block.of_columns(count, xs, ys, zs)
 }
 
 fn EvenReader.read_column(edit self, window: [u8], end: Size, field: Field, unit: Unit) -> Column? {
+  claim if result is some(column) { column.rows() == end / lanes }
+
   (form, near) = (field.form, field.near)
   edit numbers = @numbers[..end]
   if not read_decimals(window, @starts[..end], form, near, edit numbers, edit @next_starts[..end]) {

@@ -18,14 +18,21 @@ pub data Reading {
   deviation: F32,  // at right angles to the cone's wall, and positive outside it
 }
 
-// The readings of a run of points, in one list for each field. After `count` of them, the last
-// group is filled up with deviations of NaN, which no patch takes.
-pub data Readings {
-  count: Size = 0,
-  heights: List<F32> = [],
-  directions: List<F32> = [],
-  deviations: List<F32> = [],
+// The readings of a run of points, in one list for each field.
+pub type Readings {
+  pub readonly count: Size = 0,
+  pub readonly heights: List<F32> = [],
+  pub readonly directions: List<F32> = [],
+  pub readonly deviations: List<F32> = [],
 }
+  claim @directions.size == @heights.size, @deviations.size == @heights.size
+
+  // After `count` of them, the last group is filled up with deviations of NaN, which no patch
+  // takes.
+  claim @count.round_up(group_size) <= @deviations.size
+    and every i in @count..@count.round_up(group_size) { @deviations[i].is_nan() }
+
+pub fn Readings.new() -> Readings { Readings {} }
 
 pub fn Readings.size(self) -> Size { @count }
 
@@ -33,6 +40,10 @@ pub fn Readings.at(self, index: Size) -> Reading {
   require index < @size()
 
   Reading { height: @heights[index], direction: @directions[index], deviation: @deviations[index] }
+}
+
+pub inline fn Readings.replace_directions(edit self, row: Size, values: [F32; lanes]) {
+  store_row(edit @directions, row, values)
 }
 
 // A cone on a center line, in the form that the vector loop needs.

@@ -6,7 +6,7 @@
 import vectors { Vec3, vec3 }
 import ./columns { Column, Word }
 import ./decimals { decimal_at }
-import ./rows { lanes }
+import ./rows { lanes, rows_for }
 
 pub type Point = Vec3<F64>
 
@@ -16,13 +16,29 @@ pub table Unit | millimeters: F64 {
 }
 
 // Some of a scan's points, in millimeters. Each coordinate has a column, for SIMD to load from.
-pub data Block { count: Size, xs: Column, ys: Column, zs: Column }
+pub type Block {
+  count: Size,
+  pub readonly xs: Column,
+  pub readonly ys: Column,
+  pub readonly zs: Column,
+}
+  // The columns are of one size, and only their last row is filled up.
+  claim @xs.rows() == rows_for(@count), @ys.rows() == @xs.rows(), @zs.rows() == @xs.rows()
+
+pub fn Block.of_columns(count: Size, take xs: Column, take ys: Column, take zs: Column) -> Block {
+  proved require xs.rows() == rows_for(count), ys.rows() == xs.rows(), zs.rows() == xs.rows()
+
+  Block { count, xs, ys, zs }
+}
 
 pub fn Block.of(points: [Point]) -> Block {
   Block.of_floats(points.map(p => p.x), points.map(p => p.y), points.map(p => p.z))
 }
 
 fn Block.of_floats(take xs: List<F64>, take ys: List<F64>, take zs: List<F64>) -> Block {
+  proved require ys.size == xs.size, zs.size == xs.size
+  claim result.size() == xs.size
+
   count = xs.size
   Block { count, xs: Column.of_floats(xs), ys: Column.of_floats(ys), zs: Column.of_floats(zs) }
 }

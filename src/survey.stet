@@ -162,7 +162,7 @@ fn survey_blocks(
   notes_reaches: Bool,
 ) -> Survey {
   var survey = Survey { patches: List.filled(grid.size(), Tally {}) }
-  var readings = Readings {}, patches = List<u32>()
+  var readings = Readings.new(), patches = List<u32>()
   for index, block in blocks {
     gauge.measure_run(block, 0, block.size(), edit readings)
     patches.grow_to(readings.heights.size, no_patch)
