@@ -141,28 +141,54 @@ pub inline fn Column.prefetch(self, group: Size) {
   }
 }
 
+// What `subtract` finds for one coordinate, whichever row it starts from. That a packed one is
+// `F32(@at(index) - origin)` too is only tested.
+pub spec fn Column.offset(self, origin: F64, index: Int) -> F32 {
+  opaque
+
+  if not (0 <= index < lanes * @rows()) { return F32.nan() }
+  match self {
+    :floats(values) => F32(values[index] - origin)
+    :packed(packed) =>
+      packed.offsets(Bracket.new(packed, origin), origin, index / lanes)[index % lanes]
+  }
+}
+
 // Fills `offsets` with how far the coordinates are from `origin`, from one row on.
 pub simd fn Column.subtract(self, origin: F64, first_row: Size, edit offsets: [F32]) {
   require first_row < 1 << 32, offsets.size < 1 << 32
+  proved require offsets.size % lanes == 0, first_row + offsets.size / lanes <= @rows()
+  claim every i, offset in offsets { identical(offset, @offset(origin, first_row * lanes + i)) }
 
   match self {
     :floats(values) => for row in 0..offsets.size / lanes {
+      invariant every i in 0..row * lanes {
+        identical(offsets[i], @offset(origin, first_row * lanes + i))
+      }
+
       store_row(edit offsets, row, minus(load_row(values, first_row + row), origin))
     }
     :packed(packed) => {
       bracket = Bracket.new(packed, origin)
       for row in 0..offsets.size / lanes {
-        (low, high) = bracket.around(packed.excess(first_row + row))
-        store_row(edit offsets, row, low)
-        if masks.bitmask_x16(k => low[k] != high[k]) != 0 {
-          store_row(edit offsets, row, minus(packed.row(first_row + row), origin))
+        invariant every i in 0..row * lanes {
+          identical(offsets[i], @offset(origin, first_row * lanes + i))
         }
+
+        store_row(edit offsets, row, packed.offsets(bracket, origin, first_row + row))
       }
     }
   }
 }
 
+inline fn Packed.offsets(self, bracket: Bracket, origin: F64, row: Size) -> [F32; lanes] {
+  (low, high) = bracket.around(@excess(row))
+  if masks.bitmask_x16(k => low[k] != high[k]) == 0 { low } else { minus(@row(row), origin) }
+}
+
 inline fn minus(values: [F64; lanes], origin: F64) -> [F32; lanes] {
+  claim every k in 0..lanes { identical(result[k], F32(values[k] - origin)) }
+
   var differences = [F32(0); lanes]
   for k in 0..lanes { differences[k] = F32(values[k] - origin) }
   differences

@@ -79,8 +79,20 @@ pub fn error_on_wall(cone: Cone) -> F64 {
   relative_error * (cone.length + widest)
 }
 
+// The reading of one point, whatever is measured along with it.
+pub spec fn Gauge.reading(self, block: Block, index: Int) -> Reading {
+  opaque
+
+  @reading_at(
+    block.xs.offset(@bottom.x, index),
+    block.ys.offset(@bottom.y, index),
+    block.zs.offset(@bottom.z, index),
+  )
+}
+
 pub fn Gauge.measure(self, block: Block) -> Readings {
   claim result.size() == block.size()
+  claim every i in 0..block.size() { identical(result.at(i), @reading(block, i)) }
 
   var readings = Readings {}
   @measure_run(block, 0, block.size(), edit readings)
@@ -97,6 +109,9 @@ pub fn Gauge.measure_run(
 ) {
   require first_row * lanes + count <= block.size()
   claim readings.count == count
+  claim every i in 0..count {
+    identical(readings.at(i), @reading(block, first_row * lanes + i))
+  }
 
   (end, padded) = (count.round_up(lanes), count.round_up(group_size))
   readings.count = count
@@ -117,23 +132,56 @@ pub fn Gauge.measure_run(
 // Replaces each point's offsets from the bottom by its height, direction and deviation.
 simd fn measure_in_place(gauge: Gauge, edit xs: [F32], edit ys: [F32], edit zs: [F32]) {
   require ys.size == xs.size, zs.size == xs.size
+  proved require xs.size % lanes == 0
+  claim every i in 0..xs.size {
+    identical(
+      Reading { height: xs[i], direction: ys[i], deviation: zs[i] },
+      gauge.reading_at(old xs[i], old ys[i], old zs[i]),
+    )
+  }
 
   for row in 0..xs.size / lanes {
+    invariant every i in 0..row * lanes {
+      identical(
+        Reading { height: xs[i], direction: ys[i], deviation: zs[i] },
+        gauge.reading_at(old xs[i], old ys[i], old zs[i]),
+      )
+    }
+
+    invariant every i in row * lanes..xs.size {
+      identical((xs[i], ys[i], zs[i]), (old xs[i], old ys[i], old zs[i]))
+    }
+
     (x, y, z) = (load_row(xs, row), load_row(ys, row), load_row(zs, row))
     var heights = [F32(0); lanes], directions = [F32(0); lanes], deviations = [F32(0); lanes]
     for k in 0..lanes {
-      offset = Vec3 { x: x[k], y: y[k], z: z[k] }
-      along_0 = offset.dot(gauge.toward_0)
-      along_90 = offset.dot(gauge.toward_90)
-      radius = (along_0 * along_0 + along_90 * along_90).sqrt()
-      heights[k] = offset.dot(gauge.up)
-      directions[k] = turns(along_0, along_90)
-      deviations[k] = (radius - gauge.bottom_radius) * gauge.wall_cos - heights[k] * gauge.wall_sin
+      invariant every j in 0..k {
+        identical(
+          Reading { height: heights[j], direction: directions[j], deviation: deviations[j] },
+          gauge.reading_at(x[j], y[j], z[j]),
+        )
+      }
+
+      Reading { height, direction, deviation } = gauge.reading_at(x[k], y[k], z[k])
+      (heights[k], directions[k], deviations[k]) = (height, direction, deviation)
     }
 
     store_row(edit xs, row, heights)
     store_row(edit ys, row, directions)
     store_row(edit zs, row, deviations)
+  }
+}
+
+// The reading of a point that's this far from the middle of the bottom end.
+inline fn Gauge.reading_at(self, x: F32, y: F32, z: F32) -> Reading {
+  offset = Vec3 { x, y, z }
+  (along_0, along_90) = (offset.dot(@toward_0), offset.dot(@toward_90))
+  radius = (along_0 * along_0 + along_90 * along_90).sqrt()
+  height = offset.dot(@up)
+  Reading {
+    height,
+    direction: turns(along_0, along_90),
+    deviation: (radius - @bottom_radius) * @wall_cos - height * @wall_sin,
   }
 }
 

@@ -9,6 +9,9 @@ pub const group_size = rows_in_group * lanes
 pub fn rows_for(count: Size) -> Size { count.ceil_div(lanes) }
 
 pub inline fn load_row<T: Plain>(items: [T], row: Size) -> [T; lanes] {
+  claim (row + 1) * lanes <= items.size
+  claim every k in 0..lanes { identical(result[k], items[row * lanes + k]) }
+
   run = items.chunk(row, lanes)
   var loaded = [run[0]; lanes]
   for k in 0..lanes { loaded[k] = run[k] }
@@ -16,6 +19,11 @@ pub inline fn load_row<T: Plain>(items: [T], row: Size) -> [T; lanes] {
 }
 
 pub inline fn store_row<T: Plain>(edit items: [T], row: Size, values: [T; lanes]) {
+  claim (row + 1) * lanes <= items.size
+  claim every i in 0..items.size {
+    identical(items[i], if i / lanes == row { values[i % lanes] } else { old items[i] })
+  }
+
   edit run = items.chunk(row, lanes)
   for k in 0..lanes { run[k] = values[k] }
 }
