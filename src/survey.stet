@@ -96,16 +96,19 @@ pub spec fn Counter.of_scan(self, scan: [Block], gauge: Gauge, grid: Grid, bands
   scan.sum(block => @of_readings(gauge.measure(block), block.size(), grid, bands))
 }
 
-spec fn Survey.value(self, counter: Counter) -> Int {
-  tally = @patches.get(counter.patch) else return 0
-  tally.out_of_tolerance + if counter.only_out { 0 } else { tally.acceptable }
+// What the tallies have for a counter.
+pub spec fn Counter.value(self, tallies: [Tally]) -> Int {
+  tally = tallies.get(@patch) else return 0
+  tally.out_of_tolerance + if @only_out { 0 } else { tally.acceptable }
 }
 
 // Whether each point is counted exactly once, and each patch has just the points that lie in it.
 pub spec fn Survey.is_of(self, scan: [Block], gauge: Gauge, grid: Grid, bands: Bands) -> Bool {
   @patches.size == grid.size()
     and @counted() == scan.sum(block => block.size())
-    and every counter: Counter { @value(counter) == counter.of_scan(scan, gauge, grid, bands) }
+    and every counter: Counter {
+      counter.value(@patches) == counter.of_scan(scan, gauge, grid, bands)
+    }
 }
 
 // This is fixed, so that the sums of floats are the same on any number of cores.
@@ -171,7 +174,7 @@ fn survey_blocks(
     next = blocks.get(index + 1) else block
     survey.place(readings, grid, bands, edit patches, edit reaches, next)
     if notes_reaches { survey.reaches.push(reaches) }
-    add_runs(edit survey.patches, readings, patches, at_most(bands.tolerance))
+    add_runs(edit survey.patches, readings, patches, bands.tolerance)
   }
 
   survey
