@@ -104,14 +104,13 @@ AVX-512. The 3.9 GB file is in the system's cache. `slow/full_size.sh` makes it 
 
 ## What's proved and what's tested
 
-Proved, given the counts of points, the fitted center line, the ovals and the spots' depths:
-- A section never passes while a required patch has too few points counted in it, or more that are out
-  of tolerance than `--spikes` allows.
+Proved, given the fitted center line, the ovals and the spots' depths:
+- Every point is counted exactly once, as acceptable, out of tolerance or excluded.
+- A section never passes while a required patch has too few points in it, or more that are out of
+  tolerance than `--spikes` allows.
 - A section passes exactly when its scan is complete and every figure is within its limit.
 
 Only tested:
-- The counting itself: that every point is counted exactly once, as acceptable, out of tolerance or
-  excluded, and in the patch that it lies in.
 - The fast reading, counting, fitting and search for dents agree with plain versions in the tests.
 - The SIMD deviations agree with a plain version in double precision, to within a millionth of the
   bottom radius plus the point's distance from the middle of the bottom end. The report states the

@@ -35,7 +35,7 @@ fn has_settled(move: F64, last_move: F64, tolerance: F64) -> Bool {
 // Returns none if the scan has nothing like the cone in it.
 pub fn center(scan: [Block], cone: Cone, base: F64, grid: Grid, bands: Bands) -> Centered? {
   claim if result is some(centered) { centered.shapes.size == grid.rings }
-  tested claim if result is some(centered) {
+  claim if result is some(centered) {
     centered.survey.is_of(scan, Gauge.new(cone, centered.line), grid, bands)
   }
 

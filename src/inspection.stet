@@ -16,13 +16,13 @@ pub data Inspection { plan: Plan, scanned: Int, centered: Centered, judgment: Ju
 // Returns none if the scan has nothing like the cone in it.
 pub fn inspect(scan: [Block], plan: Plan) -> Inspection? {
   // Every point is counted exactly once.
-  tested claim if result is some(Inspection { centered: Centered { survey, .. }, scanned, .. }) {
+  claim if result is some(Inspection { centered: Centered { survey, .. }, scanned, .. }) {
     survey.counted() == scan.sum(block => block.size()) and scanned == survey.counted()
   }
 
   // Going by the scan itself, no required patch of a section that passes has too few points, or too
   // many that are out of tolerance.
-  tested claim if result is some(inspection) and inspection.judgment.verdict is :passed {
+  claim if result is some(inspection) and inspection.judgment.verdict is :passed {
     every patch, is_required in plan.grid.is_required {
       if is_required {
         points_in(scan, plan, inspection.centered.line, Counter { patch, only_out: false })

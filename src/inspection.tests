@@ -223,8 +223,7 @@ test "a narrow dent, or one in a sparse scan, reads at least as deep as its patc
   expect only_depth(inspection) >= -mean.deviation - 0.05
 }
 
-test "a scan that's small enough for the claims on counting to be checked in full" {
-  set_max_claim_steps(50_000_000)
+test "a small scan with a door, clutter and an allowed spike passes" {
   section = Section { ..plain, sectors: 12, door_sectors: 1, spikes: 1 }
   setup = Setup { ..plain.setup, rows: 6, columns: 48 }
   points = setup.points((_, _) => 0.0) + setup.clutter(20) + [setup.place(vec3(0.0, 1060.0, 100.0))]

@@ -7,7 +7,7 @@ part proofs/runs
 import masks
 import ./gauge { Readings }
 import ./rows { group_size, lanes, rows_in_group, store_row }
-import ./survey { Counter, Tally }
+import ./survey { Counter, Tally, points_in }
 
 // A reading with this for its patch is passed over, and doesn't end a run.
 pub const no_patch = u32.max_value()
@@ -218,9 +218,18 @@ pub spec fn count_before(
   )
 }
 
+// How many of the readings before `end` have a patch.
+pub spec fn placed_before(patches: [u32], end: Int) -> Int {
+  range_list(0, end).count(i => 0 <= i < patches.size and patches[i] != no_patch)
+}
+
 // Adds each reading to the tally of its patch.
 pub simd fn add_runs(edit tallies: [Tally], readings: Readings, patches: [u32], tolerance: F64) {
   require readings.count < 1 << 32  // So no count wraps. A block has a few thousand points.
+  spec padded = readings.count.round_up(group_size)
+  proved require padded <= patches.size
+    and every i in 0..padded { patches[i] == no_patch or patches[i] < tallies.size }
+  claim points_in(tallies) == points_in(old tallies) + placed_before(patches, padded)
   claim every counter: Counter {
     counter.value(tallies)
       == counter.value(old tallies) + count_before(
@@ -302,6 +311,8 @@ pub simd fn add_runs(edit tallies: [Tally], readings: Readings, patches: [u32], 
   } by {
     stretches_cover(counter, patches, readings.deviations, tolerance, stretch, lanes)
   }
+
+  proof counters_add_up(old tallies, tallies, patches, readings.deviations, tolerance, padded)
 }
 
 // The next four items of each stretch, as four rows.

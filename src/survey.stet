@@ -1,11 +1,13 @@
 // Measures a whole scan against one center line, and counts each point in its patch or as excluded.
+part proofs/survey
+
 import masks
 import parallel
 import ./gauge { Gauge, Reading, Readings }
 import ./grid { Grid }
 import ./points { Block }
-import ./rows { at_most, group_size, lanes, load_row, rows_in_group, store_row }
-import ./runs { add_runs, no_patch }
+import ./rows { group_size, lanes, load_row, rows_in_group, store_row }
+import ./runs { add_runs, count_before, is_counted, no_patch, placed_before }
 import ./zones { Reach, Zoning }
 
 // A point is acceptable within `tolerance` of the cone. Beyond `stray`, it's taken for something
@@ -61,13 +63,12 @@ pub fn Survey.acceptable(self) -> Int { @patches.sum(tally => tally.acceptable) 
 pub fn Survey.out_of_tolerance(self) -> Int { @patches.sum(tally => tally.out_of_tolerance) }
 pub fn Survey.excluded(self) -> Int { @strays + @overhang + @beyond_ends + @skipped }
 
+pub spec fn points_in(tallies: [Tally]) -> Int {
+  tallies.sum(tally => tally.acceptable) + tallies.sum(tally => tally.out_of_tolerance)
+}
+
 pub spec fn Survey.counted(self) -> Int {
-  @patches.sum(tally => tally.acceptable)
-    + @patches.sum(tally => tally.out_of_tolerance)
-    + @strays
-    + @overhang
-    + @beyond_ends
-    + @skipped
+  points_in(@patches) + @strays + @overhang + @beyond_ends + @skipped
 }
 
 // The three figures in the report cover all that's counted.
@@ -87,13 +88,13 @@ spec fn Counter.takes(self, reading: Reading, grid: Grid, bands: Bands) -> Bool 
     and not (@only_out and distance <= bands.tolerance)
 }
 
-// What a counter should come to for the readings before `end`.
-spec fn Counter.of_readings(self, readings: Readings, end: Int, grid: Grid, bands: Bands) -> Int {
-  range_list(0, end).count(i => 0 <= i < readings.size() and @takes(readings.at(i), grid, bands))
+spec fn Counter.of_block(self, block: Block, gauge: Gauge, grid: Grid, bands: Bands) -> Int {
+  range_list(0, block.size()).count(i => @takes(gauge.reading(block, i), grid, bands))
 }
 
+// What a counter should come to.
 pub spec fn Counter.of_scan(self, scan: [Block], gauge: Gauge, grid: Grid, bands: Bands) -> Int {
-  scan.sum(block => @of_readings(gauge.measure(block), block.size(), grid, bands))
+  scan.sum(block => @of_block(block, gauge, grid, bands))
 }
 
 // What the tallies have for a counter.
@@ -123,7 +124,7 @@ pub fn survey_scan(
   bands: Bands,
   notes_reaches: Bool = true,
 ) -> Survey {
-  tested claim result.is_of(scan, gauge, grid, bands)
+  claim result.is_of(scan, gauge, grid, bands)
 
   parts = parallel.filled_by(part_count, part => {
     survey_blocks(
@@ -135,25 +136,70 @@ pub fn survey_scan(
     )
   })
 
+  proof parts_add_up(parts, scan, gauge, grid, bands, part_count)
+  var whole = merged(parts, grid.size())
+  whole.exclude_skipped(grid)
+  prove every counter: Counter {
+    counter.value(whole.patches) == counter.of_scan(scan, gauge, grid, bands)
+  } by {
+    skipped_has_none(counter, scan, gauge, grid, bands)
+  }
+
+  whole
+}
+
+fn merged(take parts: List<Survey>, size: Size) -> Survey {
+  proved require every part in parts { part.patches.size == size }
+  claim result.patches.size == size, result.counted() == parts.sum(part => part.counted())
+  claim every counter: Counter {
+    counter.value(result.patches) == parts.sum(part => counter.value(part.patches))
+  }
+
   var whole = Survey {
-    patches: parallel.filled_by(grid.size(), patch => {
-      var tally = Tally {}
-      for part in parts { tally = tally.plus(part.patches[patch]) }
-      tally
-    }),
+    patches: parallel.filled_by(size, patch => merged_tally(parts, patch)),
     strays: parts.sum(part => part.strays),
     overhang: parts.sum(part => part.overhang),
     beyond_ends: parts.sum(part => part.beyond_ends),
+    skipped: parts.sum(part => part.skipped),
+  }
+
+  proof patches_add_up(parts, whole.patches)
+  for part in take parts { whole.reaches.append(take part.reaches) }
+  whole
+}
+
+inline fn merged_tally(parts: [Survey], patch: Size) -> Tally {
+  claim is_sum_at(result, parts, patch)
+
+  var tally = Tally {}
+  for done, part in parts {
+    invariant is_sum_at(tally, parts[..done], patch)
+
+    tally = tally.plus(part.patches[patch])
+  }
+
+  tally
+}
+
+fn Survey.exclude_skipped(edit self, grid: Grid) {
+  proved require @patches.size == grid.size()
+  claim @patches.size == grid.size(), @counted() == (old self).counted()
+  claim every counter: Counter {
+    counter.value(@patches)
+      == if counter.is_required(grid) { counter.value(old @patches) } else { 0 }
   }
 
   for patch, is_required in grid.is_required {
-    if not is_required {
-      whole.skipped += replace(edit whole.patches[patch], Tally {}).points()
+    invariant @patches.size == grid.size(), @counted() == (old self).counted()
+    invariant every i in 0..grid.size() {
+      identical(
+        @patches[i],
+        if i < patch and not grid.is_required[i] { Tally {} } else { old @patches[i] },
+      )
     }
-  }
 
-  for part in take parts { whole.reaches.append(take part.reaches) }
-  whole
+    if not is_required { @skipped += replace(edit @patches[patch], Tally {}).points() }
+  }
 }
 
 // Tallies the skipped patches like the rest, to save asking about each point.
@@ -164,9 +210,13 @@ fn survey_blocks(
   bands: Bands,
   notes_reaches: Bool,
 ) -> Survey {
+  claim result.has_all_of(blocks, gauge, grid, bands)
+
   var survey = Survey { patches: List.filled(grid.size(), Tally {}) }
   var readings = Readings.new(), patches = List<u32>()
   for index, block in blocks {
+    invariant survey.has_all_of(blocks[..index], gauge, grid, bands)
+
     gauge.measure_run(block, 0, block.size(), edit readings)
     patches.grow_to(readings.heights.size, no_patch)
     groups = if notes_reaches { block.size().ceil_div(group_size) } else { 0 }
@@ -174,6 +224,20 @@ fn survey_blocks(
     next = blocks.get(index + 1) else block
     survey.place(readings, grid, bands, edit patches, edit reaches, next)
     if notes_reaches { survey.reaches.push(reaches) }
+    prove every counter: Counter {
+      if counter.is_required(grid) {
+        count_before(
+          counter,
+          patches,
+          readings.deviations,
+          bands.tolerance,
+          readings.count.round_up(group_size),
+        ) == counter.of_block(block, gauge, grid, bands)
+      }
+    } by {
+      placed_as_measured(counter, patches, readings, block, gauge, grid, bands)
+    }
+
     add_runs(edit survey.patches, readings, patches, bands.tolerance)
   }
 
@@ -191,17 +255,32 @@ simd fn Survey.place(
   edit reaches: [Reach],
   next: Block,
 ) {
-  (tolerance, stray) = (at_most(bands.tolerance), at_most(bands.stray))
+  spec padded = readings.count.round_up(group_size)
+  claim padded <= patches.size and are_placed(patches, readings, grid, bands, padded)
+
+  // Each reading is either given a patch or excluded.
+  claim identical(@patches, old @patches)
+  claim @counted() + placed_before(patches, padded) == (old self).counted() + readings.count
+
+  (tolerance, stray) = (bands.tolerance, bands.stray)
   (by_ring, by_sector) = (Zoning.new(grid.rings), Zoning.new(grid.sectors))
   var near = 0, outside = 0, overhang = 0
   var up = [u32(0); lanes], around = [u32(0); lanes]
   for row in 0..readings.count.round_up(group_size) / lanes {
+    invariant row * lanes <= patches.size
+      and are_placed(patches, readings, grid, bands, row * lanes)
+    invariant near == outside + placed_before(patches, row * lanes)
+
     (heights, directions) = (load_row(readings.heights, row), load_row(readings.directions, row))
     deviations = load_row(readings.deviations, row)
     var found = [no_patch; lanes], rings = [u32(0); lanes], sectors = [u32(0); lanes]
     for k in 0..lanes {
+      invariant every j in 0..k {
+        is_place_of(found[j], heights[j], directions[j], deviations[j], grid, bands)
+      }
+
       (rings[k], sectors[k]) = (grid.ring_at(heights[k]), grid.sector_at(directions[k]))
-      is_placed = (deviations[k].abs() <= stray) & grid.has_height(heights[k])
+      is_placed = (F64(deviations[k].abs()) <= stray) & grid.has_height(heights[k])
       found[k] = if is_placed { rings[k] * u32(grid.sectors) + sectors[k] } else { no_patch }
     }
 
@@ -218,14 +297,17 @@ simd fn Survey.place(
       }
     }
 
+    spec earlier = patches
     store_row(edit patches, row, found)
-    is_near = masks.bitmask_x16(k => deviations[k].abs() <= stray)  // NaN isn't.
+    proof row_is_next(earlier, patches, row, found)
+    is_near = masks.bitmask_x16(k => F64(deviations[k].abs()) <= stray)  // NaN isn't.
     is_outside = is_near & masks.bitmask_x16(k => found[k] == no_patch)
+    proof near_is_placed_or_outside(is_near, is_outside, found)
     near += is_near.count_ones()
     if is_outside != 0 {
       outside += is_outside.count_ones()
       is_overhang = masks.bitmask_x16(k => {
-        (deviations[k].abs() <= tolerance) & grid.is_past_an_end(heights[k])
+        (F64(deviations[k].abs()) <= tolerance) & grid.is_past_an_end(heights[k])
       })
 
       overhang += (is_outside & is_overhang).count_ones()

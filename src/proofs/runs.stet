@@ -188,3 +188,44 @@ proof fn stretches_cover(
   claim in_stretches(counter, patches, deviations, tolerance, stretch, stretch, count)
     == count_before(counter, patches, deviations, tolerance, count * stretch)
 }
+
+proof fn counters_add_up(
+  before: [Tally],
+  after: [Tally],
+  patches: [u32],
+  deviations: [F32],
+  tolerance: F64,
+  end: Int,
+) {
+  require 0 <= end <= min(patches.size, deviations.size),
+    after.size == before.size,
+    after.size <= 1 << 56
+  require every i in 0..end { patches[i] == no_patch or patches[i] < after.size }
+  require every counter: Counter {
+    counter.value(after)
+      == counter.value(before) + count_before(counter, patches, deviations, tolerance, end)
+  }
+
+  claim points_in(after) == points_in(before) + placed_before(patches, end)
+
+  prove every size in 0..=after.size {
+    points_in(after[..size]) == points_in(before[..size]) + placed_below(patches, end, size)
+  } by {
+    if size > 0 {
+      counter = Counter { patch: size - 1, only_out: false }
+      prove counter.value(after)
+        == counter.value(before) + count_before(counter, patches, deviations, tolerance, end)
+      prove placed_below(patches, end, size)
+        == placed_below(patches, end, size - 1)
+          + count_before(counter, patches, deviations, tolerance, end)
+    }
+  }
+
+  prove placed_below(patches, end, after.size) == placed_before(patches, end)
+}
+
+// How many of the readings before `end` are in the patches below `size`.
+spec fn placed_below(patches: [u32], end: Int, size: Int) -> Int {
+  range_list(0, end)
+    .count(i => 0 <= i < patches.size and patches[i] != no_patch and patches[i] < size)
+}
