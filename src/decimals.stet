@@ -1,4 +1,5 @@
 // Reads plain decimals such as -1234.56, which are nearly all of a scan, in one pass.
+import ./lines { may_start_decimal }
 
 // A whole number of this many digits is exact as a float.
 const max_digits = 15
@@ -7,6 +8,10 @@ const powers_of_ten: List<F64> = List.filled_by(max_digits + 1, places => F64(10
 // Returns the decimal that starts at `at`, and where it stops. Returns none if there isn't one, or
 // if it has too many digits.
 pub inline fn decimal_at(text: [u8], at: Size) -> (F64, Size)? {
+  claim if result is some((_, end)) {
+    at < end <= text.size and may_start_decimal(text[at]) and every i in at..end { text[i] != '\n' }
+  }
+
   is_negative = text.get(at) == '-'
   start = if is_negative { at + 1 } else { at }
   var digits = u64(0)
@@ -28,6 +33,8 @@ pub inline fn decimal_at(text: [u8], at: Size) -> (F64, Size)? {
 
 // Returns where the digits end. The number only wraps if there are too many for the caller to use.
 inline fn add_digits(text: [u8], start: Size, edit number: u64) -> Size {
+  claim start <= result <= max(start, text.size) and every i in start..result { text[i].is_digit() }
+
   var at = start
   while at < text.size and text[at].is_digit() {
     number = (number *% 10) +% u64(text[at] - '0')

@@ -6,6 +6,10 @@
 import vectors { Vec3, vec3 }
 import ./columns { Column, Word }
 import ./decimals { decimal_at }
+import ./lines {
+  decimal_is_point, empty_text_has_none, has_point, is_between_lines, is_line_end,
+  may_start_decimal, one_more_line, points_in_text,
+}
 import ./rows { lanes, rows_for }
 
 pub type Point = Vec3<F64>
@@ -63,6 +67,8 @@ const pool_size = 4090
 
 // Moves new blocks' packed columns into pools. Lists of their own would take more memory.
 pub fn pool_columns(edit blocks: [Block]) {
+  claim every i, block in blocks { block.size() == (old blocks)[i].size() }
+
   var first = 0, words = 0
   for index in 0..blocks.size {
     if words + blocks[index].word_count() > pool_size {
@@ -79,6 +85,8 @@ pub fn pool_columns(edit blocks: [Block]) {
 fn Block.word_count(self) -> Int { @xs.words().size + @ys.words().size + @zs.words().size }
 
 fn make_pool(edit blocks: [Block], size: Size) {
+  claim every i, block in blocks { block.size() == (old blocks)[i].size() }
+
   var words = List<Word>()
   words.reserve_exact(size)
   for block in blocks {
@@ -106,6 +114,8 @@ BadLine is Shown {
 
 // Reads whole lines of a scan, which come after `lines_before` others.
 pub fn parse(text: [u8], unit: Unit, lines_before: Size = 0) -> Block fails BadLine {
+  claim if succeeds { result.size() == points_in_text(text) }
+
   var xs = List<F64>(), ys = List<F64>(), zs = List<F64>()
   most_points = (text.count(byte => byte == '\n') + 1).round_up(lanes)
   xs.reserve(most_points)
@@ -113,14 +123,20 @@ pub fn parse(text: [u8], unit: Unit, lines_before: Size = 0) -> Block fails BadL
   zs.reserve(most_points)
 
   var number: Int = lines_before, at: Size = 0
+  proof empty_text_has_none()
   while at < text.size {
+    invariant is_between_lines(text, min(at, text.size))
+    invariant xs.size == points_in_text(text[..min(at, text.size)])
+
     number += 1
     (found, end) = if usual_line(text, at) is some((point, end)) {
+      proof decimal_is_point(text[at..end])
       (some(point), end)
     } else {
       any_line(text, at, number)
     }
 
+    proof one_more_line(text, at, end)
     at = end + 1
     point = found else continue
     xs.push(point.x * unit.millimeters)
@@ -134,6 +150,10 @@ pub fn parse(text: [u8], unit: Unit, lines_before: Size = 0) -> Block fails BadL
 // The fast path, for plain decimals with one character between them. Returns the point and the end
 // of its line, or none to leave the line to `any_line`.
 inline fn usual_line(text: [u8], at: Size) -> (Point, Size)? {
+  claim if result is some((_, end)) {
+    at < end and is_line_end(text, at, end) and may_start_decimal(text[at])
+  }
+
   (x, after_x) = try decimal_at(text, at)
   separator = try text.get(after_x)
   if not separators.has(separator) { return none }
@@ -151,6 +171,10 @@ inline fn usual_line(text: [u8], at: Size) -> (Point, Size)? {
 
 // Returns the line's point, if it has one, and the end of the line.
 fn any_line(text: [u8], at: Size, number: Int) -> (Point?, Size) fails BadLine {
+  claim if succeeds and result is (point, end) {
+    is_line_end(text, at, end) and (point is not none) == has_point(text[at..end])
+  }
+
   end = at + text[at..].find_or_end('\n')
   line = text[at..end].trim()
   if line.is_empty() or line.starts_with("#") or line.starts_with("//") { return (none, end) }
