@@ -2,6 +2,7 @@
 //
 // A lane holds four characters of its line, with the first in the lowest byte.
 import masks
+import ./lines { may_start_decimal }
 import ./rows { lanes, store_row }
 
 // A window's text is followed by enough bytes for a load at any u16 to need no test.
@@ -55,6 +56,7 @@ pub simd fn read_decimals(
 ) -> Bool {
   require window.size == window_size, numbers.size == starts.size, next_starts.size == starts.size
   require -100_000_000 < near < 100_000_000
+  claim if result { start_decimals(window, starts, 0, starts.size / lanes) }
 
   // Usually no more than four characters come before the point.
   done = if near == 0 {
@@ -65,6 +67,13 @@ pub simd fn read_decimals(
 
   read_rows(window, starts, form, near, edit numbers, edit next_starts, done, may_be_long: true)
     == starts.size / lanes
+}
+
+// Whether there's a digit or a minus sign at each of these rows' starts.
+pub spec fn start_decimals(window: [u8], starts: [u16], first_row: Int, end_row: Int) -> Bool {
+  every i in first_row * lanes..end_row * lanes {
+    starts.get(i) is some(at) and window.get(at) is some(byte) and may_start_decimal(byte)
+  }
 }
 
 // A row's text is fetched this many rows before it's read, so that the reading needn't wait for it.
@@ -81,21 +90,42 @@ inline fn read_rows(
   first_row: Size,
   may_be_long: Bool,
 ) -> Size {
+  proved require window.size == window_size
+  claim start_decimals(window, starts, first_row, result)
+
   power = i32(10.pow(form.places))
   (rows, reach) = (starts.size / lanes, (1 << 30) / power - 1)
   var fetched = [[u32(0); 4 * lanes]; rows_ahead]
   for row in first_row..min(first_row + rows_ahead, rows) {
+    invariant every done in first_row..row {
+      is_fetched(fetched[done % rows_ahead], window, starts, done)
+    }
+
     fetch(window, starts.chunk(row, lanes), edit fetched[row % rows_ahead])
   }
 
   for row in first_row..rows {
+    invariant start_decimals(window, starts, first_row, row)
+    invariant every next in row..min(row + rows_ahead, rows) {
+      is_fetched(fetched[next % rows_ahead], window, starts, next)
+    }
+
+    prove is_fetched(fetched[row % rows_ahead], window, starts, row)
     found = read_row(fetched[row % rows_ahead], starts.chunk(row, lanes), form, may_be_long)
+    prove every k in 0..lanes {
+      if found.faults[k] == 0 { may_start_decimal(window[starts[row * lanes + k]]) }
+    }
+
     if row + rows_ahead < rows {
       fetch(window, starts.chunk(row + rows_ahead, lanes), edit fetched[row % rows_ahead])
     }
 
     var values = [i32(0); lanes], faults = copy found.faults
     for k in 0..lanes {
+      invariant every j in 0..lanes {
+        if faults[j] == 0 { found.faults[j] == 0 }
+      }
+
       (whole, fraction, front) = (found.wholes[k], found.fractions[k], found.fronts[k])
       if may_be_long {
         away = with_sign(whole, front) -% near
@@ -107,6 +137,7 @@ inline fn read_rows(
     }
 
     if masks.bitmask_x16(k => faults[k] != 0) != 0 { return row }
+    prove every k in 0..lanes { faults[k] == 0 }
     store_row(edit numbers, row, values)
     store_row(edit next_starts, row, found.next_starts)
   }
@@ -114,9 +145,21 @@ inline fn read_rows(
   rows
 }
 
+spec fn is_fetched(words: [u32; 4 * lanes], window: [u8], starts: [u16], row: Int) -> Bool {
+  every k in 0..lanes {
+    starts.get(row * lanes + k) is some(at) and window.get(at) == u8.wrap(words[4 * k])
+  }
+}
+
 // Copies the 16 characters at each start.
 inline fn fetch(window: [u8], starts: [u16], edit words: [u32; 4 * lanes]) {
+  claim is_fetched(words, window, starts, 0)
+
   for k in 0..lanes {
+    invariant every j in 0..k {
+      starts.get(j) is some(at) and window.get(at) == u8.wrap(words[4 * j])
+    }
+
     var four = [u32(0); 4]
     for j in 0..4 { four[j] = window.load_le32(Int(starts[k]) + 4 * j) }
     for j in 0..4 { words[4 * k + j] = four[j] }
@@ -143,11 +186,17 @@ inline fn read_row(
   form: Form,
   may_be_long: Bool,
 ) -> Decimals {
+  claim every k in 0..lanes {
+    if result.faults[k] == 0 { may_start_decimal(u8.wrap(words[4 * k])) }
+  }
+
   // These get the eight characters before the point, padded with zeros, and the eight from it on.
   var upper = [u32(0); lanes], lower = [u32(0); lanes]
   var tail = [u32(0); lanes], far_tail = [u32(0); lanes]
   var fronts = [u32(0); lanes], lengths = [u32(0); lanes], faults = [u32(0); lanes]
   for k in 0..lanes {
+    invariant every j in 0..k { has_front(words[4 * j], lower[j], upper[j], may_be_long) }
+
     (front, second, third) = (words[4 * k], words[4 * k + 1], words[4 * k + 2])
     unsigned = if is_negative(front) { front +% u32('0' - '-') } else { front }
     is_long = may_be_long & (((~unsigned & point_bits) | (~second & 0x10)) == 0)
@@ -167,6 +216,7 @@ inline fn read_row(
     upper[k] = shift_up(before, 32 -% bits)
     lower[k] = shift_up(last ^ zeros, 32 -% bits)
       | if is_long { shift_down(before, bits) } else { 0 }
+    prove has_front(front, lower[k], upper[k], may_be_long) by bits
     tail[k] = shift_up(after, 32 -% bits) | shift_down(last, bits)
     far_tail[k] = shift_up(further, 32 -% bits) | shift_down(after, bits)
     (fronts[k], lengths[k]) = (front, (bits >> 3) + if is_long { 4 } else { 0 })
@@ -197,6 +247,23 @@ inline fn read_row(
   Decimals { fronts, wholes, fractions: values_of(places), next_starts, faults }
 }
 
+// Whether each of a word's bytes is at most the same byte of `spans`.
+spec fn is_within(word: u32, spans: u32) -> Bool {
+  (word & 0xff) <= (spans & 0xff)
+    and (word >> 8 & 0xff) <= (spans >> 8 & 0xff)
+    and (word >> 16 & 0xff) <= (spans >> 16 & 0xff)
+    and word >> 24 <= spans >> 24
+}
+
+// The first character is among those that are checked to be digits, unless it's a sign.
+spec fn has_front(front: u32, lower: u32, upper: u32, may_be_long: Bool) -> Bool {
+  if is_within(lower, 0x0909_0909) and (is_within(upper, 0x0909_0909) or not may_be_long) {
+    may_start_decimal(u8.wrap(front))
+  } else {
+    true
+  }
+}
+
 inline fn is_negative(front: u32) -> Bool { (front & 0xff) == u32('-') }
 
 inline fn with_sign(magnitude: i32, front: u32) -> i32 {
@@ -212,6 +279,8 @@ inline fn shift_down(word: u32, bits: u32) -> u32 {
 }
 
 inline fn bytes_of(row: Row) -> [u8; 4 * lanes] {
+  claim every k in 0..lanes { result.load_le32(4 * k) == row[k] }
+
   var bytes = [u8(0); 4 * lanes]
   for k in 0..lanes { bytes.store_le32(4 * k, row[k]) }
   bytes
@@ -227,6 +296,10 @@ inline fn minus_bytes(row: Row, lows: u32) -> Row {
 }
 
 inline fn note_excess(edit faults: Row, row: Row, spans: u32) {
+  claim every k in 0..lanes {
+    if faults[k] == 0 { old faults[k] == 0 and is_within(row[k], spans) }
+  }
+
   var bytes = bytes_of(row)
   allowed = bytes_of([spans; lanes])
   for k in 0..4 * lanes { bytes[k] = bytes[k].saturating_sub(allowed[k]) }
