@@ -1,3 +1,4 @@
+import random
 import system { FakeDisk }
 import vectors { vec3 }
 import ./points { Point }
@@ -6,8 +7,11 @@ with Fs, Disk, FileInfo, FileControl = FakeDisk.new()
 
 fn points_in_file(text: Str, cuts: Cuts, lost_bytes: Size = 0) -> List<Point> {
   io.save("scan", text)
-  read_file(io.open("scan"), text.size + lost_bytes, :mm, cuts)
-    .flat_map(block => List.filled_by(block.size(), index => block.point(index)))
+  points_of(read_file(io.open("scan"), text.size + lost_bytes, :mm, cuts))
+}
+
+fn points_of(blocks: [Block]) -> List<Point> {
+  blocks.flat_map(block => List.filled_by(block.size(), index => block.point(index)))
 }
 
 test "each line is read once, wherever the file is cut" {
@@ -30,4 +34,27 @@ test "a file that has become shorter isn't taken for a whole scan" {
 test "a byte order mark is passed over in a stream too" {
   io.save("scan", "\u{feff}//X,Y,Z\n1 2 3\n")
   expect read_in_order(io.reader("scan"), :mm).sum(block => block.size()) == 1
+}
+
+// Each point's x is its line's number, so a line that's lost, repeated or moved shows.
+test "numbered lines come back once and in order, from a file or a stream" (seed: u32) {
+  var rng = random.new(seed), text = "", expected = List<Point>()
+  if rng.chance(0.3) { text.add(byte_order_mark) }
+  (odd_share, lines) = (rng.float().powi(6), rng.below(200))
+  for number in 1..=lines {
+    kind = if rng.chance(odd_share) { rng.below(4) } else { 4 }
+    text.add(match kind {
+      0 => " \r\n"
+      1 => "# {number}.0 2.0 3.0\n"
+      2 => "{number} 2 3e0 {"7".repeat(rng.below(1500))}\n"
+      else => "{number}.0 2.0 3.0\n"
+    })
+
+    if kind >= 2 { expected.push(vec3(F64(number), 2.0, 3.0)) }
+  }
+
+  if rng.chance(0.5) { _ = text.pop() }
+  cuts = Cuts { stretch: rng.between(20, 2000), piece: rng.between(20, 2000) }
+  expect points_in_file(text, cuts) == expected
+  expect points_of(read_in_order(io.reader("scan"), :mm, batch_size: cuts.piece)) == expected
 }

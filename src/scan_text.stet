@@ -1,10 +1,19 @@
 // Turns a scan's text into blocks of points, a part at a time.
 import ./decimal_rows { window_size, window_text }
 import ./even_lines { EvenReader }
+import ./lines { cut_keeps_points, empty_text_has_none, is_between_lines, points_in_text }
 import ./points { BadLine, Block, Unit, parse }
 
 // Parts are read side by side, so a line's number counts from the start of its own part.
 pub data Part { blocks: List<Block> = [], lines: Size = 0, bad_line: Int? = none }
+
+pub spec fn Part.points(self) -> Int { @blocks.sum(block => block.size()) }
+
+// Whether all of a text was read since `before`, or a bad line stopped that.
+pub spec fn Part.has_read(self, text: [u8], before: Part) -> Bool {
+  @bad_line is not none
+    or (before.bad_line is none and @points() == before.points() + points_in_text(text))
+}
 
 // How many bytes of any kind have to follow the text in its buffer.
 pub const slack = window_size
@@ -12,13 +21,18 @@ pub const slack = window_size
 // Reads the whole lines in `buffer[..end]`, and stops for good at a bad one.
 pub fn Part.read(edit self, buffer: [u8], end: Size, unit: Unit, edit reader: EvenReader) {
   require end + slack <= buffer.size
+  claim @has_read(buffer[..end], old self)
 
   var at = 0
+  proof empty_text_has_none()
   while at < end and @bad_line is none {
+    invariant is_between_lines(buffer[..end], at) and @has_read(buffer[..at], old self)
+
     rest = buffer[at..end]
     last = rest.first_items(window_text).find_last('\n') else {
       line = rest.first_items(rest.find_or_end('\n') + 1)
       @read_uneven(line, unit)
+      proof cut_keeps_points(buffer, 0, at, at + line.size)
       at += line.size
       continue
     }
@@ -32,11 +46,14 @@ pub fn Part.read(edit self, buffer: [u8], end: Size, unit: Unit, edit reader: Ev
       none => @read_uneven(rest[..size], unit)
     }
 
+    proof cut_keeps_points(buffer, 0, at, at + size)
     at += size
   }
 }
 
 fn Part.read_uneven(edit self, text: [u8], unit: Unit) {
+  claim @has_read(text, old self)
+
   block = parse(text, unit, @lines) catch bad {
     @bad_line = bad.number
     return
@@ -47,6 +64,10 @@ fn Part.read_uneven(edit self, text: [u8], unit: Unit) {
 }
 
 pub fn Part.append(edit self, take next: Part) fails BadLine {
+  claim if succeeds {
+    next.bad_line is none and @points() == (old self).points() + next.points()
+  }
+
   if next.bad_line is some(number) { fail BadLine { number: @lines + number } }
   @lines += next.lines
   @blocks.append(take next.blocks)
