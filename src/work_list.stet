@@ -2,23 +2,16 @@
 import unicode
 import ./grid { Grid }
 import ./inspection { Inspection }
-import ./places { Place, find_places }
-import ./verdict { Cause, Side, has_overhang, is_unmeasured }
+import ./places { Place, find_places, times_listed }
+import ./verdict { Cause, Judgment, Side, has_overhang, is_unmeasured }
 import ./wording { fixed, heights, signed }
 
 type Row = List<Text>
 
 pub fn work_list(inspection: Inspection) -> Text {
-  findings = inspection.judgment.findings
-  var reroll = oval_rows(inspection), rescan = unmeasured_rows(inspection)
-  for place in find_places(findings, inspection.judgment.flanks, inspection.plan.grid) {
-    if findings[place.patches[0]] is :thin {
-      rescan.push(thin_row(inspection, place))
-    } else {
-      reroll.push(fault_row(inspection, place))
-    }
-  }
-
+  work = work_for(inspection.judgment, inspection.plan.grid)
+  reroll = oval_rows(inspection) + work.reroll.map(place => fault_row(inspection, place))
+  var rescan = unmeasured_rows(inspection) + work.rescan.map(place => thin_row(inspection, place))
   if has_overhang(inspection.centered.survey, inspection.plan.grid) {
     rescan.push(row("too long", "past the ends", "all around", "check --length and --base"))
   }
@@ -26,6 +19,36 @@ pub fn work_list(inspection: Inspection) -> Text {
   is_complete = inspection.judgment.verdict is not :incomplete
   section(if is_complete { "Reroll" } else { "Reroll, if a complete scan agrees" }, reroll)
     + section("Scan again", rescan)
+}
+
+data Work { reroll: List<Place> = [], rescan: List<Place> = [] }
+
+fn work_for(judgment: Judgment, grid: Grid) -> Work {
+  // Each faulty patch is to be rerolled once, each thin one scanned again once, and no other is.
+  claim every patch, finding in judgment.findings {
+    times_listed(result.reroll, patch) == Int(finding is :faulty(_))
+      and times_listed(result.rescan, patch) == Int(finding is :thin)
+  }
+
+  places = find_places(judgment.findings, judgment.flanks, grid)
+  var work = Work {}
+  for done, place in places {
+    invariant every patch, finding in judgment.findings {
+      times_listed(work.reroll, patch)
+          == (if finding is :thin { 0 } else { times_listed(places[..done], patch) })
+        and times_listed(work.rescan, patch)
+          == (if finding is :thin { times_listed(places[..done], patch) } else { 0 })
+    }
+
+    is_thin = judgment.findings[place.patches[0]] is :thin
+    prove every patch, finding in judgment.findings {
+      if (finding is :thin) != is_thin { place.patches.count(other => other == patch) == 0 }
+    }
+
+    if is_thin { work.rescan.push(place) } else { work.reroll.push(place) }
+  }
+
+  work
 }
 
 fn section(title: Str, rows: [Row]) -> Text {
