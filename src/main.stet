@@ -74,6 +74,29 @@ const bad_input: u8 = 2
 const output_lost: u8 = 4
 
 fn main() -> u8 {
+  // The scan that was read is inspected once, as the options ask.
+  claim inspect.calls.size <= 1
+  claim before inspect(scan, plan) {
+    any read_scan(_, _) returned read { identical(read, scan) }
+      and any Options.plan(_) returned asked { identical(asked, plan) }
+  }
+
+  // The exit code is the verdict's, once the report is out.
+  claim every inspect(_, _) returned found {
+    result == match found {
+      none => 2
+      some(_) if not io.write_stdout returned _ => 4
+      some(inspection) => match inspection.judgment.verdict {
+        :passed => 0
+        :failed => 1
+        :incomplete => 3
+      }
+    }
+  }
+
+  // A plan or a scan that can't be used gets no verdict's code.
+  claim if Options.plan called and not inspect called { result == 2 }
+
   options = cli.read<Options>("roundness") catch e { return cli.report(e) }
   plan = options.plan() catch problem {
     return cli.report(cli.invalid("roundness", problem.message))

@@ -142,6 +142,18 @@ pub fn judge(centered: Centered, spots: [F64?], grid: Grid, limits: Limits) -> J
     == (is_fully_scanned(centered, grid, limits)
       and is_within_limits(centered, spots, grid, limits))
 
+  // The findings, from which the places are listed, name just the patches that are at fault.
+  claim result.findings.size == grid.size() and every patch, finding in result.findings {
+    tally = centered.survey.patches[patch]
+    has_enough = tally.acceptable + tally.out_of_tolerance >= limits.min_points
+    (finding is :thin) == (grid.is_required[patch] and not has_enough)
+      and (finding is :faulty(_))
+        == (grid.is_required[patch]
+          and has_enough
+          and not (tally.out_of_tolerance <= limits.spikes
+            and is_smooth_at(centered, spots, grid, limits, patch)))
+  }
+
   findings =
     parallel.filled_by(grid.size(), patch => finding_at(centered, spots, grid, limits, patch))
   has_gap = findings.any(finding => finding is :thin)
@@ -207,4 +219,20 @@ spec fn is_within_limits(centered: Centered, spots: [F64?], grid: Grid, limits: 
   }
 
   is_upright and is_round and is_smooth
+}
+
+// Whether a patch's mean and its spot are both close enough to its ring's shape, if it has one.
+spec fn is_smooth_at(
+  centered: Centered,
+  spots: [F64?],
+  grid: Grid,
+  limits: Limits,
+  patch: Int,
+) -> Bool {
+  some(some(shape)) = centered.shapes.get(patch / grid.sectors) else return true
+  tally = centered.survey.patches.get(patch) else return true
+  mean = tally.mean() else return true
+  (mean.deviation - shape.parts_around(mean.direction, grid.sectors).total()).abs()
+      <= limits.max_dent
+    and if spots.get(patch) is some(some(depth)) { depth.abs() <= limits.max_dent } else { true }
 }
