@@ -13,12 +13,24 @@ import ./zones { Reach, Tile, Tiling, Visit }
 // A patch is this many cells across each way, so 100 points leave few of them empty.
 pub const cells_across = 8
 
-// A point's offset is how far across its cell it lies, from 0 to 1.
-data Cell { points: u32 = 0, offset_sum: F32 = 0.0, deviation_sum: F32 = 0.0 }
+// A point's offset is how far across its cell it lies, and its rise how far up, from 0 to 1. The
+// count is a float too, so that one vector instruction adds a point.
+data Cell {
+  points: F32 = 0.0,
+  offset_sum: F32 = 0.0,
+  rise_sum: F32 = 0.0,
+  deviation_sum: F32 = 0.0,
+}
 
 // The cells that have points, from 0 degrees on, with each one's column and mean. Directions are in
-// turns.
-pub data Strip { width: Size, columns: List<u16>, deviations: List<F64>, directions: List<F64> }
+// turns, and rises in strips from its lower edge.
+pub data Strip {
+  width: Size,
+  columns: List<u16>,
+  deviations: List<F64>,
+  directions: List<F64>,
+  rises: List<F32>,
+}
 
 // Joins one strip's parts from a row of tiles.
 fn Strip.new(tiles: [List<Cell>], strips: Size, index: Size) -> Strip {
@@ -28,17 +40,16 @@ fn Strip.new(tiles: [List<Cell>], strips: Size, index: Size) -> Strip {
   for cells in tiles {
     for cell in cells.chunk(index, cells.size / strips) {
       (columns[count], seen[count]) = (column, cell)
-      count += Int(cell.points > 0)
+      count += Int(cell.points > 0.0)
       column += 1
     }
   }
 
   columns.truncate(count)
-  (deviations, directions) = means_of(seen[..count], columns, width)
-  Strip { width, columns, deviations, directions }
+  Strip.of_cells(seen[..count], columns, width)
 }
 
-simd fn means_of(cells: [Cell], columns: [u16], width: Size) -> (List<F64>, List<F64>) {
+simd fn Strip.of_cells(cells: [Cell], take columns: List<u16>, width: Size) -> Strip {
   require columns.size == cells.size
 
   var deviations = cells.map(cell => F64(cell.deviation_sum))
@@ -48,7 +59,8 @@ simd fn means_of(cells: [Cell], columns: [u16], width: Size) -> (List<F64>, List
     directions[i] = (F64(columns[i]) + directions[i] / points) / F64(width)
   }
 
-  (deviations, directions)
+  rises = cells.map(cell => cell.rise_sum / cell.points)
+  Strip { width, columns, deviations, directions, rises }
 }
 
 // Returns what `look` makes of each wanted ring's strips, which it gets from the bottom up. They
@@ -135,8 +147,8 @@ fn fill_cells(
   cells
 }
 
-// Finds each reading's cell, and replaces its direction by its offset in that cell. The next
-// visit's points are loaded into the cache meanwhile.
+// Finds each reading's cell, and replaces its height and direction by its rise and offset in that
+// cell. The next visit's points are loaded into the cache meanwhile.
 simd fn find_cells(
   edit readings: Readings,
   grid: Grid,
@@ -158,6 +170,7 @@ simd fn find_cells(
 
     (heights, deviations) = (load_row(readings.heights, row), load_row(readings.deviations, row))
     var offsets = load_row(readings.directions, row), found = [u32(0); lanes]
+    var rises = [F32(0); lanes]
     for k in 0..lanes {
       // As with patches, the very top belongs to the last strip, and a whole turn to the last
       // column.
@@ -172,26 +185,29 @@ simd fn find_cells(
         spare +% u32(k)
       }
 
+      rises[k] = F32(up - F64(i32.wrap(strip)))
       offsets[k] = around - F32(i32.wrap(column))
     }
 
     store_row(edit indexes, row, found)
-    readings.replace_directions(row, offsets)
+    readings.replace_positions(row, rises, offsets)
   }
 }
 
 simd fn add_points(edit cells: [Cell], indexes: [u32], readings: Readings) {
   rows = rows_for(readings.count)
   for row in 0..rows {
-    (found, offsets, deviations) = (
+    (found, rises, offsets, deviations) = (
       indexes.chunk(row, lanes),
+      readings.heights.chunk(row, lanes),
       readings.directions.chunk(row, lanes),
       readings.deviations.chunk(row, lanes),
     )
     for k in 0..lanes {
       edit cell = cells[found[k]]
-      cell.points += 1
+      cell.points += 1.0
       cell.offset_sum += offsets[k]
+      cell.rise_sum += rises[k]
       cell.deviation_sum += deviations[k]
     }
   }

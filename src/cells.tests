@@ -5,8 +5,8 @@ import ./grid { Area }
 import ./made_up { Setup, can, cos, sin }
 import ./survey { Mean, survey_scan }
 
-// The strip, the column and the mean of each cell that has points.
-type Filled = List<(Int, Int, Mean)>
+// The strip, the column, the mean and the rise of each cell that has points.
+type Filled = List<(Int, Int, Mean, F32)>
 
 fn filled_cells(
   scan: [Block],
@@ -21,7 +21,7 @@ fn filled_cells(
     for index, strip in strips {
       for i, column in strip.columns {
         mean = Mean { deviation: strip.deviations[i], direction: strip.directions[i] }
-        filled.push((ring * cells_across + index, column, mean))
+        filled.push((ring * cells_across + index, column, mean, strip.rises[i]))
       }
     }
 
@@ -57,11 +57,12 @@ test "a cell has the mean of its points, without strays, skipped patches or unwa
     [true, false, true],
   )
 
-  filled = cells.map(((strip, column, mean)) => {
-    (strip, column, (360.0 * mean.direction).round_to(2), mean.deviation.round_to(2))
+  filled = cells.map(((strip, column, mean, rise)) => {
+    degrees = (360.0 * mean.direction).round_to(2)
+    (strip, column, degrees, mean.deviation.round_to(2), F64(rise).round_to(2))
   })
 
-  expect filled == [(1, 90, 90.5, 4.5), (23, 359, 359.9, -2.0)]
+  expect filled == [(1, 90, 90.5, 4.5, 0.55), (23, 359, 359.9, -2.0, 1.0)]
 }
 
 // The plain version adds one point at a time, on one core.
@@ -74,13 +75,15 @@ fn plain_cells(scan: [Block], gauge: Gauge, grid: Grid, bands: Bands, is_wanted:
       reading = readings.at(index)
       patch = grid.patch_at(reading.height, reading.direction) else continue
       if not (F64(reading.deviation.abs()) <= bands.stray and grid.is_required[patch]) { continue }
-      strip = (grid.rings_below(reading.height) * 8.0).to_int_clamped(0, strips - 1)
+      up = grid.rings_below(reading.height) * 8.0
+      strip = up.to_int_clamped(0, strips - 1)
       if not is_wanted[strip / 8] { continue }
 
       around = reading.direction * F32(columns)
       column = around.to_int_clamped(0, columns - 1)
       edit cell = cells.get_or_insert((strip, column), Cell {})
-      cell.points += 1
+      cell.points += 1.0
+      cell.rise_sum += F32(up - F64(strip))
       cell.offset_sum += around - F32(column)
       cell.deviation_sum += reading.deviation
     }
@@ -89,7 +92,8 @@ fn plain_cells(scan: [Block], gauge: Gauge, grid: Grid, bands: Bands, is_wanted:
   cells.keys().sorted().map(((strip, column)) => {
     cell = cells.get((strip, column)) else panic("it's a key")
     direction = (F64(column) + F64(cell.offset_sum) / F64(cell.points)) / F64(columns)
-    (strip, column, Mean { deviation: F64(cell.deviation_sum) / F64(cell.points), direction })
+    mean = Mean { deviation: F64(cell.deviation_sum) / F64(cell.points), direction }
+    (strip, column, mean, cell.rise_sum / cell.points)
   })
 }
 

@@ -42,8 +42,14 @@ pub fn Readings.at(self, index: Size) -> Reading {
   Reading { height: @heights[index], direction: @directions[index], deviation: @deviations[index] }
 }
 
-pub inline fn Readings.replace_directions(edit self, row: Size, values: [F32; lanes]) {
-  store_row(edit @directions, row, values)
+pub inline fn Readings.replace_positions(
+  edit self,
+  row: Size,
+  heights: [F32; lanes],
+  directions: [F32; lanes],
+) {
+  store_row(edit @heights, row, heights)
+  store_row(edit @directions, row, directions)
 }
 
 // A cone on a center line, in the form that the vector loop needs.

@@ -112,9 +112,9 @@ fn only_depth(inspection: Inspection) -> F64 {
   depth else panic("a dent or a bulge is listed")
 }
 
-test "a dent or bulge is one place and reads 80% to 110% of its depth, wherever it lies" {
-  set_time_limit(120s)
-  var rng = random.new(each(0..200) + each(0, 200, 1500))
+// The share of its depth that a drawn dent or bulge reads.
+fn share_read(seed: Int) -> F64 {
+  var rng = random.new(seed)
   var section = draw_section(edit rng)
   if rng.chance(0.3) { section.door_sectors = rng.between(1, section.sectors / 3) }
   depth = one_of(edit rng, [0.5, 2.0, 10.0, 30.0])
@@ -122,7 +122,18 @@ test "a dent or bulge is one place and reads 80% to 110% of its depth, wherever 
   max_dent = depth * one_of(edit rng, [0.4, 0.799])
 
   inspection = section.check(section.scan(edit rng, [dent], noise: 0.0), max_dent)
-  expect 0.8 <= only_depth(inspection) / dent.depth <= 1.1
+  only_depth(inspection) / dent.depth
+}
+
+test "a dent or bulge is one place and reads 80% to 110% of its depth, wherever it lies" {
+  set_time_limit(120s)
+  expect 0.8 <= share_read(each(0..200) + each(0, 200, 1500)) <= 1.1
+}
+
+// These once read from 74% to 120%, and seven of them passed.
+test "so does a shallow one, where the size or the ovalness changes fast" {
+  seed = each(429, 1964, 3726, 3760, 6642, 6778, 7636, 10_174, 10_650, 11_609, 11_612, 23_940)
+  expect 0.8 <= share_read(seed) <= 1.1
 }
 
 test "noise of 1 mm and spikes move a dent's depth by no more than that noise" {

@@ -1,10 +1,11 @@
 // Maps how far each cell of the wall is from the smooth shape at its height.
 //
 // Size, bend and ovalness can change from a ring's bottom to its top. That cancels in a patch's
-// mean, but not in a cell's, so each strip gets a shape of its own.
+// mean, but not in a cell's, so each strip gets a shape of its own. Where they change enough within
+// one strip to pass for noise, each cell is also held to the shape at the height of its own points.
 import math { tau }
 import ./cells { Strip, cells_across }
-import ./medians { median_in_place, noise_of }
+import ./medians { median, median_in_place, noise_of }
 import ./shape { Shape, fit_ring, smooth_enough }
 import ./survey { Mean }
 import ./wide_dents { without_wide_dents }
@@ -14,21 +15,12 @@ pub type Relief { pub readonly shape: Shape, pub readonly strips: List<List<F32>
 
 // Maps one ring. Its shape stays as it's given, unless that was bent by a wide dent.
 pub fn Relief.new(strips: [Strip], shape: Shape) -> Relief {
-  var depths = List<List<F32>>(), changes = List<Change>()
-  for strip in strips {
-    (xs, ys) = cosines_and_sines(strip.directions)
-    var rest = copy strip.deviations
-    take_out(shape, xs, ys, edit rest)
-    if change_in(strip, rest) is some(change) {
-      take_out(change.shape, xs, ys, edit rest)
-      changes.push(change)
-    }
-
-    var row = List.filled(strip.width, F32.nan())
-    for i, column in strip.columns { row[column] = F32(rest[i]) }
-    depths.push(row)
+  var maps = strips.map(strip => StripMap.new(strip, shape))
+  if slope_of(maps.map(map => map.change)) is some(slope) {
+    maps = strips.map(strip => StripMap.new(leveled(strip, slope), shape))
   }
 
+  changes = maps.filter_map(map => map.change)
   var on_average = Shape {}
   for change in changes {
     on_average = on_average.plus(change.shape, 1.0 / F64(changes.size))
@@ -38,7 +30,59 @@ pub fn Relief.new(strips: [Strip], shape: Shape) -> Relief {
   agreeing =
     changes.count(change => change.has_wide_dents and is_beyond_noise(on_average, change.noise))
   was_bent = 2 * agreeing >= strips.size
+  var depths = List<List<F32>>()
+  for map in take maps { depths.push(take map.depths) }
   Relief { shape: if was_bent { shape.plus(on_average) } else { shape }, strips: depths }
+}
+
+data StripMap { depths: List<F32>, change: Change? }
+
+fn StripMap.new(strip: Strip, shape: Shape) -> StripMap {
+  (xs, ys) = cosines_and_sines(strip.directions)
+  var rest = copy strip.deviations
+  take_out(shape, xs, ys, edit rest)
+  change = change_in(strip, rest)
+  if change is some(found) { take_out(found.shape, xs, ys, edit rest) }
+
+  var depths = List.filled(strip.width, F32.nan())
+  for i, column in strip.columns { depths[column] = F32(rest[i]) }
+  StripMap { depths, change }
+}
+
+// How the shape changes from one strip to the next, or none if that's lost in the noise. Medians
+// keep out a step in the wall, and the strips that bent into a dent.
+fn slope_of(changes: [Change?]) -> Shape? {
+  var steps = List<Shape>(), noises = List<F64>()
+  for i in 1..changes.size {
+    (some(below), some(above)) = (changes[i - 1], changes[i]) else continue
+    steps.push(above.shape.plus(below.shape, -1.0))
+    noises.push(above.noise)
+  }
+
+  if 2 * steps.size < cells_across { return none }
+  slope = Shape {
+    size: median(steps.map(step => step.size)),
+    shift_0: median(steps.map(step => step.shift_0)),
+    shift_90: median(steps.map(step => step.shift_90)),
+    oval_0: median(steps.map(step => step.oval_0)),
+    oval_45: median(steps.map(step => step.oval_45)),
+  }
+
+  furthest =
+    slope.size.abs() + slope.shift_0.hypot(slope.shift_90) + slope.oval_0.hypot(slope.oval_45)
+  if furthest > max(median(noises), least_slope) { slope } else { none }
+}
+
+// In millimeters for each strip. Less than this doesn't show in a depth that has two decimals.
+const least_slope = 0.01
+
+// The strip as it would be if all of its points were halfway up it.
+fn leveled(strip: Strip, slope: Shape) -> Strip {
+  deviations = List.filled_by(strip.deviations.size, i => {
+    strip.deviations[i] - (F64(strip.rises[i]) - 0.5) * slope.at(strip.directions[i])
+  })
+
+  Strip { ..strip, deviations }
 }
 
 fn is_beyond_noise(shape: Shape, noise: F64) -> Bool {

@@ -28,8 +28,13 @@ test "a ring whose size, bend and ovalness change with height is flat, and keeps
   })
 
   depths = relief.strips.flat_map(strip => strip.filter(depth => not depth.is_nan()))
-  expect depths.size > 1300 and depths.all(depth => depth.abs() < 1.5)
+  expect depths.size > 1300 and depths.all(depth => depth.abs() < 0.1)
   expect relief.shape == shape
+}
+
+test "a step in a ring's size isn't spread over its strips as a slope" {
+  (_, relief) = lower_ring((height, _) => if height < 750.0 { 0.0 } else { 6.0 })
+  expect relief.strips.all(strip => strip.all(depth => depth.is_nan() or depth.abs() < 0.01))
 }
 
 test "noise and a spike beside a door leave a ring's shape as it was" {
@@ -112,6 +117,7 @@ test "a strip's depths are exactly the plain version's" {
       .filter(column => cells[column] is not none),
     deviations: cells.filter_map(cell => cell?.deviation),
     directions: cells.filter_map(cell => cell?.direction),
+    rises: cells.filter_map(cell => cell.map(_ => 0.5)),
   }
 
   for column, depth in Relief.new([strip], shape).strips[0] {

@@ -64,7 +64,7 @@ test "the deepest spots are exactly the plain version's, at the wall's edges too
         directions = columns.map(column => F64(column) / 96.0)
         deviations =
           directions.map(turns => 3.0 * (6.0 * waves * turns).cos() + noise * rng.normal())
-        Strip { width: 96, columns, deviations, directions }
+        Strip { width: 96, columns, deviations, directions, rises: columns.map(_ => 0.5) }
       })
 
       some(Relief.new(strips, Shape {}))
