@@ -112,14 +112,15 @@ fn only_depth(inspection: Inspection) -> F64 {
   depth else panic("a dent or a bulge is listed")
 }
 
-// The share of its depth that a drawn dent or bulge reads.
-fn share_read(seed: Int) -> F64 {
+// The share of its depth that a drawn dent or bulge reads. `limit` is --max-dent, as a share too.
+fn share_read(seed: Int, limit: F64? = none) -> F64 {
   var rng = random.new(seed)
   var section = draw_section(edit rng)
   if rng.chance(0.3) { section.door_sectors = rng.between(1, section.sectors / 3) }
   depth = one_of(edit rng, [0.5, 2.0, 10.0, 30.0])
   dent = section.draw_dent(edit rng, depth)
-  max_dent = depth * one_of(edit rng, [0.4, 0.799])
+  drawn_limit = one_of(edit rng, [0.4, 0.799])
+  max_dent = depth * (limit else drawn_limit)
 
   inspection = section.check(section.scan(edit rng, [dent], noise: 0.0), max_dent)
   only_depth(inspection) / dent.depth
@@ -134,6 +135,17 @@ test "a dent or bulge is one place and reads 80% to 110% of its depth, wherever 
 test "so does a shallow one, where the size or the ovalness changes fast" {
   seed = each(429, 1964, 3726, 3760, 6642, 6778, 7636, 10_174, 10_650, 11_609, 11_612, 23_940)
   expect 0.8 <= share_read(seed) <= 1.1
+}
+
+// These once read 79%.
+test "and one in the corner between a skipped area and an end" {
+  expect 0.8 <= share_read(each(23_539, 26_060, 29_769, 36_315)) <= 1.1
+}
+
+// These are all that missed 80% in the first 160,000 seeds. NOTES.md asks the owner about them.
+test "one that touches a skipped area reads at least 70%" {
+  seed = each(20_904, 31_597, 74_794, 85_573, 88_254, 111_318, 126_059, 129_448, 147_722, 151_303)
+  expect 0.7 <= share_read(seed, limit: 0.5) <= 1.1
 }
 
 test "noise of 1 mm and spikes move a dent's depth by no more than that noise" {

@@ -23,6 +23,7 @@ const spot_radius = 2
 const surroundings_radius = 5
 const noise_radius = 12
 const fewest_in_a_spot = 4
+const most_in_a_corner = 6
 
 pub data CloseLook {
   shapes: List<Shape?>,  // the rings' shapes, put right where a wide dent had bent them
@@ -53,6 +54,7 @@ pub fn look_closely(
 
   gauge = Gauge.new(cone, centered.line)
   wall = Wall {
+    grid,
     rings: map_rings(scan, centered.survey, gauge, grid, bands, is_wanted, (ring, strips) => {
       some(Relief.new(strips, try centered.shapes[ring]))
     }),
@@ -97,7 +99,7 @@ fn may_have_spot(centered: Centered, grid: Grid, patch: Size, least_depth: F64) 
   depth.abs() + hidden > least_depth / 4.0
 }
 
-data Wall { rings: List<Relief?> }
+data Wall { grid: Grid, rings: List<Relief?> }
 
 // Its middle is a cell. Strips count from the bottom of the wall.
 data Spot { strip: Int, column: Int, depth: F64 }
@@ -110,11 +112,13 @@ fn Wall.deepest_spot(self, ring: Int, sector: Int, least_depth: F64) -> F64? {
 
   if not has_deep_cell { return none }
 
-  // A spot can only be deep if half of its cells are, which is far quicker to find than its median.
+  // Counting a spot's deep cells is far quicker than finding its median.
   window = @window(first_strip - spot_radius, first_column - spot_radius)
   seen = count_in_spots(window, depth => not depth.is_nan())
   deep = count_in_spots(window, depth => F64(depth.abs()) > least_depth)
-  if not any i in 0..seen.size { seen[i] >= fewest_in_a_spot and 2 * deep[i] >= seen[i] } {
+  if not any i in 0..seen.size {
+    seen[i] >= fewest_in_a_spot and may_be_deep(seen[i], deep[i])
+  } {
     return none
   }
 
@@ -130,6 +134,7 @@ fn Wall.deepest_spot(self, ring: Int, sector: Int, least_depth: F64) -> F64? {
       kept += Int(not depth.is_nan())
     }
 
+    if kept <= most_in_a_corner and @is_corner(first_strip + up, first_column + aside) { kept = 3 }
     depth = median_in_place(edit depths[..kept])
     spots.push(Spot { strip: first_strip + up, column: first_column + aside, depth })
   }
@@ -139,17 +144,37 @@ fn Wall.deepest_spot(self, ring: Int, sector: Int, least_depth: F64) -> F64? {
   real.max_by(spot => spot.depth.abs())?.depth
 }
 
+inline fn may_be_deep(seen: u8, deep: u8) -> Bool {
+  2 * deep >= seen or (seen <= most_in_a_corner and deep >= 2)
+}
+
+// Where a skipped area meets an end of the section, a spot only has the cells in one quarter of it.
+// Most of those are far from its middle, so it goes by the nearest three.
+fn Wall.is_corner(self, strip: Int, column: Int) -> Bool {
+  not (@is_required(strip - 1, column) and @is_required(strip + 1, column))
+    and not (@is_required(strip, column - 1) and @is_required(strip, column + 1))
+}
+
+fn Wall.is_required(self, strip: Int, column: Int) -> Bool {
+  ring = strip.floor_div(cells_across)
+  sector = column.floor_div(cells_across).floor_mod(@grid.sectors)
+  0 <= ring < @grid.rings and @grid.is_required[ring * @grid.sectors + sector]
+}
+
 // A window has a patch's cells and those that its spots reach beyond it, strip by strip.
 const window_width = cells_across + 2 * spot_radius
 type Window = [F32; window_width * window_width]
 
-// Where the first spot's cells are in a window.
+// Where the first spot's cells are in a window, from its middle outward.
 const spot_cells: List<Int> = List
   .filled_by(window_width * window_width, cell => cell)
-  .filter(cell => {
-    (up, aside) = (cell / window_width - spot_radius, cell % window_width - spot_radius)
-    up * up + aside * aside <= spot_radius * spot_radius
-  })
+  .filter(cell => squared_distance(cell) <= spot_radius * spot_radius)
+  .sorted_by(cell => squared_distance(cell))
+
+fn squared_distance(cell: Int) -> Int {
+  (up, aside) = (cell / window_width - spot_radius, cell % window_width - spot_radius)
+  up * up + aside * aside
+}
 
 fn Wall.window(self, first_strip: Int, first_column: Int) -> Window {
   var window = [F32(0); window_width * window_width]

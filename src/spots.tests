@@ -1,5 +1,6 @@
 import random
 import ./cells { Strip }
+import ./grid { Area }
 
 // The plain version looks up each cell by itself, and takes every spot's median.
 fn Wall.plain_deepest_spot(self, ring: Int, sector: Int, least_depth: F64) -> F64? {
@@ -17,7 +18,8 @@ fn Wall.plain_deepest_spot(self, ring: Int, sector: Int, least_depth: F64) -> F6
     for column in first_column..first_column + cells_across {
       depths = @plain_depths_around(strip, column, spot_radius)
       if depths.size >= fewest_in_a_spot {
-        spots.push(Spot { strip, column, depth: median(depths) })
+        depth = median(@plain_nearest_in_corner(strip, column) else depths)
+        spots.push(Spot { strip, column, depth })
       }
     }
   }
@@ -25,6 +27,20 @@ fn Wall.plain_deepest_spot(self, ring: Int, sector: Int, least_depth: F64) -> F6
   extremes = [try spots.min_by(spot => spot.depth), try spots.max_by(spot => spot.depth)]
   real = extremes.filter(spot => spot.depth.abs() > least_depth and @plain_stands_out(spot))
   real.max_by(spot => spot.depth.abs())?.depth
+}
+
+// The wall below has its second sector skipped, so it has four corners. Returns none elsewhere.
+fn Wall.plain_nearest_in_corner(self, strip: Int, column: Int) -> List<F64>? {
+  if not (strip is 0 | 31 and column is 7 | 16) { return none }
+  var cells = List<(Int, Int, F64)>()
+  for up in -2..=2 {
+    for aside in -2..=2 {
+      depth = @depth_at(strip + up, column + aside) else continue
+      if up * up + aside * aside <= 4 { cells.push((up, aside, depth)) }
+    }
+  }
+
+  cells.sorted_by(((up, aside, _)) => up * up + aside * aside)[..3].map(cell => cell.2)
 }
 
 fn Wall.plain_stands_out(self, spot: Spot) -> Bool {
@@ -57,10 +73,13 @@ test "the deepest spots are exactly the plain version's, at the wall's edges too
   var rng = random.new(each(0..30))
   (share_seen, noise, waves) = (rng.float().sqrt(), rng.float(), F64(rng.between(5, 9)))
   wall = Wall {
+    grid: Grid.new(4.0, 1.0, 12, skipped: [Area { low: 0.0, high: 4.0, from: 30.0, to: 60.0 }]),
     rings: List.filled_by(4, ring => {
       if ring == 2 { return none }
       strips = List.filled_by(cells_across, _ => {
-        columns = List.filled_by(96, column => u16(column)).filter(_ => rng.chance(share_seen))
+        columns = List
+          .filled_by(96, column => u16(column))
+          .filter(column => rng.chance(share_seen) and column / 8 != 1)
         directions = columns.map(column => F64(column) / 96.0)
         deviations =
           directions.map(turns => 3.0 * (6.0 * waves * turns).cos() + noise * rng.normal())
