@@ -33,6 +33,20 @@ pub fn inspect(scan: [Block], plan: Plan) -> Inspection? {
     }
   }
 
+  // A section that passes got a close look, and no required patch has a spot that's too deep.
+  claim if result is some(inspection) and inspection.judgment.verdict is :passed {
+    any look_closely(seen, _, at, _, _, least_depth) returned look {
+      identical(seen, scan)
+        and identical(at.line, inspection.centered.line)
+        and identical(least_depth, plan.limits.flank_depth())
+        and every patch, spot in look.spots {
+          if plan.grid.is_required.get(patch) == true and spot is some(depth) {
+            depth.abs() <= plan.limits.max_dent
+          }
+        }
+    }
+  }
+
   by_patches = try center(scan, plan.cone, plan.base, plan.grid, plan.bands)
   look = look_closely(scan, plan.cone, by_patches, plan.grid, plan.bands, plan.limits.flank_depth())
   centered = Centered { ..by_patches, shapes: look.shapes }

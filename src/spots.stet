@@ -45,21 +45,19 @@ pub fn look_closely(
   // A close look has no say in whether the scan is complete.
   claim every ring, shape in result.shapes { (shape is none) == (centered.shapes[ring] is none) }
 
-  // Only the rings that may have such a spot are mapped, along with their neighbors.
-  is_wanted = List.filled_by(grid.rings, ring => {
-    any patch in max(ring - 1, 0) * grid.sectors..min(ring + 2, grid.rings) * grid.sectors {
-      may_have_spot(centered, grid, patch, least_depth)
+  // Each well-scanned patch gets the wall's deepest spot there, if its ring is wanted.
+  spec wanted = wanted_rings(centered, grid, least_depth)
+  spec mapped = Wall.map(scan, cone, centered, grid, bands, wanted)
+  claim every patch, spot in result.spots {
+    if wanted[patch / grid.sectors]
+        and centered.survey.patches.get(patch) is some(tally)
+        and tally.points() >= enough_points {
+      identical(spot, mapped.deepest_spot(patch / grid.sectors, patch % grid.sectors, least_depth))
     }
-  })
-
-  gauge = Gauge.new(cone, centered.line)
-  wall = Wall {
-    grid,
-    rings: map_rings(scan, centered.survey, gauge, grid, bands, is_wanted, (ring, strips) => {
-      some(Relief.new(strips, try centered.shapes[ring]))
-    }),
   }
 
+  is_wanted = wanted_rings(centered, grid, least_depth)
+  wall = Wall.map(scan, cone, centered, grid, bands, is_wanted)
   CloseLook {
     shapes: List.filled_by(
       grid.rings,
@@ -74,6 +72,28 @@ pub fn look_closely(
       wall.deepest_spot(ring, sector, least_depth)
     }),
   }
+}
+
+// Only the rings that may have a spot are mapped, along with their neighbors.
+fn wanted_rings(centered: Centered, grid: Grid, least_depth: F64) -> List<Bool> {
+  require centered.survey.patches.size == grid.size(), centered.shapes.size == grid.rings
+  claim result.size == grid.rings and every ring, is_wanted in result {
+    every patch in 0..grid.size() {
+      if is_in_or_beside(patch, ring, grid) and may_have_spot(centered, grid, patch, least_depth) {
+        is_wanted
+      }
+    }
+  }
+
+  List.filled_by(grid.rings, ring => {
+    any patch in max(ring - 1, 0) * grid.sectors..min(ring + 2, grid.rings) * grid.sectors {
+      may_have_spot(centered, grid, patch, least_depth)
+    }
+  })
+}
+
+spec fn is_in_or_beside(patch: Int, ring: Int, grid: Grid) -> Bool {
+  (ring - 1) * grid.sectors <= patch < (ring + 2) * grid.sectors
 }
 
 // A dent that's two patches across moves the mean of the patch that its middle is in by nearly a
@@ -100,6 +120,23 @@ fn may_have_spot(centered: Centered, grid: Grid, patch: Size, least_depth: F64) 
 }
 
 data Wall { grid: Grid, rings: List<Relief?> }
+
+fn Wall.map(
+  scan: [Block],
+  cone: Cone,
+  centered: Centered,
+  grid: Grid,
+  bands: Bands,
+  is_wanted: [Bool],
+) -> Wall {
+  gauge = Gauge.new(cone, centered.line)
+  Wall {
+    grid,
+    rings: map_rings(scan, centered.survey, gauge, grid, bands, is_wanted, (ring, strips) => {
+      some(Relief.new(strips, try centered.shapes[ring]))
+    }),
+  }
+}
 
 // Its middle is a cell. Strips count from the bottom of the wall.
 data Spot { strip: Int, column: Int, depth: F64 }

@@ -1,6 +1,8 @@
 import random
 import ./cells { Strip }
+import ./centering { center }
 import ./grid { Area }
+import ./made_up { Dent, Setup, blocks }
 
 // The plain version looks up each cell by itself, and takes every spot's median.
 fn Wall.plain_deepest_spot(self, ring: Int, sector: Int, least_depth: F64) -> F64? {
@@ -94,5 +96,32 @@ test "the deepest spots are exactly the plain version's, at the wall's edges too
   for patch in 0..48 {
     expect wall.deepest_spot(patch / 12, patch % 12, least_depth)
       == wall.plain_deepest_spot(patch / 12, patch % 12, least_depth)
+  }
+}
+
+// The dent's middle goes up the third of six rings, and from a sector's edge to its middle.
+test "passing over rings loses no spot of a dent that's two patches across" {
+  set_time_limit(120s)
+  cone = Cone { bottom_diameter: 2000.0, top_diameter: 2000.0, length: 1500.0 }
+  (grid, bands) = (Grid.new(cone.length, 250.0, 16), Bands { tolerance: 50.0, stray: 100.0 })
+  (step, aside) = (each(0..8), each(0.0, 0.25, 0.5))
+  dent = Dent {
+    depth: if step % 2 == 0 { 10.0 } else { -10.0 },
+    height: 500.0 + 250.0 * F64(step) / 8.0,
+    degrees: 22.5 * aside,
+    length: 500.0,
+    span_degrees: 45.0,
+  }
+
+  setup = Setup { cone, rows: 60, columns: 160, noise: 0.2 }
+  scan = blocks(setup.points((height, degrees) => dent.deviation(height, degrees)))
+  centered = center(scan, cone, 0.0, grid, bands) else panic("there's a cone")
+  whole = Wall.map(scan, cone, centered, grid, bands, List.filled(grid.rings, true))
+  for least_depth in [2.0, 4.0, 6.0, 8.0] {
+    expected =
+      List.filled_by(grid.size(), patch => whole.deepest_spot(patch / 16, patch % 16, least_depth))
+    expect expected.any(spot => spot is not none)
+    expect look_closely(scan, cone, centered, grid, bands, least_depth).spots == expected
+    expect wanted_rings(centered, grid, least_depth).has(false)
   }
 }
