@@ -79,10 +79,15 @@ pub fn Gauge.new(cone: Cone, line: CenterLine) -> Gauge {
   }
 }
 
-// The most that a deviation on this cone's wall can be wrong by.
-pub fn error_on_wall(cone: Cone) -> F64 {
+// The most that a deviation can be wrong by, between the cone's ends and up to `outward` outside
+// it.
+pub fn error_on_wall(cone: Cone, outward: F64) -> F64 {
   widest = max(cone.bottom_diameter, cone.top_diameter)
-  relative_error * (cone.length + widest)
+  slant = ((cone.top_diameter - cone.bottom_diameter) / 2.0).hypot(cone.length)
+  furthest = cone.length.hypot(widest / 2.0 + outward * slant / cone.length)
+
+  // The first leaves room for all but the points that a very wide --stray lets in.
+  relative_error * max(cone.length + widest, cone.bottom_diameter / 2.0 + furthest)
 }
 
 // The reading of one point, whatever is measured along with it.

@@ -66,7 +66,7 @@ fn deviation(inspection: Inspection) -> Text {
   lowest = seen.map(tally => F64(tally.lowest)).min() else return "not measured"
   highest = seen.map(tally => F64(tally.highest)).max() else return "not measured"
 
-  error = (error_on_wall(inspection.plan.cone) * 1000.0).ceil() / 1000.0
+  error = (error_on_wall(inspection.plan.cone, max(highest, 0.0)) * 1000.0).ceil() / 1000.0
   "{signed(lowest)} to {signed(highest)} mm, with a rounding error of at most {fixed(error, 3)} mm"
 }
 
