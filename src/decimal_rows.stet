@@ -105,16 +105,11 @@ inline fn read_rows(
   }
 
   for row in first_row..rows {
-    invariant start_decimals(window, starts, first_row, row)
     invariant every next in row..min(row + rows_ahead, rows) {
       is_fetched(fetched[next % rows_ahead], window, starts, next)
     }
 
-    prove is_fetched(fetched[row % rows_ahead], window, starts, row)
     found = read_row(fetched[row % rows_ahead], starts.chunk(row, lanes), form, may_be_long)
-    prove every k in 0..lanes {
-      if found.faults[k] == 0 { may_start_decimal(window[starts[row * lanes + k]]) }
-    }
 
     if row + rows_ahead < rows {
       fetch(window, starts.chunk(row + rows_ahead, lanes), edit fetched[row % rows_ahead])
@@ -137,7 +132,6 @@ inline fn read_rows(
     }
 
     if masks.bitmask_x16(k => faults[k] != 0) != 0 { return row }
-    prove every k in 0..lanes { faults[k] == 0 }
     store_row(edit numbers, row, values)
     store_row(edit next_starts, row, found.next_starts)
   }
@@ -156,10 +150,6 @@ inline fn fetch(window: [u8], starts: [u16], edit words: [u32; 4 * lanes]) {
   claim is_fetched(words, window, starts, 0)
 
   for k in 0..lanes {
-    invariant every j in 0..k {
-      starts.get(j) is some(at) and window.get(at) == u8.wrap(words[4 * j])
-    }
-
     var four = [u32(0); 4]
     for j in 0..4 { four[j] = window.load_le32(Int(starts[k]) + 4 * j) }
     for j in 0..4 { words[4 * k + j] = four[j] }

@@ -126,15 +126,11 @@ simd fn find_starts(window: [u8], size: Size, edit starts: [u16]) -> Size? {
     // It's quicker to store starts that aren't there, which are overwritten, than to test for each.
     for line in 1..3 {
       invariant has_starts(starts, window, size, count + min(line, found + 1))
-      invariant are_ends_from(ends, window, at, count + line - 1)
 
       note_start(edit starts, count + line, edit ends, at, proof_only(window), proof_only(size))
     }
 
     for line in 3..found + 1 {
-      invariant has_starts(starts, window, size, count + min(line, found + 1))
-      invariant are_ends_from(ends, window, at, count + line - 1)
-
       note_start(edit starts, count + line, edit ends, at, proof_only(window), proof_only(size))
     }
 

@@ -166,13 +166,6 @@ simd fn measure_in_place(gauge: Gauge, edit xs: [F32], edit ys: [F32], edit zs: 
     (x, y, z) = (load_row(xs, row), load_row(ys, row), load_row(zs, row))
     var heights = [F32(0); lanes], directions = [F32(0); lanes], deviations = [F32(0); lanes]
     for k in 0..lanes {
-      invariant every j in 0..k {
-        identical(
-          Reading { height: heights[j], direction: directions[j], deviation: deviations[j] },
-          gauge.reading_at(x[j], y[j], z[j]),
-        )
-      }
-
       Reading { height, direction, deviation } = gauge.reading_at(x[k], y[k], z[k])
       (heights[k], directions[k], deviations[k]) = (height, direction, deviation)
     }

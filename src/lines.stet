@@ -38,15 +38,7 @@ pub proof fn cut_keeps_points(text: [u8], from: Int, at: Int, end: Int) {
   if from < at < end {
     (front, back) = (text[from..at - 1], text[at..end])
     prove text[from..end] == front + ['\n'] + back, text[from..at] == front + ['\n'] + []
-    joined_lines_add_up(front, back)
-    joined_lines_add_up(front, [])
   }
-}
-
-proof fn joined_lines_add_up(front: [u8], back: [u8]) {
-  claim points_in_text(front + ['\n'] + back) == points_in_text(front) + points_in_text(back)
-
-  parts_join(front, '\n', back)
 }
 
 // Whether a line that goes through `at` ends at `end`.
@@ -64,10 +56,8 @@ pub proof fn one_more_line(text: [u8], at: Int, end: Int) {
   line = text[at..end]
   cut_keeps_points(text, 0, at, min(end + 1, text.size))
   parts_one(line, '\n')
-  prove points_in_text(line) == Int(has_point(line))
   if end < text.size {
     prove text[at..end + 1] == line + ['\n'] + []
-    joined_lines_add_up(line, [])
     empty_text_has_none()
   }
 }

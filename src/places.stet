@@ -43,8 +43,6 @@ pub fn find_places(findings: [Finding], flanks: [Side?], grid: Grid) -> List<Pla
       times_listed(places, patch) == Int(is_placed[patch])
     }
 
-    invariant every place in places { are_alike(place.patches, findings) }
-
     if finding is :sound | :skipped or is_placed[start] { continue }
     side = dented_side(finding)
 

@@ -123,14 +123,12 @@ pub fn parse(text: [u8], unit: Unit, lines_before: Size = 0) -> Block fails BadL
   zs.reserve(most_points)
 
   var number: Int = lines_before, at: Size = 0
-  proof empty_text_has_none()
   while at < text.size {
     invariant is_between_lines(text, min(at, text.size))
     invariant xs.size == points_in_text(text[..min(at, text.size)])
 
     number += 1
     (found, end) = if usual_line(text, at) is some((point, end)) {
-      proof decimal_is_point(text[at..end])
       (some(point), end)
     } else {
       any_line(text, at, number)

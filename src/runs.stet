@@ -85,10 +85,6 @@ inline fn add_row(
         and runs.out_of_tolerance[j] == old runs.out_of_tolerance[j]
     }
 
-    invariant every j in 0..k {
-      runs.has_added(j, old runs, patches[j], deviations[j], tolerance)
-    }
-
     (patch, deviation) = (patches[k], deviations[k])
     is_placed = patch != no_patch
     is_new = is_placed & (patch != runs.patches[k])
@@ -183,7 +179,6 @@ inline fn add_group(
 
     before.store(step, open)
     begun = add_row(edit open, patches[step], deviations[step], directions[step], tolerance)
-    proof marks_row(ended, begun, step)
     ended |= u64(begun) << (lanes * step)
   }
 
@@ -231,14 +226,8 @@ pub simd fn add_runs(edit tallies: [Tally], readings: Readings, patches: [u32], 
     and every i in 0..padded { patches[i] == no_patch or patches[i] < tallies.size }
   claim points_in(tallies) == points_in(old tallies) + placed_before(patches, padded)
   claim every counter: Counter {
-    counter.value(tallies)
-      == counter.value(old tallies) + count_before(
-        counter,
-        patches,
-        readings.deviations,
-        tolerance,
-        readings.count.round_up(group_size),
-      )
+    gained = count_before(counter, patches, readings.deviations, tolerance, padded)
+    counter.value(tallies) == counter.value(old tallies) + gained
   }
 
   groups = readings.count.ceil_div(group_size)
@@ -250,68 +239,22 @@ pub simd fn add_runs(edit tallies: [Tally], readings: Readings, patches: [u32], 
   for group in 0..groups {
     invariant every k in 0..lanes { open.length(k) <= group * rows_in_group }
     invariant every counter: Counter {
-      counter.value(tallies) + open.total(counter)
-        == counter.value(old tallies) + in_stretches(
-          counter,
-          patches,
-          readings.deviations,
-          tolerance,
-          stretch,
-          group * rows_in_group,
-          lanes,
-        )
+      done = group * rows_in_group
+      passed = in_stretches(counter, patches, readings.deviations, tolerance, stretch, done, lanes)
+      counter.value(tallies) + open.total(counter) == counter.value(old tallies) + passed
     }
 
     found = gather(all_patches, stretch, group)
     deviations = gather(all_deviations, stretch, group)
     directions = gather(all_directions, stretch, group)
     add_group(edit tallies, edit open, edit before, found, deviations, directions, tolerance)
-    prove every counter: Counter {
-      in_stretches(
-        counter,
-        patches,
-        readings.deviations,
-        tolerance,
-        stretch,
-        (group + 1) * rows_in_group,
-        lanes,
-      )
-        == in_stretches(
-          counter,
-          patches,
-          readings.deviations,
-          tolerance,
-          stretch,
-          group * rows_in_group,
-          lanes,
-        )
-          + range_list(0, lanes)
-            .sum(k => in_lane(counter, found, deviations, tolerance, k, rows_in_group))
-    } by {
-      group_is_next(
-        counter, patches, readings.deviations, tolerance, stretch, group, found, deviations,
-      )
-    }
+    proof group_is_next(patches, readings.deviations, tolerance, stretch, group, found, deviations)
   }
 
   before.store(0, open)
   before.finish((1 << lanes) - 1, edit tallies)
-  prove every counter: Counter {
-    before.picked((1 << lanes) - 1, 64, counter) == open.total(counter)
-  } by {
-    picked_by_lanes(before, (1 << lanes) - 1, counter)
-    prove every k in 0..lanes {
-      before.picked_in_lane((1 << lanes) - 1, k, counter) == open.value(k, counter)
-    }
-  }
-
-  prove every counter: Counter {
-    in_stretches(counter, patches, readings.deviations, tolerance, stretch, stretch, lanes)
-      == count_before(counter, patches, readings.deviations, tolerance, lanes * stretch)
-  } by {
-    stretches_cover(counter, patches, readings.deviations, tolerance, stretch, lanes)
-  }
-
+  proof first_row_is_picked(before, open)
+  proof stretches_cover(patches, readings.deviations, tolerance, stretch)
   proof counters_add_up(old tallies, tallies, patches, readings.deviations, tolerance, padded)
 }
 

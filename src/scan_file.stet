@@ -160,7 +160,6 @@ fn line_start(file: io.File, from: Size, end: Size) -> Size {
   var buffer = [u8(0); 1024]
   var at = from - 1
   while at < end {
-    invariant from - 1 <= at <= end
     invariant every contents: List<u8> {
       if io.holds(file.name, contents) {
         at == from - 1 or (at <= contents.size and every i in from - 1..at { contents[i] != '\n' })

@@ -172,11 +172,7 @@ inline fn merged_tally(parts: [Survey], patch: Size) -> Tally {
   claim is_sum_at(result, parts, patch)
 
   var tally = Tally {}
-  for done, part in parts {
-    invariant is_sum_at(tally, parts[..done], patch)
-
-    tally = tally.plus(part.patches[patch])
-  }
+  for part in parts { tally = tally.plus(part.patches[patch]) }
 
   tally
 }
@@ -190,14 +186,6 @@ fn Survey.exclude_skipped(edit self, grid: Grid) {
   }
 
   for patch, is_required in grid.is_required {
-    invariant @patches.size == grid.size(), @counted() == (old self).counted()
-    invariant every i in 0..grid.size() {
-      identical(
-        @patches[i],
-        if i < patch and not grid.is_required[i] { Tally {} } else { old @patches[i] },
-      )
-    }
-
     if not is_required { @skipped += replace(edit @patches[patch], Tally {}).points() }
   }
 }

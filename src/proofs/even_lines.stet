@@ -37,10 +37,6 @@ proof fn mask_has_all_ends(ends: u64, window: [u8], at: Int) {
   claim are_ends_from(ends, window, at, lines_before(window, at))
 
   prove ends.count_ones() == range_list(0, 64).count(k => has_bit(ends, k))
-  prove every end in 0..=64 {
-    lines_before(window, at + end)
-      == lines_before(window, at) + range_list(0, end).count(k => has_bit(ends, k))
-  }
 }
 
 proof fn first_end_is_next(ends: u64, window: [u8], at: Int, done: Int) {

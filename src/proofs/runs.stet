@@ -32,28 +32,6 @@ spec fn Runs.picked_in_lane(self, mask: u64, k: Int, counter: Counter) -> Int {
     + @if_picked(mask, 3 * lanes + k, counter)
 }
 
-// What add_row does to lane k.
-spec fn Runs.has_added(
-  self,
-  k: Int,
-  before: Runs<n>,
-  patch: u32,
-  deviation: F32,
-  tolerance: F64,
-) -> Bool {
-  require 0 <= k < n
-
-  is_placed = patch != no_patch
-  is_new = is_placed and patch != before.patches[k]
-  is_acceptable = F64(deviation.abs()) <= tolerance
-  @patches[k] == (if is_placed { patch } else { before.patches[k] })
-    and @acceptable[k]
-      == (if is_new { 0 } else { before.acceptable[k] }) + Int(is_placed and is_acceptable)
-    and @out_of_tolerance[k]
-      == (if is_new { 0 } else { before.out_of_tolerance[k] })
-        + Int(is_placed and not is_acceptable)
-}
-
 // What a counter takes from lane k of a group's first `steps` rows.
 spec fn in_lane(
   counter: Counter,
@@ -116,18 +94,22 @@ proof fn picked_by_lanes(runs: Runs<group_size>, mask: u64, counter: Counter) {
   }
 }
 
-proof fn marks_row(mask: u64, row: u16, step: Int) {
-  require 0 <= step < rows_in_group
-  claim every i in 0..64 {
-    has_bit(mask | u64(row) << (lanes * step), i)
-      == (has_bit(mask, i) or has_bit(row, i - lanes * step))
+proof fn first_row_is_picked(runs: Runs<group_size>, row: Runs<lanes>) {
+  require every counter: Counter {
+    every k in 0..lanes { runs.value(k, counter) == row.value(k, counter) }
+  }
+
+  claim every counter: Counter {
+    runs.picked((1 << lanes) - 1, 64, counter) == row.total(counter)
   } by {
-    cases step
+    picked_by_lanes(runs, (1 << lanes) - 1, counter)
+    prove every k in 0..lanes {
+      runs.picked_in_lane((1 << lanes) - 1, k, counter) == row.value(k, counter)
+    }
   }
 }
 
 proof fn group_is_next(
-  counter: Counter,
   patches: [u32],
   deviations: [F32],
   tolerance: F64,
@@ -136,57 +118,43 @@ proof fn group_is_next(
   patch_rows: Group<u32>,
   deviation_rows: Group<F32>,
 ) {
+  spec done = group * rows_in_group
+
   require stretch >= 0, group >= 0
   require is_gathered(patch_rows, patches, stretch, group),
     is_gathered(deviation_rows, deviations, stretch, group)
-  claim in_stretches(
-    counter,
-    patches,
-    deviations,
-    tolerance,
-    stretch,
-    (group + 1) * rows_in_group,
-    lanes,
-  )
-    == in_stretches(counter, patches, deviations, tolerance, stretch, group * rows_in_group, lanes)
-      + range_list(0, lanes)
-        .sum(k => in_lane(counter, patch_rows, deviation_rows, tolerance, k, rows_in_group))
 
-  prove every k in 0..lanes {
-    count_before(counter, patches, deviations, tolerance, k * stretch + (group + 1) * rows_in_group)
-      == count_before(counter, patches, deviations, tolerance, k * stretch + group * rows_in_group)
-        + in_lane(counter, patch_rows, deviation_rows, tolerance, k, rows_in_group)
+  claim every counter: Counter {
+    in_stretches(counter, patches, deviations, tolerance, stretch, done + rows_in_group, lanes)
+      == in_stretches(counter, patches, deviations, tolerance, stretch, done, lanes)
+        + range_list(0, lanes)
+          .sum(k => in_lane(counter, patch_rows, deviation_rows, tolerance, k, rows_in_group))
   } by {
-    prove every step in 0..=rows_in_group {
-      count_before(
-        counter,
-        patches,
-        deviations,
-        tolerance,
-        k * stretch + group * rows_in_group + step,
-      )
-        == count_before(
-          counter,
-          patches,
-          deviations,
-          tolerance,
-          k * stretch + group * rows_in_group,
-        ) + in_lane(counter, patch_rows, deviation_rows, tolerance, k, step)
+    prove every k in 0..lanes {
+      count_before(counter, patches, deviations, tolerance, k * stretch + done + rows_in_group)
+        == count_before(counter, patches, deviations, tolerance, k * stretch + done)
+          + in_lane(counter, patch_rows, deviation_rows, tolerance, k, rows_in_group)
+    } by {
+      prove every step in 0..=rows_in_group {
+        count_before(counter, patches, deviations, tolerance, k * stretch + done + step)
+          == count_before(counter, patches, deviations, tolerance, k * stretch + done)
+            + in_lane(counter, patch_rows, deviation_rows, tolerance, k, step)
+      }
     }
   }
 }
 
-proof fn stretches_cover(
-  counter: Counter,
-  patches: [u32],
-  deviations: [F32],
-  tolerance: F64,
-  stretch: Int,
-  count: Int,
-) {
-  require stretch >= 0, count >= 0
-  claim in_stretches(counter, patches, deviations, tolerance, stretch, stretch, count)
-    == count_before(counter, patches, deviations, tolerance, count * stretch)
+proof fn stretches_cover(patches: [u32], deviations: [F32], tolerance: F64, stretch: Int) {
+  require stretch >= 0
+  claim every counter: Counter {
+    in_stretches(counter, patches, deviations, tolerance, stretch, stretch, lanes)
+      == count_before(counter, patches, deviations, tolerance, lanes * stretch)
+  } by {
+    prove every count in 0..=lanes {
+      in_stretches(counter, patches, deviations, tolerance, stretch, stretch, count)
+        == count_before(counter, patches, deviations, tolerance, count * stretch)
+    }
+  }
 }
 
 proof fn counters_add_up(
@@ -213,8 +181,6 @@ proof fn counters_add_up(
   } by {
     if size > 0 {
       counter = Counter { patch: size - 1, only_out: false }
-      prove counter.value(after)
-        == counter.value(before) + count_before(counter, patches, deviations, tolerance, end)
       prove placed_below(patches, end, size)
         == placed_below(patches, end, size - 1)
           + count_before(counter, patches, deviations, tolerance, end)

@@ -24,7 +24,6 @@ proof fn stretches_join(contents: [u8], from: Int, at: Int, to: Int) {
   claim points_between(contents, from, to)
     == points_between(contents, from, at) + points_between(contents, at, to)
 
-  empty_text_has_none()
   if at > 0 {
     cut_keeps_points(contents, if from == 0 { text_start(contents) } else { from }, at, to)
   }
@@ -41,7 +40,6 @@ proof fn piece_is_next(contents: [u8], first: Int, at: Int, piece: [u8], taken: 
       == points_between(contents, first, at) + points_in_text(piece[mark..taken])
 
   stretches_join(contents, first, at, at + taken)
-  prove piece[mark..taken] == contents[at + mark..at + taken]
 }
 
 spec fn is_stretch(part: Part, contents: [u8], start: Int, cuts: Cuts) -> Bool {
@@ -61,7 +59,6 @@ proof fn stretches_add_up(parts: [Part], contents: [u8], cuts: Cuts) {
   claim parts.sum(part => part.points())
     == points_between(contents, 0, next_line(contents, parts.size * cuts.stretch))
 
-  empty_text_has_none()
   if parts.size > 0 {
     last = parts.size - 1
     stretches_add_up(parts[..last], contents, cuts)

@@ -59,10 +59,6 @@ proof fn row_is_next(before: [u32], after: [u32], row: Int, found: [u32; lanes])
     == placed_before(before, row * lanes) + placed_before(found, lanes)
 
   prove placed_before(after, row * lanes) == placed_before(before, row * lanes)
-  prove every k in 0..=lanes {
-    placed_before(after, row * lanes + k)
-      == placed_before(after, row * lanes) + placed_before(found, k)
-  }
 }
 
 proof fn near_is_placed_or_outside(is_near: u16, is_outside: u16, found: [u32; lanes]) {
@@ -97,12 +93,8 @@ proof fn placed_as_measured(
   prove every i in 0..readings.count {
     is_counted(counter, patches[i], readings.deviations[i], bands.tolerance)
       == counter.takes(gauge.reading(block, i), grid, bands)
-  } by {
-    prove identical(readings.at(i), gauge.reading(block, i))
   }
 
-  prove count_before(counter, patches, readings.deviations, bands.tolerance, readings.count)
-    == counter.of_block(block, gauge, grid, bands)
   prove every end in readings.count..=padded {
     count_before(counter, patches, readings.deviations, bands.tolerance, end)
       == counter.of_block(block, gauge, grid, bands)
