@@ -117,10 +117,6 @@ inline fn read_rows(
 
     var values = [i32(0); lanes], faults = copy found.faults
     for k in 0..lanes {
-      invariant every j in 0..lanes {
-        if faults[j] == 0 { found.faults[j] == 0 }
-      }
-
       (whole, fraction, front) = (found.wholes[k], found.fractions[k], found.fronts[k])
       if may_be_long {
         away = with_sign(whole, front) -% near

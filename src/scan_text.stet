@@ -24,7 +24,6 @@ pub fn Part.read(edit self, buffer: [u8], end: Size, unit: Unit, edit reader: Ev
   claim @has_read(buffer[..end], old self)
 
   var at = 0
-  proof empty_text_has_none()
   while at < end and @bad_line is none {
     // Each window begins at a line, just where the last one ended.
     invariant is_between_lines(buffer[..end], at) and @has_read(buffer[..at], old self)
