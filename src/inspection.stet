@@ -33,6 +33,14 @@ pub fn inspect(scan: [Block], plan: Plan) -> Inspection? {
     }
   }
 
+  // The judgment is that of what's reported, against the plan's own limits.
+  claim if result is some(inspection) {
+    identical(inspection.plan, plan) and any judge(centered, _, grid, limits) returned judgment {
+      identical((centered, judgment), (inspection.centered, inspection.judgment))
+        and identical((grid, limits), (plan.grid, plan.limits))
+    }
+  }
+
   // A section that passes got a close look, and no required patch has a spot that's too deep.
   claim if result is some(inspection) and inspection.judgment.verdict is :passed {
     any look_closely(seen, _, at, _, _, least_depth) returned look {

@@ -28,6 +28,15 @@ fn Cuts.new(file_size: Size) -> Cuts {
 
 // Reads standard input if there's no path.
 pub fn read_scan(path: Path?, unit: Unit) -> List<Block> {
+  // A file is read up to its stated size, and all that was read is returned.
+  claim before read_file(_, size) {
+    any io.File.stat(_) returned stat { stat.size == size }
+  }
+
+  claim if succeeds {
+    every read_file(_) returned blocks { identical(result, blocks) }
+  }
+
   opened = if path is some(name) { some(io.open(name)) } else { io.open_stdin() }
   file = take opened else return read_in_order(io.stdin(), unit)
   stat = file.stat()
