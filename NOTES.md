@@ -4,6 +4,10 @@
 - **Which rule wins when a dent is hardly deeper than the noise?** Rules 5 and 8 then pull apart. Here
   a spot has to stand out from the noise to count. With 1 mm of noise, a few dents in a hundred that
   are 2 mm deep and two patches across are judged by their patches' means alone, and can pass.
+- **Is a dent that touches a skipped area "well-scanned" in rule 8?** If so, the rule isn't always met.
+  Part of such a dent may be hidden, and the oval beside it is less certain. Ten of 160,000 made-up
+  dents, all of that kind, read 70% to 80% of their depth, so one that's up to about 40% over
+  `--max-dent` can pass.
 
 ## Rules that must always hold
 1. A section never passes while a required patch has too few scanned points.
@@ -35,10 +39,13 @@
   bend. A local one is a dent or a bulge, even if it's a single point.
 - A spot is half a patch across. Its depth is from the smooth shape at its own height, so a taper or an
   ovalness that changes within a ring is no dent.
+- A spot in a corner of the checked wall, as where a door meets an end, is only a quarter of a patch
+  across or less.
 - A lone point doesn't move a spot, but it counts in its patch's mean, even if `--spikes` allows it.
 - Dented patches are listed as one place if they touch, or are joined by patches that are over half of
   `--max-dent` deep, or have one skipped patch between them. So are bulging ones.
 - A patch is skipped if its middle is in a `--skip` area.
+- The rounding error that the report states grows if a wide `--stray` lets in very distant points.
 - Rings are of equal height, there are at least two, and the map labels each with its lower edge.
 - A point with a coordinate of `nan` or `inf` is counted as excluded.
 - The separators within a line have to be the same, so that decimal commas are refused.

@@ -80,8 +80,9 @@ These are the limits:
 - A patch with under 50 points is judged by its mean alone. A dent that's two patches across can then
   read as little as a fifth of its depth.
 - So can one that's no deeper than three times the noise, or five times if a door hides part of it.
-- Noise can add about its own size to a real dent or wave in the wall. Where size or ovalness change
-  by several millimeters within one ring, that acts like 0.1 mm of noise.
+- Noise can add about its own size to a real dent or wave in the wall.
+- A dent that touches a skipped area now and then reads only 70% to 80%. Of 160,000 made-up dents, ten
+  did, and the rest read within the range.
 - Beside a wide skipped area the oval is less certain, and waves in the wall can read twice as deep as
   they are, or more.
 
@@ -104,21 +105,42 @@ AVX-512. The 3.9 GB file is in the system's cache. `slow/full_size.sh` makes it 
 
 ## What's proved and what's tested
 
-Proved, given the fitted center line, the ovals and the spots' depths:
-- Every point is counted exactly once, as acceptable, out of tolerance or excluded.
-- A section never passes while a required patch has too few points in it, or more that are out of
+Proved:
+- A file that's read in stretches, as one of over 64 KB is, gives one point for each line that isn't
+  empty or a comment, wherever it's cut, or else the check stops. That supposes that the file has the
+  size that the system states, and doesn't change while it's read.
+- Every point is counted exactly once, as acceptable, out of tolerance or excluded. Each required patch
+  has just the points whose readings lie in it and within `--stray`, split at `--tolerance`.
+- A section never passes while a required patch has too few such points, or more that are out of
   tolerance than `--spikes` allows.
-- A section passes exactly when its scan is complete and every figure is within its limit.
+- A section passes exactly when its scan is complete and every figure is within its limit. That takes
+  as given the fitted center line, the ovals, the patches' means, the spots that were found, and the
+  count of points past the ends.
+- A ring's well-scanned patches are searched for spots whenever a quick look at it, or at a neighbor,
+  says that there may be one. No section passes with a spot found that's over `--max-dent`. The quick
+  look and the search themselves are only tested.
+- A patch is faulty exactly when it's required, has enough points and is beyond a limit. Each faulty
+  patch is in exactly one place to reroll, and within that place's rings and sectors. Each patch with
+  too few points is likewise in one place to scan again, and no other patch is part of a place.
+- The exit code is 0, 1 or 3 for a pass, a fail or an incomplete scan, 2 if the scan can't be used, and
+  4 if the report couldn't be written.
 
 Only tested:
-- The fast reading, counting, fitting and search for dents agree with plain versions in the tests.
+- That a line's numbers are read right, that a bad line is refused by its number, and that packing
+  keeps a point's coordinates. The proof on reading only counts points.
+- That a pipe or a smaller file loses no line between its batches. Each batch's count is proved.
 - The SIMD deviations agree with a plain version in double precision, to within a millionth of the
-  bottom radius plus the point's distance from the middle of the bottom end. The report states the
-  bound, which is 0.029 mm above. A point that close to a limit may be counted on either side of it.
+  bottom radius plus the point's distance from the middle of the bottom end, for floats and for packed
+  decimals. The report states a bound for the points that it counts, which is 0.029 mm above, and tests
+  hold that to measured errors. A point that close to a limit may be counted on either side of it.
+- Which patch a height and a direction lie in, which patches are skipped, and for which reason a point
+  is excluded.
+- The fast sums, fitting and search for dents agree with plain versions in the tests.
 - The fitting finds the tilt, ovalness and dents that were built into made-up scans. That includes how
-  deep a dent reads, and that noise and lone points aren't taken for dents. No real scan has been
-  tried.
-- Reading the scan, where the patches' edges are and which are skipped, the list of places, the
-  report's text and the exit codes.
+  deep a dent reads, that the quick look passes over none that's two patches across, and that noise and
+  lone points aren't taken for dents. No real scan has been tried.
+- How options become limits, which patches make one place, and the report's text, with its row for
+  each place.
 
-Indexes and integer arithmetic that the compiler can't prove safe are checked at run time.
+The proofs are about runs that end without a panic. Indexes and integer arithmetic that the compiler
+can't prove safe are checked at run time, and so is that a packed column's words cover its rows.
