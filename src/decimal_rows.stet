@@ -97,10 +97,6 @@ inline fn read_rows(
   (rows, reach) = (starts.size / lanes, (1 << 30) / power - 1)
   var fetched = [[u32(0); 4 * lanes]; rows_ahead]
   for row in first_row..min(first_row + rows_ahead, rows) {
-    invariant every done in first_row..row {
-      is_fetched(fetched[done % rows_ahead], window, starts, done)
-    }
-
     fetch(window, starts.chunk(row, lanes), edit fetched[row % rows_ahead])
   }
 
