@@ -148,6 +148,16 @@ test "a section that's more than a ring longer than its drawing doesn't pass" wi
   })
 }
 
+test "nor does one that's three rings too long at the end that's far from the scanner"
+    with scenarios {
+  near =
+    Setup { ..usual, columns: 1500 }.points((height, _) => if height < 500.0 { 0.0 } else { none })
+  with_scan(text_of(near + slightly_oval()), () => {
+    result = run_command("scan {coarse} --top 3950 --length 1500")
+    expect result.exit_code == 3 and result.stdout.contains("too long  past the ends")
+  })
+}
+
 // This has 2 rings of 24 patches, with 110 points in each.
 const short = "--bottom 1500 --top 1490 --length 500 --sectors 24 --tolerance 20 --max-ovalness 20"
 
