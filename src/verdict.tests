@@ -1,6 +1,9 @@
+import random
+import vectors { vec3 }
+import ./cone { Cone }
 import ./grid { Area }
 import ./inspection { Plan, inspect }
-import ./made_up { Setup, blocks, can, cos }
+import ./made_up { Setup, blocks, can, cos, sin }
 import ./survey { Bands }
 
 // The can has 6 rings of 36 patches, each with 12 points.
@@ -132,4 +135,48 @@ test "a patch that's half hidden on the flank of an oval isn't taken for a dent"
     limits,
   )
   expect judgment.verdict == :passed
+}
+
+// The drawing has 8 rings of 12 patches. Points thin out with the square of their distance from the
+// scanner, and there may be a floor and a ceiling, each with a ring's worth of points on the cone.
+test "a section is too long by what's past an end, wherever the scanner stood" {
+  set_time_limit(120s)
+  var rng = random.new(each(0..20))
+  (is_low, is_high) = each((false, false), (true, false), (false, true))
+  below = 500.0 * if is_low { 1.75 + rng.float() } else { 0.7 * rng.float() }
+  above = 500.0 * if is_high { 1.75 + rng.float() } else { 0.7 * rng.float() }
+  drawn = Cone { bottom_diameter: 2000.0, top_diameter: 2000.0, length: 4000.0 }
+  setup = Setup {
+    cone: Cone { ..drawn, length: below + 4000.0 + above },
+    bottom: vec3(0.0, 0.0, -below),
+    rows: 100,
+    columns: 360,
+  }
+
+  scanner = 4000.0 * rng.float()
+  var points = setup.points((height, _) => {
+    away = (height - below - scanner) / 1000.0
+    if rng.chance(1.0 / (1.0 + away * away)) { 0.0 } else { none }
+  })
+
+  if rng.chance(0.5) {
+    for z in [-below - 1.0, 6000.0] {
+      points.append(List.filled_by(1000, i => vec3(1000.0 * cos(F64(i)), 1000.0 * sin(F64(i)), z)))
+    }
+  }
+
+  skipped = [
+    Area { low: 0.0, high: 500.0, from: 0.0, to: 360.0 },
+    Area { low: 3000.0, high: 4000.0, from: 0.0, to: 90.0 },
+  ].filter(_ => rng.chance(0.3))
+  plan = Plan {
+    cone: drawn,
+    base: 0.0,
+    grid: Grid.new(drawn.length, 500.0, 12, skipped: skipped),
+    bands: Bands { tolerance: 8.0, stray: 50.0 },
+    limits: Limits { ..lenient, min_points: 3 },
+  }
+
+  expected: Verdict = if is_low or is_high { :incomplete } else { :passed }
+  expect inspect(blocks(points), plan)?.judgment.verdict == expected
 }
