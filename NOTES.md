@@ -23,12 +23,14 @@
    quarter, never passes, wherever it lies.
 
 ## Other rules
-- Length has no tolerance of its own. A section that's short or long by more than about a ring's
-  height is incomplete, and a smaller error isn't noticed.
+- Length has no tolerance of its own. A section that's short or long at either end by more than about
+  a ring's height is incomplete, and a smaller error isn't noticed. Nor is wall that's missing within
+  `--end-margin`.
 - Every patch is required unless it's skipped.
 - A scan is incomplete if a required patch has too few points, a ring with a required patch has points
-  in less than two thirds of its patches, the center line doesn't settle, or more than a ring's worth
-  of points carry on along the cone past its ends.
+  in less than two thirds of its patches, the center line doesn't settle, or the wall carries on past
+  an end. It does if the cone from 3/4 to 1 3/4 rings past that end has over a quarter as many points
+  as the nearest ring that's checked.
 - An incomplete scan is reported as that even if it also shows faults. They're still listed.
 - The center line has settled once it would move by less than 1/200 of the tolerance, or 1/10 if its
   moves have stopped shrinking. It gets 20 rounds.

@@ -54,7 +54,7 @@ pub type Grid {
   // These are rounded inward, to compare heights with.
   first_height: F32,
   last_height: F32,
-  length: F32,
+  length: F64,
 } where is_required.size == rings * sectors
 
 pub table GridProblem | message: LogLine {
@@ -83,7 +83,6 @@ pub fn Grid.new(
   })
 
   if not is_required.has(true) { fail :all_skipped }
-  high = length - end_margin
   Grid {
     rings,
     sectors,
@@ -91,8 +90,8 @@ pub fn Grid.new(
     low: end_margin,
     rings_per_millimeter: F64(rings) / span,
     first_height: -at_most(-end_margin),
-    last_height: at_most(high),
-    length: at_most(end_margin + high),
+    last_height: at_most(length - end_margin),
+    length,
   }
 }
 
@@ -107,7 +106,16 @@ pub inline fn Grid.rings_below(self, height: F32) -> F64 {
 
 pub fn Grid.degrees_at(self, sectors: F64) -> F64 { sectors * 360.0 / F64(@sectors) }
 
-pub inline fn Grid.is_past_an_end(self, height: F32) -> Bool { (height < 0.0) | (height > @length) }
+pub type End = bottom | top
+
+// Past each end of the drawing, a zone as tall as a ring is watched for more wall. It begins three
+// quarters of a ring out, clear of the floor, so a wall that's a ring too long fills a quarter of
+// it.
+pub inline fn Grid.is_in_overhang_zone(self, end: End, height: F32) -> Bool {
+  past = if end is :bottom { -F64(height) } else { F64(height) - @length }
+  rings = past * @rings_per_millimeter
+  (0.75 < rings) & (rings <= 1.75)
+}
 
 pub inline fn Grid.has_height(self, height: F32) -> Bool {
   (@first_height <= height) & (height <= @last_height)

@@ -14,7 +14,7 @@ pub fn summary(inspection: Inspection) -> Text {
   ]
   reasons = [
     "{survey.strays.with_commas()} off the wall",
-    "{(survey.overhang + survey.beyond_ends).with_commas()} beyond the ends",
+    "{survey.beyond_ends.with_commas()} beyond the ends",
     "{survey.skipped.with_commas()} in skipped patches",
   ]
 

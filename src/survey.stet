@@ -4,7 +4,7 @@ part proofs/survey
 import masks
 import parallel
 import ./gauge { Gauge, Reading, Readings }
-import ./grid { Grid }
+import ./grid { End, Grid }
 import ./points { Block }
 import ./rows { group_size, lanes, load_row, rows_in_group, store_row }
 import ./runs { add_runs, count_before, is_counted, no_patch, placed_before }
@@ -53,23 +53,27 @@ pub inline fn Tally.plus(self, other: Tally) -> Tally {
 pub data Survey {
   patches: List<Tally>,
   strays: Size = 0,
-  overhang: Size = 0,
   beyond_ends: Size = 0,
   skipped: Size = 0,
+  // Of the points beyond the ends, these are within tolerance in each overhang zone.
+  bottom_overhang: Size = 0,
+  top_overhang: Size = 0,
   reaches: List<List<Reach>> = [],  // of each group in each block
 }
 
 pub fn Survey.acceptable(self) -> Int { @patches.sum(tally => tally.acceptable) }
 pub fn Survey.out_of_tolerance(self) -> Int { @patches.sum(tally => tally.out_of_tolerance) }
-pub fn Survey.excluded(self) -> Int { @strays + @overhang + @beyond_ends + @skipped }
+pub fn Survey.excluded(self) -> Int { @strays + @beyond_ends + @skipped }
+
+pub fn Survey.overhang(self, end: End) -> Size {
+  if end is :bottom { @bottom_overhang } else { @top_overhang }
+}
 
 pub spec fn points_in(tallies: [Tally]) -> Int {
   tallies.sum(tally => tally.acceptable) + tallies.sum(tally => tally.out_of_tolerance)
 }
 
-pub spec fn Survey.counted(self) -> Int {
-  points_in(@patches) + @strays + @overhang + @beyond_ends + @skipped
-}
+pub spec fn Survey.counted(self) -> Int { points_in(@patches) + @strays + @beyond_ends + @skipped }
 
 // The three figures in the report cover all that's counted.
 pub proof fn figures_add_up(survey: Survey) {
@@ -158,9 +162,10 @@ fn merged(take parts: List<Survey>, size: Size) -> Survey {
   var whole = Survey {
     patches: parallel.filled_by(size, patch => merged_tally(parts, patch)),
     strays: parts.sum(part => part.strays),
-    overhang: parts.sum(part => part.overhang),
     beyond_ends: parts.sum(part => part.beyond_ends),
     skipped: parts.sum(part => part.skipped),
+    bottom_overhang: parts.sum(part => part.bottom_overhang),
+    top_overhang: parts.sum(part => part.top_overhang),
   }
 
   proof patches_add_up(parts, whole.patches)
@@ -252,7 +257,7 @@ simd fn Survey.place(
 
   (tolerance, stray) = (bands.tolerance, bands.stray)
   (by_ring, by_sector) = (Zoning.new(grid.rings), Zoning.new(grid.sectors))
-  var near = 0, outside = 0, overhang = 0
+  var near = 0, outside = 0, below = 0, above = 0
   var up = [u32(0); lanes], around = [u32(0); lanes]
   for row in 0..readings.count.round_up(group_size) / lanes {
     invariant row * lanes <= patches.size
@@ -294,17 +299,18 @@ simd fn Survey.place(
     near += is_near.count_ones()
     if is_outside != 0 {
       outside += is_outside.count_ones()
-      is_overhang = masks.bitmask_x16(k => {
-        (F64(deviations[k].abs()) <= tolerance) & grid.is_past_an_end(heights[k])
-      })
-
-      overhang += (is_outside & is_overhang).count_ones()
+      is_wall = is_outside & masks.bitmask_x16(k => F64(deviations[k].abs()) <= tolerance)
+      is_below = masks.bitmask_x16(k => grid.is_in_overhang_zone(:bottom, heights[k]))
+      is_above = masks.bitmask_x16(k => grid.is_in_overhang_zone(:top, heights[k]))
+      below += (is_wall & is_below).count_ones()
+      above += (is_wall & is_above).count_ones()
     }
   }
 
   @strays += readings.count - near
-  @overhang += overhang
-  @beyond_ends += outside - overhang
+  @beyond_ends += outside
+  @bottom_overhang += below
+  @top_overhang += above
 }
 
 inline fn union(row: [u32; lanes]) -> u32 {

@@ -29,9 +29,9 @@ test "an empty scan has empty patches" {
   expect survey.patches.all(tally => tally.points() == 0 and tally.mean() is none)
 }
 
-// Each spot is clear of the edges of its patch and its band. Rings -1 and 2 are beyond the ends.
+// Each spot is clear of the edges of its patch and its band. Only rings 0 and 1 are on the tube.
 data Spot {
-  ring: Int where -1 <= it <= 2,
+  ring: Int where -3 <= it <= 4,
   sector: Int where 0 <= it < 12,
   offset: Int where -60 <= it <= 60,
 }
@@ -49,9 +49,10 @@ test "each point is counted where it belongs, however the scan is split" (runs: 
   spots = runs.flat_map(run => run)
   near = spots.filter(spot => spot.deviation().abs() < 50.0)
   expect survey.strays == spots.size - near.size
-  past = near.filter(spot => spot.ring is -1 | 2)
-  expect survey.overhang == past.count(spot => spot.deviation().abs() < 5.0)
-  expect survey.beyond_ends == past.size - survey.overhang
+  expect survey.beyond_ends == near.count(spot => spot.ring < 0 or spot.ring > 1)
+  on_cone = near.filter(spot => spot.deviation().abs() < 5.0)
+  expect survey.bottom_overhang == on_cone.count(spot => spot.ring == -2)
+  expect survey.top_overhang == on_cone.count(spot => spot.ring == 3)
   expect survey.skipped == near.count(spot => spot.ring == 0 and spot.sector == 0)
   expect survey.patches[0].points() == 0
 
@@ -87,10 +88,13 @@ fn Survey.count(edit self, reading: Reading, grid: Grid, margin: F64, bands: Ban
   sector = (reading.direction * F32(grid.sectors)).to_int_clamped(0, grid.sectors - 1)
   if not (distance <= bands.stray) {
     @strays += 1
-  } else if not (0.0 <= height <= can.length) and distance <= bands.tolerance {
-    @overhang += 1
   } else if not (margin <= height <= can.length - margin) {
     @beyond_ends += 1
+    ring_height = (can.length - 2.0 * margin) / F64(grid.rings)
+    if distance <= bands.tolerance {
+      if 0.75 < -height / ring_height <= 1.75 { @bottom_overhang += 1 }
+      if 0.75 < (height - can.length) / ring_height <= 1.75 { @top_overhang += 1 }
+    }
   } else if not grid.is_required[ring * grid.sectors + sector] {
     @skipped += 1
   } else {
@@ -114,15 +118,16 @@ test "a survey agrees with the plain version, in a scanner's order or any other"
   if rng.chance(0.3) { rng.shuffle(edit points) }
 
   scan = points.chunks(rng.between(20, 700)).map(run => Block.of(run))
-  gauge = Gauge.new(can, CenterLine { bottom: setup.bottom + vec3(0.0, 0.0, 200.0 * rng.normal()) })
+  gauge = Gauge.new(can, CenterLine { bottom: setup.bottom + vec3(0.0, 0.0, 800.0 * rng.normal()) })
   (margin, door) = (100.0 * rng.float(), Area { low: 0.0, high: 1000.0, from: 300.0, to: 30.0 })
   grid = Grid.new(can.length, 1000.0, 12, margin, [door])
   bands = Bands { tolerance: 5.1, stray: 10.2 }
   (fast, plain) =
     (survey_scan(scan, gauge, grid, bands), plain_survey(scan, gauge, grid, margin, bands))
 
-  expect (fast.strays, fast.overhang, fast.beyond_ends, fast.skipped)
-    == (plain.strays, plain.overhang, plain.beyond_ends, plain.skipped)
+  expect (fast.strays, fast.beyond_ends, fast.skipped)
+    == (plain.strays, plain.beyond_ends, plain.skipped)
+  expect (fast.bottom_overhang, fast.top_overhang) == (plain.bottom_overhang, plain.top_overhang)
   for patch, tally in fast.patches {
     // The sums are added up in another order.
     Tally { deviation_sum, direction_sum, .. } = plain.patches[patch]

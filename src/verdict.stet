@@ -4,7 +4,7 @@
 import parallel
 import ./centering { Centered }
 import ./cone { CenterLine }
-import ./grid { Grid }
+import ./grid { End, Grid }
 import ./shape { Parts, Shape }
 import ./survey { Survey, Tally }
 
@@ -112,11 +112,27 @@ pub fn is_unmeasured(centered: Centered, grid: Grid, patch: Size) -> Bool {
   grid.is_required[patch] and centered.shapes[patch / grid.sectors] is none
 }
 
-// Whether the wall goes on past the drawing's ends, with more points than an average ring has. That
-// wall isn't checked, so either the drawing or the base is wrong. A floor has far fewer points
-// there.
-pub fn has_overhang(survey: Survey, grid: Grid) -> Bool {
-  survey.overhang * grid.rings > survey.acceptable() + survey.out_of_tolerance() + survey.skipped
+// Whether the wall goes on for more than about a ring past an end of the drawing. That wall isn't
+// checked, so either the drawing or the base is wrong.
+pub fn has_overhang(survey: Survey, grid: Grid, limits: Limits) -> Bool {
+  End.all.any(
+    end => 4 * survey.overhang(end) / grid.sectors > points_per_patch(survey, grid, limits, end)
+  )
+}
+
+// How many points a patch of wall gets at one end, going by the nearest required patches. The
+// end by the scanner can get a hundred times as many as the other. An end that's hardly scanned is
+// taken to get the minimum, so that a little clutter doesn't pass for wall there.
+fn points_per_patch(survey: Survey, grid: Grid, limits: Limits, end: End) -> Int {
+  nearest = match end {
+    :bottom => grid.is_required.find_where(is_required => is_required)
+    :top => grid.is_required.find_last_where(is_required => is_required)
+  }
+
+  ring = (nearest else panic("a grid has a required patch")) / grid.sectors
+  points = survey.patches.chunk(ring, grid.sectors).sum(tally => tally.points())
+  patches = grid.is_required.chunk(ring, grid.sectors).count(is_required => is_required)
+  max(points / patches, limits.min_points)
 }
 
 pub table Verdict | exit_code: u8 {
@@ -158,7 +174,7 @@ pub fn judge(centered: Centered, spots: [F64?], grid: Grid, limits: Limits) -> J
     parallel.filled_by(grid.size(), patch => finding_at(centered, spots, grid, limits, patch))
   has_gap = findings.any(finding => finding is :thin)
     or any patch in 0..grid.size() { is_unmeasured(centered, grid, patch) }
-    or has_overhang(centered.survey, grid)
+    or has_overhang(centered.survey, grid, limits)
   has_fault = findings.any(finding => finding is :faulty(_))
     or centered.shapes.any(found => found is some(shape) and limits.is_too_oval(shape))
     or limits.is_too_tilted(centered.line)
@@ -182,11 +198,9 @@ pub fn judge(centered: Centered, spots: [F64?], grid: Grid, limits: Limits) -> J
 
 spec fn is_fully_scanned(centered: Centered, grid: Grid, limits: Limits) -> Bool {
   survey = centered.survey
-  on_wall = survey.patches.sum(tally => tally.acceptable)
-    + survey.patches.sum(tally => tally.out_of_tolerance)
-    + survey.skipped
   centered.is_settled
-    and survey.overhang * grid.rings <= on_wall
+    and 4 * survey.bottom_overhang / grid.sectors <= points_per_patch(survey, grid, limits, :bottom)
+    and 4 * survey.top_overhang / grid.sectors <= points_per_patch(survey, grid, limits, :top)
     and every patch in 0..grid.size() {
       if grid.is_required[patch] {
         centered.survey.patches.get(patch) is some(tally)

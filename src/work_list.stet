@@ -12,7 +12,7 @@ pub fn work_list(inspection: Inspection) -> Text {
   work = work_for(inspection.judgment, inspection.plan.grid)
   reroll = oval_rows(inspection) + work.reroll.map(place => fault_row(inspection, place))
   var rescan = unmeasured_rows(inspection) + work.rescan.map(place => thin_row(inspection, place))
-  if has_overhang(inspection.centered.survey, inspection.plan.grid) {
+  if has_overhang(inspection.centered.survey, inspection.plan.grid, inspection.plan.limits) {
     rescan.push(row("too long", "past the ends", "all around", "check --length and --base"))
   }
 
