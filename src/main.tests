@@ -139,6 +139,14 @@ test "each option has its say in the verdict" with scenarios {
   })
 }
 
+test "a section that's 60 mm too wide doesn't pass for a lot of spikes" with scenarios {
+  with_scan(text_of(usual.points((_, _) => 30.0)), () => {
+    result = run_command("scan {coarse} --spikes 20")
+    expect result.stdout.contains("1,296: 0 acceptable")
+    expect result.exit_code == 1 and result.stdout.contains("too wide  0..3000 mm  all around")
+  })
+}
+
 test "a section that's more than a ring longer than its drawing doesn't pass" with scenarios {
   with_scan(text_of(slightly_oval()), () => {
     result =
