@@ -33,6 +33,16 @@ pub fn inspect(scan: [Block], plan: Plan) -> Inspection? {
     }
   }
 
+  // Whatever the limits allow, at least half of each required patch's points are within tolerance.
+  claim if result is some(inspection) and inspection.judgment.verdict is :passed {
+    every patch, is_required in plan.grid.is_required {
+      if is_required {
+        2 * points_in(scan, plan, inspection.centered.line, Counter { patch, only_out: true })
+          <= points_in(scan, plan, inspection.centered.line, Counter { patch, only_out: false })
+      }
+    }
+  }
+
   // The judgment is that of what's reported, against the plan's own limits.
   claim if result is some(inspection) {
     identical(inspection.plan, plan) and any judge(centered, _, grid, limits) returned judgment {
