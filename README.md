@@ -112,7 +112,7 @@ Proved:
 - Every point is counted exactly once, as acceptable, out of tolerance or excluded. Each required patch
   has just the points whose readings lie in it and within `--stray`, split at `--tolerance`.
 - A section never passes while a required patch has too few such points, or more that are out of
-  tolerance than `--spikes` allows.
+  tolerance than `--spikes` allows. Whatever that is, at least half have to be within tolerance.
 - A section passes exactly when its scan is complete and every figure is within its limit. That takes
   as given the fitted center line, the ovals, the patches' means, the spots that were found, and the
   count of points past the ends.

@@ -30,7 +30,7 @@ data Options {
   ring_height: Dimension = 250.0,  // the most that a patch may measure along the section
   sectors: Sectors = 72,  // how many patches go around it
   min_points: MinPoints = 10,  // how many points each patch needs
-  spikes: Size = 0,  // how many of a patch's points may be out of tolerance
+  spikes: Size = 0,  // how many of a patch's points may be out of tolerance, up to half of them
   stray: Positive = 100.0,  // exclude points further than this from the cone
   end_margin: NotNegative = 0.0,  // exclude this much of each end, as for a flange
   skip: List<Area>,  // exclude the patches at these heights and degrees, as for a door

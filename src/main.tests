@@ -127,7 +127,9 @@ test "each option has its say in the verdict" with scenarios {
     expect run_command("scan {coarse} --max-ovalness 3").exit_code == 1
     expect run_command("scan {coarse} --max-dent 0.001").exit_code == 1
     expect run_command("scan {coarse} --tolerance 0.5").exit_code == 1
-    expect run_command("scan {coarse} --tolerance 0.5 --spikes 20").exit_code == 0
+    expect run_command("scan {coarse} --tolerance 0.5 --spikes 20").exit_code == 1
+    expect run_command("scan {coarse} --tolerance 0.99").exit_code == 1
+    expect run_command("scan {coarse} --tolerance 0.99 --spikes 20").exit_code == 0
     expect run_command("scan {coarse} --min-points 20").exit_code == 3
     expect run_command("scan {coarse} --bottom 4040 --top 3940").exit_code == 1
     expect run_command("scan {coarse} --bottom 4040 --top 3940 --stray 16").exit_code == 3

@@ -15,7 +15,7 @@ pub data Limits {
   max_ovalness: F64,
   max_tilt: F64? = none,
   min_points: MinPoints,
-  spikes: Size = 0,  // how many of a patch's points may be out of tolerance
+  spikes: Size = 0,  // how many of a patch's points may be out of tolerance, up to half of them
 }
 
 // A patch that's deeper than this is part of any dent or bulge that it touches, even if it's sound.
@@ -76,7 +76,8 @@ fn judge_patch(tally: Tally, smooth: Parts?, limits: Limits, spot: F64? = none) 
     return :faulty(Fault { cause: :local, side, deviation, depth: depth.abs() })
   }
 
-  if tally.out_of_tolerance <= limits.spikes { return :sound }
+  // If most of a patch's points are out, they're the wall and not spikes.
+  if tally.out_of_tolerance <= min(limits.spikes, tally.acceptable) { return :sound }
   deviation = tally.worst()
   cause = if smooth is some(parts) { main_cause(deviation, parts) } else { :unknown }
   :faulty(Fault { cause, side: side_of(deviation), deviation, depth: none })
@@ -167,6 +168,7 @@ pub fn judge(centered: Centered, spots: [F64?], grid: Grid, limits: Limits) -> J
         == (grid.is_required[patch]
           and has_enough
           and not (tally.out_of_tolerance <= limits.spikes
+            and tally.out_of_tolerance <= tally.acceptable
             and is_smooth_at(centered, spots, grid, limits, patch)))
   }
 
@@ -222,6 +224,7 @@ spec fn is_within_limits(centered: Centered, spots: [F64?], grid: Grid, limits: 
         and centered.shapes.get(patch / grid.sectors) is some(some(shape))
         and tally.mean() is some(mean) {
       tally.out_of_tolerance <= limits.spikes
+        and tally.out_of_tolerance <= tally.acceptable
         and (mean.deviation - shape.parts_around(mean.direction, grid.sectors).total()).abs()
           <= limits.max_dent
         and if spots.get(patch) is some(some(depth)) {

@@ -123,6 +123,12 @@ test "one point out of tolerance fails a patch, unless spikes are allowed" {
   expect judge_patch(tally, flat, Limits { ..strict, spikes: 1 }) == :sound
 }
 
+test "spikes may be half of a patch's points, and no more" {
+  limits = Limits { ..lenient, spikes: 100 }
+  expect judge_patch(Tally { acceptable: 5, out_of_tolerance: 5 }, none, limits) == :sound
+  expect judge_patch(Tally { acceptable: 5, out_of_tolerance: 6 }, none, limits) is :faulty(_)
+}
+
 test "a gap comes before a fault" {
   judgment = judge_wall((height, degrees) => if is_in(7, height, degrees) { none } else { 9.0 })
   expect judgment.verdict == :incomplete and not faults(judgment).is_empty()
