@@ -206,6 +206,13 @@ test "a scan that can't be used" with scenarios {
   })
 }
 
+test "a dent isn't lost because its lines end in a carriage return alone" with scenarios {
+  joined = text_of(slightly_oval()) + text_of(usual.points(battered)).replace("\n", " 255\r")
+  with_scan(joined, () => {
+    expect refusal("scan {coarse}").starts_with("roundness: line 1297: ")
+  })
+}
+
 test "options that make no sense are refused" with scenarios {
   with_scan("", () => {
     expect refusal("scan").contains("--bottom")
