@@ -73,6 +73,19 @@ test "damaged lines are read or refused in the same way" (seed: u32, unit: Unit)
   }
 }
 
+// Whatever ends a line or damages a file, the point after it mustn't go uncounted.
+test "a line is refused if a control character could hide another in it" (seed: u32) {
+  var rng = random.new(seed)
+  lines = even_text(edit rng, rng.between(2, 40)).utf8_lossy().split('\n').map(line => "{line}")
+  for control in [0, '\r', u8(rng.between(0, 8)), u8(rng.between(11, 31))] {
+    at = rng.below(lines.size - 2)
+    front = one_of(edit rng, ["{lines[at]}", "{lines[at]}", " {lines[at]}", "# x y z", "//X,Y,Z"])
+    joined = "{front}{Char(control)}{lines[at + 1]}"
+    text = (lines[..at] + [joined] + lines[at + 2..]).join("\n")
+    expect part_of(text).bad_line == at + 1
+  }
+}
+
 test "no byte anywhere in a line is misread" {
   line = each("-1.25 123.5 -54321.0625 7\n", "1234.5,-0.0,12345678.9\r\n")
   at = each(0..line.size)
