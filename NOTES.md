@@ -51,6 +51,8 @@
 - Rings are of equal height, there are at least two, and the map labels each with its lower edge.
 - A point with a coordinate of `nan` or `inf` is counted as excluded.
 - The separators within a line have to be the same, so that decimal commas are refused.
+- Lines end in LF or CR LF. Any other control character within a line, apart from a tab, is refused,
+  even in a further column or a comment.
 - `--stray` has to be at least twice `--tolerance` and `--max-dent`.
 - Diameters and lengths are from 1 mm to 1 km. There are 12 to 3,600 sectors, and at most a million
   patches.

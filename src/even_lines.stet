@@ -3,6 +3,7 @@
 part proofs/even_lines
 
 import masks
+import cpu/simd512
 import ./columns { Column, Scale }
 import ./decimal_rows {
   Ending, Form, Places, read_decimals, start_decimals, window_size, window_text,
@@ -12,7 +13,7 @@ import ./lines {
   decimal_is_point, empty_text_has_none, is_between_lines, may_start_decimal, one_more_line,
   points_in_text,
 }
-import ./points { Block, Unit, separators }
+import ./points { Block, Unit, is_control, separators }
 import ./rows { lanes, rows_for }
 
 // No line with three decimals is shorter than this one.
@@ -35,6 +36,7 @@ pub fn EvenReader.read(edit self, window: [u8], size: Size, unit: Unit) -> Block
   }
 
   (x, y, z) = try layout_of(window[..size])
+  if has_stray_control(window, size) { return none }
   @starts.grow_to(most_lines + 128, 0)
   count = try find_starts(window, size, edit @starts)
 
@@ -102,6 +104,20 @@ fn last_field(text: [u8], value: F64, ending: Ending) -> Field? {
   places = try Places.of(text.size - 1 - try text.find_last('.'))
   whole = try value.to_int(-99_999_999, 99_999_999)
   Field { form: Form.new(places, ending), near: if whole.abs() < 10_000 { 0 } else { i32(whole) } }
+}
+
+// Whether there's a control character that's no part of a line's end.
+simd fn has_stray_control(window: [u8], size: Size) -> Bool {
+  require size < window.size
+
+  simd512.enable()
+  var found = u8(0)
+  for at in 0..size {
+    ends_line = (window[at] == '\n') | ((window[at] == '\r') & (window[at + 1] == '\n'))
+    found |= if is_control(window[at]) & (not ends_line) { 1 } else { 0 }
+  }
+
+  found != 0
 }
 
 // Returns the number of lines, or none if they're too many to have three decimals each.

@@ -209,7 +209,7 @@ test "a scan that can't be used" with scenarios {
 test "a dent isn't lost because its lines end in a carriage return alone" with scenarios {
   joined = text_of(slightly_oval()) + text_of(usual.points(battered)).replace("\n", " 255\r")
   with_scan(joined, () => {
-    expect refusal("scan {coarse}").starts_with("roundness: line 1297: ")
+    expect refusal("scan {coarse}").starts_with("roundness: line 1297: has a control character")
   })
 }
 

@@ -3,6 +3,9 @@
 // Each line has x, y and z, and then any other columns, such as a color. Blanks, commas or
 // semicolons separate them. Empty lines and those that begin with # or // hold no point. A scanner
 // writes "nan" where its beam didn't return, and that's still a point, which will be excluded.
+//
+// Other columns and comments aren't read, but a control character in one is refused. It could be
+// another kind of line end, or damage, and the points after it would be lost.
 import vectors { Vec3, vec3 }
 import ./columns { Column, Word }
 import ./decimals { decimal_at }
@@ -106,10 +109,15 @@ fn make_pool(edit blocks: [Block], size: Size) {
 
 pub fn point_count(scan: [Block]) -> Int { scan.sum(block => block.size()) }
 
-pub data BadLine { number: Int }
+pub table LineProblem | message: LogLine {
+  no_point            | "expected three numbers, for x, y and z"
+  control             | "has a control character, such as a carriage return with no line feed"
+}
+
+pub data BadLine { number: Int, problem: LineProblem }
 
 BadLine is Shown {
-  fn text(self) -> LogLine { "line {@number}: expected three numbers, for x, y and z" }
+  fn text(self) -> LogLine { "line {@number}: {@problem.message}" }
 }
 
 // Reads whole lines of a scan, which come after `lines_before` others.
@@ -164,7 +172,12 @@ inline fn usual_line(text: [u8], at: Size) -> (Point, Size)? {
   if next == '\n' { return (point, after_z) }
   if next == '\r' and second == '\n' { return (point, after_z + 1) }
   if next != separator or separators.has(second) { return none }
-  (point, after_z + text[after_z..].find_or_end('\n'))
+
+  // Further columns go on to the first control character, which has to end the line.
+  stop = after_z + try text[after_z..].find_in(controls)
+  end = if text[stop] == '\r' { stop + 1 } else { stop }
+  if text.get(end) != '\n' { return none }
+  (point, end)
 }
 
 // Returns the line's point, if it has one, and the end of the line.
@@ -175,10 +188,14 @@ fn any_line(text: [u8], at: Size, number: Int) -> (Point?, Size) fails BadLine {
 
   end = at + text[at..].find_or_end('\n')
   line = text[at..end].trim()
+  if line.find_in(controls) is not none { fail BadLine { number, problem: :control } }
   if line.is_empty() or line.starts_with("#") or line.starts_with("//") { return (none, end) }
-  (parse_point(line) else fail BadLine { number }, end)
+  (parse_point(line) else fail BadLine { number, problem: :no_point }, end)
 }
 
+pub inline fn is_control(byte: u8) -> Bool { (byte < ' ') & (byte != '\t') }
+
+const controls = ascii_set_where(is_control)
 const blanks = ascii_set(" \t")
 pub const separators = ascii_set(" \t,;")
 

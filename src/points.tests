@@ -9,6 +9,7 @@ test "the ways that scanners write a point" {
     "1.5\t-2\t300\r\n",
     "  1.5   -2.000  +3e2  \n",
     "1.5,-2,300,255,0,0",
+    "1.5,-2,300,Tür\t7\r\r\n",
     "1.5 ; -2 ; 300 ; wall",
     "//X,Y,Z\n\n# a comment\n1.5, -2, 300\n\n",
   )
@@ -27,8 +28,8 @@ test "a beam that didn't return is still a point" {
 
 test "a line that isn't a point stops the reading" {
   line = each("1 2", "1", "x y z", "1 2 3x", "1,,2,3", "1,5 2,5 3,5", "1 2 3,5", "1 2 3\r4 5 6")
-  expect read_points("1 2 3\n\n{line}\n4 5 6\n") fails BadLine { number: 3 }
-  expect parse(line, :mm, lines_before: 40) fails BadLine { number: 41 }
+  expect read_points("1 2 3\n\n{line}\n4 5 6\n") fails BadLine { number: 3, .. }
+  expect parse(line, :mm, lines_before: 40) fails BadLine { number: 41, .. }
 }
 
 test "every point that's written is read back" (thousandths: List<(i32, i32, i32)>) {

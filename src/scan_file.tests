@@ -24,7 +24,10 @@ test "each line is read once, wherever the file is cut" {
 test "the first bad line is reported by its number, wherever the file is cut" {
   cuts = Cuts { stretch: each(1..30), piece: each(1, 7, 100) }
   bad = each("4 5", "\u{feff}4 5 6")
-  expect points_in_file("1 2 3\n\n{bad}\n7 8 9\nx\n", cuts) fails BadLine { number: 3 }
+  expect points_in_file("1 2 3\n\n{bad}\n7 8 9\nx\n", cuts) fails BadLine {
+    number: 3,
+    problem: :no_point,
+  }
 }
 
 test "a file that has become shorter isn't taken for a whole scan" {

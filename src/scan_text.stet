@@ -5,7 +5,7 @@ import ./lines { cut_keeps_points, empty_text_has_none, is_between_lines, points
 import ./points { BadLine, Block, Unit, parse }
 
 // Parts are read side by side, so a line's number counts from the start of its own part.
-pub data Part { blocks: List<Block> = [], lines: Size = 0, bad_line: Int? = none }
+pub data Part { blocks: List<Block> = [], lines: Size = 0, bad_line: BadLine? = none }
 
 pub spec fn Part.points(self) -> Int { @blocks.sum(block => block.size()) }
 
@@ -55,7 +55,7 @@ fn Part.read_uneven(edit self, text: [u8], unit: Unit) {
   claim @has_read(text, old self)
 
   block = parse(text, unit, @lines) catch bad {
-    @bad_line = bad.number
+    @bad_line = bad
     return
   }
 
@@ -68,7 +68,7 @@ pub fn Part.append(edit self, take next: Part) fails BadLine {
     next.bad_line is none and @points() == (old self).points() + next.points()
   }
 
-  if next.bad_line is some(number) { fail BadLine { number: @lines + number } }
+  if next.bad_line is some(bad) { fail BadLine { ..bad, number: @lines + bad.number } }
   @lines += next.lines
   @blocks.append(take next.blocks)
 }

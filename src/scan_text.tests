@@ -18,7 +18,7 @@ fn points_of(blocks: [Block]) -> List<Point> {
 fn expect_same_as_parse(text: [u8], unit: Unit) {
   part = part_of(text, unit)
   plain = parse(text, unit) catch bad {
-    expect part.bad_line == bad.number
+    expect part.bad_line == bad
     return
   }
 
@@ -82,7 +82,7 @@ test "a line is refused if a control character could hide another in it" (seed: 
     front = one_of(edit rng, ["{lines[at]}", "{lines[at]}", " {lines[at]}", "# x y z", "//X,Y,Z"])
     joined = "{front}{Char(control)}{lines[at + 1]}"
     text = (lines[..at] + [joined] + lines[at + 2..]).join("\n")
-    expect part_of(text).bad_line == at + 1
+    expect part_of(text).bad_line == BadLine { number: at + 1, problem: :control }
   }
 }
 
