@@ -68,4 +68,14 @@ pub fn Setup.clutter(self, count: Size) -> List<Point> {
   })
 }
 
+// Points on the four walls of a hall that's five diameters wide.
+pub fn Setup.hall(self, count: Size) -> List<Point> {
+  var rng = random.new(@seed + 2)
+  List.filled_by(count, index => {
+    (along, across) = (5.0 * rng.float() - 2.5, if index % 2 == 0 { 2.5 } else { -2.5 })
+    (x, y) = if index % 4 < 2 { (along, across) } else { (across, along) }
+    @bottom + vec3(x * @cone.bottom_diameter, y * @cone.bottom_diameter, rng.float() * @cone.length)
+  })
+}
+
 pub fn blocks(points: [Point]) -> List<Block> { points.chunks(1000).map(run => Block.of(run)) }

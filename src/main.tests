@@ -196,6 +196,13 @@ test "a noisy, oval section with a spike that's allowed has no dent" with scenar
   })
 }
 
+test "a good section passes though the hall has 95% of the points" with scenarios {
+  with_scan(text_of(slightly_oval() + usual.hall(25_000)), () => {
+    result = run_command("scan {coarse}")
+    expect result.exit_code == 0 and result.stdout.contains("26,296: 1,296 acceptable")
+  })
+}
+
 test "a scan that can't be used" with scenarios {
   with_scan("", () => {
     expect refusal("x {drawing}") == `roundness: "x": no such file or folder`
