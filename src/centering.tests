@@ -1,3 +1,4 @@
+import random
 import vectors { vec3 }
 import ./made_up { Setup, blocks, can, cos }
 import ./points { Point }
@@ -59,6 +60,35 @@ test "size, ovalness, a dent, clutter and a crowded side don't pull the line" {
 
   centered = center_points(setup, points)
   expect centered.is_settled and miss(centered.line, setup) < 0.2
+}
+
+// From half to 98% of the points are on the hall's walls, on its floor or in the air.
+test "the center line is found however little of the scan is the section" {
+  set_time_limit(120s)
+  seed = each(0..24)
+  var rng = random.new(seed)
+  setup = Setup {
+    cone: Kind.all[seed % 3].cone,
+    tilt_degrees: 10.0 * rng.float().powi(2),
+    toward_degrees: 360.0 * rng.float(),
+    rows: 18,
+    columns: 72,
+    seed,
+  }
+
+  others = 1296 * [1, 9, 19, 49][seed % 4]
+  on_walls = others * rng.below(3) / 2
+  room = setup.hall(on_walls) + setup.clutter(others - on_walls)
+
+  // Clutter that's within `stray` of the cone would rightly count as wall.
+  up = setup.place(vec3(0.0, 0.0, 1.0)) - setup.bottom
+  clear = room.filter(point => {
+    offset = point - setup.bottom
+    (offset.cross(up).length() - setup.cone.radius_at(offset.dot(up))).abs() > 200.0
+  })
+
+  centered = center_points(setup, setup.points((_, _) => 0.0) + clear)
+  expect centered.is_settled and miss(centered.line, setup) < 0.1
 }
 
 fn rough_wall(height: F64, degrees: F64) -> F64? {
