@@ -57,6 +57,9 @@ The z axis has to run roughly from the bottom end to the top, with the middle of
 z = 0 or at `--base`. The center line is then found wherever it is, at a tilt of up to about 10
 degrees, or less for a very short section. 0 degrees is toward +x, and 90 is toward +y.
 
+Up to about 98% of the points may be clutter, such as the hall. Crop the scan if there's more, or if
+it has another section of the same size, since only one of them is checked.
+
 Points more than 100 mm from the cone (`--stray`) are excluded. Use `--end-margin 50` to leave out a
 flange or the floor, and `--skip 500..2800,340..20` for a door or a support. `--help` lists the rest.
 

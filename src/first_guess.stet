@@ -2,13 +2,21 @@
 //
 // Three points at about the same height make a circle, and the centers of two circles make a line.
 // Of many such lines, the one whose cone lies closest to the sample wins. This is known as RANSAC.
+//
+// That takes three points in a row on the wall. So if most of the sample is clutter, it's tried
+// again on just the section's outline in a larger one.
 import random
 import vectors { vec3 }
 import ./cone { CenterLine, Cone }
 import ./gauge { Gauge }
+import ./grid { Grid }
+import ./medians { median }
+import ./outlines { on_outlines }
 import ./points { Block, Point, point_count }
+import ./survey { Bands, survey_scan }
 
 const sample_size = 4096
+const large_sample_size = 65_536
 const lines_to_try = 128
 
 // How far the wall may be from the cone on a guessed line.
@@ -17,8 +25,25 @@ pub fn rough_reach(cone: Cone) -> F64 { 0.025 * max(cone.bottom_diameter, cone.t
 // `base` is the z of the bottom end. Returns none if no circles of about the cone's size are found.
 pub fn guess_center_line(scan: [Block], cone: Cone, base: F64) -> CenterLine? {
   var rng = random.new(0)  // The same scan always gets the same answer.
-  var sample = spread_sample(scan, edit rng).filter(point => base <= point.z <= base + cone.length)
+  sample = between_ends(spread_sample(scan, edit rng), cone, base)
+  quick = best_line(sample, cone, base, edit rng)
+  good_enough = F64(sample.size) * rough_reach(cone) / 2.0  // as when half of it is clutter
+  if quick is some(line) and misfit(Block.of(sample), cone, line) <= good_enough { return line }
 
+  large = between_ends(spread_sample(scan, edit rng, large_sample_size), cone, base)
+  outlines = on_outlines(large, cone, base, rough_reach(cone))
+  outlined = best_line(outlines, cone, base, edit rng) else return quick
+
+  // Any clutter has a best outline, so it has to stand out, and by more than the quick guess does.
+  to_beat = quick.map(line => contrast(large, cone, line)) else 0.0
+  if contrast(large, cone, outlined) > max(to_beat, 0.0) { outlined } else { quick }
+}
+
+fn between_ends(points: [Point], cone: Cone, base: F64) -> List<Point> {
+  points.filter(point => base <= point.z <= base + cone.length)
+}
+
+fn best_line(take sample: List<Point>, cone: Cone, base: F64, edit rng: random.Rng) -> CenterLine? {
   // A scanner's own order would put three neighbors together, and they make a poor circle.
   rng.shuffle(edit sample)
   sample.sort_by(point => point.z)
@@ -34,9 +59,9 @@ pub fn guess_center_line(scan: [Block], cone: Cone, base: F64) -> CenterLine? {
 }
 
 // Takes one point at random from each of many equal stretches of the scan.
-fn spread_sample(scan: [Block], edit rng: random.Rng) -> List<Point> {
+fn spread_sample(scan: [Block], edit rng: random.Rng, size: Size = sample_size) -> List<Point> {
   total = point_count(scan)
-  count = min(total, sample_size)
+  count = min(total, size)
   var sample = List<Point>(), block = 0, passed = 0
   for stretch in 0..count {
     index = rng.between(total * stretch / count, total * (stretch + 1) / count - 1)
@@ -88,4 +113,16 @@ fn misfit(sample: Block, cone: Cone, line: CenterLine) -> F64 {
   }
 
   sum
+}
+
+// This is positive if most parts of the cone have over twice as many points near them as just
+// beside them. Clutter either crowds only a few parts, or is as thick beside them.
+fn contrast(sample: [Point], cone: Cone, line: CenterLine) -> F64 {
+  grid = Grid.new(cone.length, max(cone.length / 4.0, 1.0), 12) catch _ {
+    panic("any length has so coarse a grid")
+  }
+
+  bands = Bands { tolerance: rough_reach(cone), stray: 2.0 * rough_reach(cone) }
+  survey = survey_scan([Block.of(sample)], Gauge.new(cone, line), grid, bands)
+  median(survey.patches.map(tally => F64(tally.acceptable - 2 * tally.out_of_tolerance)))
 }

@@ -34,6 +34,13 @@ test "there's no guess without a cone of about the right size, at the right heig
     is none
 }
 
+test "an outline that's only part of a cone of another size is no guess" {
+  scan = blocks(Setup {}.points((_, _) => 0.0))
+  share = each(0.001, 0.8)
+  cone = Cone { ..can, bottom_diameter: 4000.0 * share, top_diameter: 3900.0 * share }
+  expect guess_center_line(scan, cone, 0.0) is none
+}
+
 test "a small scan is sampled whole, across empty blocks" {
   points = List.filled_by(5, i => vec3(F64(i), 0.0, 0.0))
   var rng = random.new(0)
