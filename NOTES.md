@@ -8,6 +8,23 @@
   Part of such a dent may be hidden, and the oval beside it is less certain. Ten of 160,000 made-up
   dents, all of that kind, read 70% to 80% of their depth, so one that's up to about 40% over
   `--max-dent` can pass.
+- **Should a scan pass if it's too sparse to show a dent?** A patch needs 10 points, but the search for
+  spots needs 50. With 36 in each, a 7 mm dent that's two patches across passes `--max-dent 4`, with no
+  warning. The default for `--min-points` could be 50 or 100, and such scans would be incomplete.
+- **Is a groove all the way around, or a flat over a third of the way, a dent?** Here they count as
+  size and ovalness, so at 7 mm deep both pass `--max-dent 4 --tolerance 8`. To catch them, the wall
+  would also have to be held to a straightedge along its length.
+- **Do a patch's points have to be spread over it?** Here they're only counted. Four points that are
+  each written ten times are enough. So is the rim of a patch whose other nine tenths are 150 mm in,
+  since those are taken for clutter. Asking for a spread would fail some line scanners' scans.
+- **Should a spike that's allowed be left out of its patch's mean?** Here it isn't, so one that's 90 mm
+  out among 17 points is a 5 mm bulge, even with `--spikes 1`. Leaving such points out would also make
+  a small, real dent read shallower.
+- **Should a last line with no line end be refused?** Here it's read, since some programs write one. If
+  the file was cut short within that line's z, the point is misplaced, and can be listed as a dent.
+- **What if a scan has two sections of the same size?** Here the one with more points is usually
+  checked, and the other is excluded. Only the report's center line says which. The scan could be
+  refused, or an option could say where to look.
 
 ## Rules that must always hold
 1. A section never passes while a required patch has too few scanned points.

@@ -80,10 +80,14 @@ points or more. So choose patches at most half as wide as the dents that matter,
 These are the limits:
 - A narrower dent reads shallower. One that's a patch across usually reads about two thirds of its
   depth, but can read under a tenth, and a smaller one is likely to be missed.
+- So does a very wide one, which is partly taken for size and ovalness. One of 120 degrees can read
+  under 60%, and five to eight around one ring can read half. A groove all the way around is no dent,
+  and only `--tolerance` limits it.
 - A patch with under 50 points is judged by its mean alone. A dent that's two patches across can then
   read as little as a fifth of its depth.
 - So can one that's no deeper than three times the noise, or five times if a door hides part of it.
-- Noise can add about its own size to a real dent or wave in the wall.
+- Noise can add about its own size to a real dent or wave in the wall. In a patch with few points, one
+  far spike can read as a dent, even if `--spikes` allows it.
 - A dent that touches a skipped area now and then reads only 70% to 80%. Of 160,000 made-up dents, ten
   did, and the rest read within the range.
 - Beside a wide skipped area the oval is less certain, and waves in the wall can read twice as deep as
@@ -118,7 +122,7 @@ Proved:
   tolerance than `--spikes` allows. Whatever that is, at least half have to be within tolerance.
 - A section passes exactly when its scan is complete and every figure is within its limit. That takes
   as given the fitted center line, the ovals, the patches' means, the spots that were found, and the
-  count of points past the ends.
+  counts of points near and past the ends.
 - A ring's well-scanned patches are searched for spots whenever a quick look at it, or at a neighbor,
   says that there may be one. No section passes with a spot found that's over `--max-dent`. The quick
   look and the search themselves are only tested.
@@ -138,10 +142,12 @@ Only tested:
   hold that to measured errors. A point that close to a limit may be counted on either side of it.
 - Which patch a height and a direction lie in, which patches are skipped, and for which reason a point
   is excluded.
+- That the section is found among clutter, and that a wall that's too long is noticed wherever the
+  scanner stood.
 - The fast sums, fitting and search for dents agree with plain versions in the tests.
 - The fitting finds the tilt, ovalness and dents that were built into made-up scans. That includes how
   deep a dent reads, that the quick look passes over none that's two patches across, and that noise and
-  lone points aren't taken for dents. No real scan has been tried.
+  lone points aren't taken for dents in a dense scan. No real scan has been tried.
 - How options become limits, which patches make one place, and the report's text, with its row for
   each place.
 
