@@ -1,7 +1,7 @@
 // These tests run the real main on a simulated machine.
 import vectors { vec3 }
 import server/scenarios { CommandResult, run_command }
-import ./made_up { Dent, Setup, cos }
+import ./made_up { Dent, Setup, cos, sin }
 import ./points { Point }
 
 const drawing =
@@ -193,6 +193,53 @@ test "a noisy, oval section with a spike that's allowed has no dent" with scenar
   wall = Setup { ..dense, noise: 1.7 }.points((_, degrees) => 4.0 * cos(2.0 * (degrees - 30.0)))
   with_scan(text_of(wall + [dense.place(vec3(0.0, 840.0, 260.0))]), () => {
     expect run_command("scan {short} --max-dent 4 --spikes 1").exit_code == 0
+  })
+}
+
+// This has 2 rings of 24 patches too.
+const ring_pair =
+  "--bottom 1500 --top 1490 --length 500 --tolerance 8 --max-ovalness 20 --max-dent 4 --sectors 24"
+
+// A line for a point of that section, which is 4 mm oval at the bottom and 8 mm at the top.
+fn line_at(height: F64, degrees: F64, deviation: F64 = 0.0) -> Text {
+  radius = 750.0 - height / 100.0 + (1.0 + height / 500.0) * cos(2.0 * (degrees - 30.0)) + deviation
+  (x, y) = (1000.0 + radius * cos(degrees), 2000.0 + radius * sin(degrees))
+  "{x.to_fixed(2)} {y.to_fixed(2)} {height.to_fixed(2)}\n"
+}
+
+// There's a point in the middle of each cell, unless `wall` hides it.
+fn lattice(rows: Int, columns: Int, wall: fn(F64, F64) -> F64?) -> Text {
+  var text = ""
+  for row in 0..rows {
+    for column in 0..columns {
+      height = (F64(row) + 0.5) * 500.0 / F64(rows)
+      degrees = (F64(column) + 0.5) * 360.0 / F64(columns)
+      if wall(height, degrees) is some(deviation) { text.add(line_at(height, degrees, deviation)) }
+    }
+  }
+
+  text
+}
+
+// The dent is two patches across, and lies where four of them meet.
+fn dented_lattice(rows: Int, columns: Int, depth: F64) -> Text {
+  dent = Dent { depth, height: 250.0, degrees: 90.0, length: 500.0, span_degrees: 38.2 }
+  lattice(rows, columns, (height, degrees) => dent.deviation(height, degrees))
+}
+
+test "a 7 mm dent with 36 points in each patch is to be scanned again" with scenarios {
+  with_scan(dented_lattice(12, 144, 7.0), () => {
+    result = run_command("scan {ring_pair}")
+    expect result.exit_code == 3
+    expect result.stdout.contains("0..500 mm  all around  48 patches with fewer than 50")
+  })
+}
+
+test "a quick look at it passes with a warning" with scenarios {
+  with_scan(dented_lattice(12, 144, 7.0), () => {
+    result = run_command("scan {ring_pair} --min-points 10")
+    expect result.exit_code == 0
+    expect result.stdout.contains("Warning      48 patches with fewer than 50 points")
   })
 }
 
