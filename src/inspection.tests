@@ -4,6 +4,8 @@ import vectors { vec3 }
 import ./grid { Area }
 import ./made_up { Dent, Setup, blocks, cos, sin }
 import ./points { Point }
+import ./summary { summary }
+import ./verdict { MinPoints }
 import ./work_list { work_list }
 
 const ring_height = 250.0
@@ -84,7 +86,7 @@ fn Section.scan(self, edit rng: Rng, dents: [Dent], noise: F64) -> List<Point> {
   points
 }
 
-fn Section.check(self, points: [Point], max_dent: F64) -> Inspection {
+fn Section.check(self, points: [Point], max_dent: F64, min_points: MinPoints = 10) -> Inspection {
   (cone, door_degrees) = (@setup.cone, 360.0 * F64(@door_sectors) / F64(@sectors))
   door = Area { low: 0.0, high: cone.length, from: 0.0, to: door_degrees }
   plan = Plan {
@@ -92,7 +94,7 @@ fn Section.check(self, points: [Point], max_dent: F64) -> Inspection {
     base: 0.0,
     grid: Grid.new(cone.length, ring_height, @sectors, skipped: [door]),
     bands: Bands { tolerance: 50.0, stray: 100.0 },
-    limits: Limits { max_dent, max_ovalness: 25.0, min_points: 10, spikes: @spikes },
+    limits: Limits { max_dent, max_ovalness: 25.0, min_points, spikes: @spikes },
   }
 
   inspect(blocks(points), plan) else panic("there's a cone")
@@ -184,6 +186,21 @@ test "a long dent that's barely over the limit is still one place" {
   depth = only_depth(section.check(points, 3.0))
   for margin in [0.1, 0.3] {
     expect only_depth(section.check(points, depth.abs() - margin)) == depth
+  }
+}
+
+// Each patch gets from 9 to 100 points.
+test "however sparse the scan, a 7 mm dent doesn't pass a limit of 4 mm without a warning" {
+  set_time_limit(120s)
+  var rng = random.new(each(0..100))
+  var section = draw_section(edit rng)
+  section.setup.rows = rng.between(3, 10) * section.rings
+  section.setup.columns = rng.between(3, 10) * section.sectors
+  points = section.scan(edit rng, [section.draw_dent(edit rng, 7.0)], noise: 0.3)
+
+  inspection = section.check(points, 4.0, one_of(edit rng, [1, 10, 49, 50]))
+  if inspection.judgment.verdict is :passed {
+    expect inspection.plan.limits.min_points < 50 and summary(inspection).contains("Warning")
   }
 }
 
