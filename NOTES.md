@@ -8,9 +8,6 @@
   Part of such a dent may be hidden, and the oval beside it is less certain. Ten of 160,000 made-up
   dents, all of that kind, read 70% to 80% of their depth, so one that's up to about 40% over
   `--max-dent` can pass.
-- **Should a scan pass if it's too sparse to show a dent?** A patch needs 10 points, but the search for
-  spots needs 50. With 36 in each, a 7 mm dent that's two patches across passes `--max-dent 4`, with no
-  warning. The default for `--min-points` could be 50 or 100, and such scans would be incomplete.
 - **Is a groove all the way around, or a flat over a third of the way, a dent?** Here they count as
   size and ovalness, so at 7 mm deep both pass `--max-dent 4 --tolerance 8`. To catch them, the wall
   would also have to be held to a straightedge along its length.
@@ -38,6 +35,7 @@
 7. A line of the scan that can't be read stops the check. It's never skipped or guessed at.
 8. A well-scanned dent or bulge that's two patches across, and over `--max-dent` by more than a
    quarter, never passes, wherever it lies.
+9. A section never passes without a warning while a required patch has fewer than 50 points.
 
 ## Other rules
 - Length has no tolerance of its own. A section that's short or long at either end by more than about

@@ -72,7 +72,7 @@ flange or the floor, and `--skip 500..2800,340..20` for a door or a support. `--
 | Ovalness | The longest minus the shortest diameter of the oval that fits a ring | `--max-ovalness` |
 | Dent or bulge | How far a patch's deepest spot, or its mean if that's further, is from that oval | `--max-dent` |
 
-A patch is 250 mm by 5 degrees and needs 10 points (`--ring-height`, `--sectors`, `--min-points`).
+A patch is 250 mm by 5 degrees and needs 50 points (`--ring-height`, `--sectors`, `--min-points`).
 
 A smooth dent or bulge reads 80% to 110% of its depth, give or take the scanner's noise, if it's at
 least two patches across each way, spans at most 45 degrees, and each patch has 100 evenly spread

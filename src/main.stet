@@ -5,6 +5,7 @@ import ./grid { Area, Grid, Sectors }
 import ./inspection { Plan, inspect }
 import ./points { Unit, point_count }
 import ./scan_file { read_scan }
+import ./spots { enough_points }
 import ./summary { summary }
 import ./survey { Bands }
 import ./verdict { Limits, MinPoints }
@@ -29,7 +30,8 @@ data Options {
   base: F64 = 0.0,  // the scan's z at the middle of the bottom end, in mm
   ring_height: Dimension = 250.0,  // the most that a patch may measure along the section
   sectors: Sectors = 72,  // how many patches go around it
-  min_points: MinPoints = 10,  // how many points each patch needs
+  // how many points each patch needs; under 50 is for a quick look
+  min_points: MinPoints = enough_points,
   spikes: Size = 0,  // how many of a patch's points may be out of tolerance, up to half of them
   stray: Positive = 100.0,  // exclude points further than this from the cone
   end_margin: NotNegative = 0.0,  // exclude this much of each end, as for a flange

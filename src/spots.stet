@@ -16,7 +16,7 @@ import ./shape { Shape }
 import ./survey { Bands }
 
 // With fewer points than this, too many of a patch's cells are empty.
-const enough_points = 50
+pub const enough_points = 50
 
 // These are in cells.
 const spot_radius = 2

@@ -2,6 +2,7 @@
 import unicode
 import ./gauge { error_on_wall }
 import ./inspection { Inspection }
+import ./spots { enough_points }
 import ./verdict { Verdict }
 import ./wording { bearing, fixed, heights, signed }
 
@@ -18,16 +19,20 @@ pub fn summary(inspection: Inspection) -> Text {
     "{survey.skipped.with_commas()} in skipped patches",
   ]
 
-  rows: List<List<Text>> = [
+  var rows: List<List<Text>> = [
     ["Points", "{inspection.scanned.with_commas()}: {counts.join(", ")}"],
     ["Excluded", reasons.join(", ")],
     ["Center line", center_line(inspection)],
     ["Tilt", tilt(inspection)],
     ["Ovalness", ovalness(inspection)],
     ["Deviation", deviation(inspection)],
-    ["Verdict", verdict_text(inspection.judgment.verdict)],
   ]
 
+  if inspection.judgment.doubtful > 0 {
+    rows.push(["Warning", warning(inspection.judgment.doubtful)])
+  }
+
+  rows.push(["Verdict", verdict_text(inspection.judgment.verdict)])
   unicode.format_table(rows, [])
 }
 
@@ -68,6 +73,11 @@ fn deviation(inspection: Inspection) -> Text {
 
   error = (error_on_wall(inspection.plan.cone, max(highest, 0.0)) * 1000.0).ceil() / 1000.0
   "{signed(lowest)} to {signed(highest)} mm, with a rounding error of at most {fixed(error, 3)} mm"
+}
+
+fn warning(doubtful: Size) -> Text {
+  count = doubtful.with_noun("patch", "patches")
+  "{count} with fewer than {enough_points} points could hide a dent"
 }
 
 table verdict_text(verdict: Verdict) -> Str {

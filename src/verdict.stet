@@ -6,6 +6,7 @@ import ./centering { Centered }
 import ./cone { CenterLine }
 import ./grid { End, Grid }
 import ./shape { Parts, Shape }
+import ./spots { enough_points }
 import ./survey { Survey, Tally }
 
 pub type MinPoints = Int where it >= 1, "must be at least 1"
@@ -20,6 +21,9 @@ pub data Limits {
 
 // A patch that's deeper than this is part of any dent or bulge that it touches, even if it's sound.
 pub fn Limits.flank_depth(self) -> F64 { @max_dent / 2.0 }
+
+// A quick look accepts patches that could hide a dent, and warns of them.
+pub fn Limits.is_quick_look(self) -> Bool { @min_points < enough_points }
 
 // `unknown` is for a ring that has no shape.
 pub type Cause = local | oval | size | bend | unknown
@@ -113,6 +117,16 @@ pub fn is_unmeasured(centered: Centered, grid: Grid, patch: Size) -> Bool {
   grid.is_required[patch] and centered.shapes[patch / grid.sectors] is none
 }
 
+// How many required patches could hide a dent.
+fn count_doubtful(survey: Survey, grid: Grid) -> Size {
+  var count = 0
+  for patch, is_required in grid.is_required {
+    if is_required and survey.patches[patch].points() < enough_points { count += 1 }
+  }
+
+  count
+}
+
 // Whether the wall goes on for more than about a ring past an end of the drawing. That wall isn't
 // checked, so either the drawing or the base is wrong.
 pub fn has_overhang(survey: Survey, grid: Grid, limits: Limits) -> Bool {
@@ -145,6 +159,7 @@ pub table Verdict | exit_code: u8 {
 pub data Judgment {
   findings: List<Finding>,
   flanks: List<Side?>,  // each patch's side, if it's deeper than the flank depth
+  doubtful: Size,       // how many patches a quick look warns of
   verdict: Verdict,
 }
 
@@ -195,7 +210,8 @@ pub fn judge(centered: Centered, spots: [F64?], grid: Grid, limits: Limits) -> J
     if depth.abs() > limits.flank_depth() { some(side_of(depth)) } else { none }
   })
 
-  Judgment { findings, flanks, verdict }
+  doubtful = if limits.is_quick_look() { count_doubtful(centered.survey, grid) } else { 0 }
+  Judgment { findings, flanks, doubtful, verdict }
 }
 
 spec fn is_fully_scanned(centered: Centered, grid: Grid, limits: Limits) -> Bool {

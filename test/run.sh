@@ -53,11 +53,13 @@ test "$(grep -c '^  dent\|^  bulge' out)" = 1
 grep -Eq '^  dent  750..1250 mm  85..95 deg .*, (8|9|10)\.[0-9]+ mm deep' out
 
 python3 "$make_scan" 400000 good > good.xyz
-expect_exit 0 "$PROGRAM" good.xyz $drawing
+expect_exit 3 "$PROGRAM" good.xyz $drawing
+expect_exit 0 "$PROGRAM" good.xyz $drawing --min-points 10
+expect_text out 'could hide a dent'
 expect_text out 'Verdict      PASS'
 
 awk '!($1 > 7000 && $3 > 9000 && $3 < 9600)' good.xyz > shadowed.xyz
-expect_exit 3 "$PROGRAM" shadowed.xyz $drawing
+expect_exit 3 "$PROGRAM" shadowed.xyz $drawing --min-points 10
 expect_text out 'too few points  9000..9'
 
 # These checksums are of the reports from before any tuning, which mustn't change an answer.
