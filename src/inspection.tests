@@ -220,6 +220,19 @@ const plain = Section {
 // It lies where four patches meet.
 const small = Dent { depth: 3.0, height: 250.0, degrees: 90.0, length: 500.0, span_degrees: 30.0 }
 
+test "a dent that fails doesn't pass once a shadow all around hides it" {
+  set_time_limit(120s)
+  cone = Cone { bottom_diameter: 4300.0, top_diameter: 4300.0, length: 500.0 }
+  section = Section { ..plain, setup: Setup { cone, rows: 100, columns: 2160 }, sectors: 72 }
+  dent = Dent { ..small, depth: 10.0, span_degrees: 13.3 }
+  points = section.setup.points((height, degrees) => dent.deviation(height, degrees))
+  expect section.check(points, 4.0, 50).judgment.verdict == :failed
+
+  // Each patch keeps 180 of its 1,500 points.
+  shadowed = points.filter(point => not (30.0 < point.z < 470.0))
+  expect section.check(shadowed, 4.0, 50).judgment.verdict == :incomplete
+}
+
 test "spikes that cancel a dent in its patches' means don't hide it" {
   var points = plain.setup.points((height, degrees) => small.deviation(height, degrees))
   for x in [-9.0, 9.0] {

@@ -245,6 +245,23 @@ test "a quick look at it passes with a warning" with scenarios {
   })
 }
 
+// The shadow covers a quarter each of four patches, but two points are seen in one of those.
+fn shadowed_lattice() -> Text {
+  wall = lattice(24, 240, (height, degrees) => {
+    if 125.0 < height < 375.0 and 75.0 < degrees < 105.0 { none } else { 0.0 }
+  })
+
+  wall + line_at(200.0, 78.0) + line_at(200.0, 87.0)
+}
+
+test "a shadow where four patches meet is to be scanned again" with scenarios {
+  with_scan(shadowed_lattice(), () => {
+    result = run_command("scan {ring_pair}")
+    expect result.exit_code == 3
+    expect result.stdout.contains("75..105 deg  3 patches with fewer than 50 or an empty quarter")
+  })
+}
+
 test "a good section passes though the hall has 95% of the points" with scenarios {
   with_scan(text_of(slightly_oval() + usual.hall(25_000)), () => {
     result = run_command("scan {coarse}")
