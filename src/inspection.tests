@@ -204,6 +204,32 @@ test "however sparse the scan, a 7 mm dent doesn't pass a limit of 4 mm without 
   }
 }
 
+// Each patch would get 200 points. The shadow often lies across 0 degrees, at an end, on the edges
+// of patches or their halves, or right beside the skipped sectors.
+test "a good section passes, until a shadow as large as a patch falls anywhere on it" {
+  set_time_limit(120s)
+  var rng = random.new(each(0..60))
+  var section = Section { ..draw_section(edit rng), door_sectors: rng.below(3) }
+  section.setup.rows *= 2
+  (rings, sectors, door) = (F64(section.rings), F64(section.sectors), F64(section.door_sectors))
+  up = within(edit rng, 0.0, rings - 1.0)
+  around = within(edit rng, door, if door > 0.0 { sectors - 1.0 } else { sectors })
+  low = one_of(edit rng, [up, up, (2.0 * up).round() / 2.0, 0.0, rings - 1.0])
+  across_0 = if door > 0.0 { sectors - 1.0 } else { -rng.float() }
+  from = one_of(edit rng, [around, around, (2.0 * around).round() / 2.0, door, across_0])
+
+  whole = section.check(section.scan(edit rng, [], noise: 0.3), 4.0, one_of(edit rng, [49, 50]))
+  expect whole.judgment.verdict == :passed and not summary(whole).contains("Warning")
+
+  shadowed = section.setup.points((height, degrees) => {
+    aside = (degrees * sectors / 360.0 - from).floor_mod(sectors)
+    if low <= height / ring_height <= low + 1.0 and aside <= 1.0 { none } else { 0.0 }
+  })
+
+  expect section.check(shadowed, 4.0, 50).judgment.verdict == :incomplete
+  expect summary(section.check(shadowed, 4.0, 49)).contains("Warning")
+}
+
 const plain = Section {
   setup: Setup {
     cone: Cone { bottom_diameter: 2000.0, top_diameter: 2000.0, length: 500.0 },
