@@ -43,12 +43,36 @@ fn Area.has(self, height: F64, degrees: F64) -> Bool {
   is_around and @low <= height <= @high
 }
 
+// Edges that are this close, in millimeters or degrees, are one edge that was rounded in two ways.
+const same_edge = 1e-6
+
+// Whether the area has more than an edge in common with one that doesn't cross 0 degrees.
+fn Area.overlaps(self, other: Area) -> Bool {
+  is_around = if @from <= @to {
+    ranges_overlap(@from, @to, other.from, other.to)
+  } else {
+    ranges_overlap(@from, 360.0, other.from, other.to)
+      or ranges_overlap(0.0, @to, other.from, other.to)
+  }
+
+  is_around and ranges_overlap(@low, @high, other.low, other.high)
+}
+
+fn ranges_overlap(start: F64, end: F64, other_start: F64, other_end: F64) -> Bool {
+  min(end, other_end) - max(start, other_start) > same_edge
+}
+
+// A patch's middle height and middle direction cut it into quarters. The lower two come first, and
+// each pair runs counterclockwise.
+pub const quarters = 4
+
 // Patches are numbered ring by ring, from the bottom.
 pub type Grid {
   pub readonly rings: Int where 2 <= it <= max_patches,
   pub readonly sectors: Sectors,
   // A patch that isn't required is skipped, and its points are excluded.
   pub readonly is_required: List<Bool>,
+  skipped: List<Area>,
   low: F64,
   rings_per_millimeter: F64,
   // These are rounded inward, to compare heights with.
@@ -87,6 +111,7 @@ pub fn Grid.new(
     rings,
     sectors,
     is_required,
+    skipped,
     low: end_margin,
     rings_per_millimeter: F64(rings) / span,
     first_height: -at_most(-end_margin),
@@ -137,4 +162,25 @@ pub inline fn Grid.patch_at(self, height: F32, direction: F32) -> Size? {
 
   if not @has_height(height) { return none }
   Int(@ring_at(height)) * @sectors + @sector_at(direction)
+}
+
+// Which quarter of its patch a place is in. The middle lines belong to the later quarters.
+pub inline fn Grid.quarter_at(self, height: F32, direction: F32) -> u32 {
+  is_upper = @rings_below(height) - F64(@ring_at(height)) >= 0.5
+  is_further = direction * F32(@sectors) - F32(@sector_at(direction)) >= 0.5
+  (if is_upper { 2 } else { 0 }) + (if is_further { 1 } else { 0 })
+}
+
+// Whether a skipped area overlaps a quarter of a patch, which then needs no points.
+pub fn Grid.excuses(self, patch: Size, quarter: Size) -> Bool {
+  ring = F64(patch / @sectors) + 0.5 * F64(quarter / 2)
+  sector = F64(patch % @sectors) + 0.5 * F64(quarter % 2)
+  own = Area {
+    low: @height_at(ring),
+    high: @height_at(ring + 0.5),
+    from: @degrees_at(sector),
+    to: @degrees_at(sector + 0.5),
+  }
+
+  @skipped.any(area => area.overlaps(own))
 }
