@@ -44,7 +44,7 @@ pub fn center(scan: [Block], cone: Cone, base: F64, grid: Grid, bands: Bands) ->
   // From a guess, much of the wall could look like strays, so the first round takes in more.
   wide = Bands { ..bands, stray: max(bands.stray, rough_reach(cone)) }
   rough_shapes =
-    ring_shapes(survey_scan(scan, Gauge.new(cone, line), grid, wide, notes_reaches: false), grid)
+    ring_shapes(survey_scan(scan, Gauge.new(cone, line), grid, wide, is_rough: true), grid)
   if drift_of(rough_shapes, grid) is some(drift) { line = follow(line, drift) }
 
   var rounds = 1, last_move = F64.infinity()

@@ -4,9 +4,9 @@ part proofs/survey
 import masks
 import parallel
 import ./gauge { Gauge, Reading, Readings }
-import ./grid { End, Grid }
+import ./grid { End, Grid, quarters }
 import ./points { Block }
-import ./rows { group_size, lanes, load_row, rows_in_group, store_row }
+import ./rows { group_size, lanes, load_row, rows_for, rows_in_group, store_row }
 import ./runs { add_runs, count_before, is_counted, no_patch, placed_before }
 import ./zones { Reach, Zoning }
 
@@ -52,6 +52,7 @@ pub inline fn Tally.plus(self, other: Tally) -> Tally {
 
 pub data Survey {
   patches: List<Tally>,
+  is_seen: List<Bool> = [],  // whether each quarter of each patch has a point within `stray`
   strays: Size = 0,
   beyond_ends: Size = 0,
   skipped: Size = 0,
@@ -67,6 +68,12 @@ pub fn Survey.excluded(self) -> Int { @strays + @beyond_ends + @skipped }
 
 pub fn Survey.overhang(self, end: End) -> Size {
   if end is :bottom { @bottom_overhang } else { @top_overhang }
+}
+
+pub fn Survey.has_empty_quarter(self, grid: Grid, patch: Size) -> Bool {
+  any quarter in 0..quarters {
+    not @is_seen[patch * quarters + quarter] and not grid.excuses(patch, quarter)
+  }
 }
 
 pub spec fn points_in(tallies: [Tally]) -> Int {
@@ -121,12 +128,13 @@ const part_count = 8
 
 fn part_start(scan: [Block], part: Int) -> Int { scan.size * part / part_count }
 
+// A rough survey saves time by noting no reaches and no quarters.
 pub fn survey_scan(
   scan: [Block],
   gauge: Gauge,
   grid: Grid,
   bands: Bands,
-  notes_reaches: Bool = true,
+  is_rough: Bool = false,
 ) -> Survey {
   claim result.is_of(scan, gauge, grid, bands)
 
@@ -136,7 +144,7 @@ pub fn survey_scan(
       gauge,
       grid,
       bands,
-      notes_reaches,
+      is_rough,
     )
   })
 
@@ -161,6 +169,7 @@ fn merged(take parts: List<Survey>, size: Size) -> Survey {
 
   var whole = Survey {
     patches: parallel.filled_by(size, patch => merged_tally(parts, patch)),
+    is_seen: parallel.filled_by(size * quarters, i => parts.any(part => part.is_seen[i])),
     strays: parts.sum(part => part.strays),
     beyond_ends: parts.sum(part => part.beyond_ends),
     skipped: parts.sum(part => part.skipped),
@@ -201,22 +210,25 @@ fn survey_blocks(
   gauge: Gauge,
   grid: Grid,
   bands: Bands,
-  notes_reaches: Bool,
+  is_rough: Bool,
 ) -> Survey {
   claim result.has_all_of(blocks, gauge, grid, bands)
 
   var survey = Survey { patches: List.filled(grid.size(), Tally {}) }
   var readings = Readings.new(), patches = List<u32>()
+
+  // There's a spare quarter for the points that have no patch, which saves a branch.
+  var is_seen = List.filled(grid.size() * quarters + 1, false)
   for index, block in blocks {
     invariant survey.has_all_of(blocks[..index], gauge, grid, bands)
 
     gauge.measure_run(block, 0, block.size(), edit readings)
     patches.grow_to(readings.heights.size, no_patch)
-    groups = if notes_reaches { block.size().ceil_div(group_size) } else { 0 }
+    groups = if is_rough { 0 } else { block.size().ceil_div(group_size) }
     var reaches = List.filled(groups, Reach {})
     next = blocks.get(index + 1) else block
     survey.place(readings, grid, bands, edit patches, edit reaches, next)
-    if notes_reaches { survey.reaches.push(reaches) }
+    if not is_rough { survey.reaches.push(reaches) }
     prove every counter: Counter {
       if counter.is_required(grid) {
         count_before(
@@ -232,9 +244,25 @@ fn survey_blocks(
     }
 
     add_runs(edit survey.patches, readings, patches, bands.tolerance)
+    if not is_rough { mark_quarters(edit is_seen, readings, patches, grid) }
   }
 
-  survey
+  is_seen.truncate(grid.size() * quarters)
+  Survey { ..survey, is_seen }
+}
+
+simd fn mark_quarters(edit is_seen: [Bool], readings: Readings, patches: [u32], grid: Grid) {
+  spare = u32(grid.size() * quarters)
+  for row in 0..rows_for(readings.count) {
+    (heights, directions) = (load_row(readings.heights, row), load_row(readings.directions, row))
+    var found = load_row(patches, row)
+    for k in 0..lanes {
+      own = (found[k] *% quarters) +% grid.quarter_at(heights[k], directions[k])
+      found[k] = if found[k] != no_patch { own } else { spare }
+    }
+
+    for k in 0..lanes { is_seen[found[k]] = true }
+  }
 }
 
 // Finds each reading's patch, and counts those that have none. It fills in `reaches` unless that's

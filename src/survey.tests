@@ -23,6 +23,17 @@ test "a point at the very edge of a band is inside it" {
   expect (survey.acceptable(), survey.out_of_tolerance(), survey.strays) == (2, 3, 2)
 }
 
+test "a quarter is seen by a point that's out of tolerance, but not by one that's excluded" {
+  (y, z, is_seen) = each(
+    (1000.0, 1700.0, true),
+    (1049.0, 1700.0, true),
+    (1051.0, 1700.0, false),
+    (1000.0, 2001.0, false),
+  )
+  survey = survey_of_tube([Block.of([vec3(-1.0, y, z)])])
+  expect survey.is_seen == List.filled_by(24 * 4, i => is_seen and i == 15 * 4 + 2)
+}
+
 test "an empty scan has empty patches" {
   survey = survey_of_tube([])
   expect survey.patches.size == 24 and survey.excluded() == 0
@@ -73,7 +84,11 @@ test "each point is counted where it belongs, however the scan is split" (runs: 
 
 // The plain version counts one point at a time, and compares in double precision.
 fn plain_survey(scan: [Block], gauge: Gauge, grid: Grid, margin: F64, bands: Bands) -> Survey {
-  var survey = Survey { patches: List.filled(grid.size(), Tally {}) }
+  var survey = Survey {
+    patches: List.filled(grid.size(), Tally {}),
+    is_seen: List.filled(4 * grid.size(), false),
+  }
+
   for block in scan {
     readings = gauge.measure(block)
     for index in 0..readings.size() { survey.count(readings.at(index), grid, margin, bands) }
@@ -104,6 +119,10 @@ fn Survey.count(edit self, reading: Reading, grid: Grid, margin: F64, bands: Ban
     tally.direction_sum += F64(reading.direction)
     tally.lowest = min(tally.lowest, reading.deviation)
     tally.highest = max(tally.highest, reading.deviation)
+
+    up = (2.0 * grid.rings_below(reading.height)).to_int_clamped(0, 2 * grid.rings - 1)
+    around = (reading.direction * F32(2 * grid.sectors)).to_int_clamped(0, 2 * grid.sectors - 1)
+    @is_seen[4 * (ring * grid.sectors + sector) + 2 * (up % 2) + around % 2] = true
   }
 }
 
@@ -134,5 +153,8 @@ test "a survey agrees with the plain version, in a scanner's order or any other"
     expect tally.deviation_sum.is_near(deviation_sum, 1e-12)
     expect tally.direction_sum.is_near(direction_sum, 1e-12)
     expect Tally { ..tally, deviation_sum, direction_sum } == plain.patches[patch]
+    if grid.is_required[patch] {
+      expect fast.is_seen.chunk(patch, 4) == plain.is_seen.chunk(patch, 4)
+    }
   }
 }
