@@ -35,7 +35,10 @@
 7. A line of the scan that can't be read stops the check. It's never skipped or guessed at.
 8. A well-scanned dent or bulge that's two patches across, and over `--max-dent` by more than a
    quarter, never passes, wherever it lies.
-9. A section never passes without a warning while a required patch has fewer than 50 points.
+9. A section never passes without a warning while a required patch has fewer than 50 points or an
+   empty quarter.
+10. With `--min-points` at 50 or more, a section never passes with an unscanned rectangle of required
+    wall that's a patch tall and a patch wide, wherever it lies, unless a `--skip` area overlaps it.
 
 ## Other rules
 - Length has no tolerance of its own. A section that's short or long at either end by more than about

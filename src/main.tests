@@ -40,7 +40,7 @@ test "a good section's summary" with scenarios {
       Tilt         3.49 mm/m toward 70 deg
       Ovalness     4.00 mm (0.10%) at 2500..3000 mm, widest at 30 deg, within 20 mm
       Deviation    -1.00 to +1.00 mm, with a rounding error of at most 0.007 mm
-      Warning      144 patches with fewer than 50 points could hide a dent
+      Warning      144 patches with fewer than 50 points or an empty quarter could hide a dent
       Verdict      PASS
 
       """)
@@ -85,7 +85,7 @@ test "the whole report of a battered section" with scenarios {
       Tilt         3.49 mm/m toward 70 deg
       Ovalness     36.00 mm (0.92%) at 2500..3000 mm, widest at 45 deg, OVER the limit of 20 mm
       Deviation    -12.00 to +9.00 mm, with a rounding error of at most 0.007 mm
-      Warning      140 patches with fewer than 50 points could hide a dent
+      Warning      140 patches with fewer than 50 points or an empty quarter could hide a dent
       Verdict      FAIL
 
       """

@@ -77,7 +77,7 @@ fn deviation(inspection: Inspection) -> Text {
 
 fn warning(doubtful: Size) -> Text {
   count = doubtful.with_noun("patch", "patches")
-  "{count} with fewer than {enough_points} points could hide a dent"
+  "{count} with fewer than {enough_points} points or an empty quarter could hide a dent"
 }
 
 table verdict_text(verdict: Verdict) -> Str {

@@ -36,6 +36,7 @@ pub data Fault {
   depth: F64?,     // from its ring's shape, if that's over the limit
 }
 
+// A thin patch has too few points or, unless it's a quick look, an empty quarter.
 pub type Finding = skipped | thin | sound | faulty(Fault)
 
 // What the smooth shape of a patch's ring comes to in that patch.
@@ -53,6 +54,7 @@ pub fn finding_at(
   patch: Size,
 ) -> Finding {
   if not grid.is_required[patch] { return :skipped }
+  if not limits.is_quick_look() and centered.survey.has_empty_quarter(grid, patch) { return :thin }
   judge_patch(
     centered.survey.patches[patch],
     smooth_parts(centered, grid, patch),
@@ -121,7 +123,8 @@ pub fn is_unmeasured(centered: Centered, grid: Grid, patch: Size) -> Bool {
 fn count_doubtful(survey: Survey, grid: Grid) -> Size {
   var count = 0
   for patch, is_required in grid.is_required {
-    if is_required and survey.patches[patch].points() < enough_points { count += 1 }
+    is_sparse = survey.patches[patch].points() < enough_points
+    if is_required and (is_sparse or survey.has_empty_quarter(grid, patch)) { count += 1 }
   }
 
   count

@@ -106,8 +106,10 @@ fn unmeasured_rows(inspection: Inspection) -> List<Row> {
 
 fn thin_row(inspection: Inspection, place: Place) -> Row {
   count = place.patches.size.with_noun("patch", "patches")
-  needed = inspection.plan.limits.min_points
-  place_row("too few points", place, inspection.plan.grid, "{count} with fewer than {needed}")
+  limits = inspection.plan.limits
+  var detail = "{count} with fewer than {limits.min_points}"
+  if not limits.is_quick_look() { detail += " or an empty quarter" }
+  place_row("too few points", place, inspection.plan.grid, detail)
 }
 
 fn fault_row(inspection: Inspection, place: Place) -> Row {
