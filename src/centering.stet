@@ -37,6 +37,7 @@ pub fn center(scan: [Block], cone: Cone, base: F64, grid: Grid, bands: Bands) ->
   claim if result is some(centered) { centered.shapes.size == grid.rings }
   claim if result is some(centered) {
     centered.survey.is_of(scan, Gauge.new(cone, centered.line), grid, bands)
+      and centered.survey.has_quarters_of(scan, Gauge.new(cone, centered.line), grid, bands)
   }
 
   var line = try guess_center_line(scan, cone, base)

@@ -2,10 +2,10 @@
 import ./centering { Centered, center }
 import ./cone { CenterLine, Cone }
 import ./gauge { Gauge }
-import ./grid { Grid }
+import ./grid { Grid, quarters }
 import ./points { Block, point_count }
 import ./spots { look_closely }
-import ./survey { Bands, Counter }
+import ./survey { Bands, Counter, has_point_in }
 import ./verdict { Judgment, Limits, judge }
 
 // What the inspector asks for. `base` is the scan's z at the middle of the bottom end.
@@ -31,6 +31,31 @@ pub fn inspect(scan: [Block], plan: Plan) -> Inspection? {
             <= plan.limits.spikes
       }
     }
+  }
+
+  // Only a quick look has a warning. If a section passes without one, each required patch has 50
+  // points, and one in each quarter that no skipped area overlaps.
+  claim if result is some(Inspection { centered: Centered { line, .. }, judgment, .. }) {
+    (plan.limits.min_points < 50 or judgment.doubtful == 0)
+      and if judgment.verdict is :passed and judgment.doubtful == 0 {
+        every patch, is_required in plan.grid.is_required {
+          if is_required {
+            points_in(scan, plan, line, Counter { patch, only_out: false }) >= 50
+              and every quarter in 0..quarters {
+                plan.grid.excuses(patch, quarter)
+                  or has_point_in(
+                    scan,
+                    patch * quarters + quarter,
+                    Gauge.new(plan.cone, line),
+                    plan.grid,
+                    plan.bands,
+                  )
+              }
+          }
+        }
+      } else {
+        true
+      }
   }
 
   // Whatever the limits allow, at least half of each required patch's points are within tolerance.

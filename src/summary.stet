@@ -7,6 +7,11 @@ import ./verdict { Verdict }
 import ./wording { bearing, fixed, heights, signed }
 
 pub fn summary(inspection: Inspection) -> Text {
+  // There's a warning just above the verdict exactly when a patch is doubtful.
+  claim before unicode.format_table(rows, _) {
+    (rows[rows.size - 2][0] == "Warning") == (inspection.judgment.doubtful > 0)
+  }
+
   survey = inspection.centered.survey
   counts = [
     "{survey.acceptable().with_commas()} acceptable",

@@ -123,6 +123,38 @@ pub spec fn Survey.is_of(self, scan: [Block], gauge: Gauge, grid: Grid, bands: B
     }
 }
 
+// Quarters are numbered patch by patch.
+spec fn is_in_quarter(reading: Reading, quarter: Int, grid: Grid, bands: Bands) -> Bool {
+  F64(reading.deviation.abs()) <= bands.stray
+    and grid.patch_at(reading.height, reading.direction) is some(patch)
+    and patch * quarters + grid.quarter_at(reading.height, reading.direction) == quarter
+}
+
+pub spec fn has_point_in(
+  scan: [Block],
+  quarter: Int,
+  gauge: Gauge,
+  grid: Grid,
+  bands: Bands,
+) -> Bool {
+  any block in scan {
+    any i in 0..block.size() { is_in_quarter(gauge.reading(block, i), quarter, grid, bands) }
+  }
+}
+
+// Whether just those quarters are seen that a point lies in.
+pub spec fn Survey.has_quarters_of(
+  self,
+  scan: [Block],
+  gauge: Gauge,
+  grid: Grid,
+  bands: Bands,
+) -> Bool {
+  @is_seen.size == grid.size() * quarters and every quarter, is_seen in @is_seen {
+    is_seen == has_point_in(scan, quarter, gauge, grid, bands)
+  }
+}
+
 // This is fixed, so that the sums of floats are the same on any number of cores.
 const part_count = 8
 
@@ -137,6 +169,7 @@ pub fn survey_scan(
   is_rough: Bool = false,
 ) -> Survey {
   claim result.is_of(scan, gauge, grid, bands)
+  claim is_rough or result.has_quarters_of(scan, gauge, grid, bands)
 
   parts = parallel.filled_by(part_count, part => {
     survey_blocks(
@@ -167,6 +200,10 @@ fn merged(take parts: List<Survey>, size: Size) -> Survey {
     counter.value(result.patches) == parts.sum(part => counter.value(part.patches))
   }
 
+  claim result.is_seen.size == size * quarters and every quarter, is_seen in result.is_seen {
+    is_seen == any part in parts { part.is_seen.get(quarter) == true }
+  }
+
   var whole = Survey {
     patches: parallel.filled_by(size, patch => merged_tally(parts, patch)),
     is_seen: parallel.filled_by(size * quarters, i => parts.any(part => part.is_seen[i])),
@@ -194,6 +231,7 @@ inline fn merged_tally(parts: [Survey], patch: Size) -> Tally {
 fn Survey.exclude_skipped(edit self, grid: Grid) {
   proved require @patches.size == grid.size()
   claim @patches.size == grid.size(), @counted() == (old self).counted()
+  claim @is_seen == old @is_seen
   claim every counter: Counter {
     counter.value(@patches)
       == if counter.is_required(grid) { counter.value(old @patches) } else { 0 }
@@ -213,6 +251,7 @@ fn survey_blocks(
   is_rough: Bool,
 ) -> Survey {
   claim result.has_all_of(blocks, gauge, grid, bands)
+  claim is_rough or result.has_quarters_of(blocks, gauge, grid, bands)
 
   var survey = Survey { patches: List.filled(grid.size(), Tally {}) }
   var readings = Readings.new(), patches = List<u32>()
@@ -221,6 +260,9 @@ fn survey_blocks(
   var is_seen = List.filled(grid.size() * quarters + 1, false)
   for index, block in blocks {
     invariant survey.has_all_of(blocks[..index], gauge, grid, bands)
+    invariant is_rough or every quarter in 0..grid.size() * quarters {
+      is_seen[quarter] == has_point_in(blocks[..index], quarter, gauge, grid, bands)
+    }
 
     gauge.measure_run(block, 0, block.size(), edit readings)
     patches.grow_to(readings.heights.size, no_patch)
@@ -252,16 +294,44 @@ fn survey_blocks(
 }
 
 simd fn mark_quarters(edit is_seen: [Bool], readings: Readings, patches: [u32], grid: Grid) {
+  proved require is_seen.size == grid.size() * quarters + 1
+  proved require every i in 0..readings.count.round_up(lanes) {
+    i < patches.size and (patches[i] == no_patch or patches[i] < grid.size())
+  }
+
+  claim every quarter in 0..grid.size() * quarters {
+    is_seen[quarter]
+      == (old is_seen[quarter]
+        or is_marked(quarter, readings, patches, grid, readings.count.round_up(lanes)))
+  }
+
   spare = u32(grid.size() * quarters)
   for row in 0..rows_for(readings.count) {
-    (heights, directions) = (load_row(readings.heights, row), load_row(readings.directions, row))
-    var found = load_row(patches, row)
-    for k in 0..lanes {
-      own = (found[k] *% quarters) +% grid.quarter_at(heights[k], directions[k])
-      found[k] = if found[k] != no_patch { own } else { spare }
+    invariant every quarter in 0..grid.size() * quarters {
+      is_seen[quarter]
+        == (old is_seen[quarter] or is_marked(quarter, readings, patches, grid, row * lanes))
     }
 
-    for k in 0..lanes { is_seen[found[k]] = true }
+    (heights, directions) = (load_row(readings.heights, row), load_row(readings.directions, row))
+    placed = load_row(patches, row)
+    var found = [spare; lanes]
+    for k in 0..lanes {
+      own = (placed[k] *% quarters) +% grid.quarter_at(heights[k], directions[k])
+      found[k] = if placed[k] != no_patch { own } else { spare }
+    }
+
+    prove every k in 0..lanes {
+      found[k] == quarter_of(readings, patches, grid, row * lanes + k)
+    }
+
+    for k in 0..lanes {
+      invariant every quarter in 0..grid.size() * quarters {
+        is_seen[quarter]
+          == (old is_seen[quarter] or is_marked(quarter, readings, patches, grid, row * lanes + k))
+      }
+
+      is_seen[found[k]] = true
+    }
   }
 }
 

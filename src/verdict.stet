@@ -4,7 +4,7 @@
 import parallel
 import ./centering { Centered }
 import ./cone { CenterLine }
-import ./grid { End, Grid }
+import ./grid { End, Grid, quarters }
 import ./shape { Parts, Shape }
 import ./spots { enough_points }
 import ./survey { Survey, Tally }
@@ -121,8 +121,12 @@ pub fn is_unmeasured(centered: Centered, grid: Grid, patch: Size) -> Bool {
 
 // How many required patches could hide a dent.
 fn count_doubtful(survey: Survey, grid: Grid) -> Size {
+  claim result == range_list(0, grid.size()).count(patch => is_doubtful(survey, grid, patch))
+
   var count = 0
   for patch, is_required in grid.is_required {
+    invariant count == range_list(0, patch).count(earlier => is_doubtful(survey, grid, earlier))
+
     is_sparse = survey.patches[patch].points() < enough_points
     if is_required and (is_sparse or survey.has_empty_quarter(grid, patch)) { count += 1 }
   }
@@ -170,7 +174,7 @@ pub data Judgment {
 // costs less than rerolling.
 pub fn judge(centered: Centered, spots: [F64?], grid: Grid, limits: Limits) -> Judgment {
   require centered.survey.patches.size == grid.size(), centered.shapes.size == grid.rings
-  require spots.size == grid.size()
+  require spots.size == grid.size(), centered.survey.is_seen.size == grid.size() * quarters
 
   claim (result.verdict is :incomplete) == not is_fully_scanned(centered, grid, limits)
   claim (result.verdict is :passed)
@@ -180,7 +184,7 @@ pub fn judge(centered: Centered, spots: [F64?], grid: Grid, limits: Limits) -> J
   // The findings, from which the places are listed, name just the patches that are at fault.
   claim result.findings.size == grid.size() and every patch, finding in result.findings {
     tally = centered.survey.patches[patch]
-    has_enough = tally.acceptable + tally.out_of_tolerance >= limits.min_points
+    has_enough = has_enough_at(centered.survey, grid, limits.min_points, patch)
     (finding is :thin) == (grid.is_required[patch] and not has_enough)
       and (finding is :faulty(_))
         == (grid.is_required[patch]
@@ -189,6 +193,14 @@ pub fn judge(centered: Centered, spots: [F64?], grid: Grid, limits: Limits) -> J
             and tally.out_of_tolerance <= tally.acceptable
             and is_smooth_at(centered, spots, grid, limits, patch)))
   }
+
+  // A quick look warns of just the patches that the default minimum wouldn't accept.
+  claim result.doubtful
+    == if limits.min_points >= 50 {
+      0
+    } else {
+      range_list(0, grid.size()).count(patch => is_doubtful(centered.survey, grid, patch))
+    }
 
   findings =
     parallel.filled_by(grid.size(), patch => finding_at(centered, spots, grid, limits, patch))
@@ -224,11 +236,23 @@ spec fn is_fully_scanned(centered: Centered, grid: Grid, limits: Limits) -> Bool
     and 4 * survey.top_overhang / grid.sectors <= points_per_patch(survey, grid, limits, :top)
     and every patch in 0..grid.size() {
       if grid.is_required[patch] {
-        centered.survey.patches.get(patch) is some(tally)
-          and tally.acceptable + tally.out_of_tolerance >= limits.min_points
+        has_enough_at(survey, grid, limits.min_points, patch)
           and centered.shapes.get(patch / grid.sectors) is some(some(_))
       }
     }
+}
+
+// From a minimum of 50 on, each quarter needs a point too, unless a skipped area overlaps it.
+spec fn has_enough_at(survey: Survey, grid: Grid, min_points: Int, patch: Int) -> Bool {
+  survey.patches.get(patch) is some(tally)
+    and tally.acceptable + tally.out_of_tolerance >= min_points
+    and (min_points < 50 or every quarter in 0..quarters {
+      survey.is_seen.get(patch * quarters + quarter) == true or grid.excuses(patch, quarter)
+    })
+}
+
+spec fn is_doubtful(survey: Survey, grid: Grid, patch: Int) -> Bool {
+  grid.is_required.get(patch) == true and not has_enough_at(survey, grid, 50, patch)
 }
 
 spec fn is_within_limits(centered: Centered, spots: [F64?], grid: Grid, limits: Limits) -> Bool {

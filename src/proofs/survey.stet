@@ -45,6 +45,20 @@ spec fn are_placed(patches: [u32], readings: Readings, grid: Grid, bands: Bands,
   }
 }
 
+// A reading that has no patch gets the spare quarter.
+spec fn quarter_of(readings: Readings, patches: [u32], grid: Grid, i: Int) -> Int {
+  if 0 <= i < min(patches.size, readings.heights.size) and patches[i] != no_patch {
+    patches[i] * quarters + grid.quarter_at(readings.heights[i], readings.directions[i])
+  } else {
+    grid.size() * quarters
+  }
+}
+
+// Whether one of the readings before `end` was placed in a quarter.
+spec fn is_marked(quarter: Int, readings: Readings, patches: [u32], grid: Grid, end: Int) -> Bool {
+  any i in 0..end { quarter_of(readings, patches, grid, i) == quarter }
+}
+
 spec fn is_sum_at(tally: Tally, parts: [Survey], patch: Int) -> Bool {
   tally.acceptable == parts.sum(part => part.patches.get(patch)?.acceptable else 0)
     and tally.out_of_tolerance
