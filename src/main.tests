@@ -225,23 +225,87 @@ fn lattice(rows: Int, columns: Int, wall: fn(F64, F64) -> F64?) -> Text {
 
 // The dent is two patches across, and lies where four of them meet.
 fn dented_lattice(rows: Int, columns: Int, depth: F64) -> Text {
-  dent = Dent { depth, height: 250.0, degrees: 90.0, length: 500.0, span_degrees: 38.2 }
+  dent = Dent {
+    depth,
+    height: 250.0,
+    degrees: 90.0,
+    length: 500.0,
+    span_degrees: (500.0 / 747.5).to_degrees(),
+  }
+
   lattice(rows, columns, (height, degrees) => dent.deviation(height, degrees))
 }
 
 test "a 7 mm dent with 36 points in each patch is to be scanned again" with scenarios {
   with_scan(dented_lattice(12, 144, 7.0), () => {
     result = run_command("scan {ring_pair}")
-    expect result.exit_code == 3
-    expect result.stdout.contains("0..500 mm  all around  48 patches with fewer than 50")
+    expect result.exit_code == 3 and result.stdout == """
+           mm 0 deg 90    180   270    ovalness
+          250|????????????????????????|   7.0
+            0|????????????????????????|   5.0
+      . on the cone    + # outward by over 1/4, 1/2 of the tolerance    - = inward
+      D dent   B bulge   O I too far out, in   ? too few points   blank: skipped
+
+      Scan again
+        too few points  0..500 mm  all around  48 patches with fewer than 50 or an empty quarter
+
+      Points       1,728: 1,728 acceptable, 0 out of tolerance, 0 excluded
+      Excluded     0 off the wall, 0 beyond the ends, 0 in skipped patches
+      Center line  from x 1000.0, y 2000.0 mm, settled after 2 rounds
+      Tilt         0.01 mm/m toward 264 deg
+      Ovalness     7.03 mm (0.47%) at 250..500 mm, widest at 30 deg, within 20 mm
+      Deviation    -7.62 to +1.98 mm, with a rounding error of at most 0.002 mm
+      Verdict      INCOMPLETE: the scan can't show that the section is within its tolerances
+
+      """
   })
 }
 
 test "a quick look at it passes with a warning" with scenarios {
   with_scan(dented_lattice(12, 144, 7.0), () => {
     result = run_command("scan {ring_pair} --min-points 10")
-    expect result.exit_code == 0
-    expect result.stdout.contains("Warning      48 patches with fewer than 50 points")
+    expect result.exit_code == 0 and result.stdout == """
+           mm 0 deg 90    180   270    ovalness
+          250|.....--.................|   7.0
+            0|.....--.................|   5.0
+      . on the cone    + # outward by over 1/4, 1/2 of the tolerance    - = inward
+      D dent   B bulge   O I too far out, in   ? too few points   blank: skipped
+
+      Points       1,728: 1,728 acceptable, 0 out of tolerance, 0 excluded
+      Excluded     0 off the wall, 0 beyond the ends, 0 in skipped patches
+      Center line  from x 1000.0, y 2000.0 mm, settled after 2 rounds
+      Tilt         0.01 mm/m toward 264 deg
+      Ovalness     7.03 mm (0.47%) at 250..500 mm, widest at 30 deg, within 20 mm
+      Deviation    -7.62 to +1.98 mm, with a rounding error of at most 0.002 mm
+      Warning      48 patches with fewer than 50 points or an empty quarter could hide a dent
+      Verdict      PASS
+
+      """
+  })
+}
+
+test "50 points in each patch are enough to find a dent" with scenarios {
+  with_scan(dented_lattice(20, 120, 10.0), () => {
+    result = run_command("scan {ring_pair} --tolerance 20 --max-dent 7")
+    expect result.exit_code == 1 and result.stdout == """
+           mm 0 deg 90    180   270    ovalness
+          250|.....DD.................|   7.0
+            0|.....DD.................|   5.0
+      . on the cone    + # outward by over 1/4, 1/2 of the tolerance    - = inward
+      D dent   B bulge   O I too far out, in   ? too few points   blank: skipped
+
+      Reroll
+        dent  0..500 mm  75..105 deg  worst -10.61 mm, 0 points out, 9.32 mm deep
+
+      Points       2,400: 2,400 acceptable, 0 out of tolerance, 0 excluded
+      Excluded     0 off the wall, 0 beyond the ends, 0 in skipped patches
+      Center line  from x 1000.0, y 2000.0 mm, settled after 2 rounds
+      Tilt         0.00 mm/m
+      Ovalness     7.02 mm (0.47%) at 250..500 mm, widest at 30 deg, within 20 mm
+      Deviation    -10.61 to +1.98 mm, with a rounding error of at most 0.002 mm
+      Verdict      FAIL
+
+      """
   })
 }
 
@@ -257,8 +321,72 @@ fn shadowed_lattice() -> Text {
 test "a shadow where four patches meet is to be scanned again" with scenarios {
   with_scan(shadowed_lattice(), () => {
     result = run_command("scan {ring_pair}")
-    expect result.exit_code == 3
-    expect result.stdout.contains("75..105 deg  3 patches with fewer than 50 or an empty quarter")
+    expect result.exit_code == 3 and result.stdout == """
+           mm 0 deg 90    180   270    ovalness
+          250|.....??.................|   7.0
+            0|......?.................|   5.0
+      . on the cone    + # outward by over 1/4, 1/2 of the tolerance    - = inward
+      D dent   B bulge   O I too far out, in   ? too few points   blank: skipped
+
+      Scan again
+        too few points  0..500 mm  75..105 deg  3 patches with fewer than 50 or an empty quarter
+
+      Points       5,522: 5,522 acceptable, 0 out of tolerance, 0 excluded
+      Excluded     0 off the wall, 0 beyond the ends, 0 in skipped patches
+      Center line  from x 1000.0, y 2000.0 mm, settled after 3 rounds
+      Tilt         0.09 mm/m toward 273 deg
+      Ovalness     7.02 mm (0.47%) at 250..500 mm, widest at 30 deg, within 20 mm
+      Deviation    -2.00 to +1.99 mm, with a rounding error of at most 0.002 mm
+      Verdict      INCOMPLETE: the scan can't show that the section is within its tolerances
+
+      """
+  })
+}
+
+test "it passes if a skipped area overlaps it, or with a warning at a quick look" with scenarios {
+  with_scan(shadowed_lattice(), () => {
+    skipped = run_command("scan {ring_pair} --skip 130..370,80..100")
+    expect skipped.exit_code == 0 and skipped.stdout == """
+           mm 0 deg 90    180   270    ovalness
+          250|........................|   7.0
+            0|........................|   5.0
+      . on the cone    + # outward by over 1/4, 1/2 of the tolerance    - = inward
+      D dent   B bulge   O I too far out, in   ? too few points   blank: skipped
+
+      Points       5,522: 5,522 acceptable, 0 out of tolerance, 0 excluded
+      Excluded     0 off the wall, 0 beyond the ends, 0 in skipped patches
+      Center line  from x 1000.0, y 2000.0 mm, settled after 3 rounds
+      Tilt         0.09 mm/m toward 273 deg
+      Ovalness     7.02 mm (0.47%) at 250..500 mm, widest at 30 deg, within 20 mm
+      Deviation    -2.00 to +1.99 mm, with a rounding error of at most 0.002 mm
+      Verdict      PASS
+
+      """
+
+    quick = run_command("scan {ring_pair} --min-points 49")
+    warning =
+      "Warning      3 patches with fewer than 50 points or an empty quarter could hide a dent"
+    expect quick.exit_code == 0
+    expect quick.stdout == skipped.stdout.replace("Verdict", "{warning}\nVerdict")
+  })
+}
+
+test "only the quarters that an area overlaps are excused" with scenarios {
+  with_scan(shadowed_lattice(), () => {
+    options = "scan {ring_pair} --skip 250..370,80..100"
+    expect run_command("{options} --min-points 60").stdout.contains(
+      "too few points  0..250 mm  90..105 deg  1 patch with fewer than 60 or an empty quarter\n"
+    )
+    expect run_command("{options} --min-points 49").stdout
+      .contains("Warning      1 patch with fewer")
+  })
+}
+
+test "a faulty patch with an empty quarter is only listed to scan again" with scenarios {
+  with_scan(shadowed_lattice() + line_at(50.0, 95.0, 30.0), () => {
+    expect run_command("scan {ring_pair} --min-points 49").exit_code == 1
+    result = run_command("scan {ring_pair}")
+    expect result.exit_code == 3 and not result.stdout.contains("Reroll")
   })
 }
 
