@@ -1,6 +1,10 @@
 # Notes
 
 ## Open questions about the spec
+- **Should a wrong diameter always be refused?** Noise or clutter can put three points on a circle of
+  the drawing's size, and the report then says to scan again. With 0.5 mm of noise, that happens to
+  about half of the scans whose drawing is 15% off, and now and then if it's doubled. A stricter test
+  could also refuse a scan of just part of the right section, which gets a report today.
 - **Which rule wins when a dent is hardly deeper than the noise?** Rules 5 and 8 then pull apart. Here
   a spot has to stand out from the noise to count. With 1 mm of noise, a few dents in a hundred that
   are 2 mm deep and two patches across are judged by their patches' means alone, and can pass.
@@ -52,7 +56,8 @@
 - An incomplete scan is reported as that even if it also shows faults. They're still listed.
 - The center line has settled once it would move by less than 1/200 of the tolerance, or 1/10 if its
   moves have stopped shrinking. It gets 20 rounds.
-- A scan with no circles within a tenth of the drawing's diameter is refused as bad input.
+- A scan with no circles within a tenth of the drawing's diameter is refused as bad input. Three
+  points that make such a circle by chance can be enough for a report.
 - One point out of tolerance fails its patch, unless `--spikes` allows it. A point that's exactly at a
   limit is within it.
 - A patch that's out of tolerance is named for the largest of its causes: local, ovalness, size or

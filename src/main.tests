@@ -390,6 +390,12 @@ test "a faulty patch with an empty quarter is only listed to scan again" with sc
   })
 }
 
+test "a drawing with doubled diameters is refused, and no new scan is asked for" with scenarios {
+  with_scan(dented_lattice(20, 120, 10.0), () => {
+    expect refusal("scan {ring_pair} --bottom 3000 --top 2980").contains("found no such cone")
+  })
+}
+
 test "a good section passes though the hall has 95% of the points" with scenarios {
   with_scan(text_of(slightly_oval() + usual.hall(25_000)), () => {
     result = run_command("scan {coarse}")

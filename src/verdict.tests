@@ -129,6 +129,32 @@ test "spikes may be half of a patch's points, and no more" {
   expect judge_patch(Tally { acceptable: 5, out_of_tolerance: 6 }, none, limits) is :faulty(_)
 }
 
+// Noise can put three points on a circle of any size, and NOTES.md asks the owner about that.
+test "a section of another size is refused, or at worst incomplete if its scan is noisy" {
+  set_time_limit(120s)
+  (seed, noise) = (each(0..8), each(0.0, 0.5))
+  cone = each(Cone { bottom_diameter: 1500.0, top_diameter: 1490.0, length: 500.0 }, can)
+  setup = Setup { cone, rows: 20, columns: 120, noise, seed }
+  scan = blocks(setup.points((_, degrees) => F64(seed) * cos(2.0 * degrees)))
+  for share in [0.5, 0.8, 1.25, 1.5, 2.0, 3.0] {
+    plan = Plan {
+      cone: Cone {
+        ..cone,
+        bottom_diameter: cone.bottom_diameter * share,
+        top_diameter: cone.top_diameter * share,
+      },
+      base: 0.0,
+      grid: Grid.new(cone.length, 250.0, 24),
+      bands: Bands { tolerance: 8.0, stray: 100.0 },
+      limits: lenient,
+    }
+
+    if inspect(scan, plan) is some(found) {
+      expect noise > 0.0 and found.judgment.verdict == :incomplete
+    }
+  }
+}
+
 test "a gap comes before a fault" {
   judgment = judge_wall((height, degrees) => if is_in(7, height, degrees) { none } else { 9.0 })
   expect judgment.verdict == :incomplete and not faults(judgment).is_empty()
