@@ -396,6 +396,35 @@ test "a drawing with doubled diameters is refused, and no new scan is asked for"
   })
 }
 
+test "a little clutter above an unscanned top ring doesn't make the section too long"
+    with scenarios {
+  clutter = List.filled_by(24, i => line_at(1050.0, 7.0 + 15.0 * F64(i))).join("")
+  with_scan(lattice(16, 192, (_, _) => 0.0) + clutter, () => {
+    result = run_command("scan {ring_pair} --top 1485 --length 750")
+    expect result.exit_code == 3 and result.stdout == """
+           mm 0 deg 90    180   270    ovalness
+          500|????????????????????????|
+          250|........................|   7.0
+            0|........................|   5.0
+      . on the cone    + # outward by over 1/4, 1/2 of the tolerance    - = inward
+      D dent   B bulge   O I too far out, in   ? too few points   blank: skipped
+
+      Scan again
+        no shape        500..750 mm  all around  over a third is unseen or skipped
+        too few points  500..750 mm  all around  24 patches with fewer than 50 or an empty quarter
+
+      Points       3,096: 3,072 acceptable, 0 out of tolerance, 24 excluded
+      Excluded     0 off the wall, 24 beyond the ends, 0 in skipped patches
+      Center line  from x 1000.0, y 2000.0 mm, settled after 2 rounds
+      Tilt         0.01 mm/m toward 347 deg
+      Ovalness     7.00 mm (0.47%) at 250..500 mm, widest at 30 deg, within 20 mm
+      Deviation    -1.99 to +2.00 mm, with a rounding error of at most 0.003 mm
+      Verdict      INCOMPLETE: the scan can't show that the section is within its tolerances
+
+      """
+  })
+}
+
 test "a good section passes though the hall has 95% of the points" with scenarios {
   with_scan(text_of(slightly_oval() + usual.hall(25_000)), () => {
     result = run_command("scan {coarse}")

@@ -212,3 +212,17 @@ test "a section is too long by what's past an end, wherever the scanner stood" {
   expected: Verdict = if is_low or is_high { :incomplete } else { :passed }
   expect inspect(blocks(points), plan)?.judgment.verdict == expected
 }
+
+test "past an end that's hardly scanned, wall takes over a quarter of the minimum of points" {
+  (end, min_points, scanned) = (each(End.all), each(12, 50, 200), each(0, 1, 11))
+  grid = Grid.new(can.length, 500.0, 12)
+  patches = List.filled(grid.size(), Tally { acceptable: scanned })
+  for past in 0..=min_points {
+    survey = match end {
+      :bottom => Survey { patches, bottom_overhang: 12 * past }
+      :top => Survey { patches, top_overhang: 12 * past }
+    }
+
+    expect has_overhang(survey, grid, Limits { ..strict, min_points }) == (4 * past > min_points)
+  }
+}
