@@ -17,14 +17,25 @@ expect_report() {
   expected=$1
   shift
   TIMEFORMAT="%R s: sweeping $order $*"
-  time found=$("$PROGRAM" "$folder/scan" $drawing --unit m --skip 500..2800,340..20 "$@" | cksum)
+  time found=$("$PROGRAM" "$folder/scan" $drawing --unit m --skip 500..2800,340..20 "$@" |
+    tee "$folder/report" | grep -v '^Warning' | cksum)
   [ "${found% *}" = "$expected" ] || { echo "the report has changed"; exit 1; }
 }
 
+expect_warning() {
+  found=$(sed -n 's/^Warning *\(.*\) with fewer than .*/\1/p' "$folder/report")
+  [ "$found" = "$1" ] || { echo "expected a warning of '$1', but got '$found'"; exit 1; }
+}
+
+# The same 5 million points are repeated, so a few of the smallest patches have an empty quarter.
 make_scan up
 expect_report 2382106338
-expect_report 734225289 --ring-height 50 --sectors 360
+expect_warning ''
+expect_report 734225289 --ring-height 50 --sectors 360 --min-points 10
+expect_warning '5 patches'
 
 make_scan around
 expect_report 3859706566
-expect_report 232683048 --ring-height 50 --sectors 360
+expect_warning ''
+expect_report 232683048 --ring-height 50 --sectors 360 --min-points 10
+expect_warning '2 patches'
