@@ -52,6 +52,8 @@ if the report couldn't be written.
 Each line has x, y and z, separated by blanks, commas or semicolons. Further columns are ignored, and
 so are lines that begin with `#` or `//`. Coordinates are in millimeters, or in meters with
 `--unit m`. Options are always in millimeters, and the diameters are those of the scanned surface.
+A last line with no line end is read, so a file that was cut short within its last z gives a misplaced
+point, which can be listed as a dent.
 
 The z axis has to run roughly from the bottom end to the top, with the middle of the bottom end at
 z = 0 or at `--base`. The center line is then found wherever it is, at a tilt of up to about 10
@@ -63,6 +65,28 @@ it has another section of the same size, since only one of them is checked.
 Points more than 100 mm from the cone (`--stray`) are excluded. Use `--end-margin 50` to leave out a
 flange or the floor, and `--skip 500..2800,340..20` for a door or a support. `--help` lists the rest.
 
+## How much has to be scanned
+
+A patch is 250 mm by 5 degrees (`--ring-height`, `--sectors`), and its middle height and direction cut
+it into four quarters. It needs 50 points (`--min-points`), with one in each quarter, or the scan is
+incomplete. A quarter needs none if a `--skip` area overlaps it, by more than a shared edge.
+
+- A shadow that's a patch tall and a patch wide never passes, unless a `--skip` area overlaps it. One
+  that leaves a point in each quarter can. So a band all the way around can pass if it's just under a
+  patch tall (250 mm), and so can a stripe from end to end that's just under a patch wide (5 degrees,
+  or 188 mm on a 4.3 m section). A dent in it is missed or reads shallower: with a 240 mm band across
+  its middle, one that's 500 mm across reads half of its depth.
+- Beside a `--skip` area, a shadow can reach almost a patch beyond the area's edge.
+- A line scanner may need larger patches, so that its lines are less than half a patch apart.
+- Repeated points count toward the minimum, and an allowed spike can fill a quarter.
+- A steep pit that's deeper than `--stray` is taken for clutter, so it can pass if it empties no
+  quarter.
+
+A `--min-points` under 50 is for a quick look. Quarters then have no say in the verdict, and a row
+above it counts the patches that would have made the scan incomplete by default:
+
+    Warning      3 patches with fewer than 50 points or an empty quarter could hide a dent
+
 ## What the figures mean
 
 | Figure | What it is | Its limit |
@@ -72,8 +96,6 @@ flange or the floor, and `--skip 500..2800,340..20` for a door or a support. `--
 | Ovalness | The longest minus the shortest diameter of the oval that fits a ring | `--max-ovalness` |
 | Dent or bulge | How far a patch's deepest spot, or its mean if that's further, is from that oval | `--max-dent` |
 
-A patch is 250 mm by 5 degrees and needs 50 points (`--ring-height`, `--sectors`, `--min-points`).
-
 A smooth dent or bulge reads 80% to 110% of its depth, give or take the scanner's noise, if it's at
 least two patches across each way, spans at most 45 degrees, and each patch has 100 evenly spread
 points or more. So choose patches at most half as wide as the dents that matter, and scan densely.
@@ -81,13 +103,14 @@ These are the limits:
 - A narrower dent reads shallower. One that's a patch across usually reads about two thirds of its
   depth, but can read under a tenth, and a smaller one is likely to be missed.
 - So does a very wide one, which is partly taken for size and ovalness. One of 120 degrees can read
-  under 60%, and five to eight around one ring can read half. A groove all the way around is no dent,
-  and only `--tolerance` limits it.
-- A patch with under 50 points is judged by its mean alone. A dent that's two patches across can then
-  read as little as a fifth of its depth.
-- So can one that's no deeper than three times the noise, or five times if a door hides part of it.
-- Noise can add about its own size to a real dent or wave in the wall. In a patch with few points, one
-  far spike can read as a dent, even if `--spikes` allows it.
+  under 60%, and five to eight around one ring can read half. A groove all the way around, or a flat
+  over a third of the way, counts as size and ovalness, and is held to their limits.
+- In a quick look, a patch with under 50 points is judged by its mean alone. A dent that's two patches
+  across can then read as little as a fifth of its depth.
+- So can one that's no deeper than three times the noise, or five times if a door hides part of it,
+  since a spot has to stand out from the noise.
+- Noise can add about its own size to a real dent or wave in the wall. A spike counts in its patch's
+  mean even if `--spikes` allows it, so in a patch with few points a far one can read as a dent.
 - A dent that touches a skipped area now and then reads only 70% to 80%. Of 160,000 made-up dents, ten
   did, and the rest read within the range.
 - Beside a wide skipped area the oval is less certain, and waves in the wall can read twice as deep as
@@ -120,6 +143,10 @@ Proved:
   has just the points whose readings lie in it and within `--stray`, split at `--tolerance`.
 - A section never passes while a required patch has too few such points, or more that are out of
   tolerance than `--spikes` allows. Whatever that is, at least half have to be within tolerance.
+- A section never passes without a warning while a required patch has under 50 such points, or a
+  quarter with none that no `--skip` area overlaps. With `--min-points` at 50 or more it's then
+  incomplete. Below that, the warning's count is of just those patches, and its row is there exactly
+  when the count isn't 0.
 - A section passes exactly when its scan is complete and every figure is within its limit. That takes
   as given the fitted center line, the ovals, the patches' means, the spots that were found, and the
   counts of points near and past the ends.
@@ -128,7 +155,8 @@ Proved:
   look and the search themselves are only tested.
 - A patch is faulty exactly when it's required, has enough points and is beyond a limit. Each faulty
   patch is in exactly one place to reroll, and within that place's rings and sectors. Each patch with
-  too few points is likewise in one place to scan again, and no other patch is part of a place.
+  too few points is likewise in one place to scan again, and no other patch is part of a place. From
+  a `--min-points` of 50 on, an empty quarter counts as too few points in all of that.
 - The exit code is 0, 1 or 3 for a pass, a fail or an incomplete scan, 2 if the scan can't be used, and
   4 if the report couldn't be written.
 
@@ -140,8 +168,9 @@ Only tested:
   bottom radius plus the point's distance from the middle of the bottom end, for floats and for packed
   decimals. The report states a bound for the points that it counts, which is 0.029 mm above, and tests
   hold that to measured errors. A point that close to a limit may be counted on either side of it.
-- Which patch a height and a direction lie in, which patches are skipped, and for which reason a point
-  is excluded.
+- Which patch and quarter a height and a direction lie in, which patches are skipped, which quarters
+  a `--skip` area overlaps, and for which reason a point is excluded.
+- That a shadow as large as a patch always empties a quarter, wherever it lies.
 - That the section is found among clutter, and that a wall that's too long is noticed wherever the
   scanner stood.
 - The fast sums, fitting and search for dents agree with plain versions in the tests.
