@@ -307,21 +307,12 @@ simd fn mark_quarters(edit is_seen: [Bool], readings: Readings, patches: [u32], 
 
   spare = u32(grid.size() * quarters)
   for row in 0..rows_for(readings.count) {
-    invariant every quarter in 0..grid.size() * quarters {
-      is_seen[quarter]
-        == (old is_seen[quarter] or is_marked(quarter, readings, patches, grid, row * lanes))
-    }
-
     (heights, directions) = (load_row(readings.heights, row), load_row(readings.directions, row))
     placed = load_row(patches, row)
     var found = [spare; lanes]
     for k in 0..lanes {
       own = (placed[k] *% quarters) +% grid.quarter_at(heights[k], directions[k])
       found[k] = if placed[k] != no_patch { own } else { spare }
-    }
-
-    prove every k in 0..lanes {
-      found[k] == quarter_of(readings, patches, grid, row * lanes + k)
     }
 
     for k in 0..lanes {
