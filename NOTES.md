@@ -1,10 +1,9 @@
 # Notes
 
 ## Open questions about the spec
-- **Should a wrong diameter always be refused?** Noise or clutter can put three points on a circle of
-  the drawing's size, and the report then says to scan again. With 0.5 mm of noise, that happens to
-  about half of the scans whose drawing is 15% off, and now and then if it's doubled. A stricter test
-  could also refuse a scan of just part of the right section, which gets a report today.
+- **Should a figure that's OVER fail a section whose scan is also incomplete?** Today a gap still comes
+  before a fault, so the row says OVER and the verdict is INCOMPLETE. That happens if another figure is
+  TOO CLOSE, or if the section is so short that patches are empty, or over a ring too long.
 
 ## Rules that must always hold
 1. A section never passes while a required patch has too few scanned points.
@@ -23,11 +22,14 @@
    empty quarter.
 10. With `--min-points` at 50 or more, a section never passes with an unscanned rectangle of required
     wall that's a patch tall and a patch wide, wherever it lies, unless a `--skip` area overlaps it.
+11. With `--find`, moving or turning a scan and its mark changes no verdict, except at a limit's very
+    edge.
+12. A section never passes while a length, size or tilt, with its margin, reaches beyond its limit.
+13. A section of the wrong diameter never passes.
 
 ## Other rules
-- Length has no tolerance of its own. A section that's short or long at either end by more than about
-  a ring's height is incomplete, and a smaller error isn't noticed. Nor is wall that's missing within
-  `--end-margin`.
+- A section that's short or long at either end by more than about a ring's height is incomplete.
+  Without `--find`, a smaller error isn't noticed. Nor is wall that's missing within `--end-margin`.
 - Every patch is required unless it's skipped.
 - A scan is also incomplete if a ring with a required patch has points in less than two thirds of its
   patches, the center line doesn't settle, or the wall carries on past an end. It does if the cone
@@ -63,3 +65,14 @@
 - `--stray` has to be at least twice `--tolerance` and `--max-dent`.
 - Diameters and lengths are from 1 mm to 1 km. There are 12 to 3,600 sectors, and at most a million
   patches.
+
+With `--find`:
+- A figure that's `not measured` makes the scan incomplete even if it has no limit.
+- Only the top end can have wall past it, and only if it's found over 3/4 of a ring past the drawing's.
+  So a densely scanned floor doesn't make a section too long.
+- A sector's last 250 mm of wall are counted back from its own last point. A tilt's margin goes by the
+  drawing's diameter.
+- An end lies past the last points by as much as their spacing suggests, which is half a step for a
+  line scanner.
+- A size is `not measured` if the nearest ring with a required patch has no oval.
+- Without a mark, the wider rim goes with the drawing's wider end, which may be the top.
