@@ -4,7 +4,7 @@
 // fits the rings' centers. Size, ovalness and dents are already split off, so they don't pull on
 // it.
 import ./cone { CenterLine, Cone }
-import ./first_guess { guess_center_line, rough_reach }
+import ./first_guess { rough_reach }
 import ./gauge { Gauge }
 import ./grid { Grid }
 import ./points { Block }
@@ -32,15 +32,12 @@ fn has_settled(move: F64, last_move: F64, tolerance: F64) -> Bool {
   move <= tolerance / if is_hopping { 10.0 } else { 200.0 }
 }
 
-// Returns none if the scan has nothing like the cone in it.
-pub fn center(scan: [Block], cone: Cone, base: F64, grid: Grid, bands: Bands) -> Centered? {
-  claim if result is some(centered) { centered.shapes.size == grid.rings }
-  claim if result is some(centered) {
-    centered.survey.is_of(scan, Gauge.new(cone, centered.line), grid, bands)
-      and centered.survey.has_quarters_of(scan, Gauge.new(cone, centered.line), grid, bands)
-  }
+pub fn center(scan: [Block], cone: Cone, guess: CenterLine, grid: Grid, bands: Bands) -> Centered {
+  claim result.shapes.size == grid.rings
+  claim result.survey.is_of(scan, Gauge.new(cone, result.line), grid, bands)
+    and result.survey.has_quarters_of(scan, Gauge.new(cone, result.line), grid, bands)
 
-  var line = try guess_center_line(scan, cone, base)
+  var line = guess
 
   // From a guess, much of the wall could look like strays, so the first round takes in more.
   wide = Bands { ..bands, stray: max(bands.stray, rough_reach(cone)) }
@@ -105,7 +102,7 @@ fn trend_of(pairs: [(F64, F64)]) -> Trend {
   Trend { at_bottom: mean_shift - slope * mean_height, slope }
 }
 
-// Moves a line onto the rings' centers. Its bottom stays at the same z.
+// Moves a line onto the rings' centers. Its bottom stays on the ground.
 fn follow(line: CenterLine, drift: Drift) -> CenterLine {
   axes = line.axes()
   shift =
@@ -113,9 +110,6 @@ fn follow(line: CenterLine, drift: Drift) -> CenterLine {
   along = axes.up
     + axes.toward_0.scale(drift.toward_0.slope)
     + axes.toward_90.scale(drift.toward_90.slope)
-  CenterLine {
-    bottom: line.bottom + shift - along.scale(shift.z / along.z),
-    lean_x: along.x / along.z,
-    lean_y: along.y / along.z,
-  }
+  rise = shift.dot(line.ground.up) / along.dot(line.ground.up)
+  CenterLine.new(line.bottom + shift - along.scale(rise), along, line.ground, line.zero)
 }

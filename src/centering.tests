@@ -1,12 +1,15 @@
 import random
 import vectors { vec3 }
+import ./cone { Axes }
+import ./first_guess { guess_center_line }
 import ./made_up { Setup, blocks, can, cos }
 import ./points { Point }
 
 fn center_points(setup: Setup, points: [Point]) -> Centered {
   grid = Grid.new(setup.cone.length, setup.cone.length / 6.0, 24)
-  center(blocks(points), setup.cone, setup.bottom.z, grid, Bands { tolerance: 8.0, stray: 50.0 })
-    else panic("there's a cone")
+  scan = blocks(points)
+  guess = guess_center_line(scan, setup.cone, setup.bottom.z) else panic("there's a cone")
+  center(scan, setup.cone, guess, grid, Bands { tolerance: 8.0, stray: 50.0 })
 }
 
 // How far the line is from the true one, at the worse of its ends.
@@ -118,6 +121,30 @@ test "a line settles though a regular pattern of points lies on the patches' edg
 
   centered = center_points(setup, points)
   expect centered.is_settled and miss(centered.line, setup) < 0.8
+}
+
+test "a line settles on any ground, with its bottom on that and 0 degrees toward a place" {
+  setup = Setup {
+    tilt_degrees: each(50.0, 90.0, 180.0),
+    toward_degrees: 20.0,
+    rows: 18,
+    columns: 72,
+  }
+
+  (up, mark) =
+    (setup.place(vec3(0.0, 0.0, 1.0)) - setup.bottom, setup.place(vec3(0.0, 2000.0, 90.0)))
+  ground = Axes.around(up, mark - setup.bottom)
+  guess = CenterLine {
+    bottom: setup.place(vec3(20.0, -10.0, 0.0)),
+    lean_x: 0.004,
+    ground,
+    zero: :place(mark),
+  }
+
+  (grid, bands) = (Grid.new(can.length, 500.0, 24), Bands { tolerance: 8.0, stray: 50.0 })
+  line = center(blocks(setup.points((_, _) => 0.0)), can, guess, grid, bands).line
+  expect (line.bottom - setup.bottom).length() < 0.1 and line.tilt() < 0.03
+  expect (line.axes().from_scan(mark - line.bottom) - vec3(2000.0, 0.0, 90.0)).length() < 0.1
 }
 
 test has_settled {

@@ -1,6 +1,7 @@
 // A whole check, from a scan's points to the verdict.
 import ./centering { Centered, center }
 import ./cone { CenterLine, Cone }
+import ./first_guess { guess_center_line }
 import ./gauge { Gauge }
 import ./grid { Grid, quarters }
 import ./points { Block, point_count }
@@ -90,7 +91,8 @@ pub fn inspect(scan: [Block], plan: Plan) -> Inspection? {
     }
   }
 
-  by_patches = try center(scan, plan.cone, plan.base, plan.grid, plan.bands)
+  guess = try guess_center_line(scan, plan.cone, plan.base)
+  by_patches = center(scan, plan.cone, guess, plan.grid, plan.bands)
   look = look_closely(scan, plan.cone, by_patches, plan.grid, plan.bands, plan.limits.flank_depth())
   centered = Centered { ..by_patches, shapes: look.shapes }
   judgment = judge(centered, look.spots, plan.grid, plan.limits)

@@ -2,6 +2,7 @@ import random
 import ./cells { Strip }
 import ./centering { center }
 import ./grid { Area }
+import ./first_guess { guess_center_line }
 import ./made_up { Dent, Setup, blocks }
 
 // The plain version looks up each cell by itself, and takes every spot's median.
@@ -115,7 +116,8 @@ test "passing over rings loses no spot of a dent that's two patches across" {
 
   setup = Setup { cone, rows: 60, columns: 160, noise: 0.2 }
   scan = blocks(setup.points((height, degrees) => dent.deviation(height, degrees)))
-  centered = center(scan, cone, 0.0, grid, bands) else panic("there's a cone")
+  guess = guess_center_line(scan, cone, 0.0) else panic("there's a cone")
+  centered = center(scan, cone, guess, grid, bands)
   whole = Wall.map(scan, cone, centered, grid, bands, List.filled(grid.rings, true))
   for least_depth in [2.0, 4.0, 6.0, 8.0] {
     expected =
