@@ -59,7 +59,7 @@ fn best_line(take sample: List<Point>, cone: Cone, base: F64, edit rng: random.R
 }
 
 // Takes one point at random from each of many equal stretches of the scan.
-fn spread_sample(scan: [Block], edit rng: random.Rng, size: Size = sample_size) -> List<Point> {
+pub fn spread_sample(scan: [Block], edit rng: random.Rng, size: Size = sample_size) -> List<Point> {
   total = point_count(scan)
   count = min(total, size)
   var sample = List<Point>(), block = 0, passed = 0
