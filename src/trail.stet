@@ -65,6 +65,14 @@ pub fn Trail.follow(edit self, readings: [Reading], thinning: F32) {
   }
 }
 
+pub fn Trail.has_on_surface(self, reading: Reading) -> Bool {
+  is_on_surface(reading, @levels[wedge_of(reading)])
+}
+
+fn is_on_surface(reading: Reading, level: F32) -> Bool {
+  (reading.deviation - level).abs() <= on_surface or reading.deviation.abs() <= on_surface
+}
+
 // A lead is how many more points are on the surface than beside it.
 data Stretch {
   start: F32 = 0.0,
@@ -75,9 +83,8 @@ data Stretch {
 
 fn Stretch.add(edit self, reading: Reading) {
   wedge = wedge_of(reading)
-  off_level = reading.deviation - @levels[wedge]
-  is_on = min(off_level.abs(), reading.deviation.abs()) <= on_surface
-  if is_on { @levels[wedge] += off_level / 4.0 }
+  is_on = is_on_surface(reading, @levels[wedge])
+  if is_on { @levels[wedge] += (reading.deviation - @levels[wedge]) / 4.0 }
   @lead += if is_on { 1 } else { -1 }
   @leads[wedge] += if is_on { 1 } else { -1 }
 }
