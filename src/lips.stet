@@ -4,7 +4,7 @@ import ./medians { median, noise_of }
 import ./trail { Trail }
 
 // All of these are in millimeters of height.
-const step_zone: F32 = 250.0
+pub const step_zone: F32 = 250.0
 const lip_height: F32 = 50.0
 
 // Clutter is 150 mm past an end or more. This is less, since an end may slope within a sector.

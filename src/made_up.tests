@@ -79,3 +79,52 @@ pub fn Setup.hall(self, count: Size) -> List<Point> {
 }
 
 pub fn blocks(points: [Point]) -> List<Block> { points.chunks(1000).map(run => Block.of(run)) }
+
+// How far an end is from square, in mm/m, and where it reaches furthest.
+pub data Cut { tilt: F64 = 0.0, degrees: F64 = 0.0 }
+
+// How far past the middle of its end the rim reaches.
+pub fn Cut.reach(self, radius: F64, degrees: F64) -> F64 {
+  @tilt / 1000.0 * radius * cos(degrees - @degrees)
+}
+
+// A section whose ends are known. It follows the setup's cone, though it may be of another length.
+pub data Piece {
+  setup: Setup,
+  too_long: F64 = 0.0,
+  bottom: Cut = Cut {},
+  top: Cut = Cut {},
+  line_phase: F64? = none,  // A line scanner's points are all this far up their cells, from 0 to 1.
+}
+
+pub fn Piece.length(self) -> F64 { @setup.cone.length + @too_long }
+
+// Takes `wall` as Setup.points does. The noise is in every direction.
+pub fn Piece.points(self, wall: fn(F64, F64) -> F64?) -> List<Point> {
+  Setup { cone, rows, columns, noise, seed, .. } = @setup
+  var rng = random.new(seed), points = List<Point>()
+  for row in -rows / 4..2 * rows {
+    for column in 0..columns {
+      up = rng.float()
+      height = (F64(row) + (@line_phase else up)) * cone.length / F64(rows)
+      degrees = (F64(column) + rng.float()) * 360.0 / F64(columns)
+      ideal = cone.radius_at(height)
+      if not (-@bottom.reach(ideal, degrees) <= height <= @length() + @top.reach(ideal, degrees)) {
+        continue
+      }
+
+      radius = ideal + (wall(height, degrees) else continue)
+      error = vec3(rng.float() - 0.5, rng.float() - 0.5, rng.float() - 0.5).scale(2.0 * noise)
+      points.push(@setup.place(vec3(radius * cos(degrees), radius * sin(degrees), height) + error))
+    }
+  }
+
+  points
+}
+
+// A square that's a little wider than the section, across its center line at this height.
+pub fn Setup.floor(self, height: F64, count: Size) -> List<Point> {
+  var rng = random.new(@seed + 3)
+  side = 1.5 * @cone.bottom_diameter
+  List.filled_by(count, _ => @place(vec3(side * (rng.float() - 0.5), side * (rng.float() - 0.5), height)))
+}

@@ -1,0 +1,135 @@
+// Finds both rims of a section whose pose is known.
+//
+// A sample shows roughly where the wall stops. One pass over the scan then keeps the points near
+// the cone from a little before there on, which includes any wall that the sample missed.
+import masks
+import parallel
+import random
+import ./cone { Axes, CenterLine, Cone, Dimension }
+import ./first_guess { spread_sample }
+import ./gauge { Gauge, Reading, Readings }
+import ./grid { Grid }
+import ./lips { Lip, step_zone }
+import ./points { Block, point_count }
+import ./pose { Pose }
+import ./rims { Rim }
+import ./rows { lanes, load_row, rows_for, rows_in_group }
+import ./survey { Bands }
+import ./trail { Trail, beside }
+
+const sample_size = 16_384
+
+// This leaves room for an end's tilt.
+const zone_height: F32 = step_zone + 100.0
+
+// The lower rim comes first. Returns none if there's no wall.
+pub fn find_rims(scan: [Block], pose: Pose, grid: Grid, bands: Bands) -> (Rim, Rim)? {
+  gauge = try gauge_on(pose)
+  var rng = random.new(0)
+  measured = gauge.measure(Block.of(spread_sample(scan, edit rng, sample_size)))
+  thinning = F32(point_count(scan)) / F32(measured.size())
+  sample = List
+    .filled_by(measured.size(), index => measured.at(index))
+    .filter(reading => reading.deviation.abs() <= beside)
+
+  lower = try rough_trail(sample.map(reading => flipped(reading)), thinning)
+  upper = try rough_trail(sample, thinning)
+  (below, above) = (zone_height - lower.reach, upper.reach - zone_height)
+  parts = parallel.map(scan.chunks(scan.size / 16 + 1).list(), blocks => {
+    gather(blocks, gauge, grid, below, above)
+  })
+
+  down = Pose { ..pose, axes: Axes.around(-pose.axes.up, pose.axes.toward_0), slope: -pose.slope }
+  (
+    try rim_of(parts.map(part => part.lower[..]), lower, down, bands),
+    try rim_of(parts.map(part => part.upper[..]), upper, pose, bands),
+  )
+}
+
+// Any short piece of a pose's cone gives the same readings.
+fn gauge_on(pose: Pose) -> Gauge? {
+  piece = Cone {
+    bottom_diameter: try Dimension.of(2.0 * pose.radius),
+    top_diameter: try Dimension.of(2.0 * pose.radius_at(1.0)),
+    length: 1.0,
+  }
+
+  line = CenterLine { bottom: pose.origin, ground: pose.axes, zero: :direction(pose.axes.toward_0) }
+  Gauge.new(piece, line)
+}
+
+// The lower end is turned over, and then treated as an upper one.
+inline fn flipped(reading: Reading) -> Reading {
+  Reading { ..reading, height: -reading.height, direction: 1.0 - reading.direction }
+}
+
+fn by_height(take readings: List<Reading>) -> List<Reading> {
+  readings.sort_by_int(reading => reading.height.ordered_bits())
+  readings
+}
+
+fn rough_trail(sample: [Reading], thinning: F32) -> Trail? {
+  readings = by_height(sample)
+  var trail = try Trail.start(readings, thinning)
+  trail.follow(readings, thinning)
+  trail
+}
+
+// A list of readings for each sector.
+type Zone = List<List<Reading>>
+
+data Gathered { lower: Zone, upper: Zone }
+
+simd fn gather(blocks: [Block], gauge: Gauge, grid: Grid, below: F32, above: F32) -> Gathered {
+  var lower: Zone = List.filled(grid.sectors, []), upper: Zone = List.filled(grid.sectors, [])
+  var readings = Readings.new()
+  for index, block in blocks {
+    gauge.measure_run(block, 0, block.size(), edit readings)
+    next = blocks.get(index + 1) else block
+    for row in 0..rows_for(readings.count) {
+      if row % rows_in_group == 0 { next.prefetch(row / rows_in_group) }
+      (heights, deviations) = (load_row(readings.heights, row), load_row(readings.deviations, row))
+      var wanted = masks.bitmask_x16(k => {
+        (deviations[k].abs() <= beside) & ((heights[k] <= below) | (heights[k] >= above))
+      })
+
+      while wanted != 0 {
+        reading = readings.at(row * lanes + wanted.trailing_zeros())
+        wanted &= wanted - 1
+        if reading.height >= above { upper[grid.sector_at(reading.direction)].push(reading) }
+        if reading.height <= below {
+          lower[grid.sector_at(reading.direction)].push(flipped(reading))
+        }
+      }
+    }
+  }
+
+  Gathered { lower, upper }
+}
+
+// The trail goes on through at most about this many points, since one core has to sort them.
+const most_to_follow = 100_000
+
+fn rim_of(parts: [[List<Reading>]], rough: Trail, pose: Pose, bands: Bands) -> Rim? {
+  reach = rough.reach
+  count = parts.sum(zone => zone.sum(sector => sector.count(reading => reading.height >= reach)))
+  thinning = count / most_to_follow + 1
+  var further = List<Reading>(), rng = random.new(0)
+  for zone in parts {
+    for sector in zone {
+      for run in sector.chunks(thinning) {
+        if run.get(rng.below(thinning)) is some(one) and one.height >= reach { further.push(one) }
+      }
+    }
+  }
+
+  var trail = rough
+  trail.follow(by_height(further), F32(thinning))
+  lips = parallel.filled_by(parts[0].size, sector => {
+    var readings = List<Reading>()
+    for zone in parts { readings.extend(zone[sector]) }
+    Lip.of(by_height(readings), trail, bands.stray)
+  })
+
+  Rim.of(lips.filter_map(lip => lip), lips.size, pose, bands.tolerance)
+}
