@@ -32,25 +32,34 @@ fn has_settled(move: F64, last_move: F64, tolerance: F64) -> Bool {
   move <= tolerance / if is_hopping { 10.0 } else { 200.0 }
 }
 
-pub fn center(scan: [Block], cone: Cone, guess: CenterLine, grid: Grid, bands: Bands) -> Centered {
+// Rings that reach above `clear_height` may hold a floor, so they have no say, as long as two do.
+pub fn center(
+  scan: [Block],
+  cone: Cone,
+  guess: CenterLine,
+  grid: Grid,
+  bands: Bands,
+  clear_height: F64 = F64.infinity(),
+) -> Centered {
   claim result.shapes.size == grid.rings
   claim result.survey.is_of(scan, Gauge.new(cone, result.line), grid, bands)
     and result.survey.has_quarters_of(scan, Gauge.new(cone, result.line), grid, bands)
 
   var line = guess
+  clear = grid.rings_below(F32(clear_height)).to_int_clamped(2, grid.rings)
 
   // From a guess, much of the wall could look like strays, so the first round takes in more.
   wide = Bands { ..bands, stray: max(bands.stray, rough_reach(cone)) }
   rough_shapes =
     ring_shapes(survey_scan(scan, Gauge.new(cone, line), grid, wide, is_rough: true), grid)
-  if drift_of(rough_shapes, grid) is some(drift) { line = follow(line, drift) }
+  if drift_of(rough_shapes[..clear], grid) is some(drift) { line = follow(line, drift) }
 
   var rounds = 1, last_move = F64.infinity()
   loop {
     rounds += 1
     survey = survey_scan(scan, Gauge.new(cone, line), grid, bands)
     shapes = ring_shapes(survey, grid)
-    drift = drift_of(shapes, grid)
+    drift = drift_of(shapes[..clear], grid)
       else return Centered { line, survey, shapes, rounds, is_settled: false }
 
     move = drift.largest(cone.length)

@@ -3,6 +3,7 @@ import vectors { vec3 }
 import ./cone { Axes, CenterLine, Cone, Zero, scan_axes }
 import ./end_zones { find_rims }
 import ./grid { Grid }
+import ./lips { widest_gap }
 import ./points { Block, Point }
 import ./pose { Pose, find_pose }
 import ./rims { Rim }
@@ -36,6 +37,9 @@ FarMark is Shown {
 
 // The line is a guess, whose ground is the bottom rim's plane.
 pub data Found { line: CenterLine, bottom: Rim, top: Rim }
+
+// Up to this height, there should be no floor or other clutter on the cone.
+pub fn Found.clear_height(self) -> F64 { (@top.middle - @bottom.middle).length() + F64(widest_gap) }
 
 // Returns none if the scan has nothing like the cone in it.
 pub fn find_section(scan: [Block], cone: Cone, mark: Mark?, grid: Grid, bands: Bands) -> Found? {

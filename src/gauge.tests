@@ -169,7 +169,7 @@ test "no deviation that's counted is off by more than the report says" (seed: u3
   (scan, points) = written(setup.points((_, _) => 0.0) + far, 4, unit)
   plan = Plan {
     cone: setup.cone,
-    base: setup.bottom.z,
+    position: :standing(setup.bottom.z),
     grid: Grid.new(setup.cone.length, setup.cone.length, 12),
     bands: Bands { tolerance: 8.0, stray },
     limits: Limits { max_dent: 4.0, max_ovalness: 20.0, min_points: 1 },

@@ -133,6 +133,15 @@ pub fn Grid.degrees_at(self, sectors: F64) -> F64 { sectors * 360.0 / F64(@secto
 
 pub type End = bottom | top
 
+pub fn Grid.checked_ring_nearest(self, end: End) -> Size {
+  nearest = match end {
+    :bottom => @is_required.find_where(is_required => is_required)
+    :top => @is_required.find_last_where(is_required => is_required)
+  }
+
+  (nearest else panic("a grid has a required patch")) / @sectors
+}
+
 // Past each end of the drawing, a zone as tall as a ring is watched for more wall. It begins three
 // quarters of a ring out, clear of the floor, so a wall that's a ring too long fills a quarter of
 // it.

@@ -1,6 +1,8 @@
 // A whole check, from a scan's points to the verdict.
 import ./centering { Centered, center }
 import ./cone { CenterLine, Cone }
+import ./ends { Ends, measure_ends }
+import ./finding { Found, Mark, find_section }
 import ./first_guess { guess_center_line }
 import ./gauge { Gauge }
 import ./grid { Grid, quarters }
@@ -9,21 +11,32 @@ import ./spots { look_closely }
 import ./survey { Bands, Counter, has_point_in }
 import ./verdict { Judgment, Limits, judge }
 
-// What the inspector asks for. `base` is the scan's z at the middle of the bottom end.
-pub data Plan { cone: Cone, base: F64, grid: Grid, bands: Bands, limits: Limits }
+// A section stands with the middle of its bottom end at some z, or else has to be found.
+pub type Position = standing(F64) | unknown(Mark?)
 
-pub data Inspection { plan: Plan, scanned: Int, centered: Centered, judgment: Judgment }
+// What the inspector asks for.
+pub data Plan { cone: Cone, position: Position, grid: Grid, bands: Bands, limits: Limits }
+
+// Only a section that had to be found has its ends measured.
+pub data Inspection {
+  plan: Plan,
+  scanned: Int,
+  centered: Centered,
+  ends: Ends?,
+  judgment: Judgment,
+}
 
 // Returns none if the scan has nothing like the cone in it.
 pub fn inspect(scan: [Block], plan: Plan) -> Inspection? {
   // Every point is counted exactly once.
-  claim if result is some(Inspection { centered: Centered { survey, .. }, scanned, .. }) {
+  claim if succeeds
+      and result is some(Inspection { centered: Centered { survey, .. }, scanned, .. }) {
     survey.counted() == scan.sum(block => block.size()) and scanned == survey.counted()
   }
 
   // Going by the scan itself, no required patch of a section that passes has too few points, or too
   // many that are out of tolerance.
-  claim if result is some(inspection) and inspection.judgment.verdict is :passed {
+  claim if succeeds and result is some(inspection) and inspection.judgment.verdict is :passed {
     every patch, is_required in plan.grid.is_required {
       if is_required {
         points_in(scan, plan, inspection.centered.line, Counter { patch, only_out: false })
@@ -36,7 +49,8 @@ pub fn inspect(scan: [Block], plan: Plan) -> Inspection? {
 
   // Only a quick look has a warning. If a section passes without one, each required patch has 50
   // points, and one in each quarter that no skipped area overlaps.
-  claim if result is some(Inspection { centered: Centered { line, .. }, judgment, .. }) {
+  claim if succeeds
+      and result is some(Inspection { centered: Centered { line, .. }, judgment, .. }) {
     (plan.limits.min_points < 50 or judgment.doubtful == 0)
       and if judgment.verdict is :passed and judgment.doubtful == 0 {
         every patch, is_required in plan.grid.is_required {
@@ -60,7 +74,7 @@ pub fn inspect(scan: [Block], plan: Plan) -> Inspection? {
   }
 
   // Whatever the limits allow, at least half of each required patch's points are within tolerance.
-  claim if result is some(inspection) and inspection.judgment.verdict is :passed {
+  claim if succeeds and result is some(inspection) and inspection.judgment.verdict is :passed {
     every patch, is_required in plan.grid.is_required {
       if is_required {
         2 * points_in(scan, plan, inspection.centered.line, Counter { patch, only_out: true })
@@ -70,7 +84,7 @@ pub fn inspect(scan: [Block], plan: Plan) -> Inspection? {
   }
 
   // The judgment is that of what's reported, against the plan's own limits.
-  claim if result is some(inspection) {
+  claim if succeeds and result is some(inspection) {
     identical(inspection.plan, plan) and any judge(centered, _, grid, limits) returned judgment {
       identical((centered, judgment), (inspection.centered, inspection.judgment))
         and identical((grid, limits), (plan.grid, plan.limits))
@@ -78,7 +92,7 @@ pub fn inspect(scan: [Block], plan: Plan) -> Inspection? {
   }
 
   // A section that passes got a close look, and no required patch has a spot that's too deep.
-  claim if result is some(inspection) and inspection.judgment.verdict is :passed {
+  claim if succeeds and result is some(inspection) and inspection.judgment.verdict is :passed {
     any look_closely(seen, _, at, _, _, least_depth) returned look {
       identical(seen, scan)
         and identical(at.line, inspection.centered.line)
@@ -91,12 +105,24 @@ pub fn inspect(scan: [Block], plan: Plan) -> Inspection? {
     }
   }
 
-  guess = try guess_center_line(scan, plan.cone, plan.base)
-  by_patches = center(scan, plan.cone, guess, plan.grid, plan.bands)
+  (guess, found) = try locate(scan, plan)
+  clear_height = found?.clear_height() else F64.infinity()
+  by_patches = center(scan, plan.cone, guess, plan.grid, plan.bands, clear_height)
   look = look_closely(scan, plan.cone, by_patches, plan.grid, plan.bands, plan.limits.flank_depth())
   centered = Centered { ..by_patches, shapes: look.shapes }
+  ends = found.map(section => measure_ends(section, centered, plan.cone, plan.grid))
   judgment = judge(centered, look.spots, plan.grid, plan.limits)
-  Inspection { plan, scanned: point_count(scan), centered, judgment }
+  Inspection { plan, scanned: point_count(scan), centered, ends, judgment }
+}
+
+fn locate(scan: [Block], plan: Plan) -> (CenterLine, Found?)? {
+  match plan.position {
+    :standing(base) => (try guess_center_line(scan, plan.cone, base), none)
+    :unknown(mark) => {
+      found = try find_section(scan, plan.cone, mark, plan.grid, plan.bands)
+      (found.line, found)
+    }
+  }
 }
 
 spec fn points_in(scan: [Block], plan: Plan, line: CenterLine, counter: Counter) -> Int {

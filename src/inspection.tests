@@ -91,7 +91,7 @@ fn Section.check(self, points: [Point], max_dent: F64, min_points: MinPoints = 1
   door = Area { low: 0.0, high: cone.length, from: 0.0, to: door_degrees }
   plan = Plan {
     cone,
-    base: 0.0,
+    position: :standing(0.0),
     grid: Grid.new(cone.length, ring_height, @sectors, skipped: [door]),
     bands: Bands { tolerance: 50.0, stray: 100.0 },
     limits: Limits { max_dent, max_ovalness: 25.0, min_points, spikes: @spikes },

@@ -8,7 +8,7 @@ pub const step_zone: F32 = 250.0
 const lip_height: F32 = 50.0
 
 // Clutter is 150 mm past an end or more. This is less, since an end may slope within a sector.
-const widest_gap: F32 = 100.0
+pub const widest_gap: F32 = 100.0
 
 // Points that span less than this are one scanned line, whose gaps are only its noise.
 const one_line: F32 = 10.0

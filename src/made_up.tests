@@ -126,5 +126,8 @@ pub fn Piece.points(self, wall: fn(F64, F64) -> F64?) -> List<Point> {
 pub fn Setup.floor(self, height: F64, count: Size) -> List<Point> {
   var rng = random.new(@seed + 3)
   side = 1.5 * @cone.bottom_diameter
-  List.filled_by(count, _ => @place(vec3(side * (rng.float() - 0.5), side * (rng.float() - 0.5), height)))
+  List.filled_by(
+    count,
+    _ => @place(vec3(side * (rng.float() - 0.5), side * (rng.float() - 0.5), height)),
+  )
 }

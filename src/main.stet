@@ -59,7 +59,7 @@ Options is cli.Cli {
 fn Options.plan(self) -> Plan {
   Plan {
     cone: Cone { bottom_diameter: @bottom, top_diameter: @top, length: @length },
-    base: @base,
+    position: :standing(@base),
     grid: Grid.new(@length, @ring_height, @sectors, @end_margin, @skip),
     bands: Bands { tolerance: @tolerance, stray: @stray },
     limits: Limits {
@@ -96,8 +96,8 @@ fn main() -> u8 {
     }
   }
 
-  // A plan or a scan that can't be used gets no verdict's code.
-  claim if Options.plan called and not inspect called { result == 2 }
+  // A plan, a scan or a mark that can't be used gets no verdict's code.
+  claim if Options.plan called and not inspect returned _ { result == 2 }
 
   options = cli.read<Options>("roundness") catch e { return cli.report(e) }
   plan = options.plan() catch problem {
@@ -108,7 +108,8 @@ fn main() -> u8 {
     return io.report(bad_input, "roundness: {e}")
   }
 
-  inspection = inspect(scan, plan) else return io.report(
+  inspected = inspect(scan, plan) catch e { return io.report(bad_input, "roundness: {e}") }
+  inspection = inspected else return io.report(
     bad_input,
     "roundness: found no such cone in a scan of {point_count(scan)} points; check the diameters, --unit and --base",
   )

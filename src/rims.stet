@@ -1,7 +1,7 @@
 // Fits the plane of an end to where the wall stops in each sector.
 //
 // A shadow stops some sectors short, and clutter carries others on. So of many planes through three
-// sectors, the one that's closest to two thirds of them wins, and is then fitted to just those.
+// sectors, the one that suits most of them wins, and is then fitted to just those that agree.
 import math { tau }
 import parallel
 import random
@@ -30,19 +30,14 @@ pub fn Rim.of(lips: [Lip], sectors: Size, pose: Pose, tolerance: F64) -> Rim? {
   quorum = (2 * sectors).ceil_div(3)
   var edges = parallel.map(lips, lip => edge_of(lip, Plane {}, pose))
   var plane = Plane { height: median(edges.map(edge => edge.z)) }, step: F64? = none
-  if lips.size >= quorum {
-    rough = closest_plane(edges, quorum)
+  spacings = lips.filter_map(lip => lip.spacing)
+  if lips.size >= quorum and 2 * spacings.size > sectors {
+    usual = median(spacings.map(spacing => spacing.step))
+    rough = fit_plane(edges, quorum, usual)
     edges = parallel.map(lips, lip => edge_of(lip, rough, pose))
-    plane = closest_plane(edges, quorum)
-
-    spacings = lips.filter_map(lip => lip.spacing)
-    if 2 * spacings.size > sectors {
-      (usual, miss) = (median(spacings.map(one => one.step)), plane.miss(edges, quorum))
-      near = edges.filter(edge => plane.past(edge).abs() <= max(2.0 * miss, usual / 2.0))
-      plane = Plane.through(near)
-      plane.height += median(spacings.map(one => one.shortfall))
-      if miss <= usual + tolerance / 2.0 { step = usual }
-    }
+    plane = fit_plane(edges, quorum, usual)
+    if plane.miss(edges, quorum) <= usual + tolerance / 2.0 { step = usual }
+    plane.height += median(spacings.map(spacing => spacing.shortfall))
   }
 
   Rim {
@@ -86,14 +81,34 @@ fn Plane.miss(self, points: [Point], quorum: Size) -> F64 {
   select(edit distances, quorum - 1)
 }
 
-const planes_to_try = 200
+fn fit_plane(edges: [Point], quorum: Size, step: F64) -> Plane {
+  planes = planes_among(edges)
+  closest = planes.min_by(plane => plane.miss(edges, quorum)) else panic("there are planes")
+  unevenness = closest.miss(edges, quorum)
+  if unevenness > step { return closest.refitted(edges, 2.0 * unevenness) }
 
-fn closest_plane(points: [Point], quorum: Size) -> Plane {
+  // The end is flat. A plane that tips into a shallow shadow can be just as close as the true one,
+  // but it leaves wall past it elsewhere.
+  resting = planes.min_by(plane => edges.sum(edge => {
+    past = plane.past(edge)
+    if past > 0.0 { 4.0 * min(past, step) } else { min(-past, step) }
+  })) else panic("there are planes")
+
+  resting.refitted(edges, max(resting.miss(edges, quorum), step / 2.0))
+}
+
+fn Plane.refitted(self, points: [Point], reach: F64) -> Plane {
+  Plane.through(points.filter(point => @past(point).abs() <= reach))
+}
+
+const planes_to_try = 400
+
+fn planes_among(points: [Point]) -> List<Plane> {
   var rng = random.new(0), planes: List<Plane> = [Plane { height: points[0].z }]
   for _ in 0..planes_to_try {
     plane = Plane.through(rng.sample(points, 3))
     if plane.past(points[0]).is_finite() { planes.push(plane) }
   }
 
-  planes.min_by(plane => plane.miss(points, quorum)) else panic("there's a first plane")
+  planes
 }

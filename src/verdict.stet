@@ -146,12 +146,7 @@ pub fn has_overhang(survey: Survey, grid: Grid, limits: Limits) -> Bool {
 // end by the scanner can get a hundred times as many as the other. An end that's hardly scanned is
 // taken to get the minimum, so that a little clutter doesn't pass for wall there.
 fn points_per_patch(survey: Survey, grid: Grid, limits: Limits, end: End) -> Int {
-  nearest = match end {
-    :bottom => grid.is_required.find_where(is_required => is_required)
-    :top => grid.is_required.find_last_where(is_required => is_required)
-  }
-
-  ring = (nearest else panic("a grid has a required patch")) / grid.sectors
+  ring = grid.checked_ring_nearest(end)
   points = survey.patches.chunk(ring, grid.sectors).sum(tally => tally.points())
   patches = grid.is_required.chunk(ring, grid.sectors).count(is_required => is_required)
   max(points / patches, limits.min_points)

@@ -18,7 +18,14 @@ fn judge_wall(
   skipped: [Area] = [],
 ) -> Judgment {
   grid = Grid.new(can.length, 500.0, 36, skipped: skipped)
-  plan = Plan { cone: can, base: 0.0, grid, bands: Bands { tolerance: 8.0, stray: 50.0 }, limits }
+  plan = Plan {
+    cone: can,
+    position: :standing(0.0),
+    grid,
+    bands: Bands { tolerance: 8.0, stray: 50.0 },
+    limits,
+  }
+
   inspect(blocks(setup.points(wall)), plan)?.judgment else panic("there's a cone")
 }
 
@@ -143,7 +150,7 @@ test "a section of another size is refused, or at worst incomplete if its scan i
         bottom_diameter: cone.bottom_diameter * share,
         top_diameter: cone.top_diameter * share,
       },
-      base: 0.0,
+      position: :standing(0.0),
       grid: Grid.new(cone.length, 250.0, 24),
       bands: Bands { tolerance: 8.0, stray: 100.0 },
       limits: lenient,
@@ -203,7 +210,7 @@ test "a section is too long by what's past an end, wherever the scanner stood" {
   ].filter(_ => rng.chance(0.3))
   plan = Plan {
     cone: drawn,
-    base: 0.0,
+    position: :standing(0.0),
     grid: Grid.new(drawn.length, 500.0, 12, skipped: skipped),
     bands: Bands { tolerance: 8.0, stray: 50.0 },
     limits: Limits { ..lenient, min_points: 3 },

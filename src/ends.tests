@@ -1,0 +1,121 @@
+// Draws sections whose ends are known, and compares what's measured with the truth.
+import random { Rng }
+import vectors { vec3 }
+import ./grid { Area }
+import ./finding { Mark }
+import ./inspection { Inspection, Plan, inspect }
+import ./made_up { Cut, Piece, Setup, blocks, cos, sin }
+import ./survey { Bands }
+import ./verdict { Limits }
+
+const cones = [
+  Cone { bottom_diameter: 1500.0, top_diameter: 1440.0, length: 1000.0 },
+  Cone { bottom_diameter: 4300.0, top_diameter: 4300.0, length: 1000.0 },
+  Cone { bottom_diameter: 2000.0, top_diameter: 2100.0, length: 1500.0 },
+]
+
+fn draw_cut(edit rng: Rng) -> Cut {
+  Cut { tilt: 20.0 * rng.float() * F64(rng.below(2)), degrees: 360.0 * rng.float() }
+}
+
+// A third of them are scanned in lines.
+fn draw_piece(edit rng: Rng) -> Piece {
+  Piece {
+    setup: Setup {
+      cone: cones[rng.below(3)],
+      bottom: vec3(rng.normal(), rng.normal(), rng.normal()).scale(1e6),
+      tilt_degrees: 180.0 * rng.float(),
+      toward_degrees: 360.0 * rng.float(),
+      rows: rng.between(25, 50),
+      noise: 0.5,
+      seed: rng.below(1_000_000),
+    },
+    too_long: 400.0 * rng.float() - 200.0,
+    bottom: draw_cut(edit rng),
+    top: draw_cut(edit rng),
+    line_phase: if rng.chance(0.33) { rng.float() } else { none },
+  }
+}
+
+// The mark is at the piece's own 0 degrees.
+fn plan_for(piece: Piece, end_margin: F64 = 0.0, skipped: [Area] = []) -> Plan {
+  cone = piece.setup.cone
+  Plan {
+    cone,
+    position: :unknown(Mark { place: piece.setup.place(vec3(cone.radius_at(0.0), 0.0, 0.0)) }),
+    grid: Grid.new(cone.length, 250.0, 12, end_margin, skipped),
+    bands: Bands { tolerance: 8.0, stray: 100.0 },
+    limits: Limits { max_dent: 4.0, max_ovalness: 20.0, min_points: 20 },
+  }
+}
+
+fn check(points: [Point], plan: Plan) -> Inspection {
+  inspect(blocks(points), plan) else panic("there's a cone")
+}
+
+fn ends_of(points: [Point], plan: Plan) -> Ends {
+  check(points, plan).ends else panic("it was found")
+}
+
+fn expect_cut(end: EndFigures, cut: Cut) {
+  tilt = end.tilt else panic("it's measured")
+  turn = end.longest_degrees - cut.degrees
+  expect (tilt.error * cos(turn) - cut.tilt).hypot(tilt.error * sin(turn)) <= tilt.margin
+}
+
+test "the truth is within each margin, despite floors, shadows on the rims and a band of shadow" {
+  set_time_limit(120s)
+
+  // Among these are some that once missed their margins.
+  var rng = random.new(each(0..100) + each(0, 700))
+  piece = draw_piece(edit rng)
+  (setup, length) = (piece.setup, piece.length())
+  (from, depth) = (360.0 * rng.float(), 400.0 * rng.float().powi(3))
+  (band, band_height) = (length - 100.0 - 200.0 * rng.float(), 300.0 * (2.0 * rng.float() - 1.0))
+  wall = piece.points((height, degrees) => {
+    is_shadowed = min(height, length - height) < depth and (degrees - from).floor_mod(360.0) < 90.0
+    if is_shadowed or band - band_height < height < band { none } else { 3.0 * cos(2.0 * degrees) }
+  })
+
+  radius = max(setup.cone.radius_at(0.0), setup.cone.radius_at(length))
+  floors = setup.floor(-150.0 - piece.bottom.tilt * radius / 1000.0, wall.size / 2)
+    + setup.floor(length + 150.0 + piece.top.tilt * radius / 1000.0, wall.size / 2)
+  ends = ends_of(wall + floors, plan_for(piece))
+  expect ends.length is some(figure)
+    and figure.error.is_near(piece.too_long, figure.margin)
+    and (ends.top_middle - setup.place(vec3(0.0, 0.0, length))).length() <= figure.margin
+  expect_cut(ends.bottom, piece.bottom)
+  expect_cut(ends.top, piece.top)
+}
+
+// No line lies on the edge between two rings.
+const in_lines = Piece {
+  setup: Setup { cone: cones[0], rows: 40, tilt_degrees: 90.0 },
+  line_phase: 0.5,
+}
+
+test "the margins come from each end's own step and diameter" {
+  points = in_lines.points((height, _) => if 860.0 < height < 900.0 { none } else { 0.0 })
+  ends = ends_of(points, plan_for(in_lines))
+  expect ends.length is some(length) and length.margin.is_near(25.0 + 75.0, 0.01)
+  expect ends.bottom.tilt is some(bottom) and bottom.margin.is_near(50.0 / 1.5, 0.01)
+  expect ends.top.tilt is some(top) and top.margin.is_near(150.0 / 1.44, 0.01)
+}
+
+test "a size is the nearest checked ring's, and what's left unchecked moves no end" {
+  points = in_lines.points((height, _) => (height / 250.0).floor() * 3.0 - 2.0)
+  whole = ends_of(points, plan_for(in_lines))
+  top_ring = Area { low: 750.0, high: 1000.0, from: 0.0, to: 360.0 }
+  (plan, bottom, top) = each(
+    (plan_for(in_lines), -4.0, 14.0),
+    (plan_for(in_lines, 250.0), 2.0, 8.0),
+    (plan_for(in_lines, skipped: [top_ring]), -4.0, 8.0),
+  )
+
+  ends = ends_of(points, plan)
+  expect ends.bottom.size?.error.round_to(1) == bottom and ends.top.size?.error.round_to(1) == top
+  expect (ends.top_middle - whole.top_middle).length() < 0.1
+  expect ends.top_height.is_near(whole.top_height, 0.01)
+  expect ends_of(points, plan_for(in_lines, skipped: [Area { ..top_ring, to: 180.0 }])).top.size
+    is none
+}
