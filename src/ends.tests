@@ -6,7 +6,7 @@ import ./finding { Mark }
 import ./inspection { Inspection, Plan, inspect }
 import ./made_up { Cut, Piece, Setup, blocks, cos, sin }
 import ./survey { Bands }
-import ./verdict { Limits }
+import ./verdict { Limits, Verdict, has_overhang }
 
 const cones = [
   Cone { bottom_diameter: 1500.0, top_diameter: 1440.0, length: 1000.0 },
@@ -118,4 +118,121 @@ test "a size is the nearest checked ring's, and what's left unchecked moves no e
   expect ends.top_height.is_near(whole.top_height, 0.01)
   expect ends_of(points, plan_for(in_lines, skipped: [Area { ..top_ring, to: 180.0 }])).top.size
     is none
+}
+
+// Its steps are about 5 mm.
+const dense = Piece { setup: Setup { cone: cones[0], rows: 80, tilt_degrees: 90.0, noise: 0.5 } }
+
+fn verdict_on(piece: Piece, wall: fn(F64, F64) -> F64?, clutter: [Point] = []) -> Verdict {
+  var plan = plan_for(piece)
+  plan.limits = Limits {
+    ..plan.limits,
+    max_length_error: 20.0,
+    max_diameter_error: 6.0,
+    max_tilt: 12.0,
+  }
+
+  check(piece.points(wall) + clutter, plan).judgment.verdict
+}
+
+test "a length or a tilt passes, is too close or fails, at either end" {
+  set_time_limit(120s)
+  (share, expected) =
+    each((0.2, Verdict.passed), (0.8, :incomplete), (1.2, :incomplete), (2.0, :failed))
+  cut = Cut { tilt: 12.0 * share, degrees: 200.0 }
+  piece = each(
+    Piece { ..dense, too_long: 20.0 * share },
+    Piece { ..dense, too_long: -20.0 * share },
+    Piece { ..dense, bottom: cut },
+    Piece { ..dense, top: cut },
+  )
+
+  expect verdict_on(piece, (_, _) => 0.0) == expected
+}
+
+test "a size has no margin, at either end and either way" {
+  set_time_limit(120s)
+  (end, side, error) = (each(0.0, 1000.0), each(-1.0, 1.0), each(5.8, 6.2))
+  verdict = verdict_on(dense, (height, _) => if height.is_near(end, 250.0) {
+    side * error / 2.0
+  } else {
+    0.0
+  })
+
+  expect verdict == if error < 6.0 { Verdict.passed } else { Verdict.failed }
+}
+
+test "an end that isn't measured makes a scan incomplete, though it has no limit" {
+  points =
+    dense.points((height, degrees) => if height < 90.0 and degrees < 180.0 { none } else { 0.0 })
+  inspection = check(points, plan_for(dense, 100.0))
+  expect inspection.ends is some(ends)
+    and ends.length is none
+    and ends.bottom.tilt is none
+    and ends.top.tilt is not none
+  expect inspection.judgment.findings.all(finding => finding is :sound)
+  expect inspection.judgment.verdict == :incomplete
+}
+
+test "a densely scanned floor doesn't make a section too long, but more wall does" {
+  set_time_limit(120s)
+  floor = dense.setup.floor(each(-300.0, 1300.0), 100_000).filter(point => {
+    (point - dense.setup.bottom).cross(vec3(1.0, 0.0, 0.0)).length().is_near(735.0, 80.0)
+  })
+
+  // Most of the wall's points are in its middle.
+  middle = Piece { ..dense, setup: Setup { ..dense.setup, seed: 2, columns: 300 } }.points(
+    (height, _) => if height.is_near(500.0, 200.0) { 0.0 } else { none }
+  )
+  sparse = Piece { ..dense, setup: Setup { ..dense.setup, rows: 40 } }
+  points = sparse.points((_, _) => 0.0) + middle + floor
+  inspection = check(points, plan_for(dense))
+  expect has_overhang(inspection.centered.survey, inspection.plan.grid, inspection.plan.limits)
+  expect inspection.judgment.verdict == :passed
+
+  long = Piece { ..dense, too_long: 300.0 }
+  expect check(long.points((_, _) => 0.0), plan_for(long)).judgment.verdict == :incomplete
+}
+
+test "moving and turning a scan and its mark changes no verdict, and hardly a figure" {
+  set_time_limit(120s)
+  var rng = random.new(each(0..40))
+  piece = Piece { ..draw_piece(edit rng), too_long: 30.0 * rng.normal() }
+  oval = 6.0 * rng.float()
+  points = piece.points((_, degrees) => oval * cos(2.0 * degrees)) + piece.setup.floor(-200.0, 3000)
+  var plan = plan_for(piece, skipped: [Area { low: 250.0, high: 500.0, from: 60.0, to: 120.0 }])
+  plan.limits = Limits {
+    ..plan.limits,
+    max_length_error: 70.0,
+    max_diameter_error: 2.0,
+    max_tilt: 30.0,
+  }
+
+  before = check(points, plan)
+
+  motion = draw_piece(edit rng).setup
+  mark = piece.setup.place(vec3(plan.cone.radius_at(0.0), 0.0, 0.0))
+  plan.position = :unknown(Mark { place: motion.place(mark) })
+  after = check(points.map(point => motion.place(point)), plan)
+  expect after.judgment.verdict == before.judgment.verdict
+  for index, first in figures(before) {
+    second = figures(after)[index]
+    expect first.error.is_near(second.error, 0.01) and first.margin.is_near(second.margin, 0.01)
+  }
+}
+
+fn figures(inspection: Inspection) -> List<Figure> {
+  Ends { length, bottom, top, .. } = inspection.ends else panic("it was found")
+  [length, bottom.size, top.size, bottom.tilt, top.tilt].map(
+    figure => figure else panic("it's measured")
+  )
+}
+
+test "a section of another size never passes" {
+  set_time_limit(120s)
+  share = each(0.5, 0.85, 0.95, 0.985, 1.015, 1.05, 1.15, 2.0)
+  var plan = plan_for(dense)
+  plan.cone = Cone { bottom_diameter: 1500.0 * share, top_diameter: 1440.0 * share, length: 1000.0 }
+  plan.position = :unknown(none)
+  expect inspect(blocks(dense.points((_, _) => 0.0)), plan)?.judgment.verdict != :passed
 }

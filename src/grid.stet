@@ -146,9 +146,16 @@ pub fn Grid.checked_ring_nearest(self, end: End) -> Size {
 // quarters of a ring out, clear of the floor, so a wall that's a ring too long fills a quarter of
 // it.
 pub inline fn Grid.is_in_overhang_zone(self, end: End, height: F32) -> Bool {
+  @reaches_overhang_zone(end, height) & (@rings_past(end, height) <= 1.75)
+}
+
+pub inline fn Grid.reaches_overhang_zone(self, end: End, height: F32) -> Bool {
+  0.75 < @rings_past(end, height)
+}
+
+inline fn Grid.rings_past(self, end: End, height: F32) -> F64 {
   past = if end is :bottom { -F64(height) } else { F64(height) - @length }
-  rings = past * @rings_per_millimeter
-  (0.75 < rings) & (rings <= 1.75)
+  past * @rings_per_millimeter
 }
 
 pub inline fn Grid.has_height(self, height: F32) -> Bool {

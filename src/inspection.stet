@@ -85,10 +85,13 @@ pub fn inspect(scan: [Block], plan: Plan) -> Inspection? {
 
   // The judgment is that of what's reported, against the plan's own limits.
   claim if succeeds and result is some(inspection) {
-    identical(inspection.plan, plan) and any judge(centered, _, grid, limits) returned judgment {
-      identical((centered, judgment), (inspection.centered, inspection.judgment))
-        and identical((grid, limits), (plan.grid, plan.limits))
-    }
+    identical(inspection.plan, plan)
+      and any judge(centered, _, ends, grid, limits) returned judgment {
+        identical(
+          (centered, ends, judgment),
+          (inspection.centered, inspection.ends, inspection.judgment),
+        ) and identical((grid, limits), (plan.grid, plan.limits))
+      }
   }
 
   // A section that passes got a close look, and no required patch has a spot that's too deep.
@@ -111,7 +114,7 @@ pub fn inspect(scan: [Block], plan: Plan) -> Inspection? {
   look = look_closely(scan, plan.cone, by_patches, plan.grid, plan.bands, plan.limits.flank_depth())
   centered = Centered { ..by_patches, shapes: look.shapes }
   ends = found.map(section => measure_ends(section, centered, plan.cone, plan.grid))
-  judgment = judge(centered, look.spots, plan.grid, plan.limits)
+  judgment = judge(centered, look.spots, ends, plan.grid, plan.limits)
   Inspection { plan, scanned: point_count(scan), centered, ends, judgment }
 }
 

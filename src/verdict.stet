@@ -1,9 +1,10 @@
-// Holds each patch, each ring and the center line to the drawing's tolerances.
+// Holds each patch, each ring, the center line and the ends to the drawing's tolerances.
 //
 // Each comparison asks whether a value is within its limit, so that a NaN would never pass.
 import parallel
 import ./centering { Centered }
 import ./cone { CenterLine }
+import ./ends { Ends, Figure, Standing }
 import ./grid { End, Grid, quarters }
 import ./shape { Parts, Shape }
 import ./spots { enough_points }
@@ -14,7 +15,9 @@ pub type MinPoints = Int where it >= 1, "must be at least 1"
 pub data Limits {
   max_dent: F64,
   max_ovalness: F64,
-  max_tilt: F64? = none,
+  max_tilt: F64? = none,  // of each end if they're measured, and otherwise of the center line
+  max_length_error: F64? = none,
+  max_diameter_error: F64? = none,
   min_points: MinPoints,
   spikes: Size = 0,  // how many of a patch's points may be out of tolerance, up to half of them
 }
@@ -114,6 +117,21 @@ pub fn Limits.is_too_tilted(self, line: CenterLine) -> Bool {
   @max_tilt is some(limit) and not (line.tilt() <= limit)
 }
 
+// A figure that wasn't measured can't show anything either.
+fn standing_of(measured: Figure?, limit: F64?) -> Standing {
+  figure = measured else return :too_close
+  if limit is some(most) { figure.against(most) } else { :within }
+}
+
+fn Limits.has_figure(self, measured: Ends?, standing: Standing) -> Bool {
+  ends = measured else return false
+  standing_of(ends.length, @max_length_error) == standing
+    or standing_of(ends.bottom.size, @max_diameter_error) == standing
+    or standing_of(ends.top.size, @max_diameter_error) == standing
+    or standing_of(ends.bottom.tilt, @max_tilt) == standing
+    or standing_of(ends.top.tilt, @max_tilt) == standing
+}
+
 // Whether a required patch is in a ring with no shape, so that nobody can say if it's dented.
 pub fn is_unmeasured(centered: Centered, grid: Grid, patch: Size) -> Bool {
   grid.is_required[patch] and centered.shapes[patch / grid.sectors] is none
@@ -136,10 +154,17 @@ fn count_doubtful(survey: Survey, grid: Grid) -> Size {
 
 // Whether the wall goes on for more than about a ring past an end of the drawing. That wall isn't
 // checked, so either the drawing or the base is wrong.
-pub fn has_overhang(survey: Survey, grid: Grid, limits: Limits) -> Bool {
-  End.all.any(
-    end => 4 * survey.overhang(end) / grid.sectors > points_per_patch(survey, grid, limits, end)
-  )
+pub fn has_overhang(survey: Survey, grid: Grid, limits: Limits, ends: Ends? = none) -> Bool {
+  End.all.any(end => {
+    may_overhang(ends, grid, end)
+      and 4 * survey.overhang(end) / grid.sectors > points_per_patch(survey, grid, limits, end)
+  })
+}
+
+// Whatever lies past an end that was found is clutter, however densely it's scanned.
+fn may_overhang(measured: Ends?, grid: Grid, end: End) -> Bool {
+  ends = measured else return true
+  end is :top and grid.reaches_overhang_zone(:top, F32(ends.top_height))
 }
 
 // How many points a patch of wall gets at one end, going by the nearest required patches. The
@@ -167,14 +192,20 @@ pub data Judgment {
 
 // A gap in the scan comes before a fault, since it can move the center line, and scanning again
 // costs less than rerolling.
-pub fn judge(centered: Centered, spots: [F64?], grid: Grid, limits: Limits) -> Judgment {
+pub fn judge(
+  centered: Centered,
+  spots: [F64?],
+  ends: Ends?,
+  grid: Grid,
+  limits: Limits,
+) -> Judgment {
   require centered.survey.patches.size == grid.size(), centered.shapes.size == grid.rings
   require spots.size == grid.size(), centered.survey.is_seen.size == grid.size() * quarters
 
-  claim (result.verdict is :incomplete) == not is_fully_scanned(centered, grid, limits)
+  claim (result.verdict is :incomplete) == not is_fully_scanned(centered, ends, grid, limits)
   claim (result.verdict is :passed)
-    == (is_fully_scanned(centered, grid, limits)
-      and is_within_limits(centered, spots, grid, limits))
+    == (is_fully_scanned(centered, ends, grid, limits)
+      and is_within_limits(centered, spots, ends, grid, limits))
 
   // The findings, from which the places are listed, name just the patches that are at fault.
   claim result.findings.size == grid.size() and every patch, finding in result.findings {
@@ -201,10 +232,12 @@ pub fn judge(centered: Centered, spots: [F64?], grid: Grid, limits: Limits) -> J
     parallel.filled_by(grid.size(), patch => finding_at(centered, spots, grid, limits, patch))
   has_gap = findings.any(finding => finding is :thin)
     or any patch in 0..grid.size() { is_unmeasured(centered, grid, patch) }
-    or has_overhang(centered.survey, grid, limits)
+    or has_overhang(centered.survey, grid, limits, ends)
+    or limits.has_figure(ends, :too_close)
   has_fault = findings.any(finding => finding is :faulty(_))
     or centered.shapes.any(found => found is some(shape) and limits.is_too_oval(shape))
-    or limits.is_too_tilted(centered.line)
+    or (ends is none and limits.is_too_tilted(centered.line))
+    or limits.has_figure(ends, :over)
 
   verdict: Verdict = if has_gap or not centered.is_settled {
     :incomplete
@@ -224,17 +257,54 @@ pub fn judge(centered: Centered, spots: [F64?], grid: Grid, limits: Limits) -> J
   Judgment { findings, flanks, doubtful, verdict }
 }
 
-spec fn is_fully_scanned(centered: Centered, grid: Grid, limits: Limits) -> Bool {
+spec fn is_fully_scanned(centered: Centered, measured: Ends?, grid: Grid, limits: Limits) -> Bool {
   survey = centered.survey
+  is_clear_below =
+    4 * survey.bottom_overhang / grid.sectors <= points_per_patch(survey, grid, limits, :bottom)
+  is_clear_above =
+    4 * survey.top_overhang / grid.sectors <= points_per_patch(survey, grid, limits, :top)
   centered.is_settled
-    and 4 * survey.bottom_overhang / grid.sectors <= points_per_patch(survey, grid, limits, :bottom)
-    and 4 * survey.top_overhang / grid.sectors <= points_per_patch(survey, grid, limits, :top)
+    and if measured is some(ends) {
+      are_decided(ends, limits)
+        and (is_clear_above or not grid.reaches_overhang_zone(:top, F32(ends.top_height)))
+    } else {
+      is_clear_below and is_clear_above
+    }
     and every patch in 0..grid.size() {
       if grid.is_required[patch] {
         has_enough_at(survey, grid, limits.min_points, patch)
           and centered.shapes.get(patch / grid.sectors) is some(some(_))
       }
     }
+}
+
+spec fn are_decided(ends: Ends, limits: Limits) -> Bool {
+  is_decided(ends.length, limits.max_length_error)
+    and is_decided(ends.bottom.size, limits.max_diameter_error)
+    and is_decided(ends.top.size, limits.max_diameter_error)
+    and is_decided(ends.bottom.tilt, limits.max_tilt)
+    and is_decided(ends.top.tilt, limits.max_tilt)
+}
+
+// Whether a figure was measured, and its whole margin is on one side of any limit.
+spec fn is_decided(measured: Figure?, limit: F64?) -> Bool {
+  Figure { error, margin } = measured else return false
+  most = limit else return true
+  error.abs() + margin <= most or error.abs() - margin > most
+}
+
+pub spec fn are_within(ends: Ends, limits: Limits) -> Bool {
+  is_within(ends.length, limits.max_length_error)
+    and is_within(ends.bottom.size, limits.max_diameter_error)
+    and is_within(ends.top.size, limits.max_diameter_error)
+    and is_within(ends.bottom.tilt, limits.max_tilt)
+    and is_within(ends.top.tilt, limits.max_tilt)
+}
+
+spec fn is_within(measured: Figure?, limit: F64?) -> Bool {
+  Figure { error, margin } = measured else return false
+  most = limit else return true
+  error.abs() + margin <= most
 }
 
 // From a minimum of 50 on, each quarter needs a point too, unless a skipped area overlaps it.
@@ -250,7 +320,13 @@ spec fn is_doubtful(survey: Survey, grid: Grid, patch: Int) -> Bool {
   grid.is_required.get(patch) == true and not has_enough_at(survey, grid, 50, patch)
 }
 
-spec fn is_within_limits(centered: Centered, spots: [F64?], grid: Grid, limits: Limits) -> Bool {
+spec fn is_within_limits(
+  centered: Centered,
+  spots: [F64?],
+  measured: Ends?,
+  grid: Grid,
+  limits: Limits,
+) -> Bool {
   is_upright = if limits.max_tilt is some(limit) { centered.line.tilt() <= limit } else { true }
   is_round = every found in centered.shapes {
     if found is some(shape) { shape.ovalness() <= limits.max_ovalness }
@@ -273,7 +349,9 @@ spec fn is_within_limits(centered: Centered, spots: [F64?], grid: Grid, limits: 
     }
   }
 
-  is_upright and is_round and is_smooth
+  is_round
+    and is_smooth
+    and if measured is some(ends) { are_within(ends, limits) } else { is_upright }
 }
 
 // Whether a patch's mean and its spot are both close enough to its ring's shape, if it has one.

@@ -12,8 +12,11 @@ pub fn work_list(inspection: Inspection) -> Text {
   work = work_for(inspection.judgment, inspection.plan.grid)
   reroll = oval_rows(inspection) + work.reroll.map(place => fault_row(inspection, place))
   var rescan = unmeasured_rows(inspection) + work.rescan.map(place => thin_row(inspection, place))
-  if has_overhang(inspection.centered.survey, inspection.plan.grid, inspection.plan.limits) {
-    rescan.push(row("too long", "past the ends", "all around", "check --length and --base"))
+  if has_overhang(
+    inspection.centered.survey, inspection.plan.grid, inspection.plan.limits, inspection.ends,
+  ) {
+    advice = if inspection.ends is none { "check --length and --base" } else { "check --length" }
+    rescan.push(row("too long", "past the ends", "all around", advice))
   }
 
   is_complete = inspection.judgment.verdict is not :incomplete
