@@ -1,6 +1,7 @@
 import cli
 import io
 import ./cone { Cone, Dimension }
+import ./finding { Mark }
 import ./grid { Area, Grid, Sectors }
 import ./inspection { Plan, inspect }
 import ./points { Unit, point_count }
@@ -18,16 +19,21 @@ type NotNegative = F64 where 0.0 <= it <= F64.max_value(), "can't be negative"
 // Compares a laser scan of a tower section with the cone on its drawing. Lengths are in
 // millimeters. Exits with 0 if the section passes, 1 if it fails, and 3 if the scan is incomplete.
 data Options {
-  scan: cli.FileOrDash,  // a line of x, y and z for each point, or - for standard input
-  bottom: Dimension,  // the scanned surface's diameter at the bottom end
-  top: Dimension,  // its diameter at the top end
-  length: Dimension,  // the distance between the ends
-  tolerance: Positive,  // how far a point may be from the cone
+  scan: cli.FileOrDash,    // a line of x, y and z for each point, or - for standard input
+  bottom: Dimension,       // the scanned surface's diameter at the bottom end
+  top: Dimension,          // its diameter at the top end
+  length: Dimension,       // the distance between the ends
+  tolerance: Positive,     // how far a point may be from the cone
   max_ovalness: Positive,  // how much a ring's longest and shortest diameters may differ
-  max_dent: Positive,  // how far a patch may be from its ring's smooth shape
-  max_tilt: Positive?,  // how far the center line may lean from the z axis, in mm per meter
+  max_dent: Positive,      // how far a patch may be from its ring's smooth shape
+  // how far the center line may lean from the z axis, or with --find an end from square, in mm/m
+  max_tilt: Positive?,
+  find: Bool,  // find the section however it lies, and measure its ends
+  mark: Mark?,  // with --find, a place by the bottom rim at 0 degrees, in mm
+  max_length_error: Positive?,  // with --find, how far the length may be from --length
+  max_diameter_error: Positive?,  // with --find, how far each end's diameter may be off
   unit: Unit = :mm,  // the unit of the scan's coordinates
-  base: F64 = 0.0,  // the scan's z at the middle of the bottom end, in mm
+  base: F64?,  // the scan's z at the middle of the bottom end, in mm, if it isn't 0
   ring_height: Dimension = 250.0,  // the most that a patch may measure along the section
   sectors: Sectors = 72,  // how many patches go around it
   // how many points each patch needs; under 50 is for a quick look
@@ -38,7 +44,13 @@ data Options {
   skip: List<Area>,  // exclude the patches at these heights and degrees, as for a door
 }
   where stray >= 2.0 * tolerance and stray >= 2.0 * max_dent,
-    "--stray must be at least twice --tolerance and --max-dent, or it would hide faults"
+    "--stray must be at least twice --tolerance and --max-dent, or it would hide faults",
+    not find or base is none, "--base can't be used with --find, which finds the bottom end",
+    find or mark is none, "--mark needs --find",
+    find or max_length_error is none, "--max-length-error needs --find",
+    find or max_diameter_error is none, "--max-diameter-error needs --find",
+    not find or mark is not none or (bottom - top).abs() > 4.0 * tolerance,
+    "--find needs --mark, since the diameters differ by four times --tolerance or less"
 
 Options is cli.Cli {
   scan as "SCAN",
@@ -48,6 +60,9 @@ Options is cli.Cli {
   tolerance as "--tolerance MM",
   max_ovalness as "--max-ovalness MM",
   max_dent as "--max-dent MM",
+  mark as "--mark X,Y,Z",
+  max_length_error as "--max-length-error MM",
+  max_diameter_error as "--max-diameter-error MM",
   unit as "--unit",
   base as "--base MM",
   ring_height as "--ring-height MM",
@@ -59,13 +74,15 @@ Options is cli.Cli {
 fn Options.plan(self) -> Plan {
   Plan {
     cone: Cone { bottom_diameter: @bottom, top_diameter: @top, length: @length },
-    position: :standing(@base),
+    position: if @find { :unknown(@mark) } else { :standing(@base else 0.0) },
     grid: Grid.new(@length, @ring_height, @sectors, @end_margin, @skip),
     bands: Bands { tolerance: @tolerance, stray: @stray },
     limits: Limits {
       max_dent: @max_dent,
       max_ovalness: @max_ovalness,
       max_tilt: @max_tilt,
+      max_length_error: @max_length_error,
+      max_diameter_error: @max_diameter_error,
       min_points: @min_points,
       spikes: @spikes,
     },
@@ -109,9 +126,15 @@ fn main() -> u8 {
   }
 
   inspected = inspect(scan, plan) catch e { return io.report(bad_input, "roundness: {e}") }
+  suspects: LogLine = if options.find {
+    "the diameters and --unit"
+  } else {
+    "the diameters, --unit and --base"
+  }
+
   inspection = inspected else return io.report(
     bad_input,
-    "roundness: found no such cone in a scan of {point_count(scan)} points; check the diameters, --unit and --base",
+    "roundness: found no such cone in a scan of {point_count(scan)} points; check {suspects}",
   )
 
   report = "{wall_map(inspection)}\n{work_list(inspection)}{summary(inspection)}"

@@ -1,7 +1,7 @@
 // These tests run the real main on a simulated machine.
 import vectors { vec3 }
 import server/scenarios { CommandResult, run_command }
-import ./made_up { Dent, Setup, cos, sin }
+import ./made_up { Cut, Dent, Piece, Setup, cos, sin }
 import ./points { Point }
 
 const drawing =
@@ -459,5 +459,132 @@ test "options that make no sense are refused" with scenarios {
     expect refusal("scan {drawing} --skip 5").contains("as in 500..2800,340..20")
     expect refusal("scan {drawing} --end-margin 1500").contains("none of the wall")
     expect refusal("scan {drawing} --base nan").contains("--base")
+  })
+}
+
+const with_find = "--bottom 1500 --top 1440 --length 1000 --tolerance 8 --max-ovalness 20 --max-dent 4 --sectors 12 --find"
+
+// Each patch has 120 points. It lies along +y, with its own 270 degrees on top.
+const lying = Setup {
+  cone: Cone { bottom_diameter: 1500.0, top_diameter: 1440.0, length: 1000.0 },
+  bottom: vec3(1000.0, 2000.0, 900.0),
+  tilt_degrees: 90.0,
+  toward_degrees: 90.0,
+}
+
+// Like the ticket's scans, this has a point in each sector for each 2.08 mm of height.
+fn staggered(piece: Piece, wall: fn(F64, F64) -> F64?) -> List<Point> {
+  setup = Setup { ..piece.setup, rows: 480, columns: 12, noise: 0.2 }
+  Piece { ..piece, setup, line_phase: 0.5 }.points(wall)
+}
+
+test "a lying section passes, with a roller's shadow skipped from its top or from a mark"
+    with scenarios {
+  wall = staggered(Piece { setup: lying }, (height, degrees) => {
+    is_hidden = 260.0 < height < 490.0 and (degrees > 335.0 or degrees < 25.0)
+    if is_hidden { none } else { 1.5 * cos(2.0 * (degrees - 300.0)) }
+  })
+
+  floor = Setup { ..lying, bottom: vec3(1000.0, 2500.0, 0.0), tilt_degrees: 0.0 }.floor(0.0, 900)
+  with_scan(text_of(wall + floor + lying.floor(1200.0, 900)), () => {
+    limits = "--max-length-error 10 --max-diameter-error 2 --max-tilt 6"
+    expect run_command("scan {with_find} --skip 250..500,60..120 {limits}").exit_code == 0
+    expect run_command("scan {with_find} --skip 250..500,240..300").exit_code == 3
+    expect run_command("scan {with_find} --skip 250..500,240..300 --mark 1000,2020,150").exit_code
+      == 0
+  })
+}
+
+test "an upside-down section is too long, too wide on top and cut askew" with scenarios {
+  set_time_limit(120s)
+  piece = Piece {
+    setup: Setup { ..lying, bottom: vec3(-2000.0, 7000.0, 2500.0), tilt_degrees: 167.0 },
+    too_long: 30.0,
+    top: Cut { tilt: 12.0, degrees: 200.0 },
+  }
+
+  with_scan(text_of(staggered(piece, (height, _) => height / 175.0), 1000.0), () => {
+    options = "scan {with_find} --unit m"
+    limits = "--max-length-error 40 --max-diameter-error 12 --max-tilt 18"
+    expect run_command("{options} {limits}").exit_code == 0
+    expect run_command("{options} {limits} --mark -1250,7000,2500").exit_code == 0
+    expect run_command("{options} --max-length-error 20").exit_code == 1
+    expect run_command("{options} --max-diameter-error 8").exit_code == 1
+    expect run_command("{options} --max-tilt 6").exit_code == 1
+    expect refusal("{options} --mark -1.25,7,2.5").contains("--mark is over 300 mm from both rims")
+
+    result = run_command("{options} --max-length-error 20 --max-diameter-error 8 --max-tilt 10")
+    expect result.exit_code == 3 and result.stdout.cut_text("rounds\n").1 == """
+      Length       1030.5 mm (+30.5), give or take 4.9, OVER the limit of 20 mm
+      Bottom size  1501.4 mm (+1.4), within 8 mm
+      Top size     1450.0 mm (+10.0), OVER the limit of 8 mm
+      Bottom tilt  0.11 mm/m, give or take 3.25, longest at 316 deg, within 10 mm/m
+      Top tilt     10.58 mm/m, give or take 3.38, longest at 198 deg, TOO CLOSE to the limit of 10 mm/m
+      Ovalness     0.03 mm (0.00%) at 500..750 mm, widest at 91 deg, within 20 mm
+      Deviation    -0.18 to +5.87 mm, with a rounding error of at most 0.003 mm
+      Verdict      INCOMPLETE: the scan can't show that the section is within its tolerances
+
+      """
+  })
+}
+
+test "lines that are 50 mm apart can't show a length to within 60 mm" with scenarios {
+  setup = Setup {
+    ..lying,
+    cone: Cone { ..lying.cone, top_diameter: 1500.0 },
+    rows: 20,
+    columns: 216,
+  }
+
+  with_scan(text_of(Piece { setup, line_phase: 0.5 }.points((_, _) => 0.0)), () => {
+    expect refusal("scan {with_find} --top 1500").contains("--mark")
+    result = run_command("scan {with_find} --top 1500 --mark 1000,2000,1650 --max-length-error 60")
+    expect result.exit_code == 3 and result.stdout.contains("""
+      Points       4,320: 4,320 acceptable, 0 out of tolerance, 0 excluded
+      Excluded     0 off the wall, 0 beyond the ends, 0 in skipped patches
+      Center line  from x 1000.0, y 2000.0, z 900.0 to x 1000.0, y 3000.0, z 900.0 mm, settled after 2 rounds
+      Length       1000.0 mm (0.0), give or take 100.0, TOO CLOSE to the limit of 60 mm
+      Bottom size  1500.0 mm (0.0)
+      Top size     1500.0 mm (0.0)
+      Bottom tilt  0.00 mm/m, give or take 66.67
+      Top tilt     0.00 mm/m, give or take 66.67
+      Ovalness
+      """)
+  })
+}
+
+test "nothing is measured of a section that's scanned from one side" with scenarios {
+  half = staggered(Piece { setup: lying }, (_, degrees) => if degrees < 170.0 { 0.0 } else { none })
+  with_scan(text_of(half), () => {
+    result = run_command("scan {with_find} --max-length-error 10")
+    expect result.exit_code == 3 and result.stdout.contains("""
+      Length       not measured
+      Bottom size  not measured
+      Top size     not measured
+      Bottom tilt  not measured
+      Top tilt     not measured
+      """)
+  })
+}
+
+test "options that don't go with --find, or need it, are refused" with scenarios {
+  with_scan("", () => {
+    expect refusal("scan {with_find} --base 0").contains("--base can't be used with --find")
+    for (option, value) in [
+      ("--mark", "1,2,3"),
+      ("--max-length-error", "5"),
+      ("--max-diameter-error", "5"),
+    ] {
+      expect refusal("scan {drawing} {option} {value}").contains("{option} needs --find")
+      expect refusal("scan {with_find} {option} 0").contains(option)
+    }
+
+    for top in [1468, 1532] {
+      expect refusal("scan {with_find} --top {top}").contains("needs --mark")
+    }
+
+    for top in [1467, 1533] {
+      expect refusal("scan {with_find} --top {top}").contains("no such cone")
+    }
   })
 }

@@ -1,7 +1,9 @@
 // The report's figures for the section as a whole, and its verdict.
 import unicode
+import ./ends { EndFigures, Ends, Figure, Standing }
 import ./gauge { error_on_wall }
-import ./inspection { Inspection }
+import ./inspection { Inspection, Plan }
+import ./points { Point }
 import ./spots { enough_points }
 import ./verdict { Verdict }
 import ./wording { bearing, fixed, heights, signed }
@@ -28,11 +30,15 @@ pub fn summary(inspection: Inspection) -> Text {
     ["Points", "{inspection.scanned.with_commas()}: {counts.join(", ")}"],
     ["Excluded", reasons.join(", ")],
     ["Center line", center_line(inspection)],
-    ["Tilt", tilt(inspection)],
-    ["Ovalness", ovalness(inspection)],
-    ["Deviation", deviation(inspection)],
   ]
 
+  match inspection.ends {
+    some(ends) => rows.append(end_rows(ends, inspection.plan))
+    none => rows.push(["Tilt", tilt(inspection)])
+  }
+
+  rows.push(["Ovalness", ovalness(inspection)])
+  rows.push(["Deviation", deviation(inspection)])
   if inspection.judgment.doubtful > 0 {
     rows.push(["Warning", warning(inspection.judgment.doubtful)])
   }
@@ -45,7 +51,52 @@ fn center_line(inspection: Inspection) -> Text {
   centered = inspection.centered
   bottom = centered.line.bottom
   state = if centered.is_settled { "settled" } else { "NOT SETTLED" }
-  "from x {fixed(bottom.x, 1)}, y {fixed(bottom.y, 1)} mm, {state} after {centered.rounds} rounds"
+  course = match inspection.ends {
+    some(ends) => "{coordinates(bottom)} to {coordinates(ends.top_middle)}"
+    none => "x {fixed(bottom.x, 1)}, y {fixed(bottom.y, 1)}"
+  }
+
+  "from {course} mm, {state} after {centered.rounds} rounds"
+}
+
+fn coordinates(point: Point) -> Text {
+  "x {fixed(point.x, 1)}, y {fixed(point.y, 1)}, z {fixed(point.z, 1)}"
+}
+
+fn end_rows(ends: Ends, plan: Plan) -> List<List<Text>> {
+  (cone, limits) = (plan.cone, plan.limits)
+  [
+    ["Length", length(ends.length, cone.length, limits.max_length_error)],
+    ["Bottom size", size(ends.bottom.size, cone.bottom_diameter, limits.max_diameter_error)],
+    ["Top size", size(ends.top.size, cone.top_diameter, limits.max_diameter_error)],
+    ["Bottom tilt", end_tilt(ends.bottom, limits.max_tilt)],
+    ["Top tilt", end_tilt(ends.top, limits.max_tilt)],
+  ]
+}
+
+fn length(measured: Figure?, drawn: F64, limit: F64?) -> Text {
+  figure = measured else return "not measured"
+  "{dimension(figure, drawn)}, give or take {fixed(figure.margin, 1)}{held_to(figure, limit, "mm")}"
+}
+
+fn size(measured: Figure?, drawn: F64, limit: F64?) -> Text {
+  figure = measured else return "not measured"
+  dimension(figure, drawn) + held_to(figure, limit, "mm")
+}
+
+fn dimension(figure: Figure, drawn: F64) -> Text {
+  "{fixed(drawn + figure.error, 1)} mm ({signed(figure.error, 1)})"
+}
+
+fn end_tilt(end: EndFigures, limit: F64?) -> Text {
+  figure = end.tilt else return "not measured"
+  var text = "{fixed(figure.error, 2)} mm/m, give or take {fixed(figure.margin, 2)}"
+  if figure.error.round_to(2) > 0.0 { text += ", longest at {bearing(end.longest_degrees)}" }
+  text + held_to(figure, limit, "mm/m")
+}
+
+fn held_to(figure: Figure, limit: F64?, unit: Str) -> Text {
+  if limit is some(most) { standing_text(figure.against(most), "{most} {unit}") } else { "" }
 }
 
 fn tilt(inspection: Inspection) -> Text {
@@ -68,7 +119,15 @@ fn ovalness(inspection: Inspection) -> Text {
 }
 
 fn against(is_over: Bool, limit: Str) -> Text {
-  if is_over { ", OVER the limit of {limit}" } else { ", within {limit}" }
+  standing_text(if is_over { :over } else { :within }, limit)
+}
+
+fn standing_text(standing: Standing, limit: Str) -> Text {
+  match standing {
+    :within => ", within {limit}"
+    :too_close => ", TOO CLOSE to the limit of {limit}"
+    :over => ", OVER the limit of {limit}"
+  }
 }
 
 fn deviation(inspection: Inspection) -> Text {

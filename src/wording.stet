@@ -4,8 +4,8 @@ import ./grid { Grid }
 // Unlike to_fixed, this never writes a minus sign before a zero.
 pub fn fixed(number: F64, places: Int) -> Text { (number.round_to(places) + 0.0).to_fixed(places) }
 
-pub fn signed(number: F64) -> Text {
-  if number.round_to(2) > 0.0 { "+{fixed(number, 2)}" } else { fixed(number, 2) }
+pub fn signed(number: F64, places: Int = 2) -> Text {
+  if number.round_to(places) > 0.0 { "+{fixed(number, places)}" } else { fixed(number, places) }
 }
 
 // A direction to the nearest degree, where `period` is the same as 0.
