@@ -102,6 +102,17 @@ test "the margins come from each end's own step and diameter" {
   expect ends.top.tilt is some(top) and top.margin.is_near(150.0 / 1.44, 0.01)
 }
 
+test "a tilt is within its margin though just half of the last line is on the wall" {
+  setup = Setup { ..in_lines.setup, noise: 1.0, seed: each(0..12) }
+  piece = Piece {
+    setup,
+    line_phase: 0.0,
+    bottom: Cut { tilt: 1.0, degrees: 31.0 * F64(setup.seed) },
+  }
+
+  expect_cut(ends_of(piece.points((_, _) => 0.0), plan_for(piece)).bottom, piece.bottom)
+}
+
 test "a size is the nearest checked ring's, and what's left unchecked moves no end" {
   points = in_lines.points((height, _) => (height / 250.0).floor() * 3.0 - 2.0)
   whole = ends_of(points, plan_for(in_lines))

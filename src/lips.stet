@@ -26,7 +26,8 @@ pub data Spacing { step: F64, shortfall: F64 }
 pub fn Lip.of(readings: [Reading], trail: Trail, stray: F64) -> Lip? {
   // The trail has crossed any band of shadow, though it may have been a little lower elsewhere.
   known = readings.partition_point(reading => reading.height <= trail.reach + lip_height)
-  surface = try Surface.of(readings[..known], trail)
+  near = readings.partition_point(reading => reading.height < trail.reach - lip_height)
+  surface = try (Surface.of(readings[near..known], trail) else Surface.of(readings[..known], trail))
   var last = try readings[..known].find_last_where(reading => surface.has(reading))
   for index in known..readings.size {
     if readings[index].height - readings[last].height >= widest_gap { break }

@@ -49,3 +49,7 @@ test "noise doesn't lengthen a densely scanned wall" {
 
   expect lip.readings.any(reading => reading.height > 403.0) and lip.end().is_near(400.0, 1.0)
 }
+
+test "wall beyond a band of shadow may be of a slightly different size" {
+  expect lip_of(lines(every_ten(0, 700)) + lines(every_ten(970, 1000), 3.0)).end() == 1000.0
+}

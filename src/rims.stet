@@ -9,7 +9,7 @@ import vectors { Vec3, vec3 }
 import ./cone { unit }
 import ./equations { Equations }
 import ./gauge { Reading }
-import ./lips { Lip }
+import ./lips { Lip, Spacing }
 import ./medians { median, select }
 import ./points { Point }
 import ./pose { Pose }
@@ -32,12 +32,16 @@ pub fn Rim.of(lips: [Lip], sectors: Size, pose: Pose, tolerance: F64) -> Rim? {
   var plane = Plane { height: median(edges.map(edge => edge.z)) }, step: F64? = none
   spacings = lips.filter_map(lip => lip.spacing)
   if lips.size >= quorum and 2 * spacings.size > sectors {
-    usual = median(spacings.map(spacing => spacing.step))
+    usual = Spacing {
+      step: median(spacings.map(spacing => spacing.step)),
+      shortfall: median(spacings.map(spacing => spacing.shortfall)),
+    }
+
     rough = fit_plane(edges, quorum, usual)
     edges = parallel.map(lips, lip => edge_of(lip, rough, pose))
     plane = fit_plane(edges, quorum, usual)
-    if plane.miss(edges, quorum) <= usual + tolerance / 2.0 { step = usual }
-    plane.height += median(spacings.map(spacing => spacing.shortfall))
+    if plane.miss(edges, quorum) <= usual.step + tolerance / 2.0 { step = usual.step }
+    plane.height += usual.shortfall
   }
 
   Rim {
@@ -81,7 +85,8 @@ fn Plane.miss(self, points: [Point], quorum: Size) -> F64 {
   select(edit distances, quorum - 1)
 }
 
-fn fit_plane(edges: [Point], quorum: Size, step: F64) -> Plane {
+fn fit_plane(edges: [Point], quorum: Size, spacing: Spacing) -> Plane {
+  Spacing { step, shortfall } = spacing
   planes = planes_among(edges)
   closest = planes.min_by(plane => plane.miss(edges, quorum)) else panic("there are planes")
   unevenness = closest.miss(edges, quorum)
@@ -94,7 +99,9 @@ fn fit_plane(edges: [Point], quorum: Size, step: F64) -> Plane {
     if past > 0.0 { 4.0 * min(past, step) } else { min(-past, step) }
   })) else panic("there are planes")
 
-  resting.refitted(edges, max(resting.miss(edges, quorum), step / 2.0))
+  // A sector stops this far short without any shadow. That's a whole step if the scan is in lines.
+  unshadowed = max(step / 2.0, 2.6 * shortfall)
+  resting.refitted(edges, max(resting.miss(edges, quorum), unshadowed))
 }
 
 fn Plane.refitted(self, points: [Point], reach: F64) -> Plane {

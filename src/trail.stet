@@ -10,6 +10,7 @@ import ./medians { median }
 // the wall so far count for wall, and the others against it.
 pub const beside: F32 = 100.0
 const on_surface: F32 = 12.0
+const most_drift: F32 = 30.0
 
 const wedges = 24
 
@@ -25,9 +26,11 @@ pub type Trail {
 }
 
 // The readings are in order of height, and each stands for `thinning` of the scan's. Returns none
-// if the middle half of them is no wall.
+// if there is no wall by the middle half of those on the cone.
 pub fn Trail.start(readings: [Reading], thinning: F32) -> Trail? {
-  middle = readings[readings.size / 4..readings.size * 3 / 4]
+  on_cone = readings.filter(reading => reading.deviation.abs() <= on_surface)
+  (low, high) = (try on_cone.get(on_cone.size / 4), try on_cone.get(on_cone.size * 3 / 4))
+  middle = readings.filter(reading => low.height <= reading.height <= high.height)
   var levels = [F32(0); wedges], with_wall = 0
   for wedge, own in middle.group_by(reading => wedge_of(reading)) {
     level = F32(median(own.map(reading => F64(reading.deviation))))
@@ -38,7 +41,7 @@ pub fn Trail.start(readings: [Reading], thinning: F32) -> Trail? {
   if with_wall < 4 { return none }
 
   // A stretch of wall takes about 35 points.
-  spacing = (middle[middle.size - 1].height - middle[0].height) / (F32(middle.size) * thinning)
+  spacing = (high.height - low.height) / (F32(middle.size) * thinning)
   Trail {
     reach: middle[middle.size / 2].height,
     levels,
@@ -57,20 +60,20 @@ pub fn Trail.follow(edit self, readings: [Reading], thinning: F32) {
       stretch = Stretch { start: reading.height, levels: @levels }
     }
 
-    stretch.add(reading)
+    // A wall that isn't quite straight drifts off while it's out of sight.
+    width = min(on_surface + (stretch.start - @reach) / 100.0, most_drift)
+    stretch.add(reading, @has_on_surface(reading, width))
     if stretch.leads.count(lead => lead >= 2) >= @wedges_needed {
-      (@reach, @levels) = (reading.height, stretch.levels)
+      // Only its start is surely wall, since its last few points could be the first of a floor.
+      (@reach, @levels) = (stretch.start, stretch.levels)
       stretch = Stretch { levels: @levels }
     }
   }
 }
 
-pub fn Trail.has_on_surface(self, reading: Reading) -> Bool {
-  is_on_surface(reading, @levels[wedge_of(reading)])
-}
-
-fn is_on_surface(reading: Reading, level: F32) -> Bool {
-  (reading.deviation - level).abs() <= on_surface or reading.deviation.abs() <= on_surface
+pub fn Trail.has_on_surface(self, reading: Reading, width: F32 = on_surface) -> Bool {
+  reading.deviation.abs() <= on_surface
+    or (reading.deviation - @levels[wedge_of(reading)]).abs() <= width
 }
 
 // A lead is how many more points are on the surface than beside it.
@@ -81,9 +84,8 @@ data Stretch {
   leads: [Int; wedges] = [0; wedges],
 }
 
-fn Stretch.add(edit self, reading: Reading) {
+fn Stretch.add(edit self, reading: Reading, is_on: Bool) {
   wedge = wedge_of(reading)
-  is_on = is_on_surface(reading, @levels[wedge])
   if is_on { @levels[wedge] += (reading.deviation - @levels[wedge]) / 4.0 }
   @lead += if is_on { 1 } else { -1 }
   @leads[wedge] += if is_on { 1 } else { -1 }

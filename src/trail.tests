@@ -20,10 +20,10 @@ fn between(
 
 fn anywhere(direction: F64) -> F64 { (direction * 1e6).floor_mod(200.0) - 100.0 }
 
-fn reach_of(take readings: List<Reading>) -> F32 {
+fn reach_of(take readings: List<Reading>, thinning: F32 = 1.0) -> F32 {
   readings.sort_by(reading => reading.height)
-  var trail = Trail.start(readings, 1.0) else panic("there's a wall")
-  trail.follow(readings, 1.0)
+  var trail = Trail.start(readings, thinning) else panic("there's a wall")
+  trail.follow(readings, thinning)
   trail.reach
 }
 
@@ -47,7 +47,39 @@ test "it crosses a band of shadow to a little more wall, though that has left th
   (band, flare) = (each(100.0, 400.0, 5000.0), each(0.0, 50.0))
   wall = between(edit rng, 0.0, 1000.0, 4000, (height, _) => flare * (height / 1000.0).powi(6))
   beyond = between(edit rng, 1000.0 + band, 1030.0 + band, 120, (_, _) => flare)
-  expect F64(reach_of(wall + beyond)) > 1010.0 + band
+  expect F64(reach_of(wall + beyond)) >= 1000.0 + band
+}
+
+// In a sample, one stretch can span the gap.
+test "the first points of a floor don't finish the last stretch of wall" {
+  var rng = random.new(each(0..100))
+  wall = between(edit rng, 0.0, 1000.0, 500, (_, _) => 0.0)
+  floor = between(edit rng, 1150.0, 1150.5, 200, (_, direction) => anywhere(direction))
+  expect 800.0 < reach_of(wall + floor, 50.0) <= 1000.0
+}
+
+test "nor does a trail creep across a floor that's at a slight slope" {
+  var rng = random.new(each(0..4))
+  wall = between(edit rng, 0.0, 1000.0, 20_000, (_, _) => 0.0)
+  floor = List.filled_by(10_000, _ => {
+    (direction, deviation) = (F32(rng.float()), F32(-100.0 * rng.float()))
+    height = 1500.0 + (300.0 + deviation) * (360.0 * direction).to_radians().cos() / 100.0
+    Reading { height, direction, deviation }
+  })
+
+  expect 980.0 < reach_of(wall + floor) <= 1000.0
+}
+
+test "a wall may have drifted 15 mm behind 2 m of shadow" {
+  var rng = random.new(1)
+  wall = between(edit rng, 0.0, 1000.0, 4000, (_, _) => 0.0)
+  expect reach_of(wall + between(edit rng, 3000.0, 3030.0, 120, (_, _) => 15.0)) > 3000.0
+}
+
+test "a trail starts on the wall, though a stand has more points" {
+  var rng = random.new(1)
+  wall = between(edit rng, 0.0, 1000.0, 2000, (_, _) => 0.0)
+  expect 950.0 < reach_of(wall + between(edit rng, 1150.0, 2000.0, 2500, (_, _) => -70.0)) <= 1000.0
 }
 
 test "a cloud has no trail" {
