@@ -9,7 +9,7 @@ import ./grid { Grid, quarters }
 import ./points { Block, point_count }
 import ./spots { look_closely }
 import ./survey { Bands, Counter, has_point_in }
-import ./verdict { Judgment, Limits, judge }
+import ./verdict { Judgment, Limits, are_within, judge }
 
 // A section stands with the middle of its bottom end at some z, or else has to be found.
 pub type Position = standing(F64) | unknown(Mark?)
@@ -80,6 +80,16 @@ pub fn inspect(scan: [Block], plan: Plan) -> Inspection? {
         2 * points_in(scan, plan, inspection.centered.line, Counter { patch, only_out: true })
           <= points_in(scan, plan, inspection.centered.line, Counter { patch, only_out: false })
       }
+    }
+  }
+
+  // A section that had to be found passes only with all five figures measured, and within their
+  // limits by their whole margins.
+  claim if succeeds and result is some(inspection) {
+    match inspection.ends {
+      none => plan.position is :standing(_)
+      some(ends) => plan.position is :unknown(_)
+        and (inspection.judgment.verdict is not :passed or are_within(ends, plan.limits))
     }
   }
 
