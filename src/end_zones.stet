@@ -75,8 +75,33 @@ fn rough_trail(sample: [Reading], thinning: F32) -> Trail? {
   trail
 }
 
+// A reading that's within `beside` of the cone, in two thirds of the memory. A scanner that stands
+// by an end can put a tenth of its points there.
+data Kept { height: F32, direction: u16, deviation: i16 }
+
+const steps_in_a_turn: F32 = 65_535.0
+const steps_in_a_millimeter: F32 = 32_000.0 / beside
+
+inline fn Kept.of(reading: Reading) -> Kept {
+  Kept {
+    height: reading.height,
+    direction: u16((reading.direction * steps_in_a_turn).round().to_int_clamped(0, 65_535)),
+    deviation: i16(
+      (reading.deviation * steps_in_a_millimeter).round().to_int_clamped(-32_000, 32_000)
+    ),
+  }
+}
+
+inline fn Kept.reading(self) -> Reading {
+  Reading {
+    height: @height,
+    direction: F32(@direction) / steps_in_a_turn,
+    deviation: F32(@deviation) / steps_in_a_millimeter,
+  }
+}
+
 // A list of readings for each sector.
-type Zone = List<List<Reading>>
+type Zone = List<List<Kept>>
 
 data Gathered { lower: Zone, upper: Zone }
 
@@ -96,9 +121,12 @@ simd fn gather(blocks: [Block], gauge: Gauge, grid: Grid, below: F32, above: F32
       while wanted != 0 {
         reading = readings.at(row * lanes + wanted.trailing_zeros())
         wanted &= wanted - 1
-        if reading.height >= above { upper[grid.sector_at(reading.direction)].push(reading) }
+        if reading.height >= above {
+          upper[grid.sector_at(reading.direction)].push(Kept.of(reading))
+        }
+
         if reading.height <= below {
-          lower[grid.sector_at(reading.direction)].push(flipped(reading))
+          lower[grid.sector_at(reading.direction)].push(Kept.of(flipped(reading)))
         }
       }
     }
@@ -110,7 +138,7 @@ simd fn gather(blocks: [Block], gauge: Gauge, grid: Grid, below: F32, above: F32
 // The trail goes on through at most about this many points, since one core has to sort them.
 const most_to_follow = 100_000
 
-fn rim_of(parts: [[List<Reading>]], rough: Trail, pose: Pose, bands: Bands) -> Rim? {
+fn rim_of(parts: [[List<Kept>]], rough: Trail, pose: Pose, bands: Bands) -> Rim? {
   reach = rough.reach
   count = parts.sum(zone => zone.sum(sector => sector.count(reading => reading.height >= reach)))
   thinning = count / most_to_follow + 1
@@ -118,7 +146,9 @@ fn rim_of(parts: [[List<Reading>]], rough: Trail, pose: Pose, bands: Bands) -> R
   for zone in parts {
     for sector in zone {
       for run in sector.chunks(thinning) {
-        if run.get(rng.below(thinning)) is some(one) and one.height >= reach { further.push(one) }
+        if run.get(rng.below(thinning)) is some(one) and one.height >= reach {
+          further.push(one.reading())
+        }
       }
     }
   }
@@ -126,8 +156,7 @@ fn rim_of(parts: [[List<Reading>]], rough: Trail, pose: Pose, bands: Bands) -> R
   var trail = rough
   trail.follow(by_height(further), F32(thinning))
   lips = parallel.filled_by(parts[0].size, sector => {
-    var readings = List<Reading>()
-    for zone in parts { readings.extend(zone[sector]) }
+    readings = parts.flat_map(zone => zone[sector].map(kept => kept.reading()))
     Lip.of(by_height(readings), trail, bands.stray)
   })
 
