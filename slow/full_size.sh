@@ -27,15 +27,24 @@ expect_warning() {
   [ "$found" = "$1" ] || { echo "expected a warning of '$1', but got '$found'"; exit 1; }
 }
 
+expect_found() {
+  TIMEFORMAT="%R s: sweeping $order --find"
+  time "$PROGRAM" "$folder/scan" $drawing --unit m --skip 500..2800,340..20 --find \
+    > "$folder/report" || [ $? = 1 ]
+  grep -Eq '^Length +(23999|24000)\.' "$folder/report" || { echo "the length is off"; exit 1; }
+}
+
 # The same 5 million points are repeated, so a few of the smallest patches have an empty quarter.
 make_scan up
 expect_report 2382106338
 expect_warning ''
+expect_found
 expect_report 734225289 --ring-height 50 --sectors 360 --min-points 10
 expect_warning '5 patches'
 
 make_scan around
 expect_report 3859706566
 expect_warning ''
+expect_found
 expect_report 232683048 --ring-height 50 --sectors 360 --min-points 10
 expect_warning '2 patches'

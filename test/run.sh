@@ -41,6 +41,17 @@ diff out piped
 "$PROGRAM" - $drawing < faulty.xyz > redirected || test $? = 1
 diff out redirected
 
+# Laid along x, it has the same faults at the same places, since its +x side comes out on top.
+awk '{ printf "%s %.2f %s\n", $3, -$2, $1 }' faulty.xyz > lying.xyz
+expect_exit 1 "$PROGRAM" lying.xyz $drawing --find --max-length-error 15 --max-diameter-error 1
+expect_text out 'Points       2,000,000: '
+expect_text out 'Excluded     40,000 off the wall, '
+expect_text out 'too oval         22000..24000 mm'
+expect_text out 'dent             6500..7750 mm    185..220 deg'
+test "$(grep -c '^  dent\|^  bulge' out)" = 1
+grep -Eq '^Length +(23999|24000)\.[0-9] mm .*, within 15 mm$' out
+test "$(grep -c 'size .*, within 1 mm$' out)" = 2
+
 # A bad line keeps its number, many batches into the file.
 sed '1500001s/ /,/' faulty.xyz > damaged.xyz
 expect_exit 2 "$PROGRAM" damaged.xyz $drawing
