@@ -40,10 +40,9 @@ pub fn find_rims(scan: [Block], pose: Pose, grid: Grid, bands: Bands) -> (Rim, R
   })
 
   down = Pose { ..pose, axes: Axes.around(-pose.axes.up, pose.axes.toward_0), slope: -pose.slope }
-  (
-    try rim_of(parts.map(part => part.lower[..]), lower, down, bands),
-    try rim_of(parts.map(part => part.upper[..]), upper, pose, bands),
-  )
+  low = try rim_of(parts.map(part => part.lower[..]), lower, down, bands)
+  high = try rim_of(parts.map(part => part.upper[..]), upper, pose, bands)
+  if (high.middle - low.middle).dot(pose.axes.up) > 0.0 { (low, high) } else { none }
 }
 
 // Any short piece of a pose's cone gives the same readings.

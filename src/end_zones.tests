@@ -1,4 +1,5 @@
 import vectors { vec3 }
+import ./cone { scan_axes }
 import ./made_up { Piece, Setup, blocks, can }
 
 // The sample has one point in twelve, so it's the pass over the scan that finds the last strip.
@@ -26,4 +27,13 @@ test "both rims are found between two floors, with a thin strip of wall beyond a
       and rim.radius.is_near(can.radius_at(height), 1.0)
     expect rim.step is some(step) and step.is_near(10.0, 1.0)
   }
+}
+
+test "one scanned ring is no wall" {
+  ring = Piece { setup: Setup { rows: 1, bottom: vec3(0.0, 0.0, 0.0) }, line_phase: 0.5 }.points(
+    (_, _) => 0.0
+  )
+  pose = Pose { origin: vec3(0.0, 0.0, 0.0), axes: scan_axes, radius: 1975.0, slope: 0.0 }
+  (grid, bands) = (Grid.new(can.length, 250.0, 12), Bands { tolerance: 8.0, stray: 100.0 })
+  expect find_rims(blocks(ring), pose, grid, bands) is none
 }
