@@ -2,10 +2,10 @@ import ./made_up { Setup, blocks, can }
 
 const usual = Setup { rows: 60, columns: 72 }
 
-fn find(setup: Setup, mark: Point? = none) -> Found {
+fn find(setup: Setup, mark: Point? = none, others: [Point] = []) -> Found {
   (grid, bands) = (Grid.new(can.length, 500.0, 12), Bands { tolerance: 8.0, stray: 100.0 })
   placed = mark.map(place => Mark { place: setup.place(place) })
-  find_section(blocks(setup.points((_, _) => 0.0)), setup.cone, placed, grid, bands)
+  find_section(blocks(setup.points((_, _) => 0.0) + others), setup.cone, placed, grid, bands)
     else panic("there's a cone")
 }
 
@@ -20,6 +20,12 @@ test "the taper says which end is the bottom, and 0 degrees is +x or the highest
   side = if 45.0 < tilt < 135.0 { vec3(0.0, -1.0, 0.0) } else { vec3(1.0, 0.0, 0.0) }
   expect (line.axes().toward_0 - (setup.place(side) - setup.bottom)).length() < 1e-4
   expect (line.axes().up - (setup.place(scan_axes.up) - setup.bottom)).length() < 1e-4
+}
+
+test "an inner flange doesn't make the wider end look like the narrower" {
+  flange =
+    usual.floor(0.0, 20_000).filter(point => 1850.0 < (point - usual.bottom).length() < 1950.0)
+  expect (find(usual, others: flange).line.bottom - usual.bottom).length() < 10.0
 }
 
 test "the end that's nearer a mark is the bottom, whatever the taper says" {

@@ -15,6 +15,7 @@ const one_line: F32 = 10.0
 
 pub data Lip {
   readings: List<Reading>,  // the last of the wall
+  level: F64,               // its deviation, which a flange or a plate has no say in
   past_the_end: Size,       // about how many of them noise has put past the end
   spacing: Spacing?,        // none if the last of the wall has just one point or line
 }
@@ -35,16 +36,21 @@ pub fn Lip.of(readings: [Reading], trail: Trail, stray: F64) -> Lip? {
   }
 
   // Points off the surface are wall too if they follow on as closely as it does, as in a flare.
-  close = min(2.0 * (spacing_of(zone_of(readings[..last + 1]))?.step else 0.0), F64(widest_gap))
-  for index in last + 1..readings.size {
-    if F64(readings[index].height - readings[last].height) > close { break }
-    if (F64(readings[index].deviation) - surface.level).abs() <= stray { last = index }
+  // But where there's clutter alongside the wall, they're more of that.
+  sure = zone_of(readings[..last + 1])
+  if 20 * sure.count(reading => not trail.has_on_surface(reading)) < sure.size {
+    close = min(2.0 * (spacing_of(sure)?.step else 0.0), F64(widest_gap))
+    for index in last + 1..readings.size {
+      if F64(readings[index].height - readings[last].height) > close { break }
+      if (F64(readings[index].deviation) - surface.level).abs() <= stray { last = index }
+    }
   }
 
   zone = zone_of(readings[..last + 1])
   lip = zone_of(zone, lip_height)
   Lip {
     readings: lip,
+    level: surface.level,
     past_the_end: surface.past_the_end(zone).to_int_clamped(0, lip.size - 1),
     spacing: spacing_of(zone),
   }

@@ -53,3 +53,8 @@ test "noise doesn't lengthen a densely scanned wall" {
 test "wall beyond a band of shadow may be of a slightly different size" {
   expect lip_of(lines(every_ten(0, 700)) + lines(every_ten(970, 1000), 3.0)).end() == 1000.0
 }
+
+test "a floor that runs alongside the wall doesn't carry it on" {
+  floor = lines(every_ten(0, 1500), 60.0).filter(reading => reading.direction < 0.1)
+  expect lip_of(lines(every_ten(0, 1000)) + floor).end() == 1000.0
+}

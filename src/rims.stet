@@ -47,7 +47,7 @@ pub fn Rim.of(lips: [Lip], sectors: Size, pose: Pose, tolerance: F64) -> Rim? {
   Rim {
     middle: pose.origin + pose.axes.up.scale(plane.height),
     outward: unit(pose.axes.to_scan(vec3(-plane.slope_0, -plane.slope_90, 1.0))),
-    radius: median(edges.map(edge => edge.xy().length())),
+    radius: pose.radius_at(plane.height) + median(lips.map(lip => lip.level)),
     step,
   }
 }

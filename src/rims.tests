@@ -11,6 +11,7 @@ fn rim_of(change: fn(Int) -> F64?) -> Rim {
     height = F32(499.0 + 10.0 * cos(degrees) + (change(sector) else return none))
     Lip {
       readings: [Reading { height, direction: F32(degrees / 360.0), deviation: 0.0 }],
+      level: 0.0,
       past_the_end: 0,
       spacing: Spacing { step: 2.0, shortfall: 1.0 },
     }
