@@ -74,5 +74,7 @@ With `--find`:
   drawing's diameter.
 - An end lies past the last points by as much as their spacing suggests, which is half a step for a
   line scanner.
+- In a short section, a ring that reaches over 100 mm past the top end has no say in the center line,
+  since it may hold a floor. The lowest two always do.
 - A size is `not measured` if the nearest ring with a required patch has no oval.
 - Without a mark, the wider rim goes with the drawing's wider end, which may be the top.

@@ -1,8 +1,9 @@
 # roundness
 
 Compares a laser scan of a rolled steel tower section with the cone on its drawing, and tells tilt,
-ovalness and local dents apart. On four cores it checks a scan of 100 million points in
-about a second or less, with under 1 GB of memory.
+ovalness and local dents apart. With `--find`, the section may lie any way, and its ends are measured
+too. On four cores it checks a scan of 100 million points in about a second or less, with under 1 GB
+of memory.
 
 ## Try it
 
@@ -55,15 +56,69 @@ so are lines that begin with `#` or `//`. Coordinates are in millimeters, or in 
 A last line with no line end is read, so a file that was cut short within its last z gives a misplaced
 point, which can be listed as a dent.
 
-The z axis has to run roughly from the bottom end to the top, with the middle of the bottom end at
-z = 0 or at `--base`. The center line is then found wherever it is, at a tilt of up to about 10
-degrees, or less for a very short section. 0 degrees is toward +x, and 90 is toward +y.
+Without `--find`, the z axis has to run roughly from the bottom end to the top, with the middle of the
+bottom end at z = 0 or at `--base`. The center line is then found wherever it is, at a tilt of up to
+about 10 degrees, or less for a very short section. 0 degrees is toward +x, and 90 is toward +y.
 
-Up to about 98% of the points may be clutter, such as the hall. Crop the scan if there's more, or if
-it has another section of the same size, since only one of them is checked.
+A section of the wrong diameter may be refused or get a report, but it never passes.
+
+Up to about 98% of the points may be clutter, such as the hall, or half of them with `--find`. Crop the
+scan if there's more, or if it has another section of the same size, since only one of them is checked.
 
 Points more than 100 mm from the cone (`--stray`) are excluded. Use `--end-margin 50` to leave out a
 flange or the floor, and `--skip 500..2800,340..20` for a door or a support. `--help` lists the rest.
+
+## A section as it lies
+
+`--find` finds the center line and both ends, however the section lies. `--length` is then that of the
+scanned wall, and there's no `--base`. The patches are still the drawing's.
+
+- An end is the plane where the wall stops, and heights start where the center line meets the bottom
+  one. It isn't moved by clutter that's 150 mm or more past it, a shadow over up to a quarter of its
+  rim, `--skip` or `--end-margin`. A band of shadow with wall beyond it is no end.
+- The taper says which end is the bottom. 0 degrees is the highest side, or toward +x if the line is
+  within 45 degrees of vertical. Degrees run counterclockwise, as seen from beyond the top end.
+- `--mark X,Y,Z` is a place within 300 mm of a rim, in millimeters whatever `--unit` is. That end is
+  then the bottom, and 0 degrees is toward the mark. It's needed if the diameters differ by four times
+  `--tolerance` or less. Use one with `--skip` too, or the skipped degrees depend on how it's rolled.
+
+These rows replace `Center line` and `Tilt`:
+
+    Center line  from x 0.0, y 0.0, z 2600.0 to x 6012.0, y 0.0, z 2600.0 mm, settled after 3 rounds
+    Length       6012.0 mm (+12.0), give or take 2.6, OVER the limit of 5 mm
+    Bottom size  4300.2 mm (+0.2), within 6 mm
+    Top size     4198.9 mm (-1.1), within 6 mm
+    Bottom tilt  0.21 mm/m, give or take 0.60, longest at 60 deg, within 1 mm/m
+    Top tilt     0.80 mm/m, give or take 0.62, longest at 215 deg, TOO CLOSE to the limit of 1 mm/m
+
+| Figure | What it is | Its margin | Its limit, if given |
+|-|-|-|-|
+| Length | From end to end, along the center line | The two ends' steps | `--max-length-error` |
+| Size | The drawing's diameter, plus the error of the nearest checked ring's oval | None | `--max-diameter-error` |
+| Tilt | How far an end is from square to the center line | Twice its step over its diameter | `--max-tilt` |
+
+An end's step is the widest gap in height between a sector's points in its last 250 mm of wall, taking
+the median of the sectors. So scan the ends densely for narrow margins. A figure is within its limit,
+or OVER it, only if its whole margin is. OVER fails the section. TOO CLOSE and `not measured` make the
+scan incomplete, and that comes before a fault. An end isn't measured unless two thirds of its sectors
+stop within a step and half of `--tolerance` of one plane, and most have more than one scanned line in
+their last 250 mm.
+
+These can mislead `--find`:
+- Clutter that's under 150 mm past an end, such as the floor under low blocks, can be taken for that
+  end or leave it not measured. So can a floor that's within 100 mm of a lying wall.
+- Whatever carries the cone on over about 150 degrees is taken for wall beyond a shadow, such as the
+  next section in line or a ring-shaped stand. That's if it's within 12 mm of the wall's surface, or up
+  to 30 mm when it's meters away. A collar that's within `--stray` and 100 mm counts if it touches.
+- Wall beyond a shadow is missed if it's further off than that, is seen over less, or has under about
+  70 points. The section then reads short, as it does if a shadow hides two thirds of a rim to an even
+  depth. One over more than a quarter can tilt the end.
+- Clutter within `--stray` of a required patch pulls on the center line, and so on both tilts. An end
+  whose rim is over 50 mm from square may not be measured.
+- If a section's taper is so far off that the wrong end is wider, it's checked upside down. A mark
+  settles that.
+- The margins don't include the scanner's noise. Sizes have none, though on a tapered section they can
+  be off by the bottom's step times the taper.
 
 ## How much has to be scanned
 
@@ -92,7 +147,7 @@ above it counts the patches that would have made the scan incomplete by default:
 | Figure | What it is | Its limit |
 |-|-|-|
 | Deviation | A point's distance from the cone, positive outward | `--tolerance` |
-| Tilt | The lean from the z axis of the line through the rings' centers | `--max-tilt`, if given |
+| Tilt | Without `--find`, the lean from the z axis of the line through the rings' centers | `--max-tilt`, if given |
 | Ovalness | The longest minus the shortest diameter of the oval that fits a ring | `--max-ovalness` |
 | Dent or bulge | How far a patch's deepest spot, or its mean if that's further, is from that oval | `--max-dent` |
 
@@ -132,6 +187,8 @@ AVX-512. The 3.9 GB file is in the system's cache. `slow/full_size.sh` makes it 
   long.
 - Points in no order take about twice as long too, and a pipe three times as long as a file.
 - Rings that may be dented get a closer look, which takes up to 1 KB for each of their patches.
+- `--find` takes 1.2 to 1.6 times as long, and about 12 bytes more for each point within 350 mm of an
+  end. On a 24 m section that's 5 to 10% more memory, or 23% if the scanner stood a meter from an end.
 
 ## What's proved and what's tested
 
@@ -148,8 +205,10 @@ Proved:
   incomplete. Below that, the warning's count is of just those patches, and its row is there exactly
   when the count isn't 0.
 - A section passes exactly when its scan is complete and every figure is within its limit. That takes
-  as given the fitted center line, the ovals, the patches' means, the spots that were found, and the
-  counts of points near and past the ends.
+  as given the fitted center line, the ovals, the patches' means, the spots that were found, the
+  counts of points near and past the ends, and what `--find` measured.
+- With `--find`, a section never passes unless its length, both sizes and both tilts were measured,
+  and each is within any limit by its whole margin. Measuring them is only tested.
 - A ring's well-scanned patches are searched for spots whenever a quick look at it, or at a neighbor,
   says that there may be one. No section passes with a spot found that's over `--max-dent`. The quick
   look and the search themselves are only tested.
@@ -157,8 +216,8 @@ Proved:
   patch is in exactly one place to reroll, and within that place's rings and sectors. Each patch with
   too few points is likewise in one place to scan again, and no other patch is part of a place. From
   a `--min-points` of 50 on, an empty quarter counts as too few points in all of that.
-- The exit code is 0, 1 or 3 for a pass, a fail or an incomplete scan, 2 if the scan can't be used, and
-  4 if the report couldn't be written.
+- The exit code is 0, 1 or 3 for a pass, a fail or an incomplete scan, 2 if the scan or the mark can't
+  be used, and 4 if the report couldn't be written.
 
 Only tested:
 - That a line's numbers are read right, that a bad line is refused by its number, and that packing
@@ -173,6 +232,11 @@ Only tested:
 - That a shadow as large as a patch always empties a quarter, wherever it lies.
 - That the section is found among clutter, and that a wall that's too long is noticed wherever the
   scanner stood.
+- That `--find` finds the section, its ends and its 0 degrees, and that moving or turning a scan and
+  its mark changes no verdict.
+- That the true length and tilts lie within their margins. That rests on the gaps at a rim being like
+  those behind it, so a tilt can miss by a little, very rarely, in a scan of random points.
+- That a section of the wrong diameter never passes.
 - The fast sums, fitting and search for dents agree with plain versions in the tests.
 - The fitting finds the tilt, ovalness and dents that were built into made-up scans. That includes how
   deep a dent reads, that the quick look passes over none that's two patches across, and that noise and
