@@ -113,8 +113,9 @@ These can mislead `--find`:
 - Wall beyond a shadow is missed if it's further off than that, is seen over less, or has under about
   70 points. The section then reads short, as it does if a shadow hides two thirds of a rim to an even
   depth. One over more than a quarter can tilt the end.
-- Clutter within `--stray` of a required patch pulls on the center line, and so on both tilts. An end
-  whose rim is over 50 mm from square may not be measured.
+- Clutter within `--stray` of a required patch pulls on the center line, and so on both tilts. On a
+  short section, so does a deep, wide dent.
+- An end whose rim is over 50 mm from square may not be measured.
 - If a section's taper is so far off that the wrong end is wider, it's checked upside down. A mark
   settles that.
 - The margins don't include the scanner's noise. Sizes have none, though on a tapered section they can
@@ -187,7 +188,7 @@ AVX-512. The 3.9 GB file is in the system's cache. `slow/full_size.sh` makes it 
   long.
 - Points in no order take about twice as long too, and a pipe three times as long as a file.
 - Rings that may be dented get a closer look, which takes up to 1 KB for each of their patches.
-- `--find` takes 1.2 to 1.6 times as long, and about 12 bytes more for each point within 350 mm of an
+- `--find` takes 1.2 to 1.6 times as long, and about 15 bytes more for each point within 350 mm of an
   end. On a 24 m section that's 5 to 10% more memory, or 23% if the scanner stood a meter from an end.
 
 ## What's proved and what's tested
