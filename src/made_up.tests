@@ -80,12 +80,19 @@ pub fn Setup.hall(self, count: Size) -> List<Point> {
 
 pub fn blocks(points: [Point]) -> List<Block> { points.chunks(1000).map(run => Block.of(run)) }
 
-// How far an end is from square, in mm/m, and where it reaches furthest.
-pub data Cut { tilt: F64 = 0.0, degrees: F64 = 0.0 }
+// It goes `times` around a rim, reaches `height` either way, and has a crest at `degrees`.
+pub data Wave { times: Int, height: F64, degrees: F64 = 0.0 }
+
+fn height_of(waves: [Wave], degrees: F64) -> F64 {
+  waves.sum(wave => wave.height * cos(F64(wave.times) * (degrees - wave.degrees)))
+}
+
+// How far an end's plane is from square, in mm/m, and where it reaches furthest.
+pub data Cut { tilt: F64 = 0.0, degrees: F64 = 0.0, waves: List<Wave> = [] }
 
 // How far past the middle of its end the rim reaches.
 pub fn Cut.reach(self, radius: F64, degrees: F64) -> F64 {
-  @tilt / 1000.0 * radius * cos(degrees - @degrees)
+  @tilt / 1000.0 * radius * cos(degrees - @degrees) + height_of(@waves, degrees)
 }
 
 // A section whose ends are known. It follows the setup's cone, though it may be of another length.

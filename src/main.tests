@@ -1,7 +1,7 @@
 // These tests run the real main on a simulated machine.
 import vectors { vec3 }
 import server/scenarios { CommandResult, run_command }
-import ./made_up { Cut, Dent, Piece, Setup, cos, sin }
+import ./made_up { Cut, Dent, Piece, Setup, Wave, cos, sin }
 import ./points { Point }
 
 const drawing =
@@ -564,6 +564,48 @@ test "nothing is measured of a section that's scanned from one side" with scenar
       Bottom tilt  not measured
       Top tilt     not measured
       """)
+  })
+}
+
+const wide = Setup {
+  ..lying,
+  cone: Cone { bottom_diameter: 4300.0, top_diameter: 4250.0, length: 1000.0 },
+  rows: 2000,
+  columns: 12,
+}
+
+const find_wide = "scan {with_find} --bottom 4300 --top 4250"
+
+// Its steps are 0.5 mm. A shadow hides this much of a quarter of its top rim.
+fn wide_scan(bottom: Cut, top: Cut, shadow: F64 = 0.0) -> Text {
+  text_of(Piece { setup: wide, bottom, top, line_phase: 0.5 }.points((height, degrees) => {
+    if 1000.0 - shadow < height < 1000.0 and 240.0 < degrees < 330.0 { none } else { 0.0 }
+  }))
+}
+
+const twice_around = Wave { times: 2, height: 2.0 }
+
+test "a square section passes with a wavy rim, two wavy rims or a shadow" with scenarios {
+  set_time_limit(120s)
+  mixed = Cut { waves: [twice_around, Wave { times: 3, height: 1.0, degrees: 20.0 }] }
+  (bottom, top, shadow) = each(
+    (Cut {}, Cut { waves: [twice_around] }, 0.0),
+    (mixed, Cut { waves: [Wave { times: 4, height: 3.0, degrees: 30.0 }] }, 0.0),
+    (Cut {}, Cut {}, 10.0),
+  )
+
+  with_scan(wide_scan(bottom, top, shadow), () => {
+    expect run_command("{find_wide} --max-tilt 0.6 --max-length-error 1.5").exit_code == 0
+  })
+}
+
+test "a wavy rim that's 1.2 mm/m out of square is held to --max-tilt" with scenarios {
+  set_time_limit(120s)
+  top = Cut { tilt: 1.2, degrees: each(90.0, 270.0), waves: [twice_around] }
+  with_scan(wide_scan(Cut {}, top), () => {
+    expect run_command("{find_wide} --max-tilt 0.6").exit_code == 1
+    expect run_command("{find_wide} --max-tilt 1.2").exit_code == 3
+    expect run_command("{find_wide} --max-tilt 1.8").exit_code == 0
   })
 }
 
