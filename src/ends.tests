@@ -4,7 +4,7 @@ import vectors { vec3 }
 import ./grid { Area }
 import ./finding { Mark }
 import ./inspection { Inspection, Plan, inspect }
-import ./made_up { Cut, Piece, Setup, blocks, cos, sin }
+import ./made_up { Cut, Piece, Setup, blocks, cos, draw_waves, sin }
 import ./survey { Bands }
 import ./verdict { Limits, Verdict, has_overhang }
 
@@ -219,11 +219,45 @@ test "moving and turning a scan and its mark changes no verdict, and hardly a fi
     max_tilt: 30.0,
   }
 
-  before = check(points, plan)
+  expect_same_when_moved(check(points, plan), points, draw_piece(edit rng).setup)
+}
 
-  motion = draw_piece(edit rng).setup
-  mark = piece.setup.place(vec3(plan.cone.radius_at(0.0), 0.0, 0.0))
-  plan.position = :unknown(Mark { place: motion.place(mark) })
+// Its steps are from 0.7 to 8 mm, and it has 72 sectors' worth of points.
+fn draw_wavy_piece(edit rng: Rng) -> Piece {
+  var piece = draw_piece(edit rng)
+  piece.setup.cone.length = 500.0
+  piece.setup = Setup { ..piece.setup, rows: rng.between(120, 700), columns: 72, noise: 0.1 }
+  piece.too_long = 4.0 * rng.normal()
+  piece.bottom = Cut { waves: draw_waves(edit rng, 3.0) }
+  piece.top.tilt /= 5.0
+  piece.top.waves = draw_waves(edit rng, 0.5 + 2.5 * rng.float())
+  if rng.chance(0.5) { swap(edit piece.bottom, edit piece.top) }
+  piece
+}
+
+test "with wavy rims, a leaning end never passes and a square one is never OVER, however it lies" {
+  set_time_limit(120s)
+  var rng = random.new(each(0..20))
+  piece = draw_wavy_piece(edit rng)
+  points = piece.points((_, degrees) => cos(2.0 * degrees)) + piece.setup.floor(-170.0, 3000)
+  tilt = max(piece.bottom.tilt, piece.top.tilt)
+  limit = if tilt > 0.0 { 0.99 * tilt } else { 0.01 }
+  var plan = plan_for(piece)
+  plan.grid = Grid.new(plan.cone.length, 250.0, 72)
+  plan.limits.max_tilt = limit
+
+  before = check(points, plan)
+  ends = before.ends else panic("it was found")
+  expect before.judgment.verdict != if tilt > 0.0 { Verdict.passed } else { Verdict.failed }
+  expect ends.length is some(length) and length.error.is_near(piece.too_long, length.margin)
+  expect_cut(ends.bottom, piece.bottom)
+  expect_cut(ends.top, piece.top)
+  expect_same_when_moved(before, points, draw_piece(edit rng).setup)
+}
+
+fn expect_same_when_moved(before: Inspection, points: [Point], motion: Setup) {
+  :unknown(some(mark)) = before.plan.position else panic("it has a mark")
+  plan = Plan { ..before.plan, position: :unknown(Mark { place: motion.place(mark.place) }) }
   after = check(points.map(point => motion.place(point)), plan)
   expect after.judgment.verdict == before.judgment.verdict
   for index, first in figures(before) {

@@ -1,5 +1,5 @@
 // Makes scans of sections whose faults are known, without any of the geometry that's being tested.
-import random
+import random { Rng }
 import vectors { vec3 }
 import ./cone { Cone }
 import ./points { Block, Point }
@@ -85,6 +85,25 @@ pub data Wave { times: Int, height: F64, degrees: F64 = 0.0 }
 
 fn height_of(waves: [Wave], degrees: F64) -> F64 {
   waves.sum(wave => wave.height * cos(F64(wave.times) * (degrees - wave.degrees)))
+}
+
+// A mix of waves that go two to four times around, and together reach `height` from their plane.
+// In half of the mixes the troughs coincide, which looks much like a flat rim with a shadow.
+pub fn draw_waves(edit rng: Rng, height: F64) -> List<Wave> {
+  (surely, trough, is_dip) = (2 + rng.below(3), 360.0 * rng.float(), rng.chance(0.5))
+  var waves = List<Wave>()
+  for times in 2..=4 {
+    if times != surely and rng.chance(0.4) { continue }
+    degrees = if is_dip { trough + 180.0 / F64(times) } else { 360.0 * rng.float() }
+    waves.push(Wave { times, height: 1.0 - rng.float(), degrees })
+  }
+
+  var furthest = 0.0
+  for degrees in 0..360 {
+    furthest = max(furthest, height_of(waves, F64(degrees)).abs())
+  }
+
+  waves.map(wave => Wave { ..wave, height: wave.height * height / furthest })
 }
 
 // How far an end's plane is from square, in mm/m, and where it reaches furthest.
