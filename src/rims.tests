@@ -33,6 +33,11 @@ test "a shadow over a quarter of the rim, and clutter in a sector, don't move it
   expect (rim.outward - unit(vec3(-0.01, 0.0, 1.0))).length() < 1e-6
 }
 
+test "a rim doesn't rest on stray points in three sectors" {
+  rim = rim_of(sector => if sector % 4 == 0 { 30.0 } else { 0.0 })
+  expect rim.step == 2.0 and (rim.middle - vec3(0.0, 0.0, 500.0)).length() < 0.001
+}
+
 test "a rim that's half in shadow isn't measured" {
   shadow = each(none, some(-100.0))
   expect rim_of(sector => if sector < 6 { shadow } else { 0.0 }).step is none
