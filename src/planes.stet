@@ -35,8 +35,9 @@ pub fn fit_plane(edges: [Point], quorum: Size, spacing: Spacing) -> Plane {
   if unevenness > step { return closest.refitted(edges, 2.0 * unevenness) }
 
   // The end is flat. A plane that tips into a shallow shadow can be just as close as the true one,
-  // but it leaves wall past it elsewhere.
-  resting = planes.min_by(plane => edges.sum(edge => {
+  // but it leaves wall past it elsewhere. Stray points are left out, or it would rest on those.
+  wall = edges.filter(edge => closest.past(edge) <= 3.0 * step)
+  resting = planes.min_by(plane => wall.sum(edge => {
     past = plane.past(edge)
     if past > 0.0 { 4.0 * min(past, step) } else { min(-past, step) }
   })) else panic("there are planes")
