@@ -515,11 +515,11 @@ test "an upside-down section is too long, too wide on top and cut askew" with sc
 
     result = run_command("{options} --max-length-error 20 --max-diameter-error 8 --max-tilt 10")
     expect result.exit_code == 3 and result.stdout.cut_text("rounds\n").1 == """
-      Length       1029.9 mm (+29.9), give or take 4.9, OVER the limit of 20 mm
+      Length       1030.0 mm (+30.0), give or take 4.9, OVER the limit of 20 mm
       Bottom size  1501.4 mm (+1.4), within 8 mm
       Top size     1450.0 mm (+10.0), OVER the limit of 8 mm
       Bottom tilt  0.11 mm/m, give or take 3.25, longest at 316 deg, within 10 mm/m
-      Top tilt     11.58 mm/m, give or take 3.38, longest at 199 deg, TOO CLOSE to the limit of 10 mm/m
+      Top tilt     12.07 mm/m, give or take 3.38, longest at 200 deg, TOO CLOSE to the limit of 10 mm/m
       Ovalness     0.03 mm (0.00%) at 500..750 mm, widest at 91 deg, within 20 mm
       Deviation    -0.18 to +5.87 mm, with a rounding error of at most 0.003 mm
       Verdict      INCOMPLETE: the scan can't show that the section is within its tolerances

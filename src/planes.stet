@@ -22,7 +22,7 @@ fn Plane.through(points: [Point]) -> Plane {
 }
 
 // The distance that a quorum of the points are within.
-pub fn Plane.miss(self, points: [Point], quorum: Size) -> F64 {
+fn Plane.miss(self, points: [Point], quorum: Size) -> F64 {
   var distances = points.map(point => @past(point).abs())
   select(edit distances, quorum - 1)
 }

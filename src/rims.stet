@@ -6,9 +6,10 @@ import ./cone { unit }
 import ./gauge { Reading }
 import ./lips { Lip, Spacing }
 import ./medians { median, select }
-import ./planes { Plane, fit_plane }
+import ./planes { Plane }
 import ./points { Point }
 import ./pose { Pose }
+import ./profiles { Profile, fit_profile }
 
 // A circle in the scan. If it has no step, it's just a guess, from which nothing is measured.
 pub data Rim { middle: Point, outward: Vec3<F64>, radius: F64, step: F64? }
@@ -22,9 +23,9 @@ pub fn Rim.distance_to(self, place: Point) -> F64 {
 pub fn Rim.of(lips: [Lip], sectors: Size, pose: Pose, tolerance: F64) -> Rim? {
   if lips.is_empty() { return none }
 
-  // Which of a sector's points is the furthest depends on the plane, so that's fitted twice.
+  // Which of a sector's points is the furthest depends on the profile, so that's fitted twice.
   quorum = (2 * sectors).ceil_div(3)
-  var edges = parallel.map(lips, lip => edge_of(lip, Plane {}, pose))
+  var edges = parallel.map(lips, lip => edge_of(lip, Profile {}, pose))
   var plane = Plane { height: median(edges.map(edge => edge.z)) }, step: F64? = none
   spacings = lips.filter_map(lip => lip.spacing)
   if lips.size >= quorum and 2 * spacings.size > sectors {
@@ -33,11 +34,11 @@ pub fn Rim.of(lips: [Lip], sectors: Size, pose: Pose, tolerance: F64) -> Rim? {
       shortfall: median(spacings.map(spacing => spacing.shortfall)),
     }
 
-    rough = fit_plane(edges, quorum, usual)
+    rough = fit_profile(edges, quorum, usual)
     edges = parallel.map(lips, lip => edge_of(lip, rough, pose))
-    plane = fit_plane(edges, quorum, usual)
-    if plane.miss(edges, quorum) <= usual.step + tolerance / 2.0 { step = usual.step }
-    plane.height += usual.shortfall
+    profile = fit_profile(edges, quorum, usual)
+    if profile.miss(edges, quorum) <= usual.step + tolerance / 2.0 { step = usual.step }
+    plane = Plane { ..profile.plane, height: profile.plane.height + usual.shortfall }
   }
 
   Rim {
@@ -48,9 +49,9 @@ pub fn Rim.of(lips: [Lip], sectors: Size, pose: Pose, tolerance: F64) -> Rim? {
   }
 }
 
-// The point at which a lip ends, as seen from a plane. It's along the pose's axes, as planes are.
-fn edge_of(lip: Lip, plane: Plane, pose: Pose) -> Point {
-  distances = lip.readings.map(reading => plane.past(point_of(reading, pose)))
+// The point at which a lip ends, as seen from a profile. It's along the pose's axes, as planes are.
+fn edge_of(lip: Lip, profile: Profile, pose: Pose) -> Point {
+  distances = lip.readings.map(reading => profile.past(point_of(reading, pose)))
   var shuffled = copy distances
   furthest = select(edit shuffled, distances.size - 1 - lip.past_the_end)
   point_of(lip.readings[distances.find(furthest) else panic("it's one of them")], pose)
