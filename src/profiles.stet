@@ -31,6 +31,8 @@ pub fn Profile.miss(self, points: [Point], quorum: Size) -> F64 {
 
 pub fn fit_profile(edges: [Point], quorum: Size, spacing: Spacing) -> Profile {
   flat = Profile { plane: fit_plane(edges, quorum, spacing) }
+  if edges.all(edge => flat.past(edge).abs() <= spacing.shortfall) { return flat }
+
   wavy = fit_waves(edges, quorum, spacing.step, flat.plane) else return flat
   if is_likelier(wavy, flat, edges, quorum, spacing) { wavy } else { flat }
 }
@@ -111,7 +113,7 @@ fn Profile.wave_at(self, point: Point) -> F64 {
 
 // The cosine and the sine of twice, three times and four times the point's direction.
 fn unit_waves(point: Point) -> [F64; wave_terms] {
-  radius = point.xy().length()
+  radius = point.xy().length() + F64.smallest_normal()  // The center line itself has no waves.
   (x, y) = (point.x / radius, point.y / radius)
   (x2, y2) = (x * x - y * y, 2.0 * x * y)
   [x2, y2, x2 * x - y2 * y, x2 * y + y2 * x, x2 * x2 - y2 * y2, 2.0 * x2 * y2]
