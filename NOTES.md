@@ -1,9 +1,7 @@
 # Notes
 
 ## Open questions about the spec
-- **Should a figure that's OVER fail a section whose scan is also incomplete?** Today a gap still comes
-  before a fault, so the row says OVER and the verdict is INCOMPLETE. That happens if another figure is
-  TOO CLOSE, or if the section is so short that patches are empty, or over a ring too long.
+None.
 
 ## Rules that must always hold
 1. A section never passes while a required patch has too few scanned points.
@@ -26,6 +24,9 @@
     edge.
 12. A section never passes while a length, size or tilt, with its margin, reaches beyond its limit.
 13. A section of the wrong diameter never passes.
+14. An end that's tilted beyond `--max-tilt` never passes, and a square one is never OVER, apart from
+    the scanner's noise. That's at 72 sectors or more, for a fully seen rim that waves up to 3 mm two
+    to four times around, or a flat one with a shadow 10 mm deep or more over up to a quarter of it.
 
 ## Other rules
 - A section that's short or long at either end by more than about a ring's height is incomplete.
@@ -35,7 +36,8 @@
   patches, the center line doesn't settle, or the wall carries on past an end. It does if the cone
   from 3/4 to 1 3/4 rings past that end has over a quarter as many points as the nearest ring that's
   checked. That ring is taken to have at least `--min-points` in each patch.
-- An incomplete scan is reported as that even if it also shows faults. They're still listed.
+- An incomplete scan is reported as that even if it also shows faults or a figure that's OVER, since a
+  missing stretch of wall can make a section read short. They're still listed.
 - The center line has settled once it would move by less than 1/200 of the tolerance, or 1/10 if its
   moves have stopped shrinking. It gets 20 rounds.
 - A scan with no circles within a tenth of the drawing's diameter is refused as bad input. Three
@@ -72,6 +74,8 @@ With `--find`:
   So a densely scanned floor doesn't make a section too long.
 - A sector's last 250 mm of wall are counted back from its own last point. A tilt's margin goes by the
   drawing's diameter.
+- A rim whose waves are clearly over 3 mm is fitted as a flat one, by the two thirds of its sectors that
+  agree best.
 - An end lies past the last points by as much as their spacing suggests, which is half a step for a
   line scanner.
 - In a short section, a ring that reaches over 100 mm past the top end has no say in the center line,

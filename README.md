@@ -73,9 +73,13 @@ flange or the floor, and `--skip 500..2800,340..20` for a door or a support. `--
 `--find` finds the center line and both ends, however the section lies. `--length` is then that of the
 scanned wall, and there's no `--base`. The patches are still the drawing's.
 
-- An end is the plane where the wall stops, and heights start where the center line meets the bottom
-  one. It isn't moved by clutter that's 150 mm or more past it, a shadow over up to a quarter of its
-  rim, `--skip` or `--end-margin`. A band of shadow with wall beyond it is no end.
+- An end is the plane that fits its whole rim best, by least squares, and heights start where the
+  center line meets the bottom one. It isn't moved by clutter that's 150 mm or more past it, `--skip`,
+  `--end-margin`, or a shadow that's 10 mm deep or more over up to a quarter of a flat rim. A band of
+  shadow with wall beyond it is no end.
+- A fully seen rim may wave up to 3 mm from that plane, two to four times around or a mix of those. At
+  72 sectors or more, which is the default, it's then measured, and the waves add no tilt and no
+  length. They aren't a fault, and don't widen the margins.
 - The taper says which end is the bottom. 0 degrees is the highest side, or toward +x if the line is
   within 45 degrees of vertical. Degrees run counterclockwise, as seen from beyond the top end.
 - `--mark X,Y,Z` is a place within 300 mm of a rim, in millimeters whatever `--unit` is. That end is
@@ -101,10 +105,16 @@ An end's step is the widest gap in height between a sector's points in its last 
 the median of the sectors. So scan the ends densely for narrow margins. A figure is within its limit,
 or OVER it, only if its whole margin is. OVER fails the section. TOO CLOSE and `not measured` make the
 scan incomplete, and that comes before a fault. An end isn't measured unless two thirds of its sectors
-stop within a step and half of `--tolerance` of one plane, and most have more than one scanned line in
-their last 250 mm.
+stop within a step and half of `--tolerance` of one plane and its waves, and most have more than one
+scanned line in their last 250 mm.
 
 These can mislead `--find`:
+- Waves of over 3 mm, waves that a shadow partly hides, and fewer than 72 sectors can put a tilt or the
+  length outside its margin, or leave an end not measured. On a dense scan, so can waves that go five
+  times or more around.
+- A shadow that's under 10 mm deep can't be told from a wave. It may count as one, and then tilts and
+  shortens its end. So may a deeper one that slopes gently in or, with coarse sectors, one that covers
+  only a sector or two.
 - Clutter that's under 150 mm past an end, such as the floor under low blocks, can be taken for that
   end or leave it not measured. So can a floor that's within 100 mm of a lying wall.
 - Whatever carries the cone on over about 150 degrees is taken for wall beyond a shadow, such as the
@@ -235,8 +245,11 @@ Only tested:
   scanner stood.
 - That `--find` finds the section, its ends and its 0 degrees, and that moving or turning a scan and
   its mark changes no verdict.
-- That the true length and tilts lie within their margins. That rests on the gaps at a rim being like
-  those behind it, so a tilt can miss by a little, very rarely, in a scan of random points.
+- That the true length and tilts lie within their margins, with flat or wavy rims, so that an end
+  that's tilted beyond `--max-tilt` never passes and a square one is never OVER. That rests on the gaps
+  at a rim being like those behind it and around it. So a tilt can miss by a little, very rarely, in a
+  scan of random points, one that's much denser on one side, or one whose lines are over half as far
+  apart as a shadow is deep.
 - That a section of the wrong diameter never passes.
 - The fast sums, fitting and search for dents agree with plain versions in the tests.
 - The fitting finds the tilt, ovalness and dents that were built into made-up scans. That includes how
