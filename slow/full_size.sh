@@ -27,24 +27,28 @@ expect_warning() {
   [ "$found" = "$1" ] || { echo "expected a warning of '$1', but got '$found'"; exit 1; }
 }
 
+# The length has to be within 1 mm of this.
 expect_found() {
+  length=$1
   TIMEFORMAT="%R s: sweeping $order --find"
   time "$PROGRAM" "$folder/scan" $drawing --unit m --skip 500..2800,340..20 --find \
     > "$folder/report" || [ $? = 1 ]
-  grep -Eq '^Length +(23999|24000)\.' "$folder/report" || { echo "the length is off"; exit 1; }
+  awk -v mm="$length" '/^Length/ { near = $2 >= mm - 1 && $2 < mm + 1 } END { exit !near }' \
+    "$folder/report" || { echo "the length is off"; exit 1; }
 }
 
 # The same 5 million points are repeated, so a few of the smallest patches have an empty quarter.
 make_scan up
 expect_report 2382106338
 expect_warning ''
-expect_found
+expect_found 24000
 expect_report 734225289 --ring-height 50 --sectors 360 --min-points 10
 expect_warning '5 patches'
 
 make_scan around
 expect_report 3859706566
 expect_warning ''
-expect_found
+# The last whole sweep ends at 23998.5 mm, and only 49 degrees of the next go on to 24000.
+expect_found 23998.7
 expect_report 232683048 --ring-height 50 --sectors 360 --min-points 10
 expect_warning '2 patches'
