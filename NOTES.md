@@ -1,7 +1,9 @@
 # Notes
 
 ## Open questions about the spec
-None.
+- Should a PTS be read even though a count isn't the number of its station's points, as after it was
+  cropped by hand? The ticket doesn't say. It's refused, as it was before, since a point that was cut
+  down to its first digits would otherwise be skipped as a count (rule 7).
 
 ## Rules that must always hold
 1. A section never passes while a required patch has too few scanned points.
@@ -27,6 +29,7 @@ None.
 14. An end that's tilted beyond `--max-tilt` never passes, and a square one is never OVER, apart from
     the scanner's noise. That's at 72 sectors or more, for a fully seen rim that waves up to 3 mm two
     to four times around, or a flat one with a shadow 10 mm deep or more over up to a quarter of it.
+15. A PTS or CSV export gives the same report and exit code as its bare points do.
 
 ## Other rules
 - A section that's short or long at either end by more than about a ring's height is incomplete.
@@ -62,6 +65,10 @@ None.
 - Rings are of equal height, there are at least two, and the map labels each with its lower edge.
 - A point with a coordinate of `nan` or `inf` is counted as excluded.
 - The separators within a line have to be the same, so that decimal commas are refused.
+- A line of just digits is a count only before the first point, or right after a full station.
+  Anywhere else it's refused by its own number. A station with too many points, or a last one with too
+  few, is refused by its count's number. A `nan` point is one of its station's.
+- Column names may come before a PTS's first count, but not after it.
 - Lines end in LF or CR LF. Any other control character within a line, apart from a tab, is refused,
   even in a further column or a comment.
 - `--stray` has to be at least twice `--tolerance` and `--max-dent`.
