@@ -442,6 +442,28 @@ test "a scan that can't be used" with scenarios {
   })
 }
 
+test "a CSV with column names gives the report of its bare points" with scenarios {
+  (front, separator, ending, wall, exit_code) = each(
+    ("X,Y,Z,Intensity\n", ",", ",17\n", lattice(16, 192, (_, _) => 0.0), 0),
+    ("# hall 2\r\n\"x\";\"y\";\"z\"\r\n", ";", "\r\n", shadowed_lattice(), 3),
+  )
+
+  export = front + wall.replace(" ", separator).replace("\n", ending)
+  with_scan(export, () => {
+    bare = run_command("- {ring_pair}", input: wall)
+    expect bare.exit_code == exit_code
+    expect run_command("scan {ring_pair}") == bare
+    expect run_command("- {ring_pair}", input: export) == bare
+  })
+}
+
+test "columns in another order are refused" with scenarios {
+  with_scan("Y,X,Z\n3000.0,2750.0,10.0\n3750.0,2000.0,10.0\n", () => {
+    expect refusal("scan {ring_pair}")
+      == "roundness: line 1: expected three numbers, for x, y and z"
+  })
+}
+
 test "a dent isn't lost because its lines end in a carriage return alone" with scenarios {
   joined = text_of(slightly_oval()) + text_of(usual.points(battered)).replace("\n", " 255\r")
   with_scan(joined, () => {

@@ -4,11 +4,15 @@
 // semicolons separate them. Empty lines and those that begin with # or // hold no point. A scanner
 // writes "nan" where its beam didn't return, and that's still a point, which will be excluded.
 //
+// An export also has headings, which hold no point. Any line may look like one, and src/headings
+// decides whether it may stand there.
+//
 // Other columns and comments aren't read, but a control character in one is refused. It could be
 // another kind of line end, or damage, and the points after it would be lost.
 import vectors { Vec3, vec3 }
 import ./columns { Column, Word }
 import ./decimals { decimal_at }
+import ./headings { Heading, Label }
 import ./lines {
   decimal_is_point, empty_text_has_none, has_point, is_between_lines, is_line_end,
   may_start_decimal, one_more_line, points_in_text,
@@ -120,8 +124,15 @@ BadLine is Shown {
   fn text(self) -> LogLine { "line {@number}: {@problem.message}" }
 }
 
-// Reads whole lines of a scan, which come after `lines_before` others.
-pub fn parse(text: [u8], unit: Unit, lines_before: Size = 0) -> Block fails BadLine {
+// Reads whole lines of a scan, which come after `lines_before` others. Their headings are added to
+// the list, as far as any bad line.
+pub fn parse(
+  text: [u8],
+  unit: Unit,
+  edit headings: List<Heading>,
+  lines_before: Size = 0,
+  points_before: Size = 0,
+) -> Block fails BadLine {
   claim if succeeds { result.size() == points_in_text(text) }
 
   var xs = List<F64>(), ys = List<F64>(), zs = List<F64>()
@@ -137,17 +148,23 @@ pub fn parse(text: [u8], unit: Unit, lines_before: Size = 0) -> Block fails BadL
 
     number += 1
     (found, end) = if usual_line(text, at) is some((point, end)) {
-      (some(point), end)
+      (Content.point(point), end)
     } else {
       any_line(text, at, number)
     }
 
     proof one_more_line(text, at, end)
     at = end + 1
-    point = found else continue
-    xs.push(point.x * unit.millimeters)
-    ys.push(point.y * unit.millimeters)
-    zs.push(point.z * unit.millimeters)
+    match found {
+      :point(point) => {
+        xs.push(point.x * unit.millimeters)
+        ys.push(point.y * unit.millimeters)
+        zs.push(point.z * unit.millimeters)
+      }
+      :heading(label) =>
+        headings.push(Heading { label, line: number, points_before: points_before + xs.size })
+      :nothing => {}
+    }
   }
 
   Block.of_floats(xs, ys, zs)
@@ -180,17 +197,24 @@ inline fn usual_line(text: [u8], at: Size) -> (Point, Size)? {
   (point, end)
 }
 
-// Returns the line's point, if it has one, and the end of the line.
-fn any_line(text: [u8], at: Size, number: Int) -> (Point?, Size) fails BadLine {
-  claim if succeeds and result is (point, end) {
-    is_line_end(text, at, end) and (point is not none) == has_point(text[at..end])
+type Content = point(Point) | heading(Label) | nothing
+
+// Returns what the line holds, and where it ends.
+fn any_line(text: [u8], at: Size, number: Int) -> (Content, Size) fails BadLine {
+  claim if succeeds and result is (content, end) {
+    is_line_end(text, at, end) and (content is :point(_)) == has_point(text[at..end])
   }
 
   end = at + text[at..].find_or_end('\n')
   line = text[at..end].trim()
   if line.find_in(controls) is not none { fail BadLine { number, problem: :control } }
-  if line.is_empty() or line.starts_with("#") or line.starts_with("//") { return (none, end) }
-  (parse_point(line) else fail BadLine { number, problem: :no_point }, end)
+  if line.is_empty() or line.starts_with("#") or line.starts_with("//") { return (:nothing, end) }
+  if line[0] is 'x' | 'X' | '"' {
+    if not are_names(line) { fail BadLine { number, problem: :no_point } }
+    return (:heading(:names), end)
+  }
+
+  (:point(parse_point(line) else fail BadLine { number, problem: :no_point }), end)
 }
 
 pub inline fn is_control(byte: u8) -> Bool { (byte < ' ') & (byte != '\t') }
@@ -200,24 +224,36 @@ const blanks = ascii_set(" \t")
 pub const separators = ascii_set(" \t,;")
 
 fn parse_point(line: [u8]) -> Point? {
-  (x, after_x, from_y) = try parse_column(line)
-  (y, after_y, from_z) = try parse_column(from_y)
-  (z, after_z, _) = try parse_column(from_z)
+  (x, y, z) = try first_columns(line)
+  vec3(try parse_number(x), try parse_number(y), try parse_number(z))
+}
+
+fn are_names(line: [u8]) -> Bool {
+  first_columns(line) is some((x, y, z)) and is_name(x, "x") and is_name(y, "y") and is_name(z, "z")
+}
+
+fn is_name(word: [u8], name: Str) -> Bool {
+  word.equals_no_case_ascii(name) or word.equals_no_case_ascii("\"{name}\"")
+}
+
+fn first_columns(line: [u8]) -> ([u8], [u8], [u8])? {
+  (x, after_x, from_y) = cut_column(line)
+  (y, after_y, from_z) = cut_column(from_y)
+  (z, after_z, _) = cut_column(from_z)
 
   // With mixed separators, the decimal commas of "1,5 2,5 3,5" would be read as 1, 5 and 2.
   if after_y != after_x or (after_z is not none and after_z != after_x) { return none }
-  vec3(x, y, z)
+  (x, y, z)
 }
 
-// Returns the first column's number, the separator after it and the other columns.
-fn parse_column(columns: [u8]) -> (F64, u8?, [u8])? {
+// Returns the first column, the separator after it and the other columns.
+fn cut_column(columns: [u8]) -> ([u8], u8?, [u8]) {
   end = columns.find_in(separators) else columns.size
-  number = try parse_number(columns[..end])
-  rest = columns[columns.skip(end, blanks)..]
+  (word, rest) = (columns[..end], columns[columns.skip(end, blanks)..])
   match rest.first() {
-    none => (number, none, rest)
-    some(mark) if mark is ',' | ';' => (number, mark, rest[rest.skip(1, blanks)..])
-    else => (number, ' ', rest)
+    none => (word, none, rest)
+    some(mark) if mark is ',' | ';' => (word, mark, rest[rest.skip(1, blanks)..])
+    else => (word, ' ', rest)
   }
 }
 

@@ -1,5 +1,7 @@
 fn read_points(text: Str, unit: Unit = :mm) -> List<Point> {
-  block = parse(text, unit)
+  var headings = List<Heading>()
+  block = parse(text, unit, edit headings)
+  expect headings == []
   List.filled_by(block.size(), index => block.point(index))
 }
 
@@ -27,10 +29,53 @@ test "a beam that didn't return is still a point" {
 }
 
 test "a line that isn't a point stops the reading" {
-  line = each("1 2", "1", "x y z", "1 2 3x", "1,,2,3", "1,5 2,5 3,5", "1 2 3,5", "1 2 3\r4 5 6")
+  line = each("1 2", "1", "x y", "1 2 3x", "1,,2,3", "1,5 2,5 3,5", "1 2 3,5", "1 2 3\r4 5 6")
   expect read_points("1 2 3\n\n{line}\n4 5 6\n") fails BadLine { number: 3, .. }
-  expect parse(line, :mm, lines_before: 40) fails BadLine { number: 41, .. }
+  var headings = List<Heading>()
+  expect parse(line, :mm, edit headings, lines_before: 40) fails BadLine { number: 41, .. }
 }
+
+fn headings_in(text: Str) -> List<Heading> {
+  var headings = List<Heading>()
+  _ = parse(text, :mm, edit headings, lines_before: 40, points_before: 30)
+  headings
+}
+
+test "the ways that scanners name the columns" {
+  line = each(
+    "X,Y,Z,Intensity",
+    `"x";"y";"z"`,
+    "x y z\r",
+    "\tX\t\"y\"\tz\t\"Return number, first\"",
+    `  "X" , Y , "z" ,`,
+  )
+
+  expect headings_in("1 2 3\n\n{line}\n4 5 6")
+    == [Heading { label: :names, line: 43, points_before: 31 }]
+}
+
+test "other names are no heading" {
+  line = each(
+    "Y,X,Z",
+    "x,z,y",
+    "x,y",
+    "x,y,zenith",
+    "x,y,3",
+    "x,,y,z",
+    "x,y;z",
+    "x,y,z Intensity",
+    "id,x,y,z",
+    `"x,y,z"`,
+    `"x,y,z`,
+    `x,y,z"`,
+    `""x"",y,z`,
+    "'x','y','z'",
+  )
+
+  expect headings_in(line) fails BadLine { number: 41, problem: :no_point }
+}
+
+expect headings_in("x,y,z,i\r1,2,3,4") fails BadLine { number: 41, problem: :control }
 
 test "every point that's written is read back" (thousandths: List<(i32, i32, i32)>) {
   points = thousandths.map(((x, y, z)) => vec3(F64(x), F64(y), F64(z)).map(n => n / 1000.0))
@@ -56,7 +101,7 @@ test "the fast path reads a line just as the general one does" (x: Number, y: Nu
       for third in gaps {
         text = "{x.text}{first}{y.text}{second}{z.text}{third}77\n# and more"
         if usual_line(text, 0) is some((point, end)) {
-          expect any_line(text, 0, 1) == (some(point), end)
+          expect any_line(text, 0, 1) == (:point(point), end)
         }
       }
     }

@@ -8,7 +8,7 @@ import system
 import ./even_lines { EvenReader }
 import ./lines { cut_keeps_points, empty_text_has_none, is_between_lines, points_in_text }
 import ./points { BadLine, Block, Unit, pool_columns }
-import ./scan_text { Part, slack }
+import ./scan_text { Part, Whole, slack }
 
 const byte_order_mark = "\u{feff}"
 
@@ -84,15 +84,15 @@ fn read_file(file: io.File, size: Size, unit: Unit, cuts: Cuts) -> List<Block> {
     stretches_add_up(read, contents, cuts)
   }
 
-  joined.whole.blocks
+  joined.whole.finish()
 }
 
 // The parts that have been read so far. Only proofs keep them apart.
-type Joined { whole: Part, parts: ProofOnly<List<Part>> }
+type Joined { whole: Whole, parts: ProofOnly<List<Part>> }
   claim @whole.points() == @parts.sum(part => part.points())
   claim every part in @parts { part.bad_line is none }
 
-fn Joined.new() -> Joined { Joined { whole: Part {}, parts: proof_only([]) } }
+fn Joined.new() -> Joined { Joined { whole: Whole.new(), parts: proof_only([]) } }
 
 fn Joined.append(edit self, take part: Part) fails BadLine {
   claim if succeeds { identical(@parts, old @parts + [part]) }
@@ -231,12 +231,12 @@ fn read_in_order(take reader: io.Reader, unit: Unit, batch_size: Size = 1 << 20)
     Source { reader, lines: streams.LineReader.new_batching(system.no_limit, batch_size) },
     Source.next,
     :in_order,
-    Part {},
+    Whole.new(),
     (take batch) => read_batch(batch, unit),
     (edit whole, take part) => whole.append(part),
   )
 
-  whole.blocks
+  whole.finish()
 }
 
 fn read_batch(take batch: Batch, unit: Unit) -> Part {

@@ -23,9 +23,19 @@ test "each line is read once, wherever the file is cut" {
 
 test "the first bad line is reported by its number, wherever the file is cut" {
   cuts = Cuts { stretch: each(1..30), piece: each(1, 7, 100) }
-  bad = each("4 5", "\u{feff}4 5 6")
+  bad = each("4 5", "x y z", "\u{feff}4 5 6")
   expect points_in_file("1 2 3\n\n{bad}\n7 8 9\nx\n", cuts) fails BadLine {
     number: 3,
+    problem: :no_point,
+  }
+}
+
+test "only the first line that isn't empty or a comment names the columns, wherever it's cut" {
+  cuts = Cuts { stretch: each(1..30), piece: each(1, 7, 100) }
+  front = "{each("", byte_order_mark)}{each("", "# hall 2\n\r\n// by hand\n")}X,Y,Z\n"
+  expect points_in_file("{front}1,2,3\n", cuts) == [vec3(1.0, 2.0, 3.0)]
+  expect points_in_file("{front}\nX,Y,Z\n1,2,3\n", cuts) fails BadLine {
+    number: front.count("\n") + 2,
     problem: :no_point,
   }
 }

@@ -1,11 +1,17 @@
 // Turns a scan's text into blocks of points, a part at a time.
 import ./decimal_rows { window_size, window_text }
 import ./even_lines { EvenReader }
+import ./headings { Heading, Headings }
 import ./lines { cut_keeps_points, empty_text_has_none, is_between_lines, points_in_text }
-import ./points { BadLine, Block, Unit, parse }
+import ./points { BadLine, Block, Unit, parse, point_count }
 
-// Parts are read side by side, so a line's number counts from the start of its own part.
-pub data Part { blocks: List<Block> = [], lines: Size = 0, bad_line: BadLine? = none }
+// Parts are read side by side, so their lines and points count from the start of their own part.
+pub data Part {
+  blocks: List<Block> = [],
+  lines: Size = 0,
+  headings: List<Heading> = [],
+  bad_line: BadLine? = none,
+}
 
 pub spec fn Part.points(self) -> Int { @blocks.sum(block => block.size()) }
 
@@ -54,7 +60,7 @@ pub fn Part.read(edit self, buffer: [u8], end: Size, unit: Unit, edit reader: Ev
 fn Part.read_uneven(edit self, text: [u8], unit: Unit) {
   claim @has_read(text, old self)
 
-  block = parse(text, unit, @lines) catch bad {
+  block = parse(text, unit, edit @headings, @lines, point_count(@blocks)) catch bad {
     @bad_line = bad
     return
   }
@@ -63,12 +69,35 @@ fn Part.read_uneven(edit self, text: [u8], unit: Unit) {
   @lines += text.count(byte => byte == '\n')
 }
 
-pub fn Part.append(edit self, take next: Part) fails BadLine {
+// The parts that have been read so far, in order.
+pub type Whole {
+  blocks: List<Block> = [],
+  lines: Size = 0,
+  size: Size = 0,
+  headings: Headings = Headings.new(),
+}
+
+pub fn Whole.new() -> Whole { Whole {} }
+
+pub spec fn Whole.points(self) -> Int { @blocks.sum(block => block.size()) }
+
+pub fn Whole.append(edit self, take next: Part) fails BadLine {
   claim if succeeds {
     next.bad_line is none and @points() == (old self).points() + next.points()
   }
 
+  for Heading { label, line, points_before } in next.headings {
+    @headings.add(Heading { label, line: @lines + line, points_before: @size + points_before })
+  }
+
   if next.bad_line is some(bad) { fail BadLine { ..bad, number: @lines + bad.number } }
   @lines += next.lines
+  @size += point_count(next.blocks)
   @blocks.append(take next.blocks)
+}
+
+pub fn Whole.finish(take self) -> List<Block> {
+  claim if succeeds { result.sum(block => block.size()) == (old self).points() }
+
+  take @blocks
 }

@@ -17,13 +17,14 @@ fn points_of(blocks: [Block]) -> List<Point> {
 
 fn expect_same_as_parse(text: [u8], unit: Unit) {
   part = part_of(text, unit)
-  plain = parse(text, unit) catch bad {
-    expect part.bad_line == bad
+  var headings = List<Heading>()
+  plain = parse(text, unit, edit headings) catch bad {
+    expect part.bad_line == bad and part.headings == headings
     return
   }
 
   expect part.bad_line is none and part.lines == text.count(byte => byte == '\n')
-  expect points_of(part.blocks) == points_of([plain])
+  expect points_of(part.blocks) == points_of([plain]) and part.headings == headings
 }
 
 fn is_packed(text: [u8]) -> Bool { part_of(text).blocks.all(block => block.xs is :packed(_)) }
@@ -107,6 +108,7 @@ test "odd lines among even ones" {
     "123456789.0 2.0 3.0 4",
     "-9999999.9 2.0 3.0 4",
     "# 1.0 2.0 3.0 4",
+    "x y z 4",
   )
 
   expect_same_as_parse("{each("1.0", "99999999.9")} 2.0 3.0 4\n{odd}\n5.0 6.0 7.0 8\n", :mm)
