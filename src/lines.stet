@@ -1,11 +1,13 @@
 // Says how many points a scan's text has, for the claims on reading it.
 
-// Every line has a point, unless it's empty, a comment or begins as column names do.
+// Every line has a point, unless it's empty, a comment or just digits, or begins as column names
+// do.
 pub spec fn has_point(line: [u8]) -> Bool {
   opaque
 
   rest = line.trim()
   not (rest.size == 0 or rest[0] == '#' or (rest.size > 1 and rest[0] == '/' and rest[1] == '/'))
+    and not rest.all(byte => '0' <= byte <= '9')
     and rest[0] is not 'x' | 'X' | '"'
 }
 

@@ -18,7 +18,8 @@ type NotNegative = F64 where 0.0 <= it <= F64.max_value(), "can't be negative"
 
 // Compares a laser scan of a tower section with the cone on its drawing. Lengths are in
 // millimeters. Exits with 0 if the section passes, 1 if it fails, and 3 if the scan is incomplete.
-// A CSV scan may begin with a row of column names, of which the first three are x, y and z.
+// A CSV scan may begin with a row of column names, of which the first three are x, y and z. In a
+// PTS scan, each station's points follow a line with their count, which has to be right.
 data Options {
   scan: cli.FileOrDash,    // a line of x, y and z for each point, or - for standard input
   bottom: Dimension,       // the scanned surface's diameter at the bottom end

@@ -464,6 +464,48 @@ test "columns in another order are refused" with scenarios {
   })
 }
 
+fn station(lines: [Str], ending: Str) -> Text {
+  "{lines.size}{ending}" + lines.map(line => "{line} -1203 90 90 90{ending}").join("")
+}
+
+test "a PTS of one station or three gives the report of its bare points" with scenarios {
+  wall = text_of(usual.points(battered), 1000.0)
+  lines = wall.lines()
+  export = each(
+    station(lines, "\n"),
+    [lines[..700], lines[700..1000], lines[1000..]].map(part => station(part, "\r\n")).join(""),
+  )
+
+  with_scan(export, () => {
+    options = "{coarse} --skip 0..1000,180..210 --unit m"
+    bare = run_command("- {options}", input: wall)
+    expect bare.exit_code == 1 and run_command("scan {options}") == bare
+  })
+}
+
+test "so does a piped one with comments, an empty station and a lost beam" with scenarios {
+  (front, back) = (text_of(slightly_oval()[..400]), text_of(slightly_oval()[400..]))
+  with_scan("{front}nan nan nan\n{back}", () => {
+    export = "# hall 2\n400\n\n// paused\n{front}0\n  897 \nnan nan nan\n{back}"
+    result = run_command("- {coarse}", input: export)
+    expect result.exit_code == 0 and result == run_command("scan {coarse}")
+  })
+}
+
+test "a PTS with a bad line or a wrong count is refused" with scenarios {
+  with_scan("", () => {
+    first = "2\n2750.0 3000.0 10.0\n2000.0 3750.0 10.0\n"
+    expect refusal("- {ring_pair}", "{first}2\n1250.0 3000.0 10.0\n2000.0 north 10.0\n")
+      == "roundness: line 6: expected three numbers, for x, y and z"
+    expect refusal("- {ring_pair}", "{first}2\n1250.0 3000.0 10.0\n2000")
+      == "roundness: line 6: expected x, y and z, since the station is still 1 short of its count on line 4"
+    expect refusal("- {ring_pair}", "{first}2\n1250.0 3000.0 10.0\n")
+      == "roundness: line 4: the count is 2, but its station has 1"
+    expect refusal("- {ring_pair}", "{first}1250.0 3000.0 10.0\n0\n")
+      == "roundness: line 1: the count is 2, but its station has 3"
+  })
+}
+
 test "a dent isn't lost because its lines end in a carriage return alone" with scenarios {
   joined = text_of(slightly_oval()) + text_of(usual.points(battered)).replace("\n", " 255\r")
   with_scan(joined, () => {

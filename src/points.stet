@@ -4,8 +4,8 @@
 // semicolons separate them. Empty lines and those that begin with # or // hold no point. A scanner
 // writes "nan" where its beam didn't return, and that's still a point, which will be excluded.
 //
-// An export also has headings, which hold no point. Any line may look like one, and src/headings
-// decides whether it may stand there.
+// An export also has headings, which hold no point: its column names, or each station's count. Any
+// line may look like one, and src/headings decides whether it may stand there.
 //
 // Other columns and comments aren't read, but a control character in one is refused. It could be
 // another kind of line end, or damage, and the points after it would be lost.
@@ -113,15 +113,25 @@ fn make_pool(edit blocks: [Block], size: Size) {
 
 pub fn point_count(scan: [Block]) -> Int { scan.sum(block => block.size()) }
 
-pub table LineProblem | message: LogLine {
-  no_point            | "expected three numbers, for x, y and z"
-  control             | "has a control character, such as a carriage return with no line feed"
+pub type LineProblem =
+  | no_point
+  | control
+  | early_count(count_line: Int, missing: Int)
+  | wrong_count(count: Int, found: Int)
+
+fn LineProblem.message(self) -> LogLine {
+  match self {
+    :no_point => "expected three numbers, for x, y and z"
+    :control => "has a control character, such as a carriage return with no line feed"
+    :early_count(count_line, missing) => "expected x, y and z, since the station is still {missing} short of its count on line {count_line}"
+    :wrong_count(count, found) => "the count is {count}, but its station has {found}"
+  }
 }
 
 pub data BadLine { number: Int, problem: LineProblem }
 
 BadLine is Shown {
-  fn text(self) -> LogLine { "line {@number}: {@problem.message}" }
+  fn text(self) -> LogLine { "line {@number}: {@problem.message()}" }
 }
 
 // Reads whole lines of a scan, which come after `lines_before` others. Their headings are added to
@@ -209,6 +219,7 @@ fn any_line(text: [u8], at: Size, number: Int) -> (Content, Size) fails BadLine 
   line = text[at..end].trim()
   if line.find_in(controls) is not none { fail BadLine { number, problem: :control } }
   if line.is_empty() or line.starts_with("#") or line.starts_with("//") { return (:nothing, end) }
+  if line.parse_digits(10) is some(count) { return (:heading(:count(count)), end) }
   if line[0] is 'x' | 'X' | '"' {
     if not are_names(line) { fail BadLine { number, problem: :no_point } }
     return (:heading(:names), end)

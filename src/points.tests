@@ -29,7 +29,7 @@ test "a beam that didn't return is still a point" {
 }
 
 test "a line that isn't a point stops the reading" {
-  line = each("1 2", "1", "x y", "1 2 3x", "1,,2,3", "1,5 2,5 3,5", "1 2 3,5", "1 2 3\r4 5 6")
+  line = each("1 2", "1.", "x y", "1 2 3x", "1,,2,3", "1,5 2,5 3,5", "1 2 3,5", "1 2 3\r4 5 6")
   expect read_points("1 2 3\n\n{line}\n4 5 6\n") fails BadLine { number: 3, .. }
   var headings = List<Heading>()
   expect parse(line, :mm, edit headings, lines_before: 40) fails BadLine { number: 41, .. }
@@ -72,6 +72,17 @@ test "other names are no heading" {
     "'x','y','z'",
   )
 
+  expect headings_in(line) fails BadLine { number: 41, problem: :no_point }
+}
+
+test "a count is just digits, perhaps with blanks around them" {
+  (line, count) = each(("0", 0), ("1536\r", 1536), (" \t737 ", 737), ("0".repeat(30) + "2", 2))
+  expect headings_in("1 2 3\n\n{line}\n4 5 6")
+    == [Heading { label: :count(count), line: 43, points_before: 31 }]
+}
+
+test "any other lone number is no heading" {
+  line = each("+2", "-2", "2.0", "2e0", "2,", "1,536", "1 536", "2 # points", "9".repeat(30))
   expect headings_in(line) fails BadLine { number: 41, problem: :no_point }
 }
 

@@ -96,8 +96,9 @@ pub fn Whole.append(edit self, take next: Part) fails BadLine {
   @blocks.append(take next.blocks)
 }
 
-pub fn Whole.finish(take self) -> List<Block> {
+pub fn Whole.finish(take self) -> List<Block> fails BadLine {
   claim if succeeds { result.sum(block => block.size()) == (old self).points() }
 
+  @headings.end_station(@size)
   take @blocks
 }

@@ -109,6 +109,9 @@ test "odd lines among even ones" {
     "-9999999.9 2.0 3.0 4",
     "# 1.0 2.0 3.0 4",
     "x y z 4",
+    "1",
+    "12 ",
+    "12345678",
   )
 
   expect_same_as_parse("{each("1.0", "99999999.9")} 2.0 3.0 4\n{odd}\n5.0 6.0 7.0 8\n", :mm)
