@@ -2,7 +2,7 @@
 //
 // A lane holds four characters of its line, with the first in the lowest byte.
 import masks
-import ./lines { may_start_decimal }
+import ./lines { decimal_is_point, has_point, may_start_decimal }
 import ./rows { lanes, store_row }
 
 // A window's text is followed by enough bytes for a load at any u16 to need no test.
@@ -16,10 +16,15 @@ pub type Ending = separator(u8) | further_columns(u8) | lf | cr_lf
 
 // Each of the eight bytes from the decimal point on has to be from `lows` to `lows + spans`.
 pub type Form { pub readonly places: Places, lows: [u8; 8], spans: [u8; 8] }
+  claim @lows[0] == '.', @spans[0] == 0
 
 pub fn Form.new(places: Places, ending: Ending) -> Form {
-  var form = Form { places, lows: [0; 8], spans: [255; 8] }
-  form.allow(0, '.', '.')
+  var form = Form {
+    places,
+    lows: ['.', 0, 0, 0, 0, 0, 0, 0],
+    spans: [0, 255, 255, 255, 255, 255, 255, 255],
+  }
+
   for place in 1..=places { form.allow(place, '0', '9') }
   match ending {
     :separator(mark) => form.allow(places + 1, mark, mark)
@@ -38,6 +43,8 @@ pub fn Form.new(places: Places, ending: Ending) -> Form {
 }
 
 fn Form.allow(edit self, index: Size, low: u8, high: u8) {
+  proved require index > 0
+
   (@lows[index], @spans[index]) = (low, high - low)
 }
 
@@ -69,11 +76,40 @@ pub simd fn read_decimals(
     == starts.size / lanes
 }
 
-// Whether there's a digit or a minus sign at each of these rows' starts.
+// Whether there's a decimal at each of these rows' starts.
 pub spec fn start_decimals(window: [u8], starts: [u16], first_row: Int, end_row: Int) -> Bool {
   every i in first_row * lanes..end_row * lanes {
-    starts.get(i) is some(at) and window.get(at) is some(byte) and may_start_decimal(byte)
+    starts.get(i) is some(at) and has_decimal_at(window, at)
   }
+}
+
+pub spec fn has_decimal_at(window: [u8], at: Int) -> Bool {
+  0 <= at <= window.size - 12
+    and is_decimal(window.load_le32(at), window.load_le32(at + 4), window.load_le32(at + 8))
+}
+
+// Whether these characters begin with a digit or a minus sign, and have a decimal point before any
+// line end. A station's count has none.
+spec fn is_decimal(front: u32, second: u32, third: u32) -> Bool {
+  may_start_decimal(u8.wrap(front))
+    and reaches_point(front, reaches_point(second, u8.wrap(third) == '.'))
+}
+
+spec fn reaches_point(word: u32, does_rest: Bool) -> Bool {
+  (a, b, c, d) = (u8.wrap(word), u8.wrap(word >> 8), u8.wrap(word >> 16), u8.wrap(word >> 24))
+  from_d = d == '.' or (d != '\n' and does_rest)
+  from_c = c == '.' or (c != '\n' and from_d)
+  from_b = b == '.' or (b != '\n' and from_c)
+  a == '.' or (a != '\n' and from_b)
+}
+
+// Such a line is a point.
+pub proof fn decimal_line_is_point(window: [u8], at: Int, end: Int) {
+  require has_decimal_at(window, at), at <= end < window.size, window[end] == '\n'
+  claim has_point(window[at..end])
+
+  point = window[at..end].find('.') else 0
+  decimal_is_point(window[at..end], point, point)
 }
 
 // A row's text is fetched this many rows before it's read, so that the reading needn't wait for it.
@@ -133,7 +169,11 @@ inline fn read_rows(
 
 spec fn is_fetched(words: [u32; 4 * lanes], window: [u8], starts: [u16], row: Int) -> Bool {
   every k in 0..lanes {
-    starts.get(row * lanes + k) is some(at) and window.get(at) == u8.wrap(words[4 * k])
+    starts.get(row * lanes + k) is some(at)
+      and at + 12 <= window.size
+      and window.load_le32(at) == words[4 * k]
+      and window.load_le32(at + 4) == words[4 * k + 1]
+      and window.load_le32(at + 8) == words[4 * k + 2]
   }
 }
 
@@ -169,7 +209,7 @@ inline fn read_row(
   may_be_long: Bool,
 ) -> Decimals {
   claim every k in 0..lanes {
-    if result.faults[k] == 0 { may_start_decimal(u8.wrap(words[4 * k])) }
+    if result.faults[k] == 0 { is_decimal(words[4 * k], words[4 * k + 1], words[4 * k + 2]) }
   }
 
   // These get the eight characters before the point, padded with zeros, and the eight from it on.
@@ -177,7 +217,17 @@ inline fn read_row(
   var tail = [u32(0); lanes], far_tail = [u32(0); lanes]
   var fronts = [u32(0); lanes], lengths = [u32(0); lanes], faults = [u32(0); lanes]
   for k in 0..lanes {
-    invariant every j in 0..k { has_front(words[4 * j], lower[j], upper[j], may_be_long) }
+    invariant every j in 0..k {
+      has_front(
+        words[4 * j],
+        words[4 * j + 1],
+        words[4 * j + 2],
+        lower[j],
+        upper[j],
+        tail[j],
+        may_be_long,
+      )
+    }
 
     (front, second, third) = (words[4 * k], words[4 * k + 1], words[4 * k + 2])
     unsigned = if is_negative(front) { front +% u32('0' - '-') } else { front }
@@ -198,8 +248,8 @@ inline fn read_row(
     upper[k] = shift_up(before, 32 -% bits)
     lower[k] = shift_up(last ^ zeros, 32 -% bits)
       | if is_long { shift_down(before, bits) } else { 0 }
-    prove has_front(front, lower[k], upper[k], may_be_long) by bits
     tail[k] = shift_up(after, 32 -% bits) | shift_down(last, bits)
+    prove has_front(front, second, third, lower[k], upper[k], tail[k], may_be_long) by bits
     far_tail[k] = shift_up(further, 32 -% bits) | shift_down(after, bits)
     (fronts[k], lengths[k]) = (front, (bits >> 3) + if is_long { 4 } else { 0 })
   }
@@ -237,10 +287,20 @@ spec fn is_within(word: u32, spans: u32) -> Bool {
     and word >> 24 <= spans >> 24
 }
 
-// The first character is among those that are checked to be digits, unless it's a sign.
-spec fn has_front(front: u32, lower: u32, upper: u32, may_be_long: Bool) -> Bool {
-  if is_within(lower, 0x0909_0909) and (is_within(upper, 0x0909_0909) or not may_be_long) {
-    may_start_decimal(u8.wrap(front))
+// All that comes before the tail is checked to be digits, apart from a sign.
+spec fn has_front(
+  front: u32,
+  second: u32,
+  third: u32,
+  lower: u32,
+  upper: u32,
+  tail: u32,
+  may_be_long: Bool,
+) -> Bool {
+  if is_within(lower, 0x0909_0909)
+      and (is_within(upper, 0x0909_0909) or not may_be_long)
+      and u8.wrap(tail) == '.' {
+    is_decimal(front, second, third)
   } else {
     true
   }
@@ -270,6 +330,8 @@ inline fn bytes_of(row: Row) -> [u8; 4 * lanes] {
 
 // A byte that's below its low wraps around, and so ends up beyond its span.
 inline fn minus_bytes(row: Row, lows: u32) -> Row {
+  claim every k in 0..lanes { u8.wrap(result[k]) == u8.wrap(row[k]) -% u8.wrap(lows) }
+
   var bytes = bytes_of(row), words = [u32(0); lanes]
   taken = bytes_of([lows; lanes])
   for k in 0..4 * lanes { bytes[k] = bytes[k] -% taken[k] }

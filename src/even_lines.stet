@@ -6,13 +6,11 @@ import masks
 import cpu/simd512
 import ./columns { Column, Scale }
 import ./decimal_rows {
-  Ending, Form, Places, read_decimals, start_decimals, window_size, window_text,
+  Ending, Form, Places, decimal_line_is_point, has_decimal_at, read_decimals, start_decimals,
+  window_size, window_text,
 }
 import ./decimals { decimal_at }
-import ./lines {
-  decimal_is_point, empty_text_has_none, is_between_lines, may_start_decimal, one_more_line,
-  points_in_text,
-}
+import ./lines { empty_text_has_none, is_between_lines, one_more_line, points_in_text }
 import ./points { Block, Unit, is_control, separators }
 import ./rows { lanes, rows_for }
 

@@ -184,7 +184,7 @@ pub fn parse(
 // of its line, or none to leave the line to `any_line`.
 inline fn usual_line(text: [u8], at: Size) -> (Point, Size)? {
   claim if result is some((_, end)) {
-    at < end and is_line_end(text, at, end) and may_start_decimal(text[at])
+    at < end and is_line_end(text, at, end) and has_point(text[at..end])
   }
 
   (x, after_x) = try decimal_at(text, at)
@@ -193,6 +193,10 @@ inline fn usual_line(text: [u8], at: Size) -> (Point, Size)? {
   (y, after_y) = try decimal_at(text, after_x + 1)
   if text.get(after_y) != separator { return none }
   (z, after_z) = try decimal_at(text, after_y + 1)
+
+  prove every end in after_z..=text.size { has_point(text[at..end]) } by {
+    decimal_is_point(text[at..end], after_x - at, after_x + 1 - at)
+  }
 
   point = vec3(x, y, z)
   (next, second) = (try text.get(after_z), try text.get(after_z + 1))

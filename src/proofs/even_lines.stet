@@ -73,7 +73,7 @@ proof fn first_end_is_next(ends: u64, window: [u8], at: Int, done: Int) {
 proof fn all_lines_are_points(window: [u8], size: Int) {
   require 0 <= size <= window.size, size == 0 or window[size - 1] == '\n'
   require every at in 0..size {
-    if is_between_lines(window, at) { may_start_decimal(window[at]) }
+    if is_between_lines(window, at) { has_decimal_at(window, at) }
   }
 
   claim points_in_text(window[..size]) == lines_before(window, size)
@@ -84,7 +84,7 @@ proof fn all_lines_are_points(window: [u8], size: Int) {
     start = (window[..size - 1].find_last_where(byte => byte == '\n') else -1) + 1
     all_lines_are_points(window, start)
     prove every at in start..size { lines_before(window, at) == lines_before(window, start) }
-    decimal_is_point(window[start..size - 1])
+    decimal_line_is_point(window, start, size - 1)
     one_more_line(window, start, size - 1)
   }
 }
