@@ -108,8 +108,7 @@ pub proof fn decimal_line_is_point(window: [u8], at: Int, end: Int) {
   require has_decimal_at(window, at), at <= end < window.size, window[end] == '\n'
   claim has_point(window[at..end])
 
-  point = window[at..end].find('.') else 0
-  decimal_is_point(window[at..end], point, point)
+  decimal_is_point(window[at..end])
 }
 
 // A row's text is fetched this many rows before it's read, so that the reading needn't wait for it.

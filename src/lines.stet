@@ -26,10 +26,9 @@ pub spec fn may_start_decimal(byte: u8) -> Bool { byte == '-' or '0' <= byte <= 
 
 pub proof fn empty_text_has_none() { claim points_in_text([]) == 0 }
 
-// It's no count, since something other than a digit comes before its trailing blanks.
-pub proof fn decimal_is_point(line: [u8], other: Int, visible: Int) {
-  require 0 <= other <= visible < line.size, may_start_decimal(line[0])
-  require not line[other].is_digit(), line[visible] > ' '
+// With a decimal point, it's no count.
+pub proof fn decimal_is_point(line: [u8]) {
+  require line.size > 0, may_start_decimal(line[0]), line.has('.')
   claim has_point(line)
 }
 

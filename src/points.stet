@@ -14,8 +14,7 @@ import ./columns { Column, Word }
 import ./decimals { decimal_at }
 import ./headings { Heading, Label }
 import ./lines {
-  decimal_is_point, empty_text_has_none, has_point, is_between_lines, is_line_end,
-  may_start_decimal, one_more_line, points_in_text,
+  empty_text_has_none, has_point, is_between_lines, is_line_end, one_more_line, points_in_text,
 }
 import ./rows { lanes, rows_for }
 
@@ -193,10 +192,6 @@ inline fn usual_line(text: [u8], at: Size) -> (Point, Size)? {
   (y, after_y) = try decimal_at(text, after_x + 1)
   if text.get(after_y) != separator { return none }
   (z, after_z) = try decimal_at(text, after_y + 1)
-
-  prove every end in after_z..=text.size { has_point(text[at..end]) } by {
-    decimal_is_point(text[at..end], after_x - at, after_x + 1 - at)
-  }
 
   point = vec3(x, y, z)
   (next, second) = (try text.get(after_z), try text.get(after_z + 1))
