@@ -157,23 +157,17 @@ pub fn parse(
 
     number += 1
     (found, end) = if usual_line(text, at) is some((point, end)) {
-      (Content.point(point), end)
+      (some(point), end)
     } else {
-      any_line(text, at, number)
+      any_line(text, at, number, points_before + xs.size, edit headings)
     }
 
     proof one_more_line(text, at, end)
     at = end + 1
-    match found {
-      :point(point) => {
-        xs.push(point.x * unit.millimeters)
-        ys.push(point.y * unit.millimeters)
-        zs.push(point.z * unit.millimeters)
-      }
-      :heading(label) =>
-        headings.push(Heading { label, line: number, points_before: points_before + xs.size })
-      :nothing => {}
-    }
+    point = found else continue
+    xs.push(point.x * unit.millimeters)
+    ys.push(point.y * unit.millimeters)
+    zs.push(point.z * unit.millimeters)
   }
 
   Block.of_floats(xs, ys, zs)
@@ -206,30 +200,35 @@ inline fn usual_line(text: [u8], at: Size) -> (Point, Size)? {
   (point, end)
 }
 
-type Content = point(Point) | heading(Label) | nothing
-
-// Returns what the line holds, and where it ends.
-fn any_line(text: [u8], at: Size, number: Int) -> (Content, Size) fails BadLine {
-  claim if succeeds and result is (content, end) {
-    is_line_end(text, at, end) and (content is :point(_)) == has_point(text[at..end])
+// Returns the line's point, if it has one, and the end of the line. A heading goes in the list.
+fn any_line(
+  text: [u8],
+  at: Size,
+  number: Int,
+  points_before: Size,
+  edit headings: List<Heading>,
+) -> (Point?, Size) fails BadLine {
+  claim if succeeds and result is (point, end) {
+    is_line_end(text, at, end) and (point is not none) == has_point(text[at..end])
   }
 
   end = at + text[at..].find_or_end('\n')
   line = text[at..end].trim()
   if line.find_in(controls) is not none { fail BadLine { number, problem: :control } }
-  if line.is_empty() or line.starts_with("#") or line.starts_with("//") { return (:nothing, end) }
-  if line.parse_digits(10) is some(count) { return (:heading(:count(count)), end) }
-  if line[0] is 'x' | 'X' | '"' {
-    if not are_names(line) { fail BadLine { number, problem: :no_point } }
-    return (:heading(:names), end)
+  if line.is_empty() or line.starts_with("#") or line.starts_with("//") { return (none, end) }
+  if line[0] is 'x' | 'X' | '"' or line.skip(0, digits) == line.size {
+    label = parse_label(line) else fail BadLine { number, problem: :no_point }
+    headings.push(Heading { label, line: number, points_before })
+    return (none, end)
   }
 
-  (:point(parse_point(line) else fail BadLine { number, problem: :no_point }), end)
+  (parse_point(line) else fail BadLine { number, problem: :no_point }, end)
 }
 
 pub inline fn is_control(byte: u8) -> Bool { (byte < ' ') & (byte != '\t') }
 
 const controls = ascii_set_where(is_control)
+const digits = ascii_set("0123456789")
 const blanks = ascii_set(" \t")
 pub const separators = ascii_set(" \t,;")
 
@@ -238,15 +237,17 @@ fn parse_point(line: [u8]) -> Point? {
   vec3(try parse_number(x), try parse_number(y), try parse_number(z))
 }
 
-fn are_names(line: [u8]) -> Bool {
-  first_columns(line) is some((x, y, z)) and is_name(x, "x") and is_name(y, "y") and is_name(z, "z")
+fn parse_label(line: [u8]) -> Label? {
+  if line.parse_digits(10) is some(count) { return :count(count) }
+  (x, y, z) = try first_columns(line)
+  if is_name(x, "x") and is_name(y, "y") and is_name(z, "z") { :names } else { none }
 }
 
 fn is_name(word: [u8], name: Str) -> Bool {
   word.equals_no_case_ascii(name) or word.equals_no_case_ascii("\"{name}\"")
 }
 
-fn first_columns(line: [u8]) -> ([u8], [u8], [u8])? {
+inline fn first_columns(line: [u8]) -> ([u8], [u8], [u8])? {
   (x, after_x, from_y) = cut_column(line)
   (y, after_y, from_z) = cut_column(from_y)
   (z, after_z, _) = cut_column(from_z)
@@ -257,7 +258,7 @@ fn first_columns(line: [u8]) -> ([u8], [u8], [u8])? {
 }
 
 // Returns the first column, the separator after it and the other columns.
-fn cut_column(columns: [u8]) -> ([u8], u8?, [u8]) {
+inline fn cut_column(columns: [u8]) -> ([u8], u8?, [u8]) {
   end = columns.find_in(separators) else columns.size
   (word, rest) = (columns[..end], columns[columns.skip(end, blanks)..])
   match rest.first() {

@@ -112,7 +112,8 @@ test "the fast path reads a line just as the general one does" (x: Number, y: Nu
       for third in gaps {
         text = "{x.text}{first}{y.text}{second}{z.text}{third}77\n# and more"
         if usual_line(text, 0) is some((point, end)) {
-          expect any_line(text, 0, 1) == (:point(point), end)
+          var headings = List<Heading>()
+          expect any_line(text, 0, 1, 0, edit headings) == (some(point), end)
         }
       }
     }
