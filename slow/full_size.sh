@@ -13,6 +13,15 @@ make_scan() {
   for _ in $(seq 20); do cat "$folder/part"; done > "$folder/scan"
 }
 
+# These export the same points again.
+make_pts() {
+  for _ in $(seq 20); do echo 5000000; cat "$folder/part"; done > "$folder/scan"
+}
+
+make_csv() {
+  { echo X,Y,Z,I,R,G,B; for _ in $(seq 20); do tr ' ' , < "$folder/part"; done; } > "$folder/scan"
+}
+
 expect_report() {
   expected=$1
   shift
@@ -44,6 +53,11 @@ expect_warning ''
 expect_found 24000
 expect_report 734225289 --ring-height 50 --sectors 360 --min-points 10
 expect_warning '5 patches'
+
+make_pts
+order='up, as PTS' expect_report 2382106338
+make_csv
+order='up, as CSV' expect_report 2382106338
 
 make_scan around
 expect_report 3859706566

@@ -57,6 +57,24 @@ sed '1500001s/ /,/' faulty.xyz > damaged.xyz
 expect_exit 2 "$PROGRAM" damaged.xyz $drawing
 expect_text err 'line 1500001:'
 
+# An export gives the report of its bare points, from a file or a pipe.
+"$PROGRAM" faulty.xyz $drawing > bare || test $? = 1
+awk 'NR % 500000 == 1 { print 500000 } { print $0, "-1203 90 90 90" }' faulty.xyz > faulty.pts
+{ echo 'X,Y,Z'; tr ' ' ',' < faulty.xyz; } > faulty.csv
+for export in faulty.pts faulty.csv; do
+  expect_exit 1 "$PROGRAM" $export $drawing
+  diff bare out
+  cat $export | expect_exit 1 "$PROGRAM" - $drawing
+  diff bare out
+done
+
+# A point that's cut down to digits is no count, and a file that's cut short is no whole export.
+sed '1200000s/.*/2750/' faulty.pts | expect_exit 2 "$PROGRAM" - $drawing
+expect_text err 'line 1200000:'
+sed '$d' faulty.pts > short.pts
+expect_exit 2 "$PROGRAM" short.pts $drawing
+expect_text err 'line 1500004: the count is 500000, but its station has 499999'
+
 # This dent lies where four patches meet, and has to read 8 to 11 mm deep.
 python3 "$make_scan" 1000000 dented > dented.xyz
 expect_exit 1 "$PROGRAM" dented.xyz $drawing --tolerance 20
@@ -96,3 +114,5 @@ expect_text err 'no such file or folder'
 
 expect_exit 0 "$PROGRAM" --help
 expect_text out usage
+expect_text out CSV
+expect_text out PTS
