@@ -56,6 +56,16 @@ so are lines that begin with `#` or `//`. Coordinates are in millimeters, or in 
 A last line with no line end is read, so a file that was cut short within its last z gives a misplaced
 point, which can be listed as a dent.
 
+Two kinds of export are read as they come, from a file or a pipe. A count or a row of names isn't a
+point, but a message's line number counts it.
+- **CSV.** The first line that isn't empty or a comment may name the columns, as in `X,Y,Z,Intensity`
+  or `"x";"y";"z"`. The first three names have to be x, y and z, in that order, in either case, each
+  with or without double quotes. They're separated as a point's numbers are.
+- **PTS.** Each station's points follow a line with their count, which is just digits, and 0 for an
+  empty station. All stations are checked as one scan. A count that isn't the number of its station's
+  points is refused, since a damaged point can look like a count. So if you crop a PTS, correct its
+  counts or take them all out.
+
 Without `--find`, the z axis has to run roughly from the bottom end to the top, with the middle of the
 bottom end at z = 0 or at `--base`. The center line is then found wherever it is, at a tilt of up to
 about 10 degrees, or less for a very short section. 0 degrees is toward +x, and 90 is toward +y.
@@ -123,6 +133,10 @@ These can mislead `--find`:
 - Wall beyond a shadow is missed if it's further off than that, is seen over less, or has under about
   70 points. The section then reads short, as it does if a shadow hides two thirds of a rim to an even
   depth. One over more than a quarter can tilt the end.
+- If over 100,000 points lie by the cone at or past an end, as a dense floor's may, only a sample of
+  them is searched for that wall, which then needs more points. The sample depends on the file's
+  layout. So a thinly scanned strip can be found in an export and missed in its bare points, or the
+  other way around, as it can after a comment is added or through a pipe.
 - Clutter within `--stray` of a required patch pulls on the center line, and so on both tilts. On a
   short section, so does a deep, wide dent.
 - An end whose rim is over 50 mm from square may not be measured.
@@ -194,8 +208,8 @@ AVX-512. The 3.9 GB file is in the system's cache. `slow/full_size.sh` makes it 
 
 - A scan is read fastest, and takes about 7 bytes a point, if its lines are laid out alike: one
   character between columns, and a fixed one to four decimals for each coordinate. Any other line,
-  such as one with `nan`, makes the 64 KB around it take 29 bytes a point, and two or three times as
-  long.
+  such as one with `nan` or a station's count, makes the 64 KB around it take 29 bytes a point, and
+  two or three times as long. An export of 20 stations is as quick and small as its bare points.
 - Points in no order take about twice as long too, and a pipe three times as long as a file.
 - Rings that may be dented get a closer look, which takes up to 1 KB for each of their patches.
 - `--find` takes 1.2 to 1.6 times as long, and about 15 bytes more for each point within 350 mm of an
@@ -205,7 +219,8 @@ AVX-512. The 3.9 GB file is in the system's cache. `slow/full_size.sh` makes it 
 
 Proved:
 - A file that's read in stretches, as one of over 64 KB is, gives one point for each line that isn't
-  empty or a comment, wherever it's cut, or else the check stops. That supposes that the file has the
+  empty, a comment or a heading, wherever it's cut, or else the check stops. A heading here is any
+  line that's just digits, or begins with x, X or a double quote. That supposes that the file has the
   size that the system states, and doesn't change while it's read.
 - Every point is counted exactly once, as acceptable, out of tolerance or excluded. Each required patch
   has just the points whose readings lie in it and within `--stray`, split at `--tolerance`.
@@ -233,6 +248,8 @@ Proved:
 Only tested:
 - That a line's numbers are read right, that a bad line is refused by its number, and that packing
   keeps a point's coordinates. The proof on reading only counts points.
+- That a heading is refused unless it's a station's true count or the first line's column names, and
+  that an export gives the report of its bare points.
 - That a pipe or a smaller file loses no line between its batches. Each batch's count is proved.
 - The SIMD deviations agree with a plain version in double precision, to within a millionth of the
   bottom radius plus the point's distance from the middle of the bottom end, for floats and for packed
