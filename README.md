@@ -217,31 +217,35 @@ AVX-512. The 3.9 GB file is in the system's cache. `slow/full_size.sh` makes it 
 
 ## What's proved and what's tested
 
+The proofs are about counting points and judging figures. The measuring is only tested: the center
+line, each point's place and deviation, the ovals, the dents' depths, the ends, and whether the wall
+goes on past them. So a section that's measured wrongly can still get the wrong verdict.
+
 Proved:
-- A file that's read in stretches, as one of over 64 KB is, gives one point for each line that isn't
-  empty, a comment or a heading, wherever it's cut, or else the check stops. A heading here is any
-  line that's just digits, or begins with x, X or a double quote. That supposes that the file has the
-  size that the system states, and doesn't change while it's read.
-- Every point is counted exactly once, as acceptable, out of tolerance or excluded. Each required patch
-  has just the points whose readings lie in it and within `--stray`, split at `--tolerance`.
-- A section never passes while a required patch has too few such points, or more that are out of
-  tolerance than `--spikes` allows. Whatever that is, at least half have to be within tolerance.
-- A section never passes without a warning while a required patch has under 50 such points, or a
-  quarter with none that no `--skip` area overlaps. With `--min-points` at 50 or more it's then
-  incomplete. Below that, the warning's count is of just those patches, and its row is there exactly
-  when the count isn't 0.
-- A section passes exactly when its scan is complete and every figure is within its limit. That takes
-  as given the fitted center line, the ovals, the patches' means, the spots that were found, the
-  counts of points near and past the ends, and what `--find` measured.
+- Reading a file of over 64 KB either stops the check, or gives one point for each line that isn't
+  empty, a comment or a heading. A heading here is any line that's just digits, or begins with x, X or
+  a double quote. The file must have the size that the system states, and not change while it's read.
+- Every point that was read is counted exactly once, as acceptable, out of tolerance or excluded. A
+  required patch counts just the points that are measured to be in it and within `--stray`. Those
+  beyond `--tolerance` are out of tolerance.
+- A section never passes while a required patch has fewer points than `--min-points`, or more out of
+  tolerance than `--spikes` allows, or over half of them out of tolerance.
+- A section never passes without a warning while a required patch has under 50 points, or an empty
+  quarter that no `--skip` area overlaps. With `--min-points` at 50 or more, the scan is incomplete.
+  Below that, there's a warning exactly when there are such patches, and it counts just those.
+- A section passes exactly when its scan is found to be complete and every figure, as measured, is
+  within its limit.
 - With `--find`, a section never passes unless its length, both sizes and both tilts were measured,
-  and each is within any limit by its whole margin. Measuring them is only tested.
-- A ring's well-scanned patches are searched for spots whenever a quick look at it, or at a neighbor,
-  says that there may be one. No section passes with a spot found that's over `--max-dent`. The quick
-  look and the search themselves are only tested.
-- A patch is faulty exactly when it's required, has enough points and is beyond a limit. Each faulty
-  patch is in exactly one place to reroll, and within that place's rings and sectors. Each patch with
-  too few points is likewise in one place to scan again, and no other patch is part of a place. From
-  a `--min-points` of 50 on, an empty quarter counts as too few points in all of that.
+  and each is within any limit by its whole margin.
+- Once a ring is suspected of a dent or a bulge, each patch with 50 points or more in it, or in the
+  rings next to it, is searched for its deepest spot. A section never passes if a spot that's found in
+  a required patch is over `--max-dent`. Which rings are suspected, and the search, are only tested.
+- A required patch with enough points is faulty exactly when too many of them are out of tolerance, or
+  its measured depth is over `--max-dent`. No other patch is faulty.
+- Each faulty patch is in exactly one place to reroll, and each required patch with too few points is
+  in exactly one place to scan again. No other patch is in either. From a `--min-points` of 50 on, an
+  empty quarter counts as too few points. A place's rings and sectors cover all of its patches. That
+  they're no wider than needed is only tested, as are the rows `too oval`, `no shape` and `too long`.
 - The exit code is 0, 1 or 3 for a pass, a fail or an incomplete scan, 2 if the scan or the mark can't
   be used, and 4 if the report couldn't be written.
 
@@ -270,8 +274,8 @@ Only tested:
 - That a section of the wrong diameter never passes.
 - The fast sums, fitting and search for dents agree with plain versions in the tests.
 - The fitting finds the tilt, ovalness and dents that were built into made-up scans. That includes how
-  deep a dent reads, that the quick look passes over none that's two patches across, and that noise and
-  lone points aren't taken for dents in a dense scan. No real scan has been tried.
+  deep a dent reads, that a ring is suspected if it has one that's two patches across, and that noise
+  and lone points aren't taken for dents in a dense scan. No real scan has been tried.
 - How options become limits, which patches make one place, and the report's text, with its row for
   each place.
 
