@@ -1,5 +1,107 @@
 # Reviews
 
+## 2027-01-08, second review, at 001af01
+The code is the same as in the review below, so its four bugs are still open.
+
+### Bugs, worst first
+Each scan is made by scan2.py, which follows, has no noise, and is checked like this:
+
+    python3 scan2.py WORDS | tmp/main - --bottom 4300 --top 4200 --length 3000 \
+      --tolerance 8 --max-ovalness 25 --max-dent 4
+
+1. **One dent that's 5.5 mm deep passes a 4 mm limit, if the wall is slightly wavy.**
+   - Input: `dent lobes`. The dent is smooth, and 500 mm by 45 degrees. The wall waves by 1.5 mm, three
+     times around, and the wave is 0 at the dent's middle. Each patch has 400 points.
+   - Right: FAIL, by rule 8 in NOTES.md. README.md has such a dent read 80% or more, and doesn't say
+     that waves can make one read shallow. With just `dent`, it reads 5.41 mm and fails.
+   - It did: PASS, exit 0, with no warning, and the same with `--find`. `--max-dent 3` shows that it
+     reads 3.93 mm. Of 200 random dents and bulges, 5.3 mm deep and 30 to 45 degrees wide, 42 passed
+     on waves of 1.5 mm. With 40 degrees skipped, 5 passed on waves of only 0.6 mm. It's like the first
+     review's bug 1, but takes one dent where that took four.
+2. **A neighboring section of another size is checked in place of the right one.**
+   - Input: `next`. A perfect section has one that's 100 mm narrower standing 6 m away, with twice the
+     points. That's the next one up the tower. Or `longer` with `--find`, where the neighbor is 300 mm
+     narrower and 2 m longer, and has 48% of the points.
+   - Right: PASS, by rule 4. README.md allows 98% of clutter, or half with `--find`, and only asks to
+     crop out a section of the same size.
+   - It did: for `next`, FAIL, exit 1, with `too narrow  0..3000 mm  all around  worst -50.00 mm`. For
+     `longer`, INCOMPLETE, exit 3, with `Length 5000.0 mm (+2000.0)`. Both exclude every point of the
+     right section. In random scans, the first happened in 20 of 20 with twice the points and never
+     with 1.5 times, and the second in 20 of 20 at 48% and never at 44%.
+3. **A wall that's round at every height is listed for dents, if it's scanned in a helix.**
+   - Input: `lines helix ramp`, whose radius goes from 6 mm under the drawing's to 6 mm over within one
+     ring. Or `lines helix step`, with a 6 mm step all around, as at a seam. The turns are 75 mm apart,
+     well within the half of a patch that README.md asks of a line scanner.
+   - Right: PASS, by rule 4, and since NOTES.md says that a taper that changes within a ring is no dent.
+     Both walls pass in level lines (without `helix`), and in a dense scan (without `lines`).
+   - It did: FAIL, exit 1. `ramp` has two dents and two bulges, of up to 6.15 mm, and `step` has a dent
+     of 4.37 mm. Lines that slant across the section do it too. With either sort of line, 60 to 120 mm
+     apart, 34 of 250 random steps of 3 to 7 mm didn't pass, and nor did 21 of 250 grooves all around.
+     In a helix, a step always passed if it was under 4 mm, or the turns were up to 50 mm apart.
+4. **Points that are beyond `--stray` pull the center line off a perfect section.**
+   - Input: `inside`, with `--stray 16`. The outer face is fully scanned. The scan also has the inner
+     face of the 50 mm plate over half of the way around, which is 49% of the points.
+   - Right: PASS, with the inner face excluded, since it's three times `--stray` from the cone. README.md
+     only says that clutter within `--stray` pulls on the line. A scan with all of the inner face passes.
+   - It did: INCOMPLETE, exit 3, with or without `--find`. The center line is 20 mm off and `NOT SETTLED
+     after 2 rounds`, and it lists four places to reroll and three to scan again.
+
+### Gaps that could hurt, for the owner to decide
+- README.md says that the oval is less certain beside a wide skipped area, but only warns of false
+  dents. A door's 40 degrees is wide enough, and the ovalness itself can be off by over 4 mm either way.
+  `oval waves` is 28 mm oval, with waves of 2 mm or less. With `--tolerance 12` it reads 27.70 and
+  fails, but with `--skip 0..3000,340..20` too it reads 24.59 and passes. 6 of 500 such walls passed.
+- Sizes have no margin, but on a steep cone their error reads low. One of 6,000 to 4,000 mm over 3 m,
+  6.3 mm too wide, read +6.0 and passed `--max-diameter-error 6`. SPEC.md is about slight tapers.
+- If `--skip` leaves just one ring, a perfect scan is incomplete, with no place listed to scan again.
+
+### Also tried, with no bug found
+- 1,200 turned sections with `--find`: flared or stepped ends, flanges, platforms, bands of shadow,
+  stations that disagree by 3 mm, crowded spots and rims, and one point repeated up to 500,000 times.
+  All passed, and no length or tilt was over 0.3 mm or 0.05 mm/m outside its margin.
+- 1,000 good sections, 2.5 to 8 m wide and 0.1 to 30 m long, leaning up to 10 degrees or found with
+  `--find`, some with a floor, coarse sectors, or coordinates of thousands of kilometers. All passed.
+- 200 turned scans with a mark and a skipped door, which all listed their dent at the same place.
+- Dents at a step, between bulges, between skipped areas, in pairs, with coarse sectors, and in line
+  scans, of which none passed. Nor did any of 800 bulges of 1.27 times the limit on sections of 200 to
+  1,000 mm, so the first review's six such passes weren't reproduced.
+- 600 scans written once for the fast reader and once for the general one, in both units and with
+  huge offsets. Each pair had the same report, and shuffling the points changed no verdict.
+- A file that was cut short while it was read, which was refused, and one that was replaced meanwhile.
+- 36 million points with extreme patches or a wrong drawing, which took about 5 seconds at most.
+
+No real scan was tried.
+
+### scan2.py
+
+    import sys
+    from math import cos, degrees, hypot, pi, radians, sin, tau
+
+    has = lambda word: word in sys.argv
+
+    def off(h, a):
+        t = min(hypot((h - 1000) / 250, (degrees(a) - 180) / 22.5), 1)
+        return (has("dent") * -5.5 * (1 + cos(pi * t)) / 2
+            + has("lobes") * 1.5 * sin(3 * a)
+            + has("step") * (6 if h > 1058 else 0)
+            + has("ramp") * min(max((h - 1125) / 20, -6), 6)
+            + has("oval") * 7 * cos(2 * a)
+            + has("waves") * (1.5 * cos(3 * a + radians(15)) + 0.5 * cos(4 * a + radians(20))))
+
+    def wall(radius, length, gap, count, x=0, turn=tau, climb=0):
+        for line in range(length // gap):
+            for i in range(count):
+                a = (i + 0.5) * turn / count
+                h = gap * (line + (a / tau if climb else 0.5))
+                r = radius - h / 60 + off(h, a)
+                print("%.2f %.2f %.2f" % (x + r * cos(a), r * sin(a), h))
+
+    if has("lines"): wall(2150, 3000, 75, 2000, climb=has("helix"))
+    else: wall(2150, 3000, 10, 1152)
+    if has("longer"): wall(2000, 5000, 10, 640, x=6000)
+    if has("next"): wall(2100, 3000, 10, 2304, x=6000)
+    if has("inside"): wall(2100, 3000, 10, 1100, turn=pi)
+
 ## 2027-01-08, at 7dbcb91
 
 ### Bugs, worst first
