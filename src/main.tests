@@ -309,6 +309,29 @@ test "50 points in each patch are enough to find a dent" with scenarios {
   })
 }
 
+test "a wide 5.5 mm dent is held to --max-dent amid waves, or beside three more" with scenarios {
+  (waves, count) = each((1.5, 1), (0.0, 4))
+  dents = List.filled_by(count, i => {
+    Dent {
+      depth: 5.5,
+      height: 250.0,
+      degrees: F64(180 + 60 * i),
+      length: 500.0,
+      span_degrees: 45.0,
+    }
+  })
+
+  wall = lattice(24, 288, (height, degrees) => {
+    waves * sin(3.0 * degrees) + dents.sum(dent => dent.deviation(height, degrees))
+  })
+
+  with_scan(wall, () => {
+    result = run_command("scan {ring_pair}")
+    expect result.exit_code == 1 and result.stdout.count("  dent  ") == count
+    expect run_command("scan {ring_pair} --max-dent 6.2").exit_code == 0
+  })
+}
+
 // The shadow covers a quarter each of four patches, but two points are seen in one of those.
 fn shadowed_lattice() -> Text {
   wall = lattice(24, 240, (height, degrees) => {
