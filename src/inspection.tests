@@ -2,7 +2,7 @@
 import random { Rng }
 import vectors { vec3 }
 import ./grid { Area }
-import ./made_up { Dent, Setup, blocks, cos, sin }
+import ./made_up { Dent, Setup, Wave, blocks, cos, draw_waves, height_of, sin }
 import ./points { Point }
 import ./summary { summary }
 import ./verdict { MinPoints }
@@ -67,13 +67,14 @@ fn Section.draw_dent(self, edit rng: Rng, depth: F64) -> Dent {
 }
 
 // `noise` is a standard deviation.
-fn Section.scan(self, edit rng: Rng, dents: [Dent], noise: F64) -> List<Point> {
+fn Section.scan(self, edit rng: Rng, dents: [Dent], noise: F64, waves: [Wave] = []) -> List<Point> {
   var points = @setup.points((height, degrees) => {
     share = height / @setup.cone.length
     oval = (1.0 - share) * @oval_at_ends.0 + share * @oval_at_ends.1
     share * @size_at_top
       + oval * cos(2.0 * (degrees - @long_axis))
       + dents.sum(dent => dent.deviation(height, degrees))
+      + height_of(waves, degrees)
       + noise * rng.normal()
   })
 
@@ -148,6 +149,97 @@ test "and one in the corner between a skipped area and an end" {
 test "one that touches a skipped area reads at least 70%" {
   seed = each(20_904, 31_597, 74_794, 85_573, 88_254, 111_318, 126_059, 129_448, 147_722, 151_303)
   expect 0.7 <= share_read(seed, limit: 0.5) <= 1.1
+}
+
+// They don't overlap. Often they're alike, and touch or are evenly spaced, as waves would be.
+fn Section.draw_dents(self, edit rng: Rng, count: Size) -> List<Dent> {
+  first = @draw_dent(edit rng, 5.5)
+  (likeness, is_even) = (one_of(edit rng, [0.0, 0.7, 1.0]), rng.chance(0.5))
+  var dents: List<Dent> = [first]
+  while dents.size < count {
+    depth = within(edit rng, 4.0, 9.0)
+    other = @draw_dent(edit rng, depth)
+    dents.push(Dent {
+      ..other,
+      depth: if rng.chance(likeness) { first.depth } else { other.depth },
+      height: if rng.chance(likeness) { first.height } else { other.height },
+      span_degrees: if rng.chance(likeness) { 45.0 } else { other.span_degrees },
+    })
+  }
+
+  room = (360.0 - dents.sum(dent => dent.span_degrees)) / F64(count)
+  var gap = 0.0
+  for i in 1..count {
+    share = rng.float()
+    if i == 1 or not is_even {
+      gap = room * one_of(edit rng, [0.0, share / 2.0, share, 1.0])
+    }
+
+    dents[i].degrees =
+      dents[i - 1].degrees + (dents[i - 1].span_degrees + dents[i].span_degrees) / 2.0 + gap
+  }
+
+  dents
+}
+
+// The deepest that a dent reads to its own side, in the sectors that lie wholly within its span,
+// and how deep it truly is there.
+fn Section.depths(self, inspection: Inspection, dent: Dent, waves: [Wave] = []) -> (F64, F64) {
+  width = 360.0 / F64(@sectors)
+  var found = 0.0, truth = 0.0
+  for patch, finding in inspection.judgment.findings {
+    start = F64(patch % @sectors) * width
+    past_rim = (start - dent.degrees + dent.span_degrees / 2.0 + 0.001).floor_mod(360.0)
+    if past_rim + width > dent.span_degrees + 0.002 { continue }
+    for step in 0..=20 {
+      degrees = start + width * F64(step) / 20.0
+      deviation = dent.deviation(dent.height, degrees) + height_of(waves, degrees)
+      truth = max(truth, -deviation * dent.depth.sign())
+    }
+
+    if finding is :faulty(fault) and (fault.side is :inward) == (dent.depth > 0.0) {
+      found = max(found, fault.depth else 0.0)
+    }
+  }
+
+  (found, truth)
+}
+
+test "each of up to four dents or bulges reads 80% to 110% of its depth" {
+  set_time_limit(120s)
+  var rng = random.new(each(0..150))
+  section = draw_section(edit rng)
+  count = one_of(edit rng, [2, 3, 4, 4, 4])
+  dents = section.draw_dents(edit rng, count)
+  inspection = section.check(section.scan(edit rng, dents, noise: 0.0), 3.0)
+  for dent in dents {
+    (found, truth) = section.depths(inspection, dent)
+    expect 0.8 <= found / truth <= 1.1
+  }
+}
+
+test "so does one amid waves of up to 3 mm, which count toward its depth" {
+  set_time_limit(120s)
+  var rng = random.new(each(0..150))
+  section = draw_section(edit rng)
+  waves = draw_waves(edit rng, min(4.0 * rng.float(), 3.0), fewest: 3)
+  depth = one_of(edit rng, [5.01, 5.5, 10.0])
+  var dent = section.draw_dent(edit rng, depth)
+  dent.depth += height_of(waves, dent.degrees)
+
+  inspection = section.check(section.scan(edit rng, [dent], 0.0, waves), 4.0)
+  (found, truth) = section.depths(inspection, dent, waves)
+  expect inspection.judgment.verdict == :failed and 0.8 <= found / truth <= 1.1
+}
+
+test "those waves alone read no more than 110% of their height" {
+  set_time_limit(120s)
+  var rng = random.new(each(0..60))
+  section = draw_section(edit rng)
+  waves = draw_waves(edit rng, 3.0, fewest: 3)
+  (noise, max_dent) = one_of(edit rng, [(0.0, 3.3), (0.5, 4.0)])
+  points = section.scan(edit rng, [], noise, waves)
+  expect section.check(points, max_dent).judgment.verdict == :passed
 }
 
 test "noise of 1 mm and spikes move a dent's depth by no more than that noise" {

@@ -83,16 +83,16 @@ pub fn blocks(points: [Point]) -> List<Block> { points.chunks(1000).map(run => B
 // It goes `times` around a rim, reaches `height` either way, and has a crest at `degrees`.
 pub data Wave { times: Int, height: F64, degrees: F64 = 0.0 }
 
-fn height_of(waves: [Wave], degrees: F64) -> F64 {
+pub fn height_of(waves: [Wave], degrees: F64) -> F64 {
   waves.sum(wave => wave.height * cos(F64(wave.times) * (degrees - wave.degrees)))
 }
 
-// A mix of waves that go two to four times around, and together reach `height` from their plane.
+// A mix of waves that go `fewest` to four times around, and together reach `height` either way.
 // In half of the mixes the troughs coincide, which looks much like a flat rim with a shadow.
-pub fn draw_waves(edit rng: Rng, height: F64) -> List<Wave> {
-  (surely, trough, is_dip) = (2 + rng.below(3), 360.0 * rng.float(), rng.chance(0.5))
+pub fn draw_waves(edit rng: Rng, height: F64, fewest: Int = 2) -> List<Wave> {
+  (surely, trough, is_dip) = (fewest + rng.below(5 - fewest), 360.0 * rng.float(), rng.chance(0.5))
   var waves = List<Wave>()
-  for times in 2..=4 {
+  for times in fewest..=4 {
     if times != surely and rng.chance(0.4) { continue }
     degrees = if is_dip { trough + 180.0 / F64(times) } else { 360.0 * rng.float() }
     waves.push(Wave { times, height: 1.0 - rng.float(), degrees })
