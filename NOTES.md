@@ -21,8 +21,10 @@
 5. Tilt, ovalness and dents aren't mistaken for each other, and noise isn't reported as a dent.
 6. Every faulty patch is in exactly one of the places listed for rerolling.
 7. A line of the scan that can't be read stops the check. It's never skipped or guessed at.
-8. A well-scanned dent or bulge that's two patches across, and over `--max-dent` by more than a
-   quarter, never passes, wherever it lies. There are two limits. Its spot has to stand out from the
+8. A well-scanned dent or bulge that's from two patches to 45 degrees across, and over `--max-dent` by
+   more than a quarter, never passes, wherever it lies. In a fully checked ring, that goes for each of
+   up to four that don't overlap, and for one amid waves of up to 3 mm, three or four times around or
+   both. Those waves alone pass `--max-dent 4`. There are two limits. A dent has to stand out from the
    noise, and one that touches a skipped area need only read 70% of its depth.
 9. A section never passes without a warning while a required patch has fewer than 50 points or an
    empty quarter.

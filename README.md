@@ -179,7 +179,17 @@ above it counts the patches that would have made the scan incomplete by default:
 A smooth dent or bulge reads 80% to 110% of its depth, give or take the scanner's noise, if it's at
 least two patches across each way, spans at most 45 degrees, and each patch has 100 evenly spread
 points or more. So choose patches at most half as wide as the dents that matter, and scan densely.
-These are the limits:
+
+In a fully checked ring, that holds for each of up to four that don't overlap, and for one amid waves
+that go three or four times around or both, and together reach up to 3 mm. Depth is from the oval that
+the wall has without its dents, so waves count toward it. These are the limits:
+- Several wide dents are told from ovalness by their form, which has to fade into the wall as a raised
+  cosine or a bell curve does. With creased rims, or on a wall that waves too, they can read half of
+  their depth or less, or the wall between them can be listed instead. That also goes for one wide
+  dent amid faster waves, for a ring with a door, and now and then for wide dents that touch, in a
+  scan with 1 mm of noise and only 100 points in a patch.
+- Waves that go five times or more around can read a third higher than they are, or twice as high in
+  so noisy a scan. So a wall that waves by 3 mm can fail `--max-dent 4`.
 - A narrower dent reads shallower. One that's a patch across usually reads about two thirds of its
   depth, but can read under a tenth, and a smaller one is likely to be missed.
 - So does a very wide one, which is partly taken for size and ovalness. One of 120 degrees can read
@@ -192,7 +202,7 @@ These are the limits:
 - Noise can add about its own size to a real dent or wave in the wall. A spike counts in its patch's
   mean even if `--spikes` allows it, so in a patch with few points a far one can read as a dent.
 - A dent that touches a skipped area now and then reads only 70% to 80%. Of 160,000 made-up dents, ten
-  did, and the rest read within the range.
+  did, and the rest read within the range. Of 20,000 that shared a ring, one read 111%.
 - Beside a wide skipped area the oval is less certain, and waves in the wall can read twice as deep as
   they are, or more.
 

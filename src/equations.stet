@@ -1,7 +1,7 @@
 // Finds the n unknowns that best satisfy many linear equations, by least squares.
 
 // These are the normal equations.
-pub type Equations<n> { rows: [[F64; n]; n], sums: [F64; n] }
+pub data Equations<n> { rows: [[F64; n]; n], sums: [F64; n] }
 
 pub fn Equations.new<n>() -> Equations<n> { Equations { rows: [[0.0; n]; n], sums: [0.0; n] } }
 

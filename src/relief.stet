@@ -6,6 +6,7 @@
 import math { tau }
 import ./cells { Strip, cells_across }
 import ./medians { median, median_in_place, noise_of }
+import ./patterns { Pattern }
 import ./shape { Shape, fit_ring, smooth_enough }
 import ./survey { Mean }
 import ./wide_dents { without_wide_dents }
@@ -13,11 +14,11 @@ import ./wide_dents { without_wide_dents }
 // A depth is positive outward, and NaN in a cell with no points.
 pub type Relief { pub readonly shape: Shape, pub readonly strips: List<List<F32>> }
 
-// Maps one ring. Its shape stays as it's given, unless that was bent by a wide dent.
+// Maps one ring. Its shape stays as it's given, unless that was bent by wide dents or waves.
 pub fn Relief.new(strips: [Strip], shape: Shape) -> Relief {
-  var maps = strips.map(strip => StripMap.new(strip, shape))
+  var maps = map_strips(strips, shape)
   if slope_of(maps.map(map => map.change)) is some(slope) {
-    maps = strips.map(strip => StripMap.new(leveled(strip, slope), shape))
+    maps = map_strips(strips.map(strip => leveled(strip, slope)), shape)
   }
 
   changes = maps.filter_map(map => map.change)
@@ -37,17 +38,41 @@ pub fn Relief.new(strips: [Strip], shape: Shape) -> Relief {
 
 data StripMap { depths: List<F32>, change: Change? }
 
-fn StripMap.new(strip: Strip, shape: Shape) -> StripMap {
-  (xs, ys) = cosines_and_sines(strip.directions)
-  var rest = copy strip.deviations
-  take_out(shape, xs, ys, edit rest)
-  change = change_in(strip, rest)
-  if change is some(found) { take_out(found.shape, xs, ys, edit rest) }
+fn map_strips(strips: [Strip], shape: Shape) -> List<StripMap> {
+  var rests = strips.map(strip => Rest.new(strip, shape))
+  sampled = List.filled_by(strips.size, i => Samples.of(strips[i], rests[i].deviations))
+  seen = sampled.filter_map(samples => samples)
+  pattern =
+    Pattern.of(seen.map(samples => samples.means[..]), seen.map(samples => samples.variance))
+  allowance = pattern?.crest_allowance()
 
-  var depths = List.filled(strip.width, F32.nan())
-  for i, column in strip.columns { depths[column] = F32(rest[i]) }
-  StripMap { depths, change }
+  List.filled_by(strips.size, i => {
+    edit rest = rests[i]
+    change = if sampled[i] is some(samples) { change_in(samples, pattern) } else { none }
+    if (change?.shape else pattern?.oval) is some(own) { rest.take_out(own) }
+    if allowance is some(dent) {
+      for cell, direction in strips[i].directions {
+        rest.deviations[cell] += dent.height * dent.bump.at(direction)
+      }
+    }
+
+    var depths = List.filled(strips[i].width, F32.nan())
+    for cell, column in strips[i].columns { depths[column] = F32(rest.deviations[cell]) }
+    StripMap { depths, change }
+  })
 }
+
+// What's left of a strip's deviations, with the cosine and the sine of each one's direction.
+data Rest { deviations: List<F64>, xs: List<F64>, ys: List<F64> }
+
+fn Rest.new(strip: Strip, shape: Shape) -> Rest {
+  (xs, ys) = cosines_and_sines(strip.directions)
+  var rest = Rest { deviations: strip.deviations, xs, ys }
+  rest.take_out(shape)
+  rest
+}
+
+fn Rest.take_out(edit self, shape: Shape) { take_out(shape, @xs, @ys, edit @deviations) }
 
 // How the shape changes from one strip to the next, or none if that's lost in the noise. Medians
 // keep out a step in the wall, and the strips that bent into a dent.
@@ -101,14 +126,14 @@ simd fn take_out(shape: Shape, xs: [F64], ys: [F64], edit deviations: [F64]) {
   for i, edit deviation in deviations { deviation -= shape.toward(xs[i], ys[i]) }
 }
 
-// What a strip's shape has more than its ring's.
-data Change { shape: Shape, has_wide_dents: Bool, noise: F64 }
+// The noise is a cell's, and the variance is that of a sample's noise.
+data Samples { means: List<Mean>, noise: F64, variance: F64 }
 
 // This many show a wide dent's form well, and more would only take longer.
 const most_samples = 96
 
 // Returns none if too little of the strip was seen.
-fn change_in(strip: Strip, deviations: [F64]) -> Change? {
+fn Samples.of(strip: Strip, deviations: [F64]) -> Samples? {
   var cells_seen = List.filled(strip.width / cells_across, u8(0))
   for column in strip.columns { cells_seen[column / cells_across] += 1 }
   if 2 * cells_seen.count(cells => cells >= 2) <= cells_seen.size { return none }
@@ -117,7 +142,7 @@ fn change_in(strip: Strip, deviations: [F64]) -> Change? {
   stride = deviations.size.ceil_div(most_samples)
   reach = max(stride / 2, 1)
   var run = List.filled(2 * reach + 1, 0.0)
-  samples = List.filled_by(deviations.size.ceil_div(stride), index => {
+  means = List.filled_by(deviations.size.ceil_div(stride), index => {
     start = index * stride - reach
     if deviations.slice(start, start + run.size) is some(cells) {
       run.copy_from(cells)
@@ -129,10 +154,18 @@ fn change_in(strip: Strip, deviations: [F64]) -> Change? {
   })
 
   noise = noise_of(deviations)
-  undented = without_wide_dents(samples, variance: noise * noise / F64(stride))
+  Samples { means, noise, variance: noise * noise / F64(stride) }
+}
+
+// What a strip's shape has more than its ring's.
+data Change { shape: Shape, has_wide_dents: Bool, noise: F64 }
+
+fn change_in(samples: Samples, pattern: Pattern?) -> Change? {
+  Samples { means, noise, variance } = samples
+  undented = pattern?.taken_out_of(means) else without_wide_dents(means, variance)
   Change {
     has_wide_dents: undented is not none,
     noise,
-    shape: try fit_ring((undented else samples).map(sample => some(sample))),
+    shape: try fit_ring((undented else means).map(sample => some(sample))),
   }
 }

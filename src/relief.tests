@@ -63,7 +63,7 @@ fn minus(cells: [Mean?], shape: Shape) -> List<Mean?> {
   }))
 }
 
-fn plain_change_in(cells: [Mean?]) -> Change? {
+fn plain_samples(cells: [Mean?]) -> Samples? {
   patches_seen =
     cells.chunks(cells_across).map(run => Int(run.count(cell => cell is not none) >= 2))
   if 2 * patches_seen.sum() <= patches_seen.size { return none }
@@ -81,12 +81,21 @@ fn plain_change_in(cells: [Mean?]) -> Change? {
   })
 
   noise = noise_of(seen.map(mean => mean.deviation))
-  undented = without_wide_dents(samples, variance: noise * noise / F64(stride))
-  Change {
-    has_wide_dents: undented is not none,
-    noise,
-    shape: try fit_ring((undented else samples).map(sample => some(sample))),
-  }
+  Samples { means: samples, noise, variance: noise * noise / F64(stride) }
+}
+
+fn plain_depths(cells: [Mean?]) -> List<Mean?> {
+  Samples { means, variance, .. } = plain_samples(cells) else return cells
+  pattern = Pattern.of([means], [variance])
+  undented = pattern?.taken_out_of(means) else without_wide_dents(means, variance) else means
+  depths = minus(cells, fit_ring(undented.map(sample => some(sample))) else Shape {})
+  allowance = pattern?.crest_allowance() else return depths
+  depths.map(cell => cell.map(mean => {
+    Mean {
+      ..mean,
+      deviation: mean.deviation + allowance.height * allowance.bump.at(mean.direction),
+    }
+  }))
 }
 
 test "a strip's depths are exactly the plain version's" {
@@ -107,8 +116,7 @@ test "a strip's depths are exactly the plain version's" {
   })
 
   shape = Shape { size: 1.0, shift_0: rng.normal(), oval_0: -0.5, oval_45: rng.normal() }
-  from_ring = minus(cells, shape)
-  expected = minus(from_ring, plain_change_in(from_ring)?.shape else Shape {})
+  expected = plain_depths(minus(cells, shape))
 
   strip = Strip {
     width,
