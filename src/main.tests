@@ -448,6 +448,29 @@ test "a little clutter above an unscanned top ring doesn't make the section too 
   })
 }
 
+test "a section that's a meter too long doesn't pass, for a shadow or a step" with scenarios {
+  (is_stepped, find) = (each(false, true), each("", "--find"))
+  setup = Setup { cone: lying.cone, rows: 40, columns: 96 }
+  wall = Piece { setup, too_long: 1000.0, line_phase: 0.5 }.points((height, _) => {
+    if is_stepped {
+      return if height > 1100.0 { -10.0 } else { 0.0 }
+    }
+
+    if 1200.0 < height < 1450.0 { none } else { 0.0 }
+  })
+
+  with_scan(text_of(wall), () => {
+    result = run_command("scan {with_find.replace("--find", find)}")
+    expect result.exit_code == 3 and result.stdout.contains("too long  past the ends")
+  })
+}
+
+test "a good section passes 300 mm above a floor" with scenarios {
+  with_scan(text_of(dense.points((_, _) => 0.0) + dense.floor(-300.0, 8000)), () => {
+    expect run_command("scan {ring_pair}").exit_code == 0
+  })
+}
+
 test "a good section passes though the hall has 95% of the points" with scenarios {
   with_scan(text_of(slightly_oval() + usual.hall(25_000)), () => {
     result = run_command("scan {coarse}")
