@@ -7,6 +7,7 @@ import ./inspection { Inspection, Plan, inspect }
 import ./made_up { Cut, Piece, Setup, blocks, cos, draw_waves, sin }
 import ./survey { Bands }
 import ./verdict { Limits, Verdict, has_overhang }
+import ./work_list { work_list }
 
 const cones = [
   Cone { bottom_diameter: 1500.0, top_diameter: 1440.0, length: 1000.0 },
@@ -203,6 +204,20 @@ test "a densely scanned floor doesn't make a section too long, but more wall doe
 
   long = Piece { ..dense, too_long: 300.0 }
   expect check(long.points((_, _) => 0.0), plan_for(long)).judgment.verdict == :incomplete
+}
+
+test "a length that's over a ring too long never passes, whatever lies past the drawing's end" {
+  set_time_limit(120s)
+  var rng = random.new(each(0..12))
+  long = Piece { ..dense, too_long: 260.0 + 600.0 * rng.float().powi(2) }
+  (from, offset) = (1000.0 + 200.0 * rng.float(), 22.0 * rng.float() - 11.0)
+  points = long.points((height, _) => {
+    if height < from { 0.0 } else if height > long.length() - 50.0 { offset } else { none }
+  })
+
+  inspection = check(points, plan_for(long))
+  expect inspection.ends?.length is some(length) and length.error > 250.0
+  expect inspection.judgment.verdict == :incomplete and work_list(inspection).contains("too long")
 }
 
 test "moving and turning a scan and its mark changes no verdict, and hardly a figure" {
