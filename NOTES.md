@@ -39,15 +39,22 @@
     to four times around, or a flat one with a shadow 10 mm deep or more over up to a quarter of it.
 15. A PTS or CSV export gives the same report and exit code as its bare points do, apart from the open
     question on `--find`.
+16. A section with wall past an end never passes, and gets the row `too long`. Without `--find`, that's
+    a ring's height of well-scanned wall, even if it's up to 50 mm off the cone (and within `--stray`),
+    or behind a shadow up to 500 mm tall. With `--find`, it's a length that's over a ring too long.
 
 ## Other rules
-- A section that's short or long at either end by more than about a ring's height is incomplete.
-  Without `--find`, a smaller error isn't noticed. Nor is wall that's missing within `--end-margin`.
+- A section that's short at either end by more than about a ring's height is incomplete. Without
+  `--find`, a smaller error isn't noticed, either way. Nor is wall that's missing within `--end-margin`.
 - Every patch is required unless it's skipped.
 - A scan is also incomplete if a ring with a required patch has points in less than two thirds of its
-  patches, the center line doesn't settle, or the wall carries on past an end. It does if the cone
-  from 3/4 to 1 3/4 rings past that end has over a quarter as many points as the nearest ring that's
-  checked. That ring is taken to have at least `--min-points` in each patch.
+  patches, or the center line doesn't settle.
+- Wall past an end is well scanned if it goes two thirds of the way around, with about 25 points in a
+  patch's area, or half of what the checked wall has at its sparser end if that's fewer. Its stretches
+  add up, as far as 500 mm and two rings out. Each is taken to go on for the gap between its lines.
+- A section is also too long if, from 3/4 to 1 3/4 rings past an end, over a quarter as many points are
+  within tolerance as the nearest checked ring has. That ring is taken to have at least `--min-points`
+  in each patch.
 - An incomplete scan is reported as that even if it also shows faults or a figure that's OVER, since a
   missing stretch of wall can make a section read short. They're still listed.
 - The center line has settled once it would move by less than 1/200 of the tolerance, or 1/10 if its

@@ -75,6 +75,11 @@ A section of the wrong diameter may be refused or get a report, but it never pas
 Up to about 98% of the points may be clutter, such as the hall, or half of them with `--find`. Crop the
 scan if there's more, or if it has another section of the same size, since only one of them is checked.
 
+A section is `too long`, and its scan incomplete, if a ring's height of well-scanned wall lies past
+either end. That wall may be up to 50 mm off the cone, if it's within `--stray`, and behind a shadow
+up to 500 mm tall. So the next section in line or a ring-shaped stand can count, and in a scan of few
+lines, so can a little less wall. With `--find`, any length that's over a ring too long gets that row.
+
 Points more than 100 mm from the cone (`--stray`) are excluded. Use `--end-margin 50` to leave out a
 flange or the floor, and `--skip 500..2800,340..20` for a door or a support. `--help` lists the rest.
 
@@ -247,6 +252,8 @@ Proved:
   within its limit.
 - With `--find`, a section never passes unless its length, both sizes and both tilts were measured,
   and each is within any limit by its whole margin.
+- Nor does it pass if that length is over a ring too long. Without `--find`, a section passes only if
+  the search for wall past its ends found none. The search is only tested.
 - Once a ring is suspected of a dent or a bulge, each patch with 50 points or more in it, or in the
   rings next to it, is searched for its deepest spot. A section never passes if a spot that's found in
   a required patch is over `--max-dent`. Which rings are suspected, and the search, are only tested.

@@ -122,6 +122,8 @@ pub fn Grid.new(
 
 pub fn Grid.size(self) -> Size { @is_required.size }
 
+pub fn Grid.ring_height(self) -> F64 { 1.0 / @rings_per_millimeter }
+
 // The height that's this many rings above the bottom of the first.
 pub fn Grid.height_at(self, rings: F64) -> F64 { @low + rings / @rings_per_millimeter }
 

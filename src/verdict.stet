@@ -152,8 +152,12 @@ fn count_doubtful(survey: Survey, grid: Grid) -> Size {
   count
 }
 
-// Whether the wall goes on for more than about a ring past an end of the drawing. That wall isn't
-// checked, so either the drawing or the base is wrong.
+fn is_over_a_ring_too_long(measured: Ends?, grid: Grid) -> Bool {
+  measured is some(ends) and ends.length is some(length) and length.error > grid.ring_height()
+}
+
+// Whether an end's overhang zone has as many points as a wall that's a ring too long would put
+// there.
 pub fn has_overhang(survey: Survey, grid: Grid, limits: Limits, ends: Ends? = none) -> Bool {
   End.all.any(end => {
     may_overhang(ends, grid, end)
@@ -170,7 +174,7 @@ fn may_overhang(measured: Ends?, grid: Grid, end: End) -> Bool {
 // How many points a patch of wall gets at one end, going by the nearest required patches. The
 // end by the scanner can get a hundred times as many as the other. An end that's hardly scanned is
 // taken to get the minimum, so that a little clutter doesn't pass for wall there.
-fn points_per_patch(survey: Survey, grid: Grid, limits: Limits, end: End) -> Int {
+pub fn points_per_patch(survey: Survey, grid: Grid, limits: Limits, end: End) -> Int {
   ring = grid.checked_ring_nearest(end)
   points = survey.patches.chunk(ring, grid.sectors).sum(tally => tally.points())
   patches = grid.is_required.chunk(ring, grid.sectors).count(is_required => is_required)
@@ -187,6 +191,7 @@ pub data Judgment {
   findings: List<Finding>,
   flanks: List<Side?>,  // each patch's side, if it's deeper than the flank depth
   doubtful: Size,       // how many patches a quick look warns of
+  is_too_long: Bool,    // whether wall goes on unchecked, for about a ring past an end or more
   verdict: Verdict,
 }
 
@@ -198,13 +203,16 @@ pub fn judge(
   ends: Ends?,
   grid: Grid,
   limits: Limits,
+  has_wall_past: Bool,
 ) -> Judgment {
   require centered.survey.patches.size == grid.size(), centered.shapes.size == grid.rings
   require spots.size == grid.size(), centered.survey.is_seen.size == grid.size() * quarters
 
-  claim (result.verdict is :incomplete) == not is_fully_scanned(centered, ends, grid, limits)
+  claim (result.verdict is :incomplete)
+    == (has_wall_past or not is_fully_scanned(centered, ends, grid, limits))
   claim (result.verdict is :passed)
-    == (is_fully_scanned(centered, ends, grid, limits)
+    == (not has_wall_past
+      and is_fully_scanned(centered, ends, grid, limits)
       and is_within_limits(centered, spots, ends, grid, limits))
 
   // The findings, from which the places are listed, name just the patches that are at fault.
@@ -230,9 +238,12 @@ pub fn judge(
 
   findings =
     parallel.filled_by(grid.size(), patch => finding_at(centered, spots, grid, limits, patch))
+  is_too_long = has_wall_past
+    or is_over_a_ring_too_long(ends, grid)
+    or has_overhang(centered.survey, grid, limits, ends)
   has_gap = findings.any(finding => finding is :thin)
     or any patch in 0..grid.size() { is_unmeasured(centered, grid, patch) }
-    or has_overhang(centered.survey, grid, limits, ends)
+    or is_too_long
     or limits.has_figure(ends, :too_close)
   has_fault = findings.any(finding => finding is :faulty(_))
     or centered.shapes.any(found => found is some(shape) and limits.is_too_oval(shape))
@@ -254,7 +265,7 @@ pub fn judge(
   })
 
   doubtful = if limits.is_quick_look() { count_doubtful(centered.survey, grid) } else { 0 }
-  Judgment { findings, flanks, doubtful, verdict }
+  Judgment { findings, flanks, doubtful, is_too_long, verdict }
 }
 
 spec fn is_fully_scanned(centered: Centered, measured: Ends?, grid: Grid, limits: Limits) -> Bool {
@@ -266,6 +277,7 @@ spec fn is_fully_scanned(centered: Centered, measured: Ends?, grid: Grid, limits
   centered.is_settled
     and if measured is some(ends) {
       are_decided(ends, limits)
+        and not (ends.length is some(length) and length.error > grid.ring_height())
         and (is_clear_above or not grid.reaches_overhang_zone(:top, F32(ends.top_height)))
     } else {
       is_clear_below and is_clear_above

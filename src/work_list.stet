@@ -3,7 +3,7 @@ import unicode
 import ./grid { Grid }
 import ./inspection { Inspection }
 import ./places { Place, find_places, times_listed }
-import ./verdict { Cause, Judgment, Side, has_overhang, is_unmeasured }
+import ./verdict { Cause, Judgment, Side, is_unmeasured }
 import ./wording { fixed, heights, signed }
 
 type Row = List<Text>
@@ -12,9 +12,7 @@ pub fn work_list(inspection: Inspection) -> Text {
   work = work_for(inspection.judgment, inspection.plan.grid)
   reroll = oval_rows(inspection) + work.reroll.map(place => fault_row(inspection, place))
   var rescan = unmeasured_rows(inspection) + work.rescan.map(place => thin_row(inspection, place))
-  if has_overhang(
-    inspection.centered.survey, inspection.plan.grid, inspection.plan.limits, inspection.ends,
-  ) {
+  if inspection.judgment.is_too_long {
     advice = if inspection.ends is none { "check --length and --base" } else { "check --length" }
     rescan.push(row("too long", "past the ends", "all around", advice))
   }
