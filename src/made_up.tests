@@ -2,6 +2,7 @@
 import random { Rng }
 import vectors { vec3 }
 import ./cone { Cone }
+import ./grid { End }
 import ./points { Block, Point }
 
 pub const can = Cone { bottom_diameter: 4000.0, top_diameter: 3900.0, length: 3000.0 }
@@ -146,6 +147,34 @@ pub fn Piece.points(self, wall: fn(F64, F64) -> F64?) -> List<Point> {
   }
 
   points
+}
+
+// Points on the flat face of one end, from 0 degrees on. The plate is inside the scanned surface,
+// or outside it if its thickness is negative. They have no noise.
+pub fn Piece.face(
+  self,
+  end: End,
+  plate: F64,
+  count: Size,
+  span_degrees: F64 = 360.0,
+) -> List<Point> {
+  var rng = random.stream(@setup.seed, Int(end))
+  List.filled_by(count, _ => {
+    degrees = span_degrees * rng.float()
+    radius = @setup.cone.radius_at(if end is :top { @length() } else { 0.0 }) - plate * rng.float()
+    height = match end {
+      :bottom => -@bottom.reach(radius, degrees)
+      :top => @length() + @top.reach(radius, degrees)
+    }
+
+    @setup.place(vec3(radius * cos(degrees), radius * sin(degrees), height))
+  })
+}
+
+// `noise` is the standard deviation in every direction.
+pub fn with_noise(points: [Point], noise: F64, seed: Int = 0) -> List<Point> {
+  var rng = random.new(seed)
+  points.map(point => point + vec3(rng.normal(), rng.normal(), rng.normal()).scale(noise))
 }
 
 // A square that's a little wider than the section, across its center line at this height.

@@ -1,7 +1,7 @@
 // These tests run the real main on a simulated machine.
 import vectors { vec3 }
 import server/scenarios { CommandResult, run_command }
-import ./made_up { Cut, Dent, Piece, Setup, Wave, cos, sin }
+import ./made_up { Cut, Dent, Piece, Setup, Wave, cos, sin, with_noise }
 import ./points { Point }
 
 const drawing =
@@ -635,6 +635,20 @@ test "an upside-down section is too long, too wide on top and cut askew" with sc
       Verdict      INCOMPLETE: the scan can't show that the section is within its tolerances
 
       """
+  })
+}
+
+test "a section whose end faces are seen is held to --max-length-error" with scenarios {
+  set_time_limit(120s)
+  (too_long, noise, exit_code) = each((-7.0, 1.0, 1), (0.0, 2.0, 0))
+  piece = Piece { setup: Setup { ..lying, rows: 2000, columns: 12 }, too_long, line_phase: 0.5 }
+  faces = piece.face(:bottom, 30.0, 2400) + piece.face(:top, 30.0, 2400)
+  with_scan(text_of(with_noise(piece.points((_, _) => 0.0) + faces, noise)), () => {
+    limits = "--tolerance 12 --end-margin 50 --max-length-error 5"
+    result = run_command("scan {with_find} {limits}")
+    length = result.stdout.cut_text("Length").1?.words().first()?.to_float()
+    expect length is some(measured) and measured.is_near(1000.0 + too_long, noise)
+    expect result.exit_code == exit_code
   })
 }
 
