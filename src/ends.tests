@@ -4,7 +4,7 @@ import vectors { vec3 }
 import ./grid { Area }
 import ./finding { Mark }
 import ./inspection { Inspection, Plan, inspect }
-import ./made_up { Cut, Piece, Setup, blocks, cos, draw_waves, sin }
+import ./made_up { Cut, Piece, Setup, blocks, cos, draw_waves, sin, with_noise }
 import ./survey { Bands }
 import ./verdict { Limits, Verdict, has_overhang }
 import ./work_list { work_list }
@@ -87,6 +87,40 @@ test "the truth is within each margin, despite floors, shadows on the rims and a
     and (ends.top_middle - setup.place(vec3(0.0, 0.0, length))).length() <= figure.margin
   expect_cut(ends.bottom, piece.bottom)
   expect_cut(ends.top, piece.top)
+}
+
+// The wall's own points show each end to well within the noise.
+test "a flat face, seen all around or in part, moves its end by half the noise at most" {
+  set_time_limit(120s)
+  var rng = random.new(each(0..30))
+  var piece = Piece { ..draw_piece(edit rng), too_long: 4.0 * rng.normal() }
+  piece.setup.cone.length = 300.0
+  piece.setup = Setup { ..piece.setup, rows: 600, columns: 72, noise: 0.0 }
+  (noise, plate) = (0.5 + min(2.0 * rng.float(), 1.5), 20.0 + 40.0 * rng.float())
+  (side, span) = (if rng.chance(0.5) { 1.0 } else { -1.0 }, min(540.0 * rng.float(), 360.0))
+  count = (span * 100.0.pow(rng.float()) / 3.0).to_int_clamped(0, 100_000)
+  wall_noise = if rng.chance(0.3) { 0.0 } else { noise }
+  wall = with_noise(piece.points((_, _) => 0.0), wall_noise, piece.setup.seed)
+  faces = End.all.flat_map(end => piece.face(end, side * plate, count, span))
+
+  var plan = plan_for(piece)
+  plan.grid = Grid.new(plan.cone.length, 250.0, [12, 72][rng.below(2)], end_margin: 60.0)
+  (unseen, seen) = (check(wall, plan), check(wall + with_noise(faces, noise, count), plan))
+  for end in End.all {
+    expect past_the_end(seen, piece, end).abs() <= noise / 2.0
+    expect past_the_end(seen, piece, end).is_near(past_the_end(unseen, piece, end), noise / 2.0)
+  }
+}
+
+// How far an end was found past the true one.
+fn past_the_end(inspection: Inspection, piece: Piece, end: End) -> F64 {
+  (bottom, ends) = (piece.setup.bottom, inspection.ends else panic("it was found"))
+  expect ends.length is not none
+  up = piece.setup.place(vec3(0.0, 0.0, 1.0)) - bottom
+  match end {
+    :bottom => (bottom - inspection.centered.line.bottom).dot(up)
+    :top => (ends.top_middle - bottom).dot(up) - piece.length()
+  }
 }
 
 // No line lies on the edge between two rings.
