@@ -42,6 +42,8 @@
 16. A section with wall past an end never passes, and gets the row `too long`. Without `--find`, that's
     a ring's height of well-scanned wall, even if it's up to 50 mm off the cone (and within `--stray`),
     or behind a shadow up to 500 mm tall. With `--find`, it's a length that's over a ring too long.
+17. An end lies amid its face's points. A flat face that's seen all around or in part moves its end by
+    half the noise at most, for plates of 20 to 60 mm and noise up to 2 mm.
 
 ## Other rules
 - A section that's short at either end by more than about a ring's height is incomplete. Without
@@ -100,7 +102,8 @@ With `--find`:
 - A rim whose waves are clearly over 3 mm is fitted as a flat one, by the two thirds of its sectors that
   agree best.
 - An end lies past the last points by as much as their spacing suggests, which is half a step for a
-  line scanner.
+  line scanner. Where its face is seen, it lies on that instead. A face is the points that are over 5 mm
+  and four times the noise off the wall's surface, if they're level with where that surface stops.
 - In a short section, a ring that reaches over 100 mm past the top end has no say in the center line,
   since it may hold a floor. The lowest two always do.
 - A size is `not measured` if the nearest ring with a required patch has no oval.

@@ -95,6 +95,9 @@ scanned wall, and there's no `--base`. The patches are still the drawing's.
 - A fully seen rim may wave up to 3 mm from that plane, two to four times around or a mix of those. At
   72 sectors or more, which is the default, it's then measured, and the waves add no tilt and no
   length. They aren't a fault, and don't widen the margins.
+- Where the plate's flat end face is seen, the end lies amid the face's points. For plates of 20 to
+  60 mm and noise up to 2 mm, a face that's seen all around or in part moves its end by half the noise
+  at most. It can move it further toward the truth, if the wall itself is scanned coarsely.
 - The taper says which end is the bottom. 0 degrees is the highest side, or toward +x if the line is
   within 45 degrees of vertical. Degrees run counterclockwise, as seen from beyond the top end.
 - `--mark X,Y,Z` is a place within 300 mm of a rim, in millimeters whatever `--unit` is. That end is
@@ -144,6 +147,9 @@ These can mislead `--find`:
   other way around, as it can after a comment is added or through a pipe.
 - Clutter within `--stray` of a required patch pulls on the center line, and so on both tilts. On a
   short section, so does a deep, wide dent.
+- A face that's beveled, or that follows a flare of over 5 mm, isn't known for one. Its furthest points
+  are taken for the end, which can add three times the noise. With 12 sectors and about ten points of
+  a flat face in each, an end is very rarely a little over half the noise off.
 - An end whose rim is over 50 mm from square may not be measured.
 - If a section's taper is so far off that the wrong end is wider, it's checked upside down. A mark
   settles that.

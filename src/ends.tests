@@ -112,6 +112,23 @@ test "a flat face, seen all around or in part, moves its end by half the noise a
   }
 }
 
+test "a flare, a collar and a flange that's set back are no faces" {
+  set_time_limit(120s)
+  piece = Piece { setup: Setup { cone: cones[0], rows: 500, columns: 48, noise: 0.5 } }
+  kind = each(0..3)
+  var points = piece.points((height, _) => match kind {
+    0 => max(height - 980.0, 0.0)
+    1 => if height > 984.0 { 20.0 } else { 0.0 }
+    else => 0.0
+  })
+
+  if kind == 2 {
+    points.append(Piece { ..piece, too_long: -6.0 }.face(:top, 80.0, 2000))
+  }
+
+  expect past_the_end(check(points, plan_for(piece, 50.0)), piece, :top).abs() < 1.0
+}
+
 // How far an end was found past the true one.
 fn past_the_end(inspection: Inspection, piece: Piece, end: End) -> F64 {
   (bottom, ends) = (piece.setup.bottom, inspection.ends else panic("it was found"))

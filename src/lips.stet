@@ -18,7 +18,12 @@ pub data Lip {
   level: F64,               // its deviation, which a flange or a plate has no say in
   past_the_end: Size,       // about how many of them noise has put past the end
   spacing: Spacing?,        // none if the last of the wall has just one point or line
+  face: Face? = none,
 }
+
+// What may be the plate's end face: a sample of the readings beside the wall's surface, the last
+// few that are on it, and the wall's noise.
+pub data Face { beside: List<Reading>, last: List<Reading>, noise: F64 }
 
 // `step` is the widest gap. `shortfall` is how far short of the end the last point is likely to be.
 pub data Spacing { step: F64, shortfall: F64 }
@@ -51,9 +56,34 @@ pub fn Lip.of(readings: [Reading], trail: Trail, stray: F64) -> Lip? {
   Lip {
     readings: lip,
     level: surface.level,
-    past_the_end: surface.past_the_end(zone).to_int_clamped(0, lip.size - 1),
+    past_the_end: surface.past_the_end(zone).round().to_int_clamped(0, lip.size - 1),
     spacing: spacing_of(zone),
+    face: Face.of(readings, readings[last].height, trail, surface),
   }
+}
+
+// A rim's own unevenness is within this many millimeters of the wall behind it.
+const least_beside = 5.0
+
+const most_on_a_face = 500
+
+fn Face.of(readings: [Reading], end: F32, trail: Trail, at_end: Surface) -> Face? {
+  // A densely scanned face would be taken for the surface itself, so that's judged further back.
+  wall = Surface.of(between(readings, end - 3.0 * lip_height, end - lip_height), trail) else at_end
+  surface = Surface { ..wall, width: max(wall.width, least_beside) }
+  beside = between(readings, end - lip_height, end + lip_height).filter(one => not surface.has(one))
+  if beside.is_empty() { return none }
+  on_surface = between(readings, end - lip_height, end).filter(one => surface.has(one))
+  Face {
+    beside: beside.chunks(beside.size.ceil_div(most_on_a_face)).map(run => run[run.size / 2]),
+    last: on_surface.last_items(32),
+    noise: wall.noise,
+  }
+}
+
+fn between(readings: [Reading], low: F32, high: F32) -> [Reading] {
+  up_to = readings[..readings.partition_point(reading => reading.height <= high)]
+  up_to[up_to.partition_point(reading => reading.height < low)..]
 }
 
 fn zone_of(wall: [Reading], height: F32 = step_zone) -> [Reading] {
@@ -79,7 +109,7 @@ fn spacing_of(zone: [Reading]) -> Spacing? {
 }
 
 // The deviations that a sector's wall has near its end.
-data Surface { level: F64, width: F64 }
+data Surface { level: F64, width: F64, noise: F64 }
 
 fn Surface.of(readings: [Reading], trail: Trail) -> Surface? {
   deviations = readings.chunks(readings.size / 500 + 1).filter_map(
@@ -89,7 +119,8 @@ fn Surface.of(readings: [Reading], trail: Trail) -> Surface? {
 
   // That's four standard deviations of noise.
   level = median(deviations)
-  Surface { level, width: max(6.0 * median(deviations.map(one => (one - level).abs())), 1.0) }
+  spread = median(deviations.map(one => (one - level).abs()))
+  Surface { level, width: max(6.0 * spread, 1.0), noise: 1.5 * spread }
 }
 
 fn Surface.has(self, reading: Reading) -> Bool { (F64(reading.deviation) - @level).abs() <= @width }

@@ -643,7 +643,7 @@ test "a section whose end faces are seen is held to --max-length-error" with sce
   (too_long, noise, exit_code) = each((-7.0, 1.0, 1), (0.0, 2.0, 0))
   piece = Piece { setup: Setup { ..lying, rows: 2000, columns: 12 }, too_long, line_phase: 0.5 }
   faces = piece.face(:bottom, 30.0, 2400) + piece.face(:top, 30.0, 2400)
-  with_scan(text_of(with_noise(piece.points((_, _) => 0.0) + faces, noise)), () => {
+  with_scan(text_of(piece.points((_, _) => 0.0) + with_noise(faces, noise)), () => {
     limits = "--tolerance 12 --end-margin 50 --max-length-error 5"
     result = run_command("scan {with_find} {limits}")
     length = result.stdout.cut_text("Length").1?.words().first()?.to_float()

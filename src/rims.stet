@@ -3,6 +3,7 @@ import math { tau }
 import parallel
 import vectors { Vec3, vec3 }
 import ./cone { unit }
+import ./faces { amid_face }
 import ./gauge { Reading }
 import ./lips { Lip, Spacing }
 import ./medians { median, select }
@@ -35,7 +36,8 @@ pub fn Rim.of(lips: [Lip], sectors: Size, pose: Pose, tolerance: F64) -> Rim? {
     }
 
     rough = fit_profile(edges, quorum, usual)
-    edges = parallel.map(lips, lip => edge_of(lip, rough, pose))
+    edges =
+      parallel.map(lips, lip => face_of(lip, rough, pose, usual) else edge_of(lip, rough, pose))
     profile = fit_profile(edges, quorum, usual)
     if profile.miss(edges, quorum) <= usual.step + tolerance / 2.0 { step = usual.step }
     plane = Plane { ..profile.plane, height: profile.plane.height + usual.shortfall }
@@ -55,6 +57,15 @@ fn edge_of(lip: Lip, profile: Profile, pose: Pose) -> Point {
   var shuffled = copy distances
   furthest = select(edit shuffled, distances.size - 1 - lip.past_the_end)
   point_of(lip.readings[distances.find(furthest) else panic("it's one of them")], pose)
+}
+
+// A face is at the very end. So that it can stand among edges, it's set back as far as they are.
+fn face_of(lip: Lip, profile: Profile, pose: Pose, usual: Spacing) -> Point? {
+  face = try lip.face
+  beside = face.beside.map(reading => point_of(reading, pose))
+  last = face.last.map(reading => point_of(reading, pose))
+  middle = try amid_face(beside, last, profile, usual.step, face.noise)
+  middle - vec3(0.0, 0.0, usual.shortfall)
 }
 
 fn point_of(reading: Reading, pose: Pose) -> Point {
