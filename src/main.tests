@@ -478,6 +478,22 @@ test "a good section passes though the hall has 95% of the points" with scenario
   })
 }
 
+test "a good section passes beside a narrower one with more points, or more wall" with scenarios {
+  set_time_limit(120s)
+  (narrower, length, rows, find) = each((100.0, 3000.0, 36, ""), (300.0, 5000.0, 17, "--find"))
+  neighbor = Setup {
+    ..usual,
+    cone: Cone { bottom_diameter: 4000.0 - narrower, top_diameter: 3900.0 - narrower, length },
+    bottom: usual.bottom + vec3(6000.0, 0.0, 0.0),
+    rows,
+  }
+
+  with_scan(text_of(slightly_oval() + neighbor.points((_, _) => 0.0)), () => {
+    result = run_command("scan {coarse} {find}")
+    expect result.exit_code == 0 and result.stdout.contains(": 1,296 acceptable")
+  })
+}
+
 test "a scan that can't be used" with scenarios {
   with_scan("", () => {
     expect refusal("x {drawing}") == `roundness: "x": no such file or folder`
