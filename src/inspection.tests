@@ -322,6 +322,78 @@ test "a good section passes, until a shadow as large as a patch falls anywhere o
   expect summary(section.check(shadowed, 4.0, 49)).contains("Warning")
 }
 
+// The other sections have both diameters 100 mm or more from the drawing's, and often just 100.
+// Half of them carry on its taper, as the next ones in a tower do.
+fn draw_neighbor(edit rng: Rng, own: Setup, side: F64) -> Setup {
+  Cone { bottom_diameter, top_diameter, length } = own.cone
+  changes = List.filled_by(2, _ => {
+    size = max(within(edit rng, -200.0, 400.0), 100.0)
+    one_of(edit rng, [size, -size])
+  })
+
+  // Like the drawing, it's wider at the bottom.
+  is_flipped = top_diameter + changes[1] > bottom_diameter + changes[0]
+  top_change = if rng.chance(0.5) or is_flipped { changes[0] } else { changes[1] }
+  other_length = length * within(edit rng, 0.5, 2.0)
+  cone = Cone {
+    bottom_diameter: bottom_diameter + changes[0],
+    top_diameter: top_diameter + top_change,
+    length: one_of(edit rng, [F64(length), other_length]),
+  }
+
+  away = side * (bottom_diameter + within(edit rng, 600.0, 3000.0))
+  Setup { ..own, cone, bottom: own.place(vec3(away, 0.0, 0.0)), seed: rng.below(1_000_000) }
+}
+
+// There are one or two neighbors, which may be seen from one side only, and perhaps a hall.
+fn is_checked_among_neighbors(seed: Int, is_found: Bool) -> Bool {
+  var rng = random.new(seed)
+  own = Setup {
+    cone: one_of(edit rng, [
+      Cone { bottom_diameter: 4300.0, top_diameter: 4200.0, length: 3000.0 },
+      Cone { bottom_diameter: 4300.0, top_diameter: 3900.0, length: 24_000.0 },
+      Cone { bottom_diameter: 7000.0, top_diameter: 6950.0, length: 1000.0 },
+      Cone { bottom_diameter: 1500.0, top_diameter: 1440.0, length: 1000.0 },
+    ]),
+    tilt_degrees: within(edit rng, 0.0, if is_found { 180.0 } else { 1.0 }),
+    toward_degrees: within(edit rng, 0.0, 360.0),
+    rows: 50,
+    columns: 72,
+    noise: 1.0,
+    seed,
+  }
+
+  oval = within(edit rng, 0.0, 6.0)
+  var points = own.points((_, degrees) => oval * cos(2.0 * degrees))
+  most_rows = if is_found { 49 } else { 150 }
+  (count, hall_rows) = (rng.between(1, 2), most_rows * rng.below(2) / 3)
+  for side in [1.0, -1.0][..count] {
+    neighbor = Setup { ..draw_neighbor(edit rng, own, side), rows: (most_rows - hall_rows) / count }
+    parts = rng.between(1, 2)
+    points.append(Setup { ..neighbor, columns: 72 * parts }.points((_, degrees) => {
+      if degrees < 360.0 / F64(parts) { cos(3.0 * degrees) } else { none }
+    }))
+  }
+
+  points.append(own.hall(72 * hall_rows))
+  if rng.chance(0.5) { rng.shuffle(edit points) }
+  plan = Plan {
+    cone: own.cone,
+    position: if is_found { :unknown(none) } else { :standing(0.0) },
+    grid: Grid.new(own.cone.length, own.cone.length / 4.0, 12),
+    bands: Bands { tolerance: 8.0, stray: 100.0 },
+    limits: Limits { max_dent: 4.0, max_ovalness: 25.0, min_points: 50 },
+  }
+
+  inspection = inspect(blocks(points), plan) else return false
+  inspection.judgment.verdict is :passed
+}
+
+test "a section is checked in place of its neighbors, with a quarter of the points or over half" {
+  set_time_limit(120s)
+  expect is_checked_among_neighbors(each(0..50), is_found: each(false, true))
+}
+
 const plain = Section {
   setup: Setup {
     cone: Cone { bottom_diameter: 2000.0, top_diameter: 2000.0, length: 500.0 },
