@@ -44,6 +44,8 @@
     or behind a shadow up to 500 mm tall. With `--find`, it's a length that's over a ring too long.
 17. An end lies amid its face's points. A flat face that's seen all around or in part moves its end by
     half the noise at most, for plates of 20 to 60 mm and noise up to 2 mm.
+18. A neighbor whose diameters are both 100 mm or more from the drawing's is clutter, if the right
+    section has a quarter of the points, or over half with `--find`.
 
 ## Other rules
 - A section that's short at either end by more than about a ring's height is incomplete. Without
@@ -63,7 +65,9 @@
   moves have stopped shrinking. It gets 20 rounds.
 - A scan with no circles within a tenth of the drawing's diameter is refused as bad input. Three
   points that make such a circle by chance can be enough for a report.
-- One point out of tolerance fails its patch, unless `--spikes` allows it. A point that's exactly at a
+- A section whose ends are both about 70 mm or more from the drawing's diameters is passed over if
+  another has an end that isn't, and a fifth of the points, or 45% with `--find`. Otherwise it's checked.
+ fails its patch, unless `--spikes` allows it. A point that's exactly at a
   limit is within it.
 - A patch that's out of tolerance is named for the largest of its causes: local, ovalness, size or
   bend. A local one is a dent or a bulge, even if it's a single point.

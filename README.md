@@ -74,6 +74,9 @@ A section of the wrong diameter may be refused or get a report, but it never pas
 
 Up to about 98% of the points may be clutter, such as the hall, or half of them with `--find`. Crop the
 scan if there's more, or if it has another section of the same size, since only one of them is checked.
+A neighbor whose diameters are both 100 mm or more from the drawing's is clutter too, if the right
+section has a quarter of the points, or over half with `--find`. So a section that was rolled that far
+off is itself passed over, if one of the drawing's size stands beside it.
 
 A section is `too long`, and its scan incomplete, if a ring's height of well-scanned wall lies past
 either end. That wall may be up to 50 mm off the cone, if it's within `--stray`, and behind a shadow

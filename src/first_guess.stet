@@ -11,8 +11,10 @@ import ./cone { CenterLine, Cone }
 import ./gauge { Gauge }
 import ./grid { Grid }
 import ./medians { median }
+import ./neighbors { in_place_of }
 import ./outlines { on_outlines }
 import ./points { Block, Point, point_count }
+import ./pose { Pose }
 import ./survey { Bands, survey_scan }
 
 const sample_size = 4096
@@ -24,6 +26,25 @@ pub fn rough_reach(cone: Cone) -> F64 { 0.025 * max(cone.bottom_diameter, cone.t
 
 // `base` is the z of the bottom end. Returns none if no circles of about the cone's size are found.
 pub fn guess_center_line(scan: [Block], cone: Cone, base: F64) -> CenterLine? {
+  first = try likeliest_line(scan, cone, base)
+  other = in_place_of(pose_on(first, cone), scan, cone, :upright, rest => {
+    pose_on(try likeliest_line(rest, cone, base), cone)
+  })
+
+  other.map(pose => line_through(pose.origin, pose.origin + pose.axes.up, base)) else first
+}
+
+fn pose_on(line: CenterLine, cone: Cone) -> Pose {
+  (axes, middle) = (line.axes(), cone.length / 2.0)
+  Pose {
+    origin: line.bottom + axes.up.scale(middle),
+    axes,
+    radius: cone.radius_at(middle),
+    slope: cone.radius_at(1.0) - cone.radius_at(0.0),
+  }
+}
+
+fn likeliest_line(scan: [Block], cone: Cone, base: F64) -> CenterLine? {
   var rng = random.new(0)  // The same scan always gets the same answer.
   sample = between_ends(spread_sample(scan, edit rng), cone, base)
   quick = best_line(sample, cone, base, edit rng)

@@ -348,7 +348,7 @@ fn draw_neighbor(edit rng: Rng, own: Setup, side: F64) -> Setup {
 // There are one or two neighbors, which may be seen from one side only, and perhaps a hall.
 fn is_checked_among_neighbors(seed: Int, is_found: Bool) -> Bool {
   var rng = random.new(seed)
-  own = Setup {
+  var own = Setup {
     cone: one_of(edit rng, [
       Cone { bottom_diameter: 4300.0, top_diameter: 4200.0, length: 3000.0 },
       Cone { bottom_diameter: 4300.0, top_diameter: 3900.0, length: 24_000.0 },
@@ -363,6 +363,9 @@ fn is_checked_among_neighbors(seed: Int, is_found: Bool) -> Bool {
     seed,
   }
 
+  // It takes more points to measure the ends of the long one.
+  if is_found and own.cone.length > 3000.0 { own.columns *= 4 }
+
   oval = within(edit rng, 0.0, 6.0)
   var points = own.points((_, degrees) => oval * cos(2.0 * degrees))
   most_rows = if is_found { 49 } else { 150 }
@@ -370,12 +373,13 @@ fn is_checked_among_neighbors(seed: Int, is_found: Bool) -> Bool {
   for side in [1.0, -1.0][..count] {
     neighbor = Setup { ..draw_neighbor(edit rng, own, side), rows: (most_rows - hall_rows) / count }
     parts = rng.between(1, 2)
-    points.append(Setup { ..neighbor, columns: 72 * parts }.points((_, degrees) => {
+    points.append(Setup { ..neighbor, columns: own.columns * parts }.points((_, degrees) => {
       if degrees < 360.0 / F64(parts) { cos(3.0 * degrees) } else { none }
     }))
   }
 
-  points.append(own.hall(72 * hall_rows))
+  hall = own.hall(own.columns * hall_rows)
+  points.append(hall.map(point => own.place(point - own.bottom)))
   if rng.chance(0.5) { rng.shuffle(edit points) }
   plan = Plan {
     cone: own.cone,

@@ -490,7 +490,8 @@ test "a good section passes beside a narrower one with more points, or more wall
 
   with_scan(text_of(slightly_oval() + neighbor.points((_, _) => 0.0)), () => {
     result = run_command("scan {coarse} {find}")
-    expect result.exit_code == 0 and result.stdout.contains(": 1,296 acceptable")
+    expect result.exit_code == 0
+    expect result.stdout.contains("Excluded     {(72 * rows).with_commas()} off the wall")
   })
 }
 

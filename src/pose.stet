@@ -9,6 +9,7 @@ import vectors { Vec3, vec3 }
 import ./cone { Axes, Cone }
 import ./equations { Equations }
 import ./first_guess { rough_reach, spread_sample }
+import ./neighbors { in_place_of }
 import ./points { Block, Point }
 
 // A cone with no ends. Its radius is that at the origin, and grows by `slope` for each millimeter
@@ -30,6 +31,11 @@ data Candidate { pose: Pose, support: F64 }
 
 // Returns none if no cone within a tenth of the drawing's diameters is found.
 pub fn find_pose(scan: [Block], cone: Cone) -> Pose? {
+  first = try best_pose(scan, cone)
+  in_place_of(first, scan, cone, :any_way, rest => best_pose(rest, cone)) else first
+}
+
+fn best_pose(scan: [Block], cone: Cone) -> Pose? {
   var rng = random.new(0)  // The same scan always gets the same answer.
   sample = spread_sample(scan, edit rng, sample_size).filter(point => point.length().is_finite())
   if sample.size < set_size { return none }
@@ -114,6 +120,12 @@ inline fn Pose.offset(self, point: Point) -> Offset {
   Offset { x: own.x / radius, y: own.y / radius, height: own.z, miss: radius - @radius_at(own.z) }
 }
 
+// Returns none unless the point is within `reach` of the cone.
+pub fn Pose.height_on(self, point: Point, reach: F64) -> F64? {
+  offset = @offset(point)
+  if offset.miss.abs() <= reach { offset.height } else { none }
+}
+
 // The shift and the new direction are along the pose's own axes.
 fn Pose.moved(self, shift: Vec3<F64>, along: Vec3<F64>, growth: F64) -> Pose {
   Pose {
@@ -139,7 +151,7 @@ fn Pose.support(self, points: [Point], cone: Cone) -> F64 {
 
 // Fits the taper too, to the points within a shrinking reach. An oval is fitted along with it, or
 // else a short oval section would look like a round one that leans.
-fn Pose.refined(self, points: [Point], cone: Cone) -> Pose {
+pub fn Pose.refined(self, points: [Point], cone: Cone) -> Pose {
   var pose = self, oval = (0.0, 0.0)
   for share in [2.0, 2.0, 1.0, 1.0, 1.0, 0.5, 0.5, 0.5, 0.25, 0.25] {
     reach = share * rough_reach(cone)
