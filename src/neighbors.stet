@@ -7,7 +7,7 @@ import random
 import ./cone { Cone }
 import ./first_guess { rough_reach, spread_sample }
 import ./points { Block, Point }
-import ./pose { Pose }
+import ./pose { Pose, close_reach }
 
 const sample_size = 2048
 const most_neighbors = 4
@@ -31,13 +31,14 @@ pub fn in_place_of(
 ) -> Pose? {
   var rng = random.new(0)
   var rest = spread_sample(scan, edit rng, sample_size), rough = first
-  (needed, reach) = (stance.least_share * F64(rest.size), max(rough_reach(cone) / 4.0, 20.0))
+  (needed, reach) = (stance.least_share * F64(rest.size), close_reach(cone))
 
   // In most scans, too few points are left for another section.
   if F64(rest.count(point => first.height_on(point, reach) is none)) < needed { return none }
 
   for passed in 0..=most_neighbors {
-    pose = rough.refined(rest, cone)
+    // An upright section's search only finds its center line.
+    pose = if stance is :upright { rough.refined(rest, cone, rough_reach(cone)) } else { rough }
     heights = rest.filter_map(point => pose.height_on(point, reach))
     if has_an_end_of(cone, pose, heights, stance) {
       if passed == 0 { return none }

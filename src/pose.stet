@@ -35,6 +35,9 @@ pub fn find_pose(scan: [Block], cone: Cone) -> Pose? {
   in_place_of(first, scan, cone, :any_way, rest => best_pose(rest, cone)) else first
 }
 
+// A wall is within this of a pose that was fitted to it.
+pub fn close_reach(cone: Cone) -> F64 { max(rough_reach(cone) / 6.0, 15.0) }
+
 fn best_pose(scan: [Block], cone: Cone) -> Pose? {
   var rng = random.new(0)  // The same scan always gets the same answer.
   sample = spread_sample(scan, edit rng, sample_size).filter(point => point.length().is_finite())
@@ -42,10 +45,24 @@ fn best_pose(scan: [Block], cone: Cone) -> Pose? {
 
   // Thinned like this, a small thing with many points can't outvote the wall.
   spaced = thinned(sample, (cone.radius_at(cone.length / 2.0) * cone.length).sqrt() / 25.0)
+  (wide, close) = (rough_reach(cone), close_reach(cone))
+  rough = try search(sample, spaced, cone, wide)
+
+  // One cone can run roughly through two sections that lie in line, and then fits neither closely.
+  on_rough = rough.support(spaced, cone, close)
+  if on_rough >= 0.7 * rough.support(spaced, cone, wide) { return rough }
+  closer = search(sample, spaced, cone, close) else return rough
+  if closer.support(spaced, cone, close) > 1.2 * on_rough { closer } else { rough }
+}
+
+// Only the points within `reach` of a cone speak for it.
+fn search(sample: [Point], spaced: [Point], cone: Cone, reach: F64) -> Pose? {
   var best: Candidate? = none, batches = 0
   while batches * sets_in_a_batch < most_sets {
-    found =
-      parallel.filled_by(batches_at_once, i => best_of_batch(sample, spaced, cone, batches + i))
+    found = parallel.filled_by(
+      batches_at_once,
+      i => best_of_batch(sample, spaced, cone, reach, batches + i),
+    )
     best = (found + [best]).filter_map(one => one).max_by(one => one.support)
     batches += batches_at_once
 
@@ -65,15 +82,26 @@ fn thinned(points: [Point], spacing: F64) -> List<Point> {
   kept
 }
 
-fn best_of_batch(sample: [Point], spaced: [Point], cone: Cone, batch: Int) -> Candidate? {
+fn best_of_batch(
+  sample: [Point],
+  spaced: [Point],
+  cone: Cone,
+  reach: F64,
+  batch: Int,
+) -> Candidate? {
   var rng = random.stream(0, batch), poses = List<Pose>()
   for _ in 0..sets_in_a_batch {
     set = List.filled_by(set_size, _ => sample[rng.below(sample.size)])
     if pose_through(set, cone, edit rng) is some(pose) { poses.push(pose) }
   }
 
-  pose = (try poses.max_by(rough => rough.support(spaced, cone))).refined(spaced, cone)
-  if pose.is_like(cone) { Candidate { pose, support: pose.support(spaced, cone) } } else { none }
+  pose =
+    (try poses.max_by(rough => rough.support(spaced, cone, reach))).refined(spaced, cone, reach)
+  if pose.is_like(cone) {
+    Candidate { pose, support: pose.support(spaced, cone, reach) }
+  } else {
+    none
+  }
 }
 
 // Five points fix a cone of the drawing's taper, and the sixth checks it.
@@ -144,17 +172,16 @@ inline fn Offset.weight(self, reach: F64, cone: Cone) -> F64 {
 }
 
 // About how many of the points lie on the cone.
-fn Pose.support(self, points: [Point], cone: Cone) -> F64 {
-  reach = rough_reach(cone)
+fn Pose.support(self, points: [Point], cone: Cone, reach: F64) -> F64 {
   points.sum(point => @offset(point).weight(reach, cone))
 }
 
 // Fits the taper too, to the points within a shrinking reach. An oval is fitted along with it, or
 // else a short oval section would look like a round one that leans.
-pub fn Pose.refined(self, points: [Point], cone: Cone) -> Pose {
+pub fn Pose.refined(self, points: [Point], cone: Cone, usual_reach: F64) -> Pose {
   var pose = self, oval = (0.0, 0.0)
   for share in [2.0, 2.0, 1.0, 1.0, 1.0, 0.5, 0.5, 0.5, 0.25, 0.25] {
-    reach = share * rough_reach(cone)
+    reach = max(share * usual_reach, min(usual_reach, rough_reach(cone) / 4.0))
     var equations = Equations.new<8>(), weights = 0.0, heights = 0.0
     for point in points {
       var offset = pose.offset(point)

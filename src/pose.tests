@@ -47,6 +47,23 @@ test "an oval section is found however it lies, though half of the points are cl
   expect miss(pose, setup) < 1.0
 }
 
+test "a neighbor that lies in line, well off the cone, doesn't pull on the pose" {
+  set_time_limit(120s)
+  setup = Setup { cone: each(can, cones[2]), tilt_degrees: 90.0, rows: 20, columns: 72, noise: 1.0 }
+  (start, wider) = (setup.cone.length + 1000.0, each(-300.0, 200.0, 300.0))
+  bottom_diameter = 2.0 * setup.cone.radius_at(start) + wider
+  top_diameter = 2.0 * setup.cone.radius_at(start + setup.cone.length) + wider
+  neighbor = Setup {
+    ..setup,
+    cone: Cone { ..setup.cone, bottom_diameter, top_diameter },
+    bottom: setup.place(vec3(0.0, 0.0, start)),
+    rows: 19,
+  }
+
+  scan = blocks(setup.points((_, _) => 0.0) + neighbor.points((_, _) => 0.0))
+  expect find_pose(scan, setup.cone) is some(pose) and miss(pose, setup) < 1.0
+}
+
 test "there's no pose without a cone" {
   expect find_pose([], can) is none
   expect find_pose([Block.of([vec3(1.0, 2.0, 3.0); 9])], can) is none
