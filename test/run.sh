@@ -68,6 +68,16 @@ for export in faulty.pts faulty.csv; do
   diff bare out
 done
 
+# So it does where a thin strip of wall is looked for in a sample of a dense floor.
+python3 "$(dirname "$0")/make_strip.py" > strip.xyz
+find_strip="$drawing --top 4200 --length 2000 --end-margin 200 --find --max-length-error 5"
+"$PROGRAM" strip.xyz $find_strip > bare || expect_text bare Verdict
+for station in 10000 50000 100000 400000; do
+  awk -v n=$station 'NR % n == 1 { print n } { print $0, "-1203 90 90 90" }' strip.xyz > strip.pts
+  "$PROGRAM" strip.pts $find_strip | diff bare -
+  cat strip.pts | "$PROGRAM" - $find_strip | diff bare -
+done
+
 # A point that's cut down to digits is no count, and a file that's cut short is no whole export.
 sed '1200000s/.*/2750/' faulty.pts | expect_exit 2 "$PROGRAM" - $drawing
 expect_text err 'line 1200000:'
