@@ -398,6 +398,41 @@ test "a section is checked in place of its neighbors, with a quarter of the poin
   expect is_checked_among_neighbors(each(0..50), is_found: each(false, true))
 }
 
+// Counts, names, comments and pipes all move the cuts between a scan's blocks. Over 100,000 points
+// of floor are sampled, and a strip of 100 is about the least that such a sample can show.
+test "all that's measured is the same to the last bit, however a scan is cut into blocks" {
+  set_time_limit(120s)
+  var rng = random.new(each(0..4))
+  (position, floor_size) = each((Position.standing(0.0), 0), (:unknown(none), 110_000))
+  cone = Cone { bottom_diameter: 2000.0, top_diameter: 1950.0, length: 1000.0 }
+  var points = List.filled_by(50_000 + floor_size, i => {
+    (height, degrees, deviation) = match i {
+      0..=99 => (20.0 * rng.float(), 360.0 * rng.float(), 0.0)
+      100..=49_999 => (within(edit rng, 200.0, 1000.0), 360.0 * rng.float(), rng.normal())
+      else => (-170.0, 360.0 * rng.float(), within(edit rng, -90.0, 90.0))
+    }
+
+    radius = cone.radius_at(height) + deviation
+    vec3(radius * cos(degrees), radius * sin(degrees), height)
+  })
+
+  rng.shuffle(edit points)
+  plan = Plan {
+    cone,
+    position,
+    grid: Grid.new(cone.length, ring_height, 12),
+    bands: Bands { tolerance: 8.0, stray: 100.0 },
+    limits: Limits { max_dent: 0.5, max_ovalness: 25.0, min_points: 10 },
+  }
+
+  first = inspect(blocks(points), plan) else panic("there's a cone")
+  recut = points.chunks(rng.between(100, 3000)).map(run => Block.of(run))
+  second = inspect([Block.of([])] + recut, plan) else panic("there's a cone")
+  expect second.centered.survey.patches == first.centered.survey.patches
+  expect second.centered.line == first.centered.line and second.ends == first.ends
+  expect second.centered.shapes == first.centered.shapes and second.judgment == first.judgment
+}
+
 const plain = Section {
   setup: Setup {
     cone: Cone { bottom_diameter: 2000.0, top_diameter: 2000.0, length: 500.0 },

@@ -82,6 +82,20 @@ test "each point is counted where it belongs, however the scan is split" (runs: 
   }
 }
 
+test "a patch's sums don't depend on the cuts between blocks, however small its readings are" {
+  var rng = random.new(each(0..10))
+  points = List.filled_by(500, _ => {
+    smallness = rng.float().powi(20)
+    vec3(2000.0 + 9.0 * smallness, 90.0 * smallness, 90.0 * smallness)
+  })
+
+  gauge = Gauge.new(can, CenterLine { bottom: vec3(0.0, 0.0, 0.0) })
+  (grid, bands) = (Grid.new(can.length, 1000.0, 12), Bands { tolerance: 5.0, stray: 50.0 })
+  recut = points.chunks(rng.between(20, 400)).map(run => Block.of(run))
+  expect survey_scan(recut, gauge, grid, bands).patches
+    == survey_scan([Block.of(points)], gauge, grid, bands).patches
+}
+
 // The plain version counts one point at a time, and compares in double precision.
 fn plain_survey(scan: [Block], gauge: Gauge, grid: Grid, margin: F64, bands: Bands) -> Survey {
   var survey = Survey {
@@ -148,11 +162,8 @@ test "a survey agrees with the plain version, in a scanner's order or any other"
     == (plain.strays, plain.beyond_ends, plain.skipped)
   expect (fast.bottom_overhang, fast.top_overhang) == (plain.bottom_overhang, plain.top_overhang)
   for patch, tally in fast.patches {
-    // The sums are added up in another order.
-    Tally { deviation_sum, direction_sum, .. } = plain.patches[patch]
-    expect tally.deviation_sum.is_near(deviation_sum, 1e-12)
-    expect tally.direction_sum.is_near(direction_sum, 1e-12)
-    expect Tally { ..tally, deviation_sum, direction_sum } == plain.patches[patch]
+    // The sums are added up in another order, which mustn't change them.
+    expect tally == plain.patches[patch]
     if grid.is_required[patch] {
       expect fast.is_seen.chunk(patch, 4) == plain.is_seen.chunk(patch, 4)
     }
