@@ -1,16 +1,5 @@
 # Notes
 
-## Open questions about the spec
-- Should a PTS be read even though a count isn't the number of its station's points, as after it was
-  cropped by hand? The ticket doesn't say. It's refused, as it was before, since a point that was cut
-  down to its first digits would otherwise be skipped as a count (rule 7).
-- May a few of today's `--find` reports change, so that rule 15 has no exception? Where over 100,000
-  points lie by the cone at or past an end, `rim_of` samples them, and its sample depends on where the
-  file was cut into blocks. A count moves those cuts, as a comment or a pipe always has. That can
-  decide whether a thin strip of wall beyond a shadow is found, and so change the length. A sample
-  that ignored the cuts would mend it, but would change some of those scans' reports, which the ticket
-  also rules out. So it's left as it was.
-
 ## Rules that must always hold
 1. A section never passes while a required patch has too few scanned points.
 2. Every point is counted exactly once: as acceptable, out of tolerance or excluded.
@@ -37,8 +26,8 @@
 14. An end that's tilted beyond `--max-tilt` never passes, and a square one is never OVER, apart from
     the scanner's noise. That's at 72 sectors or more, for a fully seen rim that waves up to 3 mm two
     to four times around, or a flat one with a shadow 10 mm deep or more over up to a quarter of it.
-15. A PTS or CSV export gives the same report and exit code as its bare points do, apart from the open
-    question on `--find`.
+15. The same points in the same order give one report and exit code, whatever the counts, names or
+    comments, from a file or a pipe. So an export gives the report of its bare points.
 16. A section with wall past an end never passes, and gets the row `too long`. Without `--find`, that's
     a ring's height of well-scanned wall, even if it's up to 50 mm off the cone (and within `--stray`),
     or behind a shadow up to 500 mm tall. With `--find`, it's a length that's over a ring too long.

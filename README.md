@@ -57,7 +57,7 @@ A last line with no line end is read, so a file that was cut short within its la
 point, which can be listed as a dent.
 
 Two kinds of export are read as they come, from a file or a pipe. A count or a row of names isn't a
-point, but a message's line number counts it.
+point, but a message's line number counts it. The same points in the same order give the same report.
 - **CSV.** The first line that isn't empty or a comment may name the columns, as in `X,Y,Z,Intensity`
   or `"x";"y";"z"`. The first three names have to be x, y and z, in that order, in either case, each
   with or without double quotes. They're separated as a point's numbers are.
@@ -145,9 +145,8 @@ These can mislead `--find`:
   70 points. The section then reads short, as it does if a shadow hides two thirds of a rim to an even
   depth. One over more than a quarter can tilt the end.
 - If over 100,000 points lie by the cone at or past an end, as a dense floor's may, only a sample of
-  them is searched for that wall, which then needs more points. The sample depends on the file's
-  layout. So a thinly scanned strip can be found in an export and missed in its bare points, or the
-  other way around, as it can after a comment is added or through a pipe.
+  them is searched for that wall, which then needs more points. So a section whose last strip has 100
+  or 150 points can read short, and pass though it's 190 mm too long.
 - Clutter within `--stray` of a required patch pulls on the center line, and so on both tilts. On a
   short section, so does a deep, wide dent.
 - A face that's beveled, or that follows a flare of over 5 mm, isn't known for one. Its furthest points

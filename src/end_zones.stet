@@ -141,23 +141,34 @@ fn rim_of(parts: [[List<Kept>]], rough: Trail, pose: Pose, bands: Bands) -> Rim?
   reach = rough.reach
   count = parts.sum(zone => zone.sum(sector => sector.count(reading => reading.height >= reach)))
   thinning = count / most_to_follow + 1
-  var further = List<Reading>(), rng = random.new(0)
-  for zone in parts {
-    for sector in zone {
-      for run in sector.chunks(thinning) {
-        if run.get(rng.below(thinning)) is some(one) and one.height >= reach {
-          further.push(one.reading())
-        }
-      }
-    }
-  }
+  further = parallel.filled_by(parts[0].size, sector => sample_of(parts, sector, reach, thinning))
 
   var trail = rough
-  trail.follow(by_height(further), F32(thinning))
+  trail.follow(by_height(further.flatten()), F32(thinning))
   lips = parallel.filled_by(parts[0].size, sector => {
     readings = parts.flat_map(zone => zone[sector].map(kept => kept.reading()))
     Lip.of(by_height(readings), trail, bands.stray)
   })
 
   Rim.of(lips.filter_map(lip => lip), lips.size, pose, bands.tolerance)
+}
+
+// Takes one at random from each run of `thinning` of a sector's readings, from `reach` on. The runs
+// go on from one part to the next, since where a part ends depends on the file's layout.
+fn sample_of(parts: [[List<Kept>]], sector: Size, reach: F32, thinning: Int) -> List<Reading> {
+  var sample = List<Reading>(), rng = random.stream(0, sector), passed = 0
+  var next = rng.below(thinning)
+  for zone in parts {
+    for kept in zone[sector] {
+      if kept.height < reach { continue }
+      if passed == next {
+        sample.push(kept.reading())
+        next = sample.size * thinning + rng.below(thinning)
+      }
+
+      passed += 1
+    }
+  }
+
+  sample
 }

@@ -57,6 +57,14 @@ inline fn Runs.store(edit self, row: Size, runs: Runs<lanes>) {
   store_row(edit @highest, row, runs.highest)
 }
 
+const grains_in_one = F32(1 << 22)
+
+// Whole grains add up exactly in double precision, as far as 2,000 km. So a patch's sums don't
+// depend on the order of adding, which changes with the file's layout.
+inline fn in_grains(value: F32) -> F32 {
+  (value * grains_in_one).round_half_even() * (1.0 / grains_in_one)
+}
+
 // Adds a reading to each lane's run, or begins a new run with it. Returns the lanes that began one.
 inline fn add_row(
   edit runs: Runs<lanes>,
@@ -98,8 +106,8 @@ inline fn add_row(
 
     // Multiplying by 0 or 1 is quicker than a choice between doubles.
     kept = F64(if is_new { F32(0) } else { F32(1) })
-    added = if is_placed { deviation } else { 0.0 }
-    turns = if is_placed { directions[k] } else { 0.0 }
+    added = if is_placed { in_grains(deviation) } else { 0.0 }
+    turns = if is_placed { in_grains(directions[k]) } else { 0.0 }
     runs.deviation_sums[k] = runs.deviation_sums[k].mul_add(kept, F64(added))
     runs.direction_sums[k] = runs.direction_sums[k].mul_add(kept, F64(turns))
 

@@ -111,6 +111,8 @@ fn plain_survey(scan: [Block], gauge: Gauge, grid: Grid, margin: F64, bands: Ban
   survey
 }
 
+fn to_22_bits(value: F32) -> F64 { (F64(value) * 4_194_304.0).round_half_even() / 4_194_304.0 }
+
 fn Survey.count(edit self, reading: Reading, grid: Grid, margin: F64, bands: Bands) {
   (height, distance) = (F64(reading.height), F64(reading.deviation.abs()))
   ring = grid.rings_below(reading.height).to_int_clamped(0, grid.rings - 1)
@@ -129,8 +131,8 @@ fn Survey.count(edit self, reading: Reading, grid: Grid, margin: F64, bands: Ban
   } else {
     edit tally = @patches[ring * grid.sectors + sector]
     if distance <= bands.tolerance { tally.acceptable += 1 } else { tally.out_of_tolerance += 1 }
-    tally.deviation_sum += F64(reading.deviation)
-    tally.direction_sum += F64(reading.direction)
+    tally.deviation_sum += to_22_bits(reading.deviation)
+    tally.direction_sum += to_22_bits(reading.direction)
     tally.lowest = min(tally.lowest, reading.deviation)
     tally.highest = max(tally.highest, reading.deviation)
 
