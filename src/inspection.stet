@@ -135,13 +135,15 @@ pub fn inspect(scan: [Block], plan: Plan) -> Inspection? {
   look = look_closely(scan, plan.cone, by_patches, plan.grid, plan.bands, plan.limits.flank_depth())
   centered = Centered { ..by_patches, shapes: look.shapes }
   ends = found.map(section => measure_ends(section, centered, plan.cone, plan.grid))
-  has_wall_past = ends is none and goes_past_an_end(scan, plan, centered)
+  has_wall_past = goes_past_an_end(scan, plan, centered)
   judgment = judge(centered, look.spots, ends, plan.grid, plan.limits, has_wall_past)
   Inspection { plan, scanned: point_count(scan), centered, ends, judgment }
 }
 
 // Wall past an end has to be well scanned, or at a quick look, as well as the checked wall is.
 fn goes_past_an_end(scan: [Block], plan: Plan, centered: Centered) -> Bool {
+  if plan.position is :unknown(_) { return false }  // Its length is measured instead.
+
   (survey, grid) = (centered.survey, plan.grid)
   var points = enough_points
   for end in End.all {
