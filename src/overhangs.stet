@@ -5,8 +5,8 @@
 import masks
 import parallel
 import ./cone { Cone }
-import ./gauge { Gauge, Reading, Readings }
-import ./grid { End, Grid }
+import ./gauge { Gauge, Readings }
+import ./grid { Grid }
 import ./points { Block }
 import ./rows { lanes, load_row, rows_for, rows_in_group }
 
@@ -28,38 +28,39 @@ pub fn has_wall_past_an_end(
   part_size = max(scan.size / 8 + 1, 64)  // Each part takes memory, so a small scan has few.
   parts = parallel.map(scan.chunks(part_size).list(), blocks => space.count(blocks, gauge))
   ring_points = F64(patch_points * grid.sectors) / F64(space.wedges)
-  End.all.any(end => {
-    heights = List.filled_by(space.wedges, wedge => {
-      first = space.first_slice(end, wedge)
-      slices = List.filled_by(space.slices, i => Counts.total(parts.map(part => part[first + i])))
-      wall_height(slices, space.slices_in_a_ring, ring_points)
-    })
+  heights = parallel.filled_by(2 * space.wedges, wedge => {
+    var slices = List.filled(space.slices, Counts {})
+    for part in parts {
+      for step, counts in part.chunk(wedge, space.slices) { slices[step].add(counts) }
+    }
 
-    // Blocks and stands are as tall as wall, but don't go most of the way around.
-    3 * heights.count(height => height >= F64(space.slices_in_a_ring)) >= 2 * space.wedges
+    wall_height(slices, space.slices_in_a_ring, ring_points)
+  })
+
+  // Blocks and stands are as tall as wall, but don't go most of the way around.
+  heights.chunks(space.wedges).any(around => {
+    3 * around.count(height => height >= F64(space.slices_in_a_ring)) >= 2 * around.size
   })
 }
 
 // How many points are near enough to the cone to be wall, and how many lie to each side of those.
 data Counts { near: u32 = 0, inside: u32 = 0, outside: u32 = 0 }
 
-fn Counts.total(slices: [Counts]) -> Counts {
-  Counts {
-    near: u32(slices.sum(slice => slice.near)),
-    inside: u32(slices.sum(slice => slice.inside)),
-    outside: u32(slices.sum(slice => slice.outside)),
-  }
+fn Counts.add(edit self, other: Counts) {
+  @near += other.near
+  @inside += other.inside
+  @outside += other.outside
 }
 
 // A floor or dust lies on both sides of the cone, and the plate's other face on only one.
 fn Counts.is_clutter(self) -> Bool { 6 * Int(min(@inside, @outside)) >= @near }
 
-// What's watched past each end. Each wedge has `slices` of its own.
+// What's watched past each end. The bottom's wedges come first, and each has `slices` of its own.
 data Space {
   length: F32,
   reach: F32,
-  wedges: Size,
-  slices: Size,
+  wedges: u32,
+  slices: u32,
   slices_in_a_ring: Size,
   slice_height: F32,
 }
@@ -71,17 +72,15 @@ fn Space.new(cone: Cone, grid: Grid, stray: F64) -> Space {
   Space {
     length: F32(cone.length),
     reach: min(F32(stray), furthest_off),
-    wedges: min(2 * grid.sectors, 72),
-    slices: in_shadow + 2 * slices_in_a_ring,
+    wedges: u32(min(2 * grid.sectors, 72)),
+    slices: u32(in_shadow + 2 * slices_in_a_ring),
     slices_in_a_ring,
     slice_height: F32(slice_height),
   }
 }
 
-fn Space.first_slice(self, end: End, wedge: Int) -> Int { (Int(end) * @wedges + wedge) * @slices }
-
 simd fn Space.count(self, blocks: [Block], gauge: Gauge) -> List<Counts> {
-  var slices = List.filled(2 * @wedges * @slices, Counts {}), readings = Readings.new()
+  var slices = List.filled(2 * @wedges * @slices + 1, Counts {}), readings = Readings.new()
   for index, block in blocks {
     gauge.measure_run(block, 0, block.size(), edit readings)
     next = blocks.get(index + 1) else block
@@ -92,9 +91,18 @@ simd fn Space.count(self, blocks: [Block], gauge: Gauge) -> List<Counts> {
         (deviations[k].abs() <= 2.0 * furthest_off) & ((heights[k] < 0.0) | (heights[k] > @length))
       })
 
+      if wanted == 0 { continue }
+      directions = load_row(readings.directions, row)
+      var found = [u32(0); lanes]
+      for k in 0..lanes { found[k] = @slice_at(heights[k], directions[k]) }
+
       while wanted != 0 {
-        @add(readings.at(row * lanes + wanted.trailing_zeros()), edit slices)
+        k = wanted.trailing_zeros()
         wanted &= wanted - 1
+        edit slice = slices[found[k]]
+        slice.near += u32(Int(deviations[k].abs() <= @reach))
+        slice.inside += u32(Int(deviations[k] < -furthest_off))
+        slice.outside += u32(Int(deviations[k] > furthest_off))
       }
     }
   }
@@ -102,17 +110,13 @@ simd fn Space.count(self, blocks: [Block], gauge: Gauge) -> List<Counts> {
   slices
 }
 
-inline fn Space.add(self, reading: Reading, edit slices: [Counts]) {
-  Reading { height, direction, deviation } = reading
-  (end, past) = if height < 0.0 { (End.bottom, -height) } else { (End.top, height - @length) }
-  step = (past / @slice_height).to_int_clamped(0, @slices)
-  if step == @slices { return }
-
-  wedge = (direction * F32(@wedges)).to_int_clamped(0, @wedges - 1)
-  edit slice = slices[@first_slice(end, wedge) + step]
-  slice.near += u32(Int(deviation.abs() <= @reach))
-  slice.inside += u32(Int(deviation < -furthest_off))
-  slice.outside += u32(Int(deviation > furthest_off))
+// What's too far out gets a spare slice after all the others. They're too few for anything to wrap.
+inline fn Space.slice_at(self, height: F32, direction: F32) -> u32 {
+  past = if height < 0.0 { -height } else { height - @length }
+  step = u32((past / @slice_height).to_int_clamped(0, 1 << 24))
+  wedge = min(u32((direction * F32(@wedges)).to_int_clamped(0, 1 << 24)), @wedges -% 1)
+  first = (if height < 0.0 { wedge } else { wedge +% @wedges }) *% @slices
+  if step < @slices { first +% step } else { 2 *% @wedges *% @slices }
 }
 
 // The most slices that one wedge's wall may fill. It's in each quarter of a ring that's no clutter
@@ -121,7 +125,8 @@ fn wall_height(slices: [Counts], in_a_ring: Size, ring_points: F64) -> F64 {
   quarter = in_a_ring.ceil_div(4)
   var wall = List<Int>()
   for start in 0..=slices.size - quarter {
-    total = Counts.total(slices[start..start + quarter])
+    var total = Counts {}
+    for counts in slices[start..start + quarter] { total.add(counts) }
     if total.is_clutter() or 8.0 * F64(total.near) < ring_points { continue }
     for step in start..start + quarter {
       if slices[step].near > 0 and step > (wall.last() else -1) { wall.push(step) }
