@@ -1,5 +1,10 @@
 # Notes
 
+## Open questions about the spec
+- Rule 17 lets a face move its end by half the noise, but from where? A coarsely scanned wall can put
+  an end up to half a step from the true one. The face is believed, so it's taken to be from the true
+  end.
+
 ## Rules that must always hold
 1. A section never passes while a required patch has too few scanned points.
 2. Every point is counted exactly once: as acceptable, out of tolerance or excluded.

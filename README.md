@@ -86,6 +86,13 @@ lines, so can a little less wall. With `--find`, any length that's over a ring t
 Points more than 100 mm from the cone (`--stray`) are excluded. Use `--end-margin 50` to leave out a
 flange or the floor, and `--skip 500..2800,340..20` for a door or a support. `--help` lists the rest.
 
+These can make a good section's scan incomplete:
+- A densely scanned floor that's 3/4 to 1 3/4 rings below it can make it `too long`, as one 150 mm
+  below does with `--tolerance 20 --ring-height 100`. `--end-margin` doesn't help, but `--find` does.
+- Points beyond `--stray` still pull on the center line, if they're within a fortieth of the diameter.
+  With `--stray 16`, half of a 50 mm plate's other face can put it 20 mm off, and leave it not settled.
+- If `--skip` leaves just one ring, the center line can't settle, and no place is listed to scan again.
+
 ## A section as it lies
 
 `--find` finds the center line and both ends, however the section lies. `--length` is then that of the
@@ -141,6 +148,7 @@ These can mislead `--find`:
 - Whatever carries the cone on over about 150 degrees is taken for wall beyond a shadow, such as the
   next section in line or a ring-shaped stand. That's if it's within 12 mm of the wall's surface, or up
   to 30 mm when it's meters away. A collar that's within `--stray` and 100 mm counts if it touches.
+  A neighbor in line that comes within about 60 mm of the cone can leave the scan incomplete.
 - Wall beyond a shadow is missed if it's further off than that, is seen over less, or has under about
   70 points. The section then reads short, as it does if a shadow hides two thirds of a rim to an even
   depth. One over more than a quarter can tilt the end.
@@ -156,7 +164,8 @@ These can mislead `--find`:
 - If a section's taper is so far off that the wrong end is wider, it's checked upside down. A mark
   settles that.
 - The margins don't include the scanner's noise. Sizes have none, though on a tapered section they can
-  be off by the bottom's step times the taper.
+  be off by the bottom's step times the taper. On a steep cone their error also reads low, by 5% for
+  6,000 to 4,000 mm over 3 m.
 
 ## How much has to be scanned
 
@@ -216,8 +225,14 @@ the wall has without its dents, so waves count toward it. These are the limits:
   mean even if `--spikes` allows it, so in a patch with few points a far one can read as a dent.
 - A dent that touches a skipped area now and then reads only 70% to 80%. Of 160,000 made-up dents, ten
   did, and the rest read within the range. Of 20,000 that shared a ring, one read 111%.
-- Beside a wide skipped area the oval is less certain, and waves in the wall can read twice as deep as
-  they are, or more.
+- With a helix or slanting lines, 60 mm apart or more, a wall that's round at every height can be listed
+  for dents and bulges where it has a step of 4 mm or more, a groove or a fast change of taper.
+- On sections of 300 mm or less, one review saw six bulges of 1.27 times the limit pass. Another
+  couldn't repeat that.
+
+**Beside a skipped door, ovalness can be 4 mm off or more, either way,** if the wall waves. With 40
+degrees skipped and waves of 2 mm, a section that's 28 mm oval has passed a limit of 25. Beside a wider
+area, the waves can also read twice as deep as they are, or more.
 
 ## Speed and memory
 
@@ -234,6 +249,8 @@ AVX-512. The 3.9 GB file is in the system's cache. `slow/full_size.sh` makes it 
   such as one with `nan` or a station's count, makes the 64 KB around it take 29 bytes a point, and
   two or three times as long. An export of 20 stations is as quick and small as its bare points.
 - Points in no order take about twice as long too, and a pipe three times as long as a file.
+- Without `--find`, a floor or other points just past the ends get one more pass, which adds about a
+  tenth to the time.
 - Rings that may be dented get a closer look, which takes up to 1 KB for each of their patches.
 - `--find` takes 1.2 to 1.6 times as long, and about 15 bytes more for each point within 350 mm of an
   end. On a 24 m section that's 5 to 10% more memory, or 23% if the scanner stood a meter from an end.
@@ -278,7 +295,7 @@ Only tested:
 - That a line's numbers are read right, that a bad line is refused by its number, and that packing
   keeps a point's coordinates. The proof on reading only counts points.
 - That a heading is refused unless it's a station's true count or the first line's column names, and
-  that an export gives the report of its bare points.
+  that an export gives the report of its bare points, however it's cut into blocks.
 - That a pipe or a smaller file loses no line between its batches. Each batch's count is proved.
 - The SIMD deviations agree with a plain version in double precision, to within a millionth of the
   bottom radius plus the point's distance from the middle of the bottom end, for floats and for packed
@@ -287,8 +304,9 @@ Only tested:
 - Which patch and quarter a height and a direction lie in, which patches are skipped, which quarters
   a `--skip` area overlaps, and for which reason a point is excluded.
 - That a shadow as large as a patch always empties a quarter, wherever it lies.
-- That the section is found among clutter, and that a wall that's too long is noticed wherever the
-  scanner stood.
+- That the section is found among clutter and neighbors, and that a wall that's too long is noticed
+  wherever the scanner stood, off the cone or behind a shadow, while a floor or blocks aren't.
+- That an end's face moves it by half the noise at most.
 - That `--find` finds the section, its ends and its 0 degrees, and that moving or turning a scan and
   its mark changes no verdict.
 - That the true length and tilts lie within their margins, with flat or wavy rims, so that an end
@@ -299,8 +317,9 @@ Only tested:
 - That a section of the wrong diameter never passes.
 - The fast sums, fitting and search for dents agree with plain versions in the tests.
 - The fitting finds the tilt, ovalness and dents that were built into made-up scans. That includes how
-  deep a dent reads, that a ring is suspected if it has one that's two patches across, and that noise
-  and lone points aren't taken for dents in a dense scan. No real scan has been tried.
+  deep a dent reads, alone or amid others or waves, that a ring is suspected if it has one that's two
+  patches across, and that noise and lone points aren't taken for dents in a dense scan. No real scan
+  has been tried.
 - How options become limits, which patches make one place, and the report's text, with its row for
   each place.
 

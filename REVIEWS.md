@@ -1,5 +1,8 @@
 # Reviews
 
+Bugs 1 and 2 of each review have since been fixed, and so have the gaps on end faces. README.md gives
+the rest as limits.
+
 ## 2027-01-08, second review, at 001af01
 The code is the same as in the review below, so its four bugs are still open.
 
