@@ -1,90 +1,91 @@
 # Notes
 
-## Open questions about the spec
-- Rule 17 lets a face move its end by half the noise, but from where? A coarsely scanned wall can put
-  an end up to half a step from the true one. The face is believed, so it's taken to be from the true
-  end.
-
 ## Rules that must always hold
-1. A section never passes while a required patch has too few scanned points.
+1. A section never passes while a required patch has too few scanned points. Nor does it pass without
+   a warning while one has fewer than 50 points or an empty quarter. So with `--min-points` at 50 or
+   more, it never passes with an unscanned rectangle of required wall that's a patch tall and a patch
+   wide, wherever it lies, unless a `--skip` area overlaps it.
 2. Every point is counted exactly once: as acceptable, out of tolerance or excluded.
 3. The SIMD deviations agree with a plain version, to within a millionth of the bottom radius plus
    the point's distance from the middle of the bottom end.
 4. A section never passes with a dent, an oval ring or a patch that's beyond its tolerance, and a
-   fully scanned section that's within them all does pass.
+   fully scanned section that's within them all does pass. The limits in README.md are the exceptions.
 5. Tilt, ovalness and dents aren't mistaken for each other, and noise isn't reported as a dent.
 6. Every faulty patch is in exactly one of the places listed for rerolling.
 7. A line of the scan that can't be read stops the check. It's never skipped or guessed at.
 8. A well-scanned dent or bulge that's from two patches to 45 degrees across, and over `--max-dent` by
    more than a quarter, never passes, wherever it lies. In a fully checked ring, that goes for each of
    up to four that don't overlap, and for one amid waves of up to 3 mm, three or four times around or
-   both. Those waves alone pass `--max-dent 4`. There are two limits. A dent has to stand out from the
-   noise, and one that touches a skipped area need only read 70% of its depth.
-9. A section never passes without a warning while a required patch has fewer than 50 points or an
-   empty quarter.
-10. With `--min-points` at 50 or more, a section never passes with an unscanned rectangle of required
-    wall that's a patch tall and a patch wide, wherever it lies, unless a `--skip` area overlaps it.
-11. With `--find`, moving or turning a scan and its mark changes no verdict, except at a limit's very
-    edge.
-12. A section never passes while a length, size or tilt, with its margin, reaches beyond its limit.
-13. A section of the wrong diameter never passes.
-14. An end that's tilted beyond `--max-tilt` never passes, and a square one is never OVER, apart from
+   both. Those waves alone pass `--max-dent 4`. The limits in README.md are the exceptions. Among them,
+   a dent has to stand out from the noise, one that touches a skipped area need only read 70% of its
+   depth, and waves alone can fail in a noisy, thin scan.
+9. With `--find`, moving or turning a scan and its mark changes no verdict, except at a limit's very
+   edge.
+10. A section never passes while a length, size or tilt, with its margin, reaches beyond its limit.
+11. A section of the wrong diameter never passes. A scan with no circles within a tenth of the
+    drawing's diameter is refused as bad input, though three points that make such a circle by chance
+    can be enough for a report.
+12. An end that's tilted beyond `--max-tilt` never passes, and a square one is never OVER, apart from
     the scanner's noise. That's at 72 sectors or more, for a fully seen rim that waves up to 3 mm two
     to four times around, or a flat one with a shadow 10 mm deep or more over up to a quarter of it.
-15. The same points in the same order give one report and exit code, whatever the counts, names or
+13. The same points in the same order give one report and exit code, whatever the counts, names or
     comments, from a file or a pipe. So an export gives the report of its bare points.
-16. A section with wall past an end never passes, and gets the row `too long`. Without `--find`, that's
-    a ring's height of well-scanned wall, even if it's up to 50 mm off the cone (and within `--stray`),
-    or behind a shadow up to 500 mm tall. With `--find`, it's a length that's over a ring too long.
-17. An end lies amid its face's points. A flat face that's seen all around or in part moves its end by
-    half the noise at most, for plates of 20 to 60 mm and noise up to 2 mm.
-18. A neighbor whose diameters are both 100 mm or more from the drawing's is clutter, if the right
-    section has a quarter of the points, or over half with `--find`.
+14. A section with wall past an end never passes, and gets the row `too long`. Any one of three signs
+    is enough.
+    - With `--find`, its length is over a ring too long.
+    - Without `--find`, a ring's height of well-scanned wall lies past an end, even if it's up to 50 mm
+      off the cone (and within `--stray`), or behind a shadow up to 500 mm tall. Wall is well scanned if
+      it goes two thirds of the way around, with about 25 points in a patch's area, or half of what the
+      checked wall has at its sparser end if that's fewer. Its stretches add up, as far as 500 mm and
+      two rings out, and each is taken to go on for the gap between its lines.
+    - From 3/4 to 1 3/4 rings past an end, over a quarter as many points are within tolerance as the
+      nearest checked ring has. That ring is taken to have at least `--min-points` in each patch. With
+      `--find`, only the top end counts, and only if it's found over 3/4 of a ring past the drawing's,
+      so a densely scanned floor doesn't make a section too long.
+15. With `--find`, an end lies amid its face's points. A flat face that's seen all around or in part
+    puts it within half the noise of the true end, for plates of 20 to 60 mm and noise up to 2 mm. A
+    face is the points that are over 5 mm and four times the noise off the wall's surface, if they're
+    level with where that surface stops. Where none is seen, the end lies past the last points by as
+    much as their spacing suggests, which is half a step for a line scanner.
+16. A neighbor whose diameters are both 100 mm or more from the drawing's is clutter, if the right
+    section has a quarter of the points, or over half with `--find`. To be sure of that, a section
+    whose ends are both about 70 mm or more off is passed over if another has an end that isn't, and a
+    fifth of the points, or 45% with `--find`. Otherwise it's checked.
 
 ## Other rules
-- A section that's short at either end by more than about a ring's height is incomplete. Without
-  `--find`, a smaller error isn't noticed, either way. Nor is wall that's missing within `--end-margin`.
-- Every patch is required unless it's skipped.
-- A scan is also incomplete if a ring with a required patch has points in less than two thirds of its
-  patches, or the center line doesn't settle.
-- Wall past an end is well scanned if it goes two thirds of the way around, with about 25 points in a
-  patch's area, or half of what the checked wall has at its sparser end if that's fewer. Its stretches
-  add up, as far as 500 mm and two rings out. Each is taken to go on for the gap between its lines.
-- A section is also too long if, from 3/4 to 1 3/4 rings past an end, over a quarter as many points are
-  within tolerance as the nearest checked ring has. That ring is taken to have at least `--min-points`
-  in each patch.
+The verdict:
+- One point out of tolerance fails its patch, unless `--spikes` allows it. A point that's exactly at a
+  limit is within it.
+- A scan is incomplete if a ring with a required patch has points in less than two thirds of its
+  patches, if the section is short at either end by more than about a ring's height, or if the center
+  line doesn't settle.
 - An incomplete scan is reported as that even if it also shows faults or a figure that's OVER, since a
   missing stretch of wall can make a section read short. They're still listed.
 - The center line has settled once it would move by less than 1/200 of the tolerance, or 1/10 if its
   moves have stopped shrinking. It gets 20 rounds.
-- A scan with no circles within a tenth of the drawing's diameter is refused as bad input. Three
-  points that make such a circle by chance can be enough for a report.
-- A section whose ends are both about 70 mm or more from the drawing's diameters is passed over if
-  another has an end that isn't, and a fifth of the points, or 45% with `--find`. Otherwise it's checked.
- fails its patch, unless `--spikes` allows it. A point that's exactly at a
-  limit is within it.
-- A patch that's out of tolerance is named for the largest of its causes: local, ovalness, size or
-  bend. A local one is a dent or a bulge, even if it's a single point.
-- A spot is half a patch across. Its depth is from the smooth shape at its own height, so a taper or an
-  ovalness that changes within a ring is no dent.
-- A spot in a corner of the checked wall, as where a door meets an end, is only a quarter of a patch
-  across or less.
-- A lone point doesn't move a spot, but it counts in its patch's mean, even if `--spikes` allows it.
-- Dented patches are listed as one place if they touch, or are joined by patches that are over half of
-  `--max-dent` deep, or have one skipped patch between them. So are bulging ones.
-- A patch is skipped if its middle is in a `--skip` area.
-- An area overlaps a quarter if they share more than a millionth of a millimeter and of a degree, so
-  one with no width overlaps none.
-- A point on a patch's middle line is in the upper quarter, or the one that's further counterclockwise.
 - A quick look's warning is printed whatever the verdict is, and doesn't change the exit code.
 - The rounding error that the report states grows if a wide `--stray` lets in very distant points.
+
+Patches and dents:
 - Rings are of equal height, there are at least two, and the map labels each with its lower edge.
-- A point with a coordinate of `nan` or `inf` is counted as excluded.
+- Every patch is required, unless it's skipped because its middle is in a `--skip` area. An area
+  overlaps a quarter if they share more than a millionth of a millimeter and of a degree, so one with
+  no width overlaps none.
+- A point on a patch's middle line is in the upper quarter, or the one that's further counterclockwise.
+- A patch that's out of tolerance is named for the largest of its causes: local, ovalness, size or
+  bend. A local one is a dent or a bulge, even if it's a single point.
+- A spot is half a patch across, or a quarter or less in a corner of the checked wall, as where a door
+  meets an end. A lone point doesn't move it. Its depth is from the smooth shape at its own height, so
+  a taper or an ovalness that changes within a ring is no dent.
+- Dented patches are listed as one place if they touch, or are joined by patches that are over half of
+  `--max-dent` deep, or have one skipped patch between them. So are bulging ones.
+
+The scan and the options:
+- A point with a coordinate of `nan` or `inf` is counted as excluded, and is one of its station's.
 - The separators within a line have to be the same, so that decimal commas are refused.
 - A line of just digits is a count only before the first point, or right after a full station.
   Anywhere else it's refused by its own number. A station with too many points, or a last one with too
-  few, is refused by its count's number. A `nan` point is one of its station's.
-- Column names may come before a PTS's first count, but not after it.
+  few, is refused by its count's number. Column names may come before the first count, but not after it.
 - Lines end in LF or CR LF. Any other control character within a line, apart from a tab, is refused,
   even in a further column or a comment.
 - `--stray` has to be at least twice `--tolerance` and `--max-dent`.
@@ -92,17 +93,12 @@
   patches.
 
 With `--find`:
-- A figure that's `not measured` makes the scan incomplete even if it has no limit.
-- Only the top end can have wall past it, and only if it's found over 3/4 of a ring past the drawing's.
-  So a densely scanned floor doesn't make a section too long.
+- A figure that's `not measured` makes the scan incomplete even if it has no limit. A size is
+  `not measured` if the nearest ring with a required patch has no oval.
 - A sector's last 250 mm of wall are counted back from its own last point. A tilt's margin goes by the
   drawing's diameter.
 - A rim whose waves are clearly over 3 mm is fitted as a flat one, by the two thirds of its sectors that
   agree best.
-- An end lies past the last points by as much as their spacing suggests, which is half a step for a
-  line scanner. Where its face is seen, it lies on that instead. A face is the points that are over 5 mm
-  and four times the noise off the wall's surface, if they're level with where that surface stops.
 - In a short section, a ring that reaches over 100 mm past the top end has no say in the center line,
   since it may hold a floor. The lowest two always do.
-- A size is `not measured` if the nearest ring with a required patch has no oval.
 - Without a mark, the wider rim goes with the drawing's wider end, which may be the top.

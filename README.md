@@ -83,6 +83,9 @@ either end. That wall may be up to 50 mm off the cone, if it's within `--stray`,
 up to 500 mm tall. So the next section in line or a ring-shaped stand can count, and in a scan of few
 lines, so can a little less wall. With `--find`, any length that's over a ring too long gets that row.
 
+Without `--find`, a length that's off by less than about a ring's height isn't noticed, either way. Nor
+is wall that's missing within `--end-margin`.
+
 Points more than 100 mm from the cone (`--stray`) are excluded. Use `--end-margin 50` to leave out a
 flange or the floor, and `--skip 500..2800,340..20` for a door or a support. `--help` lists the rest.
 

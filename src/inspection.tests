@@ -145,7 +145,7 @@ test "and one in the corner between a skipped area and an end" {
   expect 0.8 <= share_read(each(23_539, 26_060, 29_769, 36_315)) <= 1.1
 }
 
-// These are all that missed 80% in the first 160,000 seeds. Rule 8 in NOTES.md allows for them.
+// These are all that missed 80% in the first 160,000 seeds. README.md gives that as a limit.
 test "one that touches a skipped area reads at least 70%" {
   seed = each(20_904, 31_597, 74_794, 85_573, 88_254, 111_318, 126_059, 129_448, 147_722, 151_303)
   expect 0.7 <= share_read(seed, limit: 0.5) <= 1.1
