@@ -771,3 +771,239 @@ test "options that don't go with --find, or need it, are refused" with scenarios
     }
   })
 }
+
+// A level line of evenly spaced points at each height, with no noise. The diameter starts at
+// 1,500 mm, and narrows by `taper` for each millimeter up.
+fn level_lines(heights: [F64], columns: Int, taper: F64, wall: fn(F64, F64) -> F64) -> List<Point> {
+  heights.flat_map(height => List.filled_by(columns, column => {
+    degrees = (F64(column) + 0.5) * 360.0 / F64(columns)
+    radius = 750.0 - taper * height / 2.0 + wall(height, degrees)
+    vec3(radius * cos(degrees), radius * sin(degrees), height)
+  }))
+}
+
+fn heights_from(low: F64, count: Int, gap: F64) -> List<F64> {
+  List.filled_by(count, line => low + (F64(line) + 0.5) * gap)
+}
+
+// The lower ring is 4 mm oval, and the upper one 8 mm.
+fn stepped_oval(height: F64, degrees: F64) -> F64 {
+  (if height < 250.0 { 1.0 } else { 2.0 }) * cos(2.0 * (degrees - 30.0))
+}
+
+const upright = Setup { bottom: vec3(1000.0, 2000.0, 0.0) }
+
+fn sixteen_lines(columns: Int, wall: fn(F64, F64) -> F64) -> List<Point> {
+  level_lines(heights_from(0.0, 16, 31.25), columns, 0.02, wall)
+}
+
+// Places the points as the setup says, and checks them as a scanner would write them.
+fn expect_report(setup: Setup, points: [Point], options: Str, exit_code: u8, report: Str) {
+  lines = points
+    .map(point => setup.place(point))
+    .map(p => { "{p.x.to_fixed(3)} {p.y.to_fixed(3)} {p.z.to_fixed(3)}\n" })
+
+  with_scan(lines.join(""), () => {
+    result = run_command("scan {ring_pair} --sectors 12 {options}")
+    expect result.stdout == report and result.exit_code == exit_code
+  })
+}
+
+test "a ring that's too oval is listed, though each of its points is within tolerance"
+    with scenarios {
+  points = sixteen_lines(96, (height, degrees) => 3.0 * stepped_oval(height, degrees))
+  expect_report(upright, points, "", 1, """
+         mm 0 deg 180    ovalness
+        250|##.==.##.==.|  24.0 !
+          0|++.--.++.--.|  12.0
+    . on the cone    + # outward by over 1/4, 1/2 of the tolerance    - = inward
+    D dent   B bulge   O I too far out, in   ? too few points   blank: skipped
+
+    Reroll
+      too oval  250..500 mm  all around  diameters differ by 24.02 mm
+
+    Points       1,536: 1,536 acceptable, 0 out of tolerance, 0 excluded
+    Excluded     0 off the wall, 0 beyond the ends, 0 in skipped patches
+    Center line  from x 1000.0, y 2000.0 mm, settled after 3 rounds
+    Tilt         0.00 mm/m
+    Ovalness     24.02 mm (1.61%) at 250..500 mm, widest at 30 deg, OVER the limit of 20 mm
+    Deviation    -5.99 to +5.99 mm, with a rounding error of at most 0.002 mm
+    Verdict      FAIL
+
+    """)
+}
+
+test "a section that's too wide all over is one place" with scenarios {
+  points = sixteen_lines(96, (height, degrees) => 11.0 - stepped_oval(height, degrees))
+  expect_report(upright, points, "", 1, """
+         mm 0 deg 180    ovalness
+        250|OOOOOOOOOOOO|   8.0
+          0|OOOOOOOOOOOO|   4.0
+    . on the cone    + # outward by over 1/4, 1/2 of the tolerance    - = inward
+    D dent   B bulge   O I too far out, in   ? too few points   blank: skipped
+
+    Reroll
+      too wide  0..500 mm  all around  worst +13.02 mm, 1,536 points out
+
+    Points       1,536: 0 acceptable, 1,536 out of tolerance, 0 excluded
+    Excluded     0 off the wall, 0 beyond the ends, 0 in skipped patches
+    Center line  from x 1000.0, y 2000.0 mm, settled after 3 rounds
+    Tilt         0.01 mm/m toward 134 deg
+    Ovalness     8.01 mm (0.54%) at 250..500 mm, widest at 120 deg, within 20 mm
+    Deviation    +9.00 to +13.02 mm, with a rounding error of at most 0.002 mm
+    Verdict      FAIL
+
+    """)
+}
+
+test "a raised section that leans too far fails, with each kind of excluded point" with scenarios {
+  setup = Setup {
+    bottom: vec3(1000.0, 2000.0, 1200.0),
+    tilt_degrees: 0.004.atan().to_degrees(),
+    toward_degrees: 60.0,
+  }
+
+  off_the_wall = [vec3(570.0, 880.0, 100.0), vec3(-190.0, 410.0, 200.0), vec3(F64.nan(), 0.0, 0.0)]
+  beyond_the_ends = [
+    vec3(-743.0, 106.0, -20.0),
+    vec3(-488.0, -565.0, 520.0),
+    vec3(211.0, -712.0, 530.0),
+  ]
+  points = sixteen_lines(96, stepped_oval) + off_the_wall + beyond_the_ends
+  options = "--base 1200 --max-tilt 3 --skip 0..250,90..120"
+  expect_report(setup, points, options, 1, """
+         mm 0 deg 180    ovalness
+        250|............|   8.0
+          0|... ........|   4.0
+    . on the cone    + # outward by over 1/4, 1/2 of the tolerance    - = inward
+    D dent   B bulge   O I too far out, in   ? too few points   blank: skipped
+
+    Points       1,542: 1,472 acceptable, 0 out of tolerance, 70 excluded
+    Excluded     3 off the wall, 3 beyond the ends, 64 in skipped patches
+    Center line  from x 1000.0, y 2000.0 mm, settled after 3 rounds
+    Tilt         4.00 mm/m toward 60 deg, OVER the limit of 3 mm/m
+    Ovalness     8.01 mm (0.54%) at 250..500 mm, widest at 30 deg, within 20 mm
+    Deviation    -2.00 to +2.00 mm, with a rounding error of at most 0.002 mm
+    Verdict      FAIL
+
+    """)
+}
+
+test "a bulge across 0 degrees is one place, though it's within tolerance" with scenarios {
+  points = sixteen_lines(192, (height, degrees) => {
+    is_bulging = height > 250.0 and (degrees < 15.0 or degrees > 345.0)
+    stepped_oval(height, degrees) + if is_bulging { 6.0 } else { 0.0 }
+  })
+
+  expect_report(upright, points, "--tolerance 10 --sectors 24", 1, """
+         mm 0 deg 90    180   270    ovalness
+        250|B......................B|   8.0
+          0|........................|   4.0
+    . on the cone    + # outward by over 1/4, 1/2 of the tolerance    - = inward
+    D dent   B bulge   O I too far out, in   ? too few points   blank: skipped
+
+    Reroll
+      bulge  250..500 mm  345..15 deg  worst +7.69 mm, 0 points out, 6.02 mm high
+
+    Points       3,072: 3,072 acceptable, 0 out of tolerance, 0 excluded
+    Excluded     0 off the wall, 0 beyond the ends, 0 in skipped patches
+    Center line  from x 1000.0, y 2000.0 mm, settled after 2 rounds
+    Tilt         0.01 mm/m toward 12 deg
+    Ovalness     8.01 mm (0.54%) at 250..500 mm, widest at 30 deg, within 20 mm
+    Deviation    -2.01 to +7.69 mm, with a rounding error of at most 0.002 mm
+    Verdict      FAIL
+
+    """)
+}
+
+test "wall below the bottom end is too long, though it's off the cone and behind a shadow"
+    with scenarios {
+  below = level_lines(heights_from(-762.5, 10, 31.25), 96, 0.02, (_, _) => 30.0)
+  points = sixteen_lines(96, stepped_oval) + below
+  expect_report(upright, points, "", 3, """
+         mm 0 deg 180    ovalness
+        250|............|   8.0
+          0|............|   4.0
+    . on the cone    + # outward by over 1/4, 1/2 of the tolerance    - = inward
+    D dent   B bulge   O I too far out, in   ? too few points   blank: skipped
+
+    Scan again
+      too long  past the ends  all around  check --length and --base
+
+    Points       2,496: 1,536 acceptable, 0 out of tolerance, 960 excluded
+    Excluded     0 off the wall, 960 beyond the ends, 0 in skipped patches
+    Center line  from x 1000.0, y 2000.0 mm, settled after 3 rounds
+    Tilt         0.00 mm/m
+    Ovalness     8.01 mm (0.54%) at 250..500 mm, widest at 30 deg, within 20 mm
+    Deviation    -2.00 to +2.00 mm, with a rounding error of at most 0.002 mm
+    Verdict      INCOMPLETE: the scan can't show that the section is within its tolerances
+
+    """)
+}
+
+// It lies along +y, with its own 0 degrees on top.
+fn laid_down(points: [Point]) -> List<Point> { points.map(p => vec3(p.y, p.z, p.x + 900.0)) }
+
+test "a length that's too close to its limit comes before a size that's OVER" with scenarios {
+  points = laid_down(level_lines(heights_from(0.0, 53, 10.0), 48, 0.16, (height, degrees) => {
+    stepped_oval(height, degrees) + if height > 250.0 { 2.5 } else { 0.0 }
+  }))
+
+  options = "--top 1420 --find --max-length-error 15 --max-diameter-error 4 --max-tilt 20"
+  expect_report(upright, points, options, 3, """
+         mm 0 deg 180    ovalness
+        250|##+..+##+..+|   8.0
+          0|............|   4.0
+    . on the cone    + # outward by over 1/4, 1/2 of the tolerance    - = inward
+    D dent   B bulge   O I too far out, in   ? too few points   blank: skipped
+
+    Points       2,544: 2,400 acceptable, 0 out of tolerance, 144 excluded
+    Excluded     0 off the wall, 144 beyond the ends, 0 in skipped patches
+    Center line  from x 1000.0, y 2000.0, z 900.0 to x 1000.0, y 2530.0, z 900.0 mm, settled after 2 rounds
+    Length       530.0 mm (+30.0), give or take 20.0, TOO CLOSE to the limit of 15 mm
+    Bottom size  1500.0 mm (0.0), within 4 mm
+    Top size     1425.0 mm (+5.0), OVER the limit of 4 mm
+    Bottom tilt  0.00 mm/m, give or take 13.33, within 20 mm/m
+    Top tilt     0.00 mm/m, give or take 14.08, within 20 mm/m
+    Ovalness     8.00 mm (0.56%) at 250..500 mm, widest at 30 deg, within 20 mm
+    Deviation    -0.99 to +4.47 mm, with a rounding error of at most 0.002 mm
+    Verdict      INCOMPLETE: the scan can't show that the section is within its tolerances
+
+    """)
+}
+
+test "a strip of wall that's two rings past the top end makes a found section too long"
+    with scenarios {
+  heights = heights_from(0.0, 50, 10.0) + heights_from(950.0, 5, 10.0)
+  points = laid_down(level_lines(heights, 48, 0.16, stepped_oval))
+  expect_report(upright, points, "--top 1420 --find", 3, """
+         mm 0 deg 180    ovalness
+        250|............|   8.0
+          0|............|   4.0
+    . on the cone    + # outward by over 1/4, 1/2 of the tolerance    - = inward
+    D dent   B bulge   O I too far out, in   ? too few points   blank: skipped
+
+    Scan again
+      too long  past the ends  all around  check --length
+
+    Points       2,640: 2,400 acceptable, 0 out of tolerance, 240 excluded
+    Excluded     0 off the wall, 240 beyond the ends, 0 in skipped patches
+    Center line  from x 1000.0, y 2000.0, z 900.0 to x 1000.0, y 3000.0, z 900.0 mm, settled after 2 rounds
+    Length       1000.0 mm (+500.0), give or take 20.0
+    Bottom size  1500.0 mm (0.0)
+    Top size     1420.0 mm (0.0)
+    Bottom tilt  0.00 mm/m, give or take 13.33
+    Top tilt     0.00 mm/m, give or take 14.08
+    Ovalness     8.00 mm (0.56%) at 250..500 mm, widest at 30 deg, within 20 mm
+    Deviation    -1.98 to +1.98 mm, with a rounding error of at most 0.002 mm
+    Verdict      INCOMPLETE: the scan can't show that the section is within its tolerances
+
+    """)
+}
+
+test "a PTS that was cropped is refused by its count's line" with scenarios {
+  with_scan("3\n1750.0 2000.0 10.0\n1000.0 2750.0 10.0\n", () => {
+    expect refusal("scan {ring_pair} --sectors 12")
+      == "roundness: line 1: the count is 3, but its station has 2"
+  })
+}
