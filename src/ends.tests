@@ -6,7 +6,8 @@ import ./finding { Mark }
 import ./inspection { Inspection, Plan, inspect }
 import ./made_up { Cut, Piece, Setup, blocks, cos, draw_waves, sin, with_noise }
 import ./survey { Bands }
-import ./verdict { Limits, Verdict, has_overhang }
+import ./too_long/signs { has_overhang }
+import ./verdict { Limits, Verdict }
 import ./work_list { work_list }
 
 const cones = [
@@ -250,8 +251,11 @@ test "a densely scanned floor doesn't make a section too long, but more wall doe
   sparse = Piece { ..dense, setup: Setup { ..dense.setup, rows: 40 } }
   points = sparse.points((_, _) => 0.0) + middle + floor
   inspection = check(points, plan_for(dense))
-  expect has_overhang(inspection.centered.survey, inspection.plan.grid, inspection.plan.limits)
   expect inspection.judgment.verdict == :passed
+
+  // If its ends hadn't been found, the floor would have been taken for wall.
+  Plan { grid, limits, .. } = inspection.plan
+  expect has_overhang(inspection.centered.survey, none, grid, limits.min_points)
 
   long = Piece { ..dense, too_long: 300.0 }
   expect check(long.points((_, _) => 0.0), plan_for(long)).judgment.verdict == :incomplete

@@ -144,18 +144,8 @@ pub fn Grid.checked_ring_nearest(self, end: End) -> Size {
   (nearest else panic("a grid has a required patch")) / @sectors
 }
 
-// Past each end of the drawing, a zone as tall as a ring is watched for more wall. It begins three
-// quarters of a ring out, clear of the floor, so a wall that's a ring too long fills a quarter of
-// it.
-pub inline fn Grid.is_in_overhang_zone(self, end: End, height: F32) -> Bool {
-  @reaches_overhang_zone(end, height) & (@rings_past(end, height) <= 1.75)
-}
-
-pub inline fn Grid.reaches_overhang_zone(self, end: End, height: F32) -> Bool {
-  0.75 < @rings_past(end, height)
-}
-
-inline fn Grid.rings_past(self, end: End, height: F32) -> F64 {
+// How far a height is past an end of the drawing, in rings.
+pub inline fn Grid.rings_past(self, end: End, height: F32) -> F64 {
   past = if end is :bottom { -F64(height) } else { F64(height) - @length }
   past * @rings_per_millimeter
 }

@@ -5,12 +5,12 @@ import ./ends { Ends, measure_ends }
 import ./finding { Found, Mark, find_section }
 import ./first_guess { guess_center_line }
 import ./gauge { Gauge }
-import ./grid { End, Grid, quarters }
-import ./overhangs { has_wall_past_an_end }
+import ./grid { Grid, quarters }
 import ./points { Block, point_count }
-import ./spots { enough_points, look_closely }
+import ./spots { look_closely }
 import ./survey { Bands, Counter, has_point_in }
-import ./verdict { Judgment, Limits, are_within, judge, points_per_patch }
+import ./too_long/signs { goes_past_an_end, look_for_signs }
+import ./verdict { Judgment, Limits, are_within, judge }
 
 // A section stands with the middle of its bottom end at some z, or else has to be found.
 pub type Position = standing(F64) | unknown(Mark?)
@@ -97,7 +97,7 @@ pub fn inspect(scan: [Block], plan: Plan) -> Inspection? {
   // No section passes once wall was found past an end, or its length measured over a ring too long.
   claim if succeeds and result is some(inspection) and inspection.judgment.verdict is :passed {
     match inspection.ends {
-      none => any goes_past_an_end(seen, _, at) returned goes_past {
+      none => any goes_past_an_end(seen, _, at, _, _, _) returned goes_past {
         identical(seen, scan) and identical(at, inspection.centered) and not goes_past
       }
       some(ends) => ends.length is some(length) and not (length.error > plan.grid.ring_height())
@@ -113,6 +113,18 @@ pub fn inspect(scan: [Block], plan: Plan) -> Inspection? {
           (inspection.centered, inspection.ends, inspection.judgment),
         ) and identical((grid, limits), (plan.grid, plan.limits))
       }
+  }
+
+  // It goes by the signs of being too long that the same scan, ends and plan show.
+  claim if succeeds and result is some(inspection) {
+    any look_for_signs(seen, _, centered, ends, grid, _, min_points) returned signs {
+      identical(
+        (centered, ends, signs),
+        (inspection.centered, inspection.ends, inspection.judgment.too_long),
+      )
+        and identical(seen, scan)
+        and identical((grid, min_points), (plan.grid, plan.limits.min_points))
+    }
   }
 
   // A section that passes got a close look, and no required patch has a spot that's too deep.
@@ -135,25 +147,10 @@ pub fn inspect(scan: [Block], plan: Plan) -> Inspection? {
   look = look_closely(scan, plan.cone, by_patches, plan.grid, plan.bands, plan.limits.flank_depth())
   centered = Centered { ..by_patches, shapes: look.shapes }
   ends = found.map(section => measure_ends(section, centered, plan.cone, plan.grid))
-  has_wall_past = goes_past_an_end(scan, plan, centered)
-  judgment = judge(centered, look.spots, ends, plan.grid, plan.limits, has_wall_past)
+  too_long =
+    look_for_signs(scan, plan.cone, centered, ends, plan.grid, plan.bands, plan.limits.min_points)
+  judgment = judge(centered, look.spots, ends, plan.grid, plan.limits, too_long)
   Inspection { plan, scanned: point_count(scan), centered, ends, judgment }
-}
-
-// Wall past an end has to be well scanned, or at a quick look, as well as the checked wall is.
-fn goes_past_an_end(scan: [Block], plan: Plan, centered: Centered) -> Bool {
-  if plan.position is :unknown(_) { return false }  // Its length is measured instead.
-
-  (survey, grid) = (centered.survey, plan.grid)
-  var points = enough_points
-  for end in End.all {
-    points = min(points, points_per_patch(survey, grid, plan.limits, end))
-  }
-
-  // This saves most scans another pass.
-  if 2 * survey.beyond_ends < points * grid.sectors { return false }
-  gauge = Gauge.new(plan.cone, centered.line)
-  has_wall_past_an_end(scan, plan.cone, gauge, grid, plan.bands.stray, points)
 }
 
 fn locate(scan: [Block], plan: Plan) -> (CenterLine, Found?)? {

@@ -8,6 +8,7 @@ import ./grid { End, Grid, quarters }
 import ./points { Block }
 import ./rows { group_size, lanes, load_row, rows_for, rows_in_group, store_row }
 import ./runs { add_runs, count_before, is_counted, no_patch, placed_before }
+import ./too_long/overhang_zones { is_in_overhang_zone }
 import ./zones { Reach, Zoning }
 
 // A point is acceptable within `tolerance` of the cone. Beyond `stray`, it's taken for something
@@ -389,8 +390,8 @@ simd fn Survey.place(
     if is_outside != 0 {
       outside += is_outside.count_ones()
       is_wall = is_outside & masks.bitmask_x16(k => F64(deviations[k].abs()) <= tolerance)
-      is_below = masks.bitmask_x16(k => grid.is_in_overhang_zone(:bottom, heights[k]))
-      is_above = masks.bitmask_x16(k => grid.is_in_overhang_zone(:top, heights[k]))
+      is_below = masks.bitmask_x16(k => is_in_overhang_zone(grid, :bottom, heights[k]))
+      is_above = masks.bitmask_x16(k => is_in_overhang_zone(grid, :top, heights[k]))
       below += (is_wall & is_below).count_ones()
       above += (is_wall & is_above).count_ones()
     }

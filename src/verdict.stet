@@ -5,10 +5,11 @@ import parallel
 import ./centering { Centered }
 import ./cone { CenterLine }
 import ./ends { Ends, Figure, Standing }
-import ./grid { End, Grid, quarters }
+import ./grid { Grid, quarters }
 import ./shape { Parts, Shape }
 import ./spots { enough_points }
 import ./survey { Survey, Tally }
+import ./too_long/signs { Signs }
 
 pub type MinPoints = Int where it >= 1, "must be at least 1"
 
@@ -152,35 +153,6 @@ fn count_doubtful(survey: Survey, grid: Grid) -> Size {
   count
 }
 
-fn is_over_a_ring_too_long(measured: Ends?, grid: Grid) -> Bool {
-  measured is some(ends) and ends.length is some(length) and length.error > grid.ring_height()
-}
-
-// Whether an end's overhang zone has as many points as a wall that's a ring too long would put
-// there.
-pub fn has_overhang(survey: Survey, grid: Grid, limits: Limits, ends: Ends? = none) -> Bool {
-  End.all.any(end => {
-    may_overhang(ends, grid, end)
-      and 4 * survey.overhang(end) / grid.sectors > points_per_patch(survey, grid, limits, end)
-  })
-}
-
-// Whatever lies past an end that was found is clutter, however densely it's scanned.
-fn may_overhang(measured: Ends?, grid: Grid, end: End) -> Bool {
-  ends = measured else return true
-  end is :top and grid.reaches_overhang_zone(:top, F32(ends.top_height))
-}
-
-// How many points a patch of wall gets at one end, going by the nearest required patches. The
-// end by the scanner can get a hundred times as many as the other. An end that's hardly scanned is
-// taken to get the minimum, so that a little clutter doesn't pass for wall there.
-pub fn points_per_patch(survey: Survey, grid: Grid, limits: Limits, end: End) -> Int {
-  ring = grid.checked_ring_nearest(end)
-  points = survey.patches.chunk(ring, grid.sectors).sum(tally => tally.points())
-  patches = grid.is_required.chunk(ring, grid.sectors).count(is_required => is_required)
-  max(points / patches, limits.min_points)
-}
-
 pub table Verdict | exit_code: u8 {
   passed          | 0
   failed          | 1
@@ -191,7 +163,7 @@ pub data Judgment {
   findings: List<Finding>,
   flanks: List<Side?>,  // each patch's side, if it's deeper than the flank depth
   doubtful: Size,       // how many patches a quick look warns of
-  is_too_long: Bool,    // whether wall goes on unchecked, for about a ring past an end or more
+  too_long: Signs,
   verdict: Verdict,
 }
 
@@ -203,15 +175,16 @@ pub fn judge(
   ends: Ends?,
   grid: Grid,
   limits: Limits,
-  has_wall_past: Bool,
+  too_long: Signs,
 ) -> Judgment {
   require centered.survey.patches.size == grid.size(), centered.shapes.size == grid.rings
   require spots.size == grid.size(), centered.survey.is_seen.size == grid.size() * quarters
 
+  claim result.too_long == too_long
   claim (result.verdict is :incomplete)
-    == (has_wall_past or not is_fully_scanned(centered, ends, grid, limits))
+    == (not too_long.are_absent() or not is_fully_scanned(centered, ends, grid, limits))
   claim (result.verdict is :passed)
-    == (not has_wall_past
+    == (too_long.are_absent()
       and is_fully_scanned(centered, ends, grid, limits)
       and is_within_limits(centered, spots, ends, grid, limits))
 
@@ -238,12 +211,9 @@ pub fn judge(
 
   findings =
     parallel.filled_by(grid.size(), patch => finding_at(centered, spots, grid, limits, patch))
-  is_too_long = has_wall_past
-    or is_over_a_ring_too_long(ends, grid)
-    or has_overhang(centered.survey, grid, limits, ends)
   has_gap = findings.any(finding => finding is :thin)
     or any patch in 0..grid.size() { is_unmeasured(centered, grid, patch) }
-    or is_too_long
+    or too_long.has_any()
     or limits.has_figure(ends, :too_close)
   has_fault = findings.any(finding => finding is :faulty(_))
     or centered.shapes.any(found => found is some(shape) and limits.is_too_oval(shape))
@@ -265,23 +235,13 @@ pub fn judge(
   })
 
   doubtful = if limits.is_quick_look() { count_doubtful(centered.survey, grid) } else { 0 }
-  Judgment { findings, flanks, doubtful, is_too_long, verdict }
+  Judgment { findings, flanks, doubtful, too_long, verdict }
 }
 
 spec fn is_fully_scanned(centered: Centered, measured: Ends?, grid: Grid, limits: Limits) -> Bool {
   survey = centered.survey
-  is_clear_below =
-    4 * survey.bottom_overhang / grid.sectors <= points_per_patch(survey, grid, limits, :bottom)
-  is_clear_above =
-    4 * survey.top_overhang / grid.sectors <= points_per_patch(survey, grid, limits, :top)
   centered.is_settled
-    and if measured is some(ends) {
-      are_decided(ends, limits)
-        and not (ends.length is some(length) and length.error > grid.ring_height())
-        and (is_clear_above or not grid.reaches_overhang_zone(:top, F32(ends.top_height)))
-    } else {
-      is_clear_below and is_clear_above
-    }
+    and if measured is some(ends) { are_decided(ends, limits) } else { true }
     and every patch in 0..grid.size() {
       if grid.is_required[patch] {
         has_enough_at(survey, grid, limits.min_points, patch)

@@ -12,7 +12,7 @@ pub fn work_list(inspection: Inspection) -> Text {
   work = work_for(inspection.judgment, inspection.plan.grid)
   reroll = oval_rows(inspection) + work.reroll.map(place => fault_row(inspection, place))
   var rescan = unmeasured_rows(inspection) + work.rescan.map(place => thin_row(inspection, place))
-  if inspection.judgment.is_too_long {
+  if inspection.judgment.too_long.has_any() {
     advice = if inspection.ends is none { "check --length and --base" } else { "check --length" }
     rescan.push(row("too long", "past the ends", "all around", advice))
   }

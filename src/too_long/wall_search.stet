@@ -4,11 +4,11 @@
 // past each end is cut into wedges, and each wedge into thin slices that are wall or aren't.
 import masks
 import parallel
-import ./cone { Cone }
-import ./gauge { Gauge, Readings }
-import ./grid { Grid }
-import ./points { Block }
-import ./rows { lanes, load_row, rows_for, rows_in_group }
+import ../cone { Cone }
+import ../gauge { Gauge, Readings }
+import ../grid { Grid }
+import ../points { Block }
+import ../rows { lanes, load_row, rows_for, rows_in_group }
 
 const tallest_shadow = 500.0
 
