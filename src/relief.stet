@@ -6,10 +6,10 @@
 import math { tau }
 import ./cells { Strip, cells_across }
 import ./medians { median, median_in_place, noise_of }
-import ./patterns { Pattern }
+import ./wide_dents/patterns { Pattern }
 import ./shape { Shape, fit_ring, smooth_enough }
 import ./survey { Mean }
-import ./wide_dents { without_wide_dents }
+import ./wide_dents/strip_fits { without_wide_dents }
 
 // A depth is positive outward, and NaN in a cell with no points.
 pub type Relief { pub readonly shape: Shape, pub readonly strips: List<List<F32>> }

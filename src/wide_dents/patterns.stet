@@ -3,67 +3,67 @@
 // Either can bend a strip's shape by as much as a dent is deep, and each can pass for the other.
 // Telling them apart takes a closer fit than a strip's noise allows, so that's done on the mean of
 // a ring's strips. Each strip then only adjusts what was found.
-import ./circuits { Circuit, at_places, circuit_of, places }
+import ./circuits { Circuit, at_spokes, circuit_of, spokes }
 import ./clearings { from_clear_ovals }
-import ./dent_fits { Dent, DentFit, guess_dents, most_dents }
-import ./medians { median }
-import ./shape { Shape, fit_ring }
-import ./survey { Mean }
+import ./ring_fits { FittedDent, RingFit, guess_dents, most_dents }
+import ../medians { median }
+import ../shape { Shape, fit_ring }
+import ../survey { Mean }
 
 // The oval is the one that the ring has without its dents.
-pub type Pattern { fit: DentFit, pub readonly oval: Shape }
+pub type Pattern { fit: RingFit, pub readonly oval: Shape }
 
 // Takes each strip's samples, in order of direction, and the variance of their noise.
 pub fn Pattern.of(strips: [[Mean]], variances: [F64]) -> Pattern? {
-  var sums = [0.0; places], counts = [0.0; places]
+  var sums = [0.0; spokes], counts = [0.0; spokes]
   for samples in strips {
-    for place, seen in at_places(samples) {
-      sums[place] += seen else continue
-      counts[place] += 1.0
+    for spoke, seen in at_spokes(samples) {
+      sums[spoke] += seen else continue
+      counts[spoke] += 1.0
     }
   }
 
   if counts.has(0.0) { return none }
-  variance = variances.sum() / F64(variances.size) * F64(places) / counts.sum()
-  fit = try explain(circuit_of(place => sums[place] / counts[place]), variance)
+  variance = variances.sum() / F64(variances.size) * F64(spokes) / counts.sum()
+  fit = try explain(circuit_of(spoke => sums[spoke] / counts[spoke]), variance)
   Pattern { oval: try fit_ring(fit.smoothed().map(sample => some(sample))), fit }
 }
 
 // Where a strip has no samples, it's taken to be like its ring.
 pub fn Pattern.taken_out_of(self, samples: [Mean]) -> List<Mean> {
-  (own, ring) = (at_places(samples), @fit.deviations)
-  differences = List.filled_by(places, place => own[place].map(seen => seen - F64(ring[place])))
+  (own, ring) = (at_spokes(samples), @fit.deviations)
+  differences = List.filled_by(spokes, spoke => own[spoke].map(seen => seen - F64(ring[spoke])))
   usual = median(differences.filter_map(difference => difference) + [0.0])
-  deviations = circuit_of(place => F64(ring[place]) + (differences[place] else usual))
-  DentFit.new(deviations, @fit.form).with_dents(@fit.dents).smoothed()
+  deviations = circuit_of(spoke => F64(ring[spoke]) + (differences[spoke] else usual))
+  RingFit.new(deviations, @fit.waviness).with_dents(@fit.dents).smoothed()
 }
 
 // A spot can miss a tenth of a dent's own height, which on the crest of a wave is a larger share
 // of its depth. Adding this to the wall makes it miss nearly as much of the crest.
-pub fn Pattern.crest_allowance(self) -> Dent? {
+pub fn Pattern.crest_allowance(self) -> FittedDent? {
   [dent] = @fit.dents else return none
   crest = @fit.wave_at(dent.bump.middle)
-  if crest * dent.height < 0.0 { Dent { ..dent, height: -0.08 * crest } } else { none }
+  if crest * dent.height < 0.0 { FittedDent { ..dent, height: -0.08 * crest } } else { none }
 }
 
 // In turns. A dent that's any wider is nearly all size and ovalness.
 const widest_reach = 180.0 / 720.0
 
 // Returns none unless several dents, or waves, explain nearly all that the noise doesn't.
-fn explain(deviations: Circuit, variance: F64) -> DentFit? {
-  (oval, noise) = (DentFit.new(deviations, :oval), F64(places) * variance)
+fn explain(deviations: Circuit, variance: F64) -> RingFit? {
+  (oval, noise) = (RingFit.new(deviations, :oval), F64(spokes) * variance)
   if not (oval.misfit > 3.0 * noise) { return none }
   close_enough = 1.5 * noise + 0.02 * oval.misfit
 
-  wavy = DentFit.new(deviations, :wavy)
-  var fits: List<DentFit> = [wavy, wavy.with_dents(guess_dents(wavy.rest, 1))]
+  wavy = RingFit.new(deviations, :wavy)
+  var fits: List<RingFit> = [wavy, wavy.with_dents(guess_dents(wavy.rest, 1))]
 
   // A strip finds a lone dent by itself.
   guesses = from_clear_ovals(oval.rest).map(distances => guess_dents(distances, most_dents))
   lone = oval.with_dents((try guesses.first())[..1], widest_reach)
   if lone.misfit > close_enough {
     // Dents can mimic gentle ripples, and would be far deeper.
-    to_beat = min(close_enough, DentFit.new(deviations, :rippled).misfit - 16.0 * variance)
+    to_beat = min(close_enough, RingFit.new(deviations, :rippled).misfit - 16.0 * variance)
     for dents in guesses {
       for count in reverse 2..=most_dents {
         fit = oval.with_dents(dents[..count])
@@ -79,6 +79,6 @@ fn explain(deviations: Circuit, variance: F64) -> DentFit? {
 }
 
 // Each figure that's fitted has to explain clearly more than noise would let it.
-fn cost(fit: DentFit, variance: F64) -> F64 {
-  fit.misfit + 4.0 * F64(fit.form.wave_count + 3 * fit.dents.size) * variance
+fn cost(fit: RingFit, variance: F64) -> F64 {
+  fit.misfit + 4.0 * F64(fit.waviness.wave_count + 3 * fit.dents.size) * variance
 }

@@ -1,10 +1,10 @@
 import random
-import ./made_up { Wave, cos, height_of }
+import ../made_up { Dent, Wave, cos, height_of }
 
 const oval = Shape { size: 1.0, shift_0: 2.0, shift_90: -1.0, oval_0: 3.0, oval_45: 0.5 }
 
-fn dent_at(degrees: F64, depth: F64, span_degrees: F64 = 45.0) -> made_up.Dent {
-  made_up.Dent { depth, height: 0.0, degrees, length: 1.0, span_degrees }
+fn dent_at(degrees: F64, depth: F64, span_degrees: F64 = 45.0) -> Dent {
+  Dent { depth, height: 0.0, degrees, length: 1.0, span_degrees }
 }
 
 // A sample for every 2 degrees, from `first` on.

@@ -1,6 +1,6 @@
 import random
 import ./bumps { Bump }
-import ./made_up { Dent, cos }
+import ../made_up { Dent, cos }
 
 // A sample for every 4 degrees, apart from a door that begins at 0.
 fn around(door: Int, deviation_at: fn(F64) -> F64) -> List<Mean> {
@@ -38,13 +38,13 @@ test "gentle lobes aren't taken for deep dents" {
 }
 
 // The plain version of the search tries one bump at a time, and remembers nothing.
-fn Fit.best_bump(self, samples: [Mean], least_gain: F64) -> Bump? {
+fn StripFit.best_bump(self, samples: [Mean], least_gain: F64) -> Bump? {
   var best: Bump? = none, best_gain = least_gain
   for width in [50.0, 44.0, 38.0, 32.0, 24.0, 18.0, 12.0] {
     // They're tried a sixteenth of their width apart.
-    places = (16.0 * 360.0 / width).round().to_int() else panic("a width is positive")
-    for place in 0..places {
-      bump = Bump { middle: F64(place) / F64(places), reach: width / 720.0 }
+    count = (16.0 * 360.0 / width).round().to_int() else panic("a width is positive")
+    for index in 0..count {
+      bump = Bump { middle: F64(index) / F64(count), reach: width / 720.0 }
       if @gain(samples, bump) is some(gain) and gain > best_gain {
         (best, best_gain) = (bump, gain)
       }
@@ -56,7 +56,7 @@ fn Fit.best_bump(self, samples: [Mean], least_gain: F64) -> Bump? {
 
 // How much less the misfit would be with a bump added. Returns none if too little of the bump is
 // among the samples to tell its depth.
-fn Fit.gain(self, samples: [Mean], bump: Bump) -> F64? {
+fn StripFit.gain(self, samples: [Mean], bump: Bump) -> F64? {
   start = (bump.middle - 0.99 * bump.reach).floor_mod(1.0)
   first = samples.partition_point(sample => sample.direction < start)
   var peak = 0.0, square = 0.0, along_rest = 0.0, along_units = [0.0; 5 + most_dents]
@@ -89,7 +89,7 @@ test "the search finds the same bumps as the plain version, with the same gains"
     .sorted_by(direction => direction)
     .map(direction => Mean { deviation: rng.normal(), direction })
 
-  var fit = Fit { rest: Curve.smooth(samples.map(sample => sample.deviation)) }
+  var fit = StripFit { rest: Curve.smooth(samples.map(sample => sample.deviation)) }
   var search = Search.new(samples.map(sample => sample.direction))
   fit.add(Curve.smooth(List.filled(samples.size, 1.0)))
   for _ in 0..6 {

@@ -1,87 +1,97 @@
 // Fits a few smooth dents to a circuit, along with the wall that they're in, by least squares.
 import ./bumps { Bump }
-import ./circuits { Circuit, Form, add, circuit_of, directions, dot, places }
-import ./equations { Equations }
-import ./survey { Mean }
+import ./circuits { Circuit, Waviness, add, circuit_of, directions, dot, spokes }
+import ../equations { Equations }
+import ../survey { Mean }
 
 pub const most_dents = 4
 
 // The height is in millimeters, and negative for a dent.
-pub data Dent { bump: Bump, height: F64 }
+pub data FittedDent { bump: Bump, height: F64 }
 
 // In turns. A bump of 50 degrees is a dent of 45, and a strip's samples widen it a little.
 const least_reach = 10.0 / 720.0
 const most_reach = 52.0 / 720.0
 
 // `rest` is what the dents and the wall leave, and the misfit is its sum of squares.
-pub data DentFit { deviations: Circuit, form: Form, dents: List<Dent>, rest: Circuit, misfit: F64 }
-
-pub simd fn DentFit.new(deviations: Circuit, form: Form, take dents: List<Dent> = []) -> DentFit {
-  rest = form.rest_of(without(dents, deviations))
-  DentFit { deviations, form, dents, rest, misfit: dot(rest, rest) }
+pub data RingFit {
+  deviations: Circuit,
+  waviness: Waviness,
+  dents: List<FittedDent>,
+  rest: Circuit,
+  misfit: F64,
 }
 
-inline fn without(dents: [Dent], deviations: Circuit) -> Circuit {
+pub simd fn RingFit.new(
+  deviations: Circuit,
+  waviness: Waviness,
+  take dents: List<FittedDent> = [],
+) -> RingFit {
+  rest = waviness.rest_of(without(dents, deviations))
+  RingFit { deviations, waviness, dents, rest, misfit: dot(rest, rest) }
+}
+
+inline fn without(dents: [FittedDent], deviations: Circuit) -> Circuit {
   var undented = deviations
   for dent in dents { add(edit undented, curves_of(dent.bump)[0], -dent.height) }
   undented
 }
 
 // The deviations as they would be with no dents and no waves.
-pub fn DentFit.smoothed(self) -> List<Mean> {
+pub fn RingFit.smoothed(self) -> List<Mean> {
   undented = without(@dents, @deviations)
-  from_oval = Form.oval.rest_of(undented)
-  List.filled_by(places, place => Mean {
-    deviation: F64(undented[place] - from_oval[place] + @rest[place]),
-    direction: directions[place],
+  from_oval = Waviness.oval.rest_of(undented)
+  List.filled_by(spokes, spoke => Mean {
+    deviation: F64(undented[spoke] - from_oval[spoke] + @rest[spoke]),
+    direction: directions[spoke],
   })
 }
 
 // How far the wall's waves are from its oval, in a direction from 0 to 1.
-pub fn DentFit.wave_at(self, direction: F64) -> F64 {
-  place = (direction * F64(places)).round().to_int_clamped(0, places) % places
-  F64(Form.oval.rest_of(without(@dents, @deviations))[place] - @rest[place])
+pub fn RingFit.wave_at(self, direction: F64) -> F64 {
+  spoke = (direction * F64(spokes)).round().to_int_clamped(0, spokes) % spokes
+  F64(Waviness.oval.rest_of(without(@dents, @deviations))[spoke] - @rest[spoke])
 }
 
-const turns: Circuit = circuit_of(place => directions[place])
+const turns: Circuit = circuit_of(spoke => directions[spoke])
 
 // A bump, and how it changes as its middle moves and its reach grows, each by that reach.
 simd fn curves_of(bump: Bump) -> [Circuit; 3] {
-  var values = [F32(0); places], moving = [F32(0); places], growing = [F32(0); places]
+  var values = [F32(0); spokes], moving = [F32(0); spokes], growing = [F32(0); spokes]
   (middle, per_turn) = (F32(bump.middle), F32(1.0 / bump.reach))
-  for place in 0..places {
-    away = turns[place] - middle
+  for spoke in 0..spokes {
+    away = turns[spoke] - middle
     to_rim = (away - away.round_half_even()) * per_turn
     inside = if to_rim * to_rim < 1.0 { 1.0 - to_rim * to_rim } else { 0.0 }
-    values[place] = inside * inside * inside
-    moving[place] = 6.0 * inside * inside * to_rim
-    growing[place] = 6.0 * inside * inside * to_rim * to_rim
+    values[spoke] = inside * inside * inside
+    moving[spoke] = 6.0 * inside * inside * to_rim
+    growing[spoke] = 6.0 * inside * inside * to_rim * to_rim
   }
 
   [values, moving, growing]
 }
 
-// Puts a dent at each of the places that are furthest from some oval, as wide as it is there.
-pub fn guess_dents(distances: Circuit, count: Size) -> List<Dent> {
+// Puts a dent at each of the spokes that are furthest from some oval, as wide as it is there.
+pub fn guess_dents(distances: Circuit, count: Size) -> List<FittedDent> {
   var left = copy distances
   List.filled_by(count, _ => {
-    middle = left.find_max_by(distance => distance.abs()) else panic("there are places")
+    middle = left.find_max_by(distance => distance.abs()) else panic("there are spokes")
     height = left[middle]
     var width = 1
-    for step in [1, places - 1] {
-      for away in 1..places / 4 {
-        if left[(middle + away * step) % places] * height <= height * height / 2.0 { break }
+    for step in [1, spokes - 1] {
+      for away in 1..spokes / 4 {
+        if left[(middle + away * step) % spokes] * height <= height * height / 2.0 { break }
         width += 1
       }
     }
 
     bump = Bump {
       middle: directions[middle],
-      reach: (1.1 * F64(width) / F64(places)).clamp(least_reach, most_reach),
+      reach: (1.1 * F64(width) / F64(spokes)).clamp(least_reach, most_reach),
     }
 
     add(edit left, curves_of(bump)[0], F64(-height))
-    Dent { bump, height: F64(height) }
+    FittedDent { bump, height: F64(height) }
   })
 }
 
@@ -90,8 +100,8 @@ const most_steps = 8
 
 // Starts from these dents, and adjusts their heights, middles and widths together, by the
 // Levenberg-Marquardt method.
-pub fn DentFit.with_dents(self, dents: [Dent], widest: F64 = most_reach) -> DentFit {
-  var fit = DentFit.new(@deviations, @form, dents), damping = 0.001
+pub fn RingFit.with_dents(self, dents: [FittedDent], widest: F64 = most_reach) -> RingFit {
+  var fit = RingFit.new(@deviations, @waviness, dents), damping = 0.001
   for _ in 0..most_steps {
     next = fit.stepped(damping, widest)
     if not (next.misfit <= fit.misfit) {
@@ -107,10 +117,10 @@ pub fn DentFit.with_dents(self, dents: [Dent], widest: F64 = most_reach) -> Dent
   fit
 }
 
-simd fn DentFit.stepped(self, damping: F64, widest: F64) -> DentFit {
-  var curves = [[F32(0); places]; 3 * most_dents]
+simd fn RingFit.stepped(self, damping: F64, widest: F64) -> RingFit {
+  var curves = [[F32(0); spokes]; 3 * most_dents]
   for i, dent in @dents {
-    for k, curve in curves_of(dent.bump) { curves[3 * i + k] = @form.rest_of(curve) }
+    for k, curve in curves_of(dent.bump) { curves[3 * i + k] = @waviness.rest_of(curve) }
 
     // A width that's pushing against a limit stays as it is.
     is_growing = dot(curves[3 * i + 2], @rest) * dent.height > 0.0
@@ -130,8 +140,8 @@ simd fn DentFit.stepped(self, damping: F64, widest: F64) -> DentFit {
 
   for i, edit row in rows { row[i] += damping }
   changes = Equations { rows, sums }.solve()
-  DentFit.new(@deviations, @form, List.filled_by(@dents.size, i => {
-    Dent { bump: Bump { middle, reach }, height: last_height } = @dents[i]
+  RingFit.new(@deviations, @waviness, List.filled_by(@dents.size, i => {
+    FittedDent { bump: Bump { middle, reach }, height: last_height } = @dents[i]
     height = last_height + changes[3 * i]
     (move, growth) = (changes[3 * i + 1] / height, changes[3 * i + 2] / height)
     if not (move + growth).is_finite() { return @dents[i] }
@@ -140,6 +150,6 @@ simd fn DentFit.stepped(self, damping: F64, widest: F64) -> DentFit {
       reach: (reach * (1.0 + growth.clamp(-0.5, 0.5))).clamp(least_reach, widest),
     }
 
-    Dent { bump, height }
+    FittedDent { bump, height }
   }))
 }

@@ -6,14 +6,14 @@
 // time.
 import math { tau }
 import ./bumps { Search }
-import ./survey { Mean }
+import ../survey { Mean }
 
 const most_dents = 4
 
 // Returns none unless a few dents explain what a shape can't. The samples are in order of
 // direction, and `variance` is that of their noise.
 pub fn without_wide_dents(samples: [Mean], variance: F64) -> List<Mean>? {
-  var fit = Fit { rest: Curve.smooth(samples.map(sample => sample.deviation)) }
+  var fit = StripFit { rest: Curve.smooth(samples.map(sample => sample.deviation)) }
   fit.add(Curve.smooth(List.filled(samples.size, 1.0)))
   for times in 1..=2 { fit.add_wave(samples, times) }
   undented_misfit = fit.misfit()
@@ -65,11 +65,11 @@ fn Curve.remove_part_along(edit self, unit: Curve) {
 
 // Least squares by the Gram-Schmidt process. `units` are the curves that were added, made
 // orthonormal, and `rest` is what they leave of the samples.
-data Fit { units: List<Curve> = [], rest: Curve }
+data StripFit { units: List<Curve> = [], rest: Curve }
 
-fn Fit.misfit(self) -> F64 { dot(@rest.values, @rest.values) }
+fn StripFit.misfit(self) -> F64 { dot(@rest.values, @rest.values) }
 
-fn Fit.add(edit self, take curve: Curve) {
+fn StripFit.add(edit self, take curve: Curve) {
   for unit in @units { curve.remove_part_along(unit) }
   length = dot(curve.values, curve.values).sqrt()
   for edit value in curve.values { value /= length }
@@ -79,14 +79,14 @@ fn Fit.add(edit self, take curve: Curve) {
 }
 
 // Adds a wave that rises and falls this many times in a turn, starting anywhere.
-fn Fit.add_wave(edit self, samples: [Mean], times: Int) {
+fn StripFit.add_wave(edit self, samples: [Mean], times: Int) {
   angles = samples.map(sample => F64(times) * tau * sample.direction)
   @add(Curve.smooth(angles.map(angle => angle.cos())))
   @add(Curve.smooth(angles.map(angle => angle.sin())))
 }
 
 // For each sample, this has the last n - 1 units and then the rest.
-fn Fit.newest<n>(self) -> List<[F64; n]> {
+fn StripFit.newest<n>(self) -> List<[F64; n]> {
   var samples = @rest.values.map(value => [value; n])
   for k, unit in @units.last_items(n - 1) {
     for i, edit sample in samples { sample[k] = unit.values[i] }

@@ -25,11 +25,11 @@ const batches: List<Batch> = widths.flat_map(width => batches_of(width))
 
 // Bumps are tried a sixteenth of their width apart. The last is repeated to fill its batch.
 fn batches_of(width: F64) -> List<Batch> {
-  places = (16.0 * 360.0 / width).round().to_int() else panic("a width is positive")
-  List.filled_by(places.ceil_div(lanes), index => {
+  count = (16.0 * 360.0 / width).round().to_int() else panic("a width is positive")
+  List.filled_by(count.ceil_div(lanes), index => {
     var batch = Batch { reach: width / 720.0 }
     for k in 0..lanes {
-      batch.middles[k] = F64(min(index * lanes + k, places - 1)) / F64(places)
+      batch.middles[k] = F64(min(index * lanes + k, count - 1)) / F64(count)
       batch.starts[k] = (batch.middles[k] - 0.99 * batch.reach).floor_mod(1.0)
     }
 

@@ -3,18 +3,18 @@
 // Dents that lie side by side can pass for bulges between them, on quite another oval, so finding
 // them one at a time goes astray. But four of them leave half of the wall clear, and that's all on
 // the true oval. So every layout of the arcs is tried, in all of its turns at once.
-import ./circuits { Circuit, add, circuit_of, places, waves }
-import ./equations { Equations }
+import ./circuits { Circuit, add, circuit_of, spokes, waves }
+import ../equations { Equations }
 
 // Arcs begin at one of this many steps around the circuit.
 const steps = 32
-const places_in_a_step = places / steps
+const spokes_in_a_step = spokes / steps
 const steps_in_an_arc = steps / 8
 
 const terms = 5
 
 // The first arc begins at step 0, and comes after the widest gap. `inverse` is that of the normal
-// equations for the places between the arcs.
+// equations for the spokes between the arcs.
 data Layout { starts: [Size; 4], inverse: [[F32; terms]; terms] }
 
 const layouts: List<Layout> = all_layouts()
@@ -37,10 +37,10 @@ fn all_layouts() -> List<Layout> {
 
 fn Layout.new(starts: [Size; 4]) -> Layout {
   var equations = Equations.new<terms>(), inverse = [[F32(0); terms]; terms]
-  for place in 0..places {
-    if starts.any(start => start <= place / places_in_a_step < start + steps_in_an_arc) { continue }
+  for spoke in 0..spokes {
+    if starts.any(start => start <= spoke / spokes_in_a_step < start + steps_in_an_arc) { continue }
     var values = [0.0; terms]
-    for term, edit value in values { value = F64(waves[term][place]) }
+    for term, edit value in values { value = F64(waves[term][spoke]) }
     equations.add(values, 0.0)
   }
 
@@ -76,7 +76,7 @@ pub fn from_clear_ovals(rest: Circuit) -> List<Circuit> {
 
 fn from_oval(rest: Circuit, arcs: [Sums], layout: Layout, turn: Int) -> Circuit {
   Layout { starts, inverse } = layout
-  var correction = [F32(0); places]
+  var correction = [F32(0); spokes]
   for term, row in inverse {
     for column, entry in row {
       left_out = starts.sum(start => arcs[start][column][turn])
@@ -84,25 +84,25 @@ fn from_oval(rest: Circuit, arcs: [Sums], layout: Layout, turn: Int) -> Circuit 
     }
   }
 
-  circuit_of(place => {
-    F64(rest[place] + correction[(place - turn * places_in_a_step).floor_mod(places)])
+  circuit_of(spoke => {
+    F64(rest[spoke] + correction[(spoke - turn * spokes_in_a_step).floor_mod(spokes)])
   })
 }
 
 // Returns those of the arc that begins at each step.
 simd fn arc_sums(rest: Circuit) -> List<Sums> {
-  turned = List.filled_by(places, place => {
+  turned = List.filled_by(spokes, spoke => {
     var row = [F32(0); steps]
-    for turn in 0..steps { row[turn] = rest[(place + turn * places_in_a_step) % places] }
+    for turn in 0..steps { row[turn] = rest[(spoke + turn * spokes_in_a_step) % spokes] }
     row
   })
 
   var arcs = List.filled(steps - steps_in_an_arc + 1, [[F32(0); steps]; terms + 1])
   for start, edit sums in arcs {
-    for place in start * places_in_a_step..(start + steps_in_an_arc) * places_in_a_step {
-      row = turned[place]
+    for spoke in start * spokes_in_a_step..(start + steps_in_an_arc) * spokes_in_a_step {
+      row = turned[spoke]
       for term in 0..terms {
-        wave = waves[term][place]
+        wave = waves[term][spoke]
         for turn in 0..steps { sums[term][turn] += wave * row[turn] }
       }
 
