@@ -3,6 +3,7 @@
 // Dents that lie side by side can pass for bulges between them, on quite another oval, so finding
 // them one at a time goes astray. But four of them leave half of the wall clear, and that's all on
 // the true oval. So every layout of the arcs is tried, in all of its turns at once.
+import ./bumps { most_dents }
 import ./circuits { Circuit, add, circuit_of, spokes, waves }
 import ../equations { Equations }
 
@@ -15,12 +16,12 @@ const terms = 5
 
 // The first arc begins at step 0, and comes after the widest gap. `inverse` is that of the normal
 // equations for the spokes between the arcs.
-data Layout { starts: [Size; 4], inverse: [[F32; terms]; terms] }
+data Layout { starts: [Size; most_dents], inverse: [[F32; terms]; terms] }
 
 const layouts: List<Layout> = all_layouts()
 
 fn all_layouts() -> List<Layout> {
-  (arc, clear) = (steps_in_an_arc, steps - 4 * steps_in_an_arc)
+  (arc, clear) = (steps_in_an_arc, steps - most_dents * steps_in_an_arc)
   var found = List<Layout>()
   for a in 0..clear {
     for b in 0..clear {
@@ -35,7 +36,7 @@ fn all_layouts() -> List<Layout> {
   found
 }
 
-fn Layout.new(starts: [Size; 4]) -> Layout {
+fn Layout.new(starts: [Size; most_dents]) -> Layout {
   var equations = Equations.new<terms>(), inverse = [[F32(0); terms]; terms]
   for spoke in 0..spokes {
     if starts.any(start => start <= spoke / spokes_in_a_step < start + steps_in_an_arc) { continue }

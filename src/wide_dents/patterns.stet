@@ -3,9 +3,10 @@
 // Either can bend a strip's shape by as much as a dent is deep, and each can pass for the other.
 // Telling them apart takes a closer fit than a strip's noise allows, so that's done on the mean of
 // a ring's strips. Each strip then only adjusts what was found.
+import ./bumps { most_dents, reach_of }
 import ./circuits { Circuit, at_spokes, circuit_of, spokes }
 import ./clearings { from_clear_ovals }
-import ./ring_fits { FittedDent, RingFit, guess_dents, most_dents }
+import ./ring_fits { FittedDent, RingFit, guess_dents }
 import ../medians { median }
 import ../shape { Shape, fit_ring }
 import ../survey { Mean }
@@ -46,8 +47,8 @@ pub fn Pattern.crest_allowance(self) -> FittedDent? {
   if crest * dent.height < 0.0 { FittedDent { ..dent, height: -0.08 * crest } } else { none }
 }
 
-// In turns. A dent that's any wider is nearly all size and ovalness.
-const widest_reach = 180.0 / 720.0
+// A dent that's any wider is nearly all size and ovalness.
+const widest_reach = reach_of(180.0)
 
 // Returns none unless several dents, or waves, explain nearly all that the noise doesn't.
 fn explain(deviations: Circuit, variance: F64) -> RingFit? {

@@ -1,17 +1,15 @@
 // Fits a few smooth dents to a circuit, along with the wall that they're in, by least squares.
-import ./bumps { Bump }
+import ./bumps { Bump, bump_curve, most_dents, reach_of }
 import ./circuits { Circuit, Waviness, add, circuit_of, directions, dot, spokes }
 import ../equations { Equations }
 import ../survey { Mean }
 
-pub const most_dents = 4
-
 // The height is in millimeters, and negative for a dent.
 pub data FittedDent { bump: Bump, height: F64 }
 
-// In turns. A bump of 50 degrees is a dent of 45, and a strip's samples widen it a little.
-const least_reach = 10.0 / 720.0
-const most_reach = 52.0 / 720.0
+// The widest is a dent of 45 degrees, which a strip's samples widen a little.
+const least_reach = reach_of(10.0)
+const most_reach = reach_of(52.0)
 
 // `rest` is what the dents and the wall leave, and the misfit is its sum of squares.
 pub data RingFit {
@@ -62,10 +60,8 @@ simd fn curves_of(bump: Bump) -> [Circuit; 3] {
   for spoke in 0..spokes {
     away = turns[spoke] - middle
     to_rim = (away - away.round_half_even()) * per_turn
-    inside = if to_rim * to_rim < 1.0 { 1.0 - to_rim * to_rim } else { 0.0 }
-    values[spoke] = inside * inside * inside
-    moving[spoke] = 6.0 * inside * inside * to_rim
-    growing[spoke] = 6.0 * inside * inside * to_rim * to_rim
+    (height, fall) = bump_curve(to_rim)
+    (values[spoke], moving[spoke], growing[spoke]) = (height, fall, fall * to_rim)
   }
 
   [values, moving, growing]

@@ -5,10 +5,9 @@
 // fitted together with the shape, by least squares, adding the one that explains the most each
 // time.
 import math { tau }
-import ./bumps { Search }
+import ./bump_search { Search }
+import ./bumps { most_dents }
 import ../survey { Mean }
-
-const most_dents = 4
 
 // Returns none unless a few dents explain what a shape can't. The samples are in order of
 // direction, and `variance` is that of their noise.

@@ -44,7 +44,7 @@ fn StripFit.best_bump(self, samples: [Mean], least_gain: F64) -> Bump? {
     // They're tried a sixteenth of their width apart.
     count = (16.0 * 360.0 / width).round().to_int() else panic("a width is positive")
     for index in 0..count {
-      bump = Bump { middle: F64(index) / F64(count), reach: width / 720.0 }
+      bump = Bump { middle: F64(index) / F64(count), reach: width / 2.0 / 360.0 }
       if @gain(samples, bump) is some(gain) and gain > best_gain {
         (best, best_gain) = (bump, gain)
       }
