@@ -6,10 +6,9 @@
 import math { tau }
 import ./cells { Strip, cells_across }
 import ./medians { median, median_in_place, noise_of }
-import ./wide_dents/patterns { Pattern }
 import ./shape { Shape, fit_ring, smooth_enough }
 import ./survey { Mean }
-import ./wide_dents/strip_fits { without_wide_dents }
+import ./wide_dents/fitters { Fitter }
 
 // A depth is positive outward, and NaN in a cell with no points.
 pub type Relief { pub readonly shape: Shape, pub readonly strips: List<List<F32>> }
@@ -29,7 +28,7 @@ pub fn Relief.new(strips: [Strip], shape: Shape) -> Relief {
 
   // Noise can pass for a shallow dent in a strip, so half of them have to agree.
   agreeing =
-    changes.count(change => change.has_wide_dents and is_beyond_noise(on_average, change.noise))
+    changes.count(change => change.had_dents_or_waves and is_beyond_noise(on_average, change.noise))
   was_bent = 2 * agreeing >= strips.size
   var depths = List<List<F32>>()
   for map in take maps { depths.push(take map.depths) }
@@ -42,24 +41,20 @@ fn map_strips(strips: [Strip], shape: Shape) -> List<StripMap> {
   var rests = strips.map(strip => Rest.new(strip, shape))
   sampled = List.filled_by(strips.size, i => Samples.of(strips[i], rests[i].deviations))
   seen = sampled.filter_map(samples => samples)
-  pattern =
-    Pattern.of(seen.map(samples => samples.means[..]), seen.map(samples => samples.variance))
-  allowance = pattern?.crest_allowance()
+  fitter =
+    Fitter.for_ring(seen.map(samples => samples.means[..]), seen.map(samples => samples.variance))
 
-  List.filled_by(strips.size, i => {
-    edit rest = rests[i]
-    change = if sampled[i] is some(samples) { change_in(samples, pattern) } else { none }
-    if (change?.shape else pattern?.oval) is some(own) { rest.take_out(own) }
-    if allowance is some(dent) {
-      for cell, direction in strips[i].directions {
-        rest.deviations[cell] += dent.height * dent.bump.at(direction)
-      }
-    }
+  List.filled_by(strips.size, i => map_strip(strips[i], edit rests[i], sampled[i], fitter))
+}
 
-    var depths = List.filled(strips[i].width, F32.nan())
-    for cell, column in strips[i].columns { depths[column] = F32(rest.deviations[cell]) }
-    StripMap { depths, change }
-  })
+fn map_strip(strip: Strip, edit rest: Rest, sampled: Samples?, fitter: Fitter) -> StripMap {
+  change = if sampled is some(samples) { change_in(samples, fitter) } else { none }
+  if (change?.shape else fitter.fallback_shape()) is some(own) { rest.take_out(own) }
+  fitter.allow_for_crest(strip.directions, edit rest.deviations)
+
+  var depths = List.filled(strip.width, F32.nan())
+  for cell, column in strip.columns { depths[column] = F32(rest.deviations[cell]) }
+  StripMap { depths, change }
 }
 
 // What's left of a strip's deviations, with the cosine and the sine of each one's direction.
@@ -157,15 +152,15 @@ fn Samples.of(strip: Strip, deviations: [F64]) -> Samples? {
   Samples { means, noise, variance: noise * noise / F64(stride) }
 }
 
-// What a strip's shape has more than its ring's.
-data Change { shape: Shape, has_wide_dents: Bool, noise: F64 }
+// What a strip's shape has more than its ring's, once any wide dents or waves are taken out.
+data Change { shape: Shape, had_dents_or_waves: Bool, noise: F64 }
 
-fn change_in(samples: Samples, pattern: Pattern?) -> Change? {
+fn change_in(samples: Samples, fitter: Fitter) -> Change? {
   Samples { means, noise, variance } = samples
-  undented = pattern?.taken_out_of(means) else without_wide_dents(means, variance)
+  smoothed = fitter.smoothed(means, variance)
   Change {
-    has_wide_dents: undented is not none,
+    had_dents_or_waves: smoothed is not none,
     noise,
-    shape: try fit_ring((undented else means).map(sample => some(sample))),
+    shape: try fit_ring((smoothed else means).map(sample => some(sample))),
   }
 }

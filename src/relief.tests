@@ -7,6 +7,8 @@ import ./made_up { Dent, Setup, blocks, can, cos }
 import ./medians { median }
 import ./shape { ring_shapes }
 import ./survey { Bands, survey_scan }
+import ./wide_dents/patterns { Pattern }
+import ./wide_dents/strip_fits { without_wide_dents }
 
 // Returns the shape that's fitted to the patches of the can's lower half, and that ring's relief.
 fn lower_ring(wall: fn(F64, F64) -> F64?) -> (Shape, Relief) {
@@ -89,7 +91,7 @@ fn plain_depths(cells: [Mean?]) -> List<Mean?> {
   pattern = Pattern.of([means], [variance])
   undented = pattern?.taken_out_of(means) else without_wide_dents(means, variance) else means
   depths = minus(cells, fit_ring(undented.map(sample => some(sample))) else Shape {})
-  allowance = pattern?.crest_allowance() else return depths
+  allowance = pattern?.crest_allowance else return depths
   depths.map(cell => cell.map(mean => {
     Mean {
       ..mean,

@@ -12,7 +12,11 @@ import ../shape { Shape, fit_ring }
 import ../survey { Mean }
 
 // The oval is the one that the ring has without its dents.
-pub type Pattern { fit: RingFit, pub readonly oval: Shape }
+pub type Pattern {
+  fit: RingFit,
+  pub readonly oval: Shape,
+  pub readonly crest_allowance: FittedDent?,
+}
 
 // Takes each strip's samples, in order of direction, and the variance of their noise.
 pub fn Pattern.of(strips: [[Mean]], variances: [F64]) -> Pattern? {
@@ -27,7 +31,8 @@ pub fn Pattern.of(strips: [[Mean]], variances: [F64]) -> Pattern? {
   if counts.has(0.0) { return none }
   variance = variances.sum() / F64(variances.size) * F64(spokes) / counts.sum()
   fit = try explain(circuit_of(spoke => sums[spoke] / counts[spoke]), variance)
-  Pattern { oval: try fit_ring(fit.smoothed().map(sample => some(sample))), fit }
+  oval = try fit_ring(fit.smoothed().map(sample => some(sample)))
+  Pattern { crest_allowance: crest_allowance_for(fit), oval, fit }
 }
 
 // Where a strip has no samples, it's taken to be like its ring.
@@ -41,9 +46,9 @@ pub fn Pattern.taken_out_of(self, samples: [Mean]) -> List<Mean> {
 
 // A spot can miss a tenth of a dent's own height, which on the crest of a wave is a larger share
 // of its depth. Adding this to the wall makes it miss nearly as much of the crest.
-pub fn Pattern.crest_allowance(self) -> FittedDent? {
-  [dent] = @fit.dents else return none
-  crest = @fit.wave_at(dent.bump.middle)
+fn crest_allowance_for(fit: RingFit) -> FittedDent? {
+  [dent] = fit.dents else return none
+  crest = fit.wave_at(dent.bump.middle)
   if crest * dent.height < 0.0 { FittedDent { ..dent, height: -0.08 * crest } } else { none }
 }
 

@@ -1,9 +1,7 @@
-// Takes wide, smooth dents out of the deviations around a section, before a shape is fitted.
+// Takes wide, smooth dents out of one strip's samples.
 //
-// A shape bends into such a dent, by over half its depth if the dent is shallow or beside a door.
-// No sample then misses the shape by much, so weighting them doesn't help. Instead, dents are
-// fitted together with the shape, by least squares, adding the one that explains the most each
-// time.
+// They're fitted together with the strip's shape, by least squares, adding the one that explains
+// the most each time.
 import math { tau }
 import ./bump_search { Search }
 import ./bumps { most_dents }
