@@ -55,11 +55,23 @@ fn crest_allowance_for(fit: RingFit) -> FittedDent? {
 // A dent that's any wider is nearly all size and ovalness.
 const widest_reach = reach_of(180.0)
 
+// These are in multiples of the misfit that noise alone would leave.
+const worth_explaining = 3.0
+const room_for_noise = 1.5
+
+// These are shares of the plain oval's misfit, since even with no noise a dent isn't quite a bump.
+const room_for_form = 0.02
+const lead_over_lone_dent = 0.002
+
+// These are in variances. Fitting one more figure to noise gains about one.
+const lead_over_ripples = 16.0
+const cost_of_a_figure = 4.0
+
 // Returns none unless several dents, or waves, explain nearly all that the noise doesn't.
 fn explain(deviations: Circuit, variance: F64) -> RingFit? {
   (oval, noise) = (RingFit.new(deviations, :oval), F64(spokes) * variance)
-  if not (oval.misfit > 3.0 * noise) { return none }
-  close_enough = 1.5 * noise + 0.02 * oval.misfit
+  if not (oval.misfit > worth_explaining * noise) { return none }
+  close_enough = room_for_noise * noise + room_for_form * oval.misfit
 
   wavy = RingFit.new(deviations, :wavy)
   var fits: List<RingFit> = [wavy, wavy.with_dents(guess_dents(wavy.rest, 1))]
@@ -69,7 +81,8 @@ fn explain(deviations: Circuit, variance: F64) -> RingFit? {
   lone = oval.with_dents((try guesses.first())[..1], widest_reach)
   if lone.misfit > close_enough {
     // Dents can mimic gentle ripples, and would be far deeper.
-    to_beat = min(close_enough, RingFit.new(deviations, :rippled).misfit - 16.0 * variance)
+    rippled = RingFit.new(deviations, :rippled)
+    to_beat = min(close_enough, rippled.misfit - lead_over_ripples * variance)
     for dents in guesses {
       for count in reverse 2..=most_dents {
         fit = oval.with_dents(dents[..count])
@@ -81,10 +94,11 @@ fn explain(deviations: Circuit, variance: F64) -> RingFit? {
 
   // Waves can mimic one very wide dent, and would be shallower.
   best = try fits.filter(fit => fit.misfit <= close_enough).min_by(fit => cost(fit, variance))
-  if cost(best, variance) + 0.002 * oval.misfit < cost(lone, variance) { best } else { none }
+  lead = lead_over_lone_dent * oval.misfit
+  if cost(best, variance) + lead < cost(lone, variance) { best } else { none }
 }
 
-// Each figure that's fitted has to explain clearly more than noise would let it.
+// Each figure that's fitted has to explain clearly more than noise would let it. A dent has three.
 fn cost(fit: RingFit, variance: F64) -> F64 {
-  fit.misfit + 4.0 * F64(fit.waviness.wave_count + 3 * fit.dents.size) * variance
+  fit.misfit + cost_of_a_figure * F64(fit.waviness.wave_count + 3 * fit.dents.size) * variance
 }
