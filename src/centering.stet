@@ -3,8 +3,7 @@
 // Each round measures every point, finds each ring's shape, and moves the line to the one that best
 // fits the rings' centers. Size, ovalness and dents are already split off, so they don't pull on
 // it.
-import ./cone { CenterLine, Cone }
-import ./first_guess { rough_reach }
+import ./cone { CenterLine, Cone, rough_reach }
 import ./gauge { Gauge }
 import ./grid { Grid }
 import ./points { Block }

@@ -11,6 +11,12 @@ pub fn Cone.radius_at(self, height: F64) -> F64 {
   (@bottom_diameter + (@top_diameter - @bottom_diameter) * height / @length) / 2.0
 }
 
+// How far the wall may be from the cone on a guessed line.
+pub fn rough_reach(cone: Cone) -> F64 { 0.025 * max(cone.bottom_diameter, cone.top_diameter) }
+
+// A wall is within this of a pose that was fitted to it.
+pub fn close_reach(cone: Cone) -> F64 { max(rough_reach(cone) / 6.0, 15.0) }
+
 // Unit vectors toward 0 and 90 degrees around a line, and along it.
 pub data Axes { toward_0: Vec3<F64>, toward_90: Vec3<F64>, up: Vec3<F64> }
 

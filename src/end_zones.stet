@@ -6,7 +6,6 @@ import masks
 import parallel
 import random
 import ./cone { Axes, CenterLine, Cone, Dimension }
-import ./first_guess { spread_sample }
 import ./gauge { Gauge, Reading, Readings }
 import ./grid { Grid }
 import ./lips { Lip, step_zone }
@@ -14,6 +13,7 @@ import ./points { Block, point_count }
 import ./pose { Pose }
 import ./rims { Rim }
 import ./rows { lanes, load_row, rows_for, rows_in_group }
+import ./sampling { spread_sample }
 import ./survey { Bands }
 import ./trail { Trail, beside }
 

@@ -7,22 +7,20 @@
 // again on just the section's outline in a larger one.
 import random
 import vectors { vec3 }
-import ./cone { CenterLine, Cone }
+import ./cone { CenterLine, Cone, rough_reach }
 import ./gauge { Gauge }
 import ./grid { Grid }
 import ./medians { median }
 import ./neighbors { in_place_of }
 import ./outlines { on_outlines }
-import ./points { Block, Point, point_count }
+import ./points { Block, Point }
 import ./pose { Pose }
+import ./sampling { spread_sample }
 import ./survey { Bands, survey_scan }
 
 const sample_size = 4096
 const large_sample_size = 65_536
 const lines_to_try = 128
-
-// How far the wall may be from the cone on a guessed line.
-pub fn rough_reach(cone: Cone) -> F64 { 0.025 * max(cone.bottom_diameter, cone.top_diameter) }
 
 // `base` is the z of the bottom end. Returns none if no circles of about the cone's size are found.
 pub fn guess_center_line(scan: [Block], cone: Cone, base: F64) -> CenterLine? {
@@ -46,7 +44,7 @@ fn pose_on(line: CenterLine, cone: Cone) -> Pose {
 
 fn likeliest_line(scan: [Block], cone: Cone, base: F64) -> CenterLine? {
   var rng = random.new(0)  // The same scan always gets the same answer.
-  sample = between_ends(spread_sample(scan, edit rng), cone, base)
+  sample = between_ends(spread_sample(scan, edit rng, sample_size), cone, base)
   quick = best_line(sample, cone, base, edit rng)
   good_enough = F64(sample.size) * rough_reach(cone) / 2.0  // as when half of it is clutter
   if quick is some(line) and misfit(Block.of(sample), cone, line) <= good_enough { return line }
@@ -77,24 +75,6 @@ fn best_line(take sample: List<Point>, cone: Cone, base: F64, edit rng: random.R
 
   block = Block.of(sample)
   lines.min_by(line => misfit(block, cone, line))
-}
-
-// Takes one point at random from each of many equal stretches of the scan.
-pub fn spread_sample(scan: [Block], edit rng: random.Rng, size: Size = sample_size) -> List<Point> {
-  total = point_count(scan)
-  count = min(total, size)
-  var sample = List<Point>(), block = 0, passed = 0
-  for stretch in 0..count {
-    index = rng.between(total * stretch / count, total * (stretch + 1) / count - 1)
-    while index >= passed + scan[block].size() {
-      passed += scan[block].size()
-      block += 1
-    }
-
-    sample.push(scan[block].point(index - passed))
-  }
-
-  sample
 }
 
 // The center of the level circle through three points, if its radius is within a tenth of the

@@ -40,11 +40,3 @@ test "an outline that's only part of a cone of another size is no guess" {
   cone = Cone { ..can, bottom_diameter: 4000.0 * share, top_diameter: 3900.0 * share }
   expect guess_center_line(scan, cone, 0.0) is none
 }
-
-test "a small scan is sampled whole, across empty blocks" {
-  points = List.filled_by(5, i => vec3(F64(i), 0.0, 0.0))
-  var rng = random.new(0)
-  empty = Block.of([])
-  scan = [empty, Block.of(points[..2]), empty, empty, Block.of(points[2..])]
-  expect spread_sample(scan, edit rng) == points
-}

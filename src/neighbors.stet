@@ -4,10 +4,10 @@
 // too wide still gets a report. But if neither of its ends is of the drawing's size, its points are
 // set aside, and the rest are searched for a section that is.
 import random
-import ./cone { Cone }
-import ./first_guess { rough_reach, spread_sample }
+import ./cone { Cone, close_reach, rough_reach }
 import ./points { Block, Point }
-import ./pose { Pose, close_reach }
+import ./pose { Pose }
+import ./sampling { spread_sample }
 
 const sample_size = 2048
 const most_neighbors = 4

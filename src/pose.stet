@@ -6,11 +6,11 @@
 import parallel
 import random { Rng }
 import vectors { Vec3, vec3 }
-import ./cone { Axes, Cone }
+import ./cone { Axes, Cone, close_reach, rough_reach }
 import ./equations { Equations }
-import ./first_guess { rough_reach, spread_sample }
 import ./neighbors { in_place_of }
 import ./points { Block, Point }
+import ./sampling { spread_sample }
 
 // A cone with no ends. Its radius is that at the origin, and grows by `slope` for each millimeter
 // up, which may be toward either end of the section.
@@ -34,9 +34,6 @@ pub fn find_pose(scan: [Block], cone: Cone) -> Pose? {
   first = try best_pose(scan, cone)
   in_place_of(first, scan, cone, :any_way, rest => best_pose(rest, cone)) else first
 }
-
-// A wall is within this of a pose that was fitted to it.
-pub fn close_reach(cone: Cone) -> F64 { max(rough_reach(cone) / 6.0, 15.0) }
 
 fn best_pose(scan: [Block], cone: Cone) -> Pose? {
   var rng = random.new(0)  // The same scan always gets the same answer.
