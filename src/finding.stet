@@ -5,7 +5,8 @@ import ./end_zones { find_rims }
 import ./grid { Grid }
 import ./lips { widest_gap }
 import ./points { Block, Point }
-import ./pose { Pose, find_pose }
+import ./pose { Pose }
+import ./pose_search { find_pose }
 import ./rims { Rim }
 import ./survey { Bands }
 

@@ -33,13 +33,8 @@ pub fn guess_center_line(scan: [Block], cone: Cone, base: F64) -> CenterLine? {
 }
 
 fn pose_on(line: CenterLine, cone: Cone) -> Pose {
-  (axes, middle) = (line.axes(), cone.length / 2.0)
-  Pose {
-    origin: line.bottom + axes.up.scale(middle),
-    axes,
-    radius: cone.radius_at(middle),
-    slope: cone.radius_at(1.0) - cone.radius_at(0.0),
-  }
+  axes = line.axes()
+  Pose.as_drawn(cone, line.bottom + axes.up.scale(cone.length / 2.0), axes)
 }
 
 fn likeliest_line(scan: [Block], cone: Cone, base: F64) -> CenterLine? {
