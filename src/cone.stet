@@ -63,6 +63,17 @@ pub fn CenterLine.new(bottom: Point, along: Vec3<F64>, ground: Axes, zero: Zero)
   CenterLine { bottom, lean_x: parts.x / parts.z, lean_y: parts.y / parts.z, ground, zero }
 }
 
+// A line on level ground, whose z is `base`. If the two points would make it lean by 45 degrees or
+// more, as when they're the same, it's upright instead.
+pub fn CenterLine.through(a: Point, b: Point, base: F64) -> CenterLine {
+  step = b - a
+  if step.x.hypot(step.y) >= step.z.abs() { return CenterLine { bottom: vec3(a.x, a.y, base) } }
+
+  (lean_x, lean_y) = (step.x / step.z, step.y / step.z)
+  bottom = vec3(a.x - lean_x * (a.z - base), a.y - lean_y * (a.z - base), base)
+  CenterLine { bottom, lean_x, lean_y }
+}
+
 pub fn CenterLine.axes(self) -> Axes {
   aim = match @zero {
     :direction(direction) => direction

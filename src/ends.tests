@@ -2,9 +2,9 @@
 import random { Rng }
 import vectors { vec3 }
 import ./grid { Area }
-import ./finding { Mark }
 import ./inspection { Inspection, Plan, inspect }
 import ./made_up { Cut, Piece, Setup, blocks, cos, draw_waves, sin, with_noise }
+import ./position { Mark }
 import ./survey { Bands }
 import ./too_long/signs { has_overhang }
 import ./verdict { Limits, Verdict }

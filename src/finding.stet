@@ -1,30 +1,14 @@
 // Finds a section however it lies, and decides which end is the bottom and where 0 degrees is.
-import vectors { vec3 }
 import ./cone { Axes, CenterLine, Cone, Zero, scan_axes }
 import ./end_zones { find_rims }
 import ./grid { Grid }
 import ./lips { widest_gap }
-import ./points { Block, Point }
+import ./points { Block }
 import ./pose { Pose }
 import ./pose_search { find_pose }
+import ./position { Mark }
 import ./rims { Rim }
 import ./survey { Bands }
-
-// A place in the scan, in millimeters, that's by the bottom rim at 0 degrees.
-pub data Mark { place: Point }
-
-Mark is Shown {
-  fn text(self) -> Text { "{@place.x},{@place.y},{@place.z}" }
-}
-
-pub Mark is FromText {
-  misfit = "must be x, y and z in millimeters, as in 5172,3121,350"
-
-  fn read(text: Str) -> Mark? {
-    [x, y, z] = text.split(',').list() else return none
-    Mark { place: vec3(try x.to_float(), try y.to_float(), try z.to_float()) }
-  }
-}
 
 const furthest_mark = 300.0
 

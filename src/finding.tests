@@ -1,4 +1,6 @@
+import vectors { vec3 }
 import ./made_up { Setup, blocks, can }
+import ./points { Point }
 
 const usual = Setup { rows: 60, columns: 72 }
 
@@ -41,6 +43,3 @@ test "a mark that's over 300 mm from both rims is refused" {
     each((2000.0, 320.0), (2305.0, 0.0), (2220.0, -220.0), (0.0, 0.0), (1e300, 0.0))
   expect find(usual, vec3(radius, 0.0, height)) fails FarMark {}
 }
-
-expect Mark.read("-1.5,2e3,3") == Mark { place: vec3(-1.5, 2000.0, 3.0) }
-expect ["", "1,2", "1,2,3,4", "1,2,nan", "1,2,1e999", "1;2;3"].all(text => Mark.read(text) is none)

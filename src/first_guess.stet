@@ -11,10 +11,9 @@ import ./cone { CenterLine, Cone, rough_reach }
 import ./gauge { Gauge }
 import ./grid { Grid }
 import ./medians { median }
-import ./neighbors { in_place_of }
+import ./neighbors { line_in_place_of }
 import ./outlines { on_outlines }
 import ./points { Block, Point }
-import ./pose { Pose }
 import ./sampling { spread_sample }
 import ./survey { Bands, survey_scan }
 
@@ -25,16 +24,7 @@ const lines_to_try = 128
 // `base` is the z of the bottom end. Returns none if no circles of about the cone's size are found.
 pub fn guess_center_line(scan: [Block], cone: Cone, base: F64) -> CenterLine? {
   first = try likeliest_line(scan, cone, base)
-  other = in_place_of(pose_on(first, cone), scan, cone, :upright, rest => {
-    pose_on(try likeliest_line(rest, cone, base), cone)
-  })
-
-  other.map(pose => line_through(pose.origin, pose.origin + pose.axes.up, base)) else first
-}
-
-fn pose_on(line: CenterLine, cone: Cone) -> Pose {
-  axes = line.axes()
-  Pose.as_drawn(cone, line.bottom + axes.up.scale(cone.length / 2.0), axes)
+  line_in_place_of(first, scan, cone, base, rest => likeliest_line(rest, cone, base)) else first
 }
 
 fn likeliest_line(scan: [Block], cone: Cone, base: F64) -> CenterLine? {
@@ -65,7 +55,7 @@ fn best_line(take sample: List<Point>, cone: Cone, base: F64, edit rng: random.R
 
   var lines = List<CenterLine>()
   for _ in 0..lines_to_try {
-    lines.push(line_through(try rng.choice(centers), try rng.choice(centers), base))
+    lines.push(CenterLine.through(try rng.choice(centers), try rng.choice(centers), base))
   }
 
   block = Block.of(sample)
@@ -86,17 +76,6 @@ fn center_of(three: [Point], cone: Cone, base: F64) -> Point? {
   expected = cone.radius_at(second.z - base)
   if not x.hypot(y).is_near(expected, expected / 10.0) { return none }
   vec3(first.x + x, first.y + y, second.z)
-}
-
-// If the two would lean by 45 degrees or more, as when they're the same, the line is upright
-// instead.
-fn line_through(a: Point, b: Point, base: F64) -> CenterLine {
-  step = b - a
-  if step.x.hypot(step.y) >= step.z.abs() { return CenterLine { bottom: vec3(a.x, a.y, base) } }
-
-  (lean_x, lean_y) = (step.x / step.z, step.y / step.z)
-  bottom = vec3(a.x - lean_x * (a.z - base), a.y - lean_y * (a.z - base), base)
-  CenterLine { bottom, lean_x, lean_y }
 }
 
 // Adds up the points' distances from the cone. All clutter counts the same, however far away it is.

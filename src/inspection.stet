@@ -2,18 +2,16 @@
 import ./centering { Centered, center }
 import ./cone { CenterLine, Cone }
 import ./ends { Ends, measure_ends }
-import ./finding { Found, Mark, find_section }
+import ./finding { Found, find_section }
 import ./first_guess { guess_center_line }
 import ./gauge { Gauge }
 import ./grid { Grid, quarters }
 import ./points { Block, point_count }
+import ./position { Position }
 import ./spots { look_closely }
 import ./survey { Bands, Counter, has_point_in }
 import ./too_long/signs { goes_past_an_end, look_for_signs }
 import ./verdict { Judgment, Limits, are_within, judge }
-
-// A section stands with the middle of its bottom end at some z, or else has to be found.
-pub type Position = standing(F64) | unknown(Mark?)
 
 // What the inspector asks for.
 pub data Plan { cone: Cone, position: Position, grid: Grid, bands: Bands, limits: Limits }

@@ -1,10 +1,10 @@
 import cli
 import io
 import ./cone { Cone, Dimension }
-import ./finding { Mark }
 import ./grid { Area, Grid, Sectors }
 import ./inspection { Plan, inspect }
 import ./points { Unit, point_count }
+import ./position { Mark }
 import ./scan_file { read_scan }
 import ./spots { enough_points }
 import ./summary { summary }

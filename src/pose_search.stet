@@ -8,7 +8,7 @@ import random { Rng }
 import vectors { vec3 }
 import ./cone { Axes, Cone, close_reach, rough_reach }
 import ./equations { Equations }
-import ./neighbors { in_place_of }
+import ./neighbors { pose_in_place_of }
 import ./points { Block, Point }
 import ./pose { Offset, Pose }
 import ./sampling { spread_sample }
@@ -27,7 +27,7 @@ data Candidate { pose: Pose, support: F64 }
 // Returns none if no cone within a tenth of the drawing's diameters is found.
 pub fn find_pose(scan: [Block], cone: Cone) -> Pose? {
   first = try best_pose(scan, cone)
-  in_place_of(first, scan, cone, :any_way, rest => best_pose(rest, cone)) else first
+  pose_in_place_of(first, scan, cone, rest => best_pose(rest, cone)) else first
 }
 
 fn best_pose(scan: [Block], cone: Cone) -> Pose? {
