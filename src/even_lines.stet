@@ -11,7 +11,8 @@ import ./decimal_rows {
 }
 import ./decimals { decimal_at }
 import ./lines { empty_text_has_none, is_between_lines, one_more_line, points_in_text }
-import ./points { Block, Unit, is_control, separators }
+import ./parsing { Unit, is_control, separators }
+import ./points { Block }
 import ./rows { lanes, rows_for }
 
 // No line with three decimals is shorter than this one.

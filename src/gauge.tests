@@ -4,7 +4,8 @@ import ./even_lines { EvenReader }
 import ./grid { Grid }
 import ./inspection { Plan, inspect }
 import ./made_up { Setup }
-import ./points { Unit, pool_columns }
+import ./parsing { Unit }
+import ./points { pool_columns }
 import ./scan_text { Part, slack }
 import ./summary { summary }
 import ./survey { Bands }

@@ -5,7 +5,7 @@
 //
 // A point that was cut down to its first digits looks just like a count. So that it's never skipped
 // as one, each station has to have as many points as its count says.
-import ./points { BadLine, LineProblem }
+import ./bad_lines { BadLine, LineProblem }
 
 pub type Label = names | count(Int)
 

@@ -3,7 +3,8 @@ import io
 import ./cone { Cone, Dimension }
 import ./grid { Area, Grid, Sectors }
 import ./inspection { Plan, inspect }
-import ./points { Unit, point_count }
+import ./parsing { Unit }
+import ./points { point_count }
 import ./position { Mark }
 import ./scan_file { read_scan }
 import ./spots { enough_points }

@@ -5,9 +5,11 @@ import cores
 import io
 import streams
 import system
+import ./bad_lines { BadLine }
 import ./even_lines { EvenReader }
 import ./lines { cut_keeps_points, empty_text_has_none, is_between_lines, points_in_text }
-import ./points { BadLine, Block, Unit, pool_columns }
+import ./parsing { Unit }
+import ./points { Block, pool_columns }
 import ./scan_text { Part, Whole, slack }
 
 const byte_order_mark = "\u{feff}"

@@ -1,7 +1,8 @@
 import random
 import system { FakeDisk }
 import vectors { vec3 }
-import ./points { LineProblem, Point }
+import ./bad_lines { LineProblem }
+import ./points { Point }
 
 with Fs, Disk, FileInfo, FileControl = FakeDisk.new()
 

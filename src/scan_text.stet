@@ -1,9 +1,11 @@
 // Turns a scan's text into blocks of points, a part at a time.
+import ./bad_lines { BadLine }
 import ./decimal_rows { window_size, window_text }
 import ./even_lines { EvenReader }
 import ./headings { Heading, Headings }
 import ./lines { cut_keeps_points, empty_text_has_none, is_between_lines, points_in_text }
-import ./points { BadLine, Block, Unit, parse, point_count }
+import ./parsing { Unit, parse }
+import ./points { Block, point_count }
 
 // Parts are read side by side, so their lines and points count from the start of their own part.
 pub data Part {
