@@ -5,7 +5,7 @@ import ./grid { Grid }
 import ./inspection { Plan, inspect }
 import ./made_up { Setup }
 import ./parsing { Unit }
-import ./points { pool_columns }
+import ./pools { pool_columns }
 import ./scan_text { Part, slack }
 import ./summary { summary }
 import ./survey { Bands }

@@ -48,46 +48,13 @@ pub inline fn Block.prefetch(self, group: Size) {
   @zs.prefetch(group)
 }
 
-// This many words take just under 256 KB, a size of list that wastes next to no memory.
-const pool_size = 4090
+// Drops the columns' own words for the copies of them at `start`, and moves that past them.
+pub fn Block.share(edit self, pool: Frozen<List<Word>>, edit start: Size) {
+  claim @size() == (old self).size()
 
-// Moves new blocks' packed columns into pools. Lists of their own would take more memory.
-pub fn pool_columns(edit blocks: [Block]) {
-  claim every i, block in blocks { block.size() == (old blocks)[i].size() }
-
-  var first = 0, words = 0
-  for index in 0..blocks.size {
-    if words + blocks[index].word_count() > pool_size {
-      make_pool(edit blocks[first..index], words)
-      (first, words) = (index, 0)
-    }
-
-    words += blocks[index].word_count()
-  }
-
-  make_pool(edit blocks[first..], words)
-}
-
-fn Block.word_count(self) -> Int { @xs.words().size + @ys.words().size + @zs.words().size }
-
-fn make_pool(edit blocks: [Block], size: Size) {
-  claim every i, block in blocks { block.size() == (old blocks)[i].size() }
-
-  var words = List<Word>()
-  words.reserve_exact(size)
-  for block in blocks {
-    words.extend(block.xs.words())
-    words.extend(block.ys.words())
-    words.extend(block.zs.words())
-  }
-
-  pool = Frozen.of(words)
-  var start: Size = 0
-  for edit block in blocks {
-    block.xs.share(pool, edit start)
-    block.ys.share(pool, edit start)
-    block.zs.share(pool, edit start)
-  }
+  @xs.share(pool, edit start)
+  @ys.share(pool, edit start)
+  @zs.share(pool, edit start)
 }
 
 pub fn point_count(scan: [Block]) -> Int { scan.sum(block => block.size()) }

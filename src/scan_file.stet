@@ -9,7 +9,8 @@ import ./bad_lines { BadLine }
 import ./even_lines { EvenReader }
 import ./lines { cut_keeps_points, empty_text_has_none, is_between_lines, points_in_text }
 import ./parsing { Unit }
-import ./points { Block, pool_columns }
+import ./points { Block }
+import ./pools { pool_columns }
 import ./scan_text { Part, Whole, slack }
 
 const byte_order_mark = "\u{feff}"

@@ -1,6 +1,7 @@
 // Compares the reading of whole texts with `parse`, which is the plain version.
 import random { Rng }
-import ./points { Point, pool_columns }
+import ./points { Point }
+import ./pools { pool_columns }
 
 // What follows the text looks like more of it, as it does in a buffer that's being reused.
 fn part_of(text: [u8], unit: Unit = :mm) -> Part {
