@@ -6,13 +6,13 @@ import masks
 import parallel
 import random
 import ./cone { Axes, CenterLine, Cone, Dimension }
-import ./gauge { Gauge, Reading, Readings }
+import ./gauge { Gauge, Reading }
 import ./grid { Grid }
 import ./lips { Lip, step_zone }
 import ./points { Block, point_count }
 import ./pose { Pose }
 import ./rims { Rim }
-import ./rows { lanes, load_row, rows_for, rows_in_group }
+import ./rows { lanes, load_row }
 import ./sampling { spread_sample }
 import ./survey { Bands }
 import ./trail { Trail, beside }
@@ -106,30 +106,24 @@ data Gathered { lower: Zone, upper: Zone }
 
 simd fn gather(blocks: [Block], gauge: Gauge, grid: Grid, below: F32, above: F32) -> Gathered {
   var lower: Zone = List.filled(grid.sectors, []), upper: Zone = List.filled(grid.sectors, [])
-  var readings = Readings.new()
-  for index, block in blocks {
-    gauge.measure_run(block, 0, block.size(), edit readings)
-    next = blocks.get(index + 1) else block
-    for row in 0..rows_for(readings.count) {
-      if row % rows_in_group == 0 { next.prefetch(row / rows_in_group) }
-      (heights, deviations) = (load_row(readings.heights, row), load_row(readings.deviations, row))
-      var wanted = masks.bitmask_x16(k => {
-        (deviations[k].abs() <= beside) & ((heights[k] <= below) | (heights[k] >= above))
-      })
+  gauge.each_row(blocks, (readings, row) => {
+    (heights, deviations) = (load_row(readings.heights, row), load_row(readings.deviations, row))
+    var wanted = masks.bitmask_x16(k => {
+      (deviations[k].abs() <= beside) & ((heights[k] <= below) | (heights[k] >= above))
+    })
 
-      while wanted != 0 {
-        reading = readings.at(row * lanes + wanted.trailing_zeros())
-        wanted &= wanted - 1
-        if reading.height >= above {
-          upper[grid.sector_at(reading.direction)].push(Kept.of(reading))
-        }
+    while wanted != 0 {
+      reading = readings.at(row * lanes + wanted.trailing_zeros())
+      wanted &= wanted - 1
+      if reading.height >= above {
+        upper[grid.sector_at(reading.direction)].push(Kept.of(reading))
+      }
 
-        if reading.height <= below {
-          lower[grid.sector_at(reading.direction)].push(Kept.of(flipped(reading)))
-        }
+      if reading.height <= below {
+        lower[grid.sector_at(reading.direction)].push(Kept.of(flipped(reading)))
       }
     }
-  }
+  })
 
   Gathered { lower, upper }
 }

@@ -6,7 +6,7 @@ import math { tau }
 import vectors { Vec3 }
 import ./cone { CenterLine, Cone }
 import ./points { Block, Point }
-import ./rows { group_size, lanes, load_row, store_row }
+import ./rows { group_size, lanes, load_row, rows_for, rows_in_group, store_row }
 
 // A deviation or a height is right to within this share of the cone's bottom radius plus the
 // point's distance from the middle of the bottom end.
@@ -138,6 +138,20 @@ pub fn Gauge.measure_run(
   block.zs.subtract(@bottom.z, first_row, edit zs)
   measure_in_place(self, edit xs, edit ys, edit zs)
   readings.deviations[count..padded].fill(F32.nan())
+}
+
+// Measures some blocks, and visits each row of their readings. The next block is loaded into the
+// cache meanwhile. Call it from a `simd` function, which the visit then becomes part of.
+pub inline fn Gauge.each_row(self, blocks: [Block], visit: fn(Readings, Size)) {
+  var readings = Readings.new()
+  for index, block in blocks {
+    @measure_run(block, 0, block.size(), edit readings)
+    next = blocks.get(index + 1) else block
+    for row in 0..rows_for(readings.count) {
+      if row % rows_in_group == 0 { next.prefetch(row / rows_in_group) }
+      visit(readings, row)
+    }
+  }
 }
 
 // Replaces each point's offsets from the bottom by its height, direction and deviation.

@@ -21,9 +21,13 @@ fn Plane.through(points: [Point]) -> Plane {
   Plane { height, slope_0, slope_90 }
 }
 
-// The distance that a quorum of the points are within.
 fn Plane.miss(self, points: [Point], quorum: Size) -> F64 {
-  var distances = points.map(point => @past(point).abs())
+  quorum_distance(points, quorum, point => @past(point))
+}
+
+// The distance that a quorum of the points are within, to either side.
+pub fn quorum_distance(points: [Point], quorum: Size, past: fn(Point) -> F64) -> F64 {
+  var distances = points.map(point => past(point).abs())
   select(edit distances, quorum - 1)
 }
 

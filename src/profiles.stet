@@ -4,8 +4,7 @@
 // So the edges are fitted both as a flat rim and as a wavy one, and the likelier is kept.
 import ./equations { Equations }
 import ./lips { Spacing }
-import ./medians { select }
-import ./planes { Plane, fit_plane }
+import ./planes { Plane, fit_plane, quorum_distance }
 import ./points { Point }
 
 // These are in millimeters from the plane. Waves of 3 mm need some room for noise.
@@ -23,10 +22,8 @@ pub data Profile { plane: Plane = Plane {}, waves: [F64; wave_terms] = [0.0; wav
 
 pub fn Profile.past(self, point: Point) -> F64 { @plane.past(point) - @wave_at(point) }
 
-// The distance that a quorum of the points are within.
 pub fn Profile.miss(self, points: [Point], quorum: Size) -> F64 {
-  var distances = points.map(point => @past(point).abs())
-  select(edit distances, quorum - 1)
+  quorum_distance(points, quorum, point => @past(point))
 }
 
 pub fn fit_profile(edges: [Point], quorum: Size, spacing: Spacing) -> Profile {

@@ -5,10 +5,10 @@
 import masks
 import parallel
 import ../cone { Cone }
-import ../gauge { Gauge, Readings }
+import ../gauge { Gauge }
 import ../grid { Grid }
 import ../points { Block }
-import ../rows { lanes, load_row, rows_for, rows_in_group }
+import ../rows { lanes, load_row }
 
 const tallest_shadow = 500.0
 
@@ -80,32 +80,27 @@ fn Space.new(cone: Cone, grid: Grid, stray: F64) -> Space {
 }
 
 simd fn Space.count(self, blocks: [Block], gauge: Gauge) -> List<Counts> {
-  var slices = List.filled(2 * @wedges * @slices + 1, Counts {}), readings = Readings.new()
-  for index, block in blocks {
-    gauge.measure_run(block, 0, block.size(), edit readings)
-    next = blocks.get(index + 1) else block
-    for row in 0..rows_for(readings.count) {
-      if row % rows_in_group == 0 { next.prefetch(row / rows_in_group) }
-      (heights, deviations) = (load_row(readings.heights, row), load_row(readings.deviations, row))
-      var wanted = masks.bitmask_x16(k => {
-        (deviations[k].abs() <= 2.0 * furthest_off) & ((heights[k] < 0.0) | (heights[k] > @length))
-      })
+  var slices = List.filled(2 * @wedges * @slices + 1, Counts {})
+  gauge.each_row(blocks, (readings, row) => {
+    (heights, deviations) = (load_row(readings.heights, row), load_row(readings.deviations, row))
+    var wanted = masks.bitmask_x16(k => {
+      (deviations[k].abs() <= 2.0 * furthest_off) & ((heights[k] < 0.0) | (heights[k] > @length))
+    })
 
-      if wanted == 0 { continue }
-      directions = load_row(readings.directions, row)
-      var found = [u32(0); lanes]
-      for k in 0..lanes { found[k] = @slice_at(heights[k], directions[k]) }
+    if wanted == 0 { return }
+    directions = load_row(readings.directions, row)
+    var found = [u32(0); lanes]
+    for k in 0..lanes { found[k] = @slice_at(heights[k], directions[k]) }
 
-      while wanted != 0 {
-        k = wanted.trailing_zeros()
-        wanted &= wanted - 1
-        edit slice = slices[found[k]]
-        slice.near += u32(Int(deviations[k].abs() <= @reach))
-        slice.inside += u32(Int(deviations[k] < -furthest_off))
-        slice.outside += u32(Int(deviations[k] > furthest_off))
-      }
+    while wanted != 0 {
+      k = wanted.trailing_zeros()
+      wanted &= wanted - 1
+      edit slice = slices[found[k]]
+      slice.near += u32(Int(deviations[k].abs() <= @reach))
+      slice.inside += u32(Int(deviations[k] < -furthest_off))
+      slice.outside += u32(Int(deviations[k] > furthest_off))
     }
-  }
+  })
 
   slices
 }
