@@ -2,7 +2,7 @@
 import ./cone { Dimension }
 import ./rows { at_most }
 
-// Each core tallies every patch for itself, so this keeps the tallies within about 400 MB.
+// Each part of a survey tallies every patch, so this keeps the tallies within about 400 MB.
 const max_patches = 1_000_000
 
 // With fewer sectors, a ring's ovalness can't be told from a dent.

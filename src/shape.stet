@@ -144,6 +144,9 @@ fn dot(a: Terms, b: Sample) -> F64 {
 
 // Solves the normal equations by Gauss-Jordan elimination. With five sectors or more and positive
 // weights they're positive definite, so no pivot is zero.
+//
+// Equations would solve them too, but it divides in another order. That changes a shape's last
+// digits, and so the center line and each figure that's measured from it.
 simd fn least_squares(samples: [Sample], weights: [F64]) -> Terms {
   require weights.size == samples.size
 

@@ -156,7 +156,8 @@ pub spec fn Survey.has_quarters_of(
   }
 }
 
-// This is fixed, so that the sums of floats are the same on any number of cores.
+// A patch's sums are exact, so they don't depend on this. Each part tallies every patch for itself,
+// though, so a fixed count keeps the memory from growing with the number of cores.
 const part_count = 8
 
 fn part_start(scan: [Block], part: Int) -> Int { scan.size * part / part_count }
