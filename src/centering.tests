@@ -2,6 +2,7 @@ import random
 import vectors { vec3 }
 import ./cone { Axes }
 import ./first_guess { guess_center_line }
+import ./helpers { Tilt }
 import ./made_up { Setup, blocks, can, cos }
 import ./points { Point }
 
@@ -18,8 +19,6 @@ fn miss(line: CenterLine, setup: Setup) -> F64 {
   found_top = line.bottom + vec3(line.lean_x, line.lean_y, 1.0).scale(top.z - line.bottom.z)
   max((line.bottom - setup.bottom).length(), (found_top - top).length())
 }
-
-type Tilt = Int where 0 <= it <= 10
 
 table Kind | cone: Cone {
   short    | Cone { bottom_diameter: 6000.0, top_diameter: 6000.0, length: 1000.0 }

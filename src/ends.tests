@@ -2,10 +2,10 @@
 import random { Rng }
 import vectors { vec3 }
 import ./grid { Area }
+import ./helpers { plan_of }
 import ./inspection { Inspection, Plan, inspect }
 import ./made_up { Cut, Piece, Setup, blocks, cos, draw_waves, sin, with_noise }
-import ./position { Mark }
-import ./survey { Bands }
+import ./position { Mark, Position }
 import ./too_long/signs { has_overhang }
 import ./verdict { Limits, Verdict }
 import ./work_list { work_list }
@@ -42,13 +42,11 @@ fn draw_piece(edit rng: Rng) -> Piece {
 // The mark is at the piece's own 0 degrees.
 fn plan_for(piece: Piece, end_margin: F64 = 0.0, skipped: [Area] = []) -> Plan {
   cone = piece.setup.cone
-  Plan {
-    cone,
-    position: :unknown(Mark { place: piece.setup.place(vec3(cone.radius_at(0.0), 0.0, 0.0)) }),
-    grid: Grid.new(cone.length, 250.0, 12, end_margin, skipped),
-    bands: Bands { tolerance: 8.0, stray: 100.0 },
-    limits: Limits { max_dent: 4.0, max_ovalness: 20.0, min_points: 20 },
-  }
+  grid = Grid.new(cone.length, 250.0, 12, end_margin, skipped)
+  limits = Limits { max_dent: 4.0, max_ovalness: 20.0, min_points: 20 }
+  position: Position =
+    :unknown(Mark { place: piece.setup.place(vec3(cone.radius_at(0.0), 0.0, 0.0)) })
+  plan_of(cone, grid, limits, position)
 }
 
 fn check(points: [Point], plan: Plan) -> Inspection {

@@ -1,6 +1,5 @@
+import ./helpers { Tilt }
 import ./made_up { Setup, blocks, can, cos }
-
-type Tilt = Int where 0 <= it <= 10
 
 test "the guess is close, though the section leans and most points are clutter" (
   tilt: Tilt,

@@ -2,13 +2,13 @@ import random
 import vectors { vec3 }
 import ./even_lines { EvenReader }
 import ./grid { Grid }
-import ./inspection { Plan, inspect }
+import ./helpers { plan_of }
+import ./inspection { inspect }
 import ./made_up { Setup }
 import ./parsing { Unit }
 import ./pools { pool_columns }
 import ./scan_text { Part, slack }
 import ./summary { summary }
-import ./survey { Bands }
 import ./verdict { Limits }
 
 data PlainReading { height: F64, degrees: F64, deviation: F64, from_line: F64 }
@@ -168,13 +168,9 @@ test "no deviation that's counted is off by more than the report says" (seed: u3
   stray = each(100.0, 40_000.0)
   far = Setup { ..setup, rows: 2, columns: 12 }.points((_, _) => 0.99 * stray)
   (scan, points) = written(setup.points((_, _) => 0.0) + far, 4, unit)
-  plan = Plan {
-    cone: setup.cone,
-    position: :standing(setup.bottom.z),
-    grid: Grid.new(setup.cone.length, setup.cone.length, 12),
-    bands: Bands { tolerance: 8.0, stray },
-    limits: Limits { max_dent: 4.0, max_ovalness: 20.0, min_points: 1 },
-  }
+  grid = Grid.new(setup.cone.length, setup.cone.length, 12)
+  limits = Limits { max_dent: 4.0, max_ovalness: 20.0, min_points: 1 }
+  plan = plan_of(setup.cone, grid, limits, :standing(setup.bottom.z), stray: stray)
 
   inspection = inspect(scan, plan) else panic("there's a cone")
   (_, rest) = summary(inspection).cut_text("rounding error of at most ")

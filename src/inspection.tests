@@ -2,6 +2,7 @@
 import random { Rng }
 import vectors { vec3 }
 import ./grid { Area }
+import ./helpers { one_of, plan_of }
 import ./made_up { Dent, Setup, Wave, blocks, cos, draw_waves, height_of, sin }
 import ./points { Point }
 import ./summary { summary }
@@ -23,8 +24,6 @@ data Section {
 }
 
 fn within(edit rng: Rng, low: F64, high: F64) -> F64 { low + (high - low) * rng.float() }
-
-fn one_of<T: Copy>(edit rng: Rng, items: [T]) -> T { items[rng.below(items.size)] }
 
 // Each patch gets 100 points.
 fn draw_section(edit rng: Rng) -> Section {
@@ -90,13 +89,9 @@ fn Section.scan(self, edit rng: Rng, dents: [Dent], noise: F64, waves: [Wave] = 
 fn Section.check(self, points: [Point], max_dent: F64, min_points: MinPoints = 10) -> Inspection {
   (cone, door_degrees) = (@setup.cone, 360.0 * F64(@door_sectors) / F64(@sectors))
   door = Area { low: 0.0, high: cone.length, from: 0.0, to: door_degrees }
-  plan = Plan {
-    cone,
-    position: :standing(0.0),
-    grid: Grid.new(cone.length, ring_height, @sectors, skipped: [door]),
-    bands: Bands { tolerance: 50.0, stray: 100.0 },
-    limits: Limits { max_dent, max_ovalness: 25.0, min_points, spikes: @spikes },
-  }
+  grid = Grid.new(cone.length, ring_height, @sectors, skipped: [door])
+  limits = Limits { max_dent, max_ovalness: 25.0, min_points, spikes: @spikes }
+  plan = plan_of(cone, grid, limits, tolerance: 50.0)
 
   inspect(blocks(points), plan) else panic("there's a cone")
 }
@@ -381,13 +376,10 @@ fn is_checked_among_neighbors(seed: Int, is_found: Bool) -> Bool {
   hall = own.hall(own.columns * hall_rows)
   points.append(hall.map(point => own.place(point - own.bottom)))
   if rng.chance(0.5) { rng.shuffle(edit points) }
-  plan = Plan {
-    cone: own.cone,
-    position: if is_found { :unknown(none) } else { :standing(0.0) },
-    grid: Grid.new(own.cone.length, own.cone.length / 4.0, 12),
-    bands: Bands { tolerance: 8.0, stray: 100.0 },
-    limits: Limits { max_dent: 4.0, max_ovalness: 25.0, min_points: 50 },
-  }
+  grid = Grid.new(own.cone.length, own.cone.length / 4.0, 12)
+  limits = Limits { max_dent: 4.0, max_ovalness: 25.0, min_points: 50 }
+  position: Position = if is_found { :unknown(none) } else { :standing(0.0) }
+  plan = plan_of(own.cone, grid, limits, position)
 
   inspection = inspect(blocks(points), plan) else return false
   inspection.judgment.verdict is :passed
@@ -417,13 +409,9 @@ test "all that's measured is the same to the last bit, however a scan is cut int
   })
 
   rng.shuffle(edit points)
-  plan = Plan {
-    cone,
-    position,
-    grid: Grid.new(cone.length, ring_height, 12),
-    bands: Bands { tolerance: 8.0, stray: 100.0 },
-    limits: Limits { max_dent: 0.5, max_ovalness: 25.0, min_points: 10 },
-  }
+  grid = Grid.new(cone.length, ring_height, 12)
+  limits = Limits { max_dent: 0.5, max_ovalness: 25.0, min_points: 10 }
+  plan = plan_of(cone, grid, limits, position)
 
   first = inspect(blocks(points), plan) else panic("there's a cone")
   recut = points.chunks(rng.between(100, 3000)).map(run => Block.of(run))

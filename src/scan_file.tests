@@ -2,6 +2,7 @@ import random
 import system { FakeDisk }
 import vectors { vec3 }
 import ./bad_lines { LineProblem }
+import ./helpers { points_of }
 import ./points { Point }
 
 with Fs, Disk, FileInfo, FileControl = FakeDisk.new()
@@ -9,10 +10,6 @@ with Fs, Disk, FileInfo, FileControl = FakeDisk.new()
 fn points_in_file(text: Str, cuts: Cuts, lost_bytes: Size = 0) -> List<Point> {
   io.save("scan", text)
   points_of(read_file(io.open("scan"), text.size + lost_bytes, :mm, cuts))
-}
-
-fn points_of(blocks: [Block]) -> List<Point> {
-  blocks.flat_map(block => List.filled_by(block.size(), index => block.point(index)))
 }
 
 test "each line is read once, wherever the file is cut" {

@@ -1,6 +1,6 @@
 // Compares the reading of whole texts with `parse`, which is the plain version.
 import random { Rng }
-import ./points { Point }
+import ./helpers { one_of, points_of }
 import ./pools { pool_columns }
 
 // What follows the text looks like more of it, as it does in a buffer that's being reused.
@@ -10,10 +10,6 @@ fn part_of(text: [u8], unit: Unit = :mm) -> Part {
   part.read(buffer, text.size, unit, edit reader)
   pool_columns(edit part.blocks)
   part
-}
-
-fn points_of(blocks: [Block]) -> List<Point> {
-  blocks.flat_map(block => List.filled_by(block.size(), index => block.point(index)))
 }
 
 fn expect_same_as_parse(text: [u8], unit: Unit) {
@@ -29,8 +25,6 @@ fn expect_same_as_parse(text: [u8], unit: Unit) {
 }
 
 fn is_packed(text: [u8]) -> Bool { part_of(text).blocks.all(block => block.xs is :packed(_)) }
-
-fn one_of<T: Copy>(edit rng: Rng, items: [T]) -> T { items[rng.below(items.size)] }
 
 fn even_text(edit rng: Rng, lines: Size) -> List<u8> {
   separator = one_of(edit rng, [" ", "\t", ",", ";"])

@@ -1,4 +1,5 @@
 import random
+import ./made_up { cos }
 
 // Fits a ring whose deviation at each angle in degrees is given, or is none where it wasn't
 // scanned.
@@ -19,8 +20,6 @@ fn fit(sectors: Size, deviation_at: fn(F64) -> F64?) -> Shape? {
 
   fit_ring(means)
 }
-
-fn cos(degrees: F64) -> F64 { degrees.to_radians().cos() }
 
 type Millimeters = Int where -20 <= it <= 20
 type Stretch = Int where 1 <= it <= 20

@@ -1,8 +1,8 @@
 import ./cone { Cone }
 import ./grid { Area }
-import ./inspection { Plan, inspect }
+import ./helpers { plan_of }
+import ./inspection { inspect }
 import ./made_up { Setup, blocks, can, cos }
-import ./survey { Bands }
 
 // The can has 6 rings of 36 patches, each with 12 points.
 const usual = Setup { rows: 18, columns: 144 }
@@ -16,13 +16,7 @@ fn judge_wall(
   skipped: [Area] = [],
 ) -> Judgment {
   grid = Grid.new(can.length, 500.0, 36, skipped: skipped)
-  plan = Plan {
-    cone: can,
-    position: :standing(0.0),
-    grid,
-    bands: Bands { tolerance: 8.0, stray: 50.0 },
-    limits,
-  }
+  plan = plan_of(can, grid, limits, stray: 50.0)
 
   inspect(blocks(setup.points(wall)), plan)?.judgment else panic("there's a cone")
 }
@@ -142,17 +136,14 @@ test "a section of another size is refused, or at worst incomplete if its scan i
   setup = Setup { cone, rows: 20, columns: 120, noise, seed }
   scan = blocks(setup.points((_, degrees) => F64(seed) * cos(2.0 * degrees)))
   for share in [0.5, 0.8, 1.25, 1.5, 2.0, 3.0] {
-    plan = Plan {
-      cone: Cone {
-        ..cone,
-        bottom_diameter: cone.bottom_diameter * share,
-        top_diameter: cone.top_diameter * share,
-      },
-      position: :standing(0.0),
-      grid: Grid.new(cone.length, 250.0, 24),
-      bands: Bands { tolerance: 8.0, stray: 100.0 },
-      limits: lenient,
+    drawn = Cone {
+      ..cone,
+      bottom_diameter: cone.bottom_diameter * share,
+      top_diameter: cone.top_diameter * share,
     }
+
+    grid = Grid.new(cone.length, 250.0, 24)
+    plan = plan_of(drawn, grid, lenient)
 
     if inspect(scan, plan) is some(found) {
       expect noise > 0.0 and found.judgment.verdict == :incomplete

@@ -1,9 +1,11 @@
 import random { Rng }
 import vectors { vec3 }
 import ../grid { Area }
-import ../inspection { Plan, inspect }
+import ../helpers { plan_of }
+import ../inspection { inspect }
 import ../made_up { Piece, Setup, blocks, can, cos, sin }
 import ../points { Point }
+import ../position { Position }
 import ../survey { Tally }
 import ../verdict { Limits, Verdict }
 import ../work_list { work_list }
@@ -20,13 +22,10 @@ test "each of the three signs catches wall that the other two miss" {
     if height < can.length { 0.0 } else if degrees < seen_degrees { offset } else { none }
   })
 
-  plan = Plan {
-    cone: can,
-    position: if is_found { :unknown(none) } else { :standing(0.0) },
-    grid: Grid.new(can.length, 500.0, 12),
-    bands: Bands { tolerance: 8.0, stray: 100.0 },
-    limits: Limits { max_dent: 3.0, max_ovalness: 20.0, min_points: 50 },
-  }
+  grid = Grid.new(can.length, 500.0, 12)
+  limits = Limits { max_dent: 3.0, max_ovalness: 20.0, min_points: 50 }
+  position: Position = if is_found { :unknown(none) } else { :standing(0.0) }
+  plan = plan_of(can, grid, limits, position)
 
   judgment = inspect(blocks(points), plan)?.judgment else panic("there's a cone")
   expect judgment.too_long == expected and judgment.verdict == :incomplete
@@ -64,13 +63,9 @@ test "a section is too long by what's past an end, wherever the scanner stood" {
     Area { low: 0.0, high: 500.0, from: 0.0, to: 360.0 },
     Area { low: 3000.0, high: 4000.0, from: 0.0, to: 90.0 },
   ].filter(_ => rng.chance(0.3))
-  plan = Plan {
-    cone: drawn,
-    position: :standing(0.0),
-    grid: Grid.new(drawn.length, 500.0, 12, skipped: skipped),
-    bands: Bands { tolerance: 8.0, stray: 50.0 },
-    limits: Limits { max_dent: 3.0, max_ovalness: 20.0, min_points: 3 },
-  }
+  grid = Grid.new(drawn.length, 500.0, 12, skipped: skipped)
+  limits = Limits { max_dent: 3.0, max_ovalness: 20.0, min_points: 3 }
+  plan = plan_of(drawn, grid, limits, stray: 50.0)
 
   expected: Verdict = if is_low or is_high { :incomplete } else { :passed }
   expect inspect(blocks(points), plan)?.judgment.verdict == expected
@@ -127,13 +122,9 @@ fn Tube.floor(self, past: F64, count: Size) -> List<Point> {
 
 fn Tube.is_too_long(self, points: [Point]) -> Bool {
   cone = Cone { ..@piece.setup.cone, length: 3.0 * @ring }
-  plan = Plan {
-    cone,
-    position: :standing(0.0),
-    grid: Grid.new(cone.length, @ring, 12),
-    bands: Bands { tolerance: 8.0, stray: @stray },
-    limits: Limits { max_dent: 3.0, max_ovalness: 20.0, min_points: 40 },
-  }
+  grid = Grid.new(cone.length, @ring, 12)
+  limits = Limits { max_dent: 3.0, max_ovalness: 20.0, min_points: 40 }
+  plan = plan_of(cone, grid, limits, stray: @stray)
 
   inspection = inspect(blocks(points), plan) else panic("there's a cone")
   has_row = work_list(inspection).contains("too long")
