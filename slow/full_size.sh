@@ -7,7 +7,7 @@ folder=$(mktemp -d)
 trap 'rm -r "$folder"' EXIT
 drawing='--bottom 4300 --top 3900 --length 24000 --tolerance 8 --max-ovalness 25 --max-dent 4'
 
-make_scan() {
+make_sweep() {
   order=$1
   python3 "$(dirname "$0")/../test/make_sweep.py" 5000000 "$order" > "$folder/part"
   for _ in $(seq 20); do cat "$folder/part"; done > "$folder/scan"
@@ -47,7 +47,7 @@ expect_found() {
 }
 
 # The same 5 million points are repeated, so a few of the smallest patches have an empty quarter.
-make_scan up
+make_sweep up
 expect_report 2382106338
 expect_warning ''
 expect_found 24000
@@ -59,7 +59,7 @@ order='up, as PTS' expect_report 2382106338
 make_csv
 order='up, as CSV' expect_report 2382106338
 
-make_scan around
+make_sweep around
 expect_report 3859706566
 expect_warning ''
 # The last whole sweep ends at 23998.5 mm, and only 49 degrees of the next go on to 24000.

@@ -100,7 +100,7 @@ fn plain_cells(scan: [Block], gauge: Gauge, grid: Grid, bands: Bands, is_wanted:
 test "the cells are just the plain version's, whichever way the scanner sweeps" {
   seed = each(0..6)
   var rng = random.new(seed)
-  setup = Setup { rows: 130, columns: 130, noise: 3.0, seed }
+  setup = Setup { rows: 130, columns: 130, noise_bound: 3.0, seed }
   var points = setup.points((_, degrees) => 6.0 * cos(2.0 * degrees))
   match each("around", "up", "shuffled") {
     "up" => points.sort_by(point => (point.y - setup.bottom.y).atan2(point.x - setup.bottom.x))

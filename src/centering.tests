@@ -50,7 +50,7 @@ test "a perfect cone's center line is found, wherever it stands" (
 }
 
 test "size, ovalness, a dent, clutter and a crowded side don't pull the line" {
-  setup = Setup { tilt_degrees: 2.0, toward_degrees: 200.0, noise: 0.5, seed: each(1..4) }
+  setup = Setup { tilt_degrees: 2.0, toward_degrees: 200.0, noise_bound: 0.5, seed: each(1..4) }
   crowded = Setup { ..setup, columns: 600 }
   points = setup.points(rough_wall)
     + crowded.points((height, degrees) => if degrees < 60.0 {

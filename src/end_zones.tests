@@ -5,7 +5,7 @@ import ./made_up { Piece, Setup, blocks, can }
 // The sample has one point in twelve, so it's the pass over the scan that finds the last strip.
 test "both rims are found between two floors, with a thin strip of wall beyond a shadow" {
   set_time_limit(120s)
-  setup = Setup { tilt_degrees: 70.0, rows: 300, columns: 360, noise: 0.5, seed: each(0..3) }
+  setup = Setup { tilt_degrees: 70.0, rows: 300, columns: 360, noise_bound: 0.5, seed: each(0..3) }
   wall = Piece { setup, line_phase: 0.5 }.points((height, degrees) => {
     if height > 2500.0 and (height < 2970.0 or degrees.floor_mod(8.0) > 1.0) { none } else { 0.0 }
   })

@@ -29,7 +29,7 @@ fn draw_piece(edit rng: Rng) -> Piece {
       tilt_degrees: 180.0 * rng.float(),
       toward_degrees: 360.0 * rng.float(),
       rows: rng.between(25, 50),
-      noise: 0.5,
+      noise_bound: 0.5,
       seed: rng.below(1_000_000),
     },
     too_long: 400.0 * rng.float() - 200.0,
@@ -94,7 +94,7 @@ test "a flat face, seen all around or in part, moves its end by half the noise a
   var rng = random.new(each(0..30))
   var piece = Piece { ..draw_piece(edit rng), too_long: 4.0 * rng.normal() }
   piece.setup.cone.length = 300.0
-  piece.setup = Setup { ..piece.setup, rows: 600, columns: 72, noise: 0.0 }
+  piece.setup = Setup { ..piece.setup, rows: 600, columns: 72, noise_bound: 0.0 }
   (noise, plate) = (0.5 + min(2.0 * rng.float(), 1.5), 20.0 + 40.0 * rng.float())
   (side, span) = (if rng.chance(0.5) { 1.0 } else { -1.0 }, min(540.0 * rng.float(), 360.0))
   count = (span * 100.0.pow(rng.float()) / 3.0).to_int_clamped(0, 100_000)
@@ -113,7 +113,7 @@ test "a flat face, seen all around or in part, moves its end by half the noise a
 
 test "a flare, a collar and a flange that's set back are no faces" {
   set_time_limit(120s)
-  piece = Piece { setup: Setup { cone: cones[0], rows: 500, columns: 48, noise: 0.5 } }
+  piece = Piece { setup: Setup { cone: cones[0], rows: 500, columns: 48, noise_bound: 0.5 } }
   kind = each(0..3)
   var points = piece.points((height, _) => match kind {
     0 => max(height - 980.0, 0.0)
@@ -154,7 +154,7 @@ test "the margins come from each end's own step and diameter" {
 }
 
 test "a tilt is within its margin though just half of the last line is on the wall" {
-  setup = Setup { ..in_lines.setup, noise: 1.0, seed: each(0..12) }
+  setup = Setup { ..in_lines.setup, noise_bound: 1.0, seed: each(0..12) }
   piece = Piece {
     setup,
     line_phase: 0.0,
@@ -183,7 +183,9 @@ test "a size is the nearest checked ring's, and what's left unchecked moves no e
 }
 
 // Its steps are about 5 mm.
-const dense = Piece { setup: Setup { cone: cones[0], rows: 80, tilt_degrees: 90.0, noise: 0.5 } }
+const dense = Piece {
+  setup: Setup { cone: cones[0], rows: 80, tilt_degrees: 90.0, noise_bound: 0.5 },
+}
 
 fn verdict_on(piece: Piece, wall: fn(F64, F64) -> F64?, clutter: [Point] = []) -> Verdict {
   var plan = plan_for(piece)
@@ -294,7 +296,7 @@ test "moving and turning a scan and its mark changes no verdict, and hardly a fi
 fn draw_wavy_piece(edit rng: Rng) -> Piece {
   var piece = draw_piece(edit rng)
   piece.setup.cone.length = 500.0
-  piece.setup = Setup { ..piece.setup, rows: rng.between(120, 700), columns: 72, noise: 0.1 }
+  piece.setup = Setup { ..piece.setup, rows: rng.between(120, 700), columns: 72, noise_bound: 0.1 }
   piece.too_long = 4.0 * rng.normal()
   piece.bottom = Cut { waves: draw_waves(edit rng, 3.0) }
   piece.top.tilt /= 5.0

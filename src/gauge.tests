@@ -140,7 +140,7 @@ fn draw_setup(edit rng: random.Rng, unit: Unit) -> Setup {
     toward_degrees: 360.0 * rng.float(),
     rows: 12,
     columns: rng.between(30, 50),
-    noise: 1.0,
+    noise_bound: 1.0,
     seed: rng.below(1_000_000),
   }
 }

@@ -63,7 +63,7 @@ test "a quarter is excused if an area overlaps it, and a shared edge is no overl
   expect excused_quarters([each("-50..0,0..360", "1000..1100,0..360", "0..100,7..7")]) == []
 }
 
-test "nor is an edge that rounding has moved" {
+test "a shared edge that rounding has moved excuses no quarter" {
   half_ring = each(1..20)
   (low, high) = (503 + 1001 * (half_ring - 1), 503 + 1001 * half_ring)  // in tenths
   area = Area { low: F64(low) / 10.0, high: F64(high) / 10.0, from: 7.2, to: 10.8 }

@@ -130,18 +130,18 @@ test "a dent or bulge is one place and reads 80% to 110% of its depth, wherever 
 }
 
 // These once read from 74% to 120%, and seven of them passed.
-test "so does a shallow one, where the size or the ovalness changes fast" {
+test "a shallow dent reads 80% to 110% of its depth where the size or the ovalness changes fast" {
   seed = each(429, 1964, 3726, 3760, 6642, 6778, 7636, 10_174, 10_650, 11_609, 11_612, 23_940)
   expect 0.8 <= share_read(seed) <= 1.1
 }
 
 // These once read 79%.
-test "and one in the corner between a skipped area and an end" {
+test "a dent in the corner between a skipped area and an end reads 80% to 110% of its depth" {
   expect 0.8 <= share_read(each(23_539, 26_060, 29_769, 36_315)) <= 1.1
 }
 
 // These are all that missed 80% in the first 160,000 seeds. README.md gives that as a limit.
-test "one that touches a skipped area reads at least 70%" {
+test "a dent that touches a skipped area reads at least 70% of its depth" {
   seed = each(20_904, 31_597, 74_794, 85_573, 88_254, 111_318, 126_059, 129_448, 147_722, 151_303)
   expect 0.7 <= share_read(seed, limit: 0.5) <= 1.1
 }
@@ -213,7 +213,7 @@ test "each of up to four dents or bulges reads 80% to 110% of its depth" {
   }
 }
 
-test "so does one amid waves of up to 3 mm, which count toward its depth" {
+test "a dent amid waves of up to 3 mm reads 80% to 110% of its depth, waves included" {
   set_time_limit(120s)
   var rng = random.new(each(0..150))
   section = draw_section(edit rng)
@@ -227,7 +227,7 @@ test "so does one amid waves of up to 3 mm, which count toward its depth" {
   expect inspection.judgment.verdict == :failed and 0.8 <= found / truth <= 1.1
 }
 
-test "those waves alone read no more than 110% of their height" {
+test "waves of 3 mm alone read no more than 110% of their height" {
   set_time_limit(120s)
   var rng = random.new(each(0..60))
   section = draw_section(edit rng)
@@ -354,7 +354,7 @@ fn is_checked_among_neighbors(seed: Int, is_found: Bool) -> Bool {
     toward_degrees: within(edit rng, 0.0, 360.0),
     rows: 50,
     columns: 72,
-    noise: 1.0,
+    noise_bound: 1.0,
     seed,
   }
 

@@ -16,7 +16,7 @@ pub data Setup {
   // There's one point at a random place in each cell of a lattice of this size.
   rows: Int = 48,
   columns: Int = 144,
-  noise: F64 = 0.0,  // the most that a point is off by
+  noise_bound: F64 = 0.0,  // the most that a point is off by, and not a standard deviation
   seed: Int = 1,
 }
 
@@ -42,7 +42,7 @@ pub fn Setup.points(self, wall: fn(F64, F64) -> F64?) -> List<Point> {
       degrees = (F64(column) + rng.float()) * 360.0 / F64(@columns)
       deviation = wall(share * @cone.length, degrees) else continue
       diameter = (1.0 - share) * @cone.bottom_diameter + share * @cone.top_diameter
-      radius = diameter / 2.0 + deviation + @noise * (2.0 * rng.float() - 1.0)
+      radius = diameter / 2.0 + deviation + @noise_bound * (2.0 * rng.float() - 1.0)
       points.push(@place(vec3(radius * cos(degrees), radius * sin(degrees), share * @cone.length)))
     }
   }
@@ -128,7 +128,7 @@ pub fn Piece.length(self) -> F64 { @setup.cone.length + @too_long }
 
 // Takes `wall` as Setup.points does. The noise is in every direction.
 pub fn Piece.points(self, wall: fn(F64, F64) -> F64?) -> List<Point> {
-  Setup { cone, rows, columns, noise, seed, .. } = @setup
+  Setup { cone, rows, columns, noise_bound, seed, .. } = @setup
   var rng = random.new(seed), points = List<Point>()
   for row in -rows / 4..2 * rows {
     for column in 0..columns {
@@ -141,7 +141,7 @@ pub fn Piece.points(self, wall: fn(F64, F64) -> F64?) -> List<Point> {
       }
 
       radius = ideal + (wall(height, degrees) else continue)
-      error = vec3(rng.float() - 0.5, rng.float() - 0.5, rng.float() - 0.5).scale(2.0 * noise)
+      error = vec3(rng.float() - 0.5, rng.float() - 0.5, rng.float() - 0.5).scale(2.0 * noise_bound)
       points.push(@setup.place(vec3(radius * cos(degrees), radius * sin(degrees), height) + error))
     }
   }

@@ -160,7 +160,7 @@ test "a section that's more than a ring longer than its drawing doesn't pass" wi
   })
 }
 
-test "nor does one that's three rings too long at the end that's far from the scanner"
+test "a section that's three rings too long at its end far from the scanner doesn't pass"
     with scenarios {
   near =
     Setup { ..usual, columns: 1500 }.points((height, _) => if height < 500.0 { 0.0 } else { none })
@@ -170,39 +170,42 @@ test "nor does one that's three rings too long at the end that's far from the sc
   })
 }
 
-// This has 2 rings of 24 patches, with 110 points in each.
-const short = "--bottom 1500 --top 1490 --length 500 --sectors 24 --tolerance 20 --max-ovalness 20"
+// This has 2 rings of 24 patches.
+const ring_pair =
+  "--bottom 1500 --top 1490 --length 500 --tolerance 8 --max-ovalness 20 --max-dent 4 --sectors 24"
 
-const dense = Setup {
+// That section, with 110 points in each patch.
+const ring_pair_scan = Setup {
   cone: Cone { bottom_diameter: 1500.0, top_diameter: 1490.0, length: 500.0 },
   rows: 22,
   columns: 240,
-  noise: 0.5,
+  noise_bound: 0.5,
 }
 
 test "a 10 mm dent or bulge where four patches meet is held to --max-dent" with scenarios {
   (depth, degrees) = each((10.0, 90.0), (-10.0, 0.0))
   dent = Dent { depth, height: 250.0, degrees, length: 500.0, span_degrees: 38.3 }
-  with_scan(text_of(dense.points((height, around) => dent.deviation(height, around))), () => {
-    expect run_command("scan {short} --max-dent 4").exit_code == 1
-    expect run_command("scan {short} --max-dent 7.9").exit_code == 1
-    expect run_command("scan {short} --max-dent 11").exit_code == 0
-    expect run_command("scan {short} --max-dent 4 --min-points 150").exit_code == 3
-  })
+  with_scan(
+    text_of(ring_pair_scan.points((height, around) => dent.deviation(height, around))),
+    () => {
+      expect run_command("scan {ring_pair} --tolerance 20").exit_code == 1
+      expect run_command("scan {ring_pair} --tolerance 20 --max-dent 7.9").exit_code == 1
+      expect run_command("scan {ring_pair} --tolerance 20 --max-dent 11").exit_code == 0
+      expect run_command("scan {ring_pair} --tolerance 20 --min-points 150").exit_code == 3
+    },
+  )
 }
 
 test "a noisy, oval section with a spike that's allowed has no dent" with scenarios {
-  wall = Setup { ..dense, noise: 1.7 }.points((_, degrees) => 4.0 * cos(2.0 * (degrees - 30.0)))
-  with_scan(text_of(wall + [dense.place(vec3(0.0, 840.0, 260.0))]), () => {
-    expect run_command("scan {short} --max-dent 4 --spikes 1").exit_code == 0
+  wall = Setup { ..ring_pair_scan, noise_bound: 1.7 }.points(
+    (_, degrees) => 4.0 * cos(2.0 * (degrees - 30.0))
+  )
+  with_scan(text_of(wall + [ring_pair_scan.place(vec3(0.0, 840.0, 260.0))]), () => {
+    expect run_command("scan {ring_pair} --tolerance 20 --spikes 1").exit_code == 0
   })
 }
 
-// This has 2 rings of 24 patches too.
-const ring_pair =
-  "--bottom 1500 --top 1490 --length 500 --tolerance 8 --max-ovalness 20 --max-dent 4 --sectors 24"
-
-// A line for a point of that section, which is 4 mm oval at the bottom and 8 mm at the top.
+// A line for a point of the ring pair, which is 4 mm oval at the bottom and 8 mm at the top.
 fn line_at(height: F64, degrees: F64, deviation: F64 = 0.0) -> Text {
   radius = 750.0 - height / 100.0 + (1.0 + height / 500.0) * cos(2.0 * (degrees - 30.0)) + deviation
   (x, y) = (1000.0 + radius * cos(degrees), 2000.0 + radius * sin(degrees))
@@ -261,7 +264,7 @@ test "a 7 mm dent with 36 points in each patch is to be scanned again" with scen
   })
 }
 
-test "a quick look at it passes with a warning" with scenarios {
+test "a 7 mm dent with 36 points in each patch passes a quick look, with a warning" with scenarios {
   with_scan(dented_lattice(12, 144, 7.0), () => {
     result = run_command("scan {ring_pair} --min-points 10")
     expect result.exit_code == 0 and result.stdout == """
@@ -366,7 +369,8 @@ test "a shadow where four patches meet is to be scanned again" with scenarios {
   })
 }
 
-test "it passes if a skipped area overlaps it, or with a warning at a quick look" with scenarios {
+test "a shadow passes if a skipped area overlaps it, or with a warning at a quick look"
+    with scenarios {
   with_scan(shadowed_lattice(), () => {
     skipped = run_command("scan {ring_pair} --skip 130..370,80..100")
     expect skipped.exit_code == 0 and skipped.stdout == """
@@ -466,9 +470,10 @@ test "a section that's a meter too long doesn't pass, for a shadow or a step" wi
 }
 
 test "a good section passes 300 mm above a floor" with scenarios {
-  with_scan(text_of(dense.points((_, _) => 0.0) + dense.floor(-300.0, 8000)), () => {
-    expect run_command("scan {ring_pair}").exit_code == 0
-  })
+  with_scan(
+    text_of(ring_pair_scan.points((_, _) => 0.0) + ring_pair_scan.floor(-300.0, 8000)),
+    () => { expect run_command("scan {ring_pair}").exit_code == 0 },
+  )
 }
 
 test "a good section passes though the hall has 95% of the points" with scenarios {
@@ -546,7 +551,8 @@ test "a PTS of one station or three gives the report of its bare points" with sc
   })
 }
 
-test "so does a piped one with comments, an empty station and a lost beam" with scenarios {
+test "a piped PTS with comments, an empty station and a lost beam gives its bare points' report"
+    with scenarios {
   (front, back) = (text_of(slightly_oval()[..400]), text_of(slightly_oval()[400..]))
   with_scan("{front}nan nan nan\n{back}", () => {
     export = "# hall 2\n400\n\n// paused\n{front}0\n  897 \nnan nan nan\n{back}"
@@ -599,9 +605,9 @@ const lying = Setup {
   toward_degrees: 90.0,
 }
 
-// Like the ticket's scans, this has a point in each sector for each 2.08 mm of height.
+// This has a point in each sector for each 2.08 mm of height.
 fn staggered(piece: Piece, wall: fn(F64, F64) -> F64?) -> List<Point> {
-  setup = Setup { ..piece.setup, rows: 480, columns: 12, noise: 0.2 }
+  setup = Setup { ..piece.setup, rows: 480, columns: 12, noise_bound: 0.2 }
   Piece { ..piece, setup, line_phase: 0.5 }.points(wall)
 }
 
@@ -708,18 +714,19 @@ test "nothing is measured of a section that's scanned from one side" with scenar
   })
 }
 
-const wide = Setup {
+// It's 4.3 m wide and its lines are 0.5 mm apart, so a tilt's margin is narrow.
+const in_fine_lines = Setup {
   ..lying,
   cone: Cone { bottom_diameter: 4300.0, top_diameter: 4250.0, length: 1000.0 },
   rows: 2000,
   columns: 12,
 }
 
-const find_wide = "scan {with_find} --bottom 4300 --top 4250"
+const find_fine_lines = "scan {with_find} --bottom 4300 --top 4250"
 
-// Its steps are 0.5 mm. A shadow hides this much of a quarter of its top rim.
-fn wide_scan(bottom: Cut, top: Cut, shadow: F64 = 0.0) -> Text {
-  text_of(Piece { setup: wide, bottom, top, line_phase: 0.5 }.points((height, degrees) => {
+// A shadow hides this much of a quarter of the top rim.
+fn fine_lines_with(bottom: Cut, top: Cut, shadow: F64 = 0.0) -> Text {
+  text_of(Piece { setup: in_fine_lines, bottom, top, line_phase: 0.5 }.points((height, degrees) => {
     if 1000.0 - shadow < height < 1000.0 and 240.0 < degrees < 330.0 { none } else { 0.0 }
   }))
 }
@@ -735,18 +742,18 @@ test "a square section passes with a wavy rim, two wavy rims or a shadow" with s
     (Cut {}, Cut {}, 10.0),
   )
 
-  with_scan(wide_scan(bottom, top, shadow), () => {
-    expect run_command("{find_wide} --max-tilt 0.6 --max-length-error 1.5").exit_code == 0
+  with_scan(fine_lines_with(bottom, top, shadow), () => {
+    expect run_command("{find_fine_lines} --max-tilt 0.6 --max-length-error 1.5").exit_code == 0
   })
 }
 
 test "a wavy rim that's 1.2 mm/m out of square is held to --max-tilt" with scenarios {
   set_time_limit(120s)
   top = Cut { tilt: 1.2, degrees: each(90.0, 270.0), waves: [twice_around] }
-  with_scan(wide_scan(Cut {}, top), () => {
-    expect run_command("{find_wide} --max-tilt 0.6").exit_code == 1
-    expect run_command("{find_wide} --max-tilt 1.2").exit_code == 3
-    expect run_command("{find_wide} --max-tilt 1.8").exit_code == 0
+  with_scan(fine_lines_with(Cut {}, top), () => {
+    expect run_command("{find_fine_lines} --max-tilt 0.6").exit_code == 1
+    expect run_command("{find_fine_lines} --max-tilt 1.2").exit_code == 3
+    expect run_command("{find_fine_lines} --max-tilt 1.8").exit_code == 0
   })
 }
 

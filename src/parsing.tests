@@ -54,7 +54,7 @@ test "the ways that scanners name the columns" {
     == [Heading { label: :names, line: 43, points_before: 31 }]
 }
 
-test "other names are no heading" {
+test "names that aren't x, y and z in that order are no heading" {
   line = each(
     "Y,X,Z",
     "x,z,y",
@@ -81,7 +81,7 @@ test "a count is just digits, perhaps with blanks around them" {
     == [Heading { label: :count(count), line: 43, points_before: 31 }]
 }
 
-test "any other lone number is no heading" {
+test "a lone number that isn't just digits is no heading" {
   line = each("+2", "-2", "2.0", "2e0", "2,", "1,536", "1 536", "2 # points", "9".repeat(30))
   expect headings_in(line) fails BadLine { number: 41, problem: :no_point }
 }

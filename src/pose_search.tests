@@ -31,7 +31,7 @@ test "an oval section is found however it lies, though half of the points are cl
     toward_degrees: 360.0 * rng.float(),
     rows: 18,
     columns: 72,
-    noise: 1.0,
+    noise_bound: 1.0,
     seed,
   }
 
@@ -49,7 +49,14 @@ test "an oval section is found however it lies, though half of the points are cl
 
 test "a neighbor that lies in line, well off the cone, doesn't pull on the pose" {
   set_time_limit(120s)
-  setup = Setup { cone: each(can, cones[2]), tilt_degrees: 90.0, rows: 20, columns: 72, noise: 1.0 }
+  setup = Setup {
+    cone: each(can, cones[2]),
+    tilt_degrees: 90.0,
+    rows: 20,
+    columns: 72,
+    noise_bound: 1.0,
+  }
+
   (start, wider) = (setup.cone.length + 1000.0, each(-300.0, 200.0, 300.0))
   bottom_diameter = 2.0 * setup.cone.radius_at(start) + wider
   top_diameter = 2.0 * setup.cone.radius_at(start + setup.cone.length) + wider

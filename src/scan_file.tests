@@ -84,7 +84,7 @@ test "a point that was cut down to its first digits isn't skipped as a count" {
 
 type Line = point | count(Int) | names | comment | junk
 
-// The ticket's rules, a line at a time.
+// The plain version of where an export's headings may stand, which goes a line at a time.
 fn first_bad_line(lines: [Line]) -> Int? {
   var count_line: Int? = none, owed = 0, points = 0, is_first = true
   for index, line in lines {

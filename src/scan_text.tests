@@ -53,7 +53,7 @@ test "even lines are packed, and give the same points" (seed: u32, lines: u8, un
   expect is_packed(text)
 }
 
-test "damaged lines are read or refused in the same way" (seed: u32, unit: Unit) {
+test "damaged lines are read or refused as the plain version does" (seed: u32, unit: Unit) {
   var rng = random.new(seed)
   for _ in 0..10 {
     var text = even_text(edit rng, rng.between(1, 20))
@@ -92,7 +92,7 @@ test "no byte anywhere in a line is misread" {
   }
 }
 
-test "odd lines among even ones" {
+test "an odd line among even ones is read or refused as the plain version does" {
   odd = each(
     "-.5 2.0 3.0 4",
     ".5 2.0 3.0 4",
@@ -119,7 +119,7 @@ test "a column is packed only if its spread fits" {
   expect is_packed(text) == fits
 }
 
-test "texts of more than a window, with the shortest lines or a very long one" {
+test "a text of more than a window is read, with the shortest lines or a very long one" {
   line = "1.0 2.0 3.0\n"
   middle = each(line.repeat(6000), "\n".repeat(70_000), "4.0 5.0 6.0 {"7".repeat(70_000)}\n")
   expect_same_as_parse(line + middle + each(line, "8.0 9.0 1.0", "8.0 9.0\n"), :mm)

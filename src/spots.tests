@@ -114,7 +114,7 @@ test "passing over rings loses no spot of a dent that's two patches across" {
     span_degrees: 45.0,
   }
 
-  setup = Setup { cone, rows: 60, columns: 160, noise: 0.2 }
+  setup = Setup { cone, rows: 60, columns: 160, noise_bound: 0.2 }
   scan = blocks(setup.points((height, degrees) => dent.deviation(height, degrees)))
   guess = guess_center_line(scan, cone, 0.0) else panic("there's a cone")
   centered = center(scan, cone, guess, grid, bands)

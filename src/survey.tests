@@ -144,7 +144,7 @@ fn Survey.count(edit self, reading: Reading, grid: Grid, margin: F64, bands: Ban
 
 test "a survey agrees with the plain version, in a scanner's order or any other" (seed: u16) {
   var rng = random.new(seed)
-  setup = Setup { rows: 6, columns: rng.between(1, 200), noise: 3.0, seed }
+  setup = Setup { rows: 6, columns: rng.between(1, 200), noise_bound: 3.0, seed }
   var points = setup.points((_, degrees) => 6.0 * cos(2.0 * degrees))
   for point in setup.clutter(50) + [vec3(F64.nan(), 0.0, 0.0)] {
     points.insert(rng.below(points.size), point)

@@ -42,7 +42,7 @@ test "a trail doesn't go on to a floor, a cloud, a stand, a cradle or a few poin
   expect 980.0 < reach_of(wall + clutter) <= 1000.0
 }
 
-test "it crosses a band of shadow to a little more wall, though that has left the cone" {
+test "a trail crosses a band of shadow to a little more wall, though that has left the cone" {
   var rng = random.new(each(0..8))
   (band, flare) = (each(100.0, 400.0, 5000.0), each(0.0, 50.0))
   wall = between(edit rng, 0.0, 1000.0, 4000, (height, _) => flare * (height / 1000.0).powi(6))
@@ -58,7 +58,7 @@ test "the first points of a floor don't finish the last stretch of wall" {
   expect 800.0 < reach_of(wall + floor, 50.0) <= 1000.0
 }
 
-test "nor does a trail creep across a floor that's at a slight slope" {
+test "a trail doesn't creep across a floor that's at a slight slope" {
   var rng = random.new(each(0..4))
   wall = between(edit rng, 0.0, 1000.0, 20_000, (_, _) => 0.0)
   floor = List.filled_by(10_000, _ => {

@@ -70,7 +70,7 @@ test "a skipped patch may be empty or far out, but a ring needs two thirds of it
 test "a dent is found in any patch of a leaning, oval section, within the tolerance" (
   dented: Patch,
 ) {
-  setup = Setup { ..usual, tilt_degrees: 3.0, toward_degrees: 70.0, noise: 0.2 }
+  setup = Setup { ..usual, tilt_degrees: 3.0, toward_degrees: 70.0, noise_bound: 0.2 }
   judgment = judge_wall(
     (height, degrees) => 3.0 * cos(2.0 * degrees)
       - if is_in(dented, height, degrees) { 4.5 } else { 0.0 },
@@ -128,12 +128,12 @@ test "spikes may be half of a patch's points, and no more" {
   expect judge_patch(Tally { acceptable: 5, out_of_tolerance: 6 }, none, limits) is :faulty(_)
 }
 
-// Noise can put three points on a circle of any size, and NOTES.md asks the owner about that.
+// Noise can put three points on a circle of any size, and that's enough for a report.
 test "a section of another size is refused, or at worst incomplete if its scan is noisy" {
   set_time_limit(120s)
-  (seed, noise) = (each(0..8), each(0.0, 0.5))
+  (seed, noise_bound) = (each(0..8), each(0.0, 0.5))
   cone = each(Cone { bottom_diameter: 1500.0, top_diameter: 1490.0, length: 500.0 }, can)
-  setup = Setup { cone, rows: 20, columns: 120, noise, seed }
+  setup = Setup { cone, rows: 20, columns: 120, noise_bound, seed }
   scan = blocks(setup.points((_, degrees) => F64(seed) * cos(2.0 * degrees)))
   for share in [0.5, 0.8, 1.25, 1.5, 2.0, 3.0] {
     drawn = Cone {
@@ -146,7 +146,7 @@ test "a section of another size is refused, or at worst incomplete if its scan i
     plan = plan_of(drawn, grid, lenient)
 
     if inspect(scan, plan) is some(found) {
-      expect noise > 0.0 and found.judgment.verdict == :incomplete
+      expect noise_bound > 0.0 and found.judgment.verdict == :incomplete
     }
   }
 }

@@ -96,7 +96,7 @@ fn draw_tube(edit rng: Rng) -> Tube {
     bottom: vec3(0.0, 0.0, -8.0 * ring),
     rows: 19 * lines,
     columns: 24 * 30.ceil_div(lines),
-    noise: 1.0,
+    noise_bound: 1.0,
     seed: rng.below(1_000_000),
   }
 
@@ -150,7 +150,7 @@ test "a ring's height of wall past an end is too long, even off the cone or behi
   expect tube.is_too_long(wall + tube.floor(last, 10_000 * rng.below(2)))
 }
 
-test "a floor, blocks, dust and a little more wall don't add up to that" {
+test "a floor, blocks, dust and a little more wall don't make a section too long" {
   set_time_limit(120s)
   var rng = random.new(each(0..200))
   tube = draw_tube(edit rng)
