@@ -63,7 +63,8 @@ The verdict:
   missing stretch of wall can make a section read short. They're still listed.
 - The center line has settled once it would move by less than 1/200 of the tolerance, or 1/10 if its
   moves have stopped shrinking. It gets 20 rounds.
-- A quick look's warning is printed whatever the verdict is, and doesn't change the exit code.
+- A quick look's warning counts the patches that would have made the scan incomplete by default. It's
+  printed whatever the verdict is, and doesn't change the exit code.
 - The rounding error that the report states grows if a wide `--stray` lets in very distant points.
 
 Patches and dents:
@@ -71,34 +72,49 @@ Patches and dents:
 - Every patch is required, unless it's skipped because its middle is in a `--skip` area. An area
   overlaps a quarter if they share more than a millionth of a millimeter and of a degree, so one with
   no width overlaps none.
-- A point on a patch's middle line is in the upper quarter, or the one that's further counterclockwise.
+- A patch's middle height and direction cut it into quarters. A point on such a line is in the upper
+  quarter, or the one that's further counterclockwise.
 - A patch that's out of tolerance is named for the largest of its causes: local, ovalness, size or
   bend. A local one is a dent or a bulge, even if it's a single point.
 - A spot is half a patch across, or a quarter or less in a corner of the checked wall, as where a door
   meets an end. A lone point doesn't move it. Its depth is from the smooth shape at its own height, so
-  a taper or an ovalness that changes within a ring is no dent.
+  a taper or an ovalness that changes within a ring is no dent. That shape is the oval that the wall
+  has without its dents.
 - Dented patches are listed as one place if they touch, or are joined by patches that are over half of
   `--max-dent` deep, or have one skipped patch between them. So are bulging ones.
 
 The scan and the options:
 - A point with a coordinate of `nan` or `inf` is counted as excluded, and is one of its station's.
 - The separators within a line have to be the same, so that decimal commas are refused.
-- A line of just digits is a count only before the first point, or right after a full station.
-  Anywhere else it's refused by its own number. A station with too many points, or a last one with too
-  few, is refused by its count's number. Column names may come before the first count, but not after it.
-- Lines end in LF or CR LF. Any other control character within a line, apart from a tab, is refused,
-  even in a further column or a comment.
+- Only the first line that isn't empty or a comment may name the columns, so names can't follow a count.
+  The first three have to be x, y and z, in that order, in either case, each with or without double
+  quotes. They're separated as a point's numbers are.
+- A line of just digits is a count only before the first point, or right after a full station, and is 0
+  for an empty station. Anywhere else it's refused by its own number, since a damaged point can look
+  like a count. A station with too many points, or a last one with too few, is refused by its count's
+  number. All stations are checked as one scan.
+- A count or a row of names isn't a point, but a message's line number counts it.
+- Lines end in LF or CR LF, though the last needs no end. Any other control character within a line,
+  apart from a tab, is refused, even in a further column or a comment.
 - `--stray` has to be at least twice `--tolerance` and `--max-dent`.
 - Diameters and lengths are from 1 mm to 1 km. There are 12 to 3,600 sectors, and at most a million
   patches.
 
 With `--find`:
-- A figure that's `not measured` makes the scan incomplete even if it has no limit. A size is
-  `not measured` if the nearest ring with a required patch has no oval.
-- A sector's last 250 mm of wall are counted back from its own last point. A tilt's margin goes by the
-  drawing's diameter.
-- A rim whose waves are clearly over 3 mm is fitted as a flat one, by the two thirds of its sectors that
-  agree best.
+- The patches are still the drawing's, and heights start where the center line meets the bottom end. The
+  report gives both ends of the center line, and the length, sizes and tilts replace the row `Tilt`.
+- An end is the plane that fits its whole rim best, by least squares. It isn't moved by clutter that's
+  150 mm or more past it, `--skip`, `--end-margin`, or a shadow that's 10 mm deep or more over up to a
+  quarter of a flat rim. A band of shadow with wall beyond it is no end.
+- At 72 sectors or more, a fully seen rim is measured though it waves up to 3 mm from that plane, two to
+  four times around or a mix of those. The waves are no fault, and add no tilt, length or margin. A rim
+  whose waves are clearly higher is fitted as a flat one, by the two thirds of its sectors that agree best.
+- An end's step is the widest gap in height between a sector's points in the 250 mm before its own last
+  point, taking the median of the sectors. A tilt's margin goes by the drawing's diameter.
+- An end is `not measured` unless two thirds of its sectors stop within a step and half of `--tolerance`
+  of one plane and its waves, and most have more than one scanned line in their last 250 mm. A size is
+  `not measured` if the nearest ring with a required patch has no oval. Either makes the scan
+  incomplete, even if the figure has no limit.
 - In a short section, a ring that reaches over 100 mm past the top end has no say in the center line,
   since it may hold a floor. The lowest two always do.
 - Without a mark, the wider rim goes with the drawing's wider end, which may be the top.
