@@ -69,9 +69,8 @@ The verdict:
 
 Patches and dents:
 - Rings are of equal height, there are at least two, and the map labels each with its lower edge.
-- Every patch is required, unless it's skipped because its middle is in a `--skip` area. An area
-  overlaps a quarter if they share more than a millionth of a millimeter and of a degree, so one with
-  no width overlaps none.
+- A patch is skipped if its middle is in a `--skip` area. An area overlaps a quarter if they share more
+  than a millionth of a millimeter and of a degree, so one with no width overlaps none.
 - A patch's middle height and direction cut it into quarters. A point on such a line is in the upper
   quarter, or the one that's further counterclockwise.
 - A patch that's out of tolerance is named for the largest of its causes: local, ovalness, size or
@@ -108,7 +107,8 @@ With `--find`:
   quarter of a flat rim. A band of shadow with wall beyond it is no end.
 - At 72 sectors or more, a fully seen rim is measured though it waves up to 3 mm from that plane, two to
   four times around or a mix of those. The waves are no fault, and add no tilt, length or margin. A rim
-  whose waves are clearly higher is fitted as a flat one, by the two thirds of its sectors that agree best.
+  whose waves are clearly higher is fitted as a flat one, by the two thirds of its sectors that agree
+  best.
 - An end's step is the widest gap in height between a sector's points in the 250 mm before its own last
   point, taking the median of the sectors. A tilt's margin goes by the drawing's diameter.
 - An end is `not measured` unless two thirds of its sectors stop within a step and half of `--tolerance`

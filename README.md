@@ -75,9 +75,10 @@ toward +y. If its wall goes on for about a ring past an end, it's `too long` and
 
 **Clutter,** such as the hall, may be up to about 98% of the points, or half with `--find`. Crop the scan
 if there's more. Points over 100 mm from the cone (`--stray`) are excluded. Use `--end-margin 50` to leave
-out a flange or the floor, and `--skip 500..2800,340..20` for a door or a support.
+out a flange or the floor, and `--skip 500..2800,340..20` for a door or a support. Every patch that
+isn't skipped is *required*.
 
-**Each patch needs 50 points** (`--min-points`), with one in each of its quarters, or the scan is
+**A required patch needs 50 points** (`--min-points`), with one in each of its quarters, or the scan is
 incomplete. A quarter needs none if a `--skip` area overlaps it. A line scanner may need larger patches
 (`--ring-height`, `--sectors`), so that its lines are less than half a patch apart. A minimum under 50 is
 for a quick look, which ignores quarters and warns of the patches that could hide a dent.
